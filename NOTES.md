@@ -1,0 +1,31 @@
+# Notes
+
+## Open questions
+- **What if the tank turns out to be smaller than was entered?** The brief only says that showers are refused. Here a change to the tank is refused too if a reserved shower would then run cold. The keeper is shown whose, so that they can ask for it to be moved or shortened first.
+- **What happens to the showers of someone who has moved out?** They're all freed, even if the keeper did the removing. That's the one way that a roommate can affect another's time, and without it a weekly shower would block the bathroom for good.
+- **Does the tank reheat during a shower?** Here it doesn't, since timing how long the hot water lasts already includes that. If that's wrong, it errs toward warm showers.
+
+## Rules that always hold
+1. No reserved shower runs short of hot water. A new, longer or moved shower is refused if it would leave any shower short, including later ones and those on other days.
+2. No two showers overlap.
+3. The tank never counts as more than full.
+4. Nobody can reserve, move or cancel a shower for another roommate, and that includes the keeper.
+5. Nobody can reserve a time that has passed, or change a shower that has begun, since its water has been used.
+6. The latest start that's offered is one that would be accepted, and no later start would get the person out on time and be accepted.
+7. Only an apartment's roommates can see its showers or change anything in it.
+8. Only the keeper can change the tank, remove a roommate or hand over to another keeper. The keeper is always one of the roommates.
+
+## Who may do what
+- **A visitor** can create an account, sign in and reset a password.
+- **Someone with an account** can set up an apartment, or join one by its invitation link. The link shows them only the apartment's name and its keeper's. They live in one apartment at a time.
+- **A roommate** sees the tank, everyone's showers and the invitation link. They reserve, change and cancel their own showers, and can move out. They see each other's names, but not email addresses.
+- **The keeper** is the roommate who set up the apartment, until they hand that on. They can also replace the invitation link.
+
+## Other rules
+- A morning runs from 4:00 to 12:00 on the apartment's clock, whose time zone is chosen when it's set up. A shower lasts 1 to 60 minutes, and may start in the minute that another ends.
+- The tank holds 1 to 240 minutes, and regains 1 to 240 minutes an hour. It's full at 4:00, so one that couldn't refill overnight is refused.
+- A shower is reserved either weekly, with no end, or for dates up to 28 days ahead. A plan for a date, such as another time or a skip, takes the place of that person's weekly shower.
+- Each roommate has one shower a morning, so reserving again replaces it. Once it has begun it stays, and they may reserve another after it.
+- A change to a weekly shower leaves today as it is if either the old time or the new one has passed.
+- When someone moves out, the invitation link is replaced. If they were the keeper, the roommate who has been there longest takes over. The last one out deletes the apartment.
+- An apartment has at most 12 roommates.

@@ -1,0 +1,67 @@
+// What someone sees until they live in an apartment.
+import locale
+import widgets/combobox { Option }
+import ../../src/apartments
+import ./layout { Field }
+
+pub const capacity_label = "Minutes of hot water in a full tank"
+pub const capacity_hint = "How long one shower can run before it turns cold."
+pub const recovery_label = "Minutes it regains in an hour"
+pub const recovery_hint = "An hour after running out, how long a shower does it give?"
+
+pub view SetUp() {
+  <title>"Set up your apartment"</title>
+  <div class="stack set-up">
+    <hgroup>
+      <h1>"Set up your apartment"</h1>
+      <p>
+        "Has a roommate done this already? Ask them for the invitation link, and open that instead."
+      </p>
+    </hgroup>
+    <form class="card" on.submit={await Server.apartments.set_up(form)}>
+      <Field label="Apartment name" name="name" placeholder="4B Maple Street" required/>
+      <Field
+        label={capacity_label}
+        hint={capacity_hint}
+        name="capacity"
+        type="number"
+        value="25"
+        required
+      />
+      <Field
+        label={recovery_label}
+        hint={recovery_hint}
+        name="recovery"
+        type="number"
+        value="20"
+        required
+      />
+      <TimeZoneField/>
+      <p class="muted">
+        "A guess at the tank is fine for now. You'll be its keeper, and can correct it later."
+      </p>
+      <button class="primary">"Set up"</button>
+    </form>
+  </div>
+}
+
+view TimeZoneField() {
+  var device_zone = locale.zone_name()
+  var words = ""
+  live zones = Server.apartments.time_zones(@words)
+
+  <div>
+    <label>
+      "Time zone"
+      <combobox.SearchableSelect
+        name="time_zone"
+        options={@zones.map(names => names.map(zone_option))}
+        initial={@device_zone.map(zone_option)}
+        on.search={@words = value}
+        required
+      />
+    </label>
+  </div>
+}
+
+fn zone_option(name: Text) -> Option { Option { value: name, label: name.replace("_", " ") } }

@@ -1,0 +1,62 @@
+// Setting up an apartment, and what its roommates see of it.
+import calls
+import text_search
+import tzdata
+import server/backend { Tx, User }
+import ../share/tank { Tank }
+import ./access { Home }
+import ./account
+import ./state { Apartment, State }
+
+pub type ApartmentName = state.ApartmentName
+
+pub data Roommate { key id: Text, name: Text }
+
+// An apartment as one of its roommates sees it. `me` and `keeper` are ids.
+pub data Household {
+  name: Text,
+  time_zone: Text,
+  me: Text,
+  keeper: Text,
+  roommates: List<Roommate>,
+  tank: Tank,
+}
+
+// This is none for someone who has yet to set up or join an apartment.
+export query mine(user: User, db: State) -> Household? {
+  Home { apartment, .. } = try access.find_home(db, user.id)
+  Household {
+    name: apartment.name,
+    time_zone: apartment.time_zone,
+    me: user.id,
+    keeper: apartment.keeper,
+    roommates: apartment.roommates.map(id => Roommate { id, name: account.name_of(db, id) }),
+    tank: apartment.tank,
+  }
+}
+
+export mutation set_up(
+  edit db: State,
+  edit tx: Tx,
+  name: ApartmentName,
+  time_zone: Text,
+  tank: Tank,
+) {
+  if access.find_home(db, tx.user_id) is not none {
+    fail calls.invalid("You already live in an apartment. Move out of it first.")
+  }
+
+  if tzdata.load(time_zone) is none {
+    fail calls.invalid("Choose a time zone from the list.", field: "time_zone")
+  }
+
+  apartment = Apartment { name, time_zone, keeper: tx.user_id, roommates: [tx.user_id], tank }
+  Home { id: tx.new_id(), apartment }.save(edit db)
+}
+
+// The first few zones whose names have these words, as "new york" finds America/New_York.
+export query time_zones(_user: User, words: Text) -> List<Text> {
+  var found = tzdata.names().filter(name => text_search.contains(name.replace("_", " "), words))
+  found.truncate(20)
+  found
+}

@@ -1,0 +1,155 @@
+// One morning's showers, and what they do to the tank. Water is counted in seconds of showering, so
+// a minute's shower takes 60, a minute's rest gives back `tank.recovery`, and nothing is rounded.
+import ./tank { Tank, morning_end, morning_start }
+
+pub type Start = Int where morning_start <= it < morning_end, "Choose a time from 4:00 to 11:59."
+pub type Length = Int where 1 <= it <= 60, "Enter from 1 to 60 minutes."
+
+pub data Slot { start: Start, minutes: Length }
+  where start + minutes <= morning_end, "A shower has to end by 12:00."
+
+// `owner` is a roommate's id.
+pub data Shower { owner: Text, slot: Slot }
+
+// The first minute that the bathroom is free again.
+pub fn Slot.end(self) -> Int { @start + @minutes }
+
+pub fn Slot.overlaps(self, other: Slot) -> Bool { @start < other.end() and other.start < @end() }
+
+// ## What the rules mean
+
+pub spec fn is_running(showers: [Shower], minute: Int) -> Bool {
+  any shower in showers {
+    shower.slot.start <= minute < shower.slot.start + shower.slot.minutes
+  }
+}
+
+// The water that's in the tank as this minute begins.
+pub spec fn water_at(tank: Tank, showers: [Shower], minute: Int) -> Int {
+  // The tank never counts as more than full.
+  claim 0 <= result <= tank.capacity * 60
+
+  if minute <= morning_start { return tank.capacity * 60 }
+  earlier = water_at(tank, showers, minute - 1)
+  if is_running(showers, minute - 1) {
+    max(earlier - 60, 0)
+  } else {
+    min(earlier + tank.recovery, tank.capacity * 60)
+  }
+}
+
+// Whenever a shower is running, there's a whole minute's water for it.
+pub spec fn stays_hot(tank: Tank, showers: [Shower]) -> Bool {
+  every minute in morning_start..morning_end {
+    if is_running(showers, minute) { water_at(tank, showers, minute) >= 60 }
+  }
+}
+
+pub spec fn take_turns(showers: [Shower]) -> Bool {
+  every a in showers {
+    every b in showers {
+      a == b
+        or a.slot.start + a.slot.minutes <= b.slot.start
+        or b.slot.start + b.slot.minutes <= a.slot.start
+    }
+  }
+}
+
+pub spec fn is_good_morning(tank: Tank, showers: [Shower]) -> Bool {
+  take_turns(showers) and stays_hot(tank, showers)
+}
+
+// ## Working them out
+
+// The tank's level at each minute of the morning, up to and including its end.
+pub type Forecast { levels: List<Int> }
+  claim @levels.size == morning_end - morning_start + 1
+
+pub fn Forecast.new(tank: Tank, showers: [Shower]) -> Forecast {
+  claim every minute in morning_start..=morning_end {
+    result.at(minute) == water_at(tank, showers, minute)
+  }
+
+  full = tank.capacity * 60
+  var level = full, levels: List<Int> = [full]
+  for minute in morning_start..morning_end {
+    invariant level == water_at(tank, showers, minute) and levels.size == minute - morning_start + 1
+    invariant every i in 0..levels.size { levels[i] == water_at(tank, showers, morning_start + i) }
+
+    is_in_use = showers.any(shower => shower.slot.start <= minute < shower.slot.end())
+    level = if is_in_use { max(level - 60, 0) } else { min(level + tank.recovery, full) }
+    levels.push(level)
+  }
+
+  Forecast { levels }
+}
+
+pub fn Forecast.at(self, minute: Int) -> Int {
+  require morning_start <= minute <= morning_end
+
+  @levels[minute - morning_start]
+}
+
+// How many of this slot's minutes would be cold, wholly or in part.
+pub fn Forecast.cold_minutes(self, slot: Slot) -> Int {
+  claim (result == 0) == every minute in slot.start..slot.end() { @at(minute) >= 60 }
+
+  var cold = 0
+  for minute in slot.start..slot.end() {
+    if @at(minute) < 60 { cold += 1 }
+  }
+
+  cold
+}
+
+// Whether everyone has the bathroom to themselves, and hot water to the end.
+pub fn works(tank: Tank, showers: [Shower]) -> Bool {
+  claim result == is_good_morning(tank, showers)
+
+  if showers.any(a => showers.any(b => a != b and a.slot.overlaps(b.slot))) { return false }
+  forecast = Forecast(tank, showers)
+  showers.all(shower => forecast.cold_minutes(shower.slot) == 0)
+}
+
+// ## What follows from them
+
+// Leaving out some showers never spoils the rest.
+pub proof fn fewer_is_good(tank: Tank, fewer: [Shower], showers: [Shower]) {
+  require every shower in fewer { showers.has(shower) }
+  require is_good_morning(tank, showers)
+  claim is_good_morning(tank, fewer)
+
+  prove every minute in morning_start..morning_end {
+    water_at(tank, fewer, minute) >= water_at(tank, showers, minute)
+  } by {
+    fewer_leaves_more(tank, fewer, showers, minute)
+  }
+}
+
+proof fn fewer_leaves_more(tank: Tank, fewer: [Shower], showers: [Shower], minute: Int) {
+  require every shower in fewer { showers.has(shower) }
+  claim water_at(tank, fewer, minute) >= water_at(tank, showers, minute)
+
+  if minute > morning_start { fewer_leaves_more(tank, fewer, showers, minute - 1) }
+}
+
+// The water that's used from one minute until another, less all that could be reheated in between.
+spec fn net_use(tank: Tank, showers: [Shower], from: Int, until: Int) -> Int {
+  decreases max(until - from, 0)
+
+  if until <= from { return 0 }
+  last_minute = if is_running(showers, until - 1) { 60 } else { -tank.recovery }
+  net_use(tank, showers, from, until - 1) + last_minute
+}
+
+// However long the tank has stood idle, no stretch of a morning that stays hot takes more than one
+// tankful and what's reheated during that stretch.
+pub proof fn water_is_never_promised_twice(tank: Tank, showers: [Shower], from: Int, until: Int) {
+  require stays_hot(tank, showers) and morning_start <= from <= until <= morning_end
+  claim net_use(tank, showers, from, until) <= tank.capacity * 60 - water_at(tank, showers, until)
+  claim net_use(tank, showers, from, until) <= tank.capacity * 60
+
+  if until > from {
+    water_is_never_promised_twice(tank, showers, from, until - 1)
+  }
+}

@@ -1,0 +1,57 @@
+// This holds 20 minutes, and regains one in every two.
+pub const test_tank = Tank { capacity: 20, recovery: 30 }
+
+pub fn slot(hour: Int, minute: Int, minutes: Length) -> Slot {
+  Slot { start: hour * 60 + minute, minutes }
+}
+
+fn showers(slots: [Slot]) -> List<Shower> {
+  List.filled_by(slots.size, i => Shower { owner: "{i}", slot: slots[i] })
+}
+
+test "the level falls during a shower, climbs after it, and stops at full" {
+  forecast = Forecast(test_tank, showers([slot(7, 0, 12)]))
+  minutes = [240, 420, 421, 432, 433, 455, 456, 720]
+  expect minutes.map(minute => forecast.at(minute))
+    == [1200, 1200, 1140, 480, 510, 1170, 1200, 1200]
+}
+
+test "a shower may use the last drop, but no more" {
+  expect works(test_tank, showers([slot(7, 0, 12), slot(7, 20, 12)]))
+  expect not works(test_tank, showers([slot(7, 0, 12), slot(7, 19, 12)]))
+}
+
+test "hours of standing idle don't make more than a tankful" {
+  expect works(test_tank, showers([slot(11, 40, 20)]))
+  expect not works(test_tank, showers([slot(11, 0, 21)]))
+}
+
+test "an early shower can leave the one after next short, in whatever order they're listed" {
+  slots = [slot(7, 10, 10), slot(6, 50, 8), slot(7, 0, 8)]
+  forecast = Forecast(test_tank, showers(slots))
+  expect slots.map(it => forecast.cold_minutes(it)) == [4, 0, 0]
+}
+
+test "a shower may start as another ends, but not before" {
+  expect works(test_tank, [])
+  expect works(test_tank, showers([slot(7, 0, 5), slot(7, 5, 5)]))
+  expect not works(test_tank, showers([
+    slot(7, 0, 5),
+    each(slot(7, 4, 5), slot(7, 0, 5), slot(7, 1, 1)),
+  ]))
+}
+
+type Gap = Int where 0 <= it <= 30
+
+// This goes a shower at a time, as someone would on paper.
+test "it agrees with sums done by hand" (tank: Tank, turns: List<(Gap, Length)>) {
+  var slots = List<Slot>(), free_at = morning_start, level = tank.capacity * 60, is_enough = true
+  for (gap, minutes) in turns {
+    if free_at + gap + minutes > morning_end { break }
+    slots.push(Slot { start: free_at + gap, minutes })
+    level = min(level + gap * tank.recovery, tank.capacity * 60) - minutes * 60
+    is_enough = is_enough and level >= 0
+    free_at += gap + minutes
+    expect works(tank, showers(slots.reversed())) == is_enough
+  }
+}

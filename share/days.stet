@@ -1,0 +1,47 @@
+// Days of the week, dates, and the time on the apartment's clock.
+import time { Date }
+import ./tank { morning_end }
+
+// How far ahead someone can plan for a date. A weekly shower has no end.
+pub const days_ahead = 28
+
+pub table Weekday | label: Str {
+  monday | "Monday"
+  tuesday | "Tuesday"
+  wednesday | "Wednesday"
+  thursday | "Thursday"
+  friday | "Friday"
+  saturday | "Saturday"
+  sunday | "Sunday"
+}
+
+pub fn weekday_of(date: Date) -> Weekday { Weekday.all[date.weekday() - 1] }
+
+// A weekday as it goes every week, or one date.
+pub type Day = weekly(Weekday) | date(Date)
+
+pub fn Day.is_before(self, first: Date) -> Bool { self is :date(date) and date < first }
+
+pub fn plus_days(date: Date, days: Int) -> Date {
+  date.plus_days(days) else panic("the calendar goes to the year 9999")
+}
+
+// `minute` counts from midnight.
+pub data LocalNow { today: Date, minute: Int }
+
+pub fn LocalNow.new(now: Moment, utc_offset: Duration) -> LocalNow {
+  local = now + utc_offset
+  LocalNow { today: time.date(local), minute: time.time_of_day(local).ms_since_midnight() / 60_000 }
+}
+
+// The first morning that isn't over yet.
+pub fn LocalNow.first_morning(self) -> Date {
+  if @minute < morning_end { @today } else { plus_days(@today, 1) }
+}
+
+pub fn LocalNow.last_morning(self) -> Date { plus_days(@today, days_ahead) }
+
+// The current minute hasn't passed, so someone can reserve a shower and step right in.
+pub fn LocalNow.has_passed(self, date: Date, minute: Int) -> Bool {
+  date < @today or (date == @today and minute < @minute)
+}

@@ -6,13 +6,13 @@ import ./tank { morning_end }
 pub const days_ahead = 28
 
 pub table Weekday | label: Str {
-  monday | "Monday"
-  tuesday | "Tuesday"
-  wednesday | "Wednesday"
-  thursday | "Thursday"
-  friday | "Friday"
-  saturday | "Saturday"
-  sunday | "Sunday"
+  monday          | "Monday"
+  tuesday         | "Tuesday"
+  wednesday       | "Wednesday"
+  thursday        | "Thursday"
+  friday          | "Friday"
+  saturday        | "Saturday"
+  sunday          | "Sunday"
 }
 
 pub fn weekday_of(date: Date) -> Weekday { Weekday.all[date.weekday() - 1] }

@@ -1,0 +1,129 @@
+// An apartment's tank and everyone's showers, and which changes to them are allowed. The page asks
+// these same functions, so what it previews is what the server decides.
+import time { Date }
+import ./days { Day, LocalNow, Weekday, weekday_of }
+import ./routine { Change, Routine }
+import ./tank { Tank }
+import ./water { Shower, Slot, is_good_morning }
+
+// `routines` is by roommate's id.
+pub data Schedule { tank: Tank, routines: Map<Text, Routine> = Map() }
+
+pub fn Schedule.routine_of(self, owner: Str) -> Routine { @routines.get(owner) else Routine {} }
+
+spec fn Schedule.has_shower(self, day: Day, shower: Shower) -> Bool {
+  @routines.get(shower.owner) is some(routine) and routine.slots_on(day).has(shower.slot)
+}
+
+// Everyone's showers on this day, in no particular order.
+pub fn Schedule.showers_on(self, day: Day) -> List<Shower> {
+  claim every shower: Shower { result.has(shower) == @has_shower(day, shower) }
+
+  var showers = List<Shower>()
+  for owner, routine in @routines {
+    invariant every shower: Shower {
+      showers.has(shower) == (@has_shower(day, shower) and not _rest.has(shower.owner))
+    }
+
+    showers.append(showers_of(owner, routine.slots_on(day)))
+  }
+
+  showers
+}
+
+fn showers_of(owner: Str, slots: [Slot]) -> List<Shower> {
+  claim every shower: Shower {
+    result.has(shower) == (shower.owner == owner and slots.has(shower.slot))
+  }
+
+  slots.map(slot => Shower { owner, slot })
+}
+
+// Every morning from `first` on is good, however far ahead it is.
+pub spec fn Schedule.is_good_from(self, first: Date) -> Bool {
+  every day: Day {
+    day.is_before(first) or is_good_morning(@tank, @showers_on(day))
+  }
+}
+
+// The dates from `first` on that someone has a plan for.
+pub fn Schedule.planned_dates(self, first: Date) -> Set<Date> {
+  claim every date: Date {
+    result.has(date) == (date >= first and any _, routine in @routines { routine.dated.has(date) })
+  }
+
+  var dates = Set<Date>()
+  for _, routine in @routines {
+    for date, _ in routine.dated {
+      if date >= first { dates.add(date) }
+    }
+  }
+
+  dates
+}
+
+pub fn Schedule.works_on(self, day: Day) -> Bool {
+  claim result == is_good_morning(@tank, @showers_on(day))
+
+  water.works(@tank, @showers_on(day))
+}
+
+// There's no end to the dates, but one that nobody has a plan for is just like its weekday.
+pub fn Schedule.works_from(self, first: Date) -> Bool {
+  claim result == @is_good_from(first)
+
+  for weekday in Weekday.all {
+    if not @works_on(:weekly(weekday)) { return false }
+  }
+
+  for date in @planned_dates(first) {
+    if not @works_on(:date(date)) { return false }
+  }
+
+  prove every date: Date {
+    date < first or is_good_morning(@tank, @showers_on(:date(date)))
+  } by {
+    if date >= first and not @planned_dates(first).has(date) {
+      water.fewer_is_good(@tank, @showers_on(:date(date)), @showers_on(:weekly(weekday_of(date))))
+    }
+  }
+
+  true
+}
+
+// What the schedule would be after this change, whether or not that's allowed.
+pub fn Schedule.after(self, owner: Str, change: Change, now: LocalNow) -> Schedule {
+  claim result.tank == @tank
+  claim every other: Text {
+    other == owner or identical(result.routines.get(other), @routines.get(other))
+  }
+
+  var next = copy self
+  next.routines.get_or_insert(owner, Routine {}).apply(change, now)
+  next
+}
+
+pub type Refusal = no_days | has_passed(Date) | too_far_ahead(Date) | spoils_a_shower
+
+// Returns why `owner` can't make this change, or none if they can.
+pub fn Schedule.refusal(self, owner: Str, change: Change, now: LocalNow) -> Refusal? {
+  // The rule would also be kept by refusing everything, so this says exactly what's accepted.
+  claim (result is none)
+    == (calendar_refusal(change, now) is none
+      and @after(owner, change, now).is_good_from(now.first_morning()))
+
+  if calendar_refusal(change, now) is some(refusal) { return refusal }
+  if @after(owner, change, now).works_from(now.first_morning()) { none } else { :spoils_a_shower }
+}
+
+fn calendar_refusal(change: Change, now: LocalNow) -> Refusal? {
+  if change.days.is_empty() { return :no_days }
+  for day in change.days {
+    :date(date) = day else continue
+    if change.slot is some(slot) and now.has_passed(date, slot.start) { return :has_passed(date) }
+    if date < now.first_morning() { return :has_passed(date) }
+    if date > now.last_morning() { return :too_far_ahead(date) }
+  }
+
+  change.skipped.first_where(date => date > now.last_morning()).map(date => :too_far_ahead(date))
+}

@@ -29,3 +29,9 @@ fieldset[name=code] { display: contents }
 .brand svg { color: var(--primary-text) }
 
 .set-up { width: 100%; max-width: 32rem; margin-inline: auto }
+.emblem { width: 2.5rem; height: 2.5rem; color: var(--primary-text) }
+
+.panels { display: grid; gap: 1rem; align-items: start; grid-template-columns: minmax(0, 1fr) }
+@media (min-width: 56rem) {
+  .panels { grid-template-columns: minmax(0, 3fr) minmax(0, 2fr) }
+}

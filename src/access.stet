@@ -1,5 +1,6 @@
 // Who may see and do what. Queries and mutations get their apartment from these functions, and
 // don't test the user themselves.
+import calls
 import server/private_rows { Private }
 import ./state { Apartment, State }
 
@@ -16,4 +17,41 @@ pub fn find_home(db: State, user_id: Str) -> Home? {
   stored = try db.apartments.get(id)
   apartment = try stored.read(private_rows.read_as(id))
   if apartment.roommates.has(user_id) { Home { id, apartment } } else { none }
+}
+
+pub fn check_lives_nowhere(db: State, user_id: Str) {
+  if find_home(db, user_id) is not none {
+    fail calls.invalid("You already live in an apartment. Move out of it first.")
+  }
+}
+
+// For what any roommate may do.
+pub fn home(db: State, user_id: Str) -> Home {
+  find_home(db, user_id) else fail calls.forbidden("You don't live in an apartment.")
+}
+
+// For what only the keeper may do.
+pub fn kept_home(db: State, user_id: Str) -> Home {
+  claim if succeeds { result.apartment.keeper == user_id }
+
+  found = home(db, user_id)
+  if found.apartment.keeper != user_id {
+    fail calls.forbidden("Only the apartment's keeper can do that.")
+  }
+
+  found
+}
+
+// For someone who has an invitation link, and may move in by it.
+pub fn invited_home(db: State, code: Str) -> Home {
+  claim if succeeds { result.apartment.invitation == code }
+
+  if db.apartments.find(it => it.invitation, code) is some((id, _))
+      and db.apartments.get(id) is some(stored)
+      and stored.read(private_rows.read_as(id)) is some(apartment)
+      and apartment.invitation == code {
+    return Home { id, apartment }
+  }
+
+  fail calls.not_found("That invitation link doesn't work. Ask a roommate for the current one.")
 }

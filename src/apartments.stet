@@ -19,6 +19,7 @@ pub data Household {
   me: Text,
   keeper: Text,
   roommates: List<Roommate>,
+  invitation: Text,
   tank: Tank,
 }
 
@@ -31,6 +32,7 @@ export query mine(user: User, db: State) -> Household? {
     me: user.id,
     keeper: apartment.keeper,
     roommates: apartment.roommates.map(id => Roommate { id, name: account.name_of(db, id) }),
+    invitation: apartment.invitation,
     tank: apartment.tank,
   }
 }
@@ -42,15 +44,21 @@ export mutation set_up(
   time_zone: Text,
   tank: Tank,
 ) {
-  if access.find_home(db, tx.user_id) is not none {
-    fail calls.invalid("You already live in an apartment. Move out of it first.")
-  }
-
+  access.check_lives_nowhere(db, tx.user_id)
   if tzdata.load(time_zone) is none {
     fail calls.invalid("Choose a time zone from the list.", field: "time_zone")
   }
 
-  apartment = Apartment { name, time_zone, keeper: tx.user_id, roommates: [tx.user_id], tank }
+  invitation = tx.new_id()
+  apartment = Apartment {
+    name,
+    time_zone,
+    keeper: tx.user_id,
+    roommates: [tx.user_id],
+    invitation,
+    tank,
+  }
+
   Home { id: tx.new_id(), apartment }.save(edit db)
 }
 

@@ -13,19 +13,25 @@ pub type UserName = Text
 pub type ApartmentName = Text
   where not it.is_blank() and it.char_count() <= 60, "Enter a name of up to 60 characters."
 
-// People are named by their account's id. `roommates` is in the order that they moved in.
+pub const max_roommates = 12
+
+// People are named by their account's id. `roommates` is in the order that they moved in, and
+// `invitation` is the code in the link that lets someone else do so.
 pub data Apartment {
   name: ApartmentName,
   time_zone: Text,
   keeper: Text,
   roommates: List<Text>,
+  invitation: Text,
   tank: Tank,
 } where roommates.has(keeper)
 
-pub data ApartmentIndexes { roommate: store.Index<Text> }
+pub data ApartmentIndexes { roommate: store.Index<Text>, invitation: store.Index<Text> }
 
 pub ApartmentIndexes is store.Indexes<Text, Private<Apartment>> {
   fn add_keys(edit self, _id: Text, stored: Private<Apartment>) {
+    @invitation.add_unique(stored.read_for_index(@invitation).invitation)
+
     // The key is unique, so nobody lives in two apartments.
     for id in stored.read_for_index(@roommate).roommates { @roommate.add_unique(id) }
   }

@@ -3,6 +3,8 @@ import calls { CallError }
 import site
 import ./layout { Brand, Layout }
 import ./account_screen
+import ./apartment_screen
+import ./join_screen
 import ./morning_screen
 import ./reset_screens
 import ./sign_in { Welcome }

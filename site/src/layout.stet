@@ -1,8 +1,13 @@
 // What the screens share.
 import avatar { Avatar }
 import icons { Icon }
+import router
+import widgets/dialog
 import widgets/menus
+import widgets/toasts
 import ../../src/account
+import ../../src/apartments
+import ./set_up { SetUp }
 import ./sign_in { SignInAgain }
 
 // Goes around every screen.
@@ -25,6 +30,7 @@ pub view Entrance(children: view()) in Layout {
 // Goes around the screens that need one.
 pub view Shell(children: view()) in Layout {
   live name = await Server.account.my_name()
+  live household = await Server.apartments.mine()
 
   // Shows what the other roommates do as they do it.
   task live { await Server.follow_changes() }
@@ -32,10 +38,33 @@ pub view Shell(children: view()) in Layout {
   <div class="shell">
     <header>
       <Brand/>
+      if @household is not none { <Navigation/> }
       <AccountMenu name={@name}/>
     </header>
     <main class="flow">children()</main>
   </div>
+  <dialog.ConfirmDialog/>
+  <toasts.ToastList/>
+}
+
+// Goes around the screens that need an apartment.
+pub view Indoors(children: view()) in Shell {
+  live household = await Server.apartments.mine()
+
+  if @household is none { <SetUp/> } else { children() }
+}
+
+view Navigation() {
+  live section = router.segments().first() else ""
+
+  <nav>
+    <a href="/" aria-current={if @section == "" { "page" }}>
+      <Icon name={icons.sunrise}/>"Mornings"
+    </a>
+    <a href="/apartment" aria-current={if @section == "apartment" { "page" }}>
+      <Icon name={icons.house}/>"Apartment"
+    </a>
+  </nav>
 }
 
 view AccountMenu(name: Str) {

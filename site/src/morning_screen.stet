@@ -1,10 +1,11 @@
 // The first screen.
 import ../../src/apartments
-import ./layout { Shell }
-import ./set_up { SetUp }
+import ./layout { Indoors }
 
-view MorningScreen() at "/" in Shell {
-  live household = await Server.apartments.mine()
+view MorningScreen() at "/" in Indoors {
+  live found = await Server.apartments.mine()
 
-  if @household is some(household) { <h1>{household.name}</h1> } else { <SetUp/> }
+  household = @found else return
+
+  <h1>{household.name}</h1>
 }

@@ -1,5 +1,6 @@
 // Signing in and joining. Either one loads the page afresh, at the same address.
 import calls
+import router
 import ../../src/account
 import ./layout { Brand, Field }
 
@@ -12,6 +13,11 @@ pub view Welcome() {
       <p>
         "A morning shower list for your apartment that reserves the hot water as well as the bathroom. It knows how much your tank holds and how fast it reheats, so the last one up still gets their share."
       </p>
+      if router.segments().first() == "join" {
+        <p class="alert primary">
+          "You've been invited to an apartment. Sign in or create an account to move in."
+        </p>
+      }
     </div>
     <SignInForm/>
   </main>

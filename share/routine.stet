@@ -36,6 +36,10 @@ pub fn Routine.upcoming(self, day: Day, now: LocalNow) -> Slot? {
   }
 }
 
+pub fn Routine.upcoming_on(self, days: [Day], now: LocalNow) -> List<Slot> {
+  days.filter_map(day => @upcoming(day, now))
+}
+
 pub fn Routine.begun(self, date: Date, now: LocalNow) -> List<Slot> {
   @slots_on(:date(date)).filter(slot => now.has_passed(date, slot.start))
 }

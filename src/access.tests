@@ -1,11 +1,14 @@
+import calls { Seen }
 import server/access_test { Customer }
 import server/scenarios { anonymous }
 import server/two_worlds
-import ../share/tank { Tank }
+import ../share/water { Slot, slot }
 import ./account { joined }
 import ./apartments { keeper }
 import ./main { play }
 import ./roommates { moved_in }
+import ./showers { mondays, on_march, reserving }
+import ./reset
 
 // This fails if someone can see or change what's in another apartment. It finds each export by
 // itself.
@@ -32,6 +35,9 @@ fn set_up_apartment(name: Str) -> Customer {
   expect signed_out.post("/_calls/sign_out", "").status() == 204
   first = keeper(name)
   second = moved_in("new-{name}", first)
+  first.send(reserving([mondays], slot(7, 0, 10)))
+  second.send(reserving([mondays, on_march(2)], slot(7, 10, 10)))
+  second.send(Server.showers.cancel([on_march(2)], Seen.of([slot(7, 10, 10)])))
   Customer {
     people: [first, copy second],
     refused: [(signed_out, "/_calls/account/my_name"), (second, only_for_keepers)],
@@ -40,21 +46,17 @@ fn set_up_apartment(name: Str) -> Customer {
 
 // This plays a scene twice, changing only a secret, and fails if any route then sends an outsider
 // something different.
-test "an outsider can't tell what an apartment's tank holds" with scenarios {
+test "an outsider can't tell when someone showers" with scenarios {
   set_time_limit(5m)
   two_worlds.run(play, worlds => {
-    ann = joined("ann")
-    _ = worlds.secretly_either(
+    (ann, mal, shower) = (keeper("ann"), keeper("mal"), slot(7, 0, 10))
+    _ = worlds.secretly(
       owner: ann,
-      outsiders: [keeper("mal"), anonymous()],
-      () => ann.post_call(Server.apartments.set_up("Loft", "UTC", Tank {
-        capacity: 20,
-        recovery: 30,
-      })),
-      () => ann.post_call(Server.apartments.set_up("Loft", "UTC", Tank {
-        capacity: 25,
-        recovery: 30,
-      })),
+      outsiders: [copy mal, anonymous()],
+      () => ann.post_call(reserving([mondays], shower)),
     )
+    _ = mal.post_call(reserving([mondays], shower))
+    _ = mal.post_call(Server.showers.cancel([mondays], Seen.of([shower])))
+    _ = mal.post_call(Server.reset.set_password("a-guess", "a-password"))
   })
 }

@@ -3,6 +3,8 @@ import calls
 import text_search
 import tzdata
 import server/backend { Tx, User }
+import ../share/problems { People, Roommate }
+import ../share/schedule { Schedule }
 import ../share/tank { Tank }
 import ./access { Home }
 import ./account
@@ -10,17 +12,21 @@ import ./state { Apartment, State }
 
 pub type ApartmentName = state.ApartmentName
 
-pub data Roommate { key id: Text, name: Text }
-
-// An apartment as one of its roommates sees it. `me` and `keeper` are ids.
+// An apartment as one of its roommates sees it. `keeper` is an id.
 pub data Household {
   name: Text,
   time_zone: Text,
-  me: Text,
+  people: People,
   keeper: Text,
-  roommates: List<Roommate>,
   invitation: Text,
-  tank: Tank,
+  schedule: Schedule,
+}
+
+pub fn people(db: State, apartment: Apartment, me: Str) -> People {
+  People {
+    me,
+    roommates: apartment.roommates.map(id => Roommate { id, name: account.name_of(db, id) }),
+  }
 }
 
 // This is none for someone who has yet to set up or join an apartment.
@@ -29,11 +35,10 @@ export query mine(user: User, db: State) -> Household? {
   Household {
     name: apartment.name,
     time_zone: apartment.time_zone,
-    me: user.id,
+    people: people(db, apartment, user.id),
     keeper: apartment.keeper,
-    roommates: apartment.roommates.map(id => Roommate { id, name: account.name_of(db, id) }),
     invitation: apartment.invitation,
-    tank: apartment.tank,
+    schedule: apartment.schedule,
   }
 }
 
@@ -56,7 +61,7 @@ export mutation set_up(
     keeper: tx.user_id,
     roommates: [tx.user_id],
     invitation,
-    tank,
+    schedule: Schedule { tank },
   }
 
   Home { id: tx.new_id(), apartment }.save(edit db)

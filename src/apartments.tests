@@ -31,8 +31,9 @@ test "a newcomer sets up an apartment, and is its keeper" with scenarios, test_t
     tab.type("Minutes it regains in an hour", "15")
     tab.click("Set up")
     saved = household(account.signed_in("ann"))
-    expect (saved.name, saved.time_zone, saved.keeper) == ("The loft", "America/New_York", saved.me)
-    expect saved.tank == Tank { capacity: 40, recovery: 15 }
+    expect (saved.name, saved.time_zone, saved.keeper)
+      == ("The loft", "America/New_York", saved.people.me)
+    expect saved.schedule.tank == Tank { capacity: 40, recovery: 15 }
   })
 }
 

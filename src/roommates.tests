@@ -54,7 +54,7 @@ test "nobody moves in twice, or into a second apartment" {
     move_in = Server.roommates.move_in(household(ann).invitation)
     moved_in("bo", ann).send(move_in)
     expect mal.send(move_in) fails e and e.message.contains("Move out of it first")
-    expect household(ann).roommates.map(it => it.name) == ["ann", "bo"]
+    expect household(ann).people.roommates.map(it => it.name) == ["ann", "bo"]
   })
 }
 
@@ -63,6 +63,6 @@ test "a thirteenth roommate is turned away" {
     ann = keeper("ann")
     for number in 2..=12 { _ = moved_in("guest{number}", ann) }
     expect moved_in("late", ann) fails _
-    expect household(ann).roommates.size == 12
+    expect household(ann).people.roommates.size == 12
   })
 }

@@ -1,10 +1,12 @@
 // What the server saves, and the rules that it follows. Rows are held in memory, and each change is
 // synced to a log on disk before the reply is sent.
+import tzdata
 import server/members
 import server/private_rows { Private }
 import server/saved_state
 import server/store
-import ../share/tank { Tank }
+import ../share/days { LocalNow }
+import ../share/schedule { Schedule }
 
 // A form shows the message that follows each `where`.
 pub type UserName = Text
@@ -23,8 +25,13 @@ pub data Apartment {
   keeper: Text,
   roommates: List<Text>,
   invitation: Text,
-  tank: Tank,
+  schedule: Schedule,
 } where roommates.has(keeper)
+
+pub fn Apartment.local_now(self, now: Moment) -> LocalNow {
+  zone = tzdata.load(@time_zone) else panic("the zone was found when the apartment was set up")
+  LocalNow(now, Duration.from_ms(zone.offset_at(now).seconds * 1000))
+}
 
 pub data ApartmentIndexes { roommate: store.Index<Text>, invitation: store.Index<Text> }
 

@@ -4,14 +4,15 @@ import browser
 import icons { Icon }
 import widgets/dialog
 import widgets/toasts
-import ../../src/apartments { Household, Roommate }
+import ../../share/problems { Roommate }
+import ../../src/apartments { Household }
 import ../../src/roommates
 
 pub view RoommateList(household: Household) {
   <section class="card stack">
     <h2>"Roommates"</h2>
     <ul class="list roommates">
-      for roommate in household.roommates {
+      for roommate in household.people.roommates {
         <RoommateRow household={household} roommate={roommate}/>
       }
     </ul>
@@ -23,7 +24,7 @@ view RoommateRow(household: Household, roommate: Roommate) {
     <Avatar name={roommate.name}/>
     <div class="name">
       {roommate.name}
-      if roommate.id == household.me { <span class="muted">" (you)"</span> }
+      if roommate.id == household.people.me { <span class="muted">" (you)"</span> }
     </div>
     if roommate.id == household.keeper { <span class="badge primary">"Keeper"</span> }
   </li>
@@ -56,7 +57,7 @@ pub view InvitationCard(household: Household) {
     <input aria-label="Invitation link" readonly value={@link} data-never-store=""/>
     <div class="row">
       <button on.click={await copy_link()}><Icon name={icons.link}/>"Copy link"</button>
-      if household.me == household.keeper {
+      if household.people.me == household.keeper {
         <button class="ghost" on.click={await replace_link()}>"Replace link"</button>
       }
     </div>

@@ -1,0 +1,83 @@
+// Explains why a morning doesn't work. `Schedule.refusal` is what decides.
+import time { Date }
+import ./days { Day, Weekday, days_ahead }
+import ./schedule { Refusal, Schedule }
+import ./water { Forecast, Shower }
+import ./wording
+
+pub data Roommate { key id: Text, name: Text }
+
+// The people in an apartment, and which of them is reading.
+pub data People { me: Text, roommates: List<Roommate> }
+
+pub fn People.name_of(self, id: Str) -> Text {
+  @roommates.first_where(it => it.id == id)?.name else panic("only roommates have showers")
+}
+
+pub fn in_order(showers: [Shower]) -> List<Shower> {
+  showers.sorted_by(shower => shower.slot.start)
+}
+
+// The days from `first` on that don't work, with weekdays first. A date is left out if nobody has a
+// plan for it, since its weekday speaks for it.
+pub fn spoiled_days(schedule: Schedule, first: Date) -> List<Day> {
+  var dates = List<Date>()
+  for date in schedule.planned_dates(first) { dates.push(date) }
+  days = Weekday.all.map(it => Day.weekly(it)) + dates.sorted().map(it => Day.date(it))
+  days.filter(day => not schedule.works_on(day))
+}
+
+// A sentence for each shower that would be spoiled on this day.
+pub fn on_day(schedule: Schedule, day: Day, people: People) -> List<Text> {
+  showers = in_order(schedule.showers_on(day))
+  clashes = showers.filter(shower => is_in_my_way(shower, showers, people.me))
+
+  // There's no telling what the tank would do with two people in the shower.
+  if not clashes.is_empty() { return clashes.map(shower => describe_clash(shower, people)) }
+
+  forecast = Forecast(schedule.tank, showers)
+  showers.filter_map(shower => describe_cold(shower, forecast.cold_minutes(shower.slot), people))
+}
+
+// One of the reader's own showers is in their way if it began before the one that they're asking
+// for.
+fn is_in_my_way(shower: Shower, showers: [Shower], me: Str) -> Bool {
+  showers.any(mine => {
+    mine.owner == me
+      and mine.slot.overlaps(shower.slot)
+      and (shower.owner != me or shower.slot.start < mine.slot.start)
+  })
+}
+
+fn describe_clash(shower: Shower, people: People) -> Text {
+  who: Text = if shower.owner == people.me {
+    "You already have"
+  } else {
+    "{people.name_of(shower.owner)} has"
+  }
+
+  "{who} the bathroom {wording.span(shower.slot)}."
+}
+
+fn describe_cold(shower: Shower, cold_minutes: Int, people: People) -> Text? {
+  if cold_minutes == 0 { return none }
+  who: Text = if shower.owner == people.me { "You" } else { people.name_of(shower.owner) }
+  "{who} would run cold at {wording.clock(shower.slot.end() - cold_minutes)}, with {wording.minutes(cold_minutes)} to go."
+}
+
+// Says what goes wrong on the first day that doesn't work.
+pub fn summary(schedule: Schedule, first: Date, people: People) -> Text {
+  days = spoiled_days(schedule, first)
+  day = days.first() else panic("this is only asked of a schedule that doesn't work")
+  "{wording.day(day)}: {on_day(schedule, day, people).join(" ")}"
+}
+
+// `proposed` is what the schedule would have become.
+pub fn explain(refusal: Refusal, proposed: Schedule, first: Date, people: People) -> Text {
+  match refusal {
+    :no_days => "Choose at least one day."
+    :has_passed(date) => "That time has already passed on {wording.day(:date(date))}."
+    :too_far_ahead(_) => "You can plan for a date up to {days_ahead} days ahead."
+    :spoils_a_shower => summary(proposed, first, people)
+  }
+}

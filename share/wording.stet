@@ -1,0 +1,23 @@
+// Times, days and problems in words. The server's refusals and the page's warnings both use these.
+import time { Date }
+import ./days { Day, weekday_of }
+import ./water { Shower, Slot }
+
+pub fn clock(minute: Int) -> Text { "{minute / 60}:{(minute % 60).zero_pad(2)}" }
+
+pub fn span(slot: Slot) -> Text { "{clock(slot.start)}–{clock(slot.end())}" }
+
+pub fn minutes(count: Int) -> Text { count.with_noun("minute", "minutes") }
+
+// As in "Mar 8".
+pub fn month_and_day(date: Date) -> Text {
+  "{time.month_names[date.month - 1].first_bytes(3)} {date.day}"
+}
+
+// As in "Mondays" or "Mon, Mar 8".
+pub fn day(named: Day) -> Text {
+  match named {
+    :weekly(weekday) => "{weekday.label}s"
+    :date(date) => "{weekday_of(date).label.first_bytes(3)}, {month_and_day(date)}"
+  }
+}

@@ -1,0 +1,144 @@
+import tasks
+import server/scenarios { TestClient, anonymous, kill, start, wait }
+import ../share/routine { march }
+import ../share/water { slot }
+import ../share/wording
+import ./account { joined }
+import ./apartments { household, keeper }
+import ./main { play }
+import ./roommates { moved_in }
+
+with scenarios
+
+pub const mondays = Day.weekly(:monday)
+pub fn on_march(day: Int) -> Day { :date(march(day)) }
+
+// Reserves for someone who has nothing on those days yet.
+pub fn reserving(days: Days, at: Slot) -> calls.ExportCall<()> {
+  Server.showers.reserve(days, at, [], Seen.of(List<Slot>()))
+}
+
+// Each shower on that day, as in "ann 7:00–7:10".
+pub fn lineup(client: TestClient, day: Day) -> List<Text> {
+  saved = household(client)
+  showers = problems.in_order(saved.schedule.showers_on(day))
+  showers.map(it => "{saved.people.name_of(it.owner)} {wording.span(it.slot)}")
+}
+
+pub fn refusal_of<T: Owned>(client: TestClient, call: calls.ExportCall<T>) -> Text {
+  _ = client.send(call) catch error { return error.message }
+  "It was accepted."
+}
+
+fn seen(slots: List<Slot>) -> Seen<List<Slot>> { Seen.of(slots) }
+
+test "a refusal says who would be left cold, or who has the bathroom" {
+  play(() => {
+    ann = keeper("ann")
+    bo = moved_in("bo", ann)
+    bo.send(reserving([mondays], slot(7, 10, 15)))
+    expect refusal_of(ann, reserving([mondays], slot(7, 0, 10)))
+      == "Mondays: bo would run cold at 7:20, with 5 minutes to go."
+    expect refusal_of(ann, reserving([on_march(8)], slot(7, 25, 6)))
+      == "Mon, Mar 8: You would run cold at 7:30, with 1 minute to go."
+    expect refusal_of(ann, reserving([mondays], slot(7, 9, 2)))
+      == "Mondays: bo has the bathroom 7:10–7:25."
+    expect lineup(ann, on_march(8)) == ["bo 7:10–7:25"]
+  })
+}
+
+test "a shower can be made longer only while there's water for it" {
+  play(() => {
+    ann = keeper("ann")
+    moved_in("bo", ann).send(reserving([mondays], slot(7, 10, 15)))
+    ann.send(reserving([mondays], slot(7, 0, 5)))
+    ann.send(Server.showers.reserve([mondays], slot(7, 0, 6), [], seen([slot(7, 0, 5)])))
+    longer = Server.showers.reserve([mondays], slot(7, 0, 7), [], seen([slot(7, 0, 6)]))
+    expect refusal_of(ann, longer) == "Mondays: bo would run cold at 7:24, with 1 minute to go."
+    expect lineup(ann, mondays) == ["ann 7:00–7:06", "bo 7:10–7:25"]
+  })
+}
+
+test "if one of the days doesn't work, none of them is reserved" {
+  play(() => {
+    ann = keeper("ann")
+    moved_in("bo", ann).send(reserving([on_march(3)], slot(7, 0, 20)))
+    expect ann.send(reserving([on_march(2), on_march(3)], slot(7, 20, 5))) fails _
+    expect lineup(ann, on_march(2)).is_empty()
+  })
+}
+
+test "of four people who race for the tank, just the two that it has water for get it" {
+  play(() => {
+    simulate(only: [], () => {
+      ann = keeper("ann")
+      racers = ["bo", "cy", "di", "ed"].map(name => moved_in(name, ann))
+
+      // Any two of these fit. Three need 30 minutes, and the tank regains 5 at most in between.
+      replies = tasks.map_index(
+        racers.size,
+        i => racers[i].post_call(reserving([mondays], slot(7, i * 10, 10))),
+      )
+      expect replies.count(reply => reply.status() == 200) == 2
+      expect lineup(ann, mondays).size == 2
+    })
+  })
+}
+
+test "the apartment's own clock says what has passed" {
+  play(() => {
+    ann = keeper("ann")
+    wait(3h + 30s)
+    expect refusal_of(ann, reserving([on_march(1)], slot(6, 59, 5)))
+      == "That time has already passed on Mon, Mar 1."
+    expect refusal_of(ann, reserving([on_march(30)], slot(7, 0, 5)))
+      == "You can plan for a date up to 28 days ahead."
+    ann.send(reserving([on_march(1)], slot(7, 0, 5)))
+
+    wait(1m)
+    expect refusal_of(ann, Server.showers.cancel([on_march(1)], seen([slot(7, 0, 5)])))
+      == changed_elsewhere
+    expect refusal_of(ann, reserving([on_march(1)], slot(7, 3, 5)))
+      == "Mon, Mar 1: You already have the bathroom 7:00–7:05."
+    expect lineup(ann, on_march(1)) == ["ann 7:00–7:05"]
+  })
+}
+
+test "a screen that's out of date can't replace or cancel a shower that it hasn't shown" {
+  play(() => {
+    ann = keeper("ann")
+    ann.send(reserving([mondays], slot(7, 0, 5)))
+    expect refusal_of(ann, reserving([mondays], slot(8, 0, 5))) == changed_elsewhere
+    expect refusal_of(ann, Server.showers.cancel([mondays], seen([slot(6, 0, 5)])))
+      == changed_elsewhere
+    ann.send(Server.showers.cancel([mondays], seen([slot(7, 0, 5)])))
+    expect lineup(ann, mondays).is_empty()
+  })
+}
+
+test "nobody can cancel another's shower, and a stranger can't reserve one" {
+  play(() => {
+    ann = keeper("ann")
+    moved_in("bo", ann).send(reserving([mondays], slot(7, 0, 5)))
+    expect ann.send(Server.showers.cancel([mondays], seen([slot(7, 0, 5)]))) fails _
+    ann.send(Server.showers.cancel([mondays, on_march(8)], seen([])))
+
+    shower = reserving([mondays], slot(8, 0, 5))
+    expect refusal_of(joined("mal"), shower) == "You don't live in an apartment."
+    expect anonymous().send(shower) fails e and e.kind is :signed_out
+    keeper("next-door").send(shower)
+    expect lineup(ann, on_march(8)) == ["bo 7:00–7:05"]
+  })
+}
+
+test "a shower outlasts a crash, and the same request isn't refused when it's sent again" {
+  play(() => {
+    ann = keeper("ann")
+    same_call = ann.with_header("idempotency-key", "k1")
+    same_call.send(reserving([mondays], slot(7, 0, 5)))
+    kill()
+    start([])
+    same_call.send(reserving([mondays], slot(7, 0, 5)))
+    expect lineup(ann, mondays) == ["ann 7:00–7:05"]
+  })
+}

@@ -9,6 +9,12 @@ import ./water { Shower, Slot, is_good_morning }
 // `routines` is by roommate's id.
 pub data Schedule { tank: Tank, routines: Map<Text, Routine> = Map() }
 
+pub fn Schedule.new(tank: Tank) -> Schedule {
+  claim every first: Date { result.is_good_from(first) }
+
+  Schedule { tank }
+}
+
 pub fn Schedule.routine_of(self, owner: Str) -> Routine { @routines.get(owner) else Routine {} }
 
 spec fn Schedule.has_shower(self, day: Day, shower: Shower) -> Bool {
@@ -41,6 +47,8 @@ fn showers_of(owner: Str, slots: [Slot]) -> List<Shower> {
 
 // Every morning from `first` on is good, however far ahead it is.
 pub spec fn Schedule.is_good_from(self, first: Date) -> Bool {
+  opaque
+
   every day: Day {
     day.is_before(first) or is_good_morning(@tank, @showers_on(day))
   }

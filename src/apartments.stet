@@ -3,6 +3,7 @@ import calls
 import text_search
 import tzdata
 import server/backend { Tx, User }
+import server/private_rows { Private }
 import ../share/problems { People, Roommate }
 import ../share/schedule { Schedule }
 import ../share/tank { Tank }
@@ -61,10 +62,11 @@ export mutation set_up(
     keeper: tx.user_id,
     roommates: [tx.user_id],
     invitation,
-    schedule: Schedule { tank },
+    schedule: Schedule(tank),
   }
 
-  Home { id: tx.new_id(), apartment }.save(edit db)
+  id = tx.new_id()
+  db.apartments.insert(id, Private(id, apartment))
 }
 
 // The first few zones whose names have these words, as "new york" finds America/New_York.

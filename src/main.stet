@@ -17,7 +17,11 @@ import ./routes
 import ./state { database }
 
 // Only these can look inside a saved apartment. This doesn't cover a copy of one.
-claim never uses private_rows.read_as except [access.find_home, access.invited_home]
+claim never uses private_rows.read_as except [
+  access.find_home,
+  access.invited_home,
+  state.State.rules,
+]
 
 fn main() {
   system.private_file_modes()  // so that this machine's other users can't read what it saves

@@ -2,12 +2,13 @@
 import calls { Seen }
 import server/backend { Tx }
 import ../share/days { Day }
-import ../share/problems
+import ../share/problems { People }
 import ../share/routine { Change, Dates, Days }
 import ../share/water { Slot }
 import ./access { Home }
 import ./apartments
-import ./state { State }
+import ./rules
+import ./state { Apartment, State }
 
 const changed_elsewhere =
   "Your shower has begun or been changed since you saw it. Take another look."
@@ -39,13 +40,32 @@ fn own_showers(home: Home, tx: Tx, days: [Day]) -> List<Slot> {
 }
 
 fn make_change(edit db: State, tx: Tx, take home: Home, change: Change) {
-  now = home.apartment.local_now(tx.now)
-  proposed = home.apartment.schedule.after(tx.user_id, change, now)
-  if home.apartment.schedule.refusal(tx.user_id, change, now) is some(refusal) {
-    people = apartments.people(db, home.apartment, tx.user_id)
+  people = apartments.people(db, home.apartment, tx.user_id)
+  home.apartment = changed(home.apartment, tx.user_id, change, tx.now, people)
+  home.save(edit db)
+}
+
+// Returns the apartment with the owner's change in it, or else tells them why it's refused.
+fn changed(
+  apartment: Apartment,
+  owner: Str,
+  change: Change,
+  at: Moment,
+  people: People,
+) -> Apartment {
+  claim if succeeds { rules.keeps_showers_hot(apartment, result, at) }
+  claim if succeeds { rules.leaves_others_showers(apartment, result, owner) }
+  claim if succeeds {
+    identical(result, Apartment { ..apartment, schedule: result.schedule })
+  }
+
+  claim if succeeds { result.schedule.tank == apartment.schedule.tank }
+
+  now = apartment.local_now(at)
+  proposed = apartment.schedule.after(owner, change, now)
+  if apartment.schedule.refusal(owner, change, now) is some(refusal) {
     fail calls.invalid(problems.explain(refusal, proposed, now.first_morning(), people))
   }
 
-  home.apartment.schedule = proposed
-  home.save(edit db)
+  Apartment { ..copy apartment, schedule: proposed }
 }

@@ -7,6 +7,7 @@ import server/saved_state
 import server/store
 import ../share/days { LocalNow }
 import ../share/schedule { Schedule }
+import ./rules
 
 // A form shows the message that follows each `where`.
 pub type UserName = Text
@@ -26,10 +27,15 @@ pub data Apartment {
   roommates: List<Text>,
   invitation: Text,
   schedule: Schedule,
-} where roommates.has(keeper)
+} where roommates.has(keeper) and schedule.routines.all((id, _) => roommates.has(id))
 
-pub fn Apartment.local_now(self, now: Moment) -> LocalNow {
-  zone = tzdata.load(@time_zone) else panic("the zone was found when the apartment was set up")
+pub fn Apartment.local_now(self, now: Moment) -> LocalNow { local_now(@time_zone, now) }
+
+fn local_now(time_zone: Str, now: Moment) -> LocalNow {
+  // With a claim to go by, the proofs of the rules don't have to look inside the time zone tables.
+  claim 0 <= result.minute < 24 * 60
+
+  zone = tzdata.load(time_zone) else panic("the zone was found when the apartment was set up")
   LocalNow(now, Duration.from_ms(zone.offset_at(now).seconds * 1000))
 }
 
@@ -70,8 +76,68 @@ pub State is saved_state.Stored {
   // saved.
   fn rules(before: State, after: State, edit tx: saved_state.Tx) {
     State { names, apartments: _ } = after
+    (user, now) = (copy tx.user_id, tx.now)
 
-    only_own_name = names.all_changes(before.names, (member_id, _, _) => member_id == tx.user_id)
+    only_own_name = names.all_changes(before.names, (member_id, _, _) => member_id == user)
     tx.guard_rule("nobody can set someone else's name", only_own_name)
+
+    stays_hot = all_changes(before, after, (was, saved) => {
+      rules.keeps_showers_hot(was, saved else return true, now)
+    })
+
+    kept_stays_hot = tx.keeps_rule("no shower overlaps another or runs cold", stays_hot)
+    proved require kept_stays_hot
+
+    only_own_showers =
+      all_edits(before, after, (was, saved) => rules.leaves_others_showers(was, saved, user))
+    kept_only_own_showers =
+      tx.keeps_rule("nobody can change another roommate's showers", only_own_showers)
+    proved require kept_only_own_showers
+
+    past_is_fixed =
+      all_edits(before, after, (was, saved) => rules.keeps_begun_showers(was, saved, now))
+    tx.guard_rule("a shower that has begun is never added, changed or canceled", past_is_fixed)
+
+    only_roommates = all_changes(before, after, (was, saved) => match (was, saved) {
+      (some(earlier), some(later)) => rules.keeps_outsiders_out(earlier, later, user)
+      (some(only), none) | (none, some(only)) => rules.is_only_users(only, user)
+      (none, none) => true
+    })
+
+    kept_only_roommates =
+      tx.keeps_rule("only its roommates can change an apartment", only_roommates)
+    proved require kept_only_roommates
+
+    only_keeper = all_edits(before, after, (was, saved) => rules.respects_keeper(was, saved, user))
+    kept_only_keeper = tx.keeps_rule(
+      "only the keeper can change the tank or the keeper, or remove a roommate",
+      only_keeper,
+    )
+    proved require kept_only_keeper
   }
+}
+
+// Tests each apartment that has changed. It's none before it's set up, and after it's deleted.
+fn all_changes(
+  before: State,
+  after: State,
+  is_allowed: fn(Apartment?, Apartment?) -> Bool,
+) -> Bool {
+  after.apartments.all_changes(
+    before.apartments,
+    (_, was, saved) => is_allowed(opened(was), opened(saved)),
+  )
+}
+
+fn all_edits(before: State, after: State, is_allowed: fn(Apartment, Apartment) -> Bool) -> Bool {
+  all_changes(
+    before,
+    after,
+    (was, saved) => is_allowed(was else return true, saved else return true),
+  )
+}
+
+fn opened(row: Private<Apartment>?) -> Apartment? {
+  stored = try row
+  stored.read(private_rows.read_as(stored.owner))
 }

@@ -1,10 +1,88 @@
 // These tests break each rule in `State.rules` on purpose. The mutations never do, so nothing else
 // would notice if a rule were weakened or removed.
+import time
+import ../share/routine { Change, monday_at, once, weekly }
+import ../share/schedule { planned }
+import ../share/water { slot }
+
+// Ann is the keeper. It's 7:05 on Monday, so her shower has begun and Bo's hasn't.
+fn loft() -> Apartment {
+  Apartment {
+    name: "Loft",
+    time_zone: "UTC",
+    keeper: "ann",
+    roommates: ["ann", "bo", "cy"],
+    invitation: "code",
+    schedule: planned([
+      ("ann", weekly(:monday, slot(7, 0, 10))), ("bo", weekly(:monday, slot(7, 10, 10))),
+    ]),
+  }
+}
+
+// Returns the rule that's broken, or "" if there's none.
+fn broken_by(user_id: Str, make_change: fn(edit State)) -> Text {
+  var before = State {}
+  before.apartments.insert("1", Private("1", loft()))
+  now = time.parse("2027-03-01T07:05:00Z") else panic("that's a time")
+  var after = copy before, tx = saved_state.fake_tx(user_id, now, 0)
+  make_change(edit after)
+  saved_state.run_rules(before, after, edit tx)
+  tx.broken_rule.map(error => "{error.text()}") else ""
+}
+
+fn broken_by_saving(user_id: Str, apartment: Apartment) -> Text {
+  broken_by(user_id, state => state.apartments.put("1", Private("1", apartment)))
+}
+
+fn loft_after(owner: Str, change: Change) -> Apartment {
+  Apartment { ..loft(), schedule: loft().schedule.after(owner, change, monday_at(4, 0)) }
+}
 
 test "nobody can set someone else's name" {
-  user_id = each("ann", "bo")
-  var after = State {}, tx = saved_state.fake_tx(user_id, Moment.epoch(), 0)
-  after.names.put("ann", "Ann")
-  saved_state.run_rules(State {}, after, edit tx)
-  expect (tx.broken_rule is none) == (user_id == "ann")
+  expect broken_by("ann", state => state.names.put("ann", "Ann")) == ""
+  expect broken_by("bo", state => state.names.put("ann", "Ann")).contains("someone else's name")
+}
+
+test "no shower overlaps another or runs cold" {
+  expect broken_by_saving("cy", loft_after("cy", once(8, slot(7, 30, 5)))) == ""
+  spoiling = each(once(8, slot(7, 30, 6)), once(8, slot(7, 19, 1)), weekly(:sunday, slot(7, 0, 21)))
+  expect broken_by_saving("cy", loft_after("cy", spoiling)).contains("runs cold")
+}
+
+test "nobody can change another roommate's showers, not even the keeper" {
+  changed =
+    loft_after("bo", each(weekly(:monday, slot(8, 0, 10)), once(8, none), once(2, slot(8, 0, 5))))
+  expect broken_by_saving("bo", changed) == ""
+  expect broken_by_saving(each("ann", "cy"), changed).contains("another roommate's")
+}
+
+test "a shower that has begun is never added, changed or canceled" {
+  expect broken_by_saving("bo", loft_after("bo", once(1, none))) == ""
+  expect broken_by_saving("ann", loft_after("ann", once(1, each(none, slot(7, 0, 5)))))
+    .contains("has begun")
+  expect broken_by_saving("cy", loft_after("cy", once(1, slot(5, 0, 5)))).contains("has begun")
+  expect broken_by_saving("ann", Apartment { ..loft(), time_zone: "Europe/Paris" })
+    .contains("has begun")
+}
+
+test "only its roommates can change an apartment" {
+  with_di = Apartment { ..loft(), roommates: ["ann", "bo", "cy", "di"] }
+  expect broken_by_saving("di", with_di) == ""
+  expect broken_by_saving(each("ann", "mal"), with_di).contains("only its roommates")
+  expect broken_by_saving("di", Apartment { ..with_di, name: "Di's" })
+    .contains("only its roommates")
+  expect broken_by(each("ann", "mal"), state => state.apartments.remove("1"))
+    .contains("only its roommates")
+}
+
+test "only the keeper can change the tank or the keeper, or remove a roommate" {
+  var bigger = loft()
+  bigger.schedule.tank.capacity = 30
+  changed = each(
+    bigger,
+    Apartment { ..loft(), keeper: "bo" },
+    Apartment { ..loft(), roommates: ["ann", "bo"] },
+  )
+  expect broken_by_saving("ann", changed) == ""
+  expect broken_by_saving("bo", changed).contains("only the keeper")
 }

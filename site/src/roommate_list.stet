@@ -31,8 +31,10 @@ view RoommateRow(household: Household, roommate: Roommate) {
 }
 
 pub view InvitationCard(household: Household) {
-  var origin = site_origin()
+  var origin = ""
   live link = "{@origin}/join/{household.invitation}"
+
+  task find_origin { @origin = browser.window.location.origin }
 
   fn copy_link() {
     if await Clipboard.write(@link) {
@@ -63,5 +65,3 @@ pub view InvitationCard(household: Household) {
     </div>
   </section>
 }
-
-fn site_origin() -> Text { browser.window.location.origin }

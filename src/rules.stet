@@ -1,0 +1,49 @@
+// What any change to an apartment has to keep to. `State.rules` applies these, so no mutation can
+// skip one. In each, `user` is the id of whoever makes the change.
+import ./state { Apartment }
+
+// If the clock is set back, a morning that was over may count again and not work. That mustn't
+// stop people from moving in or out.
+pub fn keeps_showers_hot(before: Apartment?, after: Apartment, now: Moment) -> Bool {
+  spec from = after.local_now(now).first_morning()
+  claim result
+    == (after.schedule.is_good_from(from)
+      or (before is some(earlier) and not earlier.schedule.is_good_from(from)))
+
+  first = after.local_now(now).first_morning()
+  after.schedule.works_from(first)
+    or (before is some(earlier) and not earlier.schedule.works_from(first))
+}
+
+pub fn leaves_others_showers(before: Apartment, after: Apartment, user: Str) -> Bool {
+  after.roommates.all(
+    id => id == user or after.schedule.routines.get(id) == before.schedule.routines.get(id)
+  )
+}
+
+pub fn keeps_begun_showers(before: Apartment, after: Apartment, now: Moment) -> Bool {
+  local = before.local_now(now)
+  first = local.first_morning()
+  after.time_zone == before.time_zone and after.roommates.all(id => {
+    after.schedule.routine_of(id).begun(first, local)
+      == before.schedule.routine_of(id).begun(first, local)
+  })
+}
+
+// Someone who lives there may change it, and anyone else may only move themselves in.
+pub fn keeps_outsiders_out(before: Apartment, after: Apartment, user: Str) -> Bool {
+  if before.roommates.has(user) { return after.roommates.all(id => before.roommates.has(id)) }
+  after == Apartment { ..before, roommates: before.roommates + [Text(user)] }
+}
+
+pub fn respects_keeper(before: Apartment, after: Apartment, user: Str) -> Bool {
+  before.keeper == user
+    or (after.schedule.tank == before.schedule.tank
+      and after.keeper == before.keeper
+      and before.roommates.all(id => id == user or after.roommates.has(id)))
+}
+
+// Whether an apartment may be created or deleted in this state.
+pub fn is_only_users(apartment: Apartment, user: Str) -> Bool {
+  apartment.roommates.all(id => id == user)
+}

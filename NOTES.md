@@ -24,7 +24,7 @@
 ## Other rules
 - A morning runs from 4:00 to 12:00 on the apartment's clock, whose time zone is chosen when it's set up. A shower lasts 1 to 60 minutes, and may start in the minute that another ends.
 - The tank holds 1 to 240 minutes, and regains 1 to 240 minutes an hour. It's full at 4:00, so one that couldn't refill overnight is refused.
-- A shower is reserved either weekly, with no end, or for dates up to 28 days ahead. A plan for a date, such as another time or a skip, takes the place of that person's weekly shower.
+- A shower is reserved either weekly, with no end, or for any of the next 28 mornings. A plan for a date, such as another time or a skip, takes the place of that person's weekly shower.
 - Each roommate has one shower a morning, so reserving again replaces it. Once it has begun it stays, and they may reserve another after it.
 - A change to a weekly shower leaves today as it is if either the old time or the new one has passed.
 - When someone moves out, the invitation link is replaced. If they were the keeper, the roommate who has been there longest takes over. The last one out deletes the apartment.

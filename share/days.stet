@@ -2,8 +2,8 @@
 import time { Date }
 import ./tank { morning_end }
 
-// How far ahead someone can plan for a date. A weekly shower has no end.
-pub const days_ahead = 28
+// How many mornings someone can plan for by date. A weekly shower has no end.
+pub const open_mornings = 28
 
 pub table Weekday | label: Str {
   monday          | "Monday"
@@ -39,7 +39,7 @@ pub fn LocalNow.first_morning(self) -> Date {
   if @minute < morning_end { @today } else { plus_days(@today, 1) }
 }
 
-pub fn LocalNow.last_morning(self) -> Date { plus_days(@today, days_ahead) }
+pub fn LocalNow.last_morning(self) -> Date { plus_days(@first_morning(), open_mornings - 1) }
 
 // The current minute hasn't passed, so someone can reserve a shower and step right in.
 pub fn LocalNow.has_passed(self, date: Date, minute: Int) -> Bool {

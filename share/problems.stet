@@ -1,6 +1,6 @@
 // Explains why a morning doesn't work. `Schedule.refusal` is what decides.
 import time { Date }
-import ./days { Day, Weekday, days_ahead }
+import ./days { Day, Weekday, open_mornings }
 import ./schedule { Refusal, Schedule }
 import ./water { Forecast, Shower }
 import ./wording
@@ -77,7 +77,7 @@ pub fn explain(refusal: Refusal, proposed: Schedule, first: Date, people: People
   match refusal {
     :no_days => "Choose at least one day."
     :has_passed(date) => "That time has already passed on {wording.day(:date(date))}."
-    :too_far_ahead(_) => "You can plan for a date up to {days_ahead} days ahead."
+    :too_far_ahead(_) => "You can only plan by date for the next {open_mornings} mornings."
     :spoils_a_shower => summary(proposed, first, people)
   }
 }

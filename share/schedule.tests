@@ -24,11 +24,11 @@ test "a new or longer shower is refused if a later one would run short" {
 }
 
 test "a weekly shower has to fit around a plan for one date, or skip it" {
-  schedule = planned([("bo", once(29, slot(7, 10, 20)))])
+  schedule = planned([("bo", once(22, slot(7, 10, 20)))])
   mondays = weekly(:monday, slot(7, 0, 5))
   expect schedule.refusal("ann", mondays, dawn) == :spoils_a_shower
-  expect schedule.refusal("ann", Change { ..mondays, skipped: [march(29)] }, dawn) is none
-  expect schedule.refusal("ann", mondays, LocalNow { today: march(29), minute: 720 }) is none
+  expect schedule.refusal("ann", Change { ..mondays, skipped: [march(22)] }, dawn) is none
+  expect schedule.refusal("ann", mondays, LocalNow { today: march(22), minute: 720 }) is none
 }
 
 test "a skipped shower can't be put back once someone else has its water" {
@@ -52,8 +52,8 @@ test "the water that's been used today still counts" {
 test "dates are open from this minute until four weeks ahead" {
   (schedule, now) = (planned([]), monday_at(7, 0))
   expect schedule.refusal("ann", once(1, slot(6, 59, 5)), now) == :has_passed(march(1))
-  expect schedule.refusal("ann", each(once(1, slot(7, 0, 5)), once(29, slot(6, 0, 5))), now) is none
-  expect schedule.refusal("ann", once(30, slot(7, 0, 5)), now) == :too_far_ahead(march(30))
+  expect schedule.refusal("ann", each(once(1, slot(7, 0, 5)), once(28, slot(6, 0, 5))), now) is none
+  expect schedule.refusal("ann", once(29, slot(7, 0, 5)), now) == :too_far_ahead(march(29))
   expect schedule.refusal("ann", once(1, none), monday_at(12, 0)) == :has_passed(march(1))
   expect schedule.refusal("ann", Change { days: [], slot: none }, now) == :no_days
 }

@@ -21,3 +21,15 @@ pub fn day(named: Day) -> Text {
     :date(date) => "{weekday_of(date).label.first_bytes(3)}, {month_and_day(date)}"
   }
 }
+
+// As in "Today", or else "Wednesday".
+pub fn day_name(date: Date, today: Date) -> Text {
+  match time.days_between(today, date) {
+    0 => "Today"
+    1 => "Tomorrow"
+    else => weekday_of(date).label
+  }
+}
+
+// An amount of water, which is rounded down so that nobody counts on more than there is.
+pub fn water(seconds: Int) -> Text { "{seconds / 60} min" }

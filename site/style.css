@@ -26,7 +26,15 @@ fieldset[name=code] { display: contents }
 .welcome h1 + p { color: var(--muted-foreground); font-size: 1.125rem }
 
 .brand { display: flex; align-items: center; gap: 0.5rem; color: inherit; font-weight: 650; text-decoration: none }
-.brand svg { color: var(--primary-text) }
+.brand svg {
+  box-sizing: border-box;
+  width: 1.75rem;
+  height: 1.75rem;
+  padding: 0.25rem;
+  border-radius: 0.5rem;
+  background: var(--primary);
+  color: var(--primary-foreground);
+}
 
 .set-up { width: 100%; max-width: 32rem; margin-inline: auto }
 .emblem { width: 2.5rem; height: 2.5rem; color: var(--primary-text) }
@@ -35,3 +43,36 @@ fieldset[name=code] { display: contents }
 @media (min-width: 56rem) {
   .panels { grid-template-columns: minmax(0, 3fr) minmax(0, 2fr) }
 }
+
+:root { --hot: light-dark(#ea580c, #fb923c); --cold: light-dark(#0369a1, #7dd3fc) }
+
+.week { display: flex; align-items: center; gap: 0.25rem }
+.week [role=tablist] { display: grid; flex: 1; grid-template-columns: repeat(7, minmax(0, 1fr)); gap: 0.5rem; overflow: visible; border: 0; box-shadow: none }
+.week [role=tab] {
+  display: grid;
+  grid-template-columns: minmax(0, 1fr);
+  gap: 0.375rem;
+  height: auto;
+  margin: 0;
+  padding: 0.5rem 0.625rem;
+  border: 1px solid var(--border);
+  border-radius: var(--radius);
+  background: var(--card);
+  box-shadow: none;
+}
+.week [role=tab][aria-selected=true] { border-color: var(--primary); box-shadow: 0 0 0 1px var(--primary) }
+.tile-date b { color: var(--foreground) }
+.tile-time:not(.muted) { color: var(--primary-text); font-weight: 650 }
+@media (max-width: 40rem) {
+  .week { flex-wrap: wrap; justify-content: space-between }
+  .week [role=tablist] { flex-basis: 100%; order: -1; gap: 0.25rem }
+  .week [role=tab] { padding: 0.375rem 0.25rem; font-size: 0.8125rem }
+  .tile-date b { display: block }
+}
+
+.figures { display: grid; grid-template-columns: repeat(3, minmax(0, 1fr)); gap: 0.75rem }
+.figures > div { padding: 0; border: 0 }
+.figures dd { font-size: clamp(1.125rem, 4vw, 1.75rem) }
+
+.list small { white-space: normal }
+.lineup .over p { color: var(--muted-foreground) }

@@ -91,8 +91,8 @@ test "the apartment's own clock says what has passed" {
     wait(3h + 30s)
     expect refusal_of(ann, reserving([on_march(1)], slot(6, 59, 5)))
       == "That time has already passed on Mon, Mar 1."
-    expect refusal_of(ann, reserving([on_march(30)], slot(7, 0, 5)))
-      == "You can plan for a date up to 28 days ahead."
+    expect refusal_of(ann, reserving([on_march(29)], slot(7, 0, 5)))
+      == "You can only plan by date for the next 28 mornings."
     ann.send(reserving([on_march(1)], slot(7, 0, 5)))
 
     wait(1m)

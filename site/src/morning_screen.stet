@@ -1,11 +1,47 @@
-// The first screen.
-import ../../src/apartments
+// The first screen shows one morning: its tank, and who showers when.
+import time { Date }
+import widgets/tabs
+import ../../share/days { LocalNow }
+import ../../share/wording
+import ../../src/apartments { Household }
 import ./layout { Indoors }
+import ./lineup { Figures, Lineup }
+import ./local_time
+import ./tank_chart { TankChart }
+import ./week_strip { WeekStrip }
 
-view MorningScreen() at "/" in Indoors {
+view MorningScreen(edit date: Date? = none) at "/" in Indoors {
   live found = await Server.apartments.mine()
 
   household = @found else return
+  now = local_time.in_zone(household.time_zone)
+  shown = min(max(@date else now.first_morning(), now.first_morning()), now.last_morning())
 
-  <h1>{household.name}</h1>
+  <WeekStrip household={household} now={now} selected={shown} on.select={@date = value}/>
+  <tabs.Panel id="mornings" class="stack">
+    <Morning household={household} date={shown} now={now}/>
+  </tabs.Panel>
+}
+
+view Morning(household: Household, date: Date, now: LocalNow) {
+  live tank = household.schedule.tank
+  live showers = household.schedule.showers_on(:date(date))
+  live minute = if date == now.today { some(now.minute) } else { none }
+
+  <header class="row">
+    <hgroup>
+      <h1>"{wording.day_name(date, now.today)}, {wording.month_and_day(date)}"</h1>
+      <p>"{@showers.size.with_noun("shower", "showers")} at {household.name}"</p>
+    </hgroup>
+  </header>
+  <div class="panels">
+    <section class="card stack" aria-label="Hot water">
+      <Figures tank={@tank} showers={@showers} now={@minute}/>
+      <TankChart tank={@tank} showers={@showers} people={household.people} now={@minute}/>
+    </section>
+    <section class="card stack">
+      <h2>"Who's when"</h2>
+      <Lineup household={household} date={date} now={now}/>
+    </section>
+  </div>
 }

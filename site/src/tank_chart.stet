@@ -1,0 +1,87 @@
+// The tank's level through a morning, over a lane that shows who has the bathroom.
+import ../../share/problems { People, in_order }
+import ../../share/tank { Tank }
+import ../../share/water { Forecast, Shower }
+import ../../share/wording
+import ./plot { Span }
+
+// `now` is the minute to mark, if the morning is today's.
+pub view TankChart(tank: Tank, showers: List<Shower>, people: People, now: Int? = none) {
+  live span = Span.around(showers)
+  live forecast = Forecast(tank, showers)
+  live full = tank.capacity * 60
+
+  <figure class="chart">
+    <div class="scale" aria-hidden="true">
+      <span>"{tank.capacity} min"</span><span>"Cold"</span>
+    </div>
+    <div class="plot">
+      <svg
+        viewBox="{@span.from} 0 {@span.width()} {@full}"
+        preserveAspectRatio="none"
+        role="img"
+        aria-label="Hot water in the tank from {wording.clock(@span.from)} to {wording.clock(@span.until)}"
+      >
+        <linearGradient id="heat" gradientUnits="userSpaceOnUse" x1="0" x2="0" y1="0" y2={@full}>
+          <stop offset="0" class="hot-end"/>
+          <stop offset="1" class="cold-end"/>
+        </linearGradient>
+        for tick in @span.ticks() {
+          <line class="grid-line" x1={tick} x2={tick} y1="0" y2={@full}/>
+        }
+        <polygon class="water" fill="url(#heat)" points={plot.area(tank, @forecast, @span)}/>
+        for i, shower in in_order(showers) key i {
+          slot = shower.slot
+          <rect class="band" x={slot.start} width={slot.minutes} y="0" height={@full}/>
+          cold = @forecast.cold_minutes(slot)
+          if cold > 0 {
+            <rect class="cold-band" x={slot.end() - cold} width={cold} y="0" height={@full}/>
+          }
+        }
+        <polyline class="level" points={plot.line(tank, @forecast, @span)}/>
+      </svg>
+      if now is some(minute) and @span.from <= minute <= @span.until {
+        <div class="now" style.left="{@span.percent_at(minute)}%"><span>"Now"</span></div>
+      }
+    </div>
+    <Lane showers={showers} people={people} span={@span} forecast={@forecast}/>
+    <div class="ticks" aria-hidden="true">
+      for tick in @span.ticks() {
+        <span style.left="{@span.percent_at(tick)}%">{wording.clock(tick)}</span>
+      }
+    </div>
+  </figure>
+}
+
+view Lane(showers: List<Shower>, people: People, span: Span, forecast: Forecast) {
+  <div class="lane">
+    for i, shower in in_order(showers) key i {
+      name = people.name_of(shower.owner)
+      <div
+        class="turn"
+        class.mine={shower.owner == people.me}
+        class.cold={forecast.cold_minutes(shower.slot) > 0}
+        style.left="{span.percent_at(shower.slot.start)}%"
+        style.width="{span.percent_for(shower.slot.minutes)}%"
+        data-tip="{name}, {wording.span(shower.slot)}"
+      >
+        <span>{name.words().list().first() else name}</span>
+      </div>
+    }
+  </div>
+}
+
+// The same line with no labels, small enough to compare a week of mornings.
+pub view Sparkline(tank: Tank, showers: List<Shower>, span: Span) {
+  live forecast = Forecast(tank, showers)
+
+  <svg
+    class="sparkline"
+    viewBox="{span.from} 0 {span.width()} {tank.capacity * 60}"
+    preserveAspectRatio="none"
+    aria-hidden="true"
+  >
+    <polygon class="water" points={plot.area(tank, @forecast, span)}/>
+    <polyline class="level" points={plot.line(tank, @forecast, span)}/>
+  </svg>
+}

@@ -9,10 +9,10 @@ pub fn span(slot: Slot) -> Text { "{clock(slot.start)}–{clock(slot.end())}" }
 
 pub fn minutes(count: Int) -> Text { count.with_noun("minute", "minutes") }
 
+pub fn month(date: Date) -> Str { time.month_names[date.month - 1].first_bytes(3) }
+
 // As in "Mar 8".
-pub fn month_and_day(date: Date) -> Text {
-  "{time.month_names[date.month - 1].first_bytes(3)} {date.day}"
-}
+pub fn month_and_day(date: Date) -> Text { "{month(date)} {date.day}" }
 
 // As in "Mondays" or "Mon, Mar 8".
 pub fn day(named: Day) -> Text {

@@ -76,3 +76,27 @@ fieldset[name=code] { display: contents }
 
 .list small { white-space: normal }
 .lineup .over p { color: var(--muted-foreground) }
+
+.planner { display: grid; gap: 1rem; align-items: start; grid-template-columns: minmax(0, 1fr); max-width: none }
+@media (min-width: 56rem) {
+  .planner { grid-template-columns: 22rem minmax(0, 1fr) }
+}
+.planner .segmented { display: grid; grid-template-columns: 1fr 1fr; width: 100% }
+.planner [role=tablist] { overflow-x: auto }
+.stepper { display: flex; align-items: end; gap: 0.375rem }
+.stepper label { flex: 1 }
+.stepper input { width: 100% }
+
+.cold-text { color: var(--cold) }
+.verdict {
+  --tone: var(--cold);
+  display: flex;
+  gap: 0.625rem;
+  padding: 0.75rem 0.875rem;
+  border-radius: var(--radius);
+  background: color-mix(in srgb, var(--tone) 12%, transparent);
+}
+.verdict.good { --tone: light-dark(#15803d, #4ade80) }
+.verdict > svg { flex: none; width: 1.25rem; height: 1.25rem; color: var(--tone) }
+.verdict .stack, .problems { --gap: 0.25rem }
+.problems { display: grid; gap: var(--gap); margin: 0; padding: 0; list-style: none }

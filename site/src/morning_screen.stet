@@ -1,4 +1,5 @@
 // The first screen shows one morning: its tank, and who showers when.
+import icons { Icon }
 import time { Date }
 import widgets/tabs
 import ../../share/days { LocalNow }
@@ -26,6 +27,7 @@ view MorningScreen(edit date: Date? = none) at "/" in Indoors {
 view Morning(household: Household, date: Date, now: LocalNow) {
   live tank = household.schedule.tank
   live showers = household.schedule.showers_on(:date(date))
+  live mine = household.schedule.routine_of(household.people.me).upcoming(:date(date), now)
   live minute = if date == now.today { some(now.minute) } else { none }
 
   <header class="row">
@@ -33,6 +35,13 @@ view Morning(household: Household, date: Date, now: LocalNow) {
       <h1>"{wording.day_name(date, now.today)}, {wording.month_and_day(date)}"</h1>
       <p>"{@showers.size.with_noun("shower", "showers")} at {household.name}"</p>
     </hgroup>
+    if @mine is none {
+      <a class="button primary end" href="/reserve?date={date}">
+        <Icon name={icons.plus}/>"Reserve a shower"
+      </a>
+    } else {
+      <a class="button end" href="/reserve?date={date}">"Change my shower"</a>
+    }
   </header>
   <div class="panels">
     <section class="card stack" aria-label="Hot water">

@@ -1,0 +1,63 @@
+// What a schedule would look like if a change were saved, and who would suffer for it.
+import icons { Icon }
+import locale
+import widgets/tabs
+import ../../share/days { Day }
+import ../../share/problems { People }
+import ../../share/schedule { Schedule }
+import ../../share/wording
+import ./tank_chart { TankChart }
+
+// Charts one of `days`. Until the reader picks one, that's the first that's spoiled.
+pub view Preview(schedule: Schedule, days: List<Day>, spoiled: List<Day>, people: People) {
+  var picked: Day? = none
+  live shown = if @picked is some(day) and days.has(day) {
+    some(day)
+  } else {
+    spoiled.first() else days.first()
+  }
+
+  day = @shown else return
+
+  <tabs.Tabs
+    id="preview"
+    aria-label="Day to chart"
+    items={days}
+    selected={day}
+    on.select={@picked = value}
+  >
+    view label(tab) {
+      if spoiled.has(tab) { <Icon name={icons.snowflake} class="cold-text"/> }
+      {wording.day(tab)}
+    }
+  </tabs.Tabs>
+  <tabs.Panel id="preview">
+    <TankChart tank={schedule.tank} showers={schedule.showers_on(day)} people={people}/>
+  </tabs.Panel>
+}
+
+// Says what would go wrong, with the days that share a problem put together.
+pub view Problems(schedule: Schedule, spoiled: List<Day>, people: People) {
+  <ul class="problems">
+    for problem, days in by_problem(schedule, spoiled, people) {
+      <li><b>"{locale.list(days)}: "</b>{problem}</li>
+    }
+  </ul>
+}
+
+fn by_problem(schedule: Schedule, spoiled: [Day], people: People) -> Map<Text, List<Text>> {
+  var groups = Map<Text, List<Text>>()
+  for day in spoiled {
+    groups.get_or_insert(problems.on_day(schedule, day, people).join(" "), [])
+      .push(wording.day(day))
+  }
+
+  groups
+}
+
+pub view Verdict(is_good: Bool, children: view()) {
+  <div class="verdict" class.good={is_good} role="status">
+    <Icon name={if is_good { icons.circle_check } else { icons.snowflake }}/>
+    <div class="stack">children()</div>
+  </div>
+}

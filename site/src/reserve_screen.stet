@@ -1,0 +1,103 @@
+// Reserving or changing a shower, with a preview that follows the form.
+import calls { Seen }
+import router
+import time { Date, TimeOfDay }
+import widgets/toasts
+import ../../share/days { Day, LocalNow, Weekday, weekday_of }
+import ../../share/routine { Change, Routine }
+import ../../share/water { Slot }
+import ../../share/wording
+import ../../src/apartments { Household }
+import ../../src/showers
+import ./day_pickers { DatePicker, WeekdayPicker }
+import ./layout { Indoors }
+import ./local_time
+import ./outcome { Outcome, OutcomeChart, OutcomeVerdict }
+import ./slot_fields { SlotDraft, SlotFields }
+
+// The form starts on `date` if there is one, and otherwise on a weekly shower for `weekdays`.
+view ReserveScreen(date: Date? = none, weekdays: List<Weekday> = []) at "/reserve" in Indoors {
+  live found = await Server.apartments.mine()
+
+  household = @found else return
+  now = local_time.in_zone(household.time_zone)
+
+  <title>"Reserve a shower"</title>
+  <h1>"Reserve a shower"</h1>
+  <Planner
+    household={household}
+    now={now}
+    first_date={date}
+    first_weekdays={date.map(it => [weekday_of(it)]) else weekdays}
+  />
+}
+
+view Planner(
+  household: Household,
+  now: LocalNow,
+  first_date: Date?,
+  first_weekdays: List<Weekday>,
+) {
+  var is_weekly = first_date is none
+  var weekdays = first_weekdays
+  var dates: List<Date> = [first_date else now.first_morning()]
+  var draft = first_draft(household, now, first_date, first_weekdays)
+  var skips_clashes = false
+
+  live days: List<Day> = if @is_weekly {
+    @weekdays.map(it => Day.weekly(it))
+  } else {
+    @dates.filter(it => now.first_morning() <= it <= now.last_morning()).map(it => Day.date(it))
+  }
+
+  live outcome = Outcome(household, @days, @draft.slot(), @skips_clashes, now)
+
+  fn reserve() {
+    change = copy @outcome.change
+    slot = change.slot else fail calls.invalid(@draft.problem())
+    await Server.showers.reserve(change.days, slot, change.skipped, Seen.of(@outcome.replacing))
+    toasts.show("You have the shower {wording.span(slot)}.", kind: :success)
+    router.push(if change.days[0] is :date(date) { "/?date={date}" } else { "/" })
+  }
+
+  <form class="planner" data-never-store="" on.submit={await reserve()}>
+    <section class="card stack" aria-label="Days and time">
+      <div class="segmented" role="group" aria-label="How often">
+        <button type="button" aria-pressed={@is_weekly} on.click={@is_weekly = true}>
+          "Every week"
+        </button>
+        <button type="button" aria-pressed={not @is_weekly} on.click={@is_weekly = false}>
+          "On certain dates"
+        </button>
+      </div>
+      if @is_weekly {
+        <WeekdayPicker chosen={edit @weekdays} spoiled={@outcome.spoiled}/>
+      } else {
+        <DatePicker chosen={edit @dates} spoiled={@outcome.spoiled} now={now}/>
+      }
+      <SlotFields draft={edit @draft}/>
+    </section>
+    <section class="card stack" aria-label="Preview">
+      <OutcomeChart outcome={@outcome}/>
+      if @draft.slot() is none {
+        <p class="alert" role="status">{@draft.problem()}</p>
+      } else {
+        <OutcomeVerdict outcome={@outcome} skips_clashes={edit @skips_clashes}/>
+      }
+      <div class="row">
+        <button class="primary" disabled={not @outcome.can_save()}>"Reserve"</button>
+        <button type="button" class="ghost" on.click={router.return_to("/")}>"Cancel"</button>
+      </div>
+    </section>
+  </form>
+}
+
+// Starts from the shower that's being changed, or else from another of the reader's.
+fn first_draft(household: Household, now: LocalNow, date: Date?, weekdays: [Weekday]) -> SlotDraft {
+  routine = household.schedule.routine_of(household.people.me)
+  day = date.map(it => Day.date(it)) else weekdays.first().map(it => Day.weekly(it))
+  current = if day is some(known) { routine.upcoming(known, now) } else { none }
+  SlotDraft.of(current
+    else routine.weekly.values().first()
+    else Slot { start: 7 * 60, minutes: 10 })
+}

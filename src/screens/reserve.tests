@@ -1,0 +1,137 @@
+import test_tabs { BrowserTab, css }
+import server/scenarios { TestClient, becomes_true, wait }
+import ../../share/water { slot }
+import ../apartments { keeper }
+import ../main { play }
+import ../roommates { moved_in }
+import ../showers { lineup, mondays, on_march, reserving }
+
+with scenarios, test_tabs
+
+// The tank holds 20 minutes, and regains one in every two. Bo takes 15 at 7:10 on Mondays.
+fn ann_and_bo() -> (TestClient, TestClient) {
+  ann = keeper("ann")
+  bo = moved_in("bo", ann)
+  bo.send(reserving([mondays], slot(7, 10, 15)))
+  (ann, bo)
+}
+
+fn ask_for(tab: BrowserTab, start: Str, minutes: Str) {
+  tab.type("Start at", start)
+  tab.type("Minutes in the shower", minutes)
+}
+
+fn verdict(tab: BrowserTab) -> List<Text> { tab.texts(css(".verdict p, .verdict li")) }
+
+test "the preview shows who would run cold, until the shower is short enough" {
+  play(() => {
+    (ann, _) = ann_and_bo()
+    tab = ann.open_tab("/reserve")
+    expect tab.is_disabled("Reserve")
+    tab.click("Monday")
+    tab.click("Tuesday")
+    ask_for(tab, "07:00", "8")
+    expect verdict(tab) == ["Mondays: bo would run cold at 7:23, with 2 minutes to go."]
+    expect tab.attribute(css(".plot .level"), "points")
+      == "390,0 420,0 428,480 430,420 443,1200 445,1200 485,0 510,0"
+    expect tab.attribute(css(".cold-band"), "x") == "443"
+      and tab.attribute(css(".cold-band"), "width") == "2"
+    expect tab.texts(css(".turn.cold")) == ["bo"] and tab.texts(css(".spoiled")) == ["Mon"]
+    expect tab.is_disabled("Reserve")
+
+    tab.click("Tuesdays")
+    expect tab.texts(css(".turn")) == ["ann"]
+
+    for _ in 0..2 { tab.click("A minute shorter") }
+    expect verdict(tab) == ["Everyone stays warm."]
+    tab.click("Reserve")
+    expect tab.is_visible("You have the shower 7:00–7:06.")
+    expect lineup(ann, on_march(22)) == ["ann 7:00–7:06", "bo 7:10–7:25"]
+    expect lineup(ann, on_march(23)) == ["ann 7:00–7:06"]
+  })
+}
+
+test "a shower is reserved for certain dates, and then one of them is changed" {
+  play(() => {
+    (ann, _) = ann_and_bo()
+    tab = ann.open_tab("/?date=2027-03-08")
+    tab.click("Reserve a shower")
+    tab.click("Mon, Mar 15")
+    ask_for(tab, "07:20", "5")
+    expect verdict(tab) == ["Mon, Mar 8 and Mon, Mar 15: bo has the bathroom 7:10–7:25."]
+    tab.click("Five minutes later")
+    tab.click("Reserve")
+    expect tab.is_visible("Monday, Mar 8")
+
+    tab.click("Change my shower")
+    expect tab.value("Start at").starts_with("07:25") and tab.value("Minutes in the shower") == "5"
+    ask_for(tab, "08:00", "10")
+    expect verdict(tab) == ["Everyone stays warm.", "This takes the place of your 7:25–7:30."]
+    tab.click("Reserve")
+    expect [1, 8, 15].map(day => lineup(ann, on_march(day))[1..].join(""))
+      == ["", "ann 8:00–8:10", "ann 7:25–7:30"]
+  })
+}
+
+test "a weekly shower can skip the date that someone else has" {
+  play(() => {
+    (ann, bo) = ann_and_bo()
+    bo.send(reserving([on_march(10)], slot(7, 10, 20)))
+    ann.send(reserving([on_march(17)], slot(9, 0, 5)))
+    tab = ann.open_tab("/reserve?weekdays=wednesday")
+    ask_for(tab, "07:00", "10")
+    expect verdict(tab) == ["Wed, Mar 10: bo would run cold at 7:20, with 10 minutes to go."]
+    tab.click("Skip Mar 10")
+    expect verdict(tab) == ["Everyone stays warm.", "It won't change your plans for Mar 17."]
+    tab.click("Reserve")
+    expect [3, 10, 17].flat_map(day => lineup(ann, on_march(day)))
+      == ["ann 7:00–7:10", "bo 7:10–7:30", "ann 9:00–9:05"]
+  })
+}
+
+test "a length or a time that can't be reserved is explained" {
+  play(() => {
+    (ann, _) = ann_and_bo()
+    wait(2h + 1m)
+    tab = ann.open_tab("/reserve?date=2027-03-01")
+    for (start, minutes, message) in [
+      ("09:00", "", "Enter a length from 1 to 60 minutes."),
+      ("09:00", "61", "Enter a length from 1 to 60 minutes."),
+      ("11:55", "6", "Choose a time that starts from 4:00 on and ends by 12:00."),
+      ("03:59", "5", "Choose a time that starts from 4:00 on and ends by 12:00."),
+      ("06:00", "5", "That time has already passed on Mon, Mar 1."),
+    ] {
+      ask_for(tab, start, minutes)
+      expect tab.is_visible(message) and tab.is_disabled("Reserve")
+    }
+  })
+}
+
+test "of two people who both see enough water, the second is told why there isn't" {
+  play(() => {
+    (ann, bo) = ann_and_bo()
+    tab = ann.open_tab("/reserve?weekdays=friday")
+    ask_for(tab, "07:00", "10")
+    tab.set_network(:late_request(2s))
+    tab.click("Reserve")
+    bo.send(reserving([:weekly(:friday)], slot(7, 10, 11)))
+    expect becomes_true(
+      10s,
+      () => tab.texts(css(".form-error"))
+        == ["Fridays: bo would run cold at 7:20, with 1 minute to go."],
+    )
+    expect lineup(ann, on_march(5)) == ["bo 7:10–7:21"]
+  })
+}
+
+test "a shower is reserved with no error, whatever the network does" {
+  play(() => {
+    (ann, _) = ann_and_bo()
+    tab = ann.open_tab("/reserve?weekdays=friday")
+    tab.set_network(each(:lost_request(1), :lost_reply(1), :repeat(5s)))
+    tab.click("Reserve")
+    expect becomes_true(45s, () => tab.is_visible("You have the shower 7:00–7:10."))
+    wait(10s)
+    expect lineup(ann, on_march(5)) == ["ann 7:00–7:10"]
+  })
+}

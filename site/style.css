@@ -100,3 +100,7 @@ fieldset[name=code] { display: contents }
 .verdict > svg { flex: none; width: 1.25rem; height: 1.25rem; color: var(--tone) }
 .verdict .stack, .problems { --gap: 0.25rem }
 .problems { display: grid; gap: var(--gap); margin: 0; padding: 0; list-style: none }
+
+.offer { --gap: 0.625rem; padding: 0.875rem; border-radius: var(--radius); background: color-mix(in srgb, var(--hot) 9%, transparent) }
+.offer input { width: 100% }
+.offer button { background: var(--card); border: 1px solid var(--input) }

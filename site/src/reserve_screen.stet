@@ -10,6 +10,7 @@ import ../../share/wording
 import ../../src/apartments { Household }
 import ../../src/showers
 import ./day_pickers { DatePicker, WeekdayPicker }
+import ./latest_offer { LatestOffer }
 import ./layout { Indoors }
 import ./local_time
 import ./outcome { Outcome, OutcomeChart, OutcomeVerdict }
@@ -39,8 +40,8 @@ view Planner(
   first_weekdays: List<Weekday>,
 ) {
   var is_weekly = first_date is none
-  var weekdays = first_weekdays
-  var dates: List<Date> = [first_date else now.first_morning()]
+  var weekdays = Weekday.all.filter(it => first_weekdays.has(it))
+  var dates: List<Date> = first_date.map(it => [it]) else []
   var draft = first_draft(household, now, first_date, first_weekdays)
   var skips_clashes = false
 
@@ -61,7 +62,7 @@ view Planner(
   }
 
   <form class="planner" data-never-store="" on.submit={await reserve()}>
-    <section class="card stack" aria-label="Days and time">
+    <div class="card stack">
       <div class="segmented" role="group" aria-label="How often">
         <button type="button" aria-pressed={@is_weekly} on.click={@is_weekly = true}>
           "Every week"
@@ -76,8 +77,15 @@ view Planner(
         <DatePicker chosen={edit @dates} spoiled={@outcome.spoiled} now={now}/>
       }
       <SlotFields draft={edit @draft}/>
-    </section>
-    <section class="card stack" aria-label="Preview">
+      <LatestOffer
+        household={household}
+        days={@days}
+        minutes={@draft.length()}
+        now={now}
+        on.accept={@draft = SlotDraft.of(value)}
+      />
+    </div>
+    <div class="card stack">
       <OutcomeChart outcome={@outcome}/>
       if @draft.slot() is none {
         <p class="alert" role="status">{@draft.problem()}</p>
@@ -88,7 +96,7 @@ view Planner(
         <button class="primary" disabled={not @outcome.can_save()}>"Reserve"</button>
         <button type="button" class="ghost" on.click={router.return_to("/")}>"Cancel"</button>
       </div>
-    </section>
+    </div>
   </form>
 }
 

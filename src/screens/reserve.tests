@@ -89,6 +89,28 @@ test "a weekly shower can skip the date that someone else has" {
   })
 }
 
+test "the latest start is offered, follows a roommate's change, and can be reserved" {
+  play(() => {
+    (ann, bo) = ann_and_bo()
+    tab = ann.open_tab("/reserve?weekdays=monday&weekdays=friday")
+    expect tab.is_visible("The latest you can start is 7:50.")
+    tab.type("I have to be out by", "07:40")
+    expect tab.is_visible("The latest you can start is 6:50.")
+
+    bo.send(reserving([on_march(12)], slot(6, 50, 5)))
+    expect becomes_true(5s, () => tab.is_visible("The latest you can start is 6:40."))
+    wait(1s)
+    tab.click("Use it")
+    tab.click("Reserve")
+    expect lineup(ann, on_march(12)) == ["ann 6:40–6:50", "bo 6:50–6:55"]
+
+    tab.visit("/reserve?weekdays=sunday")
+    tab.type("Minutes in the shower", "21")
+    expect tab.has_text(css(".offer"), "No start gets you out by then")
+      and not tab.is_visible("Use it")
+  })
+}
+
 test "a length or a time that can't be reserved is explained" {
   play(() => {
     (ann, _) = ann_and_bo()

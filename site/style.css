@@ -42,6 +42,7 @@ fieldset[name=code] { display: contents }
 .panels { display: grid; gap: 1rem; align-items: start; grid-template-columns: minmax(0, 1fr) }
 @media (min-width: 56rem) {
   .panels { grid-template-columns: minmax(0, 3fr) minmax(0, 2fr) }
+  .panels.even { grid-template-columns: repeat(2, minmax(0, 1fr)) }
 }
 
 :root { --hot: light-dark(#ea580c, #fb923c); --cold: light-dark(#0369a1, #7dd3fc) }
@@ -104,3 +105,7 @@ fieldset[name=code] { display: contents }
 .offer { --gap: 0.625rem; padding: 0.875rem; border-radius: var(--radius); background: color-mix(in srgb, var(--hot) 9%, transparent) }
 .offer input { width: 100% }
 .offer button { background: var(--card); border: 1px solid var(--input) }
+
+.plans li { align-items: center; min-height: 3rem; gap: 0.25rem 0.5rem }
+.plans .when { flex: none; width: 5.75rem }
+.pair { display: grid; grid-template-columns: repeat(auto-fit, minmax(9rem, 1fr)); gap: 1rem }

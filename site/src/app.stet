@@ -6,6 +6,7 @@ import ./account_screen
 import ./apartment_screen
 import ./join_screen
 import ./morning_screen
+import ./my_showers_screen
 import ./reserve_screen
 import ./reset_screens
 import ./sign_in { Welcome }

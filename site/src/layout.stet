@@ -63,6 +63,9 @@ view Navigation() {
     <a href="/" aria-current={if @section == "" { "page" }}>
       <Icon name={icons.sunrise}/>"Mornings"
     </a>
+    <a href="/my-showers" aria-current={if @section == "my-showers" { "page" }}>
+      <Icon name={icons.calendar_clock}/>"My showers"
+    </a>
     <a href="/apartment" aria-current={if @section == "apartment" { "page" }}>
       <Icon name={icons.house}/>"Apartment"
     </a>

@@ -5,6 +5,7 @@ import widgets/tabs
 import ../../share/days { LocalNow }
 import ../../share/wording
 import ../../src/apartments { Household }
+import ./cancel_button { CancelButton }
 import ./layout { Indoors }
 import ./lineup { Figures, Lineup }
 import ./local_time
@@ -20,7 +21,7 @@ view MorningScreen(edit date: Date? = none) at "/" in Indoors {
 
   <WeekStrip household={household} now={now} selected={shown} on.select={@date = value}/>
   <tabs.Panel id="mornings" class="stack">
-    <Morning household={household} date={shown} now={now}/>
+    <Morning key={shown.day_number()} household={household} date={shown} now={now}/>
   </tabs.Panel>
 }
 
@@ -35,13 +36,16 @@ view Morning(household: Household, date: Date, now: LocalNow) {
       <h1>"{wording.day_name(date, now.today)}, {wording.month_and_day(date)}"</h1>
       <p>"{@showers.size.with_noun("shower", "showers")} at {household.name}"</p>
     </hgroup>
-    if @mine is none {
-      <a class="button primary end" href="/reserve?date={date}">
-        <Icon name={icons.plus}/>"Reserve a shower"
-      </a>
-    } else {
-      <a class="button end" href="/reserve?date={date}">"Change my shower"</a>
-    }
+    <div class="row end">
+      if @mine is some(slot) {
+        <CancelButton class="ghost" day={:date(date)} slot={slot}>"Skip this morning"</CancelButton>
+        <a class="button primary" href="/reserve?date={date}">"Change my shower"</a>
+      } else {
+        <a class="button primary" href="/reserve?date={date}">
+          <Icon name={icons.plus}/>"Reserve a shower"
+        </a>
+      }
+    </div>
   </header>
   <div class="panels">
     <section class="card stack" aria-label="Hot water">

@@ -1,0 +1,48 @@
+// Frees all of the reader's showers between two dates.
+import calls { Seen }
+import time { Date }
+import widgets/toasts
+import ../../share/days { Day, LocalNow }
+import ../../share/routine { Routine }
+import ../../share/wording
+import ../../src/showers
+import ./layout { Field }
+
+pub view AwayForm(routine: Routine, now: LocalNow) {
+  live first = now.first_morning()
+  live last = now.last_morning()
+
+  fn free_showers(from: Date, until: Date) {
+    if until < from {
+      fail calls.invalid("That's before the first morning.", field: "until")
+    }
+
+    if until > @last {
+      fail calls.invalid("You can plan as far as {wording.month_and_day(@last)}.", field: "until")
+    }
+
+    dates = @first.through(@last).filter(date => from <= date <= until)
+    days = dates.map(date => Day.date(date)).filter(day => routine.upcoming(day, now) is not none)
+    if days.is_empty() { fail calls.invalid("You have no showers on those mornings.") }
+    await Server.showers.cancel(days, Seen.of(routine.upcoming_on(days, now)))
+    toasts.show("You've freed {days.size.with_noun("shower", "showers")}.", kind: :success)
+  }
+
+  <form
+    class="card"
+    on.submit={
+      await free_showers(form)
+      form.reset()
+    }
+  >
+    <hgroup>
+      <h2>"Going away?"</h2>
+      <p>"Leave your hot water to the others. Your weekly showers carry on when you're back."</p>
+    </hgroup>
+    <div class="pair">
+      <Field label="First morning away" name="from" type="date" required/>
+      <Field label="Last morning away" name="until" type="date" required/>
+    </div>
+    <button>"Free my showers"</button>
+  </form>
+}

@@ -1,0 +1,144 @@
+// The reader's own showers: their usual week, and the dates that differ from it.
+import calls { Seen }
+import icons { Icon }
+import time { Date }
+import ../../share/days { Day, LocalNow, Weekday, weekday_of }
+import ../../share/routine { Routine }
+import ../../share/water { Slot }
+import ../../share/wording
+import ../../src/showers
+import ./away_form { AwayForm }
+import ./cancel_button { CancelButton }
+import ./layout { Indoors }
+import ./local_time
+import ../../src/apartments
+
+view MyShowersScreen() at "/my-showers" in Indoors {
+  live found = await Server.apartments.mine()
+
+  household = @found else return
+  now = local_time.in_zone(household.time_zone)
+  routine = household.schedule.routine_of(household.people.me)
+
+  <title>"My showers"</title>
+  <header>
+    <h1>"My showers"</h1>
+    <a class="button primary" href="/reserve"><Icon name={icons.plus}/>"Reserve a shower"</a>
+  </header>
+  <div class="panels even">
+    <section class="card stack">
+      <h2>"Every week"</h2>
+      <ul class="list plans weekly">
+        for weekday in Weekday.all {
+          <WeeklyRow weekday={weekday} slot={routine.weekly.get(weekday)}/>
+        }
+      </ul>
+    </section>
+    <div class="stack">
+      <DatedPlans routine={routine} now={now}/>
+      <AwayForm routine={routine} now={now}/>
+    </div>
+  </div>
+}
+
+view WeeklyRow(weekday: Weekday, slot: Slot?) {
+  live days = wording.day(:weekly(weekday))
+
+  <li>
+    <span class="when">{weekday.label}</span>
+    if slot is some(usual) {
+      <div><b>{wording.span(usual)}</b></div>
+      <a
+        class="button ghost small"
+        aria-label="Change {@days}"
+        href="/reserve?weekdays={weekday.name}"
+      >
+        "Change"
+      </a>
+      <CancelButton
+        class="ghost small"
+        aria-label="Cancel {@days}"
+        day={:weekly(weekday)}
+        slot={usual}
+      >
+        "Cancel"
+      </CancelButton>
+    } else {
+      <div class="muted">"None"</div>
+      <a
+        class="button ghost small"
+        aria-label="Add {@days}"
+        href="/reserve?weekdays={weekday.name}"
+      >
+        "Add"
+      </a>
+    }
+  </li>
+}
+
+view DatedPlans(routine: Routine, now: LocalNow) {
+  live dates = routine.dated.keys().filter(date => can_still_change(routine, date, now)).sorted()
+
+  <section class="card stack">
+    <h2>"On certain dates"</h2>
+    if @dates.is_empty() {
+      <p class="muted">
+        "Showers that you reserve, move or skip for one date will be listed here."
+      </p>
+    } else {
+      <ul class="list plans dated">
+        for date in @dates key date.day_number() {
+          <DatedRow
+            date={date}
+            slot={routine.upcoming(:date(date), now)}
+            usual={usual_to_come(routine, date, now)}
+          />
+        }
+      </ul>
+    }
+  </section>
+}
+
+// The weekly shower that someone could go back to. They can't once they've had one that morning.
+fn usual_to_come(routine: Routine, date: Date, now: LocalNow) -> Slot? {
+  usual = try routine.weekly.get(weekday_of(date))
+  if now.has_passed(date, usual.start) or not routine.begun(date, now).is_empty() {
+    none
+  } else {
+    usual
+  }
+}
+
+fn can_still_change(routine: Routine, date: Date, now: LocalNow) -> Bool {
+  routine.upcoming(:date(date), now) is not none or usual_to_come(routine, date, now) is not none
+}
+
+view DatedRow(date: Date, slot: Slot?, usual: Slot?) {
+  live day = Day.date(date)
+  live name = wording.day(@day)
+  live seen: List<Slot> = slot.map(it => [it]) else []
+
+  <li>
+    <a class="when" href="/?date={date}">{@name}</a>
+    <div>
+      if slot is some(planned) { <b>{wording.span(planned)}</b> } else { "Skipped" }
+      if usual is some(weekly) { <small>"Usually {wording.span(weekly)}"</small> }
+    </div>
+    if usual is some(weekly) {
+      <button
+        class="ghost small"
+        aria-label="Back to usual on {@name}"
+        on.click={await Server.showers.reserve([@day], weekly, [], Seen.of(@seen))}
+      >
+        "Back to usual"
+      </button>
+    } else if slot is some(planned) {
+      <a class="button ghost small" aria-label="Change {@name}" href="/reserve?date={date}">
+        "Change"
+      </a>
+      <CancelButton class="ghost small" aria-label="Cancel {@name}" day={@day} slot={planned}>
+        "Cancel"
+      </CancelButton>
+    }
+  </li>
+}

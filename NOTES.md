@@ -19,7 +19,7 @@
 - **A visitor** can create an account, sign in and reset a password.
 - **Someone with an account** can set up an apartment, or join one by its invitation link. The link shows them only the apartment's name and its keeper's. They live in one apartment at a time.
 - **A roommate** sees the tank, everyone's showers and the invitation link. They reserve, change and cancel their own showers, and can move out. They see each other's names, but not email addresses.
-- **The keeper** is the roommate who set up the apartment, until they hand that on. They can also replace the invitation link.
+- **The keeper** is the roommate who set up the apartment, until they hand that on. They can also rename it and replace its invitation link.
 
 ## Other rules
 - A morning runs from 4:00 to 12:00 on the apartment's clock, whose time zone is chosen when it's set up. A shower lasts 1 to 60 minutes, and may start in the minute that another ends.

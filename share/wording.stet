@@ -33,3 +33,14 @@ pub fn day_name(date: Date, today: Date) -> Text {
 
 // An amount of water, which is rounded down so that nobody counts on more than there is.
 pub fn water(seconds: Int) -> Text { "{seconds / 60} min" }
+
+// As in "40 min", "2 h" or "1 h 15 min".
+pub fn duration(length: Int) -> Text {
+  match (length / 60, length % 60) {
+    (0, rest) => "{rest} min"
+    (hours, 0) => "{hours} h"
+    (hours, rest) => "{hours} h {rest} min"
+  }
+}
+
+expect [40, 120, 75].map(duration) == ["40 min", "2 h", "1 h 15 min"]

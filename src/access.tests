@@ -29,6 +29,8 @@ const only_for_keepers = """
   /_calls/roommates/* except /_calls/roommates/invitation /_calls/roommates/move_in
   """
 
+const apartment_settings = "/_calls/apartments/update"
+
 // This is called for each of two apartments, on one server.
 fn set_up_apartment(name: Str) -> Customer {
   signed_out = joined("old-{name}")
@@ -40,7 +42,11 @@ fn set_up_apartment(name: Str) -> Customer {
   second.send(Server.showers.cancel([on_march(2)], Seen.of([slot(7, 10, 10)])))
   Customer {
     people: [first, copy second],
-    refused: [(signed_out, "/_calls/account/my_name"), (second, only_for_keepers)],
+    refused: [
+      (signed_out, "/_calls/account/my_name"),
+      (copy second, only_for_keepers),
+      (second, apartment_settings),
+    ],
   }
 }
 

@@ -1,5 +1,5 @@
-// Setting up an apartment, and what its roommates see of it.
-import calls
+// Setting up an apartment and its tank, and what its roommates see of it.
+import calls { Edit }
 import text_search
 import tzdata
 import server/backend { Tx, User }
@@ -9,6 +9,7 @@ import ../share/schedule { Schedule }
 import ../share/tank { Tank }
 import ./access { Home }
 import ./account
+import ./rules
 import ./state { Apartment, State }
 
 pub type ApartmentName = state.ApartmentName
@@ -67,6 +68,35 @@ export mutation set_up(
 
   id = tx.new_id()
   db.apartments.insert(id, Private(id, apartment))
+}
+
+pub data Details { name: ApartmentName, tank: Tank }
+
+export mutation update(edit db: State, edit tx: Tx, details: Edit<Details>) -> Details {
+  var home = access.kept_home(db, tx.user_id)
+  entered = details.over(Details { name: home.apartment.name, tank: home.apartment.schedule.tank })
+  readers = people(db, home.apartment, tx.user_id)
+  home.apartment = with_details(home.apartment, entered, tx.now, readers)
+  home.save(edit db)
+  entered
+}
+
+// A smaller or slower tank is refused if it would leave a reserved shower short.
+fn with_details(apartment: Apartment, details: Details, at: Moment, readers: People) -> Apartment {
+  claim if succeeds { rules.keeps_showers_hot(apartment, result, at) }
+  claim if succeeds {
+    rules.leaves_others_showers(apartment, result, apartment.keeper)
+  }
+
+  claim if succeeds { identical(result.roommates, apartment.roommates) }
+
+  first = apartment.local_now(at).first_morning()
+  schedule = Schedule { ..copy apartment.schedule, tank: details.tank }
+  if not schedule.works_from(first) {
+    fail calls.invalid(problems.summary(schedule, first, readers))
+  }
+
+  Apartment { ..copy apartment, name: details.name, schedule }
 }
 
 // The first few zones whose names have these words, as "new york" finds America/New_York.

@@ -39,6 +39,7 @@ pub fn keeps_outsiders_out(before: Apartment, after: Apartment, user: Str) -> Bo
 pub fn respects_keeper(before: Apartment, after: Apartment, user: Str) -> Bool {
   before.keeper == user
     or (after.schedule.tank == before.schedule.tank
+      and after.name == before.name
       and after.keeper == before.keeper
       and before.roommates.all(id => id == user or after.roommates.has(id)))
 }

@@ -80,6 +80,7 @@ test "only the keeper can change the tank or the keeper, or remove a roommate" {
   bigger.schedule.tank.capacity = 30
   changed = each(
     bigger,
+    Apartment { ..loft(), name: "Bo's" },
     Apartment { ..loft(), keeper: "bo" },
     Apartment { ..loft(), roommates: ["ann", "bo"] },
   )

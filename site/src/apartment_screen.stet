@@ -2,6 +2,7 @@
 import ../../src/apartments
 import ./layout { Indoors }
 import ./roommate_list { InvitationCard, RoommateList }
+import ./tank_settings { TankSettings }
 
 view ApartmentScreen() at "/apartment" in Indoors {
   live found = await Server.apartments.mine()
@@ -13,7 +14,8 @@ view ApartmentScreen() at "/apartment" in Indoors {
     <h1>{household.name}</h1>
     <p>"Its clock is on {household.time_zone.replace("_", " ")} time."</p>
   </hgroup>
-  <div class="panels">
+  <div class="panels even">
+    <TankSettings household={household}/>
     <div class="stack">
       <RoommateList household={household}/>
       <InvitationCard household={household}/>

@@ -1,0 +1,81 @@
+// The tank's numbers. The keeper can edit them, and sees beforehand whom that would leave cold.
+import editing { Draft }
+import widgets/toasts
+import ../../share/problems
+import ../../share/schedule { Schedule }
+import ../../share/tank { Tank }
+import ../../share/wording
+import ../../src/apartments { Details, Household }
+import ./layout { Field }
+import ./local_time
+import ./preview { Preview, Problems, Verdict }
+import ./set_up { capacity_hint, capacity_label, recovery_hint, recovery_label }
+
+pub view TankSettings(household: Household) {
+  <section class="card stack">
+    <h2>"The tank"</h2>
+    <TankFigures tank={household.schedule.tank}/>
+    if household.people.me == household.keeper {
+      <DetailsForm household={household}/>
+    } else {
+      <p class="muted">
+        "If these seem wrong, tell {household.people.name_of(household.keeper)}, who keeps them."
+      </p>
+    }
+  </section>
+}
+
+view TankFigures(tank: Tank) {
+  <dl class="stats figures">
+    <div><dt>"Holds"</dt><dd>"{tank.capacity} min"</dd></div>
+    <div><dt>"Regains an hour"</dt><dd>"{tank.recovery} min"</dd></div>
+    <div>
+      <dt>"Empty to full"</dt>
+      <dd>{wording.duration((tank.capacity * 60).ceil_div(tank.recovery))}</dd>
+    </div>
+  </dl>
+}
+
+view DetailsForm(household: Household) {
+  var draft = Draft.of(Details { name: household.name, tank: household.schedule.tank })
+  live proposed = Schedule {
+    ..household.schedule,
+    tank: @draft.tank.value() else household.schedule.tank,
+  }
+
+  live spoiled =
+    problems.spoiled_days(@proposed, local_time.in_zone(household.time_zone).first_morning())
+
+  <form
+    edits={edit @draft}
+    key={household.keeper}
+    on.submit={
+      await Server.apartments.update(form)
+      toasts.show("Saved.", kind: :success)
+    }
+  >
+    <Field
+      label={capacity_label}
+      hint={capacity_hint}
+      type="number"
+      value={edit @draft.tank.capacity}
+      required
+    />
+    <Field
+      label={recovery_label}
+      hint={recovery_hint}
+      type="number"
+      value={edit @draft.tank.recovery}
+      required
+    />
+    <Field label="Apartment name" value={edit @draft.name} required/>
+    if not @spoiled.is_empty() {
+      <Preview schedule={@proposed} days={@spoiled} spoiled={@spoiled} people={household.people}/>
+      <Verdict is_good={false}>
+        <Problems schedule={@proposed} spoiled={@spoiled} people={household.people}/>
+        <p>"You can save this once those mornings' showers have been moved or shortened."</p>
+      </Verdict>
+    }
+    <button class="primary" disabled={not @spoiled.is_empty()}>"Save"</button>
+  </form>
+}

@@ -21,6 +21,16 @@ spec fn Schedule.has_shower(self, day: Day, shower: Shower) -> Bool {
   @routines.get(shower.owner) is some(routine) and routine.slots_on(day).has(shower.slot)
 }
 
+// The same showers as `showers_on`, for proofs, whose lists have no limit on their size.
+spec fn Schedule.reserved(self, day: Day) -> [Shower] {
+  opaque
+
+  claim every shower: Shower { result.has(shower) == @has_shower(day, shower) }
+
+  @routines.entry_list()
+    .flat_map(entry => entry.value.slots_on(day).map(slot => Shower { owner: entry.key, slot }))
+}
+
 // Everyone's showers on this day, in no particular order.
 pub fn Schedule.showers_on(self, day: Day) -> List<Shower> {
   claim every shower: Shower { result.has(shower) == @has_shower(day, shower) }
@@ -50,7 +60,7 @@ pub spec fn Schedule.is_good_from(self, first: Date) -> Bool {
   opaque
 
   every day: Day {
-    day.is_before(first) or is_good_morning(@tank, @showers_on(day))
+    day.is_before(first) or is_good_morning(@tank, @reserved(day))
   }
 }
 
@@ -71,9 +81,11 @@ pub fn Schedule.planned_dates(self, first: Date) -> Set<Date> {
 }
 
 pub fn Schedule.works_on(self, day: Day) -> Bool {
-  claim result == is_good_morning(@tank, @showers_on(day))
+  claim result == is_good_morning(@tank, @reserved(day))
 
-  water.works(@tank, @showers_on(day))
+  showers = @showers_on(day)
+  proof water.same_showers(@tank, showers, @reserved(day))
+  water.works(@tank, showers)
 }
 
 // There's no end to the dates, but one that nobody has a plan for is just like its weekday.
@@ -89,14 +101,25 @@ pub fn Schedule.works_from(self, first: Date) -> Bool {
   }
 
   prove every date: Date {
-    date < first or is_good_morning(@tank, @showers_on(:date(date)))
+    date < first or is_good_morning(@tank, @reserved(:date(date)))
   } by {
-    if date >= first and not @planned_dates(first).has(date) {
-      water.fewer_is_good(@tank, @showers_on(:date(date)), @showers_on(:weekly(weekday_of(date))))
-    }
+    if date >= first and not @planned_dates(first).has(date) { unplanned_date_is_good(self, date) }
   }
 
   true
+}
+
+proof fn unplanned_date_is_good(schedule: Schedule, date: Date) {
+  require every _, routine in schedule.routines { not routine.dated.has(date) }
+  require is_good_morning(schedule.tank, schedule.reserved(:weekly(weekday_of(date))))
+  claim is_good_morning(schedule.tank, schedule.reserved(:date(date)))
+
+  usual = Day.weekly(weekday_of(date))
+  prove every shower: Shower {
+    schedule.has_shower(:date(date), shower) == schedule.has_shower(usual, shower)
+  }
+
+  water.fewer_is_good(schedule.tank, schedule.reserved(:date(date)), schedule.reserved(usual))
 }
 
 // What the schedule would be after this change, whether or not that's allowed.
@@ -109,6 +132,30 @@ pub fn Schedule.after(self, owner: Str, change: Change, now: LocalNow) -> Schedu
   var next = copy self
   next.routines.get_or_insert(owner, Routine {}).apply(change, now)
   next
+}
+
+// Frees all of someone's showers, which never spoils anyone else's.
+pub fn Schedule.without(self, owner: Str) -> Schedule {
+  claim every first: Date {
+    if @is_good_from(first) { result.is_good_from(first) }
+  }
+
+  claim result.tank == @tank and not result.routines.has(owner)
+  claim every other: Text {
+    other == owner or identical(result.routines.get(other), @routines.get(other))
+  }
+
+  var rest = copy self
+  rest.routines.swap_remove(owner)
+  prove every day: Day {
+    if is_good_morning(@tank, @reserved(day)) { is_good_morning(@tank, rest.reserved(day)) }
+  } by {
+    if is_good_morning(@tank, @reserved(day)) {
+      water.fewer_is_good(@tank, rest.reserved(day), @reserved(day))
+    }
+  }
+
+  rest
 }
 
 pub type Refusal = no_days | has_passed(Date) | too_far_ahead(Date) | spoils_a_shower

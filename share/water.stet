@@ -126,6 +126,15 @@ pub proof fn fewer_is_good(tank: Tank, fewer: [Shower], showers: [Shower]) {
   }
 }
 
+// The order that they're listed in makes no difference.
+pub proof fn same_showers(tank: Tank, some_order: [Shower], other_order: [Shower]) {
+  require every shower: Shower { some_order.has(shower) == other_order.has(shower) }
+  claim is_good_morning(tank, some_order) == is_good_morning(tank, other_order)
+
+  if is_good_morning(tank, some_order) { fewer_is_good(tank, other_order, some_order) }
+  if is_good_morning(tank, other_order) { fewer_is_good(tank, some_order, other_order) }
+}
+
 proof fn fewer_leaves_more(tank: Tank, fewer: [Shower], showers: [Shower], minute: Int) {
   require every shower in fewer { showers.has(shower) }
   claim water_at(tank, fewer, minute) >= water_at(tank, showers, minute)

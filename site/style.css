@@ -109,3 +109,4 @@ fieldset[name=code] { display: contents }
 .plans li { align-items: center; min-height: 3rem; gap: 0.25rem 0.5rem }
 .plans .when { flex: none; width: 5.75rem }
 .pair { display: grid; grid-template-columns: repeat(auto-fit, minmax(9rem, 1fr)); gap: 1rem }
+.roommates li { align-items: center }

@@ -32,8 +32,6 @@ pub fn home(db: State, user_id: Str) -> Home {
 
 // For what only the keeper may do.
 pub fn kept_home(db: State, user_id: Str) -> Home {
-  claim if succeeds { result.apartment.keeper == user_id }
-
   found = home(db, user_id)
   if found.apartment.keeper != user_id {
     fail calls.forbidden("Only the apartment's keeper can do that.")

@@ -4,7 +4,7 @@ import server/scenarios { anonymous }
 import server/two_worlds
 import ../share/water { Slot, slot }
 import ./account { joined }
-import ./apartments { keeper }
+import ./apartments { household, keeper }
 import ./main { play }
 import ./roommates { moved_in }
 import ./showers { mondays, on_march, reserving }
@@ -27,6 +27,7 @@ test "each route keeps apartments apart" with scenarios {
 // too.
 const only_for_keepers = """
   /_calls/roommates/* except /_calls/roommates/invitation /_calls/roommates/move_in
+  /_calls/roommates/move_out
   """
 
 const apartment_settings = "/_calls/apartments/update"
@@ -40,7 +41,10 @@ fn set_up_apartment(name: Str) -> Customer {
   first.send(reserving([mondays], slot(7, 0, 10)))
   second.send(reserving([mondays, on_march(2)], slot(7, 10, 10)))
   second.send(Server.showers.cancel([on_march(2)], Seen.of([slot(7, 10, 10)])))
+  leaver = moved_in("left-{name}", first)
+  removing = first.new_call(Server.roommates.remove(household(leaver).people.me))
   Customer {
+    leavers: [(leaver, removing)],
     people: [first, copy second],
     refused: [
       (signed_out, "/_calls/account/my_name"),

@@ -72,9 +72,13 @@ export mutation set_up(
 
 pub data Details { name: ApartmentName, tank: Tank }
 
+fn Details.new(apartment: Apartment) -> Details {
+  Details { name: apartment.name, tank: apartment.schedule.tank }
+}
+
 export mutation update(edit db: State, edit tx: Tx, details: Edit<Details>) -> Details {
   var home = access.kept_home(db, tx.user_id)
-  entered = details.over(Details { name: home.apartment.name, tank: home.apartment.schedule.tank })
+  entered = details.over(Details(home.apartment))
   readers = people(db, home.apartment, tx.user_id)
   home.apartment = with_details(home.apartment, entered, tx.now, readers)
   home.save(edit db)
@@ -85,18 +89,19 @@ export mutation update(edit db: State, edit tx: Tx, details: Edit<Details>) -> D
 fn with_details(apartment: Apartment, details: Details, at: Moment, readers: People) -> Apartment {
   claim if succeeds { rules.keeps_showers_hot(apartment, result, at) }
   claim if succeeds {
-    rules.leaves_others_showers(apartment, result, apartment.keeper)
+    identical(result.schedule.routines, apartment.schedule.routines)
   }
 
   claim if succeeds { identical(result.roommates, apartment.roommates) }
 
+  Details { name, tank } = details
   first = apartment.local_now(at).first_morning()
-  schedule = Schedule { ..copy apartment.schedule, tank: details.tank }
+  schedule = Schedule { ..copy apartment.schedule, tank }
   if not schedule.works_from(first) {
     fail calls.invalid(problems.summary(schedule, first, readers))
   }
 
-  Apartment { ..copy apartment, name: details.name, schedule }
+  Apartment { ..copy apartment, name, schedule }
 }
 
 // The first few zones whose names have these words, as "new york" finds America/New_York.

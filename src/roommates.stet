@@ -1,9 +1,12 @@
-// Moving in, by an invitation link.
-import calls
+// Moving in and out, and who keeps the apartment.
+import calls { Seen }
 import server/backend { Tx, User }
-import ./access
+import ../share/problems { People }
+import ./access { Home }
 import ./account
-import ./state { State, max_roommates }
+import ./apartments
+import ./rules
+import ./state { Apartment, State, max_roommates }
 
 // All that a link shows to someone who hasn't moved in.
 pub data Invitation { apartment: Text, keeper: Text, is_home: Bool }
@@ -33,4 +36,60 @@ export mutation replace_invitation(edit db: State, edit tx: Tx) {
   var home = access.kept_home(db, tx.user_id)
   home.apartment.invitation = tx.new_id()
   home.save(edit db)
+}
+
+// `seen` is who the caller thought they were leaving, since the last one out deletes the apartment.
+export mutation move_out(edit db: State, edit tx: Tx, seen: Seen<People>) {
+  var home = access.home(db, tx.user_id)
+  seen.check_unchanged(apartments.people(db, home.apartment, tx.user_id))
+  if home.apartment.roommates.all(id => id == tx.user_id) {
+    db.apartments.remove(home.id)
+    return
+  }
+
+  new_invitation = tx.new_id()
+  home.apartment = without(home.apartment, tx.user_id, new_invitation, tx.now)
+  home.save(edit db)
+}
+
+export mutation remove(edit db: State, edit tx: Tx, id: Text) {
+  var home = access.kept_home(db, tx.user_id)
+  check_is_another_roommate(home.apartment, id)
+  new_invitation = tx.new_id()
+  home.apartment = without(home.apartment, id, new_invitation, tx.now)
+  home.save(edit db)
+}
+
+export mutation hand_over(edit db: State, edit tx: Tx, id: Text) {
+  var home = access.kept_home(db, tx.user_id)
+  check_is_another_roommate(home.apartment, id)
+  home.apartment.keeper = id
+  home.save(edit db)
+}
+
+fn check_is_another_roommate(apartment: Apartment, id: Str) {
+  if id == apartment.keeper { fail calls.invalid("Choose a roommate other than yourself.") }
+  if not apartment.roommates.has(id) { fail calls.not_found("That person doesn't live here.") }
+}
+
+// The leaver knows the old invitation, so it's replaced.
+fn without(apartment: Apartment, leaver: Str, invitation: Str, at: Moment) -> Apartment {
+  claim if rules.keeps_showers_hot(apartment, result, at) returns is_kept { is_kept }
+  claim every user: Text { rules.leaves_others_showers(apartment, result, user) }
+  claim every id: Text {
+    result.roommates.has(id) == (id != leaver and apartment.roommates.has(id))
+  }
+
+  claim result.name == apartment.name and result.schedule.tank == apartment.schedule.tank
+  claim leaver == apartment.keeper or result.keeper == apartment.keeper
+
+  roommates = apartment.roommates.filter(id => id != leaver)
+  longest_there = roommates.first() else panic("the last one out deletes the apartment")
+  Apartment {
+    ..copy apartment,
+    keeper: if leaver == apartment.keeper { longest_there } else { apartment.keeper },
+    roommates,
+    invitation,
+    schedule: apartment.schedule.without(leaver),
+  }
 }

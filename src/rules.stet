@@ -16,6 +16,12 @@ pub fn keeps_showers_hot(before: Apartment?, after: Apartment, now: Moment) -> B
 }
 
 pub fn leaves_others_showers(before: Apartment, after: Apartment, user: Str) -> Bool {
+  claim if every id in after.roommates {
+    id == user or identical(after.schedule.routines.get(id), before.schedule.routines.get(id))
+  } {
+    result
+  }
+
   after.roommates.all(
     id => id == user or after.schedule.routines.get(id) == before.schedule.routines.get(id)
   )

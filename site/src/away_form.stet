@@ -24,7 +24,10 @@ pub view AwayForm(routine: Routine, now: LocalNow) {
     dates = @first.through(@last).filter(date => from <= date <= until)
     days = dates.map(date => Day.date(date)).filter(day => routine.upcoming(day, now) is not none)
     if days.is_empty() { fail calls.invalid("You have no showers on those mornings.") }
-    await Server.showers.cancel(days, Seen.of(routine.upcoming_on(days, now)))
+
+    // allow(unchecked-edit): someone who is away means to free whatever they have on those days.
+    seen = Seen.of(routine.upcoming_on(days, now))
+    await Server.showers.cancel(copy days, seen)
     toasts.show("You've freed {days.size.with_noun("shower", "showers")}.", kind: :success)
   }
 

@@ -1,5 +1,5 @@
 // The reader's own showers: their usual week, and the dates that differ from it.
-import calls { Seen }
+import calls
 import icons { Icon }
 import time { Date }
 import ../../share/days { Day, LocalNow, Weekday, weekday_of }
@@ -116,7 +116,8 @@ fn can_still_change(routine: Routine, date: Date, now: LocalNow) -> Bool {
 view DatedRow(date: Date, slot: Slot?, usual: Slot?) {
   live day = Day.date(date)
   live name = wording.day(@day)
-  live seen: List<Slot> = slot.map(it => [it]) else []
+  live showers: List<Slot> = slot.map(it => [it]) else []
+  live decision = calls.deciding_on(@showers)
 
   <li>
     <a class="when" href="/?date={date}">{@name}</a>
@@ -128,7 +129,7 @@ view DatedRow(date: Date, slot: Slot?, usual: Slot?) {
       <button
         class="ghost small"
         aria-label="Back to usual on {@name}"
-        on.click={await Server.showers.reserve([@day], weekly, [], Seen.of(@seen))}
+        on.click={await Server.showers.reserve([@day], weekly, [], @decision.seen)}
       >
         "Back to usual"
       </button>

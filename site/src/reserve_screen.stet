@@ -1,5 +1,5 @@
 // Reserving or changing a shower, with a preview that follows the form.
-import calls { Seen }
+import calls
 import router
 import time { Date, TimeOfDay }
 import widgets/toasts
@@ -52,11 +52,12 @@ view Planner(
   }
 
   live outcome = Outcome(household, @days, @draft.slot(), @skips_clashes, now)
+  live decision = calls.deciding_on(@outcome.replacing)
 
   fn reserve() {
     change = copy @outcome.change
     slot = change.slot else fail calls.invalid(@draft.problem())
-    await Server.showers.reserve(change.days, slot, change.skipped, Seen.of(@outcome.replacing))
+    await Server.showers.reserve(change.days, slot, change.skipped, @decision.seen)
     toasts.show("You have the shower {wording.span(slot)}.", kind: :success)
     router.push(if change.days[0] is :date(date) { "/?date={date}" } else { "/" })
   }

@@ -1,10 +1,12 @@
 // Who lives in the apartment, and the link that lets someone else in.
 import avatar { Avatar }
 import browser
+import calls
 import icons { Icon }
 import widgets/dialog
+import widgets/menus
 import widgets/toasts
-import ../../share/problems { Roommate }
+import ../../share/problems { People, Roommate }
 import ../../src/apartments { Household }
 import ../../src/roommates
 
@@ -16,6 +18,7 @@ pub view RoommateList(household: Household) {
         <RoommateRow household={household} roommate={roommate}/>
       }
     </ul>
+    <div class="row"><MoveOutButton people={household.people}/></div>
   </section>
 }
 
@@ -26,8 +29,70 @@ view RoommateRow(household: Household, roommate: Roommate) {
       {roommate.name}
       if roommate.id == household.people.me { <span class="muted">" (you)"</span> }
     </div>
-    if roommate.id == household.keeper { <span class="badge primary">"Keeper"</span> }
+    if roommate.id == household.keeper {
+      <span class="badge primary">"Keeper"</span>
+    } else if household.people.me == household.keeper {
+      <KeepersMenu roommate={roommate}/>
+    }
   </li>
+}
+
+view KeepersMenu(roommate: Roommate) {
+  action hand_over() {
+    skip if running
+
+    detail = "They'll look after the tank's numbers and who lives here, in place of you."
+    if await dialog.confirm(
+      "Make {roommate.name} the keeper?",
+      detail: detail,
+      accept: "Hand over",
+    ) {
+      await Server.roommates.hand_over(roommate.id)
+    }
+  }
+
+  action remove() {
+    skip if running
+
+    detail = "This is for someone who has moved out. All their showers are freed, and the invitation link is replaced."
+    if await dialog.confirm(
+      "Remove {roommate.name}?",
+      detail: detail,
+      accept: "Remove",
+      is_destructive: true,
+    ) {
+      await Server.roommates.remove(roommate.id)
+    }
+  }
+
+  <menus.Menu aria-label="Manage {roommate.name}" class="ghost icon">
+    view label() { <Icon name={icons.ellipsis}/> }
+    <menus.MenuItem on.click={hand_over()}>"Make keeper"</menus.MenuItem>
+    <menus.MenuItem on.click={remove()}>"Remove from the apartment"</menus.MenuItem>
+  </menus.Menu>
+}
+
+view MoveOutButton(people: People) {
+  live decision = calls.deciding_on(people)
+
+  fn move_out() {
+    detail = if people.roommates.size == 1 {
+      "You're the last one here, so the apartment will be deleted."
+    } else {
+      "All your showers are freed, and you'll need a new link to come back."
+    }
+
+    if await dialog.confirm(
+      "Move out?",
+      detail: detail,
+      accept: "Yes, move out",
+      is_destructive: true,
+    ) {
+      await Server.roommates.move_out(@decision.seen)
+    }
+  }
+
+  <button on.click={await move_out()}><Icon name={icons.log_out}/>"Move out"</button>
 }
 
 pub view InvitationCard(household: Household) {

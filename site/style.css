@@ -23,6 +23,7 @@ fieldset[name=code] { display: contents }
   padding: 1.5rem;
 }
 .welcome h1 { font-size: clamp(2rem, 5vw, 3.25rem); line-height: 1.05 }
+.welcome > .stack { min-width: 0 }
 .welcome h1 + p { color: var(--muted-foreground); font-size: 1.125rem }
 
 .brand { display: flex; align-items: center; gap: 0.5rem; color: inherit; font-weight: 650; text-decoration: none }
@@ -80,8 +81,16 @@ fieldset[name=code] { display: contents }
 
 .planner { display: grid; gap: 1rem; align-items: start; grid-template-columns: minmax(0, 1fr); max-width: none }
 @media (min-width: 56rem) {
-  .planner { grid-template-columns: 22rem minmax(0, 1fr) }
+  .planner { grid-template-columns: 22rem minmax(0, 1fr); grid-template-rows: auto 1fr }
+  .planner .request { grid-row: span 2 }
 }
+
+/* On a phone the verdict stays in view, just above the navigation, while the fields are changed. */
+@media (max-width: 40rem) and (min-height: 36rem) {
+  .planner .decision { --gap: 0.5rem; position: sticky; bottom: 4rem; z-index: 2; padding: 0.625rem; box-shadow: 0 0 1rem #0003 }
+  .planner .verdict { max-height: 6.5rem; overflow-y: auto }
+}
+.planner .form-error { grid-column: -2 / -1 }
 .planner .segmented { display: grid; grid-template-columns: 1fr 1fr; width: 100% }
 .planner [role=tablist] { overflow-x: auto }
 .stepper { display: flex; align-items: end; gap: 0.375rem }
@@ -108,5 +117,6 @@ fieldset[name=code] { display: contents }
 
 .plans li { align-items: center; min-height: 3rem; gap: 0.25rem 0.5rem }
 .plans .when { flex: none; width: 5.75rem }
+.plans .ghost { color: var(--primary-text) }
 .pair { display: grid; grid-template-columns: repeat(auto-fit, minmax(9rem, 1fr)); gap: 1rem }
-.roommates li { align-items: center }
+.roommates li { align-items: center; gap: 0.75rem }

@@ -106,7 +106,8 @@ fn with_details(apartment: Apartment, details: Details, at: Moment, readers: Peo
 
 // The first few zones whose names have these words, as "new york" finds America/New_York.
 export query time_zones(_user: User, words: Text) -> List<Text> {
-  var found = tzdata.names().filter(name => text_search.contains(name.replace("_", " "), words))
+  wanted = words.first_bytes(100)
+  var found = tzdata.names().filter(name => text_search.contains(name.replace("_", " "), wanted))
   found.truncate(20)
   found
 }

@@ -1,4 +1,4 @@
-import test_tabs { open_tab }
+import test_tabs { open_blank_tab, open_tab }
 import server/scenarios { TestClient, anonymous }
 import ./account { join_by_form, joined }
 import ./main { play }
@@ -34,6 +34,21 @@ test "a newcomer sets up an apartment, and is its keeper" with scenarios, test_t
     expect (saved.name, saved.time_zone, saved.keeper)
       == ("The loft", "America/New_York", saved.people.me)
     expect saved.schedule.tank == Tank { capacity: 40, recovery: 15 }
+  })
+}
+
+test "the time zone starts as the device's, even under an old name" with scenarios, test_tabs {
+  play(() => {
+    tab = open_blank_tab()
+    tab.set_time_zone("Asia/Calcutta")
+    tab.visit("/")
+    join_by_form(tab, "ann")
+    tab.type("Apartment name", "The loft")
+    tab.click("Set up")
+
+    // It's 14:30 there, so today's morning is over.
+    expect tab.is_visible("Tomorrow, Mar 2")
+      and tab.is_visible("Send your roommates the invitation link.")
   })
 }
 

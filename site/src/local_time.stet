@@ -4,7 +4,8 @@ import ../../share/days { LocalNow }
 
 pub var moment = Clock.now()
 
-// Ticks as each minute begins, and catches up soon after a device wakes.
+// Ticks every ten seconds, so as to catch up soon after a device wakes, and just as a minute
+// begins.
 task tick {
   loop {
     @moment = Clock.now()
@@ -12,8 +13,8 @@ task tick {
   }
 }
 
+// An old browser may not know a new zone. The device's own is then the best guess, since its owner
+// lives there, and the server goes by the real one anyway.
 pub fn in_zone(time_zone: Str) -> LocalNow {
-  offset =
-    locale.utc_offset(@moment, time_zone) else panic("this browser doesn't know the time zone")
-  LocalNow(@moment, offset)
+  LocalNow(@moment, locale.utc_offset(@moment, time_zone) else locale.utc_offset(@moment) else 0s)
 }

@@ -19,6 +19,13 @@ view MorningScreen(edit date: Date? = none) at "/" in Indoors {
   now = local_time.in_zone(household.time_zone)
   shown = min(max(@date else now.first_morning(), now.first_morning()), now.last_morning())
 
+  if household.people.roommates.size == 1 {
+    <p class="alert">
+      <span>
+        "It's only you so far. " <a href="/apartment">"Send your roommates the invitation link."</a>
+      </span>
+    </p>
+  }
   <WeekStrip household={household} now={now} selected={shown} on.select={@date = value}/>
   <tabs.Panel id="mornings" class="stack">
     <Morning key={shown.day_number()} household={household} date={shown} now={now}/>

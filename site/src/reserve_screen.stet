@@ -63,7 +63,7 @@ view Planner(
   }
 
   <form class="planner" data-never-store="" on.submit={await reserve()}>
-    <div class="card stack">
+    <div class="card stack request">
       <div class="segmented" role="group" aria-label="How often">
         <button type="button" aria-pressed={@is_weekly} on.click={@is_weekly = true}>
           "Every week"
@@ -88,6 +88,8 @@ view Planner(
     </div>
     <div class="card stack">
       <OutcomeChart outcome={@outcome}/>
+    </div>
+    <div class="card stack decision">
       if @draft.slot() is none {
         <p class="alert" role="status">{@draft.problem()}</p>
       } else {

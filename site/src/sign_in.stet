@@ -2,6 +2,7 @@
 import calls
 import router
 import ../../src/account
+import ./example_chart { ExampleChart }
 import ./layout { Brand, Field }
 
 // The first thing that a visitor sees.
@@ -13,6 +14,7 @@ pub view Welcome() {
       <p>
         "A morning shower list for your apartment that reserves the hot water as well as the bathroom. It knows how much your tank holds and how fast it reheats, so the last one up still gets their share."
       </p>
+      <ExampleChart/>
       if router.segments().first() == "join" {
         <p class="alert primary">
           "You've been invited to an apartment. Sign in or create an account to move in."

@@ -45,10 +45,13 @@ svg * { vector-effect: non-scaling-stroke }
 .turn span { display: block; overflow: hidden; text-overflow: ellipsis; white-space: nowrap }
 
 /* A turn that's too narrow for a name shows its first letter. */
-@container (max-width: 2.75rem) {
-  .turn span { font-size: 0 }
-  .turn span::first-letter { font-size: 0.75rem }
+@container (max-width: 3rem) {
+  .turn .long { font-size: 0 }
 }
+@container (max-width: 1.625rem) {
+  .turn span { font-size: 0 }
+}
+.turn span::first-letter { font-size: 0.75rem }
 
 .sparkline { height: 1.75rem }
 .sparkline .water { fill: var(--hot); opacity: 0.18 }

@@ -57,6 +57,7 @@ view Lane(showers: List<Shower>, people: People, span: Span, forecast: Forecast)
   <div class="lane">
     for i, shower in in_order(showers) key i {
       name = people.name_of(shower.owner)
+      first_name = name.words().list().first() else name
       <div
         class="turn"
         class.mine={shower.owner == people.me}
@@ -65,7 +66,7 @@ view Lane(showers: List<Shower>, people: People, span: Span, forecast: Forecast)
         style.width="{span.percent_for(shower.slot.minutes)}%"
         data-tip="{name}, {wording.span(shower.slot)}"
       >
-        <span>{name.words().list().first() else name}</span>
+        <span class.long={first_name.char_count() > 3}>{first_name}</span>
       </div>
     }
   </div>

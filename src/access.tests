@@ -1,5 +1,6 @@
 import calls { Seen }
 import server/access_test { Customer }
+import server/request_search
 import server/scenarios { anonymous }
 import server/two_worlds
 import ../share/water { Slot, slot }
@@ -52,6 +53,13 @@ fn set_up_apartment(name: Str) -> Customer {
       (second, apartment_settings),
     ],
   }
+}
+
+// This sends generated requests, moves the clock and restarts the server. It fails if a request
+// breaks a rule in `State.rules` or panics, where it should have been refused in plain words.
+test "no request breaks a rule" (seed: request_search.Seed) with scenarios {
+  set_time_limit(10m)
+  request_search.run(play, seed, set_up_apartment)
 }
 
 // This plays a scene twice, changing only a secret, and fails if any route then sends an outsider

@@ -142,3 +142,16 @@ test "a shower outlasts a crash, and the same request isn't refused when it's se
     expect lineup(ann, mondays) == ["ann 7:00–7:05"]
   })
 }
+
+test "a weekly shower keeps its time when the clocks go forward" {
+  play(() => {
+    ann = keeper("ann")
+    ann.send(reserving([:weekly(:sunday)], slot(7, 0, 5)))
+
+    // That's 11:02 UTC on March 14, which was 6:02 the day before and is 7:02 now.
+    wait(13 * 24h + 2h + 2m)
+    expect refusal_of(ann, Server.showers.cancel([on_march(14)], seen([slot(7, 0, 5)])))
+      == changed_elsewhere
+    expect lineup(ann, on_march(14)) == ["ann 7:00–7:05"]
+  })
+}

@@ -1,5 +1,7 @@
+import calls { Seen }
 import test_tabs { BrowserTab, css }
 import server/scenarios { TestClient, becomes_true, wait }
+import ../../share/days { Day, Weekday }
 import ../../share/water { slot }
 import ../apartments { keeper }
 import ../main { play }
@@ -155,5 +157,35 @@ test "a shower is reserved with no error, whatever the network does" {
     expect becomes_true(45s, () => tab.is_visible("You have the shower 7:00–7:10."))
     wait(10s)
     expect lineup(ann, on_march(5)) == ["ann 7:00–7:10"]
+  })
+}
+
+test "a full apartment with a plan for every date still gets an answer" {
+  set_time_limit(2m)
+  play(() => {
+    ann = keeper("ann")
+    weekdays = Weekday.all.map(it => Day.weekly(it))
+    dates = List.filled_by(28, i => on_march(i + 1))
+    for number in 0..11 {
+      guest = moved_in("guest{number}", ann)
+      usual = slot(4, 5 + number * 42, 14)
+      guest.send(reserving(weekdays, usual))
+      guest.send(
+        Server.showers.reserve(
+          dates,
+          slot(4, 5 + number * 42, 13),
+          [],
+          Seen.of(List.filled(28, usual)),
+        )
+      )
+    }
+
+    tab = ann.open_tab("/reserve?date=2027-03-28")
+    tab.type("I have to be out by", "12:00")
+    expect tab.is_visible("The latest you can start is 11:50.")
+
+    // This has to try every start in the morning.
+    tab.type("Minutes in the shower", "21")
+    expect tab.has_text(css(".offer"), "No start gets you out by then")
   })
 }

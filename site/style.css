@@ -37,7 +37,7 @@ fieldset[name=code] { display: contents }
   color: var(--primary-foreground);
 }
 
-.set-up { width: 100%; max-width: 32rem; margin-inline: auto }
+.one-column { width: 100%; max-width: 32rem; margin-inline: auto }
 .emblem { width: 2.5rem; height: 2.5rem; color: var(--primary-text) }
 
 .panels { display: grid; gap: 1rem; align-items: start; grid-template-columns: minmax(0, 1fr) }

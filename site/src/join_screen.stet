@@ -8,7 +8,7 @@ view JoinScreen(code: Text) at "/join/{code}" in Shell {
   live invitation = await Server.roommates.invitation(code)
 
   <title>"Move in"</title>
-  <div class="card stack set-up">
+  <div class="card stack one-column">
     <Icon name={icons.door_open} class="emblem"/>
     <h1>{@invitation.apartment}</h1>
     if @invitation.is_home {

@@ -11,7 +11,7 @@ pub const recovery_hint = "An hour after running out, how long a shower does it 
 
 pub view SetUp() {
   <title>"Set up your apartment"</title>
-  <div class="stack set-up">
+  <div class="stack one-column">
     <hgroup>
       <h1>"Set up your apartment"</h1>
       <p>

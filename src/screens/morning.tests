@@ -36,7 +36,8 @@ test "a morning's list, figures and chart follow the tank" {
       == "390,0 420,0 432,720 440,480 450,1080 465,630 470,930 501,0 510,0"
     expect tab.texts(css(".turn")) == ["bo", "ann", "cy"]
     expect tab.attribute(css(".turn", text: "bo"), "style") == "left: 25%; width: 10%;"
-    expect tab.count(css(".cold-band")) == 0
+    expect tab.texts(css(".ticks span")) == ["6:30", "7:00", "7:30", "8:00", "8:30"]
+    expect tab.texts(css(".scale span")) == ["20 min", "Cold"] and tab.count(css(".cold-band")) == 0
   })
 }
 
@@ -45,6 +46,8 @@ test "the strip has the reader's own times, and leads to four weeks of mornings"
     tab = three_roommates().open_tab("/")
     expect tab.texts(css(".tile-time")) == ["7:20", "–", "–", "–", "–", "–", "–"]
     expect tab.is_disabled("Earlier week")
+    tuesday = css("[role=tab]:nth-of-type(2) .level")
+    expect tab.attribute(tuesday, "points") == "390,0 420,0 432,720 456,0 510,0"
     tab.click(css(".tile-date", text: "Wed 3"))
     expect tab.is_visible("Nobody has reserved a shower, so the whole tank is free.")
     expect tab.texts(css(".figures dd")) == ["20 min"]
@@ -77,5 +80,16 @@ test "a roommate's new shower appears by itself" {
     moved_in("bo", ann).send(reserving([mondays], slot(11, 50, 10)))
     expect becomes_true(5s, () => tab.texts(css(".lineup p")) == ["11:50–12:00 bo"])
     expect tab.texts(css(".figures dd")) == ["20 min", "10 min", "After noon"]
+  })
+}
+
+test "the chart stretches to showers at both ends of the morning" {
+  play(() => {
+    ann = keeper("ann")
+    ann.send(reserving([on_march(2)], slot(4, 0, 5)))
+    moved_in("bo", ann).send(reserving([on_march(2)], slot(11, 55, 5)))
+    tab = ann.open_tab("/?date=2027-03-02")
+    expect tab.texts(css(".ticks span")) == ["4:00", "6:00", "8:00", "10:00", "12:00"]
+    expect tab.attribute(css(".plot .level"), "points") == "240,0 245,300 255,0 715,0 720,300"
   })
 }

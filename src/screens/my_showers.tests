@@ -104,3 +104,21 @@ test "a shower that has begun can't be skipped, and a date that's over is no lon
     expect not morning.is_visible("Skip this morning") and dated(mine).is_empty()
   })
 }
+
+test "once an early shower has begun, the usual one isn't offered, but another can be reserved" {
+  play(() => {
+    ann = ann_on_mondays_and_fridays()
+    ann.send(Server.showers.reserve([on_march(1)], slot(4, 5, 5), [], Seen.of([usual])))
+    tab = ann.open_tab("/my-showers")
+    expect tab.is_visible("Back to usual on Mon, Mar 1")
+    wait(6m)
+    expect dated(tab).is_empty()
+
+    tab.click("Mornings")
+    tab.click("Reserve a shower")
+    tab.type("Start at", "09:00")
+    tab.click("Reserve")
+    expect tab.texts(css(".lineup b")) == ["4:05–4:10", "9:00–9:15"]
+    expect tab.texts(css(".tile-time"))[0] == "9:00"
+  })
+}

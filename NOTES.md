@@ -27,5 +27,7 @@
 - A shower is reserved either weekly, with no end, or for any of the next 28 mornings. A plan for a date, such as another time or a skip, takes the place of that person's weekly shower.
 - Each roommate has one shower a morning, so reserving again replaces it. Once it has begun it stays, and they may reserve another after it.
 - A change to a weekly shower leaves today as it is if either the old time or the new one has passed.
+- Going away frees the showers that someone has on those dates at the time. A weekly shower that they add later isn't skipped.
+- At noon a morning is over. It's no longer shown, and no longer counts against a change to the tank.
 - When someone moves out, the invitation link is replaced. If they were the keeper, the roommate who has been there longest takes over. The last one out deletes the apartment.
 - An apartment has at most 12 roommates.

@@ -115,10 +115,6 @@ proof fn unplanned_date_is_good(schedule: Schedule, date: Date) {
   claim is_good_morning(schedule.tank, schedule.reserved(:date(date)))
 
   usual = Day.weekly(weekday_of(date))
-  prove every shower: Shower {
-    schedule.has_shower(:date(date), shower) == schedule.has_shower(usual, shower)
-  }
-
   water.fewer_is_good(schedule.tank, schedule.reserved(:date(date)), schedule.reserved(usual))
 }
 

@@ -119,6 +119,7 @@ pub proof fn fewer_is_good(tank: Tank, fewer: [Shower], showers: [Shower]) {
   require is_good_morning(tank, showers)
   claim is_good_morning(tank, fewer)
 
+  // With fewer showers, the tank is at least as full at every minute.
   prove every minute in morning_start..morning_end {
     water_at(tank, fewer, minute) >= water_at(tank, showers, minute)
   } by {
@@ -131,7 +132,10 @@ pub proof fn same_showers(tank: Tank, some_order: [Shower], other_order: [Shower
   require every shower: Shower { some_order.has(shower) == other_order.has(shower) }
   claim is_good_morning(tank, some_order) == is_good_morning(tank, other_order)
 
+  // Each list has only showers that are in the other.
   if is_good_morning(tank, some_order) { fewer_is_good(tank, other_order, some_order) }
+
+  // The same goes the other way around.
   if is_good_morning(tank, other_order) { fewer_is_good(tank, some_order, other_order) }
 }
 

@@ -25,6 +25,8 @@
 - A morning runs from 4:00 to 12:00 on the apartment's clock, whose time zone is chosen when it's set up. A shower lasts 1 to 60 minutes, and may start in the minute that another ends.
 - The tank holds 1 to 240 minutes, and regains 1 to 240 minutes an hour. It's full at 4:00, so one that couldn't refill overnight is refused.
 - A shower is reserved either weekly, with no end, or for any of the next 28 mornings. A plan for a date, such as another time or a skip, takes the place of that person's weekly shower.
+- A shower that's reserved for a date stays until that date is changed, whatever happens to the weekly one. But reserving a date at the time that's already its weekly one puts it back to usual, and it then follows the weekly shower.
+- A skip stays when its weekly shower is moved, and is forgotten when that's canceled.
 - Each roommate has one shower a morning, so reserving again replaces it. Once it has begun it stays, and they may reserve another after it.
 - A change to a weekly shower leaves today as it is if either the old time or the new one has passed.
 - Going away frees the showers that someone has on those dates at the time. A weekly shower that they add later isn't skipped.

@@ -45,38 +45,53 @@ pub fn Routine.begun(self, date: Date, now: LocalNow) -> List<Slot> {
 }
 
 pub fn Routine.apply(edit self, change: Change, now: LocalNow) {
+  was = copy self
+  if was.is_too_late_for_today(change, now) { @dated[now.today] = was.slots_on(:date(now.today)) }
+  @set_weekdays(change)
+  @set_dates(was, change, now)
+  @tidy(now.first_morning())
+}
+
+// A weekly change leaves today as it is if it's too late for either the old time or the new one.
+fn Routine.is_too_late_for_today(self, change: Change, now: LocalNow) -> Bool {
+  weekday = weekday_of(now.today)
+  usual = @weekly.get(weekday)
+  change.days.has(:weekly(weekday))
+    and usual != change.slot
+    and [usual, change.slot].any(it => it is some(slot) and now.has_passed(now.today, slot.start))
+}
+
+fn Routine.set_weekdays(edit self, change: Change) {
   for day in change.days {
-    match day {
-      :weekly(weekday) => @set_weekly(weekday, change.slot, now)
-      :date(date) => @set_date(date, change.slot, now)
-    }
+    :weekly(weekday) = day else continue
+    if change.slot is some(slot) { @weekly[weekday] = slot } else { @weekly.swap_remove(weekday) }
+  }
+}
+
+// `was` is the routine before any part of the change, so the order of its days doesn't matter.
+fn Routine.set_dates(edit self, was: Routine, change: Change, now: LocalNow) {
+  for day in change.days {
+    :date(date) = day else continue
+    var plan = was.begun(date, now)
+    if change.slot is some(slot) { plan.push(slot) }
+    @set_plan(date, plan)
   }
 
-  for date in change.skipped { @set_date(date, none, now) }
-  @tidy(now)
+  for date in change.skipped { @set_plan(date, was.begun(date, now)) }
 }
 
-fn Routine.set_weekly(edit self, weekday: Weekday, slot: Slot?, now: LocalNow) {
-  // Today stays as it is if it's too late for either the old time or the new one.
-  is_late = [@weekly.get(weekday), slot].any(
-    it => it is some(known) and now.has_passed(now.today, known.start)
-  )
-  if is_late and weekday == weekday_of(now.today) {
-    @dated[now.today] = @slots_on(:date(now.today))
+// Asking for the weekly time on a date puts that date back to usual.
+fn Routine.set_plan(edit self, date: Date, take plan: List<Slot>) {
+  if plan == @usual_slots(weekday_of(date)) {
+    @dated.swap_remove(date)
+  } else {
+    @dated[date] = plan
   }
-
-  if slot is some(new_slot) { @weekly[weekday] = new_slot } else { @weekly.swap_remove(weekday) }
 }
 
-fn Routine.set_date(edit self, date: Date, slot: Slot?, now: LocalNow) {
-  var plan = @begun(date, now)
-  if slot is some(new_slot) { plan.push(new_slot) }
-  @dated[date] = plan
-}
-
-// Forgets the plans for mornings that are over, and those that are no different from the usual.
-fn Routine.tidy(edit self, now: LocalNow) {
+// Forgets the plans for mornings that are over, and the skips that have nothing left to skip.
+fn Routine.tidy(edit self, first: Date) {
   @dated = @dated.filter((date, plan) => {
-    date >= now.first_morning() and plan != @usual_slots(weekday_of(date))
+    date >= first and (not plan.is_empty() or @weekly.has(weekday_of(date)))
   })
 }

@@ -48,6 +48,27 @@ test "a date's own plan outlasts a change to the weekly shower" {
   expect on_mondays(routine) == [[], [at_8], []]
 }
 
+test "a date's own shower outlasts a weekly one that was added at the same time" {
+  var routine = Routine {}
+  routine.apply(once(8, at_7), monday_at(5, 0))
+  routine.apply(weekly(:monday, at_7), monday_at(5, 0))
+  var moved = copy routine
+  routine.apply(weekly(:monday, none), monday_at(5, 0))
+  expect on_mondays(routine) == [[], [at_7], []]
+  moved.apply(weekly(:monday, at_8), monday_at(5, 0))
+  expect on_mondays(moved) == [[at_8], [at_7], [at_8]]
+}
+
+test "a skip moves with its weekly shower, and is forgotten when that's canceled" {
+  var routine = mondays_at_7()
+  routine.apply(once(8, none), monday_at(5, 0))
+  routine.apply(weekly(:monday, at_8), monday_at(5, 0))
+  expect on_mondays(routine) == [[at_8], [], [at_8]]
+  routine.apply(weekly(:monday, none), monday_at(5, 0))
+  routine.apply(weekly(:monday, at_7), monday_at(5, 0))
+  expect routine == mondays_at_7()
+}
+
 test "a weekly change starts today only if neither time has passed" {
   at_6 = slot(6, 0, 5)
   for (now, new_slot, today) in [

@@ -40,6 +40,19 @@ test "the week has only the reader's showers, and one is canceled once they've c
   })
 }
 
+test "a date that was reserved by itself stays when a weekly shower at its time is canceled" {
+  play(() => {
+    ann = keeper("ann")
+    ann.send(reserving([on_march(8)], slot(7, 0, 10)))
+    ann.send(reserving([mondays], slot(7, 0, 10)))
+    tab = ann.open_tab("/my-showers")
+    tab.click("Cancel Mondays")
+    tab.click("Give it up")
+    expect dated(tab) == ["Mon, Mar 8"]
+    expect [1, 8, 15].map(day => lineup(ann, on_march(day)).join("")) == ["", "ann 7:00–7:10", ""]
+  })
+}
+
 test "a skipped morning can be taken back, unless a roommate now has its water" {
   play(() => {
     ann = ann_on_mondays_and_fridays()

@@ -15,7 +15,12 @@ pub table Weekday | label: Str {
   sunday          | "Sunday"
 }
 
-pub fn weekday_of(date: Date) -> Weekday { Weekday.all[date.weekday() - 1] }
+pub fn weekday_of(date: Date) -> Weekday {
+  // Day 0 is January 1, 1970, which was a Thursday.
+  claim Int(result) == (date.day_number() + Int(Weekday.thursday)).floor_mod(7)
+
+  Weekday.all[date.weekday() - 1]
+}
 
 // A weekday as it goes every week, or one date.
 pub type Day = weekly(Weekday) | date(Date)
@@ -23,6 +28,8 @@ pub type Day = weekly(Weekday) | date(Date)
 pub fn Day.is_before(self, first: Date) -> Bool { self is :date(date) and date < first }
 
 pub fn plus_days(date: Date, days: Int) -> Date {
+  claim result.day_number() == date.day_number() + days
+
   date.plus_days(days) else panic("the calendar goes to the year 9999")
 }
 
@@ -36,12 +43,22 @@ pub fn LocalNow.new(now: Moment, utc_offset: Duration) -> LocalNow {
 
 // The first morning that isn't over yet.
 pub fn LocalNow.first_morning(self) -> Date {
+  claim result.day_number() == @today.day_number() + if @minute < 12 * 60 { 0 } else { 1 }
+
   if @minute < morning_end { @today } else { plus_days(@today, 1) }
 }
 
-pub fn LocalNow.last_morning(self) -> Date { plus_days(@first_morning(), open_mornings - 1) }
+pub fn LocalNow.last_morning(self) -> Date {
+  claim result.day_number() == @first_morning().day_number() + 27
+
+  plus_days(@first_morning(), open_mornings - 1)
+}
 
 // The current minute hasn't passed, so someone can reserve a shower and step right in.
 pub fn LocalNow.has_passed(self, date: Date, minute: Int) -> Bool {
+  claim if 0 <= minute < 24 * 60 and 0 <= @minute < 24 * 60 {
+    result == (date.day_number() * 24 * 60 + minute < @today.day_number() * 24 * 60 + @minute)
+  }
+
   date < @today or (date == @today and minute < @minute)
 }

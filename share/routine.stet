@@ -18,6 +18,12 @@ pub type Dates = List<Date> where it.size <= max_days, "That's too many days."
 pub data Change { days: Days, slot: Slot?, skipped: Dates = [] }
 
 pub fn Routine.slots_on(self, day: Day) -> List<Slot> {
+  claim match day {
+    :weekly(weekday) => result == listed(@weekly.get(weekday))
+    :date(date) if @dated.has(date) => result == @dated[date]
+    :date(date) => result == listed(@weekly.get(weekday_of(date)))
+  }
+
   match day {
     :weekly(weekday) => @usual_slots(weekday)
     :date(date) => @dated.get(date) else @usual_slots(weekday_of(date))
@@ -41,15 +47,75 @@ pub fn Routine.upcoming_on(self, days: [Day], now: LocalNow) -> List<Slot> {
 }
 
 pub fn Routine.begun(self, date: Date, now: LocalNow) -> List<Slot> {
+  claim every slot: Slot {
+    result.has(slot) == (@slots_on(:date(date)).has(slot) and now.has_passed(date, slot.start))
+  }
+
   @slots_on(:date(date)).filter(slot => now.has_passed(date, slot.start))
 }
 
+// What someone who makes this change expects to have on `day`.
+pub spec fn Routine.expected(self, change: Change, now: LocalNow, day: Day) -> [Slot] {
+  wanted = listed(change.slot)
+  had = @slots_on(day)
+  :date(date) = day else return if change.days.has(day) { wanted } else { had }
+
+  if change.skipped.has(date) { return @begun(date, now) }
+  if change.days.has(day) { return @begun(date, now) + wanted }
+  follows_weekly = change.days.has(:weekly(weekday_of(date))) and not @dated.has(date)
+  is_in_time = every slot in had + wanted { not now.has_passed(date, slot.start) }
+  if follows_weekly and is_in_time { wanted } else { had }
+}
+
+pub spec fn Change.names(self, date: Date) -> Bool { @days.has(:date(date)) or @skipped.has(date) }
+
 pub fn Routine.apply(edit self, change: Change, now: LocalNow) {
+  spec first = now.first_morning()
+
+  // Its owner gets what they asked for, and their other days stay as they were.
+  claim every day: Day {
+    day.is_before(first) or @slots_on(day) == (old self).expected(change, now, day)
+  }
+
+  // A shower for a date becomes that date's own plan, unless it's at the weekly time.
+  claim every date: Date {
+    if date >= first and change.days.has(:date(date)) and not change.skipped.has(date) {
+      change.slot is none or @weekly.get(weekday_of(date)) == change.slot or @dated.has(date)
+    }
+  }
+
+  // Only a change to that very date can then take it away.
+  claim every date, plan in old @dated {
+    if date >= first and not plan.is_empty() and not change.names(date) { @dated.get(date) == plan }
+  }
+
   was = copy self
   if was.is_too_late_for_today(change, now) { @dated[now.today] = was.slots_on(:date(now.today)) }
   @set_weekdays(change)
-  @set_dates(was, change, now)
+  @set_dates(change.days, change.slot, was, now)
+  @set_dates(change.skipped.map(date => Day.date(date)), none, was, now)
   @tidy(now.first_morning())
+
+  // The first claim is proved for one kind of day at a time.
+  prove every weekday: Weekday {
+    @slots_on(:weekly(weekday)) == was.expected(change, now, :weekly(weekday))
+  }
+
+  prove every date: Date {
+    if date >= first and change.names(date) {
+      @slots_on(:date(date)) == was.expected(change, now, :date(date))
+    }
+  }
+
+  prove every date: Date {
+    if date >= first and date != now.today and not change.names(date) {
+      @slots_on(:date(date)) == was.expected(change, now, :date(date))
+    }
+  }
+
+  prove if now.today >= first and not change.names(now.today) {
+    @slots_on(:date(now.today)) == was.expected(change, now, :date(now.today))
+  }
 }
 
 // A weekly change leaves today as it is if it's too late for either the old time or the new one.
@@ -62,22 +128,56 @@ fn Routine.is_too_late_for_today(self, change: Change, now: LocalNow) -> Bool {
 }
 
 fn Routine.set_weekdays(edit self, change: Change) {
+  claim identical(@dated, old @dated)
+  claim every weekday: Weekday {
+    @weekly.get(weekday)
+      == if change.days.has(:weekly(weekday)) { change.slot } else { (old @weekly).get(weekday) }
+  }
+
   for day in change.days {
     :weekly(weekday) = day else continue
     if change.slot is some(slot) { @weekly[weekday] = slot } else { @weekly.swap_remove(weekday) }
   }
 }
 
-// `was` is the routine before any part of the change, so the order of its days doesn't matter.
-fn Routine.set_dates(edit self, was: Routine, change: Change, now: LocalNow) {
-  for day in change.days {
-    :date(date) = day else continue
-    var plan = was.begun(date, now)
-    if change.slot is some(slot) { plan.push(slot) }
-    @set_plan(date, plan)
+// Gives each of `days` that's a date this slot, after the showers that had begun in `was`.
+fn Routine.set_dates(edit self, days: [Day], slot: Slot?, was: Routine, now: LocalNow) {
+  claim identical(@weekly, old @weekly)
+  claim every date: Date {
+    if days.has(:date(date)) {
+      @has_plan(date, was.begun(date, now) + listed(slot))
+    } else {
+      @dated.get(date) == (old @dated).get(date)
+    }
   }
 
-  for date in change.skipped { @set_plan(date, was.begun(date, now)) }
+  for done, day in days {
+    invariant identical(@weekly, old @weekly)
+    invariant every date: Date {
+      if days[..done].has(:date(date)) {
+        @has_plan(date, was.begun(date, now) + listed(slot))
+      } else {
+        @dated.get(date) == (old @dated).get(date)
+      }
+    }
+
+    :date(date) = day else continue
+    var plan = was.begun(date, now)
+    if slot is some(new_slot) { plan.push(new_slot) }
+    @set_plan(date, plan)
+  }
+}
+
+spec fn Routine.has_plan(self, date: Date, plan: [Slot]) -> Bool {
+  if plan == listed(@weekly.get(weekday_of(date))) {
+    not @dated.has(date)
+  } else {
+    @dated.get(date) is some(own) and own == plan
+  }
+}
+
+spec fn listed(slot: Slot?) -> [Slot] {
+  if slot is some(only) { [only] } else { [] }
 }
 
 // Asking for the weekly time on a date puts that date back to usual.
@@ -91,6 +191,17 @@ fn Routine.set_plan(edit self, date: Date, take plan: List<Slot>) {
 
 // Forgets the plans for mornings that are over, and the skips that have nothing left to skip.
 fn Routine.tidy(edit self, first: Date) {
+  claim identical(@weekly, old @weekly)
+  claim every date: Date {
+    if date >= first
+        and (old @dated).get(date) is some(plan)
+        and (not plan.is_empty() or @weekly.has(weekday_of(date))) {
+      @dated.get(date) == plan
+    } else {
+      not @dated.has(date)
+    }
+  }
+
   @dated = @dated.filter((date, plan) => {
     date >= first and (not plan.is_empty() or @weekly.has(weekday_of(date)))
   })

@@ -120,6 +120,11 @@ proof fn unplanned_date_is_good(schedule: Schedule, date: Date) {
 
 // What the schedule would be after this change, whether or not that's allowed.
 pub fn Schedule.after(self, owner: Str, change: Change, now: LocalNow) -> Schedule {
+  claim every day: Day {
+    day.is_before(now.first_morning())
+      or result.routine_of(owner).slots_on(day) == @routine_of(owner).expected(change, now, day)
+  }
+
   claim result.tank == @tank
   claim every other: Text {
     other == owner or identical(result.routines.get(other), @routines.get(other))
@@ -160,14 +165,28 @@ pub type Refusal = no_days | has_passed(Date) | too_far_ahead(Date) | spoils_a_s
 pub fn Schedule.refusal(self, owner: Str, change: Change, now: LocalNow) -> Refusal? {
   // The rule would also be kept by refusing everything, so this says exactly what's accepted.
   claim (result is none)
-    == (calendar_refusal(change, now) is none
-      and @after(owner, change, now).is_good_from(now.first_morning()))
+    == (is_open(change, now) and @after(owner, change, now).is_good_from(now.first_morning()))
 
   if calendar_refusal(change, now) is some(refusal) { return refusal }
   if @after(owner, change, now).works_from(now.first_morning()) { none } else { :spoils_a_shower }
 }
 
+// A change has to name a day. Its dates have to be among the mornings that are open, and at a time
+// that's still to come.
+pub spec fn is_open(change: Change, now: LocalNow) -> Bool {
+  not change.days.is_empty()
+    and every date in change.skipped { date <= now.last_morning() }
+    and every date: Date {
+      if change.days.has(:date(date)) {
+        now.first_morning() <= date <= now.last_morning()
+          and not (change.slot is some(slot) and now.has_passed(date, slot.start))
+      }
+    }
+}
+
 fn calendar_refusal(change: Change, now: LocalNow) -> Refusal? {
+  claim (result is none) == is_open(change, now)
+
   if change.days.is_empty() { return :no_days }
   for day in change.days {
     :date(date) = day else continue

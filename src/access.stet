@@ -1,13 +1,24 @@
 // Who may see and do what. Queries and mutations get their apartment from these functions, and
 // don't test the user themselves.
 import calls
+import server/backend { Tx }
 import server/private_rows { Private }
+import ./rules
 import ./state { Apartment, State }
 
 // A copy of an apartment, to read, or to change and save.
 pub data Home { id: Text, apartment: Apartment }
 
-pub fn Home.save(self, edit db: State) { db.apartments.put(@id, Private(@id, @apartment)) }
+// Each caller proves that its edit keeps the rules, which makes short work of proving
+// `State.rules`.
+pub fn Home.save(self, edit db: State, tx: Tx) {
+  spec was = state.opened((old db).apartments.row(@id))
+  proved require was is some(earlier) and rules.allow(earlier, @apartment, tx.user_id, tx.now)
+  claim db.apartments.differs_only_at(old db.apartments, @id)
+  claim identical(state.opened(db.apartments.row(@id)), some(@apartment))
+
+  db.apartments.put(@id, Private(@id, @apartment))
+}
 
 // Returns the apartment that this person lives in, if there is one.
 pub fn find_home(db: State, user_id: Str) -> Home? {

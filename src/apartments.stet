@@ -81,7 +81,7 @@ export mutation update(edit db: State, edit tx: Tx, details: Edit<Details>) -> D
   entered = details.over(Details(home.apartment))
   readers = people(db, home.apartment, tx.user_id)
   home.apartment = with_details(home.apartment, entered, tx.now, readers)
-  home.save(edit db)
+  home.save(edit db, tx)
   entered
 }
 

@@ -29,13 +29,13 @@ export mutation move_in(edit db: State, edit tx: Tx, code: Text) {
   }
 
   home.apartment.roommates.push(tx.user_id)
-  home.save(edit db)
+  home.save(edit db, tx)
 }
 
 export mutation replace_invitation(edit db: State, edit tx: Tx) {
   var home = access.kept_home(db, tx.user_id)
   home.apartment.invitation = tx.new_id()
-  home.save(edit db)
+  home.save(edit db, tx)
 }
 
 // `seen` is who the caller thought they were leaving, since the last one out deletes the apartment.
@@ -49,7 +49,7 @@ export mutation move_out(edit db: State, edit tx: Tx, seen: Seen<People>) {
 
   new_invitation = tx.new_id()
   home.apartment = without(home.apartment, tx.user_id, new_invitation, tx.now)
-  home.save(edit db)
+  home.save(edit db, tx)
 }
 
 export mutation remove(edit db: State, edit tx: Tx, id: Text) {
@@ -57,14 +57,14 @@ export mutation remove(edit db: State, edit tx: Tx, id: Text) {
   check_is_another_roommate(home.apartment, id)
   new_invitation = tx.new_id()
   home.apartment = without(home.apartment, id, new_invitation, tx.now)
-  home.save(edit db)
+  home.save(edit db, tx)
 }
 
 export mutation hand_over(edit db: State, edit tx: Tx, id: Text) {
   var home = access.kept_home(db, tx.user_id)
   check_is_another_roommate(home.apartment, id)
   home.apartment.keeper = id
-  home.save(edit db)
+  home.save(edit db, tx)
 }
 
 fn check_is_another_roommate(apartment: Apartment, id: Str) {

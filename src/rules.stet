@@ -2,6 +2,14 @@
 // skip one. In each, `user` is the id of whoever makes the change.
 import ./state { Apartment }
 
+// What `Home.save` asks of an edit.
+pub spec fn allow(before: Apartment, after: Apartment, user: Str, now: Moment) -> Bool {
+  (if keeps_showers_hot(before, after, now) returns is_kept { is_kept })
+    and leaves_others_showers(before, after, user)
+    and keeps_outsiders_out(before, after, user)
+    and respects_keeper(before, after, user)
+}
+
 // If the clock is set back, a morning that was over may count again and not work. That mustn't
 // stop people from moving in or out.
 pub fn keeps_showers_hot(before: Apartment?, after: Apartment, now: Moment) -> Bool {

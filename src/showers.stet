@@ -40,9 +40,12 @@ fn own_showers(home: Home, tx: Tx, days: [Day]) -> List<Slot> {
 }
 
 fn make_change(edit db: State, tx: Tx, take home: Home, change: Change) {
+  proved require identical(state.opened(db.apartments.row(home.id)), some(home.apartment))
+  proved require home.apartment.roommates.has(tx.user_id)
+
   people = apartments.people(db, home.apartment, tx.user_id)
   home.apartment = changed(home.apartment, tx.user_id, change, tx.now, people)
-  home.save(edit db)
+  home.save(edit db, tx)
 }
 
 // Returns the apartment with the owner's change in it, or else tells them why it's refused.
@@ -53,6 +56,11 @@ fn changed(
   at: Moment,
   people: People,
 ) -> Apartment {
+  claim succeeds == (apartment.schedule.refusal(owner, change, apartment.local_now(at)) is none)
+  claim if succeeds {
+    identical(result.schedule, apartment.schedule.after(owner, change, apartment.local_now(at)))
+  }
+
   claim if succeeds { rules.keeps_showers_hot(apartment, result, at) }
   claim if succeeds { rules.leaves_others_showers(apartment, result, owner) }
   claim if succeeds {

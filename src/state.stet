@@ -137,7 +137,7 @@ fn all_edits(before: State, after: State, is_allowed: fn(Apartment, Apartment) -
   )
 }
 
-fn opened(row: Private<Apartment>?) -> Apartment? {
+pub fn opened(row: Private<Apartment>?) -> Apartment? {
   stored = try row
   stored.read(private_rows.read_as(stored.owner))
 }

@@ -1,0 +1,67 @@
+// Proves that `reserve` and `cancel` accept each request that they should, and save just what it
+// asks for. `State.rules` would also be kept by a server that refused everything, or saved some
+// other shower. Nothing calls this code.
+import calls { Seen }
+import server/backend { Tx }
+import server/private_rows { Private }
+import ../share/routine { Change, Dates, Days }
+import ../share/water { Slot }
+import ./access { Home }
+import ./showers
+import ./state { Apartment, State }
+
+pub fn reserve_does_as_asked(
+  edit db: State,
+  edit tx: Tx,
+  days: Days,
+  slot: Slot,
+  skipped: Dates,
+  seen: List<Slot>,
+) -> ProofOnly<Bool> fails nothing {
+  claim result
+
+  request = Request { user: tx.user_id, at: tx.now, change: Change { days, slot, skipped }, seen }
+  before = copy db
+  showers.reserve(edit db, edit tx, days, slot, skipped, Seen.of(seen)) catch _ {
+    return proof_only(not request.is_valid(before))
+  }
+
+  proof_only(request.is_valid(before) and request.is_saved(before, db))
+}
+
+pub fn cancel_does_as_asked(
+  edit db: State,
+  edit tx: Tx,
+  days: Days,
+  seen: List<Slot>,
+) -> ProofOnly<Bool> fails nothing {
+  claim result
+
+  request = Request { user: tx.user_id, at: tx.now, change: Change { days, slot: none }, seen }
+  before = copy db
+  showers.cancel(edit db, edit tx, days, Seen.of(seen)) catch _ {
+    return proof_only(not request.is_valid(before))
+  }
+
+  proof_only(request.is_valid(before) and request.is_saved(before, db))
+}
+
+// `seen` has the showers that the user's screen said the change would replace.
+data Request { user: Text, at: Moment, change: Change, seen: List<Slot> }
+
+// The user has an apartment, their screen was up to date, and the schedule allows the change.
+spec fn Request.is_valid(self, db: State) -> Bool {
+  Home { apartment, .. } = access.find_home(db, @user) else return false
+  now = apartment.local_now(@at)
+  @seen == apartment.schedule.routine_of(@user).upcoming_on(@change.days, now)
+    and apartment.schedule.refusal(@user, @change, now) is none
+}
+
+// The user's apartment has the change to their own showers, and no apartment differs in any other
+// way.
+spec fn Request.is_saved(self, before: State, after: State) -> Bool {
+  Home { id, apartment } = access.find_home(before, @user) else return false
+  schedule = apartment.schedule.after(@user, @change, apartment.local_now(@at))
+  after.apartments.differs_only_at(before.apartments, id)
+    and identical(after.apartments.row(id), some(Private(id, Apartment { ..apartment, schedule })))
+}

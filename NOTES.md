@@ -2,7 +2,7 @@
 
 ## Open questions
 - **What if the tank turns out to be smaller than was entered?** The brief only says that showers are refused. Here a change to the tank is refused too if a reserved shower would then run cold. The keeper is shown whose, so that they can ask for it to be moved or shortened first.
-- **What happens to the showers of someone who has moved out?** They're all freed, even if the keeper did the removing. That's the one way that a roommate can affect another's time, and without it a weekly shower would block the bathroom for good.
+- **What happens to the showers of someone who has moved out?** Those that haven't begun are freed, even if the keeper did the removing. That's the one way that a roommate can affect another's time, and without it a weekly shower would block the bathroom for good.
 - **Does the tank reheat during a shower?** Here it doesn't, since timing how long the hot water lasts already includes that. If that's wrong, it errs toward warm showers.
 
 ## Rules that always hold
@@ -10,7 +10,7 @@
 2. No two showers overlap.
 3. The tank never counts as more than full.
 4. Nobody can reserve, move or cancel a shower for another roommate, and that includes the keeper.
-5. Nobody can reserve a time that has passed, or change a shower that has begun, since its water has been used.
+5. Nobody can reserve a time that has passed, or change a shower that has begun, since its water has been used. That holds even if its owner moves out.
 6. The latest start that's offered is one that would be accepted, and no later start would get the person out on time and be accepted.
 7. Only an apartment's roommates can see its showers or change anything in it.
 8. Only the keeper can change the tank, remove a roommate or hand over to another keeper. The keeper is always one of the roommates.
@@ -31,5 +31,6 @@
 - A change to a weekly shower leaves today as it is if either the old time or the new one has passed.
 - Going away frees the showers that someone has on those dates at the time. A weekly shower that they add later isn't skipped.
 - At noon a morning is over. It's no longer shown, and no longer counts against a change to the tank.
+- A shower that has begun stays on that morning's list when its owner moves out, under the name "Former roommate".
 - When someone moves out, the invitation link is replaced. If they were the keeper, the roommate who has been there longest takes over. The last one out deletes the apartment.
 - An apartment has at most 12 roommates.

@@ -10,8 +10,9 @@ pub data Roommate { key id: Text, name: Text }
 // The people in an apartment, and which of them is reading.
 pub data People { me: Text, roommates: List<Roommate> }
 
+// A shower that has begun stays on the list if its owner moves out.
 pub fn People.name_of(self, id: Str) -> Text {
-  @roommates.first_where(it => it.id == id)?.name else panic("only roommates have showers")
+  @roommates.first_where(it => it.id == id)?.name else "Former roommate"
 }
 
 pub fn in_order(showers: [Shower]) -> List<Shower> {

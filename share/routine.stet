@@ -54,6 +54,24 @@ pub fn Routine.begun(self, date: Date, now: LocalNow) -> List<Slot> {
   @slots_on(:date(date)).filter(slot => now.has_passed(date, slot.start))
 }
 
+// What's left when its owner moves out on this morning. The water for a shower that has begun has
+// been used, so that still counts.
+pub fn Routine.only_begun(self, morning: Date, now: LocalNow) -> Routine {
+  claim result.is_remnant_of(self, morning, now)
+
+  var rest = Routine {}
+  begun = @begun(morning, now)
+  if not begun.is_empty() { rest.dated[morning] = begun }
+  rest
+}
+
+// It has the showers in `whole` that have begun on this morning, and no others.
+pub spec fn Routine.is_remnant_of(self, whole: Routine, morning: Date, now: LocalNow) -> Bool {
+  @weekly.is_empty()
+    and every date, _ in @dated { date == morning }
+    and @slots_on(:date(morning)) == whole.begun(morning, now)
+}
+
 // What someone who makes this change expects to have on `day`.
 pub spec fn Routine.expected(self, change: Change, now: LocalNow, day: Day) -> [Slot] {
   wanted = listed(change.slot)

@@ -6,7 +6,7 @@ import ./routine { Change, Routine }
 import ./tank { Tank }
 import ./water { Shower, Slot, is_good_morning }
 
-// `routines` is by roommate's id.
+// `routines` is by account id. Someone who has moved out keeps one if their shower had begun.
 pub data Schedule { tank: Tank, routines: Map<Text, Routine> = Map() }
 
 pub fn Schedule.new(tank: Tank) -> Schedule {
@@ -135,19 +135,42 @@ pub fn Schedule.after(self, owner: Str, change: Change, now: LocalNow) -> Schedu
   next
 }
 
-// Frees all of someone's showers, which never spoils anyone else's.
-pub fn Schedule.without(self, owner: Str) -> Schedule {
+// Frees the showers of everyone but `roommates`, apart from any that have begun this morning.
+pub fn Schedule.left_to(self, roommates: [Text], now: LocalNow) -> Schedule {
+  claim result.tank == @tank
+  claim every id in roommates { identical(result.routines.get(id), @routines.get(id)) }
+  claim every id, routine in result.routines { roommates.has(id) or routine.weekly.is_empty() }
+  claim every id: Text {
+    roommates.has(id)
+      or result.routine_of(id).is_remnant_of(@routine_of(id), now.first_morning(), now)
+  }
+
+  // That never spoils anyone else's.
   claim every first: Date {
     if @is_good_from(first) { result.is_good_from(first) }
   }
 
-  claim result.tank == @tank and not result.routines.has(owner)
-  claim every other: Text {
-    other == owner or identical(result.routines.get(other), @routines.get(other))
+  morning = now.first_morning()
+  var rest = copy self
+  for owner, routine in @routines {
+    invariant rest.tank == @tank
+    invariant every id: Text {
+      if roommates.has(id) or _rest.has(id) or not @routines.has(id) {
+        identical(rest.routines.get(id), @routines.get(id))
+      } else {
+        rest.routine_of(id).is_remnant_of(@routine_of(id), morning, now)
+      }
+    }
+
+    if roommates.has(owner) { continue }
+    left = routine.only_begun(morning, now)
+    if left.dated.is_empty() {
+      rest.routines.swap_remove(owner)
+    } else {
+      rest.routines[owner] = left
+    }
   }
 
-  var rest = copy self
-  rest.routines.swap_remove(owner)
   prove every day: Day {
     if is_good_morning(@tank, @reserved(day)) { is_good_morning(@tank, rest.reserved(day)) }
   } by {

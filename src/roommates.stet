@@ -90,6 +90,6 @@ fn without(apartment: Apartment, leaver: Str, invitation: Str, at: Moment) -> Ap
     keeper: if leaver == apartment.keeper { longest_there } else { apartment.keeper },
     roommates,
     invitation,
-    schedule: apartment.schedule.without(leaver),
+    schedule: apartment.schedule.left_to(roommates, apartment.local_now(at)),
   }
 }

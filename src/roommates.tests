@@ -4,7 +4,7 @@ import ../share/water { slot }
 import ./account { join_by_form, joined }
 import ./apartments { household, keeper }
 import ./main { play }
-import ./showers { lineup, mondays, refusal_of, reserving }
+import ./showers { lineup, mondays, on_march, refusal_of, reserving }
 
 with scenarios
 
@@ -90,6 +90,60 @@ test "someone who is removed loses their showers, their view and the link that t
   })
 }
 
+fn leave(client: TestClient) {
+  client.send(Server.roommates.move_out(Seen.of(household(client).people)))
+}
+
+test "the water that someone has used isn't promised again when they leave" with test_tabs {
+  play(() => {
+    ann = keeper("ann")
+    (bo, cy) = (moved_in("bo", ann), moved_in("cy", ann))
+    bo.send(reserving([each(mondays, on_march(1)), on_march(2)], slot(7, 0, 20)))
+    wait(3h + 21m)
+    too_soon = reserving([on_march(1)], slot(7, 22, 20))
+    problem = "Mon, Mar 1: You would run cold at 7:23, with 19 minutes to go."
+    expect refusal_of(cy, too_soon) == problem
+
+    if each(true, false) { leave(bo) } else { ann.send(Server.roommates.remove(id_of(bo))) }
+    expect refusal_of(cy, too_soon) == problem
+    expect lineup(cy, on_march(each(2, 8))).is_empty()
+    cy.send(reserving([on_march(1)], slot(8, 0, 20)))
+    tab = cy.open_tab("/")
+    expect tab.texts(css(".lineup p")) == ["7:00–7:20 Former roommate", "8:00–8:20 cy (you)"]
+    expect tab.texts(css(".figures dd"))[0] == "0 min"
+  })
+}
+
+test "a leaver's shower holds the bathroom to its end, and is theirs again if they come back" {
+  play(() => {
+    ann = keeper("ann")
+    (bo, cy) = (moved_in("bo", ann), moved_in("cy", ann))
+    bo.send(reserving([mondays], slot(7, 0, 10)))
+    cy.send(reserving([mondays], slot(8, 0, 10)))
+    wait(3h + 5m)
+    leave(bo)
+    leave(cy)
+    expect refusal_of(ann, reserving([on_march(1)], slot(7, 9, 1)))
+      == "Mon, Mar 1: Former roommate has the bathroom 7:00–7:10."
+    bo.send(Server.roommates.move_in(household(ann).invitation))
+    expect lineup(ann, on_march(1)) == ["bo 7:00–7:10"] and lineup(ann, mondays).is_empty()
+  })
+}
+
+test "what leavers left behind doesn't pile up" {
+  play(() => {
+    ann = keeper("ann")
+    (bo, cy) = (moved_in("bo", ann), moved_in("cy", ann))
+    bo.send(reserving([mondays], slot(7, 0, 10)))
+    wait(3h + 5m)
+    leave(bo)
+    expect household(ann).schedule.routines.size == 1
+    wait(5h)
+    leave(cy)
+    expect household(ann).schedule.routines.is_empty()
+  })
+}
+
 test "only the keeper can remove someone or hand over, and only to a roommate" with test_tabs {
   play(() => {
     ann = keeper("ann")
@@ -115,11 +169,11 @@ test "a keeper who moves out is succeeded, and the last one out deletes the apar
   play(() => {
     ann = keeper("ann")
     (bo, cy) = (moved_in("bo", ann), moved_in("cy", ann))
-    ann.send(Server.roommates.move_out(Seen.of(household(ann).people)))
+    leave(ann)
     expect household(cy).keeper == id_of(bo) and ann.send(Server.apartments.mine()) is none
 
     out_of_date = Server.roommates.move_out(Seen.of(household(cy).people))
-    bo.send(Server.roommates.move_out(Seen.of(household(bo).people)))
+    leave(bo)
     expect cy.send(out_of_date) fails e and e.code == "changed_elsewhere"
 
     (tab, code) = (cy.open_tab("/apartment"), household(cy).invitation)

@@ -35,12 +35,24 @@ pub fn leaves_others_showers(before: Apartment, after: Apartment, user: Str) -> 
   )
 }
 
+// This goes for everyone who has a shower, whether or not they still live there.
 pub fn keeps_begun_showers(before: Apartment, after: Apartment, now: Moment) -> Bool {
   local = before.local_now(now)
   first = local.first_morning()
-  after.time_zone == before.time_zone and after.roommates.all(id => {
+  owners = before.schedule.routines.keys() + after.schedule.routines.keys()
+  after.time_zone == before.time_zone and owners.all(id => {
     after.schedule.routine_of(id).begun(first, local)
       == before.schedule.routine_of(id).begun(first, local)
+  })
+}
+
+// What an earlier leaver left behind may stay as it is, in case the clock has been set back.
+pub fn frees_leavers_showers(before: Apartment, after: Apartment, now: Moment) -> Bool {
+  local = before.local_now(now)
+  after.schedule.routines.all((id, routine) => {
+    after.roommates.has(id)
+      or routine.dated.all((date, plan) => plan.all(slot => local.has_passed(date, slot.start)))
+      or (not before.roommates.has(id) and before.schedule.routines.get(id) == routine)
   })
 }
 

@@ -27,7 +27,9 @@ pub data Apartment {
   roommates: List<Text>,
   invitation: Text,
   schedule: Schedule,
-} where roommates.has(keeper) and schedule.routines.all((id, _) => roommates.has(id))
+}
+  where roommates.has(keeper)
+    and schedule.routines.all((id, routine) => roommates.has(id) or routine.weekly.is_empty())
 
 pub fn Apartment.local_now(self, now: Moment) -> LocalNow { local_now(@time_zone, now) }
 
@@ -98,9 +100,15 @@ pub State is saved_state.Stored {
       all_edits(before, after, (was, saved) => rules.keeps_begun_showers(was, saved, now))
     tx.guard_rule("a shower that has begun is never added, changed or canceled", past_is_fixed)
 
+    leavers_are_freed =
+      all_edits(before, after, (was, saved) => rules.frees_leavers_showers(was, saved, now))
+    tx.guard_rule("someone who doesn't live there has no shower to come", leavers_are_freed)
+
     only_roommates = all_changes(before, after, (was, saved) => match (was, saved) {
       (some(earlier), some(later)) => rules.keeps_outsiders_out(earlier, later, user)
-      (some(only), none) | (none, some(only)) => rules.is_only_users(only, user)
+      (none, some(created)) =>
+        rules.is_only_users(created, user) and created.schedule.routines.is_empty()
+      (some(deleted), none) => rules.is_only_users(deleted, user)
       (none, none) => true
     })
 

@@ -65,6 +65,43 @@ test "a shower that has begun is never added, changed or canceled" {
     .contains("has begun")
 }
 
+// Bo is the keeper once Ann has moved out, at this time on Monday.
+fn loft_without_ann(hour: Int, minute: Int) -> Apartment {
+  roommates: List<Text> = ["bo", "cy"]
+  schedule = loft().schedule.left_to(roommates, monday_at(hour, minute))
+  Apartment { ..loft(), keeper: "bo", roommates, schedule }
+}
+
+test "a shower that has begun stays when its owner moves out" {
+  expect broken_by_saving("ann", loft_without_ann(7, 5)) == ""
+  expect broken_by_saving("ann", loft_without_ann(7, 0)).contains("has begun")
+}
+
+test "someone who doesn't live there has no shower to come" {
+  var changed = loft_without_ann(7, 5)
+  changed.schedule =
+    changed.schedule.after(each("ann", "mal"), once(2, slot(8, 0, 5)), monday_at(7, 5))
+  expect broken_by_saving("ann", changed).contains("no shower to come")
+}
+
+test "an apartment starts with only its founder, and no showers" {
+  empty = Apartment {
+    ..loft(),
+    keeper: "di",
+    roommates: ["di"],
+    invitation: "new",
+    schedule: planned([]),
+  }
+
+  expect broken_by("di", state => state.apartments.insert("2", Private("2", empty))) == ""
+  other = each(
+    Apartment { ..empty, roommates: ["di", "ed"] },
+    Apartment { ..empty, schedule: planned([("ed", once(2, slot(8, 0, 5)))]) },
+  )
+  expect broken_by("di", state => state.apartments.insert("2", Private("2", other)))
+    .contains("only its roommates")
+}
+
 test "only its roommates can change an apartment" {
   with_di = Apartment { ..loft(), roommates: ["ann", "bo", "cy", "di"] }
   expect broken_by_saving("di", with_di) == ""

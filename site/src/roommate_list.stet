@@ -54,7 +54,7 @@ view KeepersMenu(roommate: Roommate) {
   action remove() {
     skip if running
 
-    detail = "This is for someone who has moved out. All their showers are freed, and the invitation link is replaced."
+    detail = "This is for someone who has moved out. Their showers to come are freed, and the invitation link is replaced."
     if await dialog.confirm(
       "Remove {roommate.name}?",
       detail: detail,
@@ -79,7 +79,7 @@ view MoveOutButton(people: People) {
     detail = if people.roommates.size == 1 {
       "You're the last one here, so the apartment will be deleted."
     } else {
-      "All your showers are freed, and you'll need a new link to come back."
+      "Your showers to come are freed, and you'll need a new link to come back."
     }
 
     if await dialog.confirm(

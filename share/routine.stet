@@ -72,6 +72,22 @@ pub spec fn Routine.is_remnant_of(self, whole: Routine, morning: Date, now: Loca
     and @slots_on(:date(morning)) == whole.begun(morning, now)
 }
 
+// Whether each of its showers, on any day at all, is also in `other`.
+pub fn Routine.is_within(self, other: Routine) -> Bool {
+  claim result == every day: Day { @is_within_on(other, day) }
+
+  Weekday.all.all(weekday => @is_within_on(other, :weekly(weekday)))
+    and @dated.all((date, _) => @is_within_on(other, :date(date)))
+    and other.dated.all((date, _) => @is_within_on(other, :date(date)))
+}
+
+fn Routine.is_within_on(self, other: Routine, day: Day) -> Bool {
+  claim result == every slot in @slots_on(day) { other.slots_on(day).has(slot) }
+
+  others = other.slots_on(day)
+  @slots_on(day).all(slot => others.has(slot))
+}
+
 // What someone who makes this change expects to have on `day`.
 pub spec fn Routine.expected(self, change: Change, now: LocalNow, day: Day) -> [Slot] {
   wanted = listed(change.slot)

@@ -135,6 +135,39 @@ pub fn Schedule.after(self, owner: Str, change: Change, now: LocalNow) -> Schedu
   next
 }
 
+// It has the same tank as `earlier`, and no shower that `earlier` lacks.
+pub spec fn Schedule.only_frees(self, earlier: Schedule) -> Bool {
+  opaque
+
+  @tank == earlier.tank and every day: Day {
+    every shower: Shower {
+      if @has_shower(day, shower) { earlier.has_shower(day, shower) }
+    }
+  }
+}
+
+pub fn Schedule.is_within(self, earlier: Schedule) -> Bool {
+  claim result == @only_frees(earlier)
+
+  // Each slot in a routine is a shower of its owner's.
+  prove every owner, routine in @routines {
+    every day: Day {
+      every slot in routine.slots_on(day) { @has_shower(day, Shower { owner, slot }) }
+    }
+  }
+
+  @tank == earlier.tank
+    and @routines.all((id, routine) => routine.is_within(earlier.routine_of(id)))
+}
+
+// Freeing showers never spoils a morning, whatever state the other mornings are in.
+pub proof fn freeing_spoils_nothing(earlier: Schedule, later: Schedule, day: Day) {
+  require later.only_frees(earlier) and is_good_morning(earlier.tank, earlier.reserved(day))
+  claim is_good_morning(later.tank, later.reserved(day))
+
+  water.fewer_is_good(earlier.tank, later.reserved(day), earlier.reserved(day))
+}
+
 // Frees the showers of everyone but `roommates`, apart from any that have begun this morning.
 pub fn Schedule.left_to(self, roommates: [Text], now: LocalNow) -> Schedule {
   claim result.tank == @tank
@@ -145,10 +178,7 @@ pub fn Schedule.left_to(self, roommates: [Text], now: LocalNow) -> Schedule {
       or result.routine_of(id).is_remnant_of(@routine_of(id), now.first_morning(), now)
   }
 
-  // That never spoils anyone else's.
-  claim every first: Date {
-    if @is_good_from(first) { result.is_good_from(first) }
-  }
+  claim result.only_frees(self)
 
   morning = now.first_morning()
   var rest = copy self
@@ -168,14 +198,6 @@ pub fn Schedule.left_to(self, roommates: [Text], now: LocalNow) -> Schedule {
       rest.routines.swap_remove(owner)
     } else {
       rest.routines[owner] = left
-    }
-  }
-
-  prove every day: Day {
-    if is_good_morning(@tank, @reserved(day)) { is_good_morning(@tank, rest.reserved(day)) }
-  } by {
-    if is_good_morning(@tank, @reserved(day)) {
-      water.fewer_is_good(@tank, rest.reserved(day), @reserved(day))
     }
   }
 

@@ -21,8 +21,12 @@ fn loft() -> Apartment {
 
 // Returns the rule that's broken, or "" if there's none.
 fn broken_by(user_id: Str, make_change: fn(edit State)) -> Text {
+  broken_in(loft(), user_id, make_change)
+}
+
+fn broken_in(apartment: Apartment, user_id: Str, make_change: fn(edit State)) -> Text {
   var before = State {}
-  before.apartments.insert("1", Private("1", loft()))
+  before.apartments.insert("1", Private("1", apartment))
   now = time.parse("2027-03-01T07:05:00Z") else panic("that's a time")
   var after = copy before, tx = saved_state.fake_tx(user_id, now, 0)
   make_change(edit after)
@@ -47,6 +51,32 @@ test "no shower overlaps another or runs cold" {
   expect broken_by_saving("cy", loft_after("cy", once(8, slot(7, 30, 5)))) == ""
   spoiling = each(once(8, slot(7, 30, 6)), once(8, slot(7, 19, 1)), weekly(:sunday, slot(7, 0, 21)))
   expect broken_by_saving("cy", loft_after("cy", spoiling)).contains("runs cold")
+}
+
+test "a schedule that already has a bad morning can lose showers, but can't be made worse" {
+  var bad = loft_after("bo", once(8, slot(7, 10, 20)))
+  bad.schedule = bad.schedule.after("cy", weekly(:tuesday, slot(7, 0, 21)), monday_at(4, 0))
+  bad.schedule = bad.schedule.after("cy", once(9, none), monday_at(4, 0))
+  for (user, change, is_allowed) in [
+    ("bo", weekly(:monday, none), true),
+    ("bo", once(15, none), true),
+    ("cy", once(10, slot(7, 0, 21)), false),
+    ("cy", once(15, slot(7, 5, 1)), false),
+    ("cy", once(9, slot(7, 0, 21)), false),
+    ("cy", weekly(:sunday, slot(7, 0, 21)), false),
+    ("bo", once(8, slot(7, 10, 21)), false),
+  ] {
+    changed = Apartment { ..bad, schedule: bad.schedule.after(user, change, monday_at(4, 0)) }
+    broken = broken_in(bad, user, state => state.apartments.put("1", Private("1", changed)))
+    expect if is_allowed { broken == "" } else { broken.contains("runs cold") }
+  }
+
+  with_di = Apartment { ..bad, roommates: ["ann", "bo", "cy", "di"] }
+  expect broken_in(bad, "di", state => state.apartments.put("1", Private("1", with_di))) == ""
+  var smaller = copy bad
+  smaller.schedule.tank.capacity = 19
+  expect broken_in(bad, "ann", state => state.apartments.put("1", Private("1", smaller)))
+    .contains("runs cold")
 }
 
 test "nobody can change another roommate's showers, not even the keeper" {

@@ -72,6 +72,12 @@ pub spec fn Routine.is_remnant_of(self, whole: Routine, morning: Date, now: Loca
     and @slots_on(:date(morning)) == whole.begun(morning, now)
 }
 
+pub spec fn Routine.has_all_begun(self, now: LocalNow) -> Bool {
+  every date, plan in @dated {
+    every slot in plan { now.has_passed(date, slot.start) }
+  }
+}
+
 // Whether each of its showers, on any day at all, is also in `other`.
 pub fn Routine.is_within(self, other: Routine) -> Bool {
   claim result == every day: Day { @is_within_on(other, day) }
@@ -123,6 +129,12 @@ pub fn Routine.apply(edit self, change: Change, now: LocalNow) {
     if date >= first and not plan.is_empty() and not change.names(date) { @dated.get(date) == plan }
   }
 
+  // What has begun stays as it is, unless the change asks for a time that has passed.
+  claim (change.days.has(:date(first))
+      and change.slot is some(slot)
+      and now.has_passed(first, slot.start))
+    or @begun(first, now) == (old self).begun(first, now)
+
   was = copy self
   if was.is_too_late_for_today(change, now) { @dated[now.today] = was.slots_on(:date(now.today)) }
   @set_weekdays(change)
@@ -150,6 +162,22 @@ pub fn Routine.apply(edit self, change: Change, now: LocalNow) {
   prove if now.today >= first and not change.names(now.today) {
     @slots_on(:date(now.today)) == was.expected(change, now, :date(now.today))
   }
+
+  proof expected_keeps_begun(was, self, change, now, first)
+}
+
+proof fn expected_keeps_begun(
+  before: Routine,
+  after: Routine,
+  change: Change,
+  now: LocalNow,
+  date: Date,
+) {
+  require after.slots_on(:date(date)) == before.expected(change, now, :date(date))
+  claim (change.days.has(:date(date))
+      and change.slot is some(slot)
+      and now.has_passed(date, slot.start))
+    or after.begun(date, now) == before.begun(date, now)
 }
 
 // A weekly change leaves today as it is if it's too late for either the old time or the new one.

@@ -125,6 +125,7 @@ pub fn Schedule.after(self, owner: Str, change: Change, now: LocalNow) -> Schedu
       or result.routine_of(owner).slots_on(day) == @routine_of(owner).expected(change, now, day)
   }
 
+  claim if is_open(change, now) { result.has_same_past(self, now.first_morning(), now) }
   claim result.tank == @tank
   claim every other: Text {
     other == owner or identical(result.routines.get(other), @routines.get(other))
@@ -133,6 +134,15 @@ pub fn Schedule.after(self, owner: Str, change: Change, now: LocalNow) -> Schedu
   var next = copy self
   next.routines.get_or_insert(owner, Routine {}).apply(change, now)
   next
+}
+
+// Everyone has just the same showers that have begun on this morning as they do in `earlier`.
+pub spec fn Schedule.has_same_past(self, earlier: Schedule, morning: Date, now: LocalNow) -> Bool {
+  opaque
+
+  every id: Text {
+    @routine_of(id).begun(morning, now) == earlier.routine_of(id).begun(morning, now)
+  }
 }
 
 // It has the same tank as `earlier`, and no shower that `earlier` lacks.
@@ -179,6 +189,8 @@ pub fn Schedule.left_to(self, roommates: [Text], now: LocalNow) -> Schedule {
   }
 
   claim result.only_frees(self)
+  claim result.has_same_past(self, now.first_morning(), now)
+  claim every id, routine in result.routines { roommates.has(id) or routine.has_all_begun(now) }
 
   morning = now.first_morning()
   var rest = copy self

@@ -6,6 +6,8 @@ import ./state { Apartment }
 pub spec fn allow(before: Apartment, after: Apartment, user: Str, now: Moment) -> Bool {
   (if keeps_showers_hot(before, after, now) returns is_kept { is_kept })
     and leaves_others_showers(before, after, user)
+    and (if keeps_begun_showers(before, after, now) returns is_kept { is_kept })
+    and (if frees_leavers_showers(before, after, now) returns is_kept { is_kept })
     and keeps_outsiders_out(before, after, user)
     and respects_keeper(before, after, user)
 }
@@ -35,6 +37,14 @@ pub fn leaves_others_showers(before: Apartment, after: Apartment, user: Str) -> 
 
 // This goes for everyone who has a shower, whether or not they still live there.
 pub fn keeps_begun_showers(before: Apartment, after: Apartment, now: Moment) -> Bool {
+  claim result
+    == (after.time_zone == before.time_zone
+      and after.schedule.has_same_past(
+        before.schedule,
+        before.local_now(now).first_morning(),
+        before.local_now(now),
+      ))
+
   local = before.local_now(now)
   first = local.first_morning()
   owners = before.schedule.routines.keys() + after.schedule.routines.keys()
@@ -46,6 +56,12 @@ pub fn keeps_begun_showers(before: Apartment, after: Apartment, now: Moment) -> 
 
 // What an earlier leaver left behind may stay as it is, in case the clock has been set back.
 pub fn frees_leavers_showers(before: Apartment, after: Apartment, now: Moment) -> Bool {
+  claim result == every id, routine in after.schedule.routines {
+    after.roommates.has(id)
+      or routine.has_all_begun(before.local_now(now))
+      or (not before.roommates.has(id) and before.schedule.routines.get(id) == routine)
+  }
+
   local = before.local_now(now)
   after.schedule.routines.all((id, routine) => {
     after.roommates.has(id)

@@ -98,11 +98,15 @@ pub State is saved_state.Stored {
 
     past_is_fixed =
       all_edits(before, after, (was, saved) => rules.keeps_begun_showers(was, saved, now))
-    tx.guard_rule("a shower that has begun is never added, changed or canceled", past_is_fixed)
+    kept_past_is_fixed =
+      tx.keeps_rule("a shower that has begun is never added, changed or canceled", past_is_fixed)
+    proved require kept_past_is_fixed
 
     leavers_are_freed =
       all_edits(before, after, (was, saved) => rules.frees_leavers_showers(was, saved, now))
-    tx.guard_rule("someone who doesn't live there has no shower to come", leavers_are_freed)
+    kept_leavers_are_freed =
+      tx.keeps_rule("someone who doesn't live there has no shower to come", leavers_are_freed)
+    proved require kept_leavers_are_freed
 
     only_roommates = all_changes(before, after, (was, saved) => match (was, saved) {
       (some(earlier), some(later)) => rules.keeps_outsiders_out(earlier, later, user)

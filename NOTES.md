@@ -13,7 +13,7 @@
 5. Nobody can reserve a time that has passed, or change a shower that has begun, since its water has been used. That holds even if its owner moves out.
 6. The latest start that's offered is one that would be accepted, and no later start would get the person out on time and be accepted.
 7. Only an apartment's roommates can see its showers or change anything in it.
-8. Only the keeper can change the tank, remove a roommate or hand over to another keeper. The keeper is always one of the roommates.
+8. Only the keeper can change the tank, remove a roommate or hand over to another keeper. Nobody else can rename the apartment, or replace its link except by moving out. The keeper is always one of the roommates.
 
 ## Who may do what
 - **A visitor** can create an account, sign in and reset a password.

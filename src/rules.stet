@@ -76,12 +76,18 @@ pub fn keeps_outsiders_out(before: Apartment, after: Apartment, user: Str) -> Bo
   after == Apartment { ..before, roommates: before.roommates + [Text(user)] }
 }
 
+// Anyone may move out, which replaces the invitation link.
 pub fn respects_keeper(before: Apartment, after: Apartment, user: Str) -> Bool {
   before.keeper == user
     or (after.schedule.tank == before.schedule.tank
       and after.name == before.name
       and after.keeper == before.keeper
+      and (after.invitation == before.invitation or not after.roommates.has(user))
       and before.roommates.all(id => id == user or after.roommates.has(id)))
+}
+
+pub fn locks_leavers_out(before: Apartment, after: Apartment) -> Bool {
+  after.invitation != before.invitation or before.roommates.all(id => after.roommates.has(id))
 }
 
 // Whether an apartment may be created or deleted in this state.

@@ -122,10 +122,14 @@ pub State is saved_state.Stored {
 
     only_keeper = all_edits(before, after, (was, saved) => rules.respects_keeper(was, saved, user))
     kept_only_keeper = tx.keeps_rule(
-      "only the keeper can change the tank or the keeper, or remove a roommate",
+      "only the keeper can change the tank, the link or the keeper, or remove a roommate",
       only_keeper,
     )
     proved require kept_only_keeper
+
+    // This is only checked, since a proof can't tell that a new code differs from the old one.
+    link_is_replaced = all_edits(before, after, (was, saved) => rules.locks_leavers_out(was, saved))
+    tx.guard_rule("the invitation link is replaced when someone leaves", link_is_replaced)
   }
 }
 

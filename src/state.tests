@@ -99,7 +99,7 @@ test "a shower that has begun is never added, changed or canceled" {
 fn loft_without_ann(hour: Int, minute: Int) -> Apartment {
   roommates: List<Text> = ["bo", "cy"]
   schedule = loft().schedule.left_to(roommates, monday_at(hour, minute))
-  Apartment { ..loft(), keeper: "bo", roommates, schedule }
+  Apartment { ..loft(), keeper: "bo", roommates, invitation: "new", schedule }
 }
 
 test "a shower that has begun stays when its owner moves out" {
@@ -142,15 +142,22 @@ test "only its roommates can change an apartment" {
     .contains("only its roommates")
 }
 
-test "only the keeper can change the tank or the keeper, or remove a roommate" {
+test "only the keeper can change the tank, the link or the keeper, or remove a roommate" {
   var bigger = loft()
   bigger.schedule.tank.capacity = 30
   changed = each(
     bigger,
     Apartment { ..loft(), name: "Bo's" },
     Apartment { ..loft(), keeper: "bo" },
-    Apartment { ..loft(), roommates: ["ann", "bo"] },
+    Apartment { ..loft(), invitation: "new" },
+    Apartment { ..loft(), roommates: ["ann", "bo"], invitation: "new" },
   )
   expect broken_by_saving("ann", changed) == ""
   expect broken_by_saving("bo", changed).contains("only the keeper")
+}
+
+test "the invitation link is replaced when someone leaves" {
+  (user, without_cy) = (each("ann", "cy"), Apartment { ..loft(), roommates: ["ann", "bo"] })
+  expect broken_by_saving(user, Apartment { ..without_cy, invitation: "new" }) == ""
+  expect broken_by_saving(user, without_cy).contains("link is replaced")
 }

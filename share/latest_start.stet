@@ -1,21 +1,28 @@
 // Finding how late someone can start their shower.
 import ./days { LocalNow }
-import ./routine { Change, Days }
+import ./routine { Change, Dates, Days }
 import ./schedule { Schedule }
 import ./tank { morning_end, morning_start }
 import ./water { Length, Slot }
 
 // A shower that has to be over by the minute `out_by`, at the same time on each of `days`.
-pub data Wish { owner: Text, days: Days, minutes: Length, out_by: Int }
+// `may_skip` has the dates that its owner has agreed to go without.
+pub data Wish { owner: Text, days: Days, minutes: Length, out_by: Int, may_skip: Dates = [] }
+
+// What the reserve form sends for this slot.
+pub fn Wish.change_at(self, slot: Slot, schedule: Schedule, now: LocalNow) -> Change {
+  schedule.change_for(@owner, @days, slot, @may_skip, now)
+}
 
 fn Wish.is_accepted_at(self, slot: Slot, schedule: Schedule, now: LocalNow) -> Bool {
-  schedule.refusal(@owner, Change { days: @days, slot }, now) is none
+  schedule.refusal(@owner, @change_at(slot, schedule, now), now) is none
 }
 
 spec fn Wish.is_met_by(self, slot: Slot, schedule: Schedule, now: LocalNow) -> Bool {
   slot.minutes == @minutes
     and slot.start + slot.minutes <= @out_by
-    and @is_accepted_at(slot, schedule, now)
+    and schedule.refusal(@owner, schedule.change_for(@owner, @days, slot, @may_skip, now), now)
+      is none
 }
 
 // Every start is tried, since the ones that work needn't be next to each other.

@@ -49,3 +49,15 @@ test "there's none if it's too long, too early or too late" {
   expect latest(planned([]), [:date(march(1))], 10, 8 * 60, now: monday_at(7, 50))
     == slot(7, 50, 10)
 }
+
+test "a date that may be skipped isn't in the way, and is only skipped if it has to be" {
+  schedule = planned([("bo", once(22, slot(7, 10, 20)))])
+  (wish, now) =
+    (Wish { owner: "ann", days: [mondays], minutes: 10, out_by: 7 * 60 + 30 }, monday_at(4, 0))
+  expect Wish { ..wish, may_skip: [march(15)] }.latest(schedule, now) == slot(6, 40, 10)
+
+  skipping = Wish { ..wish, may_skip: [march(15), march(22)] }
+  expect skipping.latest(schedule, now) == slot(7, 20, 10)
+  expect skipping.change_at(slot(7, 20, 10), schedule, now).skipped == [march(22)]
+  expect skipping.change_at(slot(6, 40, 10), schedule, now).skipped.is_empty()
+}

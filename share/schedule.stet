@@ -2,7 +2,7 @@
 // these same functions, so what it previews is what the server decides.
 import time { Date }
 import ./days { Day, LocalNow, Weekday, weekday_of }
-import ./routine { Change, Routine }
+import ./routine { Change, Dates, Days, Routine }
 import ./tank { Tank }
 import ./water { Shower, Slot, is_good_morning }
 
@@ -134,6 +134,37 @@ pub fn Schedule.after(self, owner: Str, change: Change, now: LocalNow) -> Schedu
   var next = copy self
   next.routines.get_or_insert(owner, Routine {}).apply(change, now)
   next
+}
+
+// The change that reserves `slot` on `days`. Its owner has agreed to go without on the dates in
+// `may_skip`, and it skips just those of them that wouldn't work.
+pub fn Schedule.change_for(
+  self,
+  owner: Str,
+  days: Days,
+  slot: Slot?,
+  may_skip: Dates,
+  now: LocalNow,
+) -> Change {
+  claim result.days == days and result.slot == slot
+  claim every date: Date {
+    result.skipped.has(date)
+      == (may_skip.has(date)
+        and date >= now.first_morning()
+        and not is_good_morning(
+          @tank,
+          @after(owner, Change { days, slot }, now).reserved(:date(date)),
+        ))
+  }
+
+  whole = Change { days, slot }
+  if may_skip.is_empty() { return whole }
+  (proposed, first) = (@after(owner, whole, now), now.first_morning())
+  Change {
+    days,
+    slot,
+    skipped: may_skip.filter(date => date >= first and not proposed.works_on(:date(date))),
+  }
 }
 
 // Everyone has just the same showers that have begun on this morning as they do in `earlier`.

@@ -2,21 +2,30 @@
 import time { TimeOfDay }
 import ../../share/days { Day, LocalNow }
 import ../../share/latest_start { Wish }
+import ../../share/routine { Dates }
 import ../../share/water { Length, Slot }
 import ../../share/wording
 import ../../src/apartments { Household }
+import ./outcome { listed }
 import ./slot_fields { minute_of, time_at }
 
 pub view LatestOffer(
   household: Household,
   days: List<Day>,
+  may_skip: Dates,
   minutes: Length?,
   now: LocalNow,
   on.accept: Slot,
 ) {
   var out_by: TimeOfDay? = time_at(8 * 60)
   live wish = if minutes is some(length) and @out_by is some(deadline) and not days.is_empty() {
-    some(Wish { owner: household.people.me, days, minutes: length, out_by: minute_of(deadline) })
+    some(Wish {
+      owner: household.people.me,
+      days,
+      minutes: length,
+      out_by: minute_of(deadline),
+      may_skip,
+    })
   } else {
     none
   }
@@ -29,6 +38,10 @@ pub view LatestOffer(
       if @latest is some(slot) {
         <p>"The latest you can start is " <b>{wording.clock(slot.start)}</b> "."</p>
         <button type="button" class="end" on.click={on.accept(slot)}>"Use it"</button>
+        if @wish is some(wish) {
+          skipped = wish.change_at(slot, household.schedule, now).skipped
+          if not skipped.is_empty() { <small>"That skips {listed(skipped)}."</small> }
+        }
       } else if @wish is not none {
         <p>
           "No start gets you out by then with enough hot water for everyone. Try a shorter shower or a later time."

@@ -4,7 +4,7 @@ import locale
 import time { Date }
 import ../../share/days { Day, LocalNow, weekday_of }
 import ../../share/problems { People }
-import ../../share/routine { Change }
+import ../../share/routine { Change, Dates, Days }
 import ../../share/schedule { Refusal, Schedule }
 import ../../share/water { Slot }
 import ../../share/wording
@@ -19,37 +19,34 @@ pub data Outcome {
   refusal: Refusal?,
   spoiled: List<Day>,
   replacing: List<Slot>,  // the reader's showers on those days
-  clashes: List<Date>,    // the dates that a weekly shower would have to skip to be accepted
+  clashes: List<Date>,    // the dates that a weekly shower would still have to skip to be accepted
 }
 
 pub fn Outcome.new(
   household: Household,
-  days: List<Day>,
+  days: Days,
   slot: Slot?,
-  skips_clashes: Bool,
+  may_skip: Dates,
   now: LocalNow,
 ) -> Outcome {
   (schedule, me) = (household.schedule, household.people.me)
-  var change = Change { days, slot }
-  clashes = clashing_dates(schedule.after(me, change, now), days, now)
-  if skips_clashes { change.skipped = clashes }
-
+  change = schedule.change_for(me, days, slot, may_skip, now)
   proposed = if slot is none { schedule } else { schedule.after(me, change, now) }
+  spoiled = problems.spoiled_days(proposed, now.first_morning())
   Outcome {
     change,
     people: household.people,
     now,
     proposed,
     refusal: schedule.refusal(me, change, now),
-    spoiled: problems.spoiled_days(proposed, now.first_morning()),
+    spoiled,
     replacing: schedule.routine_of(me).upcoming_on(days, now),
-    clashes,
+    clashes: clashing_dates(spoiled, days),
   }
 }
 
 // Skipping dates is no help if an ordinary week doesn't work.
-fn clashing_dates(proposed: Schedule, days: [Day], now: LocalNow) -> List<Date> {
-  spoiled = problems.spoiled_days(proposed, now.first_morning())
+fn clashing_dates(spoiled: [Day], days: [Day]) -> List<Date> {
   if not dates_in(days).is_empty() or spoiled.any(day => day is :weekly(_)) { return [] }
   dates_in(spoiled)
 }
@@ -58,7 +55,7 @@ fn dates_in(days: [Day]) -> List<Date> {
   days.filter_map(day => if day is :date(date) { some(date) } else { none })
 }
 
-fn listed(dates: [Date]) -> Text { locale.list(dates.map(wording.month_and_day)) }
+pub fn listed(dates: [Date]) -> Text { locale.list(dates.map(wording.month_and_day)) }
 
 pub fn Outcome.can_save(self) -> Bool { @change.slot is not none and @refusal is none }
 
@@ -85,7 +82,7 @@ pub view OutcomeChart(outcome: Outcome) {
   }
 }
 
-pub view OutcomeVerdict(outcome: Outcome, edit skips_clashes: Bool) {
+pub view OutcomeVerdict(outcome: Outcome, edit may_skip: Dates) {
   match outcome.refusal {
     none => <Verdict is_good={true}>
       <p><b>"Everyone stays warm."</b></p>
@@ -102,9 +99,19 @@ pub view OutcomeVerdict(outcome: Outcome, edit skips_clashes: Bool) {
       {problems.explain(refusal, outcome.proposed, outcome.now.first_morning(), outcome.people)}
     </p>
   }
-  if not outcome.clashes.is_empty() {
+
+  // A tick is for the dates that it named, so any that clash at another time get a box of their
+  // own.
+  skipped = outcome.change.skipped
+
+  for i, dates in [skipped, outcome.clashes].filter(it => not it.is_empty()) key i {
     <label>
-      <input type="checkbox" checked={edit @skips_clashes}/>"Skip {listed(outcome.clashes)}"
+      <input
+        type="checkbox"
+        checked={dates == skipped}
+        on.change={@may_skip = if checked { (skipped + dates).sorted() } else { [] }}
+      />
+      "Skip {listed(dates)}"
     </label>
   }
 }

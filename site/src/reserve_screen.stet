@@ -4,7 +4,7 @@ import router
 import time { Date, TimeOfDay }
 import widgets/toasts
 import ../../share/days { Day, LocalNow, Weekday, weekday_of }
-import ../../share/routine { Change, Routine }
+import ../../share/routine { Change, Dates, Days, Routine }
 import ../../share/water { Slot }
 import ../../share/wording
 import ../../src/apartments { Household }
@@ -43,15 +43,16 @@ view Planner(
   var weekdays = Weekday.all.filter(it => first_weekdays.has(it))
   var dates: List<Date> = first_date.map(it => [it]) else []
   var draft = first_draft(household, now, first_date, first_weekdays)
-  var skips_clashes = false
+  var ticked_skips: Dates = []
 
-  live days: List<Day> = if @is_weekly {
+  live days: Days = if @is_weekly {
     @weekdays.map(it => Day.weekly(it))
   } else {
     @dates.filter(it => now.first_morning() <= it <= now.last_morning()).map(it => Day.date(it))
   }
 
-  live outcome = Outcome(household, @days, @draft.slot(), @skips_clashes, now)
+  live may_skip: Dates = if @is_weekly { @ticked_skips } else { [] }
+  live outcome = Outcome(household, @days, @draft.slot(), @may_skip, now)
   live decision = calls.deciding_on(@outcome.replacing)
 
   fn reserve() {
@@ -81,6 +82,7 @@ view Planner(
       <LatestOffer
         household={household}
         days={@days}
+        may_skip={@may_skip}
         minutes={@draft.length()}
         now={now}
         on.accept={@draft = SlotDraft.of(value)}
@@ -93,7 +95,7 @@ view Planner(
       if @draft.slot() is none {
         <p class="alert" role="status">{@draft.problem()}</p>
       } else {
-        <OutcomeVerdict outcome={@outcome} skips_clashes={edit @skips_clashes}/>
+        <OutcomeVerdict outcome={@outcome} may_skip={edit @ticked_skips}/>
       }
       <div class="row">
         <button class="primary" disabled={not @outcome.can_save()}>"Reserve"</button>

@@ -113,6 +113,68 @@ test "the latest start is offered, follows a roommate's change, and can be reser
   })
 }
 
+// Bo has 7:10–7:30 on Mar 22 alone, and Ann wants 10 minutes on Mondays, out by 7:30.
+fn form_with_a_clash() -> (TestClient, BrowserTab) {
+  ann = keeper("ann")
+  moved_in("bo", ann).send(reserving([on_march(22)], slot(7, 10, 20)))
+  tab = ann.open_tab("/reserve?weekdays=monday")
+  tab.type("I have to be out by", "07:30")
+  (ann, tab)
+}
+
+test "the latest start allows for a date that's skipped" {
+  play(() => {
+    (ann, tab) = form_with_a_clash()
+    expect tab.is_visible("The latest you can start is 6:40.")
+    tab.click("Skip Mar 22")
+    expect tab.is_visible("The latest you can start is 7:20.")
+      and tab.is_visible("That skips Mar 22.")
+    tab.click("Skip Mar 22")
+    expect tab.is_visible("The latest you can start is 6:40.") and tab.is_disabled("Reserve")
+
+    tab.click("Skip Mar 22")
+    wait(1s)
+    tab.click("Use it")
+    tab.click("Reserve")
+    expect [15, 22].flat_map(day => lineup(ann, on_march(day))) == ["ann 7:20–7:30", "bo 7:10–7:30"]
+  })
+}
+
+test "a start that's later than the latest isn't accepted until its other date is skipped too" {
+  play(() => {
+    (ann, tab) = form_with_a_clash()
+    tab.click("Skip Mar 22")
+    moved_in("cy", ann).send(reserving([on_march(15)], slot(7, 25, 5)))
+    expect becomes_true(5s, () => tab.is_visible("The latest you can start is 7:15."))
+    ask_for(tab, "07:20", "10")
+    expect tab.is_checked("Skip Mar 22") and not tab.is_checked("Skip Mar 15")
+    expect tab.is_disabled("Reserve")
+
+    tab.click("Skip Mar 15")
+    expect tab.is_checked("Skip Mar 15 and Mar 22")
+      and tab.is_visible("The latest you can start is 7:20.")
+    tab.click("Reserve")
+    expect [8, 15, 22].flat_map(day => lineup(ann, on_march(day)))
+      == ["ann 7:20–7:30", "cy 7:25–7:30", "bo 7:10–7:30"]
+  })
+}
+
+test "a ticked date isn't skipped at a time that works, or when it's asked for by itself" {
+  play(() => {
+    (ann, tab) = form_with_a_clash()
+    tab.click("Skip Mar 22")
+    tab.click("On certain dates")
+    tab.click("Mon, Mar 22")
+    expect tab.is_disabled("Reserve") and tab.is_visible("The latest you can start is 6:40.")
+
+    tab.click("Every week")
+    ask_for(tab, "06:40", "10")
+    expect not tab.is_visible("Skip Mar 22")
+    tab.click("Reserve")
+    expect lineup(ann, on_march(22)) == ["ann 6:40–6:50", "bo 7:10–7:30"]
+  })
+}
+
 test "a length or a time that can't be reserved is explained" {
   play(() => {
     (ann, _) = ann_and_bo()

@@ -46,6 +46,13 @@ pub fn Routine.upcoming_on(self, days: [Day], now: LocalNow) -> List<Slot> {
   days.filter_map(day => @upcoming(day, now))
 }
 
+// The showers that someone has to have seen before they make this change. A skipped date only adds
+// one if it has a plan of its own.
+pub fn Routine.replaced_by(self, change: Change, now: LocalNow) -> List<Slot> {
+  own_dates = change.skipped.filter(date => @dated.has(date)).map(date => Day.date(date))
+  @upcoming_on(change.days, now) + @upcoming_on(own_dates, now)
+}
+
 pub fn Routine.begun(self, date: Date, now: LocalNow) -> List<Slot> {
   claim every slot: Slot {
     result.has(slot) == (@slots_on(:date(date)).has(slot) and now.has_passed(date, slot.start))

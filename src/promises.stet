@@ -53,7 +53,7 @@ data Request { user: Text, at: Moment, change: Change, seen: List<Slot> }
 spec fn Request.is_valid(self, db: State) -> Bool {
   Home { apartment, .. } = access.find_home(db, @user) else return false
   now = apartment.local_now(@at)
-  @seen == apartment.schedule.routine_of(@user).upcoming_on(@change.days, now)
+  @seen == apartment.schedule.routine_of(@user).replaced_by(@change, now)
     and apartment.schedule.refusal(@user, @change, now) is none
 }
 

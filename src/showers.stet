@@ -1,7 +1,6 @@
 // Reserving and canceling. None of these takes an owner, since it's always the caller.
 import calls { Seen }
 import server/backend { Tx }
-import ../share/days { Day }
 import ../share/problems { People }
 import ../share/routine { Change, Dates, Days }
 import ../share/water { Slot }
@@ -24,19 +23,22 @@ export mutation reserve(
   replacing: Seen<List<Slot>>,
 ) {
   home = access.home(db, tx.user_id)
-  replacing.check_unchanged(own_showers(home, tx, days), message: changed_elsewhere)
-  make_change(edit db, tx, home, Change { days, slot, skipped })
+  change = Change { days, slot, skipped }
+  replacing.check_unchanged(own_showers(home, tx, change), message: changed_elsewhere)
+  make_change(edit db, tx, home, change)
 }
 
 // Canceling a date skips any weekly shower on it.
 export mutation cancel(edit db: State, edit tx: Tx, days: Days, seen: Seen<List<Slot>>) {
   home = access.home(db, tx.user_id)
-  seen.check_unchanged(own_showers(home, tx, days), message: changed_elsewhere)
-  make_change(edit db, tx, home, Change { days, slot: none })
+  change = Change { days, slot: none }
+  seen.check_unchanged(own_showers(home, tx, change), message: changed_elsewhere)
+  make_change(edit db, tx, home, change)
 }
 
-fn own_showers(home: Home, tx: Tx, days: [Day]) -> List<Slot> {
-  home.apartment.schedule.routine_of(tx.user_id).upcoming_on(days, home.apartment.local_now(tx.now))
+fn own_showers(home: Home, tx: Tx, change: Change) -> List<Slot> {
+  home.apartment.schedule.routine_of(tx.user_id)
+    .replaced_by(change, home.apartment.local_now(tx.now))
 }
 
 fn make_change(edit db: State, tx: Tx, take home: Home, change: Change) {

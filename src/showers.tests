@@ -1,5 +1,6 @@
 import tasks
 import server/scenarios { TestClient, anonymous, kill, start, wait }
+import ../share/days { Day }
 import ../share/routine { march }
 import ../share/water { slot }
 import ../share/wording
@@ -113,6 +114,16 @@ test "a screen that's out of date can't replace or cancel a shower that it hasn'
       == changed_elsewhere
     ann.send(Server.showers.cancel([mondays], seen([slot(7, 0, 5)])))
     expect lineup(ann, mondays).is_empty()
+  })
+}
+
+test "nor can it cancel one by skipping its date" {
+  play(() => {
+    ann = keeper("ann")
+    ann.send(reserving([on_march(22)], slot(9, 0, 5)))
+    skipping = Server.showers.reserve([mondays], slot(7, 0, 5), [march(22)], seen([]))
+    expect refusal_of(ann, skipping) == changed_elsewhere
+    expect lineup(ann, on_march(22)) == ["ann 9:00–9:05"]
   })
 }
 

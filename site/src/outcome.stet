@@ -40,7 +40,7 @@ pub fn Outcome.new(
     proposed,
     refusal: schedule.refusal(me, change, now),
     spoiled,
-    replacing: schedule.routine_of(me).upcoming_on(days, now),
+    replacing: schedule.routine_of(me).replaced_by(change, now),
     clashes: clashing_dates(spoiled, days),
   }
 }

@@ -2,7 +2,7 @@
 import time { Date }
 import ./days { Day, Weekday, open_mornings }
 import ./schedule { Refusal, Schedule }
-import ./water { Forecast, Shower }
+import ./water { Chill, Shower }
 import ./wording
 
 pub data Roommate { key id: Text, name: Text }
@@ -16,15 +16,35 @@ pub fn People.name_of(self, id: Str) -> Text {
 }
 
 pub fn in_order(showers: [Shower]) -> List<Shower> {
+  claim is_permutation(result, showers)
+
   showers.sorted_by(shower => shower.slot.start)
 }
 
 // The days from `first` on that don't work, with weekdays first. A date is left out if nobody has a
 // plan for it, since its weekday speaks for it.
 pub fn spoiled_days(schedule: Schedule, first: Date) -> List<Day> {
+  claim every weekday: Weekday {
+    result.has(:weekly(weekday)) == not schedule.works_on(:weekly(weekday))
+  }
+
+  claim every date: Date {
+    result.has(:date(date))
+      == (schedule.planned_dates(first).has(date) and not schedule.works_on(:date(date)))
+  }
+
+  planned = schedule.planned_dates(first)
   var dates = List<Date>()
-  for date in schedule.planned_dates(first) { dates.push(date) }
+  for date in planned {
+    invariant every other: Date {
+      dates.has(other) == (planned.has(other) and not _rest.has(other))
+    }
+
+    dates.push(date)
+  }
+
   days = Weekday.all.map(it => Day.weekly(it)) + dates.sorted().map(it => Day.date(it))
+  prove every date: Date { days.has(:date(date)) == planned.has(date) }
   days.filter(day => not schedule.works_on(day))
 }
 
@@ -36,8 +56,7 @@ pub fn on_day(schedule: Schedule, day: Day, people: People) -> List<Text> {
   // There's no telling what the tank would do with two people in the shower.
   if not clashes.is_empty() { return clashes.map(shower => describe_clash(shower, people)) }
 
-  forecast = Forecast(schedule.tank, showers)
-  showers.filter_map(shower => describe_cold(shower, forecast.cold_minutes(shower.slot), people))
+  water.chills(schedule.tank, showers).map(chill => describe_cold(chill, people))
 }
 
 // One of the reader's own showers is in their way if it began before the one that they're asking
@@ -60,10 +79,10 @@ fn describe_clash(shower: Shower, people: People) -> Text {
   "{who} the bathroom {wording.span(shower.slot)}."
 }
 
-fn describe_cold(shower: Shower, cold_minutes: Int, people: People) -> Text? {
-  if cold_minutes == 0 { return none }
-  who: Text = if shower.owner == people.me { "You" } else { people.name_of(shower.owner) }
-  "{who} would run cold at {wording.clock(shower.slot.end() - cold_minutes)}, with {wording.minutes(cold_minutes)} to go."
+fn describe_cold(chill: Chill, people: People) -> Text {
+  owner = chill.shower.owner
+  who: Text = if owner == people.me { "You" } else { people.name_of(owner) }
+  "{who} would run cold at {wording.clock(chill.from)}, with {wording.minutes(chill.minutes)} to go."
 }
 
 // Says what goes wrong on the first day that doesn't work.

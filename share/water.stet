@@ -93,6 +93,7 @@ pub fn Forecast.at(self, minute: Int) -> Int {
 // How many of this slot's minutes would be cold, wholly or in part.
 pub fn Forecast.cold_minutes(self, slot: Slot) -> Int {
   claim (result == 0) == every minute in slot.start..slot.end() { @at(minute) >= 60 }
+  claim result == range_list(slot.start, slot.end()).count(minute => @at(minute) < 60)
 
   var cold = 0
   for minute in slot.start..slot.end() {
@@ -100,6 +101,53 @@ pub fn Forecast.cold_minutes(self, slot: Slot) -> Int {
   }
 
   cold
+}
+
+// A shower that runs cold at the minute `from`, with `minutes` to go.
+pub data Chill { shower: Shower, from: Int, minutes: Int }
+
+// The shower is hot until `from`, and short of water in each minute from then to its end.
+pub spec fn Chill.is_right(self, tank: Tank, showers: [Shower]) -> Bool {
+  Slot { start, minutes } = @shower.slot
+  showers.has(@shower)
+    and start <= @from < start + minutes
+    and @from + @minutes == start + minutes
+    and every minute in start..start + minutes {
+      (water_at(tank, showers, minute) < 60) == (minute >= @from)
+    }
+}
+
+// Who would run cold and when, in the order of `showers`.
+pub fn chills(tank: Tank, showers: [Shower]) -> List<Chill> {
+  claim every chill in result { chill.is_right(tank, showers) }
+
+  // Nobody who'd run cold is left out.
+  claim every shower in showers {
+    every minute in shower.slot.start..shower.slot.end() {
+      water_at(tank, showers, minute) >= 60 or any chill in result { chill.shower == shower }
+    }
+  }
+
+  forecast = Forecast(tank, showers)
+  var found = List<Chill>()
+  for shower in showers {
+    from = forecast.first_cold(shower.slot) else continue
+    proof cold_stays_cold(tank, showers, shower, from)
+    found.push(Chill { shower, from, minutes: shower.slot.end() - from })
+  }
+
+  found
+}
+
+fn Forecast.first_cold(self, slot: Slot) -> Int? {
+  claim if result is some(first) { slot.start <= first < slot.end() and @at(first) < 60 }
+  claim every minute in slot.start..(result else slot.end()) { @at(minute) >= 60 }
+
+  for minute in slot.start..slot.end() {
+    if @at(minute) < 60 { return minute }
+  }
+
+  none
 }
 
 // Whether everyone has the bathroom to themselves, and hot water to the end.
@@ -112,6 +160,15 @@ pub fn works(tank: Tank, showers: [Shower]) -> Bool {
 }
 
 // ## What follows from them
+
+// The tank doesn't reheat during a shower.
+proof fn cold_stays_cold(tank: Tank, showers: [Shower], shower: Shower, from: Int) {
+  require showers.has(shower) and shower.slot.start <= from and water_at(tank, showers, from) < 60
+  decreases max(shower.slot.end() - from, 0)
+  claim every minute in from..shower.slot.end() { water_at(tank, showers, minute) < 60 }
+
+  if from + 1 < shower.slot.end() { cold_stays_cold(tank, showers, shower, from + 1) }
+}
 
 // Leaving out some showers never spoils the rest.
 pub proof fn fewer_is_good(tank: Tank, fewer: [Shower], showers: [Shower]) {

@@ -32,6 +32,13 @@ test "an early shower can leave the one after next short, in whatever order they
   expect slots.map(it => forecast.cold_minutes(it)) == [4, 0, 0]
 }
 
+test "a chill begins in the first minute that lacks a whole minute's water" {
+  found =
+    chills(test_tank, showers([slot(7, 0, 15), slot(7, 16, 8), slot(7, 24, 3), slot(9, 0, 20)]))
+  expect found.map(it => (it.shower.owner[..], it.from, it.minutes))
+    == [("1", 7 * 60 + 21, 3), ("2", 7 * 60 + 24, 3)]
+}
+
 test "a shower may start as another ends, but not before" {
   expect works(test_tank, [])
   expect works(test_tank, showers([slot(7, 0, 5), slot(7, 5, 5)]))

@@ -33,10 +33,9 @@ pub view TankChart(tank: Tank, showers: List<Shower>, people: People, now: Int? 
         for i, shower in in_order(showers) key i {
           slot = shower.slot
           <rect class="band" x={slot.start} width={slot.minutes} y="0" height={@full}/>
-          cold = @forecast.cold_minutes(slot)
-          if cold > 0 {
-            <rect class="cold-band" x={slot.end() - cold} width={cold} y="0" height={@full}/>
-          }
+        }
+        for i, chill in water.chills(tank, in_order(showers)) key i {
+          <rect class="cold-band" x={chill.from} width={chill.minutes} y="0" height={@full}/>
         }
         <polyline class="level" points={plot.line(tank, @forecast, @span)}/>
       </svg>

@@ -78,3 +78,26 @@ test "an outsider can't tell when someone showers" with scenarios {
     _ = mal.post_call(Server.reset.set_password("a-guess", "a-password"))
   })
 }
+
+test "nor can someone who has the link, or who used to live there" with scenarios {
+  set_time_limit(5m)
+  two_worlds.run(
+    play,
+    worlds => {
+      (ann, guest, shower) = (keeper("ann"), joined("guest"), slot(7, 0, 10))
+      leaver = moved_in("leaver", ann)
+      leaver.send(reserving([mondays], slot(8, 0, 10)))
+      ann.send(Server.roommates.remove(household(leaver).people.me))
+      code = household(ann).invitation
+      _ = worlds.secretly(
+        owner: ann,
+        outsiders: [copy guest, copy leaver],
+        () => ann.post_call(reserving([mondays], shower)),
+      )
+      _ = guest.post_call(Server.roommates.invitation(code))
+      _ = leaver.post_call(reserving([mondays], shower))
+      _ = leaver.post_call(Server.showers.cancel([mondays], Seen.of([shower])))
+    },
+    except: ["POST /_calls/roommates/move_in"],
+  )
+}

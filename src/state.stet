@@ -45,6 +45,11 @@ pub data ApartmentIndexes { roommate: store.Index<Text>, invitation: store.Index
 
 pub ApartmentIndexes is store.Indexes<Text, Private<Apartment>> {
   fn add_keys(edit self, _id: Text, stored: Private<Apartment>) {
+    claim every code: Text {
+      @invitation.has(code)
+        == ((old @invitation).has(code) or code == stored.read_for_index(@invitation).invitation)
+    }
+
     @invitation.add_unique(stored.read_for_index(@invitation).invitation)
 
     // The key is unique, so nobody lives in two apartments.

@@ -3,6 +3,7 @@ import server/access_test { Customer }
 import server/request_search
 import server/scenarios { anonymous }
 import server/two_worlds
+import ../share/days { Weekday }
 import ../share/water { Slot, slot }
 import ./account { joined }
 import ./apartments { household, keeper }
@@ -11,17 +12,33 @@ import ./roommates { moved_in }
 import ./showers { mondays, on_march, reserving }
 import ./reset
 
+const open_to_all: List<access_test.Exception> = [
+  :shared("/_calls/account/join"),
+  :shared("/_calls/reset/*"),
+  :shared("/_calls/apartments/time_zones"),
+  :shared_input("/_calls/roommates/move_in", "code"),
+]
+
 // This fails if someone can see or change what's in another apartment. It finds each export by
 // itself.
 test "each route keeps apartments apart" with scenarios {
   set_time_limit(5m)
-  access_test.run(play, set_up_apartment, [
-    :shared("/_calls/account/join"),
-    :shared("/_calls/reset/*"),
-    :shared("/_calls/apartments/time_zones"),
-    :shared_input("/_calls/roommates/invitation", "code"),
-    :shared_input("/_calls/roommates/move_in", "code"),
-  ])
+  access_test.run(
+    play,
+    set_up_apartment,
+    open_to_all + [access_test.Exception.shared_input("/_calls/roommates/invitation", "code")],
+  )
+}
+
+// The link's code is the one id that any roommate can use, and a shared input isn't tried for a
+// leaver. So this lets off the invitation's reply instead.
+test "nothing works for someone who has been removed or has moved out" with scenarios {
+  set_time_limit(5m)
+  access_test.run(
+    play,
+    set_up_leavers,
+    open_to_all + [access_test.Exception.shared_reply("/_calls/roommates/invitation")],
+  )
 }
 
 // What any roommate may use comes after `except`, so that a route that's added later is refused
@@ -42,10 +59,18 @@ fn set_up_apartment(name: Str) -> Customer {
   first.send(reserving([mondays], slot(7, 0, 10)))
   second.send(reserving([mondays, on_march(2)], slot(7, 10, 10)))
   second.send(Server.showers.cancel([on_march(2)], Seen.of([slot(7, 10, 10)])))
-  leaver = moved_in("left-{name}", first)
-  removing = first.new_call(Server.roommates.remove(household(leaver).people.me))
+
+  // Generated requests are variations of the set-up's, so it sends one for each weekday.
+  for weekday in Weekday.all[1..] {
+    first.send(reserving([:weekly(weekday)], slot(9, 0, 5)))
+    first.send(Server.showers.cancel([:weekly(weekday)], Seen.of([slot(9, 0, 5)])))
+  }
+
+  first.send(Server.showers.cancel([on_march(2), on_march(3)], Seen.of(List<Slot>())))
+
+  // This roommate is a spare, for the keeper to remove.
+  _ = moved_in("spare-{name}", first)
   Customer {
-    leavers: [(leaver, removing)],
     people: [first, copy second],
     refused: [
       (signed_out, "/_calls/account/my_name"),
@@ -55,11 +80,35 @@ fn set_up_apartment(name: Str) -> Customer {
   }
 }
 
+fn set_up_leavers(name: Str) -> Customer {
+  var customer = set_up_apartment(name)
+  first = copy customer.people[0]
+  (removed, mover) = (moved_in("removed-{name}", first), moved_in("mover-{name}", first))
+  removed.send(reserving([mondays], slot(10, 0, 5)))
+  mover.send(reserving([mondays], slot(11, 0, 5)))
+  _ = removed.send(Server.roommates.invitation(household(first).invitation))
+  removing = first.new_call(Server.roommates.remove(household(removed).people.me))
+  moving_out = mover.new_call(Server.roommates.move_out(Seen.of(household(mover).people)))
+  customer.leavers = [(removed, removing), (mover, moving_out)]
+  customer
+}
+
+// The search seldom gets anyone out of an apartment unless it has requests to copy.
+fn set_up_with_departures(name: Str) -> Customer {
+  customer = set_up_apartment(name)
+  (first, second) = (customer.people[0], customer.people[1])
+  first.send(Server.roommates.remove(household(first).people.roommates[2].id))
+  second.send(Server.roommates.move_out(Seen.of(household(second).people)))
+  second.send(Server.roommates.move_in(household(first).invitation))
+  second.send(reserving([mondays], slot(7, 10, 10)))
+  customer
+}
+
 // This sends generated requests, moves the clock and restarts the server. It fails if a request
 // breaks a rule in `State.rules` or panics, where it should have been refused in plain words.
 test "no request breaks a rule" (seed: request_search.Seed) with scenarios {
   set_time_limit(10m)
-  request_search.run(play, seed, set_up_apartment)
+  request_search.run(play, seed, set_up_with_departures)
 }
 
 // This plays a scene twice, changing only a secret, and fails if any route then sends an outsider

@@ -1,11 +1,13 @@
+import calls { Edit }
 import tasks
 import server/scenarios { TestClient, anonymous, kill, start, wait }
 import ../share/days { Day }
 import ../share/routine { march }
-import ../share/water { slot }
+import ../share/tank { Tank }
+import ../share/water { slot, test_tank }
 import ../share/wording
 import ./account { joined }
-import ./apartments { household, keeper }
+import ./apartments { Details, household, keeper }
 import ./main { play }
 import ./roommates { moved_in }
 
@@ -82,6 +84,47 @@ test "of four people who race for the tank, just the two that it has water for g
       )
       expect replies.count(reply => reply.status() == 200) == 2
       expect lineup(ann, mondays).size == 2
+    })
+  })
+}
+
+test "of a shower and a tank that's too small for it, just the first to arrive is accepted" {
+  play(() => {
+    ann = keeper("ann")
+    bo = moved_in("bo", ann)
+    was = Details { name: "ann's place", tank: test_tank }
+    smaller = Edit.of(was, Details { ..was, tank: Tank { capacity: 10, recovery: 30 } })
+    simulate(only: [], () => {
+      replies = tasks.map_index(2, i => if i == 0 {
+        bo.post_call(reserving([mondays], slot(7, 0, 15)))
+      } else {
+        ann.post_call(Server.apartments.update(smaller))
+      })
+
+      outcome = (
+        replies.map(it => it.status()),
+        household(ann).schedule.tank.capacity,
+        lineup(ann, mondays).size,
+      )
+      expect outcome == ([200, 400], 20, 1) or outcome == ([400, 200], 10, 0)
+    })
+  })
+}
+
+test "someone who reserves just as they're removed leaves no shower behind" {
+  play(() => {
+    ann = keeper("ann")
+    bo = moved_in("bo", ann)
+    removing = Server.roommates.remove(household(bo).people.me)
+    simulate(only: [], () => {
+      replies = tasks.map_index(2, i => if i == 0 {
+        bo.post_call(reserving([mondays], slot(7, 0, 15)))
+      } else {
+        ann.post_call(removing)
+      })
+
+      expect replies[0].status() is 200 | 403 and replies[1].status() == 200
+      expect household(ann).schedule.routines.is_empty()
     })
   })
 }

@@ -37,6 +37,14 @@ pub fn plus_days(date: Date, days: Int) -> Date {
 pub data LocalNow { today: Date, minute: Int }
 
 pub fn LocalNow.new(now: Moment, utc_offset: Duration) -> LocalNow {
+  // From 1970 to the year 9000, it's the minute that the apartment's clock shows.
+  spec ms = (now + utc_offset).ms()
+  claim if 0 <= ms <= 221_845_392_000_000 {
+    result.today.day_number() * 24 * 60 + result.minute == ms / 60_000
+  }
+
+  claim 0 <= result.minute < 24 * 60
+
   local = now + utc_offset
   LocalNow { today: time.date(local), minute: time.time_of_day(local).ms_since_midnight() / 60_000 }
 }

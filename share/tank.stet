@@ -15,3 +15,8 @@ pub type Recovery = Int where 1 <= it <= 240, "Enter from 1 to 240 minutes."
 pub data Tank { capacity: Capacity, recovery: Recovery }
   where capacity <= recovery * hours_overnight,
     "That tank wouldn't refill overnight. Check both numbers."
+
+// Even an empty tank is full again by the time that the next morning starts, in a day of 24 hours.
+pub proof fn refills_overnight(tank: Tank) {
+  claim (24 * 60 - morning_end + morning_start) * tank.recovery >= tank.capacity * 60
+}

@@ -87,6 +87,13 @@ export mutation update(edit db: State, edit tx: Tx, details: Edit<Details>) -> D
 
 // A smaller or slower tank is refused if it would leave a reserved shower short.
 fn with_details(apartment: Apartment, details: Details, at: Moment, readers: People) -> Apartment {
+  claim succeeds == Schedule { ..apartment.schedule, tank: details.tank }.is_good_from(
+    apartment.local_now(at).first_morning()
+  )
+  claim if succeeds {
+    result.schedule.tank == details.tank and result.name == details.name
+  }
+
   claim if succeeds { rules.keeps_showers_hot(apartment, result, at) }
   claim if succeeds {
     identical(result.schedule.routines, apartment.schedule.routines)

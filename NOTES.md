@@ -4,6 +4,8 @@
 - **What if the tank turns out to be smaller than was entered?** The brief only says that showers are refused. Here a change to the tank is refused too if a reserved shower would then run cold. The keeper is shown whose, so that they can ask for it to be moved or shortened first.
 - **What happens to the showers of someone who has moved out?** Those that haven't begun are freed, even if the keeper did the removing. That's the one way that a roommate can affect another's time, and without it a weekly shower would block the bathroom for good.
 - **Does the tank reheat during a shower?** Here it doesn't, since timing how long the hot water lasts already includes that. If that's wrong, it errs toward warm showers.
+- **Should a date that's reserved at its weekly time outlast that weekly shower?** Here it does if the date was reserved first. The other way around it doesn't, since that's the same request as "Back to usual".
+- **Should a tank have to refill in 15 hours?** Here it has the 16 from noon to 4:00. The night that the clocks go forward is an hour shorter, so a tank that needs over 15 and was emptied near noon would start that morning a little short of what's counted.
 
 ## Rules that always hold
 1. No reserved shower runs short of hot water. A new, longer or moved shower is refused if it would leave any shower short, including later ones and those on other days.
@@ -29,6 +31,8 @@
 - A weekly shower that clashes on certain dates can skip them, once its owner has ticked those very dates. The latest start then allows for that. A ticked date is only skipped if the time that's chosen wouldn't work on it.
 - A skip stays when its weekly shower is moved, and is forgotten when that's canceled.
 - Each roommate has one shower a morning, so reserving again replaces it. Once it has begun it stays, and they may reserve another after it.
+- A shower counts as begun once its first minute is over, so until then it can still be reserved or changed.
+- A request from a screen that's out of date is refused if it would replace or cancel a shower other than those that it showed.
 - A change to a weekly shower leaves today as it is if either the old time or the new one has passed.
 - Going away frees the showers that someone has on those dates at the time. A weekly shower that they add later isn't skipped.
 - At noon a morning is over. It's no longer shown, and no longer counts against a change to the tank.

@@ -26,8 +26,17 @@ pub fn mine_keeps_secret(edit db: State, user: User, secret: Secret) -> ProofOnl
   if not secret.is_hidden_from(user) { return proof_only(true) }
   db.apartments.put(secret.id, Private(secret.id, secret.apartment))
   before = outcome(() => apartments.mine(user, db))
+  spec was = db
   db.apartments.put(secret.id, Private(secret.id, secret.other))
   after = outcome(() => apartments.mine(user, db))
+
+  // The user's id finds any other apartment both times or neither.
+  spec (found, found_again) = (
+    was.apartments.find(it => it.roommate, user.id),
+    db.apartments.find(it => it.roommate, user.id),
+  )
+  prove if found is some((id, _)) and id != secret.id { found_again?.0 == id }
+  prove if found_again is some((id, _)) and id != secret.id { found?.0 == id }
   proof_only(identical(before, after))
 }
 

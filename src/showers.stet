@@ -22,32 +22,25 @@ export mutation reserve(
   skipped: Dates,
   replacing: Seen<List<Slot>>,
 ) {
-  home = access.home(db, tx.user_id)
-  change = Change { days, slot, skipped }
-  replacing.check_unchanged(own_showers(home, tx, change), message: changed_elsewhere)
-  make_change(edit db, tx, home, change)
+  make_change(edit db, tx, Change { days, slot, skipped }, replacing)
 }
 
 // Canceling a date skips any weekly shower on it.
 export mutation cancel(edit db: State, edit tx: Tx, days: Days, seen: Seen<List<Slot>>) {
-  home = access.home(db, tx.user_id)
-  change = Change { days, slot: none }
+  make_change(edit db, tx, Change { days, slot: none }, seen)
+}
+
+fn make_change(edit db: State, tx: Tx, change: Change, seen: Seen<List<Slot>>) {
+  var home = access.home(db, tx.user_id)
   seen.check_unchanged(own_showers(home, tx, change), message: changed_elsewhere)
-  make_change(edit db, tx, home, change)
+  people = apartments.people(db, home.apartment, tx.user_id)
+  home.apartment = changed(home.apartment, tx.user_id, change, tx.now, people)
+  home.save(edit db, tx)
 }
 
 fn own_showers(home: Home, tx: Tx, change: Change) -> List<Slot> {
   home.apartment.schedule.routine_of(tx.user_id)
     .replaced_by(change, home.apartment.local_now(tx.now))
-}
-
-fn make_change(edit db: State, tx: Tx, take home: Home, change: Change) {
-  proved require identical(state.opened(db.apartments.row(home.id)), some(home.apartment))
-  proved require home.apartment.roommates.has(tx.user_id)
-
-  people = apartments.people(db, home.apartment, tx.user_id)
-  home.apartment = changed(home.apartment, tx.user_id, change, tx.now, people)
-  home.save(edit db, tx)
 }
 
 // Returns the apartment with the owner's change in it, or else tells them why it's refused.

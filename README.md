@@ -25,9 +25,9 @@ These are about changes, so they say nothing of data that an older release saved
 - The caller then has the showers that they asked for, apart from the dates that they skipped and those that NOTES.md says a weekly change doesn't reach. Their other days stay as they were, and so does everyone else.
 - A shower that's reserved for a date, at a time other than its weekly one, stays through any later request that doesn't name that date.
 
-**Proved of the calculations,** which the page and the server share:
+**Proved of the calculations:**
 - The tank never counts as more than full. No stretch of a morning that's accepted uses more than one tankful and what's reheated during it. An empty tank refills in the 16 hours from noon to 4:00.
-- A different tank is refused only if some morning then wouldn't work.
+- The check on a new tank refuses it only if some morning then wouldn't work.
 - The latest start ends on time and would be accepted, and no later one would do both, with the same dates allowed to be skipped. None is offered only if there is none.
 - Each shower that would run cold is found, with the first minute that it's short of water and how many it has to go.
 - The date and the minute in the apartment are right for a given offset from UTC, and so are a date's weekday and the 28 open mornings.
@@ -36,11 +36,11 @@ These are about changes, so they say nothing of data that an older release saved
 
 All the proofs are about calls that return, and take the store and the other libraries at their word.
 
-**Only checked as each change is saved:** that the link is replaced when someone leaves, that nobody lives in two apartments, and that nobody sets another's name.
+**Only checked as each change is saved:** that the link is replaced when someone leaves, that the keeper is one of the roommates, that nobody lives in two apartments, and that nobody sets another's name.
 
 **Only tested:**
 - A time zone's offset from UTC, finding someone's apartment by their id, and which of their showers an up-to-date screen has to have shown.
-- That each export passes on the real caller, apart from `reserve`, `cancel` and the two queries above, and that outsiders learn nothing from a mutation's reply. The tests try every route as an outsider, a leaver and a holder of the link. Their generated requests don't reach the password reset, which has a scene of its own.
+- That each export passes on the real caller, apart from `reserve`, `cancel` and the two queries above, and that outsiders learn nothing from a mutation's reply. The tests try the apartment's routes as an outsider, a leaver and a holder of the link. Their generated requests don't reach the password reset, which has a scene of its own.
 - That setting up, moving in or out, handing over and saving a tank succeed when they should, who succeeds a keeper, and the limit of 12 roommates.
 - Putting names, times and counts into words, and naming whose shower is in the way.
 - Everything on the page, including the charts, and that the form gives the latest start the same days and ticks that it sends. The page works from its own clock and the schedule as it last had it, so the server may still refuse.

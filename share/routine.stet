@@ -114,6 +114,27 @@ pub spec fn Routine.expected(self, change: Change, now: LocalNow, day: Day) -> [
   if follows_weekly and is_in_time { wanted } else { had }
 }
 
+// A shower for a date becomes that date's own plan, unless it's at the weekly time. Only a change
+// to that very date can then take it away.
+pub spec fn Routine.keeps_dates_own_showers(
+  self,
+  earlier: Routine,
+  change: Change,
+  first: Date,
+) -> Bool {
+  gains_new = every date: Date {
+    if date >= first and change.days.has(:date(date)) and not change.skipped.has(date) {
+      change.slot is none or @weekly.get(weekday_of(date)) == change.slot or @dated.has(date)
+    }
+  }
+
+  keeps_old = every date, plan in earlier.dated {
+    if date >= first and not plan.is_empty() and not change.names(date) { @dated.get(date) == plan }
+  }
+
+  gains_new and keeps_old
+}
+
 pub spec fn Change.names(self, date: Date) -> Bool { @days.has(:date(date)) or @skipped.has(date) }
 
 pub fn Routine.apply(edit self, change: Change, now: LocalNow) {
@@ -124,17 +145,7 @@ pub fn Routine.apply(edit self, change: Change, now: LocalNow) {
     day.is_before(first) or @slots_on(day) == (old self).expected(change, now, day)
   }
 
-  // A shower for a date becomes that date's own plan, unless it's at the weekly time.
-  claim every date: Date {
-    if date >= first and change.days.has(:date(date)) and not change.skipped.has(date) {
-      change.slot is none or @weekly.get(weekday_of(date)) == change.slot or @dated.has(date)
-    }
-  }
-
-  // Only a change to that very date can then take it away.
-  claim every date, plan in old @dated {
-    if date >= first and not plan.is_empty() and not change.names(date) { @dated.get(date) == plan }
-  }
+  claim @keeps_dates_own_showers(old self, change, first)
 
   // What has begun stays as it is, unless the change asks for a time that has passed.
   claim (change.days.has(:date(first))

@@ -125,6 +125,8 @@ pub fn Schedule.after(self, owner: Str, change: Change, now: LocalNow) -> Schedu
       or result.routine_of(owner).slots_on(day) == @routine_of(owner).expected(change, now, day)
   }
 
+  claim result.routine_of(owner)
+    .keeps_dates_own_showers(@routine_of(owner), change, now.first_morning())
   claim if is_open(change, now) { result.has_same_past(self, now.first_morning(), now) }
   claim result.tank == @tank
   claim every other: Text {

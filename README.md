@@ -45,7 +45,7 @@ All the proofs are about calls that return, and take the store and the other lib
 - Putting names, times and counts into words, and naming whose shower is in the way.
 - Everything on the page, including the charts, and that the form gives the latest start the same days and ticks that it sends. The page works from its own clock and the schedule as it last had it, so the server may still refuse.
 
-Generated mornings are also run on both the server and a plain list, with crashes and moves. Three races are tested, each in only ten orders.
+Generated mornings are also run on both the server and a plain list, with crashes and moves. Three races are tested, each in only 10 to 14 orders.
 
 ## The code
 - share/ has the calculations. Start with water.stet, for one morning, and then routine.stet and schedule.stet.

@@ -175,6 +175,23 @@ test "a ticked date isn't skipped at a time that works, or when it's asked for b
   })
 }
 
+test "a weekly shower that's too late for today says so, from the offer until it's reserved" {
+  play(() => {
+    ann = keeper("ann")
+    moved_in("bo", ann).send(reserving([on_march(1)], slot(7, 35, 20)))
+    wait(3h + 30m)
+    tab = ann.open_tab("/reserve?weekdays=monday")
+    expect tab.is_visible("The latest you can start is 7:29.")
+    expect tab.is_visible("That leaves out today.")
+    tab.click("Use it")
+    expect verdict(tab)
+      == ["Everyone stays warm.", "It leaves out today. Your plans for then won't change."]
+    tab.click("Reserve")
+    expect tab.is_visible("You have the shower 7:29–7:39, except today.")
+    expect [1, 8].flat_map(day => lineup(ann, on_march(day))) == ["bo 7:35–7:55", "ann 7:29–7:39"]
+  })
+}
+
 test "a length or a time that can't be reserved is explained" {
   play(() => {
     (ann, _) = ann_and_bo()

@@ -1,0 +1,63 @@
+// Compares what the reserve form tells someone with the showers that they then have.
+import test_tabs { BrowserTab, css }
+import server/scenarios { TestClient, wait }
+import ../../share/water { Slot, slot }
+import ../apartments { household, keeper }
+import ../main { play }
+import ../roommates { moved_in }
+import ../showers { mondays, on_march, reserving }
+
+with scenarios, test_tabs
+
+// A time from 6:30 to 8:10, which is on either side of now and of the deadline of 8:00.
+type Near = Int where 0 <= it <= 5
+
+fn minute_at(near: Near) -> Int { 6 * 60 + 30 + near * 20 }
+fn slot_at(near: Near) -> Slot { slot(0, minute_at(near), 10) }
+
+// What Ann has already, and when Bo showers today.
+data Setting { usual: Near?, today: Near?, next_week: Near?, bo: Near?, now: Near }
+
+// Any of these showers may be refused, which only makes for another setting.
+fn set_scene(setting: Setting) -> TestClient {
+  ann = keeper("ann")
+  bo = moved_in("bo", ann)
+  for (client, day, wanted) in [
+    (copy ann, on_march(1), setting.today),
+    (copy ann, on_march(8), setting.next_week),
+    (copy ann, mondays, setting.usual),
+    (bo, on_march(1), setting.bo),
+  ] {
+    if wanted is some(near) { _ = client.post_call(reserving([day], slot_at(near))) }
+  }
+
+  wait(1m * (minute_at(setting.now) - 4 * 60), jumps: 5)
+  ann
+}
+
+const coming_mondays: List<(Int, Text)> = [(1, "today"), (8, "Mar 8"), (15, "Mar 15")]
+
+fn mondays_named(tab: BrowserTab, part: Str) -> List<Int> {
+  text = tab.texts(css(part)).join(" ")
+  coming_mondays.filter(it => text.contains(it.1)).map(it => it.0)
+}
+
+test "the offer, the verdict and the toast name just the dates that go without the shower" (
+  setting: Setting,
+) {
+  set_time_limit(2m)
+  play(() => {
+    ann = set_scene(setting)
+    tab = ann.open_tab("/reserve?weekdays=monday")
+    by_offer = mondays_named(tab, ".offer")
+    tab.click("Use it")
+    by_verdict = mondays_named(tab, ".verdict")
+    tab.click("Reserve")
+    by_toast = mondays_named(tab, ".toast")
+
+    saved = household(ann)
+    mine = saved.schedule.routine_of(saved.people.me)
+    without = [1, 8, 15].filter(day => not mine.slots_on(on_march(day)).has(mine.weekly[:monday]))
+    expect (by_offer, by_verdict, by_toast) == (without, without, without)
+  })
+}

@@ -53,6 +53,26 @@ pub fn Routine.replaced_by(self, change: Change, now: LocalNow) -> List<Slot> {
   @upcoming_on(change.days, now) + @upcoming_on(own_dates, now)
 }
 
+// Once a weekly shower has been reserved by `change`, these dates go without it, in order. They're
+// skipped, have a plan of their own, or are today and it's too late.
+pub fn Routine.left_out_of(self, change: Change, first: Date) -> List<Date> {
+  claim every date: Date {
+    if date >= first
+        and change.days.has(:weekly(weekday_of(date)))
+        and change.slot is some(slot)
+        and @weekly.get(weekday_of(date)) == slot {
+      result.has(date) == not @slots_on(:date(date)).has(slot)
+    }
+  }
+
+  slot = change.slot else return []
+  @dated.keys().sorted().filter(date => {
+    date >= first
+      and change.days.has(:weekly(weekday_of(date)))
+      and not @slots_on(:date(date)).has(slot)
+  })
+}
+
 pub fn Routine.begun(self, date: Date, now: LocalNow) -> List<Slot> {
   claim every slot: Slot {
     result.has(slot) == (@slots_on(:date(date)).has(slot) and now.has_passed(date, slot.start))

@@ -6,7 +6,7 @@ import ../../share/routine { Dates }
 import ../../share/water { Length, Slot }
 import ../../share/wording
 import ../../src/apartments { Household }
-import ./outcome { listed }
+import ./outcome { Outcome, listed }
 import ./slot_fields { minute_of, time_at }
 
 pub view LatestOffer(
@@ -39,8 +39,8 @@ pub view LatestOffer(
         <p>"The latest you can start is " <b>{wording.clock(slot.start)}</b> "."</p>
         <button type="button" class="end" on.click={on.accept(slot)}>"Use it"</button>
         if @wish is some(wish) {
-          skipped = wish.change_at(slot, household.schedule, now).skipped
-          if not skipped.is_empty() { <small>"That skips {listed(skipped)}."</small> }
+          left_out = Outcome(household, wish.days, slot, may_skip, now).left_out()
+          if not left_out.is_empty() { <small>"That leaves out {listed(left_out, now)}."</small> }
         }
       } else if @wish is not none {
         <p>

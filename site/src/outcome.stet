@@ -2,7 +2,7 @@
 // decides with, from the schedule as the page last had it.
 import locale
 import time { Date }
-import ../../share/days { Day, LocalNow, weekday_of }
+import ../../share/days { Day, LocalNow }
 import ../../share/problems { People }
 import ../../share/routine { Change, Dates, Days }
 import ../../share/schedule { Refusal, Schedule }
@@ -55,16 +55,15 @@ fn dates_in(days: [Day]) -> List<Date> {
   days.filter_map(day => if day is :date(date) { some(date) } else { none })
 }
 
-pub fn listed(dates: [Date]) -> Text { locale.list(dates.map(wording.month_and_day)) }
+pub fn listed(dates: [Date], now: LocalNow) -> Text {
+  locale.list(dates.map(date => if date == now.today { "today" } else { wording.month_and_day(date) }))
+}
 
 pub fn Outcome.can_save(self) -> Bool { @change.slot is not none and @refusal is none }
 
-// The dates that a weekly shower wouldn't reach, since the reader has another plan for them.
-fn Outcome.exceptions(self) -> List<Date> {
-  dates = @proposed.routine_of(@people.me).dated.keys().sorted()
-  dates.filter(
-    date => @change.days.has(:weekly(weekday_of(date))) and not @change.skipped.has(date)
-  )
+// The dates that a weekly shower wouldn't reach.
+pub fn Outcome.left_out(self) -> List<Date> {
+  @proposed.routine_of(@people.me).left_out_of(@change, @now.first_morning())
 }
 
 pub view OutcomeChart(outcome: Outcome) {
@@ -87,8 +86,11 @@ pub view OutcomeVerdict(outcome: Outcome, edit may_skip: Dates) {
     none => <Verdict is_good={true}>
       <p><b>"Everyone stays warm."</b></p>
       if not outcome.replacing.is_empty() { <p>{describe_replacing(outcome.replacing)}</p> }
-      if not outcome.exceptions().is_empty() {
-        <p>"It won't change your plans for {listed(outcome.exceptions())}."</p>
+
+      // The dates that are skipped have a box below.
+      unchanged = outcome.left_out().filter(date => not outcome.change.skipped.has(date))
+      if not unchanged.is_empty() {
+        <p>"It leaves out {listed(unchanged, outcome.now)}. Your plans for then won't change."</p>
       }
     </Verdict>
     some(:no_days) => {}
@@ -111,7 +113,7 @@ pub view OutcomeVerdict(outcome: Outcome, edit may_skip: Dates) {
         checked={dates == skipped}
         on.change={@may_skip = if checked { (skipped + dates).sorted() } else { [] }}
       />
-      "Skip {listed(dates)}"
+      "Skip {listed(dates, outcome.now)}"
     </label>
   }
 }

@@ -13,7 +13,7 @@ import ./day_pickers { DatePicker, WeekdayPicker }
 import ./latest_offer { LatestOffer }
 import ./layout { Indoors }
 import ./local_time
-import ./outcome { Outcome, OutcomeChart, OutcomeVerdict }
+import ./outcome { Outcome, OutcomeChart, OutcomeVerdict, listed }
 import ./slot_fields { SlotDraft, SlotFields }
 
 // The form starts on `date` if there is one, and otherwise on a weekly shower for `weekdays`.
@@ -53,13 +53,21 @@ view Planner(
 
   live may_skip: Dates = if @is_weekly { @ticked_skips } else { [] }
   live outcome = Outcome(household, @days, @draft.slot(), @may_skip, now)
+
+  // Unlike `household`, this has a change as soon as it's saved.
+  live saved = Server.apartments.mine()
   live decision = calls.deciding_on(@outcome.replacing)
 
   fn reserve() {
     change = copy @outcome.change
     slot = change.slot else fail calls.invalid(@draft.problem())
     await Server.showers.reserve(change.days, slot, change.skipped, @decision.seen)
-    toasts.show("You have the shower {wording.span(slot)}.", kind: :success)
+
+    // This goes by what was saved, since today's time may have passed on the way.
+    schedule = if @saved is some(some(latest)) { latest.schedule } else { @outcome.proposed }
+    left_out = schedule.routine_of(household.people.me).left_out_of(change, now.first_morning())
+    exception: Text = if left_out.is_empty() { "" } else { ", except {listed(left_out, now)}" }
+    toasts.show("You have the shower {wording.span(slot)}{exception}.", kind: :success)
     router.push(if change.days[0] is :date(date) { "/?date={date}" } else { "/" })
   }
 

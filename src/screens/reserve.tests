@@ -84,7 +84,8 @@ test "a weekly shower can skip the date that someone else has" {
     ask_for(tab, "07:00", "10")
     expect verdict(tab) == ["Wed, Mar 10: bo would run cold at 7:20, with 10 minutes to go."]
     tab.click("Skip Mar 10")
-    expect verdict(tab) == ["Everyone stays warm.", "It won't change your plans for Mar 17."]
+    expect verdict(tab)
+      == ["Everyone stays warm.", "It leaves out Mar 17. Your plans for then won't change."]
     tab.click("Reserve")
     expect [3, 10, 17].flat_map(day => lineup(ann, on_march(day)))
       == ["ann 7:00–7:10", "bo 7:10–7:30", "ann 9:00–9:05"]
@@ -128,7 +129,7 @@ test "the latest start allows for a date that's skipped" {
     expect tab.is_visible("The latest you can start is 6:40.")
     tab.click("Skip Mar 22")
     expect tab.is_visible("The latest you can start is 7:20.")
-      and tab.is_visible("That skips Mar 22.")
+      and tab.is_visible("That leaves out Mar 22.")
     tab.click("Skip Mar 22")
     expect tab.is_visible("The latest you can start is 6:40.") and tab.is_disabled("Reserve")
 
@@ -189,6 +190,19 @@ test "a weekly shower that's too late for today says so, from the offer until it
     tab.click("Reserve")
     expect tab.is_visible("You have the shower 7:29–7:39, except today.")
     expect [1, 8].flat_map(day => lineup(ann, on_march(day))) == ["bo 7:35–7:55", "ann 7:29–7:39"]
+  })
+}
+
+test "it says so too if today's time passes while the request is on its way" {
+  play(() => {
+    ann = keeper("ann")
+    wait(3h + 58s)
+    tab = ann.open_tab("/reserve?weekdays=monday")
+    expect verdict(tab) == ["Everyone stays warm."]
+    tab.set_network(:late_request(2s))
+    tab.click("Reserve")
+    expect becomes_true(20s, () => tab.is_visible("You have the shower 7:00–7:10, except today."))
+    expect lineup(ann, on_march(1)).is_empty()
   })
 }
 

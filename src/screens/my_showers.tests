@@ -95,6 +95,24 @@ test "going away frees the showers on those mornings and no others" {
   })
 }
 
+test "going away from a screen that's out of date doesn't leave a shower behind" {
+  play(() => {
+    ann = ann_on_mondays_and_fridays()
+    tab = ann.open_tab("/my-showers")
+    tab.type("First morning away", "2027-03-05")
+    tab.type("Last morning away", "2027-03-07")
+    tab.set_network(:offline)
+    ann.send(reserving([on_march(6)], slot(9, 0, 5)))
+    tab.click("Free my showers")
+    tab.set_network(:ok)
+    expect becomes_true(20s, () => tab.has_text(css("body"), "changed since you saw it"))
+    wait(1s)
+    tab.click("Free my showers")
+    expect tab.is_visible("You've freed 2 showers.")
+    expect [5, 6].all(day => lineup(ann, on_march(day)).is_empty())
+  })
+}
+
 test "a shower that's changed on another device while the question is open isn't canceled" {
   play(() => {
     ann = ann_on_mondays_and_fridays()

@@ -241,6 +241,25 @@ test "of two people who both see enough water, the second is told why there isn'
   })
 }
 
+test "a late request doesn't replace a shower at the same time on another of its days" {
+  play(() => {
+    ann = keeper("ann")
+    ann.send(reserving([mondays], slot(7, 0, 10)))
+    (tab, phone) =
+      (ann.open_tab("/reserve?weekdays=monday&weekdays=tuesday"), ann.open_tab("/my-showers"))
+    ask_for(tab, "08:00", "10")
+    tab.set_network(:offline)
+    phone.click("Cancel Mondays")
+    phone.click("Give it up")
+    ann.send(reserving([:weekly(:tuesday)], slot(7, 0, 10)))
+    tab.click("Reserve")
+    tab.set_network(:ok)
+    wait(20s)
+    expect lineup(ann, on_march(2)) == ["ann 7:00–7:10"] and lineup(ann, mondays).is_empty()
+    expect tab.has_text(css(".form-error"), "changed since you saw it")
+  })
+}
+
 test "a shower is reserved with no error, whatever the network does" {
   play(() => {
     (ann, _) = ann_and_bo()

@@ -53,6 +53,15 @@ pub fn Routine.replaced_by(self, change: Change, now: LocalNow) -> List<Slot> {
   @upcoming_on(change.days, now) + @upcoming_on(own_dates, now)
 }
 
+// If a screen passes for up to date, it was right about each day that its change names.
+pub proof fn seen_is_saved(seen: Routine, saved: Routine, change: Change, now: LocalNow) {
+  require seen.replaced_by(change, now) == saved.replaced_by(change, now)
+  claim every day in change.days { seen.upcoming(day, now) == saved.upcoming(day, now) }
+  claim every date in change.skipped {
+    seen.upcoming(:date(date), now) == saved.upcoming(:date(date), now)
+  }
+}
+
 // Once a weekly shower has been reserved by `change`, these dates go without it, in order. They're
 // skipped, have a plan of their own, or are today and it's too late.
 pub fn Routine.left_out_of(self, change: Change, first: Date) -> List<Date> {

@@ -42,15 +42,20 @@ pub fn Routine.upcoming(self, day: Day, now: LocalNow) -> Slot? {
   }
 }
 
-pub fn Routine.upcoming_on(self, days: [Day], now: LocalNow) -> List<Slot> {
-  days.filter_map(day => @upcoming(day, now))
-}
+// One of someone's showers, with its day.
+pub data Booking { day: Day, slot: Slot }
 
-// The showers that someone has to have seen before they make this change. A skipped date only adds
-// one if it has a plan of its own.
-pub fn Routine.replaced_by(self, change: Change, now: LocalNow) -> List<Slot> {
-  own_dates = change.skipped.filter(date => @dated.has(date)).map(date => Day.date(date))
-  @upcoming_on(change.days, now) + @upcoming_on(own_dates, now)
+// The showers that someone has to have seen before they make this change.
+pub fn Routine.replaced_by(self, change: Change, now: LocalNow) -> List<Booking> {
+  claim every booking: Booking {
+    result.has(booking)
+      == ((change.days.has(booking.day)
+          or (booking.day is :date(date) and change.skipped.has(date)))
+        and @upcoming(booking.day, now) == booking.slot)
+  }
+
+  days = change.days + change.skipped.map(date => Day.date(date))
+  days.filter_map(day => @upcoming(day, now).map(slot => Booking { day, slot }))
 }
 
 // If a screen passes for up to date, it was right about each day that its change names.

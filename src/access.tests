@@ -4,12 +4,12 @@ import server/request_search
 import server/scenarios { anonymous }
 import server/two_worlds
 import ../share/days { Weekday }
-import ../share/water { Slot, slot }
+import ../share/water { slot }
 import ./account { joined }
 import ./apartments { household, keeper }
 import ./main { play }
 import ./roommates { moved_in }
-import ./showers { mondays, on_march, reserving }
+import ./showers { mondays, nothing_seen, on_march, reserving, seen }
 import ./reset
 
 const open_to_all: List<access_test.Exception> = [
@@ -58,15 +58,15 @@ fn set_up_apartment(name: Str) -> Customer {
   second = moved_in("new-{name}", first)
   first.send(reserving([mondays], slot(7, 0, 10)))
   second.send(reserving([mondays, on_march(2)], slot(7, 10, 10)))
-  second.send(Server.showers.cancel([on_march(2)], Seen.of([slot(7, 10, 10)])))
+  second.send(Server.showers.cancel([on_march(2)], seen([on_march(2)], slot(7, 10, 10))))
 
   // Generated requests are variations of the set-up's, so it sends one for each weekday.
   for weekday in Weekday.all[1..] {
     first.send(reserving([:weekly(weekday)], slot(9, 0, 5)))
-    first.send(Server.showers.cancel([:weekly(weekday)], Seen.of([slot(9, 0, 5)])))
+    first.send(Server.showers.cancel([:weekly(weekday)], seen([:weekly(weekday)], slot(9, 0, 5))))
   }
 
-  first.send(Server.showers.cancel([on_march(2), on_march(3)], Seen.of(List<Slot>())))
+  first.send(Server.showers.cancel([on_march(2), on_march(3)], nothing_seen()))
 
   // This roommate is a spare, for the keeper to remove.
   _ = moved_in("spare-{name}", first)
@@ -123,7 +123,7 @@ test "an outsider can't tell when someone showers" with scenarios {
       () => ann.post_call(reserving([mondays], shower)),
     )
     _ = mal.post_call(reserving([mondays], shower))
-    _ = mal.post_call(Server.showers.cancel([mondays], Seen.of([shower])))
+    _ = mal.post_call(Server.showers.cancel([mondays], seen([mondays], shower)))
     _ = mal.post_call(Server.reset.set_password("a-guess", "a-password"))
   })
 }
@@ -145,7 +145,7 @@ test "nor can someone who has the link, or who used to live there" with scenario
       )
       _ = guest.post_call(Server.roommates.invitation(code))
       _ = leaver.post_call(reserving([mondays], shower))
-      _ = leaver.post_call(Server.showers.cancel([mondays], Seen.of([shower])))
+      _ = leaver.post_call(Server.showers.cancel([mondays], seen([mondays], shower)))
     },
     except: ["POST /_calls/roommates/move_in"],
   )

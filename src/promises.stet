@@ -4,7 +4,7 @@
 import calls { Seen }
 import server/backend { Tx }
 import server/private_rows { Private }
-import ../share/routine { Change, Dates, Days }
+import ../share/routine { Booking, Change, Dates, Days }
 import ../share/water { Slot }
 import ./access { Home }
 import ./showers
@@ -16,7 +16,7 @@ pub fn reserve_does_as_asked(
   days: Days,
   slot: Slot,
   skipped: Dates,
-  seen: List<Slot>,
+  seen: List<Booking>,
 ) -> ProofOnly<Bool> fails nothing {
   claim result
 
@@ -33,7 +33,7 @@ pub fn cancel_does_as_asked(
   edit db: State,
   edit tx: Tx,
   days: Days,
-  seen: List<Slot>,
+  seen: List<Booking>,
 ) -> ProofOnly<Bool> fails nothing {
   claim result
 
@@ -47,7 +47,7 @@ pub fn cancel_does_as_asked(
 }
 
 // `seen` has the showers that the user's screen said the change would replace.
-data Request { user: Text, at: Moment, change: Change, seen: List<Slot> }
+data Request { user: Text, at: Moment, change: Change, seen: List<Booking> }
 
 // The user has an apartment, their screen was up to date, and the schedule allows the change.
 spec fn Request.is_valid(self, db: State) -> Bool {

@@ -2,7 +2,7 @@
 import calls { Seen }
 import server/backend { Tx }
 import ../share/problems { People }
-import ../share/routine { Change, Dates, Days }
+import ../share/routine { Booking, Change, Dates, Days }
 import ../share/water { Slot }
 import ./access { Home }
 import ./apartments
@@ -20,17 +20,17 @@ export mutation reserve(
   days: Days,
   slot: Slot,
   skipped: Dates,
-  replacing: Seen<List<Slot>>,
+  replacing: Seen<List<Booking>>,
 ) {
   make_change(edit db, tx, Change { days, slot, skipped }, replacing)
 }
 
 // Canceling a date skips any weekly shower on it.
-export mutation cancel(edit db: State, edit tx: Tx, days: Days, seen: Seen<List<Slot>>) {
+export mutation cancel(edit db: State, edit tx: Tx, days: Days, seen: Seen<List<Booking>>) {
   make_change(edit db, tx, Change { days, slot: none }, seen)
 }
 
-fn make_change(edit db: State, tx: Tx, change: Change, seen: Seen<List<Slot>>) {
+fn make_change(edit db: State, tx: Tx, change: Change, seen: Seen<List<Booking>>) {
   var home = access.home(db, tx.user_id)
   seen.check_unchanged(own_showers(home, tx, change), message: changed_elsewhere)
   people = apartments.people(db, home.apartment, tx.user_id)
@@ -38,7 +38,7 @@ fn make_change(edit db: State, tx: Tx, change: Change, seen: Seen<List<Slot>>) {
   home.save(edit db, tx)
 }
 
-fn own_showers(home: Home, tx: Tx, change: Change) -> List<Slot> {
+fn own_showers(home: Home, tx: Tx, change: Change) -> List<Booking> {
   home.apartment.schedule.routine_of(tx.user_id)
     .replaced_by(change, home.apartment.local_now(tx.now))
 }

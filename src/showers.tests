@@ -18,7 +18,7 @@ pub fn on_march(day: Int) -> Day { :date(march(day)) }
 
 // Reserves for someone who has nothing on those days yet.
 pub fn reserving(days: Days, at: Slot) -> calls.ExportCall<()> {
-  Server.showers.reserve(days, at, [], Seen.of(List<Slot>()))
+  Server.showers.reserve(days, at, [], nothing_seen())
 }
 
 // Each shower on that day, as in "ann 7:00–7:10".
@@ -33,7 +33,12 @@ pub fn refusal_of<T: Owned>(client: TestClient, call: calls.ExportCall<T>) -> Te
   "It was accepted."
 }
 
-fn seen(slots: List<Slot>) -> Seen<List<Slot>> { Seen.of(slots) }
+// What a screen sends if it showed this shower on each of `days`.
+pub fn seen(days: [Day], slot: Slot) -> Seen<List<Booking>> {
+  Seen.of(days.map(day => Booking { day, slot }))
+}
+
+pub fn nothing_seen() -> Seen<List<Booking>> { Seen.of(List<Booking>()) }
 
 test "a refusal says who would be left cold, or who has the bathroom" {
   play(() => {
@@ -55,8 +60,8 @@ test "a shower can be made longer only while there's water for it" {
     ann = keeper("ann")
     moved_in("bo", ann).send(reserving([mondays], slot(7, 10, 15)))
     ann.send(reserving([mondays], slot(7, 0, 5)))
-    ann.send(Server.showers.reserve([mondays], slot(7, 0, 6), [], seen([slot(7, 0, 5)])))
-    longer = Server.showers.reserve([mondays], slot(7, 0, 7), [], seen([slot(7, 0, 6)]))
+    ann.send(Server.showers.reserve([mondays], slot(7, 0, 6), [], seen([mondays], slot(7, 0, 5))))
+    longer = Server.showers.reserve([mondays], slot(7, 0, 7), [], seen([mondays], slot(7, 0, 6)))
     expect refusal_of(ann, longer) == "Mondays: bo would run cold at 7:24, with 1 minute to go."
     expect lineup(ann, mondays) == ["ann 7:00–7:06", "bo 7:10–7:25"]
   })
@@ -140,7 +145,7 @@ test "the apartment's own clock says what has passed" {
     ann.send(reserving([on_march(1)], slot(7, 0, 5)))
 
     wait(1m)
-    expect refusal_of(ann, Server.showers.cancel([on_march(1)], seen([slot(7, 0, 5)])))
+    expect refusal_of(ann, Server.showers.cancel([on_march(1)], seen([on_march(1)], slot(7, 0, 5))))
       == changed_elsewhere
     expect refusal_of(ann, reserving([on_march(1)], slot(7, 3, 5)))
       == "Mon, Mar 1: You already have the bathroom 7:00–7:05."
@@ -153,9 +158,9 @@ test "a screen that's out of date can't replace or cancel a shower that it hasn'
     ann = keeper("ann")
     ann.send(reserving([mondays], slot(7, 0, 5)))
     expect refusal_of(ann, reserving([mondays], slot(8, 0, 5))) == changed_elsewhere
-    expect refusal_of(ann, Server.showers.cancel([mondays], seen([slot(6, 0, 5)])))
+    expect refusal_of(ann, Server.showers.cancel([mondays], seen([mondays], slot(6, 0, 5))))
       == changed_elsewhere
-    ann.send(Server.showers.cancel([mondays], seen([slot(7, 0, 5)])))
+    ann.send(Server.showers.cancel([mondays], seen([mondays], slot(7, 0, 5))))
     expect lineup(ann, mondays).is_empty()
   })
 }
@@ -164,7 +169,7 @@ test "nor can it cancel one by skipping its date" {
   play(() => {
     ann = keeper("ann")
     ann.send(reserving([on_march(22)], slot(9, 0, 5)))
-    skipping = Server.showers.reserve([mondays], slot(7, 0, 5), [march(22)], seen([]))
+    skipping = Server.showers.reserve([mondays], slot(7, 0, 5), [march(22)], nothing_seen())
     expect refusal_of(ann, skipping) == changed_elsewhere
     expect lineup(ann, on_march(22)) == ["ann 9:00–9:05"]
   })
@@ -174,8 +179,8 @@ test "nobody can cancel another's shower, and a stranger can't reserve one" {
   play(() => {
     ann = keeper("ann")
     moved_in("bo", ann).send(reserving([mondays], slot(7, 0, 5)))
-    expect ann.send(Server.showers.cancel([mondays], seen([slot(7, 0, 5)]))) fails _
-    ann.send(Server.showers.cancel([mondays, on_march(8)], seen([])))
+    expect ann.send(Server.showers.cancel([mondays], seen([mondays], slot(7, 0, 5)))) fails _
+    ann.send(Server.showers.cancel([mondays, on_march(8)], nothing_seen()))
 
     shower = reserving([mondays], slot(8, 0, 5))
     expect refusal_of(joined("mal"), shower) == "You don't live in an apartment."
@@ -204,8 +209,10 @@ test "a weekly shower keeps its time when the clocks go forward" {
 
     // That's 11:02 UTC on March 14, which was 6:02 the day before and is 7:02 now.
     wait(13 * 24h + 2h + 2m)
-    expect refusal_of(ann, Server.showers.cancel([on_march(14)], seen([slot(7, 0, 5)])))
-      == changed_elsewhere
+    expect refusal_of(
+      ann,
+      Server.showers.cancel([on_march(14)], seen([on_march(14)], slot(7, 0, 5))),
+    ) == changed_elsewhere
     expect lineup(ann, on_march(14)) == ["ann 7:00–7:05"]
   })
 }

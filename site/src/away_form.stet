@@ -3,7 +3,7 @@ import calls { Seen }
 import time { Date }
 import widgets/toasts
 import ../../share/days { Day, LocalNow }
-import ../../share/routine { Routine }
+import ../../share/routine { Change, Routine }
 import ../../share/wording
 import ../../src/showers
 import ./layout { Field }
@@ -22,13 +22,13 @@ pub view AwayForm(routine: Routine, now: LocalNow) {
     }
 
     dates = @first.through(@last).filter(date => from <= date <= until)
-    days = dates.map(date => Day.date(date)).filter(day => routine.upcoming(day, now) is not none)
-    if days.is_empty() { fail calls.invalid("You have no showers on those mornings.") }
+    change = Change { days: dates.map(date => Day.date(date)), slot: none }
+    freed = routine.replaced_by(change, now)
+    if freed.is_empty() { fail calls.invalid("You have no showers on those mornings.") }
 
     // allow(unchecked-edit): someone who is away means to free whatever they have on those days.
-    seen = Seen.of(routine.upcoming_on(days, now))
-    await Server.showers.cancel(copy days, seen)
-    toasts.show("You've freed {days.size.with_noun("shower", "showers")}.", kind: :success)
+    await Server.showers.cancel(change.days, Seen.of(freed))
+    toasts.show("You've freed {freed.size.with_noun("shower", "showers")}.", kind: :success)
   }
 
   <form

@@ -2,12 +2,13 @@
 import calls
 import widgets/dialog
 import ../../share/days { Day }
+import ../../share/routine { Booking }
 import ../../share/water { Slot }
 import ../../share/wording
 import ../../src/showers
 
 pub view CancelButton(day: Day, slot: Slot, children: view(), ...button) {
-  live decision = calls.deciding_on(List.filled(1, slot))
+  live decision = calls.deciding_on(List.filled(1, Booking { day, slot }))
 
   fn cancel() {
     is_sure = await dialog.confirm(

@@ -3,7 +3,7 @@ import calls
 import icons { Icon }
 import time { Date }
 import ../../share/days { Day, LocalNow, Weekday, weekday_of }
-import ../../share/routine { Routine }
+import ../../share/routine { Booking, Routine }
 import ../../share/water { Slot }
 import ../../share/wording
 import ../../src/showers
@@ -116,7 +116,7 @@ fn can_still_change(routine: Routine, date: Date, now: LocalNow) -> Bool {
 view DatedRow(date: Date, slot: Slot?, usual: Slot?) {
   live day = Day.date(date)
   live name = wording.day(@day)
-  live showers: List<Slot> = slot.map(it => [it]) else []
+  live showers: List<Booking> = slot.map(it => [Booking { day: @day, slot: it }]) else []
   live decision = calls.deciding_on(@showers)
 
   <li>

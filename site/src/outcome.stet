@@ -4,7 +4,7 @@ import locale
 import time { Date }
 import ../../share/days { Day, LocalNow }
 import ../../share/problems { People }
-import ../../share/routine { Change, Dates, Days }
+import ../../share/routine { Booking, Change, Dates, Days }
 import ../../share/schedule { Refusal, Schedule }
 import ../../share/water { Slot }
 import ../../share/wording
@@ -18,8 +18,8 @@ pub data Outcome {
   proposed: Schedule,
   refusal: Refusal?,
   spoiled: List<Day>,
-  replacing: List<Slot>,  // the reader's showers on those days
-  clashes: List<Date>,    // the dates that a weekly shower would still have to skip to be accepted
+  replacing: List<Booking>,  // the reader's showers on those days
+  clashes: List<Date>,  // the dates that a weekly shower would still have to skip to be accepted
 }
 
 pub fn Outcome.new(
@@ -56,7 +56,11 @@ fn dates_in(days: [Day]) -> List<Date> {
 }
 
 pub fn listed(dates: [Date], now: LocalNow) -> Text {
-  locale.list(dates.map(date => if date == now.today { "today" } else { wording.month_and_day(date) }))
+  locale.list(dates.map(date => if date == now.today {
+    "today"
+  } else {
+    wording.month_and_day(date)
+  }))
 }
 
 pub fn Outcome.can_save(self) -> Bool { @change.slot is not none and @refusal is none }
@@ -118,9 +122,10 @@ pub view OutcomeVerdict(outcome: Outcome, edit may_skip: Dates) {
   }
 }
 
-fn describe_replacing(slots: [Slot]) -> Text {
-  if slots.all(slot => slot == slots[0]) {
-    return "This takes the place of your {wording.span(slots[0])}."
+fn describe_replacing(bookings: [Booking]) -> Text {
+  slot = bookings[0].slot
+  if bookings.all(it => it.slot == slot) {
+    return "This takes the place of your {wording.span(slot)}."
   }
 
   "This takes the place of the showers that you have on those days."

@@ -4,7 +4,7 @@ import calls { Seen }
 import time
 import server/scenarios { TestClient, kill, start, wait }
 import ../../share/days { Day }
-import ../../share/routine { march }
+import ../../share/routine { Booking, march }
 import ../../share/water { Slot }
 import ../apartments { household, keeper }
 import ../main { play }
@@ -109,10 +109,11 @@ fn Model.try_change(edit self, client: TestClient, who: Person, when: When, slot
     :weekly | :weekly_but_next_week => (mondays, last_week)
   }
 
-  var seen = @slots(who, week, is_upcoming: true), skipped = List<time.Date>()
+  var seen = @slots(who, week, is_upcoming: true).map(it => Booking { day, slot: it })
+  var skipped = List<time.Date>()
   if when == :weekly_but_next_week and slot is not none {
     skipped.push(march(8))
-    if @own_plans.has((who, 1)) { seen.append(@slots(who, 1)) }
+    seen.append(@slots(who, 1).map(it => Booking { day: on_march(8), slot: it }))
   }
 
   reply = client.post_call(match slot {

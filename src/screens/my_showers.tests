@@ -1,11 +1,10 @@
-import calls { Seen }
 import test_tabs { BrowserTab, css }
 import server/scenarios { TestClient, becomes_true, wait }
 import ../../share/water { Slot, slot }
 import ../apartments { keeper }
 import ../main { play }
 import ../roommates { moved_in }
-import ../showers { lineup, mondays, on_march, reserving }
+import ../showers { lineup, mondays, on_march, reserving, seen }
 
 with scenarios, test_tabs
 
@@ -118,7 +117,7 @@ test "a shower that's changed on another device while the question is open isn't
     ann = ann_on_mondays_and_fridays()
     tab = ann.open_tab("/my-showers")
     tab.click("Cancel Mondays")
-    ann.send(Server.showers.reserve([mondays], slot(8, 0, 5), [], Seen.of([usual])))
+    ann.send(Server.showers.reserve([mondays], slot(8, 0, 5), [], seen([mondays], usual)))
     wait(2s)
     tab.click("Give it up")
     expect tab.has_text(css("body"), "changed since") and lineup(ann, mondays) == ["ann 8:00–8:05"]
@@ -139,7 +138,7 @@ test "a shower that has begun can't be skipped, and a date that's over is no lon
 test "once an early shower has begun, the usual one isn't offered, but another can be reserved" {
   play(() => {
     ann = ann_on_mondays_and_fridays()
-    ann.send(Server.showers.reserve([on_march(1)], slot(4, 5, 5), [], Seen.of([usual])))
+    ann.send(Server.showers.reserve([on_march(1)], slot(4, 5, 5), [], seen([on_march(1)], usual)))
     tab = ann.open_tab("/my-showers")
     expect tab.is_visible("Back to usual on Mon, Mar 1")
     wait(6m)

@@ -1,4 +1,3 @@
-import calls { Seen }
 import test_tabs { BrowserTab, css }
 import server/scenarios { TestClient, becomes_true, wait }
 import ../../share/days { Day, Weekday }
@@ -6,7 +5,7 @@ import ../../share/water { slot }
 import ../apartments { keeper }
 import ../main { play }
 import ../roommates { moved_in }
-import ../showers { lineup, mondays, on_march, reserving }
+import ../showers { lineup, mondays, on_march, reserving, seen }
 
 with scenarios, test_tabs
 
@@ -283,12 +282,7 @@ test "a full apartment with a plan for every date still gets an answer" {
       usual = slot(4, 5 + number * 42, 14)
       guest.send(reserving(weekdays, usual))
       guest.send(
-        Server.showers.reserve(
-          dates,
-          slot(4, 5 + number * 42, 13),
-          [],
-          Seen.of(List.filled(28, usual)),
-        )
+        Server.showers.reserve(dates, slot(4, 5 + number * 42, 13), [], seen(dates, usual))
       )
     }
 

@@ -1,6 +1,6 @@
 import calls { Edit }
 import tasks
-import server/scenarios { TestClient, anonymous, kill, start, wait }
+import server/scenarios { TestClient, anonymous, kill, move_clock, start, wait }
 import ../share/days { Day }
 import ../share/routine { march }
 import ../share/tank { Tank }
@@ -199,6 +199,21 @@ test "a shower outlasts a crash, and the same request isn't refused when it's se
     start([])
     same_call.send(reserving([mondays], slot(7, 0, 5)))
     expect lineup(ann, mondays) == ["ann 7:00–7:05"]
+  })
+}
+
+test "a shower can be canceled while another morning is bad, after the clock is set back" {
+  play(() => {
+    ann = keeper("ann")
+    ann.send(reserving([on_march(1)], slot(7, 0, 20)))
+    ann.send(reserving([on_march(2)], slot(7, 0, 10)))
+    wait(8h)
+    was = Details { name: "ann's place", tank: test_tank }
+    smaller = Details { ..was, tank: Tank { capacity: 10, recovery: 30 } }
+    _ = ann.send(Server.apartments.update(Edit.of(was, smaller)))
+    move_clock(-1h)
+    ann.send(Server.showers.cancel([on_march(2)], seen([on_march(2)], slot(7, 0, 10))))
+    expect lineup(ann, on_march(2)).is_empty()
   })
 }
 

@@ -257,6 +257,9 @@ pub fn Schedule.refusal(self, owner: Str, change: Change, now: LocalNow) -> Refu
   claim (result is none)
     == (is_open(change, now) and @after(owner, change, now).is_good_from(now.first_morning()))
 
+  // Nobody is made to keep a shower, whatever state the mornings are in.
+  claim if change.slot is none and is_open(change, now) { result is none }
+
   if calendar_refusal(change, now) is some(refusal) { return refusal }
   if @after(owner, change, now).works_from(now.first_morning()) { none } else { :spoils_a_shower }
 }

@@ -119,13 +119,13 @@ pub spec fn Routine.has_all_begun(self, now: LocalNow) -> Bool {
   }
 }
 
-// Whether each of its showers, on any day at all, is also in `other`.
-pub fn Routine.is_within(self, other: Routine) -> Bool {
-  claim result == every day: Day { @is_within_on(other, day) }
+// Whether each of its showers from `first` on, however far ahead, is also in `other`.
+pub fn Routine.is_within(self, other: Routine, first: Date) -> Bool {
+  claim result == every day: Day { day.is_before(first) or @is_within_on(other, day) }
 
   Weekday.all.all(weekday => @is_within_on(other, :weekly(weekday)))
-    and @dated.all((date, _) => @is_within_on(other, :date(date)))
-    and other.dated.all((date, _) => @is_within_on(other, :date(date)))
+    and @dated.all((date, _) => date < first or @is_within_on(other, :date(date)))
+    and other.dated.all((date, _) => date < first or @is_within_on(other, :date(date)))
 }
 
 fn Routine.is_within_on(self, other: Routine, day: Day) -> Bool {

@@ -128,6 +128,7 @@ pub fn Schedule.after(self, owner: Str, change: Change, now: LocalNow) -> Schedu
   claim result.routine_of(owner)
     .keeps_dates_own_showers(@routine_of(owner), change, now.first_morning())
   claim if is_open(change, now) { result.has_same_past(self, now.first_morning(), now) }
+  claim if change.slot is none { result.only_frees(self, now.first_morning()) }
   claim result.tank == @tank
   claim every other: Text {
     other == owner or identical(result.routines.get(other), @routines.get(other))
@@ -178,19 +179,20 @@ pub spec fn Schedule.has_same_past(self, earlier: Schedule, morning: Date, now: 
   }
 }
 
-// It has the same tank as `earlier`, and no shower that `earlier` lacks.
-pub spec fn Schedule.only_frees(self, earlier: Schedule) -> Bool {
+// It has the same tank as `earlier`, and from `first` on, no shower that `earlier` lacks. Mornings
+// that are over don't count, since their skips are forgotten.
+pub spec fn Schedule.only_frees(self, earlier: Schedule, first: Date) -> Bool {
   opaque
 
   @tank == earlier.tank and every day: Day {
-    every shower: Shower {
+    day.is_before(first) or every shower: Shower {
       if @has_shower(day, shower) { earlier.has_shower(day, shower) }
     }
   }
 }
 
-pub fn Schedule.is_within(self, earlier: Schedule) -> Bool {
-  claim result == @only_frees(earlier)
+pub fn Schedule.is_within(self, earlier: Schedule, first: Date) -> Bool {
+  claim result == @only_frees(earlier, first)
 
   // Each slot in a routine is a shower of its owner's.
   prove every owner, routine in @routines {
@@ -200,12 +202,13 @@ pub fn Schedule.is_within(self, earlier: Schedule) -> Bool {
   }
 
   @tank == earlier.tank
-    and @routines.all((id, routine) => routine.is_within(earlier.routine_of(id)))
+    and @routines.all((id, routine) => routine.is_within(earlier.routine_of(id), first))
 }
 
 // Freeing showers never spoils a morning, whatever state the other mornings are in.
-pub proof fn freeing_spoils_nothing(earlier: Schedule, later: Schedule, day: Day) {
-  require later.only_frees(earlier) and is_good_morning(earlier.tank, earlier.reserved(day))
+pub proof fn freeing_spoils_nothing(earlier: Schedule, later: Schedule, first: Date, day: Day) {
+  require later.only_frees(earlier, first) and not day.is_before(first)
+  require is_good_morning(earlier.tank, earlier.reserved(day))
   claim is_good_morning(later.tank, later.reserved(day))
 
   water.fewer_is_good(earlier.tank, later.reserved(day), earlier.reserved(day))
@@ -221,7 +224,7 @@ pub fn Schedule.left_to(self, roommates: [Text], now: LocalNow) -> Schedule {
       or result.routine_of(id).is_remnant_of(@routine_of(id), now.first_morning(), now)
   }
 
-  claim result.only_frees(self)
+  claim result.only_frees(self, now.first_morning())
   claim result.has_same_past(self, now.first_morning(), now)
   claim every id, routine in result.routines { roommates.has(id) or routine.has_all_begun(now) }
 
@@ -255,12 +258,14 @@ pub type Refusal = no_days | has_passed(Date) | too_far_ahead(Date) | spoils_a_s
 pub fn Schedule.refusal(self, owner: Str, change: Change, now: LocalNow) -> Refusal? {
   // The rule would also be kept by refusing everything, so this says exactly what's accepted.
   claim (result is none)
-    == (is_open(change, now) and @after(owner, change, now).is_good_from(now.first_morning()))
+    == (is_open(change, now)
+      and (change.slot is none or @after(owner, change, now).is_good_from(now.first_morning())))
 
   // Nobody is made to keep a shower, whatever state the mornings are in.
   claim if change.slot is none and is_open(change, now) { result is none }
 
   if calendar_refusal(change, now) is some(refusal) { return refusal }
+  if change.slot is none { return none }
   if @after(owner, change, now).works_from(now.first_morning()) { none } else { :spoils_a_shower }
 }
 

@@ -13,14 +13,17 @@ pub spec fn allow(before: Apartment, after: Apartment, user: Str, now: Moment) -
 }
 
 // If the clock is set back, a morning that was over may count again and not work. That mustn't
-// stop people from moving in or out, so a change that adds no shower and keeps the tank is allowed.
+// stop people from canceling, or moving in or out, so a change that adds no shower and keeps the
+// tank is allowed.
 pub fn keeps_showers_hot(before: Apartment?, after: Apartment, now: Moment) -> Bool {
   claim result
-    == ((before is some(earlier) and after.schedule.only_frees(earlier.schedule))
+    == ((before is some(earlier)
+        and after.schedule.only_frees(earlier.schedule, after.local_now(now).first_morning()))
       or after.schedule.is_good_from(after.local_now(now).first_morning()))
 
-  after.schedule.works_from(after.local_now(now).first_morning())
-    or (before is some(earlier) and after.schedule.is_within(earlier.schedule))
+  first = after.local_now(now).first_morning()
+  after.schedule.works_from(first)
+    or (before is some(earlier) and after.schedule.is_within(earlier.schedule, first))
 }
 
 pub fn leaves_others_showers(before: Apartment, after: Apartment, user: Str) -> Bool {

@@ -1,7 +1,7 @@
 // These tests break each rule in `State.rules` on purpose. The mutations never do, so nothing else
 // would notice if a rule were weakened or removed.
 import time
-import ../share/routine { Change, monday_at, once, weekly }
+import ../share/routine { Change, march, monday_at, once, weekly }
 import ../share/schedule { planned }
 import ../share/water { slot }
 
@@ -77,6 +77,19 @@ test "a schedule that already has a bad morning can lose showers, but can't be m
   smaller.schedule.tank.capacity = 19
   expect broken_in(bad, "ann", state => state.apartments.put("1", Private("1", smaller)))
     .contains("runs cold")
+}
+
+test "it can lose one even if that forgets a skip on a morning that's over" {
+  var bad = loft_after("bo", once(8, slot(7, 10, 20)))
+  last_monday = days.plus_days(march(1), -7)
+  bad.schedule.routines["ann"].dated[last_monday] = []
+  changed = Apartment {
+    ..bad,
+    schedule: bad.schedule.after("ann", once(15, none), monday_at(7, 5)),
+  }
+
+  expect not changed.schedule.routines["ann"].dated.has(last_monday)
+  expect broken_in(bad, "ann", state => state.apartments.put("1", Private("1", changed))) == ""
 }
 
 test "nobody can change another roommate's showers, not even the keeper" {

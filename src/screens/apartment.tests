@@ -61,3 +61,15 @@ test "a morning that's over doesn't stand in the way of a smaller tank" {
     expect ann.send(setting_tank(10, 30)).tank.capacity == 10
   })
 }
+
+test "the keeper isn't told to have a shower moved once it has begun" {
+  play(() => {
+    ann = keeper("ann")
+    moved_in("bo", ann).send(reserving([on_march(1)], slot(7, 0, 20)))
+    wait(4h)
+    tab = ann.open_tab("/apartment")
+    tab.type("Minutes of hot water in a full tank", "15")
+    expect tab.texts(css(".verdict p"))
+      == ["That includes a shower that has begun, so you can't save this until noon."]
+  })
+}

@@ -1,6 +1,9 @@
-// Compares what the reserve form tells someone with the showers that they then have.
+// Compares what the page tells someone with what then happens.
+import calls { Seen }
 import test_tabs { BrowserTab, css }
 import server/scenarios { TestClient, wait }
+import ../../share/days { LocalNow }
+import ../../share/routine { Change, march }
 import ../../share/water { Slot, slot }
 import ../apartments { household, keeper }
 import ../main { play }
@@ -19,20 +22,20 @@ fn slot_at(near: Near) -> Slot { slot(0, minute_at(near), 10) }
 data Setting { usual: Near?, today: Near?, next_week: Near?, bo: Near?, now: Near }
 
 // Any of these showers may be refused, which only makes for another setting.
-fn set_scene(setting: Setting) -> TestClient {
+fn set_scene(setting: Setting) -> (TestClient, TestClient) {
   ann = keeper("ann")
   bo = moved_in("bo", ann)
   for (client, day, wanted) in [
     (copy ann, on_march(1), setting.today),
     (copy ann, on_march(8), setting.next_week),
     (copy ann, mondays, setting.usual),
-    (bo, on_march(1), setting.bo),
+    (copy bo, on_march(1), setting.bo),
   ] {
     if wanted is some(near) { _ = client.post_call(reserving([day], slot_at(near))) }
   }
 
   wait(1m * (minute_at(setting.now) - 4 * 60), jumps: 5)
-  ann
+  (ann, bo)
 }
 
 const coming_mondays: List<(Int, Text)> = [(1, "today"), (8, "Mar 8"), (15, "Mar 15")]
@@ -47,7 +50,7 @@ test "the offer, the verdict and the toast name just the dates that go without t
 ) {
   set_time_limit(2m)
   play(() => {
-    ann = set_scene(setting)
+    (ann, _) = set_scene(setting)
     tab = ann.open_tab("/reserve?weekdays=monday")
     by_offer = mondays_named(tab, ".offer")
     tab.click("Use it")
@@ -59,5 +62,36 @@ test "the offer, the verdict and the toast name just the dates that go without t
     mine = saved.schedule.routine_of(saved.people.me)
     without = [1, 8, 15].filter(day => not mine.slots_on(on_march(day)).has(mine.weekly[:monday]))
     expect (by_offer, by_verdict, by_toast) == (without, without, without)
+  })
+}
+
+fn cancel_all(client: TestClient, now: Near) {
+  saved = household(client)
+  change = Change { days: [mondays, on_march(1), on_march(8)], slot: none }
+  local = LocalNow { today: march(1), minute: minute_at(now) }
+  showers = saved.schedule.routine_of(saved.people.me).replaced_by(change, local)
+  client.send(Server.showers.cancel(change.days, Seen.of(showers)))
+}
+
+test "the keeper is told to wait for noon just when nobody could make room for the tank" (
+  setting: Setting,
+) {
+  set_time_limit(2m)
+  play(() => {
+    (ann, bo) = set_scene(setting)
+    tab = ann.open_tab("/apartment")
+    tab.type("Minutes of hot water in a full tank", "9")
+    is_told_to_wait = tab.has_text(css("main"), "until noon")
+
+    for client in [ann, bo] { cancel_all(client, setting.now) }
+    wait(2s)
+    expect tab.is_disabled("Save") == is_told_to_wait
+
+    tab.close()
+    wait(1m * (12 * 60 - minute_at(setting.now)), jumps: 5)
+    at_noon = ann.open_tab("/apartment")
+    at_noon.type("Minutes of hot water in a full tank", "9")
+    at_noon.click("Save")
+    expect household(ann).schedule.tank.capacity == 9
   })
 }

@@ -1,6 +1,7 @@
 // The tank's numbers. The keeper can edit them, and sees beforehand whom that would leave cold.
 import editing { Draft }
 import widgets/toasts
+import ../../share/days { LocalNow }
 import ../../share/problems
 import ../../share/schedule { Schedule }
 import ../../share/tank { Tank }
@@ -43,8 +44,8 @@ view DetailsForm(household: Household) {
     tank: @draft.tank.value() else household.schedule.tank,
   }
 
-  live spoiled =
-    problems.spoiled_days(@proposed, local_time.in_zone(household.time_zone).first_morning())
+  live now = local_time.in_zone(household.time_zone)
+  live spoiled = problems.spoiled_days(@proposed, @now.first_morning())
 
   <form
     edits={edit @draft}
@@ -73,9 +74,18 @@ view DetailsForm(household: Household) {
       <Preview schedule={@proposed} days={@spoiled} spoiled={@spoiled} people={household.people}/>
       <Verdict is_good={false}>
         <Problems schedule={@proposed} spoiled={@spoiled} people={household.people}/>
-        <p>"You can save this once those mornings' showers have been moved or shortened."</p>
+        <p>{advice(@proposed, @now)}</p>
       </Verdict>
     }
     <button class="primary" disabled={not @spoiled.is_empty()}>"Save"</button>
   </form>
+}
+
+fn advice(proposed: Schedule, now: LocalNow) -> Str {
+  only_begun = proposed.left_to([], now)
+  if only_begun.works_on(:date(now.first_morning())) {
+    "You can save this once those mornings' showers have been moved or shortened."
+  } else {
+    "That includes a shower that has begun, so you can't save this until noon."
+  }
 }

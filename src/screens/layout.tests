@@ -1,0 +1,27 @@
+// These run in Chromium, since the simulated browser has no layout.
+import test_tabs { css }
+import server/scenarios { TestClient }
+import ../../share/water { slot, test_tank }
+import ../account { joined }
+import ../apartments
+import ../main { play }
+import ../showers { mondays, reserving }
+
+with scenarios, test_tabs
+
+// Both names are as long as they may be, with nowhere to break a line.
+fn keeper_with_long_names() -> TestClient {
+  ann = joined("w".repeat(40))
+  ann.send(Server.apartments.set_up("W".repeat(60), "America/New_York", test_tank))
+  ann.send(reserving([mondays], slot(7, 0, 15)))
+  ann
+}
+
+test "a long apartment name wraps on a phone" {
+  set_time_limit(2m)
+  play(() => {
+    tab = keeper_with_long_names().open_tab("/apartment")
+    tab.resize(360, 800)
+    expect not tab.overflows_horizontally(css("html"))
+  })
+}

@@ -1,11 +1,14 @@
 # Notes
 
 ## Open questions
-- **What if the tank turns out to be smaller than was entered?** The brief only says that showers are refused. Here a change to the tank is refused too if a reserved shower would then run cold. The keeper is shown whose, so that they can ask for it to be moved or shortened first.
+- **What if the tank turns out to be smaller than was entered?** The brief only says that showers are refused. Here a change to the tank is refused too if a reserved shower would then run cold. The keeper is shown whose, so that they can ask for it to be moved or shortened first. If it has begun, they have to wait until noon, and showers are still reserved against the old tank until then.
 - **What happens to the showers of someone who has moved out?** Those that haven't begun are freed, even if the keeper did the removing. That's the one way that a roommate can affect another's time, and without it a weekly shower would block the bathroom for good.
 - **Does the tank reheat during a shower?** Here it doesn't, since timing how long the hot water lasts already includes that. If that's wrong, it errs toward warm showers.
 - **Should a date that's reserved at its weekly time outlast that weekly shower?** Here it does if the date was reserved first. The other way around it doesn't, since that's the same request as "Back to usual".
 - **Should a tank have to refill in 15 hours?** Here it has the 16 from noon to 4:00. The night that the clocks go forward is an hour shorter, so a tank that needs over 15 and was emptied near noon would start that morning a little short of what's counted.
+- **Should the latest start for a weekly shower pass over today by itself?** Here today is in the way like any date, until its skip is ticked. But a time that has passed leaves today out anyway. So at 7:30, with the rest of today taken, the offer is 7:29 from next week, though 7:50 would do with today skipped.
+- **Has a shower begun in its first minute?** Here it hasn't, so that someone can reserve and step right in. They can also cancel it in that minute, and the water that they've run then isn't counted.
+- **Should one bad morning hold up showers on the others?** A morning can only go bad if the server's clock is set back. Here people can then cancel, but nobody can reserve until it's mended or over.
 
 ## Rules that always hold
 1. No reserved shower runs short of hot water. A new, longer or moved shower is refused if it would leave any shower short, including later ones and those on other days.
@@ -32,9 +35,10 @@
 - A skip stays when its weekly shower is moved, and is forgotten when that's canceled.
 - Each roommate has one shower a morning, so reserving again replaces it. Once it has begun it stays, and they may reserve another after it.
 - A shower counts as begun once its first minute is over, so until then it can still be reserved or changed.
-- A request from a screen that's out of date is refused if it would replace or cancel a shower other than those that it showed.
+- A request from a screen that's out of date is refused if it would replace or cancel a shower other than those that it showed on those same days.
 - A change to a weekly shower leaves today as it is if either the old time or the new one has passed.
-- Going away frees the showers that someone has on those dates at the time. A weekly shower that they add later isn't skipped.
+- The form names each date that a weekly shower leaves out: with the latest start, before it's reserved and afterward.
+- Going away frees the showers that someone has on those dates at the time, and is refused if their screen didn't show them all. A weekly shower that they add later isn't skipped.
 - At noon a morning is over. It's no longer shown, and no longer counts against a change to the tank.
 - A shower that has begun stays on that morning's list when its owner moves out, under the name "Former roommate".
 - When someone moves out, the invitation link is replaced. If they were the keeper, the roommate who has been there longest takes over. The last one out deletes the apartment.

@@ -2,17 +2,17 @@
 
 A shared apartment's morning shower list, which reserves the hot water as well as the bathroom.
 
-One roommate sets up the apartment, says what the tank holds and how fast it reheats, and sends the others a link. Everyone then reserves showers, every week or on certain dates. Each morning has a chart of the tank. While you fill in a shower, the page shows who would run cold, and offers the latest start that gets you out on time. [NOTES.md](NOTES.md) has the rules, and five open questions.
+One roommate sets up the apartment, says what the tank holds and how fast it reheats, and sends the others a link. Everyone then reserves showers, every week or on certain dates. Each morning has a chart of the tank. While you fill in a shower, the page shows who would run cold, and offers the latest start that gets you out on time. [NOTES.md](NOTES.md) has the rules, and the open questions.
 
     stet run --watch    # serves it at http://127.0.0.1:8081, and prints the mail that it would send
-    stet test           # runs the tests, which need Node 22.15 or later
+    stet test           # runs the tests, which need Node 22.15 or later, and Chromium
     stet prove          # proves the claims
 
 It starts with no settings and no data. Create an account, and copy the code from the printed mail.
 
 ## What's proved, and what's only tested
 **Proved for every mutation,** and checked again as each change is saved:
-- After a change, no shower overlaps another or runs cold on any morning that isn't over. The exception is a change that adds no shower and leaves the tank as it is, which can't spoil a morning. That lets people move in and out if one is already bad, as it could be after the server's clock is set back.
+- After a change, no shower overlaps another or runs cold on any morning that isn't over. The exception is a change that adds no shower and leaves the tank as it is, which can't spoil a morning. That lets people cancel, and move in and out, if one is already bad, as it could be after the server's clock is set back.
 - Nobody adds, changes or cancels a shower for another roommate who still lives there.
 - Until its morning is over, a shower that has begun stays as it is, even if its owner moves out, and none is added at a time that has passed. A leaver's other showers are freed. The last one out deletes all of it.
 - Only its roommates can change an apartment, except that someone can move themselves in.
@@ -21,7 +21,8 @@ It starts with no settings and no data. Create an account, and copy the code fro
 These are about changes, so they say nothing of data that an older release saved.
 
 **Proved of reserving and canceling,** from the request to the saved apartment:
-- A request is accepted just when the caller's apartment is found, their screen was up to date, its dates are open, and every morning would then work. So while one morning is already bad, only a request that mends it is accepted.
+- A request is accepted just when the caller's apartment is found, their screen was up to date, its dates are open, and it either cancels or leaves every morning working. So while one morning is already bad, a reservation is only accepted if it mends that.
+- A screen only passes for up to date if it sends the caller's next shower on each day that the request names or skips.
 - The caller then has the showers that they asked for, apart from the dates that they skipped and those that NOTES.md says a weekly change doesn't reach. Their other days stay as they were, and so does everyone else.
 - A shower that's reserved for a date, at a time other than its weekly one, stays through any later request that doesn't name that date.
 
@@ -29,23 +30,24 @@ These are about changes, so they say nothing of data that an older release saved
 - The tank never counts as more than full. No stretch of a morning that's accepted uses more than one tankful and what's reheated during it. An empty tank refills in the 16 hours from noon to 4:00.
 - The check on a new tank refuses it only if some morning then wouldn't work.
 - The latest start ends on time and would be accepted, and no later one would do both, with the same dates allowed to be skipped. None is offered only if there is none.
+- Of the dates on a weekly shower's weekdays, just those that go without it are found to be left out.
 - Each shower that would run cold is found, with the first minute that it's short of water and how many it has to go.
 - The date and the minute in the apartment are right for a given offset from UTC, and so are a date's weekday and the 28 open mornings.
 
-**Proved of what outsiders see:** the two queries that read an apartment give the same reply, or the same refusal, whatever its showers and its tank are, to anyone who doesn't live there, even with its link. A mutation or a query can only open a saved apartment for one of its roommates, or for someone who gives its current link.
+**Proved of what outsiders see:** the two queries that read an apartment give the same reply, or the same refusal, whatever its showers and its tank are, to anyone who doesn't live there, even with its link. A mutation or a query can only open a saved apartment with the id of one of its roommates, or with its current link.
 
 All the proofs are about calls that return, and take the store and the other libraries at their word.
 
 **Only checked as each change is saved:** that the link is replaced when someone leaves, that the keeper is one of the roommates, that nobody lives in two apartments, and that nobody sets another's name.
 
 **Only tested:**
-- A time zone's offset from UTC, finding someone's apartment by their id, and which of their showers an up-to-date screen has to have shown.
-- That each export passes on the real caller, apart from `reserve`, `cancel` and the two queries above, and that outsiders learn nothing from a mutation's reply. The tests try the apartment's routes as an outsider, a leaver and a holder of the link. Their generated requests don't reach the password reset, which has a scene of its own.
+- A time zone's offset from UTC, finding someone's apartment by their id, and which of their showers on a day is the next.
+- That each export passes on the real caller, apart from `reserve`, `cancel` and the two queries above, and that outsiders learn nothing from a mutation's reply. The tests try the apartment's routes as an outsider, a leaver and a holder of the link. Their generated requests don't reach the password reset, which has a scene of its own, and don't get `reserve` and `cancel` to work for every kind of day.
 - That setting up, moving in or out, handing over and saving a tank succeed when they should, who succeeds a keeper, and the limit of 12 roommates.
 - Putting names, times and counts into words, and naming whose shower is in the way.
 - Everything on the page, including the charts, and that the form gives the latest start the same days and ticks that it sends. The page works from its own clock and the schedule as it last had it, so the server may still refuse.
 
-Generated mornings are also run on both the server and a plain list, with crashes and moves. Three races are tested, each in only 10 to 14 orders.
+Generated mornings are also run on both the server and a plain list, with crashes and moves. Others compare what the page says with what then happens. Three races are tested, each in only 10 to 14 orders.
 
 ## The code
 - share/ has the calculations. Start with water.stet, for one morning, and then routine.stet and schedule.stet.

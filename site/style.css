@@ -37,9 +37,10 @@ fieldset[name=code] { display: contents }
   color: var(--primary-foreground);
 }
 
-.one-column { width: 100%; max-width: 32rem; margin-inline: auto }
 /* These can have a name in them, which may be one long word. */
 main :is(h1, p) { overflow-wrap: anywhere }
+
+.one-column { width: 100%; max-width: 32rem; margin-inline: auto }
 .emblem { width: 2.5rem; height: 2.5rem; color: var(--primary-text) }
 
 .panels { display: grid; gap: 1rem; align-items: start; grid-template-columns: minmax(0, 1fr) }

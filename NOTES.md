@@ -2,13 +2,7 @@
 
 ## Open questions
 - **What if the tank turns out to be smaller than was entered?** The brief only says that showers are refused. Here a change to the tank is refused too if a reserved shower would then run cold. The keeper is shown whose, so that they can ask for it to be moved or shortened first. If it has begun, they have to wait until noon, and showers are still reserved against the old tank until then.
-- **What happens to the showers of someone who has moved out?** Those that haven't begun are freed, even if the keeper did the removing. That's the one way that a roommate can affect another's time, and without it a weekly shower would block the bathroom for good.
-- **Does the tank reheat during a shower?** Here it doesn't, since timing how long the hot water lasts already includes that. If that's wrong, it errs toward warm showers.
-- **Should a date that's reserved at its weekly time outlast that weekly shower?** Here it does if the date was reserved first. The other way around it doesn't, since that's the same request as "Back to usual".
-- **Should a tank have to refill in 15 hours?** Here it has the 16 from noon to 4:00. The night that the clocks go forward is an hour shorter, so a tank that needs over 15 and was emptied near noon would start that morning a little short of what's counted.
 - **Should the latest start for a weekly shower pass over today by itself?** Here today is in the way like any date, until its skip is ticked. But a time that has passed leaves today out anyway. So at 7:30, with the rest of today taken, the offer is 7:29 from next week, though 7:50 would do with today skipped.
-- **Has a shower begun in its first minute?** Here it hasn't, so that someone can reserve and step right in. They can also cancel it in that minute, and the water that they've run then isn't counted.
-- **Should one bad morning hold up showers on the others?** A morning can only go bad if the server's clock is set back. Here people can then cancel, but nobody can reserve until it's mended or over.
 
 ## Rules that always hold
 1. No reserved shower runs short of hot water. A new, longer or moved shower is refused if it would leave any shower short, including later ones and those on other days.
@@ -28,18 +22,21 @@
 
 ## Other rules
 - A morning runs from 4:00 to 12:00 on the apartment's clock, whose time zone is chosen when it's set up. A shower lasts 1 to 60 minutes, and may start in the minute that another ends.
-- The tank holds 1 to 240 minutes, and regains 1 to 240 minutes an hour. It's full at 4:00, so one that couldn't refill overnight is refused.
+- The tank holds 1 to 240 minutes, and regains 1 to 240 minutes an hour. It's full at 4:00, so it may take up to the 16 hours from noon to refill, and a slower one is refused.
+- The tank doesn't reheat during a shower.
 - A shower is reserved either weekly, with no end, or for any of the next 28 mornings. A plan for a date, such as another time or a skip, takes the place of that person's weekly shower.
 - A shower that's reserved for a date stays until that date is changed, whatever happens to the weekly one. But reserving a date at the time that's already its weekly one puts it back to usual, and it then follows the weekly shower.
 - A weekly shower that clashes on certain dates can skip them, once its owner has ticked those very dates. The latest start then allows for that. A ticked date is only skipped if the time that's chosen wouldn't work on it.
 - A skip stays when its weekly shower is moved, and is forgotten when that's canceled.
 - Each roommate has one shower a morning, so reserving again replaces it. Once it has begun it stays, and they may reserve another after it.
-- A shower counts as begun once its first minute is over, so until then it can still be reserved or changed.
+- A shower counts as begun once its first minute is over, so until then it can still be reserved, changed or canceled. If it's canceled then, its water isn't counted.
 - A request from a screen that's out of date is refused if it would replace or cancel a shower other than those that it showed on those same days.
 - A change to a weekly shower leaves today as it is if either the old time or the new one has passed.
 - The form names each date that a weekly shower leaves out: with the latest start, before it's reserved and afterward.
 - Going away frees the showers that someone has on those dates at the time, and is refused if their screen didn't show them all. A weekly shower that they add later isn't skipped.
 - At noon a morning is over. It's no longer shown, and no longer counts against a change to the tank.
+- A morning that's bad because the server's clock was set back holds up reservations on every morning, until it's mended or over. People can still cancel.
+- Moving out, or being removed by the keeper, frees a roommate's showers that haven't begun. That's the one way that a roommate can affect another's time.
 - A shower that has begun stays on that morning's list when its owner moves out, under the name "Former roommate".
 - When someone moves out, the invitation link is replaced. If they were the keeper, the roommate who has been there longest takes over. The last one out deletes the apartment.
 - An apartment has at most 12 roommates.

@@ -10,6 +10,8 @@ One roommate sets up the apartment, says what the tank holds and how fast it reh
 
 It starts with no settings and no data. Create an account, and copy the code from the printed mail.
 
+Each morning is counted from a full tank, and a tank may take the 16 hours from noon to 4:00 to refill. **On the night that the clocks go forward an hour, the limit is 15 hours,** and the app doesn't allow for that. A tank that needs longer, and was emptied near noon, starts that one morning short of what's counted, by up to an hour's reheating.
+
 ## What's proved, and what's only tested
 **Proved for every mutation,** and checked again as each change is saved:
 - After a change, no shower overlaps another or runs cold on any morning that isn't over. The exception is a change that adds no shower and leaves the tank as it is, which can't spoil a morning. That lets people cancel, and move in and out, if one is already bad, as it could be after the server's clock is set back.
@@ -27,7 +29,7 @@ These are about changes, so they say nothing of data that an older release saved
 - A shower that's reserved for a date, at a time other than its weekly one, stays through any later request that doesn't name that date.
 
 **Proved of the calculations:**
-- The tank never counts as more than full. No stretch of a morning that's accepted uses more than one tankful and what's reheated during it. An empty tank refills in the 16 hours from noon to 4:00.
+- The tank never counts as more than full. No stretch of a morning that's accepted uses more than one tankful and what's reheated during it. An empty tank refills from noon to 4:00, on a night when that's 16 hours.
 - The check on a new tank refuses it only if some morning then wouldn't work.
 - The latest start ends on time and would be accepted, and no later one would do both, with the same dates allowed to be skipped. None is offered only if there is none.
 - Of the dates on a weekly shower's weekdays, just those that go without it are found to be left out.

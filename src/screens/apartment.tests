@@ -1,12 +1,14 @@
 import calls { Edit }
-import test_tabs { css }
-import server/scenarios { becomes_true, wait }
+import test_tabs { BrowserTab, css }
+import server/scenarios { TestClient, becomes_true, move_clock, wait }
+import ../../share/days { Day }
 import ../../share/tank { Tank }
 import ../../share/water { slot, test_tank }
 import ../apartments { Details, household, keeper }
 import ../main { play }
 import ../roommates { moved_in }
-import ../showers { mondays, on_march, refusal_of, reserving }
+import ../showers { lineup, mondays, on_march, refusal_of, reserving, seen }
+import ./reserve { verdict }
 
 with scenarios, test_tabs
 
@@ -62,14 +64,117 @@ test "a morning that's over doesn't stand in the way of a smaller tank" {
   })
 }
 
-test "the keeper isn't told to have a shower moved once it has begun" {
+// Bo has 7:00–7:20 on this day, which takes all that the tank was thought to hold.
+fn ann_and_bo(day: Day) -> (TestClient, TestClient) {
+  ann = keeper("ann")
+  bo = moved_in("bo", ann)
+  bo.send(reserving([day], slot(7, 0, 20)))
+  (ann, bo)
+}
+
+fn entering_tank(client: TestClient, capacity: Int, recovery: Int = 30) -> BrowserTab {
+  tab = client.open_tab("/apartment")
+  tab.type("Minutes of hot water in a full tank", "{capacity}")
+  tab.type("Minutes it regains in an hour", "{recovery}")
+  tab
+}
+
+test "a shower that's over doesn't stand in the way of a smaller tank, or of anything after it" {
   play(() => {
-    ann = keeper("ann")
-    moved_in("bo", ann).send(reserving([on_march(1)], slot(7, 0, 20)))
+    (ann, _) = ann_and_bo(on_march(1))
     wait(4h)
-    tab = ann.open_tab("/apartment")
-    tab.type("Minutes of hot water in a full tank", "15")
-    expect tab.texts(css(".verdict p"))
-      == ["That includes a shower that has begun, so you can't save this until noon."]
+    tab = entering_tank(ann, 15)
+    expect verdict(tab).is_empty()
+    tab.click("Save")
+    expect household(ann).schedule.tank.capacity == 15
+    expect ann.open_tab("/").texts(css(".lineup p")) == ["7:00–7:20 bo"]
+
+    expect refusal_of(ann, reserving([on_march(2)], slot(7, 0, 16)))
+      == "Tue, Mar 2: You would run cold at 7:15, with 1 minute to go."
+    ann.send(reserving([on_march(2)], slot(7, 0, 15)))
+    tab.type("Minutes it regains in an hour", "20")
+    tab.click("Save")
+    expect household(ann).schedule.tank == Tank { capacity: 15, recovery: 20 }
+  })
+}
+
+test "nor does one that's running, and the tank reheats from empty when it ends" {
+  play(() => {
+    (ann, _) = ann_and_bo(on_march(1))
+    wait(3h + 10m)
+    entering_tank(ann, 15).click("Save")
+    expect household(ann).schedule.tank.capacity == 15
+
+    tab = ann.open_tab("/reserve?date=2027-03-01")
+    tab.type("I have to be out by", "07:50")
+    expect tab.is_visible("The latest you can start is 7:40.")
+    tab.type("I have to be out by", "07:49")
+    expect tab.has_text(css(".offer"), "No start gets you out by then")
+
+    problem = "Mon, Mar 1: You would run cold at 7:48, with 1 minute to go."
+    tab.type("Start at", "07:39")
+    expect verdict(tab) == [problem] and tab.texts(css(".turn.cold")) == ["ann"]
+    expect refusal_of(ann, reserving([on_march(1)], slot(7, 39, 10))) == problem
+
+    tab.type("Start at", "07:40")
+    expect verdict(tab) == ["Everyone stays warm."] and tab.count(css(".cold-band")) == 0
+    tab.click("Reserve")
+    expect lineup(ann, on_march(1)) == ["bo 7:00–7:20", "ann 7:40–7:50"]
+  })
+}
+
+test "a shower that's still to come today does, and the keeper is warned of that one alone" {
+  play(() => {
+    (ann, _) = ann_and_bo(on_march(1))
+    moved_in("cy", ann).send(reserving([on_march(1)], slot(7, 40, 10)))
+    wait(3h + 30m)
+    problem = "Mon, Mar 1: cy would run cold at 7:48, with 2 minutes to go."
+    expect refusal_of(ann, setting_tank(15, 24)) == problem
+
+    tab = entering_tank(ann, 15, recovery: 24)
+    expect verdict(tab)
+      == [problem, "You can save this once those mornings' showers have been moved or shortened."]
+    expect tab.texts(css(".turn.cold")) == ["cy"] and tab.is_disabled("Save")
+    tab.type("Minutes it regains in an hour", "30")
+    tab.click("Save")
+    expect household(ann).schedule.tank == Tank { capacity: 15, recovery: 30 }
+  })
+}
+
+test "a weekly shower that has begun today stands in the way until it's shortened" {
+  play(() => {
+    (ann, bo) = ann_and_bo(mondays)
+    wait(4h)
+    expect refusal_of(ann, setting_tank(15, 30))
+      == "Mondays: bo would run cold at 7:15, with 5 minutes to go."
+
+    bo.send(Server.showers.reserve([mondays], slot(7, 0, 15), [], seen([mondays], slot(7, 0, 20))))
+    expect ann.send(setting_tank(15, 30)).tank.capacity == 15
+    expect [1, 8].flat_map(day => lineup(ann, on_march(day))) == ["bo 7:00–7:20", "bo 7:00–7:15"]
+  })
+}
+
+test "a shower stands in the way until its first minute is over" {
+  play(() => {
+    (ann, _) = ann_and_bo(on_march(1))
+    wait(3h + 30s)
+    expect refusal_of(ann, setting_tank(15, 30))
+      == "Mon, Mar 1: bo would run cold at 7:15, with 5 minutes to go."
+    wait(30s)
+    expect ann.send(setting_tank(15, 30)).tank.capacity == 15
+  })
+}
+
+// A skip is forgotten once its morning is over, so setting the clock back can make showers overlap.
+test "showers that have begun don't stand in the way even if they're listed as overlapping" {
+  play(() => {
+    (ann, bo) = ann_and_bo(mondays)
+    bo.send(Server.showers.cancel([on_march(1)], seen([on_march(1)], slot(7, 0, 20))))
+    ann.send(reserving([on_march(1)], slot(7, 5, 5)))
+    wait(8h)
+    bo.send(reserving([on_march(2)], slot(7, 0, 5)))
+    move_clock(-1h)
+    expect lineup(ann, on_march(1)) == ["bo 7:00–7:20", "ann 7:05–7:10"]
+    expect ann.send(setting_tank(20, 24)).tank.recovery == 24
   })
 }

@@ -22,7 +22,7 @@ fn ask_for(tab: BrowserTab, start: Str, minutes: Str) {
   tab.type("Minutes in the shower", minutes)
 }
 
-fn verdict(tab: BrowserTab) -> List<Text> { tab.texts(css(".verdict p, .verdict li")) }
+pub fn verdict(tab: BrowserTab) -> List<Text> { tab.texts(css(".verdict p, .verdict li")) }
 
 test "the preview shows who would run cold, until the shower is short enough" {
   play(() => {

@@ -1,12 +1,13 @@
 // Runs generated mornings on the server and on a plain list of showers, and compares them. The list
 // follows NOTES.md, and uses none of the calculations in share/.
-import calls { Seen }
+import calls { Edit, Seen }
 import time
 import server/scenarios { TestClient, kill, start, wait }
 import ../../share/days { Day }
 import ../../share/routine { Booking, march }
+import ../../share/tank { Tank }
 import ../../share/water { Slot }
-import ../apartments { household, keeper }
+import ../apartments { Details, household, keeper }
 import ../main { play }
 import ../roommates { moved_in }
 import ../showers { mondays, on_march }
@@ -16,6 +17,7 @@ type Person = ann | bo | cy
 // Showers are drawn close together and close to now, so that they often get in each other's way.
 type Near = Int where 0 <= it <= 6
 type Minutes = Int where 1 <= it <= 20
+type Rate = Int where 2 <= it <= 40
 type When = today | next_week | weekly | weekly_but_next_week
 
 type Action =
@@ -23,6 +25,8 @@ type Action =
   | cancel(who: Person, when: When)
   | reserve_same(when: When)  // by the same person, at the same time, as the last `reserve`
   | cancel_same(when: When)
+  | set_tank(capacity: Minutes, recovery: Rate)
+  | run_cold(recovery: Rate)  // the last `reserve` begins, and the tank is set too small for it
   | move_out_or_in(is_bo: Bool)
   | let_pass(minutes: Minutes)
   | crash
@@ -39,6 +43,7 @@ type Model {
   own_plans: List<(Person, Int)> = [],  // the weeks in which someone doesn't follow their usual
   gone: List<Person> = [],
   minute: Int = 4 * 60 + 1,
+  tank: Tank = Tank { capacity: 20, recovery: 30 },
 }
 
 fn Model.has_begun(self, entry: Entry) -> Bool { entry.week == 0 and entry.start < @minute }
@@ -75,17 +80,20 @@ fn Model.set_weekly(edit self, who: Person, slot: Slot?) {
   }
 }
 
-// Water is in half minutes, so the tank holds 40 and regains one a minute.
+// Water is in seconds. A shower that has begun takes what there is, and is never in the wrong.
 fn Model.works(self, week: Int) -> Bool {
-  var free_at = 0, level = 40
+  full = @tank.capacity * 60
+  var free_at = 0, level = full
   for entry in @entries.filter(it => it.week == week).sorted_by(it => it.start) {
-    level = min(level + entry.start - free_at, 40) - 2 * entry.minutes
-    if entry.start < free_at or level < 0 { return false }
-    free_at = entry.start + entry.minutes
+    level = min(level + (entry.start - free_at) * @tank.recovery, full) - 60 * entry.minutes
+    if not @has_begun(entry) and (entry.start < free_at or level < 0) { return false }
+    (free_at, level) = (entry.start + entry.minutes, max(level, 0))
   }
 
   true
 }
+
+fn Model.works_every_week(self) -> Bool { [0, 1, last_week].all(week => @works(week)) }
 
 // Returns none if the change should be refused.
 fn Model.after(self, who: Person, when: When, slot: Slot?) -> Model? {
@@ -98,7 +106,7 @@ fn Model.after(self, who: Person, when: When, slot: Slot?) -> Model? {
   }
 
   if when == :weekly_but_next_week and slot is not none { next.set_date(who, 1, none) }
-  if [0, 1, last_week].all(week => next.works(week)) { next } else { none }
+  if next.works_every_week() { next } else { none }
 }
 
 // Sends the change as an up-to-date screen would, and expects the model's verdict.
@@ -126,6 +134,14 @@ fn Model.try_change(edit self, client: TestClient, who: Person, when: When, slot
   if next is some(accepted) { self = accepted }
 }
 
+fn Model.try_tank(edit self, client: TestClient, tank: Tank) {
+  was = Details { name: "ann's place", tank: @tank }
+  reply = client.post_call(Server.apartments.update(Edit.of(was, Details { ..was, tank })))
+  is_allowed = Model { ..copy self, tank }.works_every_week()
+  expect reply.status() == if is_allowed { 200 } else { 400 }
+  if is_allowed { @tank = tank }
+}
+
 fn Model.move_out_or_in(edit self, client: TestClient, who: Person, host: TestClient) {
   if @gone.has(who) {
     client.send(Server.roommates.move_in(household(host).invitation))
@@ -140,6 +156,7 @@ fn Model.move_out_or_in(edit self, client: TestClient, who: Person, host: TestCl
 
 fn Model.expect_same(self, client: TestClient) {
   saved = household(client)
+  expect saved.schedule.tank == @tank
   for week, day in [1, 8, 15, 29] {
     showers = saved.schedule.showers_on(on_march(day))
     entries = @entries.filter(it => it.week == min(week, last_week))
@@ -181,6 +198,12 @@ test "the server accepts and keeps the same showers as a plain list" (actions: A
         :reserve_same(when) => model.try_change(clients[Int(last_who)], last_who, when, last_slot)
         :cancel_same(when) => model.try_change(clients[Int(last_who)], last_who, when, none)
         :cancel(who, when) => model.try_change(clients[Int(who)], who, when, none)
+        :set_tank(capacity, recovery) => model.try_tank(ann, Tank { capacity, recovery })
+        :run_cold(recovery) => {
+          model.minute = max(model.minute, last_slot.start) + 1
+          wait_until(model.minute)
+          model.try_tank(ann, Tank { capacity: max(last_slot.minutes - 1, 1), recovery })
+        }
         :move_out_or_in(is_bo) => {
           who: Person = if is_bo { :bo } else { :cy }
           model.move_out_or_in(clients[Int(who)], who, ann)

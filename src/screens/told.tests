@@ -73,7 +73,8 @@ fn cancel_all(client: TestClient, now: Near) {
   client.send(Server.showers.cancel(change.days, Seen.of(showers)))
 }
 
-test "the keeper is told to wait for noon just when nobody could make room for the tank" (
+// Every shower here is too long for the new tank.
+test "only showers that can still be canceled hold up a tank, or are warned of afterward" (
   setting: Setting,
 ) {
   set_time_limit(2m)
@@ -81,17 +82,27 @@ test "the keeper is told to wait for noon just when nobody could make room for t
     (ann, bo) = set_scene(setting)
     tab = ann.open_tab("/apartment")
     tab.type("Minutes of hot water in a full tank", "9")
-    is_told_to_wait = tab.has_text(css("main"), "until noon")
+    (before, is_warned) = (household(ann).schedule, tab.has_text(css("main"), "would run cold"))
+    expect tab.is_disabled("Save") == is_warned
 
     for client in [ann, bo] { cancel_all(client, setting.now) }
-    wait(2s)
-    expect tab.is_disabled("Save") == is_told_to_wait
+    after = household(ann).schedule
+    expect is_warned == [1, 8, 15].any(day => {
+      after.showers_on(on_march(day)).size < before.showers_on(on_march(day)).size
+    })
 
-    tab.close()
-    wait(1m * (12 * 60 - minute_at(setting.now)), jumps: 5)
-    at_noon = ann.open_tab("/apartment")
-    at_noon.type("Minutes of hot water in a full tank", "9")
-    at_noon.click("Save")
+    wait(2s)
+    tab.click("Save")
     expect household(ann).schedule.tank.capacity == 9
+
+    tab.visit(
+      each("/reserve?date=2027-03-01", "/reserve?date=2027-03-02", "/reserve?weekdays=monday")
+    )
+    tab.type("Minutes in the shower", "9")
+    tab.type("I have to be out by", "09:30")
+    tab.click("Use it")
+    expect not tab.has_text(css("main"), "would run cold")
+    tab.click("Reserve")
+    expect tab.is_visible("You have the shower 9:21–9:30.")
   })
 }

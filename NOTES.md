@@ -1,11 +1,10 @@
 # Notes
 
 ## Open questions
-- **What if the tank turns out to be smaller than was entered?** The brief only says that showers are refused. Here a change to the tank is refused too if a reserved shower would then run cold. The keeper is shown whose, so that they can ask for it to be moved or shortened first. If it has begun, they have to wait until noon, and showers are still reserved against the old tank until then.
 - **Should the latest start for a weekly shower pass over today by itself?** Here today is in the way like any date, until its skip is ticked. But a time that has passed leaves today out anyway. So at 7:30, with the rest of today taken, the offer is 7:29 from next week, though 7:50 would do with today skipped.
 
 ## Rules that always hold
-1. No reserved shower runs short of hot water. A new, longer or moved shower is refused if it would leave any shower short, including later ones and those on other days.
+1. No shower that has yet to begin runs short of hot water, counting the showers before it that have begun. A new, longer or moved shower, or a change to the tank, is refused if it would leave any such shower short, including later ones and those on other days.
 2. No two showers overlap.
 3. The tank never counts as more than full.
 4. Nobody can reserve, move or cancel a shower for another roommate, and that includes the keeper.
@@ -34,8 +33,10 @@
 - A change to a weekly shower leaves today as it is if either the old time or the new one has passed.
 - The form names each date that a weekly shower leaves out: with the latest start, before it's reserved and afterward.
 - Going away frees the showers that someone has on those dates at the time, and is refused if their screen didn't show them all. A weekly shower that they add later isn't skipped.
-- At noon a morning is over. It's no longer shown, and no longer counts against a change to the tank.
-- A morning that's bad because the server's clock was set back holds up reservations on every morning, until it's mended or over. People can still cancel.
+- At noon a morning is over, and is no longer shown.
+- A shower that has begun never stands in the way of a change to the tank. It stays on the list, and its water counts against the new tank, which goes no lower than empty and reheats from that shower's end. A weekly shower still stands in the way for the weeks to come.
+- A begun shower that's short holds up no reservation or offer. No warning names it, and no preview marks it. The morning's own chart still shows where it went cold.
+- A morning that's bad because the server's clock was set back holds up reservations on every morning, until it's mended or over. People can still cancel. A morning is only bad if a shower that has yet to begin would run cold or overlap another.
 - Moving out, or being removed by the keeper, frees a roommate's showers that haven't begun. That's the one way that a roommate can affect another's time.
 - A shower that has begun stays on that morning's list when its owner moves out, under the name "Former roommate".
 - When someone moves out, the invitation link is replaced. If they were the keeper, the roommate who has been there longest takes over. The last one out deletes the apartment.

@@ -14,7 +14,7 @@ Each morning is counted from a full tank, and a tank may take the 16 hours from 
 
 ## What's proved, and what's only tested
 **Proved for every mutation,** and checked again as each change is saved:
-- After a change, no shower overlaps another or runs cold on any morning that isn't over. The exception is a change that adds no shower and leaves the tank as it is, which can't spoil a morning. That lets people cancel, and move in and out, if one is already bad, as it could be after the server's clock is set back.
+- After a change, no shower that has yet to begin overlaps another or runs cold, counting the showers before it that have begun. The exception is a change that adds no shower and leaves the tank as it is, which can't spoil a morning. That lets people cancel, and move in and out, if one is already bad, as it could be after the server's clock is set back.
 - Nobody adds, changes or cancels a shower for another roommate who still lives there.
 - Until its morning is over, a shower that has begun stays as it is, even if its owner moves out, and none is added at a time that has passed. A leaver's other showers are freed. The last one out deletes all of it.
 - Only its roommates can change an apartment, except that someone can move themselves in.
@@ -29,11 +29,11 @@ These are about changes, so they say nothing of data that an older release saved
 - A shower that's reserved for a date, at a time other than its weekly one, stays through any later request that doesn't name that date.
 
 **Proved of the calculations:**
-- The tank never counts as more than full. No stretch of a morning that's accepted uses more than one tankful and what's reheated during it. An empty tank refills from noon to 4:00, on a night when that's 16 hours.
-- The check on a new tank refuses it only if some morning then wouldn't work.
+- The tank never counts as more than full. Once the showers that have begun are over, no stretch of a morning that's accepted uses more than what was in the tank and what's reheated during it. An empty tank refills from noon to 4:00, on a night when that's 16 hours.
+- The check on a new tank refuses it only if a shower that has yet to begin would then run cold or overlap another. A morning whose showers have all begun works with any tank.
 - The latest start ends on time and would be accepted, and no later one would do both, with the same dates allowed to be skipped. None is offered only if there is none.
 - Of the dates on a weekly shower's weekdays, just those that go without it are found to be left out.
-- Each shower that would run cold is found, with the first minute that it's short of water and how many it has to go.
+- Each shower that has yet to begin and would run cold is found, and no other, with the first minute that it's short of water and how many it has to go.
 - The date and the minute in the apartment are right for a given offset from UTC, and so are a date's weekday and the 28 open mornings.
 
 **Proved of what outsiders see:** the two queries that read an apartment give the same reply, or the same refusal, whatever its showers and its tank are, to anyone who doesn't live there, even with its link. A mutation or a query can only open a saved apartment with the id of one of its roommates, or with its current link.

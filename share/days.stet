@@ -70,3 +70,17 @@ pub fn LocalNow.has_passed(self, date: Date, minute: Int) -> Bool {
 
   date < @today or (date == @today and minute < @minute)
 }
+
+// On this day, the showers that start before this minute have begun. A weekday stands for all the
+// weeks to come, so none of its showers has.
+pub fn LocalNow.cutoff_on(self, day: Day) -> Int {
+  claim every minute in 0..24 * 60 {
+    (minute < result) == (day is :date(date) and @has_passed(date, minute))
+  }
+
+  match day {
+    :date(date) if date < @today => 24 * 60
+    :date(date) if date == @today => @minute
+    else => 0
+  }
+}

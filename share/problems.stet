@@ -1,6 +1,6 @@
 // Explains why a morning doesn't work. `Schedule.refusal` is what decides.
 import time { Date }
-import ./days { Day, Weekday, open_mornings }
+import ./days { Day, LocalNow, Weekday, open_mornings }
 import ./schedule { Refusal, Schedule }
 import ./water { Chill, Shower }
 import ./wording
@@ -21,19 +21,20 @@ pub fn in_order(showers: [Shower]) -> List<Shower> {
   showers.sorted_by(shower => shower.slot.start)
 }
 
-// The days from `first` on that don't work, with weekdays first. A date is left out if nobody has a
+// The days that don't work, with weekdays first. A date is left out if nobody has a
 // plan for it, since its weekday speaks for it.
-pub fn spoiled_days(schedule: Schedule, first: Date) -> List<Day> {
+pub fn spoiled_days(schedule: Schedule, now: LocalNow) -> List<Day> {
   claim every weekday: Weekday {
-    result.has(:weekly(weekday)) == not schedule.works_on(:weekly(weekday))
+    result.has(:weekly(weekday)) == not schedule.works_on(:weekly(weekday), now)
   }
 
   claim every date: Date {
     result.has(:date(date))
-      == (schedule.planned_dates(first).has(date) and not schedule.works_on(:date(date)))
+      == (schedule.planned_dates(now.first_morning()).has(date)
+        and not schedule.works_on(:date(date), now))
   }
 
-  planned = schedule.planned_dates(first)
+  planned = schedule.planned_dates(now.first_morning())
   var dates = List<Date>()
   for date in planned {
     invariant every other: Date {
@@ -45,26 +46,27 @@ pub fn spoiled_days(schedule: Schedule, first: Date) -> List<Day> {
 
   days = Weekday.all.map(it => Day.weekly(it)) + dates.sorted().map(it => Day.date(it))
   prove every date: Date { days.has(:date(date)) == planned.has(date) }
-  days.filter(day => not schedule.works_on(day))
+  days.filter(day => not schedule.works_on(day, now))
 }
 
 // A sentence for each shower that would be spoiled on this day.
-pub fn on_day(schedule: Schedule, day: Day, people: People) -> List<Text> {
-  showers = in_order(schedule.showers_on(day))
-  clashes = showers.filter(shower => is_in_my_way(shower, showers, people.me))
+pub fn on_day(schedule: Schedule, day: Day, now: LocalNow, people: People) -> List<Text> {
+  (showers, cutoff) = (in_order(schedule.showers_on(day)), now.cutoff_on(day))
+  clashes = showers.filter(shower => is_in_my_way(shower, showers, cutoff, people.me))
 
   // There's no telling what the tank would do with two people in the shower.
   if not clashes.is_empty() { return clashes.map(shower => describe_clash(shower, people)) }
 
-  water.chills(schedule.tank, showers).map(chill => describe_cold(chill, people))
+  water.chills(schedule.tank, showers, cutoff).map(chill => describe_cold(chill, people))
 }
 
 // One of the reader's own showers is in their way if it began before the one that they're asking
 // for.
-fn is_in_my_way(shower: Shower, showers: [Shower], me: Str) -> Bool {
+fn is_in_my_way(shower: Shower, showers: [Shower], cutoff: Int, me: Str) -> Bool {
   showers.any(mine => {
     mine.owner == me
       and mine.slot.overlaps(shower.slot)
+      and max(mine.slot.start, shower.slot.start) >= cutoff
       and (shower.owner != me or shower.slot.start < mine.slot.start)
   })
 }
@@ -86,18 +88,18 @@ fn describe_cold(chill: Chill, people: People) -> Text {
 }
 
 // Says what goes wrong on the first day that doesn't work.
-pub fn summary(schedule: Schedule, first: Date, people: People) -> Text {
-  days = spoiled_days(schedule, first)
+pub fn summary(schedule: Schedule, now: LocalNow, people: People) -> Text {
+  days = spoiled_days(schedule, now)
   day = days.first() else panic("this is only asked of a schedule that doesn't work")
-  "{wording.day(day)}: {on_day(schedule, day, people).join(" ")}"
+  "{wording.day(day)}: {on_day(schedule, day, now, people).join(" ")}"
 }
 
 // `proposed` is what the schedule would have become.
-pub fn explain(refusal: Refusal, proposed: Schedule, first: Date, people: People) -> Text {
+pub fn explain(refusal: Refusal, proposed: Schedule, now: LocalNow, people: People) -> Text {
   match refusal {
     :no_days => "Choose at least one day."
     :has_passed(date) => "That time has already passed on {wording.day(:date(date))}."
     :too_far_ahead(_) => "You can only plan by date for the next {open_mornings} mornings."
-    :spoils_a_shower => summary(proposed, first, people)
+    :spoils_a_shower => summary(proposed, now, people)
   }
 }

@@ -37,5 +37,5 @@ test "each warning's name, time and count agree with sums done by hand" (
     minute = start + minutes
   }
 
-  expect on_day(schedule, :weekly(:monday), people) == warnings
+  expect on_day(schedule, :weekly(:monday), monday_at(4, 0), people) == warnings
 }

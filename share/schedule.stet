@@ -10,7 +10,7 @@ import ./water { Shower, Slot, is_good_morning }
 pub data Schedule { tank: Tank, routines: Map<Text, Routine> = Map() }
 
 pub fn Schedule.new(tank: Tank) -> Schedule {
-  claim every first: Date { result.is_good_from(first) }
+  claim every now: LocalNow { result.is_good_from(now) }
 
   Schedule { tank }
 }
@@ -55,13 +55,19 @@ fn showers_of(owner: Str, slots: [Slot]) -> List<Shower> {
   slots.map(slot => Shower { owner, slot })
 }
 
-// Every morning from `first` on is good, however far ahead it is.
-pub spec fn Schedule.is_good_from(self, first: Date) -> Bool {
+// Each of this day's showers that has yet to begin has the bathroom to itself, and enough hot
+// water.
+pub spec fn Schedule.is_good_on(self, day: Day, now: LocalNow) -> Bool {
   opaque
 
-  every day: Day {
-    day.is_before(first) or is_good_morning(@tank, @reserved(day))
-  }
+  is_good_morning(@tank, @reserved(day), now.cutoff_on(day))
+}
+
+// That goes for every day, however far ahead it is.
+pub spec fn Schedule.is_good_from(self, now: LocalNow) -> Bool {
+  opaque
+
+  every day: Day { @is_good_on(day, now) }
 }
 
 // The dates from `first` on that someone has a plan for.
@@ -80,42 +86,49 @@ pub fn Schedule.planned_dates(self, first: Date) -> Set<Date> {
   dates
 }
 
-pub fn Schedule.works_on(self, day: Day) -> Bool {
-  claim result == is_good_morning(@tank, @reserved(day))
+pub fn Schedule.works_on(self, day: Day, now: LocalNow) -> Bool {
+  claim result == @is_good_on(day, now)
 
-  showers = @showers_on(day)
-  proof water.same_showers(@tank, showers, @reserved(day))
-  water.works(@tank, showers)
+  (showers, cutoff) = (@showers_on(day), now.cutoff_on(day))
+  proof water.same_showers(@tank, showers, @reserved(day), cutoff)
+  water.works(@tank, showers, cutoff)
 }
 
 // There's no end to the dates, but one that nobody has a plan for is just like its weekday.
-pub fn Schedule.works_from(self, first: Date) -> Bool {
-  claim result == @is_good_from(first)
+pub fn Schedule.works_from(self, now: LocalNow) -> Bool {
+  claim result == @is_good_from(now)
 
-  for weekday in Weekday.all {
-    if not @works_on(:weekly(weekday)) { return false }
-  }
+  if not Weekday.all.all(weekday => @works_on(:weekly(weekday), now)) { return false }
+  prove every weekday: Weekday { @is_good_on(:weekly(weekday), now) }
 
+  first = now.first_morning()
   for date in @planned_dates(first) {
-    if not @works_on(:date(date)) { return false }
+    if not @works_on(:date(date), now) { return false }
   }
 
-  prove every date: Date {
-    date < first or is_good_morning(@tank, @reserved(:date(date)))
-  } by {
-    if date >= first and not @planned_dates(first).has(date) { unplanned_date_is_good(self, date) }
+  prove every date: Date { @is_good_on(:date(date), now) } by {
+    if date < first {
+      begun_showers_spoil_nothing(self, date, now)
+    } else if not @planned_dates(first).has(date) {
+      unplanned_date_is_good(self, date, now)
+    }
   }
 
   true
 }
 
-proof fn unplanned_date_is_good(schedule: Schedule, date: Date) {
+proof fn unplanned_date_is_good(schedule: Schedule, date: Date, now: LocalNow) {
   require every _, routine in schedule.routines { not routine.dated.has(date) }
-  require is_good_morning(schedule.tank, schedule.reserved(:weekly(weekday_of(date))))
-  claim is_good_morning(schedule.tank, schedule.reserved(:date(date)))
+  require schedule.is_good_on(:weekly(weekday_of(date)), now)
+  claim schedule.is_good_on(:date(date), now)
 
   usual = Day.weekly(weekday_of(date))
-  water.fewer_is_good(schedule.tank, schedule.reserved(:date(date)), schedule.reserved(usual))
+  water.fewer_is_good(
+    schedule.tank,
+    schedule.reserved(:date(date)),
+    schedule.reserved(usual),
+    now.cutoff_on(:date(date)),
+  )
 }
 
 // What the schedule would be after this change, whether or not that's allowed.
@@ -154,10 +167,7 @@ pub fn Schedule.change_for(
     result.skipped.has(date)
       == (may_skip.has(date)
         and date >= now.first_morning()
-        and not is_good_morning(
-          @tank,
-          @after(owner, Change { days, slot }, now).reserved(:date(date)),
-        ))
+        and not @after(owner, Change { days, slot }, now).is_good_on(:date(date), now))
   }
 
   whole = Change { days, slot }
@@ -166,7 +176,7 @@ pub fn Schedule.change_for(
   Change {
     days,
     slot,
-    skipped: may_skip.filter(date => date >= first and not proposed.works_on(:date(date))),
+    skipped: may_skip.filter(date => date >= first and not proposed.works_on(:date(date), now)),
   }
 }
 
@@ -206,12 +216,27 @@ pub fn Schedule.is_within(self, earlier: Schedule, first: Date) -> Bool {
 }
 
 // Freeing showers never spoils a morning, whatever state the other mornings are in.
-pub proof fn freeing_spoils_nothing(earlier: Schedule, later: Schedule, first: Date, day: Day) {
+pub proof fn freeing_spoils_nothing(
+  earlier: Schedule,
+  later: Schedule,
+  first: Date,
+  day: Day,
+  now: LocalNow,
+) {
   require later.only_frees(earlier, first) and not day.is_before(first)
-  require is_good_morning(earlier.tank, earlier.reserved(day))
-  claim is_good_morning(later.tank, later.reserved(day))
+  require earlier.is_good_on(day, now)
+  claim later.is_good_on(day, now)
 
-  water.fewer_is_good(earlier.tank, later.reserved(day), earlier.reserved(day))
+  water.fewer_is_good(earlier.tank, later.reserved(day), earlier.reserved(day), now.cutoff_on(day))
+}
+
+// Whatever the tank, a day is only bad if it has a shower that its owner could still change.
+pub proof fn begun_showers_spoil_nothing(schedule: Schedule, date: Date, now: LocalNow) {
+  require every _, routine in schedule.routines {
+    every slot in routine.slots_on(:date(date)) { now.has_passed(date, slot.start) }
+  }
+
+  claim schedule.is_good_on(:date(date), now)
 }
 
 // Frees the showers of everyone but `roommates`, apart from any that have begun this morning.
@@ -259,14 +284,14 @@ pub fn Schedule.refusal(self, owner: Str, change: Change, now: LocalNow) -> Refu
   // The rule would also be kept by refusing everything, so this says exactly what's accepted.
   claim (result is none)
     == (is_open(change, now)
-      and (change.slot is none or @after(owner, change, now).is_good_from(now.first_morning())))
+      and (change.slot is none or @after(owner, change, now).is_good_from(now)))
 
   // Nobody is made to keep a shower, whatever state the mornings are in.
   claim if change.slot is none and is_open(change, now) { result is none }
 
   if calendar_refusal(change, now) is some(refusal) { return refusal }
   if change.slot is none { return none }
-  if @after(owner, change, now).works_from(now.first_morning()) { none } else { :spoils_a_shower }
+  if @after(owner, change, now).works_from(now) { none } else { :spoils_a_shower }
 }
 
 // A change has to name a day. Its dates have to be among the mornings that are open, and at a time

@@ -92,6 +92,6 @@ test "whatever people try, each morning works and what has begun stays" (steps: 
     begun = schedule.routine_of(owner).begun(march(1), now)
     schedule = schedule.after(owner, change, now)
     expect schedule.routine_of(owner).begun(march(1), now) == begun
-    expect [1, 2, 8, 9, 15, 16].all(day => schedule.works_on(:date(march(day))))
+    expect [1, 2, 8, 9, 15, 16].all(day => schedule.works_on(:date(march(day)), now))
   }
 }

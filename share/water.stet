@@ -1,5 +1,8 @@
 // One morning's showers, and what they do to the tank. Water is counted in seconds of showering, so
 // a minute's shower takes 60, a minute's rest gives back `tank.recovery`, and nothing is rounded.
+//
+// A shower that starts before the minute `cutoff` has begun. Its water counts, but it's past
+// helping, so it can't be what's wrong with a morning.
 import ./tank { Tank, morning_end, morning_start }
 
 pub type Start = Int where morning_start <= it < morning_end, "Choose a time from 4:00 to 11:59."
@@ -38,16 +41,20 @@ pub spec fn water_at(tank: Tank, showers: [Shower], minute: Int) -> Int {
   }
 }
 
-// Whenever a shower is running, there's a whole minute's water for it.
-pub spec fn stays_hot(tank: Tank, showers: [Shower]) -> Bool {
-  every minute in morning_start..morning_end {
-    if is_running(showers, minute) { water_at(tank, showers, minute) >= 60 }
+// Each shower that has yet to begin has a whole minute's water for each of its minutes.
+pub spec fn stays_hot(tank: Tank, showers: [Shower], cutoff: Int) -> Bool {
+  every shower in showers {
+    shower.slot.start < cutoff
+      or every minute in shower.slot.start..shower.slot.start + shower.slot.minutes {
+        water_at(tank, showers, minute) >= 60
+      }
   }
 }
 
-pub spec fn take_turns(showers: [Shower]) -> Bool {
+// No shower that has yet to begin overlaps another, even one that has begun.
+pub spec fn take_turns(showers: [Shower], cutoff: Int) -> Bool {
   every a in showers {
-    every b in showers {
+    a.slot.start < cutoff or every b in showers {
       a == b
         or a.slot.start + a.slot.minutes <= b.slot.start
         or b.slot.start + b.slot.minutes <= a.slot.start
@@ -55,8 +62,8 @@ pub spec fn take_turns(showers: [Shower]) -> Bool {
   }
 }
 
-pub spec fn is_good_morning(tank: Tank, showers: [Shower]) -> Bool {
-  take_turns(showers) and stays_hot(tank, showers)
+pub spec fn is_good_morning(tank: Tank, showers: [Shower], cutoff: Int) -> Bool {
+  take_turns(showers, cutoff) and stays_hot(tank, showers, cutoff)
 }
 
 // ## Working them out
@@ -118,12 +125,14 @@ pub spec fn Chill.is_right(self, tank: Tank, showers: [Shower]) -> Bool {
 }
 
 // Who would run cold and when, in the order of `showers`.
-pub fn chills(tank: Tank, showers: [Shower]) -> List<Chill> {
-  claim every chill in result { chill.is_right(tank, showers) }
+pub fn chills(tank: Tank, showers: [Shower], cutoff: Int) -> List<Chill> {
+  claim every chill in result {
+    chill.is_right(tank, showers) and chill.shower.slot.start >= cutoff
+  }
 
-  // Nobody who'd run cold is left out.
+  // Nobody who has yet to begin and would run cold is left out.
   claim every shower in showers {
-    every minute in shower.slot.start..shower.slot.end() {
+    shower.slot.start < cutoff or every minute in shower.slot.start..shower.slot.end() {
       water_at(tank, showers, minute) >= 60 or any chill in result { chill.shower == shower }
     }
   }
@@ -131,6 +140,7 @@ pub fn chills(tank: Tank, showers: [Shower]) -> List<Chill> {
   forecast = Forecast(tank, showers)
   var found = List<Chill>()
   for shower in showers {
+    if shower.slot.start < cutoff { continue }
     from = forecast.first_cold(shower.slot) else continue
     proof cold_stays_cold(tank, showers, shower, from)
     found.push(Chill { shower, from, minutes: shower.slot.end() - from })
@@ -150,13 +160,14 @@ fn Forecast.first_cold(self, slot: Slot) -> Int? {
   none
 }
 
-// Whether everyone has the bathroom to themselves, and hot water to the end.
-pub fn works(tank: Tank, showers: [Shower]) -> Bool {
-  claim result == is_good_morning(tank, showers)
+// Whether everyone who has yet to begin has the bathroom to themselves, and hot water to the end.
+pub fn works(tank: Tank, showers: [Shower], cutoff: Int) -> Bool {
+  claim result == is_good_morning(tank, showers, cutoff)
 
-  if showers.any(a => showers.any(b => a != b and a.slot.overlaps(b.slot))) { return false }
+  to_come = showers.filter(shower => shower.slot.start >= cutoff)
+  if to_come.any(a => showers.any(b => a != b and a.slot.overlaps(b.slot))) { return false }
   forecast = Forecast(tank, showers)
-  showers.all(shower => forecast.cold_minutes(shower.slot) == 0)
+  to_come.all(shower => forecast.cold_minutes(shower.slot) == 0)
 }
 
 // ## What follows from them
@@ -171,10 +182,10 @@ proof fn cold_stays_cold(tank: Tank, showers: [Shower], shower: Shower, from: In
 }
 
 // Leaving out some showers never spoils the rest.
-pub proof fn fewer_is_good(tank: Tank, fewer: [Shower], showers: [Shower]) {
+pub proof fn fewer_is_good(tank: Tank, fewer: [Shower], showers: [Shower], cutoff: Int) {
   require every shower in fewer { showers.has(shower) }
-  require is_good_morning(tank, showers)
-  claim is_good_morning(tank, fewer)
+  require is_good_morning(tank, showers, cutoff)
+  claim is_good_morning(tank, fewer, cutoff)
 
   // With fewer showers, the tank is at least as full at every minute.
   prove every minute in morning_start..morning_end {
@@ -185,15 +196,19 @@ pub proof fn fewer_is_good(tank: Tank, fewer: [Shower], showers: [Shower]) {
 }
 
 // The order that they're listed in makes no difference.
-pub proof fn same_showers(tank: Tank, some_order: [Shower], other_order: [Shower]) {
+pub proof fn same_showers(tank: Tank, some_order: [Shower], other_order: [Shower], cutoff: Int) {
   require every shower: Shower { some_order.has(shower) == other_order.has(shower) }
-  claim is_good_morning(tank, some_order) == is_good_morning(tank, other_order)
+  claim is_good_morning(tank, some_order, cutoff) == is_good_morning(tank, other_order, cutoff)
 
   // Each list has only showers that are in the other.
-  if is_good_morning(tank, some_order) { fewer_is_good(tank, other_order, some_order) }
+  if is_good_morning(tank, some_order, cutoff) {
+    fewer_is_good(tank, other_order, some_order, cutoff)
+  }
 
   // The same goes the other way around.
-  if is_good_morning(tank, other_order) { fewer_is_good(tank, some_order, other_order) }
+  if is_good_morning(tank, other_order, cutoff) {
+    fewer_is_good(tank, some_order, other_order, cutoff)
+  }
 }
 
 proof fn fewer_leaves_more(tank: Tank, fewer: [Shower], showers: [Shower], minute: Int) {
@@ -212,14 +227,23 @@ spec fn net_use(tank: Tank, showers: [Shower], from: Int, until: Int) -> Int {
   net_use(tank, showers, from, until - 1) + last_minute
 }
 
-// However long the tank has stood idle, no stretch of a morning that stays hot takes more than one
-// tankful and what's reheated during that stretch.
-pub proof fn water_is_never_promised_twice(tank: Tank, showers: [Shower], from: Int, until: Int) {
-  require stays_hot(tank, showers) and morning_start <= from <= until <= morning_end
-  claim net_use(tank, showers, from, until) <= tank.capacity * 60 - water_at(tank, showers, until)
+// Once the showers that have begun are over, no stretch of a morning that stays hot takes more than
+// what was in the tank and what's reheated during that stretch. However long the tank has stood
+// idle, that's at most one tankful.
+pub proof fn water_is_never_promised_twice(
+  tank: Tank,
+  showers: [Shower],
+  cutoff: Int,
+  from: Int,
+  until: Int,
+) {
+  require stays_hot(tank, showers, cutoff) and morning_start <= from <= until <= morning_end
+  require every shower in showers { shower.slot.start >= cutoff or shower.slot.end() <= from }
+  claim net_use(tank, showers, from, until)
+    <= water_at(tank, showers, from) - water_at(tank, showers, until)
   claim net_use(tank, showers, from, until) <= tank.capacity * 60
 
   if until > from {
-    water_is_never_promised_twice(tank, showers, from, until - 1)
+    water_is_never_promised_twice(tank, showers, cutoff, from, until - 1)
   }
 }

@@ -17,13 +17,13 @@ test "the level falls during a shower, climbs after it, and stops at full" {
 }
 
 test "a shower may use the last drop, but no more" {
-  expect works(test_tank, showers([slot(7, 0, 12), slot(7, 20, 12)]))
-  expect not works(test_tank, showers([slot(7, 0, 12), slot(7, 19, 12)]))
+  expect works(test_tank, showers([slot(7, 0, 12), slot(7, 20, 12)]), 0)
+  expect not works(test_tank, showers([slot(7, 0, 12), slot(7, 19, 12)]), 0)
 }
 
 test "hours of standing idle don't make more than a tankful" {
-  expect works(test_tank, showers([slot(11, 40, 20)]))
-  expect not works(test_tank, showers([slot(11, 0, 21)]))
+  expect works(test_tank, showers([slot(11, 40, 20)]), 0)
+  expect not works(test_tank, showers([slot(11, 0, 21)]), 0)
 }
 
 test "an early shower can leave the one after next short, in whatever order they're listed" {
@@ -34,31 +34,42 @@ test "an early shower can leave the one after next short, in whatever order they
 
 test "a chill begins in the first minute that lacks a whole minute's water" {
   found =
-    chills(test_tank, showers([slot(7, 0, 15), slot(7, 16, 8), slot(7, 24, 3), slot(9, 0, 20)]))
+    chills(test_tank, showers([slot(7, 0, 15), slot(7, 16, 8), slot(7, 24, 3), slot(9, 0, 20)]), 0)
   expect found.map(it => (it.shower.owner[..], it.from, it.minutes))
     == [("1", 7 * 60 + 21, 3), ("2", 7 * 60 + 24, 3)]
 }
 
 test "a shower may start as another ends, but not before" {
-  expect works(test_tank, [])
-  expect works(test_tank, showers([slot(7, 0, 5), slot(7, 5, 5)]))
-  expect not works(test_tank, showers([
-    slot(7, 0, 5),
-    each(slot(7, 4, 5), slot(7, 0, 5), slot(7, 1, 1)),
-  ]))
+  expect works(test_tank, [], 0)
+  expect works(test_tank, showers([slot(7, 0, 5), slot(7, 5, 5)]), 0)
+  expect not works(
+    test_tank,
+    showers([slot(7, 0, 5), each(slot(7, 4, 5), slot(7, 0, 5), slot(7, 1, 1))]),
+    0,
+  )
+}
+
+test "a shower that has begun may be short, but it empties the tank and holds the bathroom" {
+  long = slot(7, 0, 30)
+  expect not works(test_tank, showers([long]), 7 * 60)
+  expect works(test_tank, showers([long, slot(7, 40, 5)]), 7 * 60 + 1)
+  expect not works(test_tank, showers([long, slot(7, 39, 5)]), 7 * 60 + 1)
+  expect not works(test_tank, showers([slot(7, 0, 5), slot(7, 4, 1)]), 7 * 60 + 1)
 }
 
 type Gap = Int where 0 <= it <= 30
 
 // This goes a shower at a time, as someone would on paper.
-test "it agrees with sums done by hand" (tank: Tank, turns: List<(Gap, Length)>) {
+test "it agrees with sums done by hand" (tank: Tank, turns: List<(Gap, Length)>, begun: Gap) {
+  cutoff = morning_start + begun * 5
   var slots = List<Slot>(), free_at = morning_start, level = tank.capacity * 60, is_enough = true
   for (gap, minutes) in turns {
     if free_at + gap + minutes > morning_end { break }
     slots.push(Slot { start: free_at + gap, minutes })
     level = min(level + gap * tank.recovery, tank.capacity * 60) - minutes * 60
-    is_enough = is_enough and level >= 0
+    is_enough = is_enough and (level >= 0 or free_at + gap < cutoff)
+    level = max(level, 0)
     free_at += gap + minutes
-    expect works(tank, showers(slots.reversed())) == is_enough
+    expect works(tank, showers(slots.reversed()), cutoff) == is_enough
   }
 }

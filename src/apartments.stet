@@ -85,11 +85,10 @@ export mutation update(edit db: State, edit tx: Tx, details: Edit<Details>) -> D
   entered
 }
 
-// A smaller or slower tank is refused if it would leave a reserved shower short.
+// A smaller or slower tank is refused if it would leave a shower short that has yet to begin.
 fn with_details(apartment: Apartment, details: Details, at: Moment, readers: People) -> Apartment {
-  claim succeeds == Schedule { ..apartment.schedule, tank: details.tank }.is_good_from(
-    apartment.local_now(at).first_morning()
-  )
+  claim succeeds
+    == Schedule { ..apartment.schedule, tank: details.tank }.is_good_from(apartment.local_now(at))
   claim if succeeds {
     result.schedule.tank == details.tank and result.name == details.name
   }
@@ -102,11 +101,9 @@ fn with_details(apartment: Apartment, details: Details, at: Moment, readers: Peo
   claim if succeeds { identical(result.roommates, apartment.roommates) }
 
   Details { name, tank } = details
-  first = apartment.local_now(at).first_morning()
+  now = apartment.local_now(at)
   schedule = Schedule { ..copy apartment.schedule, tank }
-  if not schedule.works_from(first) {
-    fail calls.invalid(problems.summary(schedule, first, readers))
-  }
+  if not schedule.works_from(now) { fail calls.invalid(problems.summary(schedule, now, readers)) }
 
   Apartment { ..copy apartment, name, schedule }
 }

@@ -19,11 +19,12 @@ pub fn keeps_showers_hot(before: Apartment?, after: Apartment, now: Moment) -> B
   claim result
     == ((before is some(earlier)
         and after.schedule.only_frees(earlier.schedule, after.local_now(now).first_morning()))
-      or after.schedule.is_good_from(after.local_now(now).first_morning()))
+      or after.schedule.is_good_from(after.local_now(now)))
 
-  first = after.local_now(now).first_morning()
-  after.schedule.works_from(first)
-    or (before is some(earlier) and after.schedule.is_within(earlier.schedule, first))
+  local = after.local_now(now)
+  after.schedule.works_from(local)
+    or (before is some(earlier)
+      and after.schedule.is_within(earlier.schedule, local.first_morning()))
 }
 
 pub fn leaves_others_showers(before: Apartment, after: Apartment, user: Str) -> Bool {

@@ -67,7 +67,7 @@ fn changed(
   now = apartment.local_now(at)
   proposed = apartment.schedule.after(owner, change, now)
   if apartment.schedule.refusal(owner, change, now) is some(refusal) {
-    fail calls.invalid(problems.explain(refusal, proposed, now.first_morning(), people))
+    fail calls.invalid(problems.explain(refusal, proposed, now, people))
   }
 
   Apartment { ..copy apartment, schedule: proposed }

@@ -202,16 +202,18 @@ test "a shower outlasts a crash, and the same request isn't refused when it's se
   })
 }
 
-test "a shower can be canceled while another morning is bad, after the clock is set back" {
+test "a morning that's bad after the clock is set back holds up reserving, but not canceling" {
   play(() => {
     ann = keeper("ann")
-    ann.send(reserving([on_march(1)], slot(7, 0, 20)))
+    ann.send(reserving([on_march(1)], slot(11, 30, 20)))
     ann.send(reserving([on_march(2)], slot(7, 0, 10)))
     wait(8h)
     was = Details { name: "ann's place", tank: test_tank }
     smaller = Details { ..was, tank: Tank { capacity: 10, recovery: 30 } }
     _ = ann.send(Server.apartments.update(Edit.of(was, smaller)))
     move_clock(-1h)
+    expect refusal_of(ann, reserving([on_march(3)], slot(7, 0, 5)))
+      == "Mon, Mar 1: You would run cold at 11:40, with 10 minutes to go."
     ann.send(Server.showers.cancel([on_march(2)], seen([on_march(2)], slot(7, 0, 10))))
     expect lineup(ann, on_march(2)).is_empty()
   })

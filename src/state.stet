@@ -92,7 +92,7 @@ pub State is saved_state.Stored {
       rules.keeps_showers_hot(was, saved else return true, now)
     })
 
-    kept_stays_hot = tx.keeps_rule("no shower overlaps another or runs cold", stays_hot)
+    kept_stays_hot = tx.keeps_rule("no shower to come overlaps another or runs cold", stays_hot)
     proved require kept_stays_hot
 
     only_own_showers =

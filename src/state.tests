@@ -3,6 +3,7 @@
 import time
 import ../share/routine { Change, march, monday_at, once, weekly }
 import ../share/schedule { planned }
+import ../share/tank { Tank }
 import ../share/water { slot }
 
 // Ann is the keeper. It's 7:05 on Monday, so her shower has begun and Bo's hasn't.
@@ -47,10 +48,24 @@ test "nobody can set someone else's name" {
   expect broken_by("bo", state => state.names.put("ann", "Ann")).contains("someone else's name")
 }
 
-test "no shower overlaps another or runs cold" {
+test "no shower to come overlaps another or runs cold" {
   expect broken_by_saving("cy", loft_after("cy", once(8, slot(7, 30, 5)))) == ""
   spoiling = each(once(8, slot(7, 30, 6)), once(8, slot(7, 19, 1)), weekly(:sunday, slot(7, 0, 21)))
   expect broken_by_saving("cy", loft_after("cy", spoiling)).contains("runs cold")
+}
+
+test "a tank may be too small for a shower that has begun, but not for the one after it" {
+  var changed = Apartment {
+    ..loft(),
+    schedule: planned([("ann", once(1, slot(7, 0, 20))), ("bo", once(1, slot(7, 40, 10)))]),
+  }
+
+  before = copy changed
+  for (recovery, is_allowed) in [(30, true), (29, false)] {
+    changed.schedule.tank = Tank { capacity: 15, recovery }
+    broken = broken_in(before, "ann", state => state.apartments.put("1", Private("1", changed)))
+    expect if is_allowed { broken == "" } else { broken.contains("runs cold") }
+  }
 }
 
 test "a schedule that already has a bad morning can lose showers, but can't be made worse" {

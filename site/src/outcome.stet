@@ -32,7 +32,7 @@ pub fn Outcome.new(
   (schedule, me) = (household.schedule, household.people.me)
   change = schedule.change_for(me, days, slot, may_skip, now)
   proposed = if slot is none { schedule } else { schedule.after(me, change, now) }
-  spoiled = problems.spoiled_days(proposed, now.first_morning())
+  spoiled = problems.spoiled_days(proposed, now)
   Outcome {
     change,
     people: household.people,
@@ -80,6 +80,7 @@ pub view OutcomeChart(outcome: Outcome) {
       schedule={outcome.proposed}
       days={@days}
       spoiled={outcome.spoiled}
+      now={outcome.now}
       people={outcome.people}
     />
   }
@@ -99,10 +100,15 @@ pub view OutcomeVerdict(outcome: Outcome, edit may_skip: Dates) {
     </Verdict>
     some(:no_days) => {}
     some(:spoils_a_shower) => <Verdict is_good={false}>
-      <Problems schedule={outcome.proposed} spoiled={outcome.spoiled} people={outcome.people}/>
+      <Problems
+        schedule={outcome.proposed}
+        spoiled={outcome.spoiled}
+        now={outcome.now}
+        people={outcome.people}
+      />
     </Verdict>
     some(refusal) => <p class="alert" role="status">
-      {problems.explain(refusal, outcome.proposed, outcome.now.first_morning(), outcome.people)}
+      {problems.explain(refusal, outcome.proposed, outcome.now, outcome.people)}
     </p>
   }
 

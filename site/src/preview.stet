@@ -2,14 +2,20 @@
 import icons { Icon }
 import locale
 import widgets/tabs
-import ../../share/days { Day }
+import ../../share/days { Day, LocalNow }
 import ../../share/problems { People }
 import ../../share/schedule { Schedule }
 import ../../share/wording
 import ./tank_chart { TankChart }
 
 // Charts one of `days`. Until the reader picks one, that's the first that's spoiled.
-pub view Preview(schedule: Schedule, days: List<Day>, spoiled: List<Day>, people: People) {
+pub view Preview(
+  schedule: Schedule,
+  days: List<Day>,
+  spoiled: List<Day>,
+  now: LocalNow,
+  people: People,
+) {
   var picked: Day? = none
   live shown = if @picked is some(day) and days.has(day) {
     some(day)
@@ -32,23 +38,33 @@ pub view Preview(schedule: Schedule, days: List<Day>, spoiled: List<Day>, people
     }
   </tabs.Tabs>
   <tabs.Panel id="preview">
-    <TankChart tank={schedule.tank} showers={schedule.showers_on(day)} people={people}/>
+    <TankChart
+      tank={schedule.tank}
+      showers={schedule.showers_on(day)}
+      people={people}
+      cutoff={now.cutoff_on(day)}
+    />
   </tabs.Panel>
 }
 
 // Says what would go wrong, with the days that share a problem put together.
-pub view Problems(schedule: Schedule, spoiled: List<Day>, people: People) {
+pub view Problems(schedule: Schedule, spoiled: List<Day>, now: LocalNow, people: People) {
   <ul class="problems">
-    for problem, days in by_problem(schedule, spoiled, people) {
+    for problem, days in by_problem(schedule, spoiled, now, people) {
       <li><b>"{locale.list(days)}: "</b>{problem}</li>
     }
   </ul>
 }
 
-fn by_problem(schedule: Schedule, spoiled: [Day], people: People) -> Map<Text, List<Text>> {
+fn by_problem(
+  schedule: Schedule,
+  spoiled: [Day],
+  now: LocalNow,
+  people: People,
+) -> Map<Text, List<Text>> {
   var groups = Map<Text, List<Text>>()
   for day in spoiled {
-    groups.get_or_insert(problems.on_day(schedule, day, people).join(" "), [])
+    groups.get_or_insert(problems.on_day(schedule, day, now, people).join(" "), [])
       .push(wording.day(day))
   }
 

@@ -1,14 +1,22 @@
 // The tank's level through a morning, over a lane that shows who has the bathroom.
 import ../../share/problems { People, in_order }
 import ../../share/tank { Tank }
-import ../../share/water { Forecast, Shower }
+import ../../share/water { Chill, Forecast, Shower }
 import ../../share/wording
 import ./plot { Span }
 
-// `now` is the minute to mark, if the morning is today's.
-pub view TankChart(tank: Tank, showers: List<Shower>, people: People, now: Int? = none) {
+// `now` is the minute to mark, if the morning is today's. A shower that starts before `cutoff`
+// isn't marked as cold.
+pub view TankChart(
+  tank: Tank,
+  showers: List<Shower>,
+  people: People,
+  now: Int? = none,
+  cutoff: Int = 0,
+) {
   live span = Span.around(showers)
   live forecast = Forecast(tank, showers)
+  live chills = water.chills(tank, in_order(showers), cutoff)
   live full = tank.capacity * 60
 
   <figure class="chart">
@@ -34,7 +42,7 @@ pub view TankChart(tank: Tank, showers: List<Shower>, people: People, now: Int? 
           slot = shower.slot
           <rect class="band" x={slot.start} width={slot.minutes} y="0" height={@full}/>
         }
-        for i, chill in water.chills(tank, in_order(showers)) key i {
+        for i, chill in @chills key i {
           <rect class="cold-band" x={chill.from} width={chill.minutes} y="0" height={@full}/>
         }
         <polyline class="level" points={plot.line(tank, @forecast, @span)}/>
@@ -43,7 +51,7 @@ pub view TankChart(tank: Tank, showers: List<Shower>, people: People, now: Int? 
         <div class="now" style.left="{@span.percent_at(minute)}%"><span>"Now"</span></div>
       }
     </div>
-    <Lane showers={showers} people={people} span={@span} forecast={@forecast}/>
+    <Lane showers={showers} people={people} span={@span} chills={@chills}/>
     <div class="ticks" aria-hidden="true">
       for tick in @span.ticks() {
         <span style.left="{@span.percent_at(tick)}%">{wording.clock(tick)}</span>
@@ -52,7 +60,7 @@ pub view TankChart(tank: Tank, showers: List<Shower>, people: People, now: Int? 
   </figure>
 }
 
-view Lane(showers: List<Shower>, people: People, span: Span, forecast: Forecast) {
+view Lane(showers: List<Shower>, people: People, span: Span, chills: List<Chill>) {
   <div class="lane">
     for i, shower in in_order(showers) key i {
       name = people.name_of(shower.owner)
@@ -60,7 +68,7 @@ view Lane(showers: List<Shower>, people: People, span: Span, forecast: Forecast)
       <div
         class="turn"
         class.mine={shower.owner == people.me}
-        class.cold={forecast.cold_minutes(shower.slot) > 0}
+        class.cold={chills.any(chill => chill.shower == shower)}
         style.left="{span.percent_at(shower.slot.start)}%"
         style.width="{span.percent_for(shower.slot.minutes)}%"
         data-tip="{name}, {wording.span(shower.slot)}"

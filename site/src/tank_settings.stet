@@ -1,7 +1,6 @@
 // The tank's numbers. The keeper can edit them, and sees beforehand whom that would leave cold.
 import editing { Draft }
 import widgets/toasts
-import ../../share/days { LocalNow }
 import ../../share/problems
 import ../../share/schedule { Schedule }
 import ../../share/tank { Tank }
@@ -45,7 +44,7 @@ view DetailsForm(household: Household) {
   }
 
   live now = local_time.in_zone(household.time_zone)
-  live spoiled = problems.spoiled_days(@proposed, @now.first_morning())
+  live spoiled = problems.spoiled_days(@proposed, @now)
 
   <form
     edits={edit @draft}
@@ -71,21 +70,18 @@ view DetailsForm(household: Household) {
     />
     <Field label="Apartment name" value={edit @draft.name} required/>
     if not @spoiled.is_empty() {
-      <Preview schedule={@proposed} days={@spoiled} spoiled={@spoiled} people={household.people}/>
+      <Preview
+        schedule={@proposed}
+        days={@spoiled}
+        spoiled={@spoiled}
+        now={@now}
+        people={household.people}
+      />
       <Verdict is_good={false}>
-        <Problems schedule={@proposed} spoiled={@spoiled} people={household.people}/>
-        <p>{advice(@proposed, @now)}</p>
+        <Problems schedule={@proposed} spoiled={@spoiled} now={@now} people={household.people}/>
+        <p>"You can save this once those mornings' showers have been moved or shortened."</p>
       </Verdict>
     }
     <button class="primary" disabled={not @spoiled.is_empty()}>"Save"</button>
   </form>
-}
-
-fn advice(proposed: Schedule, now: LocalNow) -> Str {
-  only_begun = proposed.left_to([], now)
-  if only_begun.works_on(:date(now.first_morning())) {
-    "You can save this once those mornings' showers have been moved or shortened."
-  } else {
-    "That includes a shower that has begun, so you can't save this until noon."
-  }
 }

@@ -73,9 +73,16 @@ fn cancel_all(client: TestClient, now: Near) {
   client.send(Server.showers.cancel(change.days, Seen.of(showers)))
 }
 
+table Form | address: Str {
+  today    | "/reserve?date=2027-03-01"
+  tomorrow | "/reserve?date=2027-03-02"
+  weekly   | "/reserve?weekdays=monday"
+}
+
 // Every shower here is too long for the new tank.
 test "only showers that can still be canceled hold up a tank, or are warned of afterward" (
   setting: Setting,
+  form: Form,
 ) {
   set_time_limit(2m)
   play(() => {
@@ -95,14 +102,12 @@ test "only showers that can still be canceled hold up a tank, or are warned of a
     tab.click("Save")
     expect household(ann).schedule.tank.capacity == 9
 
-    tab.visit(
-      each("/reserve?date=2027-03-01", "/reserve?date=2027-03-02", "/reserve?weekdays=monday")
-    )
+    tab.visit(form.address)
     tab.type("Minutes in the shower", "9")
     tab.type("I have to be out by", "09:30")
     tab.click("Use it")
     expect not tab.has_text(css("main"), "would run cold")
     tab.click("Reserve")
-    expect tab.is_visible("You have the shower 9:21–9:30.")
+    expect tab.has_text(css(".toast"), "You have the shower 9:21–9:30")
   })
 }

@@ -3,9 +3,9 @@ import calls { Seen }
 import test_tabs { BrowserTab, css }
 import server/scenarios { TestClient, wait }
 import ../../share/days { LocalNow }
-import ../../share/routine { Change, march }
+import ../../share/routine { Change, Dates, march }
 import ../../share/water { Slot, slot }
-import ../apartments { household, keeper }
+import ../apartments { Household, household, keeper }
 import ../main { play }
 import ../roommates { moved_in }
 import ../showers { mondays, on_march, reserving }
@@ -18,20 +18,23 @@ type Near = Int where 0 <= it <= 5
 fn minute_at(near: Near) -> Int { 6 * 60 + 30 + near * 20 }
 fn slot_at(near: Near) -> Slot { slot(0, minute_at(near), 10) }
 
-// What Ann has already, and when Bo showers today.
-data Setting { usual: Near?, today: Near?, next_week: Near?, bo: Near?, now: Near }
+// When someone showers on Mondays.
+data Plans { usual: Near?, today: Near?, next_week: Near? }
+
+data Setting { ann: Plans, bo: Plans, now: Near }
 
 // Any of these showers may be refused, which only makes for another setting.
 fn set_scene(setting: Setting) -> (TestClient, TestClient) {
   ann = keeper("ann")
   bo = moved_in("bo", ann)
-  for (client, day, wanted) in [
-    (copy ann, on_march(1), setting.today),
-    (copy ann, on_march(8), setting.next_week),
-    (copy ann, mondays, setting.usual),
-    (copy bo, on_march(1), setting.bo),
-  ] {
-    if wanted is some(near) { _ = client.post_call(reserving([day], slot_at(near))) }
+  for (client, plans) in [(copy ann, setting.ann), (copy bo, setting.bo)] {
+    for (day, wanted) in [
+      (on_march(1), plans.today),
+      (on_march(8), plans.next_week),
+      (mondays, plans.usual),
+    ] {
+      if wanted is some(near) { _ = client.post_call(reserving([day], slot_at(near))) }
+    }
   }
 
   wait(1m * (minute_at(setting.now) - 4 * 60), jumps: 5)
@@ -45,6 +48,12 @@ fn mondays_named(tab: BrowserTab, part: Str) -> List<Int> {
   coming_mondays.filter(it => text.contains(it.1)).map(it => it.0)
 }
 
+fn mondays_without(client: TestClient) -> List<Int> {
+  saved = household(client)
+  mine = saved.schedule.routine_of(saved.people.me)
+  [1, 8, 15].filter(day => not mine.slots_on(on_march(day)).has(mine.weekly[:monday]))
+}
+
 test "the offer, the verdict and the toast name just the dates that go without the shower" (
   setting: Setting,
 ) {
@@ -52,16 +61,48 @@ test "the offer, the verdict and the toast name just the dates that go without t
   play(() => {
     (ann, _) = set_scene(setting)
     tab = ann.open_tab("/reserve?weekdays=monday")
-    by_offer = mondays_named(tab, ".offer")
+    by_offer = mondays_named(tab, ".offer .row:first-of-type")
     tab.click("Use it")
     by_verdict = mondays_named(tab, ".verdict")
     tab.click("Reserve")
     by_toast = mondays_named(tab, ".toast")
 
-    saved = household(ann)
-    mine = saved.schedule.routine_of(saved.people.me)
-    without = [1, 8, 15].filter(day => not mine.slots_on(on_march(day)).has(mine.weekly[:monday]))
+    without = mondays_without(ann)
     expect (by_offer, by_verdict, by_toast) == (without, without, without)
+  })
+}
+
+// Only the first two Mondays have plans, so these are all the choices of dates that could matter.
+const skip_choices: List<Dates> = [[], [march(1)], [march(8)], [march(1), march(8)]]
+
+// The shower takes the whole tank, so it's often in someone's way.
+test "the page's last offer is the latest with any dates skipped, and skips no more than it must" (
+  setting: Setting,
+) {
+  set_time_limit(2m)
+  play(() => {
+    (ann, _) = set_scene(setting)
+    Household { schedule, people, .. } = household(ann)
+    now = LocalNow { today: march(1), minute: minute_at(setting.now) }
+    var accepted = List<Change>()
+    for start in 5 * 60..=7 * 60 + 40 {
+      for skipped in skip_choices.reversed() {
+        change = Change { days: [mondays], slot: slot(0, start, 20), skipped }
+        if schedule.refusal(people.me, change, now) is none { accepted.push(change) }
+      }
+    }
+
+    best = accepted.last() else panic("nobody showers at 5:00")
+    tab = ann.open_tab("/reserve?weekdays=monday")
+    tab.type("Minutes in the shower", "20")
+    buttons = tab.texts(css(".offer button"))
+    by_offer = mondays_named(tab, ".offer .row:last-of-type")
+    tab.click(buttons[buttons.size - 1])
+    tab.click("Reserve")
+
+    expect household(ann).schedule == schedule.after(people.me, best, now)
+    expect by_offer == mondays_without(ann)
+    expect buttons.size == if best.skipped.is_empty() { 1 } else { 2 }
   })
 }
 

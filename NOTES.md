@@ -1,7 +1,7 @@
 # Notes
 
 ## Open questions
-- **Should the latest start for a weekly shower pass over today by itself?** Here today is in the way like any date, until its skip is ticked. But a time that has passed leaves today out anyway. So at 7:30, with the rest of today taken, the offer is 7:29 from next week, though 7:50 would do with today skipped.
+None.
 
 ## Rules that always hold
 1. No shower that has yet to begin runs short of hot water, counting the showers before it that have begun. A new, longer or moved shower, or a change to the tank, is refused if it would leave any such shower short, including later ones and those on other days.
@@ -9,9 +9,10 @@
 3. The tank never counts as more than full.
 4. Nobody can reserve, move or cancel a shower for another roommate, and that includes the keeper.
 5. Nobody can reserve a time that has passed, or change a shower that has begun, since its water has been used. That holds even if its owner moves out.
-6. The latest start that's offered is one that would be accepted, and no later start would get the person out on time and be accepted.
+6. The latest start that's offered is one that would be accepted, and no later start would get the person out on time and be accepted, with the dates that they've ticked. A second offer would be accepted too, and no later start that's on time would be, whatever dates were skipped.
 7. Only an apartment's roommates can see its showers or change anything in it.
 8. Only the keeper can change the tank, remove a roommate or hand over to another keeper. Nobody else can rename the apartment, or replace its link except by moving out. The keeper is always one of the roommates.
+9. A date is only skipped if its owner agreed to that very date.
 
 ## Who may do what
 - **A visitor** can create an account, sign in and reset a password.
@@ -26,6 +27,8 @@
 - A shower is reserved either weekly, with no end, or for any of the next 28 mornings. A plan for a date, such as another time or a skip, takes the place of that person's weekly shower.
 - A shower that's reserved for a date stays until that date is changed, whatever happens to the weekly one. But reserving a date at the time that's already its weekly one puts it back to usual, and it then follows the weekly shower.
 - A weekly shower that clashes on certain dates can skip them, once its owner has ticked those very dates. The latest start then allows for that. A ticked date is only skipped if the time that's chosen wouldn't work on it.
+- If skipping more dates would allow a later weekly start, the latest such start is shown as a second offer, even when there's no first. It names the dates that it would skip, which are just those where it wouldn't work, and any others that it leaves out. A shower on certain dates gets no second offer.
+- Taking the second offer fills in its start and ticks its dates, in place of any that were ticked. They can be unticked, and nothing is saved until the shower is reserved.
 - A skip stays when its weekly shower is moved, and is forgotten when that's canceled.
 - Each roommate has one shower a morning, so reserving again replaces it. Once it has begun it stays, and they may reserve another after it.
 - A shower counts as begun once its first minute is over, so until then it can still be reserved, changed or canceled. If it's canceled then, its water isn't counted.

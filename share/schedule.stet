@@ -131,6 +131,58 @@ proof fn unplanned_date_is_good(schedule: Schedule, date: Date, now: LocalNow) {
   )
 }
 
+// The day's showers if `owner` got what they expect of this change.
+spec fn Schedule.expected(self, owner: Str, change: Change, day: Day, now: LocalNow) -> [Shower] {
+  opaque
+
+  claim every shower: Shower {
+    result.has(shower)
+      == if shower.owner == owner {
+        @routine_of(owner).expected(change, now, day).has(shower.slot)
+      } else {
+        @has_shower(day, shower)
+      }
+  }
+
+  @reserved(day).filter(shower => shower.owner != owner)
+    + @routine_of(owner).expected(change, now, day).map(slot => Shower { owner, slot })
+}
+
+// This lets a claim speak of changes that the code never tries.
+pub spec fn Schedule.is_spoiled_by(
+  self,
+  owner: Str,
+  change: Change,
+  day: Day,
+  now: LocalNow,
+) -> Bool {
+  opaque
+
+  not is_good_morning(@tank, @expected(owner, change, day, now), now.cutoff_on(day))
+}
+
+// Whether a day is spoiled doesn't depend on which other dates a change skips.
+pub proof fn other_skips_change_nothing(
+  schedule: Schedule,
+  owner: Str,
+  change: Change,
+  other: Change,
+  day: Day,
+  now: LocalNow,
+) {
+  require change.days == other.days and change.slot == other.slot
+  require if day is :date(date) { change.skipped.has(date) == other.skipped.has(date) }
+  claim schedule.is_spoiled_by(owner, change, day, now)
+    == schedule.is_spoiled_by(owner, other, day, now)
+
+  water.same_showers(
+    schedule.tank,
+    schedule.expected(owner, change, day, now),
+    schedule.expected(owner, other, day, now),
+    now.cutoff_on(day),
+  )
+}
+
 // What the schedule would be after this change, whether or not that's allowed.
 pub fn Schedule.after(self, owner: Str, change: Change, now: LocalNow) -> Schedule {
   claim every day: Day {
@@ -140,6 +192,10 @@ pub fn Schedule.after(self, owner: Str, change: Change, now: LocalNow) -> Schedu
 
   claim result.routine_of(owner)
     .keeps_dates_own_showers(@routine_of(owner), change, now.first_morning())
+  claim every day: Day {
+    result.is_good_on(day, now) != @is_spoiled_by(owner, change, day, now)
+  }
+
   claim if is_open(change, now) { result.has_same_past(self, now.first_morning(), now) }
   claim if change.slot is none { result.only_frees(self, now.first_morning()) }
   claim result.tank == @tank
@@ -149,6 +205,19 @@ pub fn Schedule.after(self, owner: Str, change: Change, now: LocalNow) -> Schedu
 
   var next = copy self
   next.routines.get_or_insert(owner, Routine {}).apply(change, now)
+  prove every day: Day {
+    next.is_good_on(day, now) != @is_spoiled_by(owner, change, day, now)
+  } by {
+    if not day.is_before(now.first_morning()) {
+      water.same_showers(
+        @tank,
+        next.reserved(day),
+        @expected(owner, change, day, now),
+        now.cutoff_on(day),
+      )
+    }
+  }
+
   next
 }
 
@@ -165,19 +234,13 @@ pub fn Schedule.change_for(
   claim result.days == days and result.slot == slot
   claim every date: Date {
     result.skipped.has(date)
-      == (may_skip.has(date)
-        and date >= now.first_morning()
-        and not @after(owner, Change { days, slot }, now).is_good_on(:date(date), now))
+      == (may_skip.has(date) and @is_spoiled_by(owner, Change { days, slot }, :date(date), now))
   }
 
   whole = Change { days, slot }
   if may_skip.is_empty() { return whole }
-  (proposed, first) = (@after(owner, whole, now), now.first_morning())
-  Change {
-    days,
-    slot,
-    skipped: may_skip.filter(date => date >= first and not proposed.works_on(:date(date), now)),
-  }
+  proposed = @after(owner, whole, now)
+  Change { days, slot, skipped: may_skip.filter(date => not proposed.works_on(:date(date), now)) }
 }
 
 // Everyone has just the same showers that have begun on this morning as they do in `earlier`.
@@ -286,12 +349,19 @@ pub fn Schedule.refusal(self, owner: Str, change: Change, now: LocalNow) -> Refu
     == (is_open(change, now)
       and (change.slot is none or @after(owner, change, now).is_good_from(now)))
 
+  claim (result is none) == @accepts(owner, change, now)
+
   // Nobody is made to keep a shower, whatever state the mornings are in.
   claim if change.slot is none and is_open(change, now) { result is none }
 
   if calendar_refusal(change, now) is some(refusal) { return refusal }
   if change.slot is none { return none }
   if @after(owner, change, now).works_from(now) { none } else { :spoils_a_shower }
+}
+
+pub spec fn Schedule.accepts(self, owner: Str, change: Change, now: LocalNow) -> Bool {
+  is_open(change, now)
+    and (change.slot is none or every day: Day { not @is_spoiled_by(owner, change, day, now) })
 }
 
 // A change has to name a day. Its dates have to be among the mornings that are open, and at a time

@@ -116,7 +116,19 @@ main :is(h1, p) { overflow-wrap: anywhere }
 
 .offer { --gap: 0.625rem; padding: 0.875rem; border-radius: var(--radius); background: color-mix(in srgb, var(--hot) 9%, transparent) }
 .offer input { width: 100% }
-.offer button { background: var(--card); border: 1px solid var(--input) }
+.offer .row { flex-wrap: nowrap }
+.offer .row > div { display: grid; flex: 1 }
+.offer p { margin: 0; line-height: 1.3 }
+.offer button { flex: none; width: 5.75rem; min-height: 2.75rem; padding-inline: 0; background: var(--card); border: 1px solid var(--input) }
+
+/* On a phone each field sits beside its label, which leaves room for both offers above the verdict. */
+@media (max-width: 40rem) {
+  .planner .request { --gap: 0.75rem }
+  .planner .request label { display: flex; flex-direction: row; align-items: center; column-gap: 0.75rem; line-height: 1.2 }
+  .planner .request input { flex: 1 0 3.5rem; width: 3.5rem }
+  .planner .request input[type=time] { flex-basis: 7.5rem }
+  .offer { padding: 0.625rem }
+}
 
 .plans li { align-items: center; min-height: 3rem; gap: 0.25rem 0.5rem }
 .plans .when { flex: none; width: 5.75rem }

@@ -70,6 +70,10 @@ pub fn Outcome.left_out(self) -> List<Date> {
   @proposed.routine_of(@people.me).left_out_of(@change, @now.first_morning())
 }
 
+pub fn Outcome.left_out_unskipped(self) -> List<Date> {
+  @left_out().filter(date => not @change.skipped.has(date))
+}
+
 pub view OutcomeChart(outcome: Outcome) {
   live days = outcome.change.days + outcome.spoiled.filter(day => not outcome.change.days.has(day))
 
@@ -93,7 +97,7 @@ pub view OutcomeVerdict(outcome: Outcome, edit may_skip: Dates) {
       if not outcome.replacing.is_empty() { <p>{describe_replacing(outcome.replacing)}</p> }
 
       // The dates that are skipped have a box below.
-      unchanged = outcome.left_out().filter(date => not outcome.change.skipped.has(date))
+      unchanged = outcome.left_out_unskipped()
       if not unchanged.is_empty() {
         <p>"It leaves out {listed(unchanged, outcome.now)}. Your plans for then won't change."</p>
       }

@@ -94,6 +94,10 @@ view Planner(
         minutes={@draft.length()}
         now={now}
         on.accept={@draft = SlotDraft.of(value)}
+        on.accept_skipping={
+          @draft = SlotDraft.of(value.slot)
+          @ticked_skips = value.skipped
+        }
       />
     </div>
     <div class="card stack">

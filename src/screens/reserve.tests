@@ -293,5 +293,10 @@ test "a full apartment with a plan for every date still gets an answer" {
     // This has to try every start in the morning.
     tab.type("Minutes in the shower", "21")
     expect tab.has_text(css(".offer"), "No start gets you out by then")
+
+    // So does the second offer.
+    tab.click("Every week")
+    expect tab.has_text(css(".offer"), "No start gets you out by then")
+      and tab.count(css(".offer button")) == 0
   })
 }

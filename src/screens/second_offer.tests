@@ -29,7 +29,7 @@ test "one date doesn't drag a weekly shower earlier for good" {
     expect offers(tab)
       == ["The latest you can start is 7:05.", "Or start at 7:50, skipping Mar 22."]
 
-    tab.click("Use 7:50 and skip")
+    tab.click("Use 7:50")
     expect tab.value("Start at").starts_with("07:50") and tab.is_checked("Skip Mar 22")
     expect offers(tab) == ["The latest you can start is 7:50.", "That leaves out Mar 22."]
     expect verdict(tab) == ["Everyone stays warm."] and lineup(ann, mondays).is_empty()
@@ -85,7 +85,7 @@ test "it's shown when there's no first offer, and names the other dates that it 
     expect offers(tab)[1..]
       == ["Or start at 4:20, skipping Mar 8 and Mar 22.", "That also leaves out Mar 15."]
 
-    tab.click("Use 4:20 and skip")
+    tab.click("Use 4:20")
     tab.click("Reserve")
     expect [1, 8, 15, 22].flat_map(day => lineup(ann, on_march(day)))
       == ["ann 4:20–4:30", "bo 4:00–4:20", "ann 9:00–9:05", "bo 4:00–4:20"]
@@ -96,7 +96,7 @@ test "the dates that it ticks can be unticked, and the first offer ticks none" {
   play(() => {
     ann = ann_with_bo_on([on_march(22)])
     tab = weekly_form(ann)
-    tab.click("Use 7:50 and skip")
+    tab.click("Use 7:50")
     tab.click("Skip Mar 22")
     expect not tab.is_checked("Skip Mar 22") and tab.is_disabled("Reserve")
 
@@ -110,7 +110,7 @@ test "taking it doesn't agree to skip a date that clashes later" {
   play(() => {
     ann = ann_with_bo_on([on_march(22)])
     tab = weekly_form(ann)
-    tab.click("Use 7:50 and skip")
+    tab.click("Use 7:50")
     moved_in("cy", ann).send(reserving([on_march(8)], slot(7, 55, 5)))
     expect becomes_true(5s, () => tab.is_disabled("Reserve"))
     expect tab.is_checked("Skip Mar 22") and not tab.is_checked("Skip Mar 8")

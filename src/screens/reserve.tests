@@ -52,6 +52,24 @@ test "the preview shows who would run cold, until the shower is short enough" {
   })
 }
 
+test "a chosen day that doesn't work stays pressed, with an icon and words to say so" {
+  play(() => {
+    (ann, _) = ann_and_bo()
+    (address, bad, good) = each(
+      ("/reserve?weekdays=monday", "Monday", "Tuesday"),
+      ("/reserve?date=2027-03-08", "Mon, Mar 8", "Tue, Mar 9"),
+    )
+    tab = ann.open_tab(address)
+    tab.click(good)
+    marked = css(".days [aria-pressed=true][aria-description=\"Doesn't work\"]:has(svg)")
+    expect tab.count(marked) == 1 and tab.name_of(marked) == bad
+    expect tab.count(css(".days svg")) == 1
+
+    ask_for(tab, "06:00", "10")
+    expect tab.count(css(".days svg, .days [aria-description]")) == 0
+  })
+}
+
 test "a shower is reserved for certain dates, and then one of them is changed" {
   play(() => {
     (ann, _) = ann_and_bo()

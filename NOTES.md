@@ -35,6 +35,7 @@ None.
 - A request from a screen that's out of date is refused if it would replace or cancel a shower other than those that it showed on those same days.
 - A change to a weekly shower leaves today as it is if either the old time or the new one has passed.
 - The form names each date that a weekly shower leaves out: with the latest start, before it's reserved and afterward.
+- A chosen day that doesn't work still looks chosen, and is marked with a snowflake as well as a color. A screen reader says that it doesn't work.
 - Going away frees the showers that someone has on those dates at the time, and is refused if their screen didn't show them all. A weekly shower that they add later isn't skipped.
 - At noon a morning is over, and is no longer shown.
 - A shower that has begun never stands in the way of a change to the tank. It stays on the list, and its water counts against the new tank, which goes no lower than empty and reheats from that shower's end. A weekly shower still stands in the way for the weeks to come.

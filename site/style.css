@@ -121,8 +121,8 @@ main :is(h1, p) { overflow-wrap: anywhere }
 .offer p { margin: 0; line-height: 1.3 }
 .offer button { flex: none; width: 5.75rem; min-height: 2.75rem; padding-inline: 0; background: var(--card); border: 1px solid var(--input) }
 
-/* On a phone each field sits beside its label, which leaves room for both offers above the verdict. */
-@media (max-width: 40rem) {
+/* On most phones each field sits beside its label, which leaves room for both offers above the verdict. */
+@media (min-width: 22.5rem) and (max-width: 40rem) {
   .planner .request { --gap: 0.75rem }
   .planner .request label { display: flex; flex-direction: row; align-items: center; column-gap: 0.75rem; line-height: 1.2 }
   .planner .request input { flex: 1 0 3.5rem; width: 3.5rem }

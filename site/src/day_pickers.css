@@ -6,7 +6,6 @@ button small { color: inherit; font-size: 0.625rem }
 button[aria-pressed=true] { background: var(--primary); color: var(--primary-foreground) }
 button[aria-pressed=true].spoiled { position: relative; overflow: visible; background: var(--cold); color: var(--background) }
 
-.mark svg { width: 0.75rem; height: 0.75rem }
 .mark {
   position: absolute;
   bottom: -0.25rem;
@@ -17,4 +16,5 @@ button[aria-pressed=true].spoiled { position: relative; overflow: visible; backg
   border-radius: 50%;
   background: var(--card);
   color: var(--cold);
+  font-size: 0.75rem;
 }

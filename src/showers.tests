@@ -1,5 +1,6 @@
 import calls { Edit }
 import tasks
+import test_tabs
 import server/scenarios { TestClient, anonymous, kill, move_clock, start, wait }
 import ../share/days { Day }
 import ../share/routine { march }
@@ -150,6 +151,25 @@ test "the apartment's own clock says what has passed" {
     expect refusal_of(ann, reserving([on_march(1)], slot(7, 3, 5)))
       == "Mon, Mar 1: You already have the bathroom 7:00–7:05."
     expect lineup(ann, on_march(1)) == ["ann 7:00–7:05"]
+  })
+}
+
+test "so does a clock that's half an hour off the hours, on the server and on the page"
+    with test_tabs {
+  play(() => {
+    // That's 1:40 UTC, and 7:10 in India.
+    move_clock(-7h - 20m)
+    ann = joined("ann")
+    ann.send(Server.apartments.set_up("The loft", "Asia/Kolkata", test_tank))
+    has_passed = "That time has already passed on Mon, Mar 1."
+    expect refusal_of(ann, reserving([on_march(1)], slot(7, 9, 5))) == has_passed
+
+    tab = ann.open_tab("/reserve?date=2027-03-01")
+    tab.type("Start at", "07:09")
+    expect tab.is_visible(has_passed)
+    tab.type("Start at", "07:10")
+    tab.click("Reserve")
+    expect lineup(ann, on_march(1)) == ["ann 7:10–7:20"]
   })
 }
 

@@ -5,6 +5,7 @@ import ../share/routine { Change, march, monday_at, once, weekly }
 import ../share/schedule { planned }
 import ../share/tank { Tank }
 import ../share/water { slot }
+import ../share/wording
 
 // Ann is the keeper. It's 7:05 on Monday, so her shower has begun and Bo's hasn't.
 fn loft() -> Apartment {
@@ -188,4 +189,30 @@ test "the invitation link is replaced when someone leaves" {
   (user, without_cy) = (each("ann", "cy"), Apartment { ..loft(), roommates: ["ann", "bo"] })
   expect broken_by_saving(user, Apartment { ..without_cy, invitation: "new" }) == ""
   expect broken_by_saving(user, without_cy).contains("link is replaced")
+}
+
+// The times on the right were worked out by hand.
+test "an apartment's clock is right to the minute, east and west, and as the clocks change" {
+  for (zone, utc, expected) in [
+    ("Asia/Kolkata", "2027-03-01T01:40:00Z", "2027-03-01 7:10"),
+    ("Asia/Kathmandu", "2027-02-28T18:15:00Z", "2027-03-01 0:00"),
+    ("Pacific/Chatham", "2027-02-28T17:25:59Z", "2027-03-01 7:10"),
+    ("Pacific/Marquesas", "2027-03-01T09:29:00Z", "2027-02-28 23:59"),
+    ("America/St_Johns", "2027-03-14T05:29:00Z", "2027-03-14 1:59"),
+    ("America/St_Johns", "2027-03-14T05:30:00Z", "2027-03-14 3:00"),
+  ] {
+    local = local_now(zone, time.parse(utc) else panic("that's a time"))
+    expect "{local.today} {wording.clock(local.minute)}" == expected
+  }
+}
+
+type MinuteOfYear = Int where 0 <= it < 365 * 24 * 60
+
+test "in every zone, it shows what the time zone tables do" (minutes: MinuteOfYear) {
+  now = (time.parse("2027-01-01T00:00:00Z") else panic("that's a time")) + 1m * minutes
+  for name in tzdata.names() {
+    wall = (tzdata.load(name) else panic("it's listed")).to_local(now)
+    expect local_now(name, now)
+      == LocalNow { today: wall.date, minute: wall.time.hour * 60 + wall.time.minute }
+  }
 }

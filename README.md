@@ -46,7 +46,7 @@ All the proofs are about calls that return, and take the store and the other lib
 
 **Only tested:**
 - A time zone's offset from UTC, finding someone's apartment by their id, and which of their showers on a day is the next.
-- That each export passes on the real caller, apart from `reserve`, `cancel` and the two queries above, and that outsiders learn nothing from a mutation's reply. The tests try the apartment's routes as an outsider, a leaver and a holder of the link. Their generated requests don't reach the password reset, which has a scene of its own, and don't get `reserve` and `cancel` to work for every kind of day.
+- That each export passes on the real caller, apart from `reserve`, `cancel` and the two queries above, and that outsiders learn nothing from a mutation's reply. The tests try the apartment's routes as an outsider, a leaver and a holder of the link. Their generated requests don't reach the password reset, and don't get `reserve` and `cancel` to work for every kind of day, so those have scenes of their own.
 - That setting up, moving in or out, handing over and saving a tank succeed when they should, who succeeds a keeper, and the limit of 12 roommates.
 - Putting names, times and counts into words, and naming whose shower is in the way.
 - Everything on the page, including the charts, that the form gives the offers the same days and ticks that it sends, and that a date is only ticked by its own box or by taking the second offer. The page works from its own clock and the schedule as it last had it, so the server may still refuse.

@@ -1,15 +1,15 @@
 import calls { Seen }
 import server/access_test { Customer }
 import server/request_search
-import server/scenarios { anonymous }
+import server/scenarios { TestClient, anonymous }
 import server/two_worlds
-import ../share/days { Weekday }
-import ../share/water { slot }
+import ../share/days { Day, Weekday }
+import ../share/water { Slot, slot }
 import ./account { joined }
 import ./apartments { household, keeper }
 import ./main { play }
 import ./roommates { moved_in }
-import ./showers { mondays, nothing_seen, on_march, reserving, seen }
+import ./showers { lineup, mondays, nothing_seen, on_march, reserving, seen }
 import ./reset
 
 const open_to_all: List<access_test.Exception> = [
@@ -91,6 +91,64 @@ fn set_up_leavers(name: Str) -> Customer {
   moving_out = mover.new_call(Server.roommates.move_out(Seen.of(household(mover).people)))
   customer.leavers = [(removed, removing), (mover, moving_out)]
   customer
+}
+
+type Outsider = stranger | link_holder | neighbor | removed | moved_out
+
+// Returns someone who doesn't live with `host`. A leaver had `shower` on `day` until they left.
+fn outsider(kind: Outsider, host: TestClient, day: Day, shower: Slot) -> TestClient {
+  if kind == :neighbor { return keeper("mal") }
+  (mal, code) = (joined("mal"), household(host).invitation)
+  if kind == :link_holder { _ = mal.send(Server.roommates.invitation(code)) }
+  if kind is :removed | :moved_out {
+    mal.send(Server.roommates.move_in(code))
+    mal.send(reserving([day], shower))
+    people = household(mal).people
+    if kind == :removed {
+      host.send(Server.roommates.remove(people.me))
+    } else {
+      mal.send(Server.roommates.move_out(Seen.of(people)))
+    }
+  }
+
+  mal
+}
+
+// The access tests above can't make up a `reserve` or a `cancel` that works for both kinds of day.
+test "no outsider or leaver changes anything by reserving or canceling, weekly or by date"
+    with scenarios {
+  set_time_limit(2m)
+  play(() => {
+    (day, kind) = (each(mondays, on_march(8)), Outsider.all[each(0..Outsider.all.size)])
+    (anns, theirs, wanted) = (slot(7, 0, 10), slot(8, 0, 10), slot(9, 0, 10))
+    ann = keeper("ann")
+    ann.send(reserving([day], anns))
+    mal = outsider(kind, ann, day, theirs)
+    before = household(ann)
+
+    // They claim to have seen nothing, Ann's shower, or the one that a leaver had.
+    var statuses = List<Int>()
+    for saw in [nothing_seen(), seen([day], anns), seen([day], theirs)] {
+      for call in [
+        Server.showers.cancel([day], saw),
+        Server.showers.reserve([day], wanted, [], saw),
+      ] {
+        statuses.push(mal.post_call(call).status())
+        expect household(ann) == before
+      }
+    }
+
+    if kind == :neighbor {
+      expect statuses == [200, 200, 400, 400, 400, 400] and lineup(mal, day) == ["mal 9:00–9:10"]
+    } else {
+      expect statuses == [403, 403, 403, 403, 403, 403]
+    }
+
+    // The same requests work for someone who lives there.
+    ann.send(Server.showers.cancel([day], seen([day], anns)))
+    ann.send(Server.showers.reserve([day], wanted, [], nothing_seen()))
+    expect lineup(ann, day) == ["ann 9:00–9:10"]
+  })
 }
 
 // The search seldom gets anyone out of an apartment unless it has requests to copy.

@@ -22,7 +22,7 @@ None.
 
 ## Other rules
 - A morning runs from 4:00 to 12:00 on the apartment's clock, whose time zone is chosen when it's set up. A shower lasts 1 to 60 minutes, and may start in the minute that another ends.
-- The tank holds 1 to 240 minutes, and regains 1 to 240 minutes an hour. It's full at 4:00, so it may take up to the 16 hours from noon to refill, and a slower one is refused.
+- The tank holds 1 to 240 minutes, and regains 1 to 240 minutes an hour. It's full at 4:00, so it may take up to the 16 hours from noon to refill, and a slower one is refused. README.md gives the limit for the night that the clocks go forward, which is the one exception to rule 1.
 - The tank doesn't reheat during a shower.
 - A shower is reserved either weekly, with no end, or for any of the next 28 mornings. A plan for a date, such as another time or a skip, takes the place of that person's weekly shower.
 - A shower that's reserved for a date stays until that date is changed, whatever happens to the weekly one. But reserving a date at the time that's already its weekly one puts it back to usual, and it then follows the weekly shower.

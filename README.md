@@ -2,7 +2,7 @@
 
 A shared apartment's morning shower list, which reserves the hot water as well as the bathroom.
 
-One roommate sets up the apartment, says what the tank holds and how fast it reheats, and sends the others a link. Everyone then reserves showers, every week or on certain dates. Each morning has a chart of the tank. While you fill in a shower, the page shows who would run cold, and offers the latest start that gets you out on time, and a later one if you'd skip a date or two of a weekly shower. [NOTES.md](NOTES.md) has the rules, and the open questions.
+One roommate sets up the apartment, says what the tank holds and how fast it reheats, and sends the others a link. Everyone then reserves showers, every week or on certain dates. Each morning has a chart of the tank. While you fill in a shower, the page shows who would run cold, and offers the latest start that gets you out on time, and a later one if a weekly shower would skip some dates. [NOTES.md](NOTES.md) has the rules, and the open questions.
 
     stet run --watch    # serves it at http://127.0.0.1:8081, and prints the mail that it would send
     stet test           # runs the tests, which need Node 22.15 or later, and Chromium
@@ -33,7 +33,7 @@ These are about changes, so they say nothing of data that an older release saved
 - The check on a new tank refuses it only if a shower that has yet to begin would then run cold or overlap another. A morning whose showers have all begun works with any tank.
 - The latest start ends on time and would be accepted, and no later one would do both, with the same dates allowed to be skipped. None is offered only if there is none.
 - A second offer is only for a weekly shower. It's later than the first, ends on time, would be accepted, and skips just the dates on which it wouldn't work. No start that's later than both offers would end on time and be accepted, whatever dates were skipped.
-- A weekly shower that's reserved from the form skips just those of the ticked dates on which it wouldn't work.
+- A date is chosen to be skipped just if it's among those that were agreed to, and the shower wouldn't work on it.
 - Of the dates on a weekly shower's weekdays, just those that go without it are found to be left out.
 - Each shower that has yet to begin and would run cold is found, and no other, with the first minute that it's short of water and how many it has to go.
 - The date and the minute in the apartment are right for a given offset from UTC, and so are a date's weekday and the 28 open mornings.
@@ -48,7 +48,7 @@ All the proofs are about calls that return, and take the store and the other lib
 - A time zone's offset from UTC, finding someone's apartment by their id, and which of their showers on a day is the next.
 - That each export passes on the real caller, apart from `reserve`, `cancel` and the two queries above, and that outsiders learn nothing from a mutation's reply. The tests try the apartment's routes as an outsider, a leaver and a holder of the link. Their generated requests don't reach the password reset, and don't get `reserve` and `cancel` to work for every kind of day, so those have scenes of their own.
 - That setting up, moving in or out, handing over and saving a tank succeed when they should, who succeeds a keeper, and the limit of 12 roommates.
-- Putting names, times and counts into words, and naming whose shower is in the way.
+- Putting names, times and counts into words, naming whose shower is in the way, and that a warning goes by the right day and time.
 - Everything on the page, including the charts, that the form gives the offers the same days and ticks that it sends, and that a date is only ticked by its own box or by taking the second offer. The page works from its own clock and the schedule as it last had it, so the server may still refuse.
 
 Generated mornings are also run on both the server and a plain list, with crashes and moves. Others compare what the page says with what then happens. Three races are tested, each in only 10 to 14 orders.

@@ -142,6 +142,8 @@ pub fn chills(tank: Tank, showers: [Shower], cutoff: Int) -> List<Chill> {
   for shower in showers {
     if shower.slot.start < cutoff { continue }
     from = forecast.first_cold(shower.slot) else continue
+
+    // Once it's cold, it's cold to its end.
     proof cold_stays_cold(tank, showers, shower, from)
     found.push(Chill { shower, from, minutes: shower.slot.end() - from })
   }
@@ -191,6 +193,7 @@ pub proof fn fewer_is_good(tank: Tank, fewer: [Shower], showers: [Shower], cutof
   prove every minute in morning_start..morning_end {
     water_at(tank, fewer, minute) >= water_at(tank, showers, minute)
   } by {
+    // That follows a minute at a time.
     fewer_leaves_more(tank, fewer, showers, minute)
   }
 }

@@ -4,26 +4,28 @@
 None.
 
 ## Rules that always hold
-1. No shower that has yet to begin runs short of hot water, counting the showers before it that have begun. A new, longer or moved shower, or a change to the tank, is refused if it would leave any such shower short, including later ones and those on other days.
-2. No two showers overlap.
+1. Nothing but a report takes a hot minute from a roommate's shower that has yet to begin, unless they change it themselves. A reservation is refused unless the shower that it asks for is hot throughout. It's also refused, as is a change to the tank, if any other shower that has yet to begin would lose a hot minute, including later ones and those on other days. Whoever is short is shown so, and nothing says that everyone stays warm while someone wouldn't.
+2. A shower is never reserved to overlap another. Only a report can make two overlap, and only if both have begun and they're different people's.
 3. The tank never counts as more than full.
 4. Nobody can reserve, move or cancel a shower for another roommate, and that includes the keeper.
-5. Nobody can reserve a time that has passed, or change a shower that has begun, since its water has been used. That holds even if its owner moves out.
+5. Nobody can reserve a time that has passed. A report is the one way to change a shower that has begun, and that holds even if its owner moves out.
 6. The latest start that's offered is one that would be accepted, and no later start would get the person out on time and be accepted, with the dates that they've ticked. A second offer would be accepted too, and no later start that's on time would be, whatever dates were skipped.
 7. Only an apartment's roommates can see its showers or change anything in it.
 8. Only the keeper can change the tank, remove a roommate or hand over to another keeper. Nobody else can rename the apartment, or replace its link except by moving out. The keeper is always one of the roommates.
 9. A date is only skipped if its owner agreed to that very date.
+10. A report changes only its sender's own shower today, and never claims a minute that hasn't passed.
+11. Each way out would be accepted, and no sooner start or longer shower of its kind would be.
 
 ## Who may do what
 - **A visitor** can create an account, sign in and reset a password.
 - **Someone with an account** can set up an apartment, or join one by its invitation link. The link shows them only the apartment's name and its keeper's. They live in one apartment at a time.
-- **A roommate** sees the tank, everyone's showers and the invitation link. They reserve, change and cancel their own showers, and can move out. They see each other's names, but not email addresses.
+- **A roommate** sees the tank, everyone's showers and the invitation link. They reserve, change, cancel and report on their own showers, and can move out. They see each other's names, but not email addresses.
 - **The keeper** is the roommate who set up the apartment, until they hand that on. They can also rename it and replace its invitation link.
 
 ## Other rules
 - A morning runs from 4:00 to 12:00 on the apartment's clock, whose time zone is chosen when it's set up. A shower lasts 1 to 60 minutes, and may start in the minute that another ends.
 - The tank holds 1 to 240 minutes, and regains 1 to 240 minutes an hour. It's full at 4:00, so it may take up to the 16 hours from noon to refill, and a slower one is refused. README.md gives the limit for the night that the clocks go forward, which is the one exception to rule 1.
-- The tank doesn't reheat during a shower.
+- The tank doesn't reheat during a shower. A minute of a shower is hot if the tank has a whole minute's water as it begins.
 - A shower is reserved either weekly, with no end, or for any of the next 28 mornings. A plan for a date, such as another time or a skip, takes the place of that person's weekly shower.
 - A shower that's reserved for a date stays until that date is changed, whatever happens to the weekly one. But reserving a date at the time that's already its weekly one puts it back to usual, and it then follows the weekly shower.
 - A weekly shower that clashes on certain dates can skip them, once its owner has ticked those very dates. The latest start then allows for that. A ticked date is only skipped if the time that's chosen wouldn't work on it.
@@ -40,8 +42,24 @@ None.
 - At noon a morning is over, and is no longer shown.
 - A shower that has begun never stands in the way of a change to the tank. It stays on the list, and its water counts against the new tank, which goes no lower than empty and reheats from that shower's end. A weekly shower still stands in the way for the weeks to come.
 - A begun shower that's short holds up no reservation or offer. No warning names it, and no preview marks it. The morning's own chart still shows where it went cold.
-- A morning that's bad because the server's clock was set back holds up reservations on every morning, until it's mended or over. People can still cancel. A morning is only bad if a shower that has yet to begin would run cold or overlap another.
+- A morning on which someone is short holds up nothing else, whatever made it short. Rule 1 is all that a reservation or a tank has to keep to, and the latest start, the second offer and the dates to skip go by it. Asking again for a shower that's short is refused, since it isn't hot throughout.
+- A refusal names only the showers that the change would spoil. While anyone is short, on any morning, the form says that this shower stays hot, in place of "Everyone stays warm."
 - Moving out, or being removed by the keeper, frees a roommate's showers that haven't begun. That's the one way that a roommate can affect another's time.
-- A shower that has begun stays on that morning's list when its owner moves out, under the name "Former roommate".
+- A shower that has begun stays on that morning's list when its owner moves out, under the name "Former roommate", with any report on it. The chart marks it with a symbol, which a key explains.
 - When someone moves out, the invitation link is replaced. If they were the keeper, the roommate who has been there longest takes over. The last one out deletes the apartment.
 - An apartment has at most 12 roommates.
+
+### Reports
+- Until noon, a roommate can report on any of their own showers that has begun today, including one that they've already reported on. It's accepted even if it leaves someone short, and never changes the weekly shower.
+- **I missed it** keeps the shower on the list, at the time that it had there, marked as missed. It uses no water, doesn't hold the bathroom, and isn't in the chart or the count of showers.
+- **I'm out** ends it at the current minute, by the server's clock. It's offered until the shower would last over 60 minutes, unless that shower has been reported or would then overlap another of its owner's.
+- **Correct it** gives its real start and length, even if it was marked as missed.
+- A reported shower starts at 4:00 or later, lasts 1 to 60 minutes and ends by the current minute. It may not overlap its owner's other showers, apart from missed ones. If it overlaps someone else's, both stay listed, and a shared minute drains the tank once.
+- A report is refused if its screen showed that shower with another date, time or mark.
+
+### When someone is short
+- Nobody is moved or canceled. The morning's page tells everyone which showers that have yet to begin would run cold, when, and with how many minutes to go.
+- Someone is offered a way out if their last shower today is missed, or has yet to begin and would run cold. The last is the one that starts latest, and a missed one gives way to another with the same start.
+- One offer is the soonest start at the same length, from the current minute on. The other is the longest shorter shower at its own start, or right now for a missed one, and is left out if the full length can start then. If there's neither, the page says so.
+- One press reserves an offer, for today alone. It replaces a short shower, and a missed one stays listed.
+- On a phone, today's page shows the reader's own warning, offers and buttons without scrolling, and "Who's when" comes before the chart.

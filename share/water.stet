@@ -66,6 +66,41 @@ pub spec fn is_good_morning(tank: Tank, showers: [Shower], cutoff: Int) -> Bool 
   take_turns(showers, cutoff) and stays_hot(tank, showers, cutoff)
 }
 
+// A shower that's new, or is asked for again, answers for itself. Any other may already be short.
+pub spec fn is_new(shower: Shower, earlier: [Shower], asked: Shower?) -> Bool {
+  asked == shower or not earlier.has(shower)
+}
+
+// The morning may go from `earlier` to `showers`. Of those that have yet to begin, a new one is hot
+// throughout and overlaps nothing, and any other keeps each hot minute that it had.
+pub spec fn is_fair_change(
+  earlier_tank: Tank,
+  earlier: [Shower],
+  tank: Tank,
+  showers: [Shower],
+  asked: Shower?,
+  cutoff: Int,
+) -> Bool {
+  has_no_new_clash = every a in showers {
+    a.slot.start < cutoff or every b in showers {
+      a == b
+        or a.slot.start + a.slot.minutes <= b.slot.start
+        or b.slot.start + b.slot.minutes <= a.slot.start
+        or not (is_new(a, earlier, asked) or not earlier.has(b))
+    }
+  }
+
+  has_its_water = every shower in showers {
+    shower.slot.start < cutoff
+      or every minute in shower.slot.start..shower.slot.start + shower.slot.minutes {
+        water_at(tank, showers, minute) >= 60
+          or (not is_new(shower, earlier, asked) and water_at(earlier_tank, earlier, minute) < 60)
+      }
+  }
+
+  has_no_new_clash and has_its_water
+}
+
 // ## Working them out
 
 // The tank's level at each minute of the morning, up to and including its end.
@@ -172,7 +207,62 @@ pub fn works(tank: Tank, showers: [Shower], cutoff: Int) -> Bool {
   to_come.all(shower => forecast.cold_minutes(shower.slot) == 0)
 }
 
+// Whether a change to a morning spoils nothing. `asked` is the shower that it asks for, if any.
+pub fn is_fair(
+  earlier_tank: Tank,
+  earlier: [Shower],
+  tank: Tank,
+  showers: [Shower],
+  asked: Shower?,
+  cutoff: Int,
+) -> Bool {
+  claim result == is_fair_change(earlier_tank, earlier, tank, showers, asked, cutoff)
+
+  // Most changes leave most mornings alone.
+  if asked is none and tank == earlier_tank and showers == earlier { return true }
+
+  to_come = showers.filter(shower => shower.slot.start >= cutoff)
+  has_new_clash = to_come.any(a => showers.any(b => {
+    a.slot.overlaps(b.slot) and a != b and (asked == a or not earlier.has(a) or not earlier.has(b))
+  }))
+
+  if has_new_clash { return false }
+
+  forecast = Forecast(tank, showers)
+  short = to_come.filter(shower => forecast.cold_minutes(shower.slot) > 0)
+  if short.is_empty() { return true }
+  if short.any(shower => asked == shower or not earlier.has(shower)) { return false }
+
+  earlier_forecast = Forecast(earlier_tank, earlier)
+  short.all(shower => forecast.keeps_hot_minutes(earlier_forecast, shower.slot))
+}
+
+pub fn Forecast.keeps_hot_minutes(self, earlier: Forecast, slot: Slot) -> Bool {
+  claim result
+    == every minute in slot.start..slot.end() { @at(minute) >= 60 or earlier.at(minute) < 60 }
+
+  for minute in slot.start..slot.end() {
+    if @at(minute) < 60 and earlier.at(minute) >= 60 { return false }
+  }
+
+  true
+}
+
 // ## What follows from them
+
+// On a morning where nobody is short, a change is fair just if nobody is short after it.
+pub proof fn fair_changes_keep_a_morning_good(
+  earlier_tank: Tank,
+  earlier: [Shower],
+  tank: Tank,
+  showers: [Shower],
+  asked: Shower?,
+  cutoff: Int,
+) {
+  require is_good_morning(earlier_tank, earlier, cutoff)
+  claim is_fair_change(earlier_tank, earlier, tank, showers, asked, cutoff)
+    == is_good_morning(tank, showers, cutoff)
+}
 
 // The tank doesn't reheat during a shower.
 proof fn cold_stays_cold(tank: Tank, showers: [Shower], shower: Shower, from: Int) {

@@ -57,6 +57,34 @@ test "a shower that has begun may be short, but it empties the tank and holds th
   expect not works(test_tank, showers([slot(7, 0, 5), slot(7, 4, 1)]), 7 * 60 + 1)
 }
 
+// The first has run over, which leaves the second 6 hot minutes and the third 8, with half a minute
+// to spare.
+const short_morning = showers([slot(6, 30, 16), slot(6, 50, 8), slot(7, 15, 12)])
+
+fn may_add(wanted: Slot) -> Bool {
+  shower = Shower { owner: "new", slot: wanted }
+  is_fair(test_tank, short_morning, test_tank, short_morning + [copy shower], shower, 6 * 60 + 46)
+}
+
+test "on a short morning, a new shower has to be hot, overlap nothing and cost nobody a minute" {
+  expect may_add(slot(7, 37, 5))
+  expect not may_add(each(slot(7, 36, 5), slot(7, 5, 1), slot(6, 46, 1), slot(6, 50, 1)))
+}
+
+test "a shower that's short may stay, but can't be asked for again" {
+  (morning, cutoff) = (short_morning, 6 * 60 + 46)
+  expect is_fair(test_tank, morning, test_tank, morning.reversed(), none, cutoff)
+  expect not is_fair(test_tank, morning, test_tank, morning, morning[1], cutoff)
+}
+
+test "only whole minutes count as lost" {
+  earlier = showers([slot(6, 0, 20), slot(6, 37, 12)])
+  for (recovery, is_allowed) in [(31, true), (29, true), (28, false)] {
+    tank = Tank { capacity: 20, recovery }
+    expect is_fair(test_tank, earlier, tank, earlier, none, 6 * 60 + 30) == is_allowed
+  }
+}
+
 type Gap = Int where 0 <= it <= 30
 
 // This goes a shower at a time, as someone would on paper.

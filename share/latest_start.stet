@@ -2,7 +2,7 @@
 import time { Date }
 import ./days { Day, LocalNow }
 import ./routine { Change, Dates, Days }
-import ./schedule { Schedule, other_skips_change_nothing }
+import ./schedule { Asked, Schedule, other_skips_change_nothing }
 import ./tank { morning_end, morning_start }
 import ./water { Length, Slot }
 
@@ -129,8 +129,11 @@ fn Wish.skips_needed(self, slot: Slot, schedule: Schedule, now: LocalNow) -> Dat
   }
 
   // Most starts fail here, which is far quicker than trying every date.
-  proposed = schedule.after(@owner, Change { days: @days, slot }, now)
-  if @days.any(day => day is :weekly(_) and not proposed.works_on(day, now)) { return none }
+  whole = Change { days: @days, slot }
+  (proposed, asked) = (schedule.after(@owner, whole, now), Asked(@owner, whole))
+  if @days.any(day => day is :weekly(_) and not proposed.spares_on(schedule, asked, day, now)) {
+    return none
+  }
 
   open: Dates = now.first_morning().through(now.last_morning())
   change = schedule.change_for(@owner, @days, slot, open, now)

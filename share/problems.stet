@@ -1,7 +1,7 @@
-// Explains why a morning doesn't work. `Schedule.refusal` is what decides.
+// Explains why a change doesn't work. `Schedule.refusal` is what decides.
 import time { Date }
 import ./days { Day, LocalNow, Weekday, open_mornings }
-import ./schedule { Refusal, Schedule }
+import ./schedule { Asked, Refusal, Schedule }
 import ./water { Chill, Shower }
 import ./wording
 
@@ -21,20 +21,23 @@ pub fn in_order(showers: [Shower]) -> List<Shower> {
   showers.sorted_by(shower => shower.slot.start)
 }
 
-// The days that don't work, with weekdays first. A date is left out if nobody has a
-// plan for it, since its weekday speaks for it.
-pub fn spoiled_days(schedule: Schedule, now: LocalNow) -> List<Day> {
+// What a schedule is, and what a change would make of it.
+pub data Proposal { earlier: Schedule, later: Schedule, asked: Asked = Asked {} }
+
+// The days that it would spoil, with weekdays first. A date is left out if its weekday speaks for
+// it.
+pub fn Proposal.spoiled_days(self, now: LocalNow) -> List<Day> {
   claim every weekday: Weekday {
-    result.has(:weekly(weekday)) == not schedule.works_on(:weekly(weekday), now)
+    result.has(:weekly(weekday)) == not @later.is_fair_on(@earlier, @asked, :weekly(weekday), now)
   }
 
   claim every date: Date {
     result.has(:date(date))
-      == (schedule.planned_dates(now.first_morning()).has(date)
-        and not schedule.works_on(:date(date), now))
+      == (@later.dates_to_check(@earlier, @asked, now.first_morning()).has(date)
+        and not @later.is_fair_on(@earlier, @asked, :date(date), now))
   }
 
-  planned = schedule.planned_dates(now.first_morning())
+  planned = @later.dates_to_check(@earlier, @asked, now.first_morning())
   var dates = List<Date>()
   for date in planned {
     invariant every other: Date {
@@ -46,28 +49,26 @@ pub fn spoiled_days(schedule: Schedule, now: LocalNow) -> List<Day> {
 
   days = Weekday.all.map(it => Day.weekly(it)) + dates.sorted().map(it => Day.date(it))
   prove every date: Date { days.has(:date(date)) == planned.has(date) }
-  days.filter(day => not schedule.works_on(day, now))
+  days.filter(day => not @later.spares_on(@earlier, @asked, day, now))
 }
 
-// A sentence for each shower that would be spoiled on this day.
-pub fn on_day(schedule: Schedule, day: Day, now: LocalNow, people: People) -> List<Text> {
-  (showers, cutoff) = (in_order(schedule.showers_on(day)), now.cutoff_on(day))
-  clashes = showers.filter(shower => is_in_my_way(shower, showers, cutoff, people.me))
+// A sentence for each shower that it would spoil on this day.
+pub fn Proposal.on_day(self, day: Day, now: LocalNow, people: People) -> List<Text> {
+  (showers, cutoff) = (in_order(@later.showers_on(day)), now.cutoff_on(day))
+  asked = @asked.on(day)
 
-  // There's no telling what the tank would do with two people in the shower.
-  if not clashes.is_empty() { return clashes.map(shower => describe_clash(shower, people)) }
+  // Two people can't be in the shower, so there's no use in saying what the tank would do.
+  if asked is some(mine) and showers.has(mine) {
+    clashes = showers.filter(shower => shower != mine and shower.slot.overlaps(mine.slot))
+    if not clashes.is_empty() { return clashes.map(shower => describe_clash(shower, people)) }
+  }
 
-  water.chills(schedule.tank, showers, cutoff).map(chill => describe_cold(chill, people))
-}
-
-// One of the reader's own showers is in their way if it began before the one that they're asking
-// for.
-fn is_in_my_way(shower: Shower, showers: [Shower], cutoff: Int, me: Str) -> Bool {
-  showers.any(mine => {
-    mine.owner == me
-      and mine.slot.overlaps(shower.slot)
-      and max(mine.slot.start, shower.slot.start) >= cutoff
-      and (shower.owner != me or shower.slot.start < mine.slot.start)
+  already = water.chills(@earlier.tank, @earlier.showers_on(day), cutoff)
+  water.chills(@later.tank, showers, cutoff).filter_map(chill => {
+    was = already.first_where(it => it.shower == chill.shower and asked != it.shower)
+      else return describe_cold(chill, people)
+    if chill.from >= was.from { return none }
+    "{describe_cold(chill, people)} That's {wording.minutes(was.from - chill.from)} sooner."
   })
 }
 
@@ -87,19 +88,18 @@ fn describe_cold(chill: Chill, people: People) -> Text {
   "{who} would run cold at {wording.clock(chill.from)}, with {wording.minutes(chill.minutes)} to go."
 }
 
-// Says what goes wrong on the first day that doesn't work.
-pub fn summary(schedule: Schedule, now: LocalNow, people: People) -> Text {
-  days = spoiled_days(schedule, now)
-  day = days.first() else panic("this is only asked of a schedule that doesn't work")
-  "{wording.day(day)}: {on_day(schedule, day, now, people).join(" ")}"
+// Says what goes wrong on the first day that it spoils.
+pub fn Proposal.summary(self, now: LocalNow, people: People) -> Text {
+  days = @spoiled_days(now)
+  day = days.first() else panic("this is only asked of a change that spoils a shower")
+  "{wording.day(day)}: {@on_day(day, now, people).join(" ")}"
 }
 
-// `proposed` is what the schedule would have become.
-pub fn explain(refusal: Refusal, proposed: Schedule, now: LocalNow, people: People) -> Text {
+pub fn Proposal.explain(self, refusal: Refusal, now: LocalNow, people: People) -> Text {
   match refusal {
     :no_days => "Choose at least one day."
     :has_passed(date) => "That time has already passed on {wording.day(:date(date))}."
     :too_far_ahead(_) => "You can only plan by date for the next {open_mornings} mornings."
-    :spoils_a_shower => summary(proposed, now, people)
+    :spoils_a_shower => @summary(now, people)
   }
 }

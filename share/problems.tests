@@ -37,5 +37,6 @@ test "each warning's name, time and count agree with sums done by hand" (
     minute = start + minutes
   }
 
-  expect on_day(schedule, :weekly(:monday), monday_at(4, 0), people) == warnings
+  proposal = Proposal { earlier: planned([]), later: schedule }
+  expect proposal.on_day(:weekly(:monday), monday_at(4, 0), people) == warnings
 }

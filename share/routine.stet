@@ -119,22 +119,6 @@ pub spec fn Routine.has_all_begun(self, now: LocalNow) -> Bool {
   }
 }
 
-// Whether each of its showers from `first` on, however far ahead, is also in `other`.
-pub fn Routine.is_within(self, other: Routine, first: Date) -> Bool {
-  claim result == every day: Day { day.is_before(first) or @is_within_on(other, day) }
-
-  Weekday.all.all(weekday => @is_within_on(other, :weekly(weekday)))
-    and @dated.all((date, _) => date < first or @is_within_on(other, :date(date)))
-    and other.dated.all((date, _) => date < first or @is_within_on(other, :date(date)))
-}
-
-fn Routine.is_within_on(self, other: Routine, day: Day) -> Bool {
-  claim result == every slot in @slots_on(day) { other.slots_on(day).has(slot) }
-
-  others = other.slots_on(day)
-  @slots_on(day).all(slot => others.has(slot))
-}
-
 // What someone who makes this change expects to have on `day`.
 pub spec fn Routine.expected(self, change: Change, now: LocalNow, day: Day) -> [Slot] {
   wanted = listed(change.slot)

@@ -4,7 +4,7 @@ import time { Date }
 import ./days { Day, LocalNow, Weekday, weekday_of }
 import ./routine { Change, Dates, Days, Routine }
 import ./tank { Tank }
-import ./water { Shower, Slot, is_good_morning }
+import ./water { Shower, Slot, is_fair_change, is_good_morning }
 
 // `routines` is by account id. Someone who has moved out keeps one if their shower had begun.
 pub data Schedule { tank: Tank, routines: Map<Text, Routine> = Map() }
@@ -90,7 +90,7 @@ pub fn Schedule.works_on(self, day: Day, now: LocalNow) -> Bool {
   claim result == @is_good_on(day, now)
 
   (showers, cutoff) = (@showers_on(day), now.cutoff_on(day))
-  proof water.same_showers(@tank, showers, @reserved(day), cutoff)
+  proof water.same_showers(@tank, showers, @reserved(day))
   water.works(@tank, showers, cutoff)
 }
 
@@ -108,7 +108,7 @@ pub fn Schedule.works_from(self, now: LocalNow) -> Bool {
 
   prove every date: Date { @is_good_on(:date(date), now) } by {
     if date < first {
-      begun_showers_spoil_nothing(self, date, now)
+      begun_showers_spoil_nothing(self, self, Asked {}, date, now)
     } else if not @planned_dates(first).has(date) {
       unplanned_date_is_good(self, date, now)
     }
@@ -129,6 +129,115 @@ proof fn unplanned_date_is_good(schedule: Schedule, date: Date, now: LocalNow) {
     schedule.reserved(usual),
     now.cutoff_on(:date(date)),
   )
+}
+
+// ## Changes
+
+// The shower that a change asks for on `days`. A cancellation or a new tank asks for none.
+pub data Asked { shower: Shower? = none, days: Days = [] }
+
+pub fn Asked.new(owner: Str, change: Change) -> Asked {
+  Asked { shower: change.slot.map(slot => Shower { owner, slot }), days: change.days }
+}
+
+pub fn Asked.on(self, day: Day) -> Shower? {
+  is_named = @days.has(day) or (day is :date(date) and @days.has(:weekly(weekday_of(date))))
+  if is_named { @shower } else { none }
+}
+
+// In going from `earlier` to this schedule, no shower on this day is spoiled or loses a hot minute.
+pub spec fn Schedule.is_fair_on(
+  self,
+  earlier: Schedule,
+  asked: Asked,
+  day: Day,
+  now: LocalNow,
+) -> Bool {
+  opaque
+
+  is_fair_change(
+    earlier.tank,
+    earlier.reserved(day),
+    @tank,
+    @reserved(day),
+    asked.on(day),
+    now.cutoff_on(day),
+  )
+}
+
+// That goes for every day, however far ahead it is.
+pub spec fn Schedule.is_fair_from(self, earlier: Schedule, asked: Asked, now: LocalNow) -> Bool {
+  opaque
+
+  every day: Day { @is_fair_on(earlier, asked, day, now) }
+}
+
+pub fn Schedule.spares_on(self, earlier: Schedule, asked: Asked, day: Day, now: LocalNow) -> Bool {
+  claim result == @is_fair_on(earlier, asked, day, now)
+
+  (earlier_showers, showers) = (earlier.showers_on(day), @showers_on(day))
+  proof water.same_showers(earlier.tank, earlier_showers, earlier.reserved(day))
+  proof water.same_showers(@tank, showers, @reserved(day))
+  water.is_fair(earlier.tank, earlier_showers, @tank, showers, asked.on(day), now.cutoff_on(day))
+}
+
+// The dates from `first` on that a change may treat otherwise than their weekdays.
+pub fn Schedule.dates_to_check(self, earlier: Schedule, asked: Asked, first: Date) -> Set<Date> {
+  claim every date: Date {
+    result.has(date)
+      == (@planned_dates(first).has(date)
+        or earlier.planned_dates(first).has(date)
+        or (date >= first and asked.days.has(:date(date))))
+  }
+
+  var dates = @planned_dates(first)
+  for date in earlier.planned_dates(first) { dates.add(date) }
+  for day in asked.days {
+    if day is :date(date) and date >= first { dates.add(date) }
+  }
+
+  dates
+}
+
+pub fn Schedule.spares_all(self, earlier: Schedule, asked: Asked, now: LocalNow) -> Bool {
+  claim result == @is_fair_from(earlier, asked, now)
+
+  if not Weekday.all.all(it => @spares_on(earlier, asked, :weekly(it), now)) { return false }
+  prove every weekday: Weekday { @is_fair_on(earlier, asked, :weekly(weekday), now) }
+
+  first = now.first_morning()
+  dates = @dates_to_check(earlier, asked, first)
+  for date in dates {
+    if not @spares_on(earlier, asked, :date(date), now) { return false }
+  }
+
+  prove every date: Date { @is_fair_on(earlier, asked, :date(date), now) } by {
+    if date < first {
+      begun_showers_spoil_nothing(self, earlier, asked, date, now)
+    } else if not dates.has(date) {
+      unplanned_date_is_fair(self, earlier, asked, date, now)
+    }
+  }
+
+  true
+}
+
+proof fn unplanned_date_is_fair(
+  later: Schedule,
+  earlier: Schedule,
+  asked: Asked,
+  date: Date,
+  now: LocalNow,
+) {
+  require every _, routine in later.routines { not routine.dated.has(date) }
+  require every _, routine in earlier.routines { not routine.dated.has(date) }
+  require not asked.days.has(:date(date))
+  require later.is_fair_on(earlier, asked, :weekly(weekday_of(date)), now)
+  claim later.is_fair_on(earlier, asked, :date(date), now)
+
+  usual = Day.weekly(weekday_of(date))
+  water.same_showers(later.tank, later.reserved(:date(date)), later.reserved(usual))
+  water.same_showers(earlier.tank, earlier.reserved(:date(date)), earlier.reserved(usual))
 }
 
 // The day's showers if `owner` got what they expect of this change.
@@ -158,7 +267,14 @@ pub spec fn Schedule.is_spoiled_by(
 ) -> Bool {
   opaque
 
-  not is_good_morning(@tank, @expected(owner, change, day, now), now.cutoff_on(day))
+  not is_fair_change(
+    @tank,
+    @reserved(day),
+    @tank,
+    @expected(owner, change, day, now),
+    Asked(owner, change).on(day),
+    now.cutoff_on(day),
+  )
 }
 
 // Whether a day is spoiled doesn't depend on which other dates a change skips.
@@ -179,7 +295,6 @@ pub proof fn other_skips_change_nothing(
     schedule.tank,
     schedule.expected(owner, change, day, now),
     schedule.expected(owner, other, day, now),
-    now.cutoff_on(day),
   )
 }
 
@@ -193,7 +308,8 @@ pub fn Schedule.after(self, owner: Str, change: Change, now: LocalNow) -> Schedu
   claim result.routine_of(owner)
     .keeps_dates_own_showers(@routine_of(owner), change, now.first_morning())
   claim every day: Day {
-    result.is_good_on(day, now) != @is_spoiled_by(owner, change, day, now)
+    result.is_fair_on(self, Asked(owner, change), day, now)
+      != @is_spoiled_by(owner, change, day, now)
   }
 
   claim if is_open(change, now) { result.has_same_past(self, now.first_morning(), now) }
@@ -206,15 +322,10 @@ pub fn Schedule.after(self, owner: Str, change: Change, now: LocalNow) -> Schedu
   var next = copy self
   next.routines.get_or_insert(owner, Routine {}).apply(change, now)
   prove every day: Day {
-    next.is_good_on(day, now) != @is_spoiled_by(owner, change, day, now)
+    next.is_fair_on(self, Asked(owner, change), day, now) != @is_spoiled_by(owner, change, day, now)
   } by {
     if not day.is_before(now.first_morning()) {
-      water.same_showers(
-        @tank,
-        next.reserved(day),
-        @expected(owner, change, day, now),
-        now.cutoff_on(day),
-      )
+      water.same_showers(@tank, next.reserved(day), @expected(owner, change, day, now))
     }
   }
 
@@ -240,7 +351,9 @@ pub fn Schedule.change_for(
   whole = Change { days, slot }
   if may_skip.is_empty() { return whole }
   proposed = @after(owner, whole, now)
-  Change { days, slot, skipped: may_skip.filter(date => not proposed.works_on(:date(date), now)) }
+  asked = Asked(owner, whole)
+  skipped = may_skip.filter(date => not proposed.spares_on(self, asked, :date(date), now))
+  Change { days, slot, skipped }
 }
 
 // Everyone has just the same showers that have begun on this morning as they do in `earlier`.
@@ -264,42 +377,61 @@ pub spec fn Schedule.only_frees(self, earlier: Schedule, first: Date) -> Bool {
   }
 }
 
-pub fn Schedule.is_within(self, earlier: Schedule, first: Date) -> Bool {
-  claim result == @only_frees(earlier, first)
+// Freeing showers costs nobody a hot minute, whatever state the mornings are in.
+pub proof fn freeing_spoils_nothing(earlier: Schedule, later: Schedule, now: LocalNow) {
+  require later.only_frees(earlier, now.first_morning())
+  claim later.is_fair_from(earlier, Asked {}, now)
 
-  // Each slot in a routine is a shower of its owner's.
-  prove every owner, routine in @routines {
-    every day: Day {
-      every slot in routine.slots_on(day) { @has_shower(day, Shower { owner, slot }) }
+  prove every day: Day { later.is_fair_on(earlier, Asked {}, day, now) } by {
+    if not day.is_before(now.first_morning()) {
+      water.fewer_is_fair(
+        earlier.tank,
+        later.reserved(day),
+        earlier.reserved(day),
+        now.cutoff_on(day),
+      )
     }
   }
-
-  @tank == earlier.tank
-    and @routines.all((id, routine) => routine.is_within(earlier.routine_of(id), first))
-}
-
-// Freeing showers never spoils a morning, whatever state the other mornings are in.
-pub proof fn freeing_spoils_nothing(
-  earlier: Schedule,
-  later: Schedule,
-  first: Date,
-  day: Day,
-  now: LocalNow,
-) {
-  require later.only_frees(earlier, first) and not day.is_before(first)
-  require earlier.is_good_on(day, now)
-  claim later.is_good_on(day, now)
-
-  water.fewer_is_good(earlier.tank, later.reserved(day), earlier.reserved(day), now.cutoff_on(day))
 }
 
 // Whatever the tank, a day is only bad if it has a shower that its owner could still change.
-pub proof fn begun_showers_spoil_nothing(schedule: Schedule, date: Date, now: LocalNow) {
+pub proof fn begun_showers_spoil_nothing(
+  schedule: Schedule,
+  earlier: Schedule,
+  asked: Asked,
+  date: Date,
+  now: LocalNow,
+) {
   require every _, routine in schedule.routines {
     every slot in routine.slots_on(:date(date)) { now.has_passed(date, slot.start) }
   }
 
   claim schedule.is_good_on(:date(date), now)
+  claim schedule.is_fair_on(earlier, asked, :date(date), now)
+}
+
+// While nobody is short, a change is fair just if nobody is short after it.
+pub proof fn fair_changes_keep_everyone_warm(
+  earlier: Schedule,
+  later: Schedule,
+  asked: Asked,
+  now: LocalNow,
+) {
+  require earlier.is_good_from(now)
+  claim later.is_fair_from(earlier, asked, now) == later.is_good_from(now)
+
+  prove every day: Day {
+    later.is_fair_on(earlier, asked, day, now) == later.is_good_on(day, now)
+  } by {
+    water.fair_changes_keep_a_morning_good(
+      earlier.tank,
+      earlier.reserved(day),
+      later.tank,
+      later.reserved(day),
+      asked.on(day),
+      now.cutoff_on(day),
+    )
+  }
 }
 
 // Frees the showers of everyone but `roommates`, apart from any that have begun this morning.
@@ -347,7 +479,8 @@ pub fn Schedule.refusal(self, owner: Str, change: Change, now: LocalNow) -> Refu
   // The rule would also be kept by refusing everything, so this says exactly what's accepted.
   claim (result is none)
     == (is_open(change, now)
-      and (change.slot is none or @after(owner, change, now).is_good_from(now)))
+      and (change.slot is none
+        or @after(owner, change, now).is_fair_from(self, Asked(owner, change), now)))
 
   claim (result is none) == @accepts(owner, change, now)
 
@@ -356,7 +489,8 @@ pub fn Schedule.refusal(self, owner: Str, change: Change, now: LocalNow) -> Refu
 
   if calendar_refusal(change, now) is some(refusal) { return refusal }
   if change.slot is none { return none }
-  if @after(owner, change, now).works_from(now) { none } else { :spoils_a_shower }
+  proposed = @after(owner, change, now)
+  if proposed.spares_all(self, Asked(owner, change), now) { none } else { :spoils_a_shower }
 }
 
 pub spec fn Schedule.accepts(self, owner: Str, change: Change, now: LocalNow) -> Bool {

@@ -58,6 +58,26 @@ test "dates are open from this minute until four weeks ahead" {
   expect schedule.refusal("ann", Change { days: [], slot: none }, now) == :no_days
 }
 
+// Bo's weekly shower is 2 minutes short today alone, since Ann's has run over.
+fn short_today() -> Schedule {
+  planned([("bo", weekly(:monday, slot(6, 50, 8)))]).after("ann", once(1, slot(6, 30, 16)), dawn)
+}
+
+test "a shower that's short can't be asked for again, by its date or by its weekday" {
+  (now, same) = (monday_at(6, 46), slot(6, 50, 8))
+  expect short_today().refusal("bo", each(once(1, same), weekly(:monday, same)), now)
+    == :spoils_a_shower
+  expect short_today().refusal("bo", each(once(8, same), weekly(:tuesday, same)), now) is none
+}
+
+test "a short morning is only skipped by a shower that would spoil it" {
+  for (start, is_skipped) in [(slot(8, 0, 5), false), (slot(6, 47, 1), true)] {
+    change = short_today().change_for("cy", [:weekly(:monday)], start, [march(1)], monday_at(6, 46))
+    expect change.skipped.has(march(1)) == is_skipped
+      and short_today().refusal("cy", change, monday_at(6, 46)) is none
+  }
+}
+
 // These are drawn close together, so that they often get in each other's way.
 type Owner = ann | bo | cy
 type Near = Int where 0 <= it <= 8

@@ -288,19 +288,31 @@ pub proof fn fewer_is_good(tank: Tank, fewer: [Shower], showers: [Shower], cutof
   }
 }
 
-// The order that they're listed in makes no difference.
-pub proof fn same_showers(tank: Tank, some_order: [Shower], other_order: [Shower], cutoff: Int) {
-  require every shower: Shower { some_order.has(shower) == other_order.has(shower) }
-  claim is_good_morning(tank, some_order, cutoff) == is_good_morning(tank, other_order, cutoff)
+// Nor does it take a hot minute from any of them.
+pub proof fn fewer_is_fair(tank: Tank, fewer: [Shower], showers: [Shower], cutoff: Int) {
+  require every shower in fewer { showers.has(shower) }
+  claim is_fair_change(tank, showers, tank, fewer, none, cutoff)
 
-  // Each list has only showers that are in the other.
-  if is_good_morning(tank, some_order, cutoff) {
-    fewer_is_good(tank, other_order, some_order, cutoff)
+  prove every minute in morning_start..morning_end {
+    water_at(tank, fewer, minute) >= water_at(tank, showers, minute)
+  } by {
+    fewer_leaves_more(tank, fewer, showers, minute)
+  }
+}
+
+// The order that they're listed in makes no difference.
+pub proof fn same_showers(tank: Tank, some_order: [Shower], other_order: [Shower]) {
+  require every shower: Shower { some_order.has(shower) == other_order.has(shower) }
+  claim every minute in morning_start..morning_end {
+    water_at(tank, some_order, minute) == water_at(tank, other_order, minute)
   }
 
-  // The same goes the other way around.
-  if is_good_morning(tank, other_order, cutoff) {
-    fewer_is_good(tank, some_order, other_order, cutoff)
+  // Each list has only showers that are in the other.
+  prove every minute in morning_start..morning_end {
+    water_at(tank, some_order, minute) == water_at(tank, other_order, minute)
+  } by {
+    fewer_leaves_more(tank, some_order, other_order, minute)
+    fewer_leaves_more(tank, other_order, some_order, minute)
   }
 }
 

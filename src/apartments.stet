@@ -4,8 +4,8 @@ import text_search
 import tzdata
 import server/backend { Tx, User }
 import server/private_rows { Private }
-import ../share/problems { People, Roommate }
-import ../share/schedule { Schedule }
+import ../share/problems { People, Proposal, Roommate }
+import ../share/schedule { Asked, Schedule }
 import ../share/tank { Tank }
 import ./access { Home }
 import ./account
@@ -85,10 +85,14 @@ export mutation update(edit db: State, edit tx: Tx, details: Edit<Details>) -> D
   entered
 }
 
-// A smaller or slower tank is refused if it would leave a shower short that has yet to begin.
+// A smaller or slower tank is refused if it would take a hot minute from a shower that has yet to
+// begin.
 fn with_details(apartment: Apartment, details: Details, at: Moment, readers: People) -> Apartment {
-  claim succeeds
-    == Schedule { ..apartment.schedule, tank: details.tank }.is_good_from(apartment.local_now(at))
+  claim succeeds == Schedule { ..apartment.schedule, tank: details.tank }.is_fair_from(
+    apartment.schedule,
+    Asked {},
+    apartment.local_now(at),
+  )
   claim if succeeds {
     result.schedule.tank == details.tank and result.name == details.name
   }
@@ -103,7 +107,11 @@ fn with_details(apartment: Apartment, details: Details, at: Moment, readers: Peo
   Details { name, tank } = details
   now = apartment.local_now(at)
   schedule = Schedule { ..copy apartment.schedule, tank }
-  if not schedule.works_from(now) { fail calls.invalid(problems.summary(schedule, now, readers)) }
+  if not schedule.spares_all(apartment.schedule, Asked {}, now) {
+    fail calls.invalid(
+      Proposal { earlier: copy apartment.schedule, later: schedule }.summary(now, readers)
+    )
+  }
 
   Apartment { ..copy apartment, name, schedule }
 }

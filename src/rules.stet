@@ -1,5 +1,6 @@
 // What any change to an apartment has to keep to. `State.rules` applies these, so no mutation can
 // skip one. In each, `user` is the id of whoever makes the change.
+import ../share/schedule { Asked }
 import ./state { Apartment }
 
 // What `Home.save` asks of an edit.
@@ -12,19 +13,12 @@ pub spec fn allow(before: Apartment, after: Apartment, user: Str, now: Moment) -
     and respects_keeper(before, after, user)
 }
 
-// If the clock is set back, a morning that was over may count again and not work. That mustn't
-// stop people from canceling, or moving in or out, so a change that adds no shower and keeps the
-// tank is allowed.
-pub fn keeps_showers_hot(before: Apartment?, after: Apartment, now: Moment) -> Bool {
-  claim result
-    == ((before is some(earlier)
-        and after.schedule.only_frees(earlier.schedule, after.local_now(now).first_morning()))
-      or after.schedule.is_good_from(after.local_now(now)))
+// A shower that's added is hot and overlaps nothing, and no other that has yet to begin loses a hot
+// minute.
+pub fn keeps_showers_hot(before: Apartment, after: Apartment, now: Moment) -> Bool {
+  claim result == after.schedule.is_fair_from(before.schedule, Asked {}, before.local_now(now))
 
-  local = after.local_now(now)
-  after.schedule.works_from(local)
-    or (before is some(earlier)
-      and after.schedule.is_within(earlier.schedule, local.first_morning()))
+  after.schedule.spares_all(before.schedule, Asked {}, before.local_now(now))
 }
 
 pub fn leaves_others_showers(before: Apartment, after: Apartment, user: Str) -> Bool {

@@ -1,8 +1,9 @@
 // Reserving and canceling. None of these takes an owner, since it's always the caller.
 import calls { Seen }
 import server/backend { Tx }
-import ../share/problems { People }
+import ../share/problems { People, Proposal }
 import ../share/routine { Booking, Change, Dates, Days }
+import ../share/schedule { Asked }
 import ../share/water { Slot }
 import ./access { Home }
 import ./apartments
@@ -67,7 +68,13 @@ fn changed(
   now = apartment.local_now(at)
   proposed = apartment.schedule.after(owner, change, now)
   if apartment.schedule.refusal(owner, change, now) is some(refusal) {
-    fail calls.invalid(problems.explain(refusal, proposed, now, people))
+    proposal = Proposal {
+      earlier: copy apartment.schedule,
+      later: proposed,
+      asked: Asked(owner, change),
+    }
+
+    fail calls.invalid(proposal.explain(refusal, now, people))
   }
 
   Apartment { ..copy apartment, schedule: proposed }

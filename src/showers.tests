@@ -222,7 +222,7 @@ test "a shower outlasts a crash, and the same request isn't refused when it's se
   })
 }
 
-test "a morning that's bad after the clock is set back holds up reserving, but not canceling" {
+test "a morning that's bad after the clock is set back holds up nothing else" with test_tabs {
   play(() => {
     ann = keeper("ann")
     ann.send(reserving([on_march(1)], slot(11, 30, 20)))
@@ -232,8 +232,17 @@ test "a morning that's bad after the clock is set back holds up reserving, but n
     smaller = Details { ..was, tank: Tank { capacity: 10, recovery: 30 } }
     _ = ann.send(Server.apartments.update(Edit.of(was, smaller)))
     move_clock(-1h)
-    expect refusal_of(ann, reserving([on_march(3)], slot(7, 0, 5)))
+    short = slot(11, 30, 20)
+    again = Server.showers.reserve([on_march(1)], short, [], seen([on_march(1)], short))
+    expect refusal_of(ann, again)
       == "Mon, Mar 1: You would run cold at 11:40, with 10 minutes to go."
+    expect refusal_of(moved_in("bo", ann), reserving([on_march(1)], slot(11, 28, 2)))
+      == "Mon, Mar 1: ann would run cold at 11:38, with 12 minutes to go. That's 2 minutes sooner."
+
+    tab = ann.open_tab("/reserve?date=2027-03-03")
+    expect tab.is_visible("This shower stays hot, and nobody loses a hot minute.")
+    tab.click("Reserve")
+    expect lineup(ann, on_march(3)) == ["ann 7:00–7:10"]
     ann.send(Server.showers.cancel([on_march(2)], seen([on_march(2)], slot(7, 0, 10))))
     expect lineup(ann, on_march(2)).is_empty()
   })

@@ -88,11 +88,11 @@ pub State is saved_state.Stored {
     only_own_name = names.all_changes(before.names, (member_id, _, _) => member_id == user)
     tx.guard_rule("nobody can set someone else's name", only_own_name)
 
-    stays_hot = all_changes(before, after, (was, saved) => {
-      rules.keeps_showers_hot(was, saved else return true, now)
-    })
-
-    kept_stays_hot = tx.keeps_rule("no shower to come overlaps another or runs cold", stays_hot)
+    stays_hot = all_edits(before, after, (was, saved) => rules.keeps_showers_hot(was, saved, now))
+    kept_stays_hot = tx.keeps_rule(
+      "no new shower overlaps another or runs cold, and no other loses a hot minute",
+      stays_hot,
+    )
     proved require kept_stays_hot
 
     only_own_showers =

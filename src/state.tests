@@ -69,13 +69,16 @@ test "a tank may be too small for a shower that has begun, but not for the one a
   }
 }
 
-test "a schedule that already has a bad morning can lose showers, but can't be made worse" {
+test "a schedule that already has a bad morning can still change, but can't be made worse" {
   var bad = loft_after("bo", once(8, slot(7, 10, 20)))
   bad.schedule = bad.schedule.after("cy", weekly(:tuesday, slot(7, 0, 21)), monday_at(4, 0))
   bad.schedule = bad.schedule.after("cy", once(9, none), monday_at(4, 0))
   for (user, change, is_allowed) in [
     ("bo", weekly(:monday, none), true),
     ("bo", once(15, none), true),
+    ("cy", once(10, slot(7, 0, 20)), true),
+    ("cy", once(8, slot(8, 0, 5)), true),
+    ("cy", once(8, slot(6, 59, 1)), false),
     ("cy", once(10, slot(7, 0, 21)), false),
     ("cy", once(15, slot(7, 5, 1)), false),
     ("cy", once(9, slot(7, 0, 21)), false),

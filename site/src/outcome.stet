@@ -3,9 +3,9 @@
 import locale
 import time { Date }
 import ../../share/days { Day, LocalNow }
-import ../../share/problems { People }
+import ../../share/problems { People, Proposal }
 import ../../share/routine { Booking, Change, Dates, Days }
-import ../../share/schedule { Refusal, Schedule }
+import ../../share/schedule { Asked, Refusal }
 import ../../share/water { Slot }
 import ../../share/wording
 import ../../src/apartments { Household }
@@ -15,7 +15,7 @@ pub data Outcome {
   change: Change,
   people: People,
   now: LocalNow,
-  proposed: Schedule,
+  proposal: Proposal,
   refusal: Refusal?,
   spoiled: List<Day>,
   replacing: List<Booking>,  // the reader's showers on those days
@@ -31,13 +31,14 @@ pub fn Outcome.new(
 ) -> Outcome {
   (schedule, me) = (household.schedule, household.people.me)
   change = schedule.change_for(me, days, slot, may_skip, now)
-  proposed = if slot is none { schedule } else { schedule.after(me, change, now) }
-  spoiled = problems.spoiled_days(proposed, now)
+  later = if slot is none { schedule } else { schedule.after(me, change, now) }
+  proposal = Proposal { earlier: schedule, later, asked: Asked(me, change) }
+  spoiled = proposal.spoiled_days(now)
   Outcome {
     change,
     people: household.people,
     now,
-    proposed,
+    proposal,
     refusal: schedule.refusal(me, change, now),
     spoiled,
     replacing: schedule.routine_of(me).replaced_by(change, now),
@@ -67,7 +68,7 @@ pub fn Outcome.can_save(self) -> Bool { @change.slot is not none and @refusal is
 
 // The dates that a weekly shower wouldn't reach.
 pub fn Outcome.left_out(self) -> List<Date> {
-  @proposed.routine_of(@people.me).left_out_of(@change, @now.first_morning())
+  @proposal.later.routine_of(@people.me).left_out_of(@change, @now.first_morning())
 }
 
 pub fn Outcome.left_out_unskipped(self) -> List<Date> {
@@ -81,7 +82,7 @@ pub view OutcomeChart(outcome: Outcome) {
     <p class="empty">"Choose your days to see what your shower would do to the tank."</p>
   } else {
     <Preview
-      schedule={outcome.proposed}
+      schedule={outcome.proposal.later}
       days={@days}
       spoiled={outcome.spoiled}
       now={outcome.now}
@@ -93,7 +94,11 @@ pub view OutcomeChart(outcome: Outcome) {
 pub view OutcomeVerdict(outcome: Outcome, edit may_skip: Dates) {
   match outcome.refusal {
     none => <Verdict is_good={true}>
-      <p><b>"Everyone stays warm."</b></p>
+      if outcome.proposal.later.works_from(outcome.now) {
+        <p><b>"Everyone stays warm."</b></p>
+      } else {
+        <p><b>"This shower stays hot, and nobody loses a hot minute."</b></p>
+      }
       if not outcome.replacing.is_empty() { <p>{describe_replacing(outcome.replacing)}</p> }
 
       // The dates that are skipped have a box below.
@@ -105,14 +110,14 @@ pub view OutcomeVerdict(outcome: Outcome, edit may_skip: Dates) {
     some(:no_days) => {}
     some(:spoils_a_shower) => <Verdict is_good={false}>
       <Problems
-        schedule={outcome.proposed}
+        proposal={outcome.proposal}
         spoiled={outcome.spoiled}
         now={outcome.now}
         people={outcome.people}
       />
     </Verdict>
     some(refusal) => <p class="alert" role="status">
-      {problems.explain(refusal, outcome.proposed, outcome.now, outcome.people)}
+      {outcome.proposal.explain(refusal, outcome.now, outcome.people)}
     </p>
   }
 

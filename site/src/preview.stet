@@ -3,7 +3,7 @@ import icons { Icon }
 import locale
 import widgets/tabs
 import ../../share/days { Day, LocalNow }
-import ../../share/problems { People }
+import ../../share/problems { People, Proposal }
 import ../../share/schedule { Schedule }
 import ../../share/wording
 import ./tank_chart { TankChart }
@@ -48,24 +48,23 @@ pub view Preview(
 }
 
 // Says what would go wrong, with the days that share a problem put together.
-pub view Problems(schedule: Schedule, spoiled: List<Day>, now: LocalNow, people: People) {
+pub view Problems(proposal: Proposal, spoiled: List<Day>, now: LocalNow, people: People) {
   <ul class="problems">
-    for problem, days in by_problem(schedule, spoiled, now, people) {
+    for problem, days in by_problem(proposal, spoiled, now, people) {
       <li><b>"{locale.list(days)}: "</b>{problem}</li>
     }
   </ul>
 }
 
 fn by_problem(
-  schedule: Schedule,
+  proposal: Proposal,
   spoiled: [Day],
   now: LocalNow,
   people: People,
 ) -> Map<Text, List<Text>> {
   var groups = Map<Text, List<Text>>()
   for day in spoiled {
-    groups.get_or_insert(problems.on_day(schedule, day, now, people).join(" "), [])
-      .push(wording.day(day))
+    groups.get_or_insert(proposal.on_day(day, now, people).join(" "), []).push(wording.day(day))
   }
 
   groups

@@ -64,7 +64,7 @@ view Planner(
     await Server.showers.reserve(change.days, slot, change.skipped, @decision.seen)
 
     // This goes by what was saved, since today's time may have passed on the way.
-    schedule = if @saved is some(some(latest)) { latest.schedule } else { @outcome.proposed }
+    schedule = if @saved is some(some(latest)) { latest.schedule } else { @outcome.proposal.later }
     left_out = schedule.routine_of(household.people.me).left_out_of(change, now.first_morning())
     exception: Text = if left_out.is_empty() { "" } else { ", except {listed(left_out, now)}" }
     toasts.show("You have the shower {wording.span(slot)}{exception}.", kind: :success)

@@ -1,7 +1,7 @@
 // The tank's numbers. The keeper can edit them, and sees beforehand whom that would leave cold.
 import editing { Draft }
 import widgets/toasts
-import ../../share/problems
+import ../../share/problems { Proposal }
 import ../../share/schedule { Schedule }
 import ../../share/tank { Tank }
 import ../../share/wording
@@ -38,13 +38,16 @@ view TankFigures(tank: Tank) {
 
 view DetailsForm(household: Household) {
   var draft = Draft.of(Details { name: household.name, tank: household.schedule.tank })
-  live proposed = Schedule {
-    ..household.schedule,
-    tank: @draft.tank.value() else household.schedule.tank,
+  live proposal = Proposal {
+    earlier: household.schedule,
+    later: Schedule {
+      ..household.schedule,
+      tank: @draft.tank.value() else household.schedule.tank,
+    },
   }
 
   live now = local_time.in_zone(household.time_zone)
-  live spoiled = problems.spoiled_days(@proposed, @now)
+  live spoiled = @proposal.spoiled_days(@now)
 
   <form
     edits={edit @draft}
@@ -71,14 +74,14 @@ view DetailsForm(household: Household) {
     <Field label="Apartment name" value={edit @draft.name} required/>
     if not @spoiled.is_empty() {
       <Preview
-        schedule={@proposed}
+        schedule={@proposal.later}
         days={@spoiled}
         spoiled={@spoiled}
         now={@now}
         people={household.people}
       />
       <Verdict is_good={false}>
-        <Problems schedule={@proposed} spoiled={@spoiled} now={@now} people={household.people}/>
+        <Problems proposal={@proposal} spoiled={@spoiled} now={@now} people={household.people}/>
         <p>"You can save this once those mornings' showers have been moved or shortened."</p>
       </Verdict>
     }

@@ -5,7 +5,15 @@ import ./water { Slot }
 
 // A date's plan takes the place of the weekly shower, and an empty one skips it. A plan only has
 // several showers if all but the last had begun when that was reserved.
-pub data Routine { weekly: Map<Weekday, Slot> = Map(), dated: Map<Date, List<Slot>> = Map() }
+pub data Routine {
+  weekly: Map<Weekday, Slot> = Map(),
+  dated: Map<Date, List<Slot>> = Map(),
+  reports: Map<Date, Reports> = Map(),
+}
+
+// What someone has said of a morning. `timed` has the showers in its plan whose times they've
+// reported. Those that they `missed` are no longer in the plan, so they use nothing.
+pub data Reports { timed: List<Slot> = [], missed: List<Slot> = [] }
 
 // This is more than all the weekdays and all the dates that are open.
 const max_days = 40
@@ -33,6 +41,8 @@ pub fn Routine.slots_on(self, day: Day) -> List<Slot> {
 fn Routine.usual_slots(self, weekday: Weekday) -> List<Slot> {
   if @weekly.get(weekday) is some(slot) { [slot] } else { [] }
 }
+
+pub fn Routine.reports_on(self, date: Date) -> Reports { @reports.get(date) else Reports {} }
 
 // The shower that a change to this day would replace.
 pub fn Routine.upcoming(self, day: Day, now: LocalNow) -> Slot? {
@@ -103,14 +113,16 @@ pub fn Routine.only_begun(self, morning: Date, now: LocalNow) -> Routine {
   var rest = Routine {}
   begun = @begun(morning, now)
   if not begun.is_empty() { rest.dated[morning] = begun }
+  if @reports.get(morning) is some(reports) { rest.reports[morning] = reports }
   rest
 }
 
-// It has the showers in `whole` that have begun on this morning, and no others.
+// It has the showers in `whole` that have begun on this morning, with their reports, and no others.
 pub spec fn Routine.is_remnant_of(self, whole: Routine, morning: Date, now: LocalNow) -> Bool {
   @weekly.is_empty()
     and every date, _ in @dated { date == morning }
     and @slots_on(:date(morning)) == whole.begun(morning, now)
+    and @reports_on(morning) == whole.reports_on(morning)
 }
 
 pub spec fn Routine.has_all_begun(self, now: LocalNow) -> Bool {
@@ -164,6 +176,7 @@ pub fn Routine.apply(edit self, change: Change, now: LocalNow) {
   }
 
   claim @keeps_dates_own_showers(old self, change, first)
+  claim @reports_on(first) == (old self).reports_on(first)
 
   // What has begun stays as it is, unless the change asks for a time that has passed.
   claim (change.days.has(:date(first))
@@ -226,7 +239,7 @@ fn Routine.is_too_late_for_today(self, change: Change, now: LocalNow) -> Bool {
 }
 
 fn Routine.set_weekdays(edit self, change: Change) {
-  claim identical(@dated, old @dated)
+  claim identical(@dated, old @dated) and identical(@reports, old @reports)
   claim every weekday: Weekday {
     @weekly.get(weekday)
       == if change.days.has(:weekly(weekday)) { change.slot } else { (old @weekly).get(weekday) }
@@ -240,7 +253,7 @@ fn Routine.set_weekdays(edit self, change: Change) {
 
 // Gives each of `days` that's a date this slot, after the showers that had begun in `was`.
 fn Routine.set_dates(edit self, days: [Day], slot: Slot?, was: Routine, now: LocalNow) {
-  claim identical(@weekly, old @weekly)
+  claim identical(@weekly, old @weekly) and identical(@reports, old @reports)
   claim every date: Date {
     if days.has(:date(date)) {
       @has_plan(date, was.begun(date, now) + listed(slot))
@@ -250,7 +263,7 @@ fn Routine.set_dates(edit self, days: [Day], slot: Slot?, was: Routine, now: Loc
   }
 
   for done, day in days {
-    invariant identical(@weekly, old @weekly)
+    invariant identical(@weekly, old @weekly) and identical(@reports, old @reports)
     invariant every date: Date {
       if days[..done].has(:date(date)) {
         @has_plan(date, was.begun(date, now) + listed(slot))
@@ -287,9 +300,13 @@ fn Routine.set_plan(edit self, date: Date, take plan: List<Slot>) {
   }
 }
 
-// Forgets the plans for mornings that are over, and the skips that have nothing left to skip.
-fn Routine.tidy(edit self, first: Date) {
+// Forgets the mornings that are over, and the skips that have nothing left to skip.
+pub fn Routine.tidy(edit self, first: Date) {
   claim identical(@weekly, old @weekly)
+  claim every date: Date {
+    date < first or @reports_on(date) == (old self).reports_on(date)
+  }
+
   claim every date: Date {
     if date >= first
         and (old @dated).get(date) is some(plan)
@@ -300,6 +317,7 @@ fn Routine.tidy(edit self, first: Date) {
     }
   }
 
+  @reports = @reports.filter((date, _) => date >= first)
   @dated = @dated.filter((date, plan) => {
     date >= first and (not plan.is_empty() or @weekly.has(weekday_of(date)))
   })

@@ -356,12 +356,14 @@ pub fn Schedule.change_for(
   Change { days, slot, skipped }
 }
 
-// Everyone has just the same showers that have begun on this morning as they do in `earlier`.
+// On this morning, everyone has just the same showers that have begun as they do in `earlier`, and
+// the same reports.
 pub spec fn Schedule.has_same_past(self, earlier: Schedule, morning: Date, now: LocalNow) -> Bool {
   opaque
 
   every id: Text {
     @routine_of(id).begun(morning, now) == earlier.routine_of(id).begun(morning, now)
+      and @routine_of(id).reports_on(morning) == earlier.routine_of(id).reports_on(morning)
   }
 }
 
@@ -462,7 +464,7 @@ pub fn Schedule.left_to(self, roommates: [Text], now: LocalNow) -> Schedule {
 
     if roommates.has(owner) { continue }
     left = routine.only_begun(morning, now)
-    if left.dated.is_empty() {
+    if left.dated.is_empty() and left.reports.is_empty() {
       rest.routines.swap_remove(owner)
     } else {
       rest.routines[owner] = left

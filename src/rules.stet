@@ -47,8 +47,9 @@ pub fn keeps_begun_showers(before: Apartment, after: Apartment, now: Moment) -> 
   first = local.first_morning()
   owners = before.schedule.routines.keys() + after.schedule.routines.keys()
   after.time_zone == before.time_zone and owners.all(id => {
-    after.schedule.routine_of(id).begun(first, local)
-      == before.schedule.routine_of(id).begun(first, local)
+    (was, saved) = (before.schedule.routine_of(id), after.schedule.routine_of(id))
+    saved.begun(first, local) == was.begun(first, local)
+      and saved.reports_on(first) == was.reports_on(first)
   })
 }
 

@@ -2,6 +2,7 @@
 // these same functions, so what it previews is what the server decides.
 import time { Date }
 import ./days { Day, LocalNow, Weekday, weekday_of }
+import ./reports { Listing, Report }
 import ./routine { Change, Dates, Days, Routine }
 import ./tank { Tank }
 import ./water { Shower, Slot, is_fair_change, is_good_morning }
@@ -329,6 +330,28 @@ pub fn Schedule.after(self, owner: Str, change: Change, now: LocalNow) -> Schedu
     }
   }
 
+  next
+}
+
+// What the schedule is after a report that there's no objection to.
+pub fn Schedule.after_report(
+  self,
+  owner: Str,
+  report: Report,
+  shown: Listing,
+  now: LocalNow,
+) -> Schedule {
+  require report.objection(@routine_of(owner), shown, now) is none
+  claim report.outcome(shown, now) is some(reported)
+    and reports.is_replaced(@routine_of(owner), result.routine_of(owner), shown, reported)
+  claim result.tank == @tank
+  claim every other: Text {
+    other == owner or identical(result.routines.get(other), @routines.get(other))
+  }
+
+  var next = copy self, routine = @routine_of(owner)
+  report.apply(edit routine, shown, now)
+  next.routines[owner] = routine
   next
 }
 

@@ -1,15 +1,18 @@
 import calls { Seen }
+import time
 import server/access_test { Customer }
 import server/request_search
-import server/scenarios { TestClient, anonymous }
+import server/scenarios { TestClient, anonymous, move_clock }
 import server/two_worlds
 import ../share/days { Day, Weekday }
+import ../share/reports { Report }
+import ../share/routine { march }
 import ../share/water { Slot, slot }
 import ./account { joined }
 import ./apartments { household, keeper }
 import ./main { play }
 import ./roommates { moved_in }
-import ./showers { lineup, mondays, nothing_seen, on_march, reserving, seen }
+import ./showers { lineup, mondays, nothing_seen, on_march, reporting, reserving, seen }
 import ./reset
 
 const open_to_all: List<access_test.Exception> = [
@@ -68,6 +71,8 @@ fn set_up_apartment(name: Str) -> Customer {
 
   first.send(Server.showers.cancel([on_march(2), on_march(3)], nothing_seen()))
 
+  report_in_each_way(first, slot(4, name.size, 1))
+
   // This roommate is a spare, for the keeper to remove.
   _ = moved_in("spare-{name}", first)
   Customer {
@@ -77,6 +82,20 @@ fn set_up_apartment(name: Str) -> Customer {
       (copy second, only_for_keepers),
       (second, apartment_settings),
     ],
+  }
+}
+
+// They step in for a minute, and report on it afterward. It's a little after 4:00. Each apartment
+// has its own `real` time, since that's all that names a shower.
+fn report_in_each_way(client: TestClient, real: Slot) {
+  minute = time.time_of_day(Clock.now()).minute
+  (me, shower) = (household(client).people.me, slot(4, minute + 1, 1))
+  replacing = household(client).schedule.routine_of(me).slots_on(on_march(1))[0]
+  client.send(Server.showers.reserve([on_march(1)], shower, [], seen([on_march(1)], replacing)))
+  move_clock(15m)
+  for report in [Report.out, Report.missed, Report.corrected(real)] {
+    shown = reports.listings(household(client).schedule.routine_of(me), march(1))[0]
+    client.send(Server.showers.report(shown, report))
   }
 }
 
@@ -96,13 +115,20 @@ fn set_up_leavers(name: Str) -> Customer {
 type Outsider = stranger | link_holder | neighbor | removed | moved_out
 
 // Returns someone who doesn't live with `host`. A leaver had `shower` on `day` until they left.
-fn outsider(kind: Outsider, host: TestClient, day: Day, shower: Slot) -> TestClient {
+fn outsider(
+  kind: Outsider,
+  host: TestClient,
+  day: Day,
+  shower: Slot,
+  stay: Duration = 0s,
+) -> TestClient {
   if kind == :neighbor { return keeper("mal") }
   (mal, code) = (joined("mal"), household(host).invitation)
   if kind == :link_holder { _ = mal.send(Server.roommates.invitation(code)) }
   if kind is :removed | :moved_out {
     mal.send(Server.roommates.move_in(code))
     mal.send(reserving([day], shower))
+    move_clock(stay)
     people = household(mal).people
     if kind == :removed {
       host.send(Server.roommates.remove(people.me))
@@ -151,6 +177,31 @@ test "no outsider or leaver changes anything by reserving or canceling, weekly o
   })
 }
 
+// Nor can they repeat a `report`, which only works once. A leaver's shower here has begun, so it's
+// still listed under their id.
+test "no outsider or leaver changes anything by reporting" with scenarios {
+  set_time_limit(2m)
+  play(() => {
+    kind = Outsider.all[each(0..Outsider.all.size)]
+    (anns, theirs) = (slot(4, 1, 5), slot(4, 6, 5))
+    ann = keeper("ann")
+    ann.send(reserving([mondays], anns))
+    mal = outsider(kind, ann, mondays, theirs, stay: 15m)
+    move_clock(15m)
+    before = household(ann)
+    expect lineup(ann, on_march(1)).size == if kind is :removed | :moved_out { 2 } else { 1 }
+
+    for shown in [anns, theirs] {
+      for report in [Report.out, Report.missed, Report.corrected(slot(4, 0, 1))] {
+        status = mal.post_call(reporting(shown, report)).status()
+        expect status == (if kind == :neighbor { 400 } else { 403 }) and household(ann) == before
+      }
+    }
+
+    ann.send(reporting(anns, :missed))
+  })
+}
+
 // The search seldom gets anyone out of an apartment unless it has requests to copy.
 fn set_up_with_departures(name: Str) -> Customer {
   customer = set_up_apartment(name)
@@ -182,6 +233,7 @@ test "an outsider can't tell when someone showers" with scenarios {
     )
     _ = mal.post_call(reserving([mondays], shower))
     _ = mal.post_call(Server.showers.cancel([mondays], seen([mondays], shower)))
+    _ = mal.post_call(reporting(shower, :missed))
     _ = mal.post_call(Server.reset.set_password("a-guess", "a-password"))
   })
 }
@@ -203,6 +255,7 @@ test "nor can someone who has the link, or who used to live there" with scenario
       )
       _ = guest.post_call(Server.roommates.invitation(code))
       _ = leaver.post_call(reserving([mondays], shower))
+      _ = leaver.post_call(reporting(shower, :missed))
       _ = leaver.post_call(Server.showers.cancel([mondays], seen([mondays], shower)))
     },
     except: ["POST /_calls/roommates/move_in"],

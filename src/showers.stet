@@ -1,7 +1,8 @@
-// Reserving and canceling. None of these takes an owner, since it's always the caller.
+// Reserving, canceling and reporting. None of these takes an owner, since it's always the caller.
 import calls { Seen }
 import server/backend { Tx }
 import ../share/problems { People, Proposal }
+import ../share/reports { Listing, Report }
 import ../share/routine { Booking, Change, Dates, Days }
 import ../share/schedule { Asked }
 import ../share/water { Slot }
@@ -78,4 +79,46 @@ fn changed(
   }
 
   Apartment { ..copy apartment, schedule: proposed }
+}
+
+// `shown` is the shower that the report is on, as the caller's screen showed it. It has to be among
+// their own.
+export mutation report(edit db: State, edit tx: Tx, shown: Listing, report: Report) {
+  var home = access.home(db, tx.user_id)
+  home.apartment = reported(home.apartment, tx.user_id, report, shown, tx.now)
+  home.save(edit db, tx)
+}
+
+// Returns the apartment with the owner's report in it, or else tells them why it's refused.
+fn reported(
+  apartment: Apartment,
+  owner: Str,
+  report: Report,
+  shown: Listing,
+  at: Moment,
+) -> Apartment {
+  claim succeeds
+    == (report.objection(apartment.schedule.routine_of(owner), shown, apartment.local_now(at))
+      is none)
+  claim if succeeds {
+    identical(
+      result.schedule,
+      apartment.schedule.after_report(owner, report, shown, apartment.local_now(at)),
+    )
+  }
+
+  claim if succeeds { rules.is_report(apartment, result, owner, at) }
+  claim if succeeds {
+    identical(result, Apartment { ..apartment, schedule: result.schedule })
+  }
+
+  now = apartment.local_now(at)
+  if report.objection(apartment.schedule.routine_of(owner), shown, now) is some(objection) {
+    fail calls.invalid(objection.explain())
+  }
+
+  Apartment {
+    ..copy apartment,
+    schedule: apartment.schedule.after_report(owner, report, shown, now),
+  }
 }

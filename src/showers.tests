@@ -22,6 +22,15 @@ pub fn reserving(days: Days, at: Slot) -> calls.ExportCall<()> {
   Server.showers.reserve(days, at, [], nothing_seen())
 }
 
+// Reports on a shower that the screen showed on March 1 with this time and mark.
+pub fn reporting(
+  shown: Slot,
+  report: Report,
+  mark: reports.Mark = :reserved,
+) -> calls.ExportCall<()> {
+  Server.showers.report(Listing { date: march(1), slot: shown, mark }, report)
+}
+
 // Each shower on that day, as in "ann 7:00–7:10".
 pub fn lineup(client: TestClient, day: Day) -> List<Text> {
   saved = household(client)

@@ -88,9 +88,12 @@ pub State is saved_state.Stored {
     only_own_name = names.all_changes(before.names, (member_id, _, _) => member_id == user)
     tx.guard_rule("nobody can set someone else's name", only_own_name)
 
-    stays_hot = all_edits(before, after, (was, saved) => rules.keeps_showers_hot(was, saved, now))
+    stays_hot = all_edits(before, after, (was, saved) => {
+      rules.keeps_showers_hot(was, saved, now) or rules.is_report(was, saved, user, now)
+    })
+
     kept_stays_hot = tx.keeps_rule(
-      "no new shower overlaps another or runs cold, and no other loses a hot minute",
+      "no new shower overlaps another or runs cold, and only a report takes a hot minute",
       stays_hot,
     )
     proved require kept_stays_hot
@@ -101,10 +104,12 @@ pub State is saved_state.Stored {
       tx.keeps_rule("nobody can change another roommate's showers", only_own_showers)
     proved require kept_only_own_showers
 
-    past_is_fixed =
-      all_edits(before, after, (was, saved) => rules.keeps_begun_showers(was, saved, now))
+    past_is_fixed = all_edits(before, after, (was, saved) => {
+      rules.keeps_begun_showers(was, saved, now) or rules.is_report(was, saved, user, now)
+    })
+
     kept_past_is_fixed =
-      tx.keeps_rule("a shower that has begun is never added, changed or canceled", past_is_fixed)
+      tx.keeps_rule("only a report adds, changes or cancels a shower that has begun", past_is_fixed)
     proved require kept_past_is_fixed
 
     leavers_are_freed =

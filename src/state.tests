@@ -1,10 +1,10 @@
 // These tests break each rule in `State.rules` on purpose. The mutations never do, so nothing else
 // would notice if a rule were weakened or removed.
 import time
-import ../share/routine { Change, march, monday_at, once, weekly }
+import ../share/routine { Change, Reports, Routine, march, monday_at, once, weekly }
 import ../share/schedule { planned }
 import ../share/tank { Tank }
-import ../share/water { slot }
+import ../share/water { Slot, slot }
 import ../share/wording
 
 // Ann is the keeper. It's 7:05 on Monday, so her shower has begun and Bo's hasn't.
@@ -118,12 +118,69 @@ test "nobody can change another roommate's showers, not even the keeper" {
   expect broken_by_saving(each("ann", "cy"), changed).contains("another roommate's")
 }
 
-test "a shower that has begun is never added, changed or canceled" {
+test "without a report, a shower that has begun is never added, changed or canceled" {
   expect broken_by_saving("bo", loft_after("bo", once(1, none))) == ""
   expect broken_by_saving("ann", loft_after("ann", once(1, each(none, slot(7, 0, 5)))))
     .contains("has begun")
   expect broken_by_saving("cy", loft_after("cy", once(1, slot(5, 0, 5)))).contains("has begun")
   expect broken_by_saving("ann", Apartment { ..loft(), time_zone: "Europe/Paris" })
+    .contains("has begun")
+}
+
+// The loft once `owner` has these showers today, and has reported on them so.
+fn loft_with(owner: Str, plan: List<Slot>, said: Reports) -> Apartment {
+  var changed = loft()
+  edit routine = changed.schedule.routines.get_or_insert(owner, Routine {})
+  routine.dated[march(1)] = plan
+  routine.reports[march(1)] = said
+  changed
+}
+
+fn loft_with_timed(owner: Str, plan: List<Slot>) -> Apartment {
+  loft_with(owner, plan, Reports { timed: plan })
+}
+
+test "a report may change its sender's shower that has begun, even if that leaves someone short" {
+  changed = each(
+    loft_with_timed("ann", [slot(6, 40, 25)]),
+    loft_with("ann", [], Reports { missed: [slot(7, 0, 10)] }),
+  )
+  expect broken_by_saving("ann", changed) == ""
+  expect broken_by_saving("bo", changed) != ""
+}
+
+test "it can't claim a minute that hasn't passed, make up a shower or reach one that hasn't begun" {
+  for (user, changed) in [
+    ("ann", loft_with_timed("ann", [slot(7, 0, 6)])),
+    ("ann", loft_with_timed("ann", [slot(5, 0, 5), slot(7, 0, 5)])),
+    ("ann", loft_with("ann", [], Reports { missed: [slot(5, 0, 10)] })),
+    ("ann", loft_with("ann", [slot(5, 0, 5), slot(7, 0, 10)], Reports { timed: [slot(5, 0, 5)] })),
+    ("bo", loft_with_timed("bo", [slot(5, 0, 5)])),
+    ("bo", loft_with("bo", [], Reports { missed: [slot(7, 10, 10)] })),
+    ("cy", loft_with_timed("cy", [slot(5, 0, 5)])),
+  ] {
+    expect broken_by_saving(user, changed).contains("has begun")
+  }
+}
+
+test "nor can it bring any other change along" {
+  changed = loft_with_timed("ann", [slot(7, 0, 5)])
+  expect broken_by_saving("ann", changed) == ""
+  var with_more = copy changed
+  match each(0..4) {
+    0 => with_more.schedule.tank.capacity = 30
+    1 => with_more.schedule.routines["ann"].weekly[:monday] = slot(7, 0, 5)
+    2 => with_more.schedule.routines["ann"].dated[march(8)] = []
+    else => with_more.schedule.routines["ann"].dated[march(1)].push(slot(9, 0, 5))
+  }
+
+  expect broken_by_saving("ann", with_more).contains("has begun")
+}
+
+test "a report can't be wiped out" {
+  reported = loft_with("ann", [], Reports { missed: [slot(7, 0, 10)] })
+  wiped = each(loft(), loft_with("ann", [], Reports {}))
+  expect broken_in(reported, "ann", state => state.apartments.put("1", Private("1", wiped)))
     .contains("has begun")
 }
 

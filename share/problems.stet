@@ -82,7 +82,7 @@ fn describe_clash(shower: Shower, people: People) -> Text {
   "{who} the bathroom {wording.span(shower.slot)}."
 }
 
-fn describe_cold(chill: Chill, people: People) -> Text {
+pub fn describe_cold(chill: Chill, people: People) -> Text {
   owner = chill.shower.owner
   who: Text = if owner == people.me { "You" } else { people.name_of(owner) }
   "{who} would run cold at {wording.clock(chill.from)}, with {wording.minutes(chill.minutes)} to go."

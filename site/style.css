@@ -101,6 +101,7 @@ main :is(h1, p) { overflow-wrap: anywhere }
 .stepper input { width: 100% }
 
 .cold-text { color: var(--cold) }
+.badge.cold { background: color-mix(in srgb, var(--cold) 12%, transparent); color: var(--cold) }
 .verdict {
   --tone: var(--cold);
   display: flex;

@@ -2,64 +2,66 @@
 import avatar { Avatar }
 import time { Date }
 import ../../share/days { LocalNow, weekday_of }
-import ../../share/problems { in_order }
+import ../../share/reports { Listing }
 import ../../share/tank { Tank, morning_end, morning_start }
 import ../../share/water { Forecast, Shower }
 import ../../share/wording
 import ../../src/apartments { Household }
 
-pub view Lineup(household: Household, date: Date, now: LocalNow) {
-  live showers = in_order(household.schedule.showers_on(:date(date)))
-  live forecast = Forecast(household.schedule.tank, @showers)
+data Entry { owner: Text, listing: Listing }
 
-  if @showers.is_empty() {
+pub view Lineup(household: Household, date: Date, now: LocalNow) {
+  live schedule = household.schedule
+  live forecast = Forecast(@schedule.tank, @schedule.showers_on(:date(date)))
+  live entries = @schedule.routines.keys()
+    .flat_map(owner => reports.listings(@schedule.routine_of(owner), date).map(listing => Entry { owner, listing }))
+    .sorted_by(entry => (entry.listing.slot.start, entry.listing.mark != :missed))
+
+  if @entries.is_empty() {
     <p class="empty">"Nobody has reserved a shower, so the whole tank is free."</p>
   } else {
     <ol class="list lineup">
-      for shower in @showers key shower.slot.start {
-        <ShowerRow
-          household={household}
-          shower={shower}
-          date={date}
-          now={now}
-          forecast={@forecast}
-        />
+      for i, entry in @entries key i {
+        <ShowerRow household={household} entry={entry} now={now} forecast={@forecast}/>
       }
     </ol>
   }
 }
 
-view ShowerRow(
-  household: Household,
-  shower: Shower,
-  date: Date,
-  now: LocalNow,
-  forecast: Forecast,
-) {
-  live name = household.people.name_of(shower.owner)
-  live is_mine = shower.owner == household.people.me
-  live is_weekly =
-    household.schedule.routine_of(shower.owner).weekly.get(weekday_of(date)) == shower.slot
-  live is_over = now.has_passed(date, shower.slot.end() - 1)
+view ShowerRow(household: Household, entry: Entry, now: LocalNow, forecast: Forecast) {
+  Listing { date, slot, mark } = entry.listing
+  name = household.people.name_of(entry.owner)
+  is_weekly = household.schedule.routine_of(entry.owner).weekly.get(weekday_of(date)) == slot
+  is_over = mark == :missed or now.has_passed(date, slot.end() - 1)
 
-  <li class.over={@is_over}>
-    <Avatar name={@name}/>
+  <li class.over={is_over}>
+    <Avatar name={name}/>
     <div class="details">
       <p>
-        <b>{wording.span(shower.slot)}</b>
-        " {@name}"
-        if @is_mine { <span class="muted">" (you)"</span> }
+        <b>{wording.span(slot)}</b>
+        " {name}"
+        if entry.owner == household.people.me { <span class="muted">" (you)"</span> }
       </p>
       <small>
-        "{shower.slot.minutes} min, "
-        if @is_weekly { "weekly. " } else { "just this day. " }
-        "Leaves {wording.water(forecast.at(shower.slot.end()))} in the tank."
+        if mark == :missed {
+          "Used no water."
+        } else {
+          "{slot.minutes} min"
+          if mark == :reported { ". " } else if is_weekly { ", weekly. " } else { ", just this day. " }
+          "Leaves {wording.water(forecast.at(slot.end()))} in the tank."
+        }
       </small>
     </div>
-    if @is_over {
+    if mark == :missed {
+      <span class="badge warning">"Missed"</span>
+    } else if mark == :reported {
+      <span class="badge">"Reported"</span>
+    } else if is_over {
       <span class="badge">"Done"</span>
-    } else if now.has_passed(date, shower.slot.start) {
+    } else if now.has_passed(date, slot.start) {
       <span class="badge primary">"In the shower"</span>
+    } else if forecast.cold_minutes(slot) > 0 {
+      <span class="badge cold">"Runs cold"</span>
     }
   </li>
 }
@@ -67,7 +69,7 @@ view ShowerRow(
 // `now` is the current minute, if this is today's morning.
 pub view Figures(tank: Tank, showers: List<Shower>, now: Int?) {
   live forecast = Forecast(tank, showers)
-  live ends = in_order(showers).map(shower => shower.slot.end())
+  live ends = showers.map(shower => shower.slot.end()).sorted()
 
   <dl class="stats figures">
     if now is some(minute) and morning_start <= minute <= morning_end {

@@ -3,12 +3,15 @@ import icons { Icon }
 import time { Date }
 import widgets/tabs
 import ../../share/days { LocalNow }
+import ../../share/problems { in_order }
+import ../../share/water
 import ../../share/wording
 import ../../src/apartments { Household }
 import ./cancel_button { CancelButton }
 import ./layout { Indoors }
 import ./lineup { Figures, Lineup }
 import ./local_time
+import ./preview { Warnings }
 import ./tank_chart { TankChart }
 import ./week_strip { WeekStrip }
 
@@ -36,6 +39,7 @@ view Morning(household: Household, date: Date, now: LocalNow) {
   live tank = household.schedule.tank
   live showers = household.schedule.showers_on(:date(date))
   live mine = household.schedule.routine_of(household.people.me).upcoming(:date(date), now)
+  live chills = water.chills(@tank, in_order(@showers), now.cutoff_on(:date(date)))
   live minute = if date == now.today { some(now.minute) } else { none }
 
   <header class="row">
@@ -54,6 +58,7 @@ view Morning(household: Household, date: Date, now: LocalNow) {
       }
     </div>
   </header>
+  <Warnings chills={@chills} people={household.people}/>
   <div class="panels">
     <section class="card stack" aria-label="Hot water">
       <Figures tank={@tank} showers={@showers} now={@minute}/>

@@ -5,6 +5,7 @@ import widgets/tabs
 import ../../share/days { Day, LocalNow }
 import ../../share/problems { People, Proposal }
 import ../../share/schedule { Schedule }
+import ../../share/water { Chill }
 import ../../share/wording
 import ./tank_chart { TankChart }
 
@@ -68,6 +69,15 @@ fn by_problem(
   }
 
   groups
+}
+
+// Says who is short as things stand.
+pub view Warnings(chills: List<Chill>, people: People) {
+  if chills.is_empty() { return }
+
+  <Verdict is_good={false}>
+    for i, chill in chills key i { <p>{problems.describe_cold(chill, people)}</p> }
+  </Verdict>
 }
 
 pub view Verdict(is_good: Bool, children: view()) {

@@ -12,8 +12,12 @@ import ./reserve { verdict }
 
 with scenarios, test_tabs
 
-fn setting_tank(capacity: tank.Capacity, recovery: tank.Recovery) -> calls.ExportCall<Details> {
-  was = Details { name: "ann's place", tank: test_tank }
+pub fn setting_tank(
+  capacity: tank.Capacity,
+  recovery: tank.Recovery,
+  name: Str = "ann's place",
+) -> calls.ExportCall<Details> {
+  was = Details { name, tank: test_tank }
   Server.apartments.update(Edit.of(was, Details { ..was, tank: Tank { capacity, recovery } }))
 }
 
@@ -72,7 +76,7 @@ fn ann_and_bo(day: Day) -> (TestClient, TestClient) {
   (ann, bo)
 }
 
-fn entering_tank(client: TestClient, capacity: Int, recovery: Int = 30) -> BrowserTab {
+pub fn entering_tank(client: TestClient, capacity: Int, recovery: Int = 30) -> BrowserTab {
   tab = client.open_tab("/apartment")
   tab.type("Minutes of hot water in a full tank", "{capacity}")
   tab.type("Minutes it regains in an hour", "{recovery}")

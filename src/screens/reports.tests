@@ -1,9 +1,9 @@
 // The ticket's cases all start from `monday_morning`.
-import calls
+import calls { Seen }
 import tasks
-import test_tabs { css }
+import test_tabs { BrowserTab, css }
 import time
-import server/scenarios { TestClient, anonymous, kill, start, wait }
+import server/scenarios { TestClient, anonymous, becomes_true, kill, start, wait }
 import ../../share/reports { Report }
 import ../../share/water { Slot, slot }
 import ../account { joined }
@@ -11,6 +11,7 @@ import ../apartments { household, keeper }
 import ../main { play }
 import ../roommates { moved_in }
 import ../showers { lineup, mondays, on_march, refusal_of, reporting, reserving, seen }
+import ./apartment { entering_tank, setting_tank }
 
 with scenarios, test_tabs
 
@@ -39,6 +40,8 @@ pub fn wait_until(hour: Int, minute: Int) {
 pub fn moving(from: Slot, to: Slot) -> calls.ExportCall<()> {
   Server.showers.reserve([on_march(1)], to, [], seen([on_march(1)], from))
 }
+
+pub fn warnings(tab: BrowserTab) -> List<Text> { tab.texts(css(".verdict p")) }
 
 const changed_elsewhere = "Your shower has been changed since you saw it. Take another look."
 
@@ -117,6 +120,130 @@ test "someone who is out early frees their water at once" {
     bo.send(moving(bos, slot(6, 50, 13)))
     expect lineup(bo, on_march(1)) == ["Ann 6:30–6:36", "Bo 6:50–7:03", "Cy 7:15–7:27"]
     expect lineup(bo, on_march(8)) == ["Ann 6:30–6:40", "Bo 6:50–6:58", "Cy 7:15–7:27"]
+  })
+}
+
+test "everyone's list, chart and warnings follow a shower that runs over" {
+  play(() => {
+    Roommates { ann, di, .. } = monday_morning()
+    wait_until(6, 46)
+    tab = di.open_tab("/")
+    expect warnings(tab).is_empty()
+    ann.send(reporting(anns, :out))
+    expect becomes_true(
+      5s,
+      () => warnings(tab) == [
+        "Bo would run cold at 6:56, with 2 minutes to go.",
+        "Cy would run cold at 7:23, with 4 minutes to go.",
+      ],
+    )
+    expect tab.texts(css(".lineup p")) == ["6:30–6:46 Ann", "6:50–6:58 Bo", "7:15–7:27 Cy"]
+    expect tab.texts(css(".lineup .badge")) == ["Reported", "Runs cold", "Runs cold"]
+    expect tab.texts(css(".lineup small"))[0] == "16 min. Leaves 4 min in the tank."
+    expect tab.texts(css(".turn.cold")) == ["Bo", "Cy"]
+
+    // Bo's shower is past helping once its first minute is over.
+    wait_until(6, 51)
+    expect warnings(tab) == ["Cy would run cold at 7:23, with 4 minutes to go."]
+    tab.visit("/?date=2027-03-08")
+    expect warnings(tab).is_empty() and tab.count(css(".lineup .badge")) == 0
+  })
+}
+
+test "a minute that two showers share drains the tank once, and both stay listed" {
+  play(() => {
+    Roommates { ann, cy, .. } = monday_morning()
+    wait_until(6, 52)
+    ann.send(reporting(anns, :corrected(slot(6, 45, 7))))
+    wait_until(6, 58)
+    tab = cy.open_tab("/")
+    expect tab.texts(css(".lineup p")) == ["6:45–6:52 Ann", "6:50–6:58 Bo", "7:15–7:27 Cy (you)"]
+    expect tab.texts(css(".figures dd"))[0] == "7 min" and warnings(tab).is_empty()
+  })
+}
+
+test "the tank is full again after the shower that ends last, even if another starts later" {
+  play(() => {
+    Roommates { ann, cy, .. } = monday_morning()
+    wait_until(7, 35)
+    cy.send(reporting(cys, :corrected(slot(6, 50, 8))))
+    ann.send(reporting(anns, :corrected(slot(6, 45, 15))))
+    tab = ann.open_tab("/")
+    expect tab.texts(css(".lineup p")) == ["6:45–7:00 Ann (you)", "6:50–6:58 Bo", "6:50–6:58 Cy"]
+    expect tab.texts(css(".figures dd")) == ["20 min", "5 min", "7:30"]
+  })
+}
+
+test "a missed shower that was taken after all leaves someone short, even after a move and a restart" {
+  play(() => {
+    Roommates { ann, bo, di, .. } = monday_morning()
+    wait_until(6, 45)
+    ann.send(reporting(anns, :missed))
+    bo.send(moving(bos, slot(6, 50, 13)))
+    ann.send(reporting(anns, :corrected(anns), mark: :missed))
+    short: List<Text> = ["Cy would run cold at 7:23, with 4 minutes to go."]
+    expect warnings(di.open_tab("/")) == short
+
+    ann.send(Server.roommates.move_out(Seen.of(household(ann).people)))
+    expect warnings(di.open_tab("/")) == short
+    kill()
+    start([])
+    tab = di.open_tab("/")
+    expect warnings(tab) == short
+    expect tab.texts(css(".lineup p"))[0] == "6:30–6:40 Former roommate"
+    expect tab.texts(css(".lineup .badge")) == ["Reported", "Runs cold"]
+  })
+}
+
+test "a missed shower stays on the list alone, even after its owner moves out" {
+  play(() => {
+    Roommates { ann, di, .. } = monday_morning()
+    wait_until(6, 33)
+    ann.send(reporting(anns, :missed))
+    ann.send(Server.roommates.move_out(Seen.of(household(ann).people)))
+    tab = di.open_tab("/")
+    expect tab.texts(css(".lineup p"))[0] == "6:30–6:40 Former roommate"
+    expect tab.texts(css(".lineup .badge")) == ["Missed"]
+      and tab.texts(css(".lineup small"))[0] == "Used no water."
+    expect tab.texts(css(".turn")) == ["Bo", "Cy"] and tab.is_visible("2 showers at Ann's place")
+    expect tab.texts(css(".figures dd"))[0] == "20 min"
+    di.send(reserving([on_march(1)], slot(6, 33, 10)))
+  })
+}
+
+test "a short morning holds up only the changes that would make it worse" {
+  play(() => {
+    Roommates { ann, bo, di, .. } = monday_morning()
+    wait_until(6, 46)
+    ann.send(reporting(anns, :out))
+    expect refusal_of(bo, moving(bos, slot(6, 54, 8)))
+      == "Mon, Mar 1: Cy would run cold at 7:21, with 6 minutes to go. That's 2 minutes sooner."
+    expect refusal_of(di, reserving([on_march(1)], slot(7, 5, 1)))
+      == "Mon, Mar 1: Cy would run cold at 7:22, with 5 minutes to go. That's 1 minute sooner."
+
+    tab = di.open_tab("/reserve?date=2027-03-01")
+    tab.type("Minutes in the shower", "5")
+    tab.type("I have to be out by", "07:42")
+    expect tab.is_visible("The latest you can start is 7:37.")
+    tab.click("Use it")
+    stays_hot: List<Text> = ["This shower stays hot, and nobody loses a hot minute."]
+    expect warnings(tab) == stays_hot and tab.count(css(".spoiled")) == 0
+    tab.click("Reserve")
+    tab.visit("/reserve?date=2027-03-02")
+    expect warnings(tab) == stays_hot
+    tab.click("Reserve")
+    expect lineup(di, on_march(1))[3] == "Di 7:37–7:42"
+      and lineup(di, on_march(2)) == ["Di 7:00–7:10"]
+
+    expect refusal_of(ann, setting_tank(19, 30, name: "Ann's place"))
+      == "Mon, Mar 1: Bo would run cold at 6:55, with 3 minutes to go. That's 1 minute sooner."
+    keepers = entering_tank(ann, 19)
+    expect keepers.is_disabled("Save")
+      and keepers.has_text(css(".problems"), "Bo would run cold at 6:55")
+    keepers.type("Minutes of hot water in a full tank", "21")
+    keepers.click("Save")
+    tab.visit("/")
+    expect warnings(tab)[0] == "Bo would run cold at 6:57, with 1 minute to go."
   })
 }
 

@@ -79,6 +79,10 @@ main :is(h1, p) { overflow-wrap: anywhere }
 .figures > div { padding: 0; border: 0 }
 .figures dd { font-size: clamp(1.125rem, 4vw, 1.75rem) }
 
+.own-shower { display: flex; flex-wrap: wrap; align-items: center; justify-content: space-between; gap: 0.375rem 1rem }
+.own-shower p { margin: 0 }
+.own-morning button { min-height: 2.75rem }
+
 .list small { white-space: normal }
 .lineup .over p { color: var(--muted-foreground) }
 

@@ -11,6 +11,7 @@ import ./cancel_button { CancelButton }
 import ./layout { Indoors }
 import ./lineup { Figures, Lineup }
 import ./local_time
+import ./own_morning { OwnMorning }
 import ./preview { Warnings }
 import ./tank_chart { TankChart }
 import ./week_strip { WeekStrip }
@@ -58,6 +59,7 @@ view Morning(household: Household, date: Date, now: LocalNow) {
       }
     </div>
   </header>
+  <OwnMorning household={household} date={date} now={now}/>
   <Warnings chills={@chills} people={household.people}/>
   <div class="panels">
     <section class="card stack" aria-label="Hot water">

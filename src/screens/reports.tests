@@ -34,7 +34,7 @@ pub fn monday_morning() -> Roommates {
 // Leaves most of that minute for what follows.
 pub fn wait_until(hour: Int, minute: Int) {
   midnight = time.parse("2027-03-01T05:00:00Z") else panic("that's a time")
-  wait(midnight + 1m * (hour * 60 + minute) + 1s - Clock.now(), jumps: 5)
+  wait(midnight + 1m * (hour * 60 + minute) + 1s - Clock.now())
 }
 
 pub fn moving(from: Slot, to: Slot) -> calls.ExportCall<()> {
@@ -43,7 +43,7 @@ pub fn moving(from: Slot, to: Slot) -> calls.ExportCall<()> {
 
 pub fn warnings(tab: BrowserTab) -> List<Text> { tab.texts(css(".verdict p")) }
 
-const changed_elsewhere = "Your shower has been changed since you saw it. Take another look."
+pub const changed_elsewhere = "Your shower has been changed since you saw it. Take another look."
 
 fn expect_refused(
   client: TestClient,

@@ -95,6 +95,18 @@ pub fn Schedule.works_on(self, day: Day, now: LocalNow) -> Bool {
   water.works(@tank, showers, cutoff)
 }
 
+// Whether a shower at this time today has yet to begin, and would be short of water.
+pub fn Schedule.would_run_cold(self, slot: Slot, now: LocalNow) -> Bool {
+  claim result
+    == (slot.start >= now.minute and any minute in slot.start..slot.start + slot.minutes {
+      water.water_at(@tank, @reserved(:date(now.today)), minute) < 60
+    })
+
+  showers = @showers_on(:date(now.today))
+  proof water.same_showers(@tank, showers, @reserved(:date(now.today)))
+  slot.start >= now.minute and water.Forecast(@tank, showers).cold_minutes(slot) > 0
+}
+
 // There's no end to the dates, but one that nobody has a plan for is just like its weekday.
 pub fn Schedule.works_from(self, now: LocalNow) -> Bool {
   claim result == @is_good_from(now)

@@ -80,7 +80,11 @@ main :is(h1, p) { overflow-wrap: anywhere }
 .figures dd { font-size: clamp(1.125rem, 4vw, 1.75rem) }
 
 .own-shower { display: flex; flex-wrap: wrap; align-items: center; justify-content: space-between; gap: 0.375rem 1rem }
-.own-shower p { margin: 0 }
+.way-out { display: grid; grid-template-columns: repeat(2, minmax(0, 11rem)); gap: 0.375rem 0.5rem }
+.way-out p { grid-column: 1 / -1 }
+.way-out button { flex-direction: column; gap: 0; height: auto; border-color: var(--primary); line-height: 1.2 }
+.way-out b { color: var(--primary-text) }
+.own-morning p { margin: 0 }
 .own-morning button { min-height: 2.75rem }
 
 .list small { white-space: normal }

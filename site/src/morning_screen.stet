@@ -59,8 +59,8 @@ view Morning(household: Household, date: Date, now: LocalNow) {
       }
     </div>
   </header>
-  <OwnMorning household={household} date={date} now={now}/>
-  <Warnings chills={@chills} people={household.people}/>
+  <OwnMorning household={household} date={date} now={now} chills={@chills.filter(it => it.shower.owner == household.people.me)}/>
+  <Warnings chills={@chills.filter(it => it.shower.owner != household.people.me)} people={household.people}/>
   <div class="panels">
     <section class="card stack" aria-label="Hot water">
       <Figures tank={@tank} showers={@showers} now={@minute}/>

@@ -2,21 +2,36 @@
 import time { Date }
 import ../../share/days { LocalNow }
 import ../../share/reports { Listing }
+import ../../share/water { Chill }
+import ../../share/way_out
 import ../../src/apartments { Household }
+import ./preview { Warnings }
 import ./report_buttons { CorrectionDialog, ReportButtons }
+import ./way_out_offers { WayOutOffers }
 
-pub view OwnMorning(household: Household, date: Date, now: LocalNow) {
+// `chills` has their own showers that would run cold.
+pub view OwnMorning(household: Household, date: Date, now: LocalNow, chills: List<Chill>) {
   var correcting: Listing? = none
   live routine = household.schedule.routine_of(household.people.me)
 
   // The latest comes first, since it's the likeliest to need a report.
   live begun = reports.listings(@routine, date).filter(it => now.has_passed(date, it.slot.start)).reversed()
 
-  if @begun.is_empty() { return }
+  live lost = if date == now.today { way_out.lost_shower(household.schedule, household.people.me, now) } else { none }
 
+  if @begun.is_empty() and chills.is_empty() { return }
+
+  // The offers come just after what they're a way out of.
   <section class="card stack own-morning" aria-label="Your morning">
+    <Warnings chills={chills} people={household.people}/>
+    if @lost is some(short) and short.mark != :missed {
+      <WayOutOffers key={short} household={household} lost={short} now={now}/>
+    }
     for i, shown in @begun key (i, shown) {
       <ReportButtons routine={@routine} shown={shown} now={now} on.correct={@correcting = shown}/>
+      if i == 0 and @lost is some(missed) and missed.mark == :missed {
+        <WayOutOffers household={household} lost={missed} now={now}/>
+      }
     }
   </section>
   if @correcting is some(shown) {

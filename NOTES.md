@@ -54,7 +54,7 @@ None.
 - **I missed it** keeps the shower on the list, at the time that it had there, marked as missed. It uses no water, doesn't hold the bathroom, and isn't in the chart or the count of showers.
 - **I'm out** ends it at the current minute, by the server's clock. It's offered until the shower would last over 60 minutes, unless that shower has been reported or would then overlap another of its owner's.
 - **Correct it** gives its real start and length, even if it was marked as missed.
-- A reported shower starts at 4:00 or later, lasts 1 to 60 minutes and ends by the current minute. It may not overlap its owner's other showers, apart from missed ones. If it overlaps someone else's, both stay listed, and a shared minute drains the tank once.
+- A reported shower starts at 4:00 or later, lasts 1 to 60 minutes and ends by the current minute. It may not overlap its owner's other showers, apart from missed ones. If it overlaps someone else's, both stay listed, and a shared minute drains the tank once. A chart draws showers that overlap in different rows.
 - A report is refused if its screen showed that shower with another date, time or mark.
 
 ### When someone is short

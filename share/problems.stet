@@ -11,8 +11,12 @@ pub data Roommate { key id: Text, name: Text }
 pub data People { me: Text, roommates: List<Roommate> }
 
 // A shower that has begun stays on the list if its owner moves out.
+pub const leavers_name = "Former roommate"
+
+pub fn People.has_left(self, id: Str) -> Bool { @roommates.all(it => it.id != id) }
+
 pub fn People.name_of(self, id: Str) -> Text {
-  @roommates.first_where(it => it.id == id)?.name else "Former roommate"
+  @roommates.first_where(it => it.id == id)?.name else leavers_name
 }
 
 pub fn in_order(showers: [Shower]) -> List<Shower> {

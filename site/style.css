@@ -46,6 +46,7 @@ main :is(h1, p) { overflow-wrap: anywhere }
 .panels { display: grid; gap: 1rem; align-items: start; grid-template-columns: minmax(0, 1fr) }
 @media (min-width: 56rem) {
   .panels { grid-template-columns: minmax(0, 3fr) minmax(0, 2fr) }
+  .panels.morning > :last-child { order: -1 }
   .panels.even { grid-template-columns: repeat(2, minmax(0, 1fr)) }
 }
 
@@ -86,6 +87,19 @@ main :is(h1, p) { overflow-wrap: anywhere }
 .way-out b { color: var(--primary-text) }
 .own-morning p { margin: 0 }
 .own-morning button { min-height: 2.75rem }
+
+/* On a phone, what's above the reader's own morning makes room for it. */
+@media (max-width: 40rem) {
+  main:has(.own-morning) { gap: 0; padding-top: 0.5rem }
+  main:has(.own-morning) :is(.sparkline, .tile-time) { display: none }
+  main:has(.own-morning) :is([role=tabpanel], [role=tabpanel] > header, .own-morning) { gap: 0.5rem }
+  main:has(.own-morning) .week { row-gap: 0 }
+  main:has(.own-morning) [role=tabpanel] { margin-top: 0; padding-top: 0 }
+  main:has(.own-morning) h1 { font-size: 1.25rem }
+  main:has(.own-morning) [role=tabpanel] > header p { display: -webkit-box; overflow: hidden; -webkit-box-orient: vertical; -webkit-line-clamp: 1 }
+  .own-morning { padding: 0.625rem }
+  .own-morning .verdict { padding: 0.5rem }
+}
 
 .list small { white-space: normal }
 .lineup .over p { color: var(--muted-foreground) }

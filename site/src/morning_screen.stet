@@ -61,14 +61,14 @@ view Morning(household: Household, date: Date, now: LocalNow) {
   </header>
   <OwnMorning household={household} date={date} now={now} chills={@chills.filter(it => it.shower.owner == household.people.me)}/>
   <Warnings chills={@chills.filter(it => it.shower.owner != household.people.me)} people={household.people}/>
-  <div class="panels">
-    <section class="card stack" aria-label="Hot water">
-      <Figures tank={@tank} showers={@showers} now={@minute}/>
-      <TankChart tank={@tank} showers={@showers} people={household.people} now={@minute}/>
-    </section>
+  <div class="panels morning">
     <section class="card stack">
       <h2>"Who's when"</h2>
       <Lineup household={household} date={date} now={now}/>
+    </section>
+    <section class="card stack" aria-label="Hot water">
+      <Figures tank={@tank} showers={@showers} now={@minute}/>
+      <TankChart tank={@tank} showers={@showers} people={household.people} now={@minute}/>
     </section>
   </div>
 }

@@ -44,6 +44,10 @@ svg * { vector-effect: non-scaling-stroke }
 .turn.cold { background: var(--cold); color: var(--background) }
 .turn span { display: block; overflow: hidden; text-overflow: ellipsis; white-space: nowrap }
 
+.turn:has(svg), .key { display: flex; align-items: center; justify-content: center }
+figcaption { display: flex; align-items: center; gap: 0.375rem; margin: 0; font-size: inherit }
+.key { width: 1.25rem; height: 1.25rem; border-radius: 0.25rem; background: var(--muted-foreground); color: var(--background) }
+
 /* A turn that's too narrow for a name shows its first letter. */
 @container (max-width: 3rem) {
   .turn .long { font-size: 0 }

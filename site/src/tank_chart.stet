@@ -1,5 +1,6 @@
 // The tank's level through a morning, over a lane that shows who has the bathroom.
-import ../../share/problems { People, in_order }
+import icons { Icon }
+import ../../share/problems { People, in_order, leavers_name }
 import ../../share/tank { Tank }
 import ../../share/water { Chill, Forecast, Shower }
 import ../../share/wording
@@ -51,18 +52,34 @@ pub view TankChart(
         <div class="now" style.left="{@span.percent_at(minute)}%"><span>"Now"</span></div>
       }
     </div>
-    <Lane showers={showers} people={people} span={@span} chills={@chills}/>
+    for i, row in in_rows(showers) key i {
+      <Lane showers={row} people={people} span={@span} chills={@chills}/>
+    }
     <div class="ticks" aria-hidden="true">
       for tick in @span.ticks() {
         <span style.left="{@span.percent_at(tick)}%">{wording.clock(tick)}</span>
       }
     </div>
+    if showers.any(shower => people.has_left(shower.owner)) {
+      <figcaption><span class="key"><Icon name={icons.log_out}/></span>{leavers_name}</figcaption>
+    }
   </figure>
+}
+
+// Showers that overlap go in different rows, so that neither hides the other.
+fn in_rows(showers: [Shower]) -> List<List<Shower>> {
+  var rows: List<List<Shower>> = [[]]
+  for shower in in_order(showers) {
+    free = rows.find_where(row => row.all(other => not other.slot.overlaps(shower.slot)))
+    if free is some(i) { rows[i].push(shower) } else { rows.push([shower]) }
+  }
+
+  rows
 }
 
 view Lane(showers: List<Shower>, people: People, span: Span, chills: List<Chill>) {
   <div class="lane">
-    for i, shower in in_order(showers) key i {
+    for i, shower in showers key i {
       name = people.name_of(shower.owner)
       first_name = name.words().list().first() else name
       <div
@@ -73,7 +90,12 @@ view Lane(showers: List<Shower>, people: People, span: Span, chills: List<Chill>
         style.width="{span.percent_for(shower.slot.minutes)}%"
         data-tip="{name}, {wording.span(shower.slot)}"
       >
-        <span class.long={first_name.char_count() > 3}>{first_name}</span>
+        // A leaver's name seldom fits, and no part of it makes sense alone, so the chart has a key.
+        if people.has_left(shower.owner) {
+          <Icon name={icons.log_out}/><span class="sr-only">{name}</span>
+        } else {
+          <span class.long={first_name.char_count() > 3}>{first_name}</span>
+        }
       </div>
     }
   </div>

@@ -27,7 +27,7 @@ pub view WayOutOffers(household: Household, lost: Listing, now: LocalNow) {
     if @soonest is none and @shorter is none {
       <p>"There's no other start today at that length, and no shorter shower would work."</p>
     } else {
-      <p>"Reserve a hot one instead, for today alone:"</p>
+      <p>"Reserve instead, just for today:"</p>
     }
     if @soonest is some(slot) { <Offer slot={slot} now={now} on.click={await reserve(slot)}/> }
     if @shorter is some(slot) { <Offer slot={slot} now={now} on.click={await reserve(slot)}/> }

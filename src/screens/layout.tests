@@ -6,7 +6,8 @@ import ../account { joined }
 import ../apartments { household, keeper }
 import ../main { play }
 import ../roommates { moved_in }
-import ../showers { mondays, on_march, reserving }
+import ../showers { mondays, on_march, reporting, reserving }
+import ./reports { wait_until }
 
 with scenarios, test_tabs
 
@@ -68,5 +69,35 @@ test "on a phone, both offers are above the verdict, with buttons that are big e
 
     tab.tap("Use 7:50")
     expect tab.is_checked("Skip Mar 22")
+  })
+}
+
+// This is about as much as someone's own morning holds. They've missed one shower and had another,
+// and a roommate has run over into the water for their third.
+test "on a phone, today opens on the reader's own warning, offers and buttons, and then the list" {
+  set_time_limit(2m)
+  play(() => {
+    ann = keeper_with_long_names()
+    bo = moved_in("bo", ann)
+    bo.send(reserving([on_march(1)], slot(6, 30, 2)))
+    wait_until(6, 31)
+    bo.send(reporting(slot(6, 30, 2), :missed))
+    bo.send(reserving([on_march(1)], slot(6, 31, 2)))
+    wait_until(6, 32)
+    bo.send(reserving([on_march(1)], slot(7, 25, 10)))
+    wait_until(7, 18)
+    ann.send(reporting(slot(7, 0, 15), :out))
+
+    bo.open_tab("/", browser: "phone").close()  // which leaves that browser signed in
+    tab = open_blank_tab(browser: "phone")
+    tab.add_touch_screen()
+    tab.resize(360, 640)
+    tab.visit("/")
+    (own, navigation) = (tab.bounding_box(css(".own-morning")), tab.bounding_box(css("nav")))
+    buttons = tab.bounding_boxes(css(".own-morning button"))
+    expect tab.count(css(".own-morning .verdict")) == 1 and buttons.size == 6
+    expect buttons.all(it => it.width >= 44.0 and it.height >= 44.0)
+    expect own.y + own.height <= navigation.y and not tab.overflows_horizontally(css("html"))
+    expect tab.bounding_box(css(".lineup")).y < tab.bounding_box(css(".chart")).y
   })
 }

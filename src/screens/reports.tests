@@ -159,6 +159,8 @@ test "a minute that two showers share drains the tank once, and both stay listed
     tab = cy.open_tab("/")
     expect tab.texts(css(".lineup p")) == ["6:45–6:52 Ann", "6:50–6:58 Bo", "7:15–7:27 Cy (you)"]
     expect tab.texts(css(".figures dd"))[0] == "7 min" and warnings(tab).is_empty()
+    expect tab.texts(css(".lane + .lane .turn")) == ["Bo"]
+      and tab.count(css(".chart figcaption")) == 0
   })
 }
 
@@ -192,6 +194,8 @@ test "a missed shower that was taken after all leaves someone short, even after 
     expect warnings(tab) == short
     expect tab.texts(css(".lineup p"))[0] == "6:30–6:40 Former roommate"
     expect tab.texts(css(".lineup .badge")) == ["Reported", "Runs cold"]
+    expect tab.texts(css(".turn")) == ["Former roommate", "Bo", "Cy"]
+    expect tab.texts(css(".chart figcaption")) == ["Former roommate"]
   })
 }
 

@@ -3,14 +3,16 @@
 import calls { Edit, Seen }
 import time
 import server/scenarios { TestClient, kill, start, wait }
-import ../../share/days { Day }
+import ../../share/days { Day, LocalNow }
+import ../../share/reports { Mark, Report }
 import ../../share/routine { Booking, march }
 import ../../share/tank { Tank }
 import ../../share/water { Slot }
+import ../../share/way_out
 import ../apartments { Details, household, keeper }
 import ../main { play }
 import ../roommates { moved_in }
-import ../showers { mondays, on_march }
+import ../showers { mondays, on_march, reporting }
 
 type Person = ann | bo | cy
 
@@ -27,6 +29,10 @@ type Action =
   | cancel_same(when: When)
   | set_tank(capacity: Minutes, recovery: Rate)
   | run_cold(recovery: Rate)  // the last `reserve` begins, and the tank is set too small for it
+  | say_missed(who: Person, is_first: Bool)  // of their first or last shower today
+  | say_out(who: Person, is_first: Bool)
+  | correct(who: Person, is_first: Bool, start: Near, minutes: Minutes)
+  | take_way_out(who: Person, is_shorter: Bool)
   | move_out_or_in(is_bo: Bool)
   | let_pass(minutes: Minutes)
   | crash
@@ -34,7 +40,7 @@ type Action =
 type Actions = List<Action> where it.size <= 20
 
 // A shower on the Monday that's `week` weeks from today. The last week stands for all later ones.
-data Entry { who: Person, week: Int, start: Int, minutes: Int }
+data Entry { who: Person, week: Int, start: Int, minutes: Int, mark: Mark = :reserved }
 
 const last_week = 2
 
@@ -50,7 +56,8 @@ fn Model.has_begun(self, entry: Entry) -> Bool { entry.week == 0 and entry.start
 
 fn Model.slots(self, who: Person, week: Int, is_upcoming: Bool = false) -> List<Slot> {
   @entries
-    .filter(it => it.who == who and it.week == week and not (is_upcoming and @has_begun(it)))
+    .filter(it => it.who == who and it.week == week and it.mark != :missed)
+    .filter(it => not (is_upcoming and @has_begun(it)))
     .map(it => Slot { start: it.start, minutes: it.minutes })
 }
 
@@ -80,20 +87,35 @@ fn Model.set_weekly(edit self, who: Person, slot: Slot?) {
   }
 }
 
-// Water is in seconds. A shower that has begun takes what there is, and is never in the wrong.
-fn Model.works(self, week: Int) -> Bool {
-  full = @tank.capacity * 60
-  var free_at = 0, level = full
-  for entry in @entries.filter(it => it.week == week).sorted_by(it => it.start) {
-    level = min(level + (entry.start - free_at) * @tank.recovery, full) - 60 * entry.minutes
-    if not @has_begun(entry) and (entry.start < free_at or level < 0) { return false }
-    (free_at, level) = (entry.start + entry.minutes, max(level, 0))
-  }
-
-  true
+fn Model.taken(self, week: Int) -> List<Entry> {
+  @entries.filter(it => it.week == week and it.mark != :missed)
 }
 
-fn Model.works_every_week(self) -> Bool { [0, 1, last_week].all(week => @works(week)) }
+fn Entry.end(self) -> Int { @start + @minutes }
+
+fn Entry.overlaps(self, other: Entry) -> Bool { @start < other.end() and other.start < @end() }
+
+// Water is in seconds. Showers that share a minute drain the tank once.
+fn Model.hot_minutes(self, entry: Entry) -> Int {
+  (full, showers) = (@tank.capacity * 60, @taken(entry.week))
+  var level = full, hot = 0
+  for minute in 4 * 60..entry.end() {
+    if minute >= entry.start and level >= 60 { hot += 1 }
+    is_running = showers.any(it => it.start <= minute < it.end())
+    level = if is_running { max(level - 60, 0) } else { min(level + @tank.recovery, full) }
+  }
+
+  hot
+}
+
+// The showers that are `asked` for are hot and overlap nothing, and no other loses a hot minute.
+fn Model.may_follow(self, earlier: Model, asked: [Entry]) -> Bool {
+  @entries.filter(it => not @has_begun(it)).all(entry => if asked.has(entry) {
+    @hot_minutes(entry) == entry.minutes and @taken(entry.week).count(it => it.overlaps(entry)) == 1
+  } else {
+    @hot_minutes(entry) >= earlier.hot_minutes(entry)
+  })
+}
 
 // Returns none if the change should be refused.
 fn Model.after(self, who: Person, when: When, slot: Slot?) -> Model? {
@@ -106,7 +128,20 @@ fn Model.after(self, who: Person, when: When, slot: Slot?) -> Model? {
   }
 
   if when == :weekly_but_next_week and slot is not none { next.set_date(who, 1, none) }
-  if next.works_every_week() { next } else { none }
+  weeks: List<Int> = match when {
+    :today => [0]
+    :next_week => [1]
+    :weekly | :weekly_but_next_week => [0, 1, last_week]
+  }
+
+  asked = weeks.filter_map(week => slot.map(it => Entry {
+    who,
+    week,
+    start: it.start,
+    minutes: it.minutes,
+  }))
+
+  if next.may_follow(self, asked) { next } else { none }
 }
 
 // Sends the change as an up-to-date screen would, and expects the model's verdict.
@@ -137,9 +172,93 @@ fn Model.try_change(edit self, client: TestClient, who: Person, when: When, slot
 fn Model.try_tank(edit self, client: TestClient, tank: Tank) {
   was = Details { name: "ann's place", tank: @tank }
   reply = client.post_call(Server.apartments.update(Edit.of(was, Details { ..was, tank })))
-  is_allowed = Model { ..copy self, tank }.works_every_week()
+  is_allowed = Model { ..copy self, tank }.may_follow(self, [])
   expect reply.status() == if is_allowed { 200 } else { 400 }
   if is_allowed { @tank = tank }
+}
+
+// Their showers today in order, with a missed one before another at the same time.
+fn Model.today(self, who: Person) -> List<Entry> {
+  @entries
+    .filter(it => it.who == who and it.week == 0)
+    .sorted_by(it => (it.start, it.mark != :missed))
+}
+
+// Returns none if the report should be refused.
+fn Model.after_report(self, shown: Entry, report: Report) -> Model? {
+  if not @has_begun(shown) or @minute >= 12 * 60 or (report == :out and shown.mark != :reserved) {
+    return none
+  }
+
+  var next = copy self
+  next.entries.remove(try @entries.find(shown))
+  said = match report {
+    :missed => Entry { ..shown, mark: :missed }
+    :out => Entry { ..shown, minutes: @minute - shown.start, mark: :reported }
+    :corrected(slot) => Entry { ..shown, start: slot.start, minutes: slot.minutes, mark: :reported }
+  }
+
+  has_clash = next.taken(0).any(it => it.who == said.who and it.overlaps(said))
+  if report != :missed and (said.minutes > 60 or said.end() > @minute or has_clash) { return none }
+  next.entries.push(said)
+
+  // Today then has a plan of its own, unless there's nothing in it and no weekly shower to skip.
+  next.own_plans.retain(plan => plan != (said.who, 0))
+  if [0, last_week].any(week => not next.slots(said.who, week).is_empty()) {
+    next.own_plans.push((said.who, 0))
+  }
+
+  next
+}
+
+fn Model.try_report(edit self, client: TestClient, who: Person, is_first: Bool, report: Report) {
+  showers = @today(who)
+  shown = (if is_first { showers.first() } else { showers.last() }) else return
+  reply = client.post_call(
+    reporting(Slot { start: shown.start, minutes: shown.minutes }, report, mark: shown.mark)
+  )
+  next = if @gone.has(who) { none } else { @after_report(shown, report) }
+  expect reply.status() == if @gone.has(who) { 403 } else if next is none { 400 } else { 200 }
+  if next is some(accepted) { self = accepted }
+}
+
+fn Model.accepted_today(self, who: Person, start: Int, minutes: Int) -> Slot? {
+  if start + minutes > 12 * 60 { return none }
+  slot = Slot { start, minutes }
+  if @after(who, :today, slot) is none { none } else { slot }
+}
+
+// The soonest start and the shorter shower, or none if they need no way out.
+fn Model.way_out(self, who: Person) -> (Slot?, Slot?)? {
+  showers = @today(who)
+  last = try showers.last()
+  if last.mark != :missed and (@has_begun(last) or @hot_minutes(last) == last.minutes) {
+    return none
+  }
+
+  var soonest: Slot? = none, shorter: Slot? = none
+  for start in @minute..12 * 60 {
+    soonest = soonest else @accepted_today(who, start, last.minutes)
+  }
+
+  at = if last.mark == :missed { @minute } else { last.start }
+  for minutes in 1..last.minutes { shorter = @accepted_today(who, at, minutes) else shorter }
+  (soonest, if @accepted_today(who, at, last.minutes) is none { shorter } else { none })
+}
+
+// Compares what the page would offer with the list's own way out, and takes it.
+fn Model.take_way_out(edit self, client: TestClient, who: Person, is_shorter: Bool) {
+  if @gone.has(who) { return }
+  (saved, now) = (household(client), LocalNow { today: march(1), minute: @minute })
+  (schedule, me) = (saved.schedule, saved.people.me)
+  offers = way_out.lost_shower(schedule, me, now).map(
+    lost => (way_out.soonest(schedule, me, lost, now), way_out.shorter(schedule, me, lost, now))
+  )
+  expect offers == @way_out(who)
+
+  (soonest, shorter) = offers else return
+  slot = (if is_shorter { shorter } else { soonest }) else return
+  @try_change(client, who, :today, slot)
 }
 
 fn Model.move_out_or_in(edit self, client: TestClient, who: Person, host: TestClient) {
@@ -158,20 +277,18 @@ fn Model.expect_same(self, client: TestClient) {
   saved = household(client)
   expect saved.schedule.tank == @tank
   for week, day in [1, 8, 15, 29] {
-    showers = saved.schedule.showers_on(on_march(day))
-    entries = @entries.filter(it => it.week == min(week, last_week))
-    expect showers
-        .map(it => (it.slot.start + 0, it.slot.minutes + 0, saved.people.name_of(it.owner)))
-        .sorted()
-      == entries
-        .map(
-          it => (
-            it.start,
-            it.minutes,
-            Text(if @gone.has(it.who) { "Former roommate" } else { it.who.name }),
-          )
-        )
-        .sorted()
+    listed = saved.schedule.routines.keys().flat_map(owner => {
+      reports.listings(saved.schedule.routine_of(owner), march(day))
+        .map(it => "{it.slot.start} {it.slot.minutes} {it.mark.name} {saved.people.name_of(owner)}")
+    })
+
+    expected = @entries.filter(it => it.week == min(week, last_week)).map(it => {
+      name: Str = if @gone.has(it.who) { "Former roommate" } else { it.who.name }
+      Text("{it.start} {it.minutes} {it.mark.name} {name}")
+    })
+
+    expect listed.sorted() == expected.sorted()
+    expect saved.schedule.showers_on(on_march(day)).size == @taken(min(week, last_week)).size
   }
 }
 
@@ -181,9 +298,7 @@ fn wait_until(minute: Int) {
   wait(four_o_clock + 1m * (minute - 4 * 60) + 1s - Clock.now())
 }
 
-test "the server accepts and keeps the same showers as a plain list" (actions: Actions)
-    with scenarios {
-  set_time_limit(2m)
+fn compare(actions: [Action]) {
   play(() => {
     ann = keeper("ann")
     clients = [copy ann, moved_in("bo", ann), moved_in("cy", ann)]
@@ -204,6 +319,13 @@ test "the server accepts and keeps the same showers as a plain list" (actions: A
           wait_until(model.minute)
           model.try_tank(ann, Tank { capacity: max(last_slot.minutes - 1, 1), recovery })
         }
+        :say_missed(who, is_first) => model.try_report(clients[Int(who)], who, is_first, :missed)
+        :say_out(who, is_first) => model.try_report(clients[Int(who)], who, is_first, :out)
+        :correct(who, is_first, near, minutes) => {
+          real = Slot { start: 4 * 60 + near * 4, minutes }
+          model.try_report(clients[Int(who)], who, is_first, :corrected(real))
+        }
+        :take_way_out(who, is_shorter) => model.take_way_out(clients[Int(who)], who, is_shorter)
         :move_out_or_in(is_bo) => {
           who: Person = if is_bo { :bo } else { :cy }
           model.move_out_or_in(clients[Int(who)], who, ann)
@@ -221,4 +343,24 @@ test "the server accepts and keeps the same showers as a plain list" (actions: A
       model.expect_same(ann)
     }
   })
+}
+
+test "the server accepts and keeps the same showers as a plain list" (actions: Actions)
+    with scenarios {
+  set_time_limit(2m)
+  compare(actions)
+}
+
+// Chance seldom leaves anyone short. Here Ann runs 5 minutes over, and both Bo and Cy are.
+const running_over: List<Action> = [
+  :reserve(:ann, :weekly, 0, 15),
+  :reserve(:bo, :weekly, 4, 12),
+  :reserve(:cy, :today, 6, 3),
+  :let_pass(20),
+  :say_out(:ann, true),
+]
+
+test "so it does on a morning that's short" (actions: Actions) with scenarios {
+  set_time_limit(2m)
+  compare(running_over + actions)
 }

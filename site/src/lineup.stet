@@ -14,7 +14,8 @@ pub view Lineup(household: Household, date: Date, now: LocalNow) {
   live schedule = household.schedule
   live forecast = Forecast(@schedule.tank, @schedule.showers_on(:date(date)))
   live entries = @schedule.routines.keys()
-    .flat_map(owner => reports.listings(@schedule.routine_of(owner), date).map(listing => Entry { owner, listing }))
+    .flat_map(owner => reports.listings(@schedule.routine_of(owner), date)
+      .map(listing => Entry { owner, listing }))
     .sorted_by(entry => (entry.listing.slot.start, entry.listing.mark != :missed))
 
   if @entries.is_empty() {
@@ -47,7 +48,13 @@ view ShowerRow(household: Household, entry: Entry, now: LocalNow, forecast: Fore
           "Used no water."
         } else {
           "{slot.minutes} min"
-          if mark == :reported { ". " } else if is_weekly { ", weekly. " } else { ", just this day. " }
+          if mark == :reported {
+            ". "
+          } else if is_weekly {
+            ", weekly. "
+          } else {
+            ", just this day. "
+          }
           "Leaves {wording.water(forecast.at(slot.end()))} in the tank."
         }
       </small>

@@ -59,8 +59,16 @@ view Morning(household: Household, date: Date, now: LocalNow) {
       }
     </div>
   </header>
-  <OwnMorning household={household} date={date} now={now} chills={@chills.filter(it => it.shower.owner == household.people.me)}/>
-  <Warnings chills={@chills.filter(it => it.shower.owner != household.people.me)} people={household.people}/>
+  <OwnMorning
+    household={household}
+    date={date}
+    now={now}
+    chills={@chills.filter(it => it.shower.owner == household.people.me)}
+  />
+  <Warnings
+    chills={@chills.filter(it => it.shower.owner != household.people.me)}
+    people={household.people}
+  />
   <div class="panels morning">
     <section class="card stack">
       <h2>"Who's when"</h2>

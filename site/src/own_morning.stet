@@ -15,9 +15,14 @@ pub view OwnMorning(household: Household, date: Date, now: LocalNow, chills: Lis
   live routine = household.schedule.routine_of(household.people.me)
 
   // The latest comes first, since it's the likeliest to need a report.
-  live begun = reports.listings(@routine, date).filter(it => now.has_passed(date, it.slot.start)).reversed()
+  live begun =
+    reports.listings(@routine, date).filter(it => now.has_passed(date, it.slot.start)).reversed()
 
-  live lost = if date == now.today { way_out.lost_shower(household.schedule, household.people.me, now) } else { none }
+  live lost = if date == now.today {
+    way_out.lost_shower(household.schedule, household.people.me, now)
+  } else {
+    none
+  }
 
   if @begun.is_empty() and chills.is_empty() { return }
 

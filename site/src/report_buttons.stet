@@ -16,7 +16,9 @@ pub view ReportButtons(routine: Routine, shown: Listing, now: LocalNow, on.corre
     <p>"You {shown.mark.name} " <b>{@span}</b> "."</p>
     <div class="row">
       if Report.out.objection(routine, shown, now) is none {
-        <button class="primary" on.click={await Server.showers.report(shown, :out)}>"I'm out"</button>
+        <button class="primary" on.click={await Server.showers.report(shown, :out)}>
+          "I'm out"
+        </button>
       }
       if shown.mark != :missed {
         <button on.click={await Server.showers.report(shown, :missed)}>"I missed it"</button>
@@ -28,7 +30,11 @@ pub view ReportButtons(routine: Routine, shown: Listing, now: LocalNow, on.corre
 
 // `shown` is the shower as it was when this opened.
 pub view CorrectionDialog(routine: Routine, shown: Listing, now: LocalNow, on.close) {
-  var draft = SlotDraft { ..SlotDraft.of(shown.slot), minutes: min(shown.slot.minutes, now.minute - shown.slot.start) }
+  var draft = SlotDraft {
+    ..SlotDraft.of(shown.slot),
+    minutes: min(shown.slot.minutes, now.minute - shown.slot.start),
+  }
+
   live problem: Text? = if @draft.slot() is some(slot) {
     Report.corrected(slot).objection(routine, shown, now).map(it => it.explain())
   } else {

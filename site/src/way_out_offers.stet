@@ -15,7 +15,12 @@ pub view WayOutOffers(household: Household, lost: Listing, now: LocalNow) {
   live shorter = way_out.shorter(household.schedule, household.people.me, lost, now)
 
   // A missed shower stays listed, so nothing is replaced.
-  live replacing: List<Booking> = if lost.mark == :missed { [] } else { [Booking { day: :date(lost.date), slot: lost.slot }] }
+  live replacing: List<Booking> = if lost.mark == :missed {
+    []
+  } else {
+    [Booking { day: :date(lost.date), slot: lost.slot }]
+  }
+
   live decision = calls.deciding_on(@replacing)
 
   fn reserve(slot: Slot) {
@@ -29,8 +34,12 @@ pub view WayOutOffers(household: Household, lost: Listing, now: LocalNow) {
     } else {
       <p>"Reserve instead, just for today:"</p>
     }
-    if @soonest is some(slot) { <Offer slot={slot} now={now} on.click={await reserve(slot)}/> }
-    if @shorter is some(slot) { <Offer slot={slot} now={now} on.click={await reserve(slot)}/> }
+    if @soonest is some(slot) {
+      <Offer slot={slot} now={now} on.click={await reserve(slot)}/>
+    }
+    if @shorter is some(slot) {
+      <Offer slot={slot} now={now} on.click={await reserve(slot)}/>
+    }
   </div>
 }
 

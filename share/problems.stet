@@ -37,7 +37,8 @@ pub fn Proposal.spoiled_days(self, now: LocalNow) -> List<Day> {
 
   claim every date: Date {
     result.has(:date(date))
-      == (@later.dates_to_check(@earlier, @asked, now.first_morning()).has(date)
+      == (date >= now.first_morning()
+        and @later.is_unlike_its_weekday(@earlier, @asked, date)
         and not @later.is_fair_on(@earlier, @asked, :date(date), now))
   }
 
@@ -53,7 +54,18 @@ pub fn Proposal.spoiled_days(self, now: LocalNow) -> List<Day> {
 
   days = Weekday.all.map(it => Day.weekly(it)) + dates.sorted().map(it => Day.date(it))
   prove every date: Date { days.has(:date(date)) == planned.has(date) }
-  days.filter(day => not @later.spares_on(@earlier, @asked, day, now))
+  prove every weekday: Weekday { days.has(:weekly(weekday)) }
+  var spoiled = List<Day>()
+  for done, day in days {
+    invariant every other: Day {
+      spoiled.has(other)
+        == (days[..done].has(other) and not @later.is_fair_on(@earlier, @asked, other, now))
+    }
+
+    if not @later.spares_on(@earlier, @asked, day, now) { spoiled.push(day) }
+  }
+
+  spoiled
 }
 
 // A sentence for each shower that it would spoil on this day.

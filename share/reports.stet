@@ -44,6 +44,16 @@ pub type Objection =
 
 // What this report makes of the shower, or none if it's too late to say "I'm out".
 pub fn Report.outcome(self, shown: Listing, now: LocalNow) -> Listing? {
+  claim if result is some(reported) {
+    reported.date == shown.date and match self {
+      :missed => reported.mark == :missed and reported.slot == shown.slot
+      :out => reported.mark == :reported
+        and reported.slot.start == shown.slot.start
+        and reported.slot.start + reported.slot.minutes == now.minute
+      :corrected(slot) => reported.mark == :reported and reported.slot == slot
+    }
+  }
+
   match self {
     :missed => Listing { ..shown, mark: :missed }
     :corrected(slot) => Listing { ..shown, slot, mark: :reported }

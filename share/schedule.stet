@@ -189,18 +189,35 @@ pub fn Schedule.spares_on(self, earlier: Schedule, asked: Asked, day: Day, now: 
   claim result == @is_fair_on(earlier, asked, day, now)
 
   (earlier_showers, showers) = (earlier.showers_on(day), @showers_on(day))
-  proof water.same_showers(earlier.tank, earlier_showers, earlier.reserved(day))
-  proof water.same_showers(@tank, showers, @reserved(day))
-  water.is_fair(earlier.tank, earlier_showers, @tank, showers, asked.on(day), now.cutoff_on(day))
+  (wanted, cutoff) = (asked.on(day), now.cutoff_on(day))
+  proof water.same_change(
+    earlier.tank,
+    earlier_showers,
+    earlier.reserved(day),
+    @tank,
+    showers,
+    @reserved(day),
+    wanted,
+    cutoff,
+  )
+  water.is_fair(earlier.tank, earlier_showers, @tank, showers, wanted, cutoff)
 }
 
-// The dates from `first` on that a change may treat otherwise than their weekdays.
+// Someone has a plan for this date before or after the change, or the change asks for it by itself.
+pub spec fn Schedule.is_unlike_its_weekday(
+  self,
+  earlier: Schedule,
+  asked: Asked,
+  date: Date,
+) -> Bool {
+  asked.days.has(:date(date))
+    or (any _, routine in @routines { routine.dated.has(date) })
+    or (any _, routine in earlier.routines { routine.dated.has(date) })
+}
+
 pub fn Schedule.dates_to_check(self, earlier: Schedule, asked: Asked, first: Date) -> Set<Date> {
   claim every date: Date {
-    result.has(date)
-      == (@planned_dates(first).has(date)
-        or earlier.planned_dates(first).has(date)
-        or (date >= first and asked.days.has(:date(date))))
+    result.has(date) == (date >= first and @is_unlike_its_weekday(earlier, asked, date))
   }
 
   var dates = @planned_dates(first)
@@ -242,15 +259,43 @@ proof fn unplanned_date_is_fair(
   date: Date,
   now: LocalNow,
 ) {
-  require every _, routine in later.routines { not routine.dated.has(date) }
-  require every _, routine in earlier.routines { not routine.dated.has(date) }
-  require not asked.days.has(:date(date))
+  require not later.is_unlike_its_weekday(earlier, asked, date)
   require later.is_fair_on(earlier, asked, :weekly(weekday_of(date)), now)
   claim later.is_fair_on(earlier, asked, :date(date), now)
 
   usual = Day.weekly(weekday_of(date))
-  water.same_showers(later.tank, later.reserved(:date(date)), later.reserved(usual))
-  water.same_showers(earlier.tank, earlier.reserved(:date(date)), earlier.reserved(usual))
+  (was, showers, cutoff) =
+    (earlier.reserved(usual), later.reserved(usual), now.cutoff_on(:date(date)))
+  water.fair_with_less_to_check(earlier.tank, was, later.tank, showers, asked.on(usual), 0, cutoff)
+  water.same_change(
+    earlier.tank,
+    was,
+    earlier.reserved(:date(date)),
+    later.tank,
+    showers,
+    later.reserved(:date(date)),
+    asked.on(usual),
+    cutoff,
+  )
+}
+
+// `State.rules` sees what a change saves, and not what it asked for.
+pub proof fn fair_without_asking(later: Schedule, earlier: Schedule, asked: Asked, now: LocalNow) {
+  require later.is_fair_from(earlier, asked, now)
+  claim later.is_fair_from(earlier, Asked {}, now)
+
+  prove every day: Day { later.is_fair_on(earlier, Asked {}, day, now) } by {
+    cutoff = now.cutoff_on(day)
+    water.fair_with_less_to_check(
+      earlier.tank,
+      earlier.reserved(day),
+      later.tank,
+      later.reserved(day),
+      asked.on(day),
+      cutoff,
+      cutoff,
+    )
+  }
 }
 
 // The day's showers if `owner` got what they expect of this change.
@@ -304,10 +349,15 @@ pub proof fn other_skips_change_nothing(
   claim schedule.is_spoiled_by(owner, change, day, now)
     == schedule.is_spoiled_by(owner, other, day, now)
 
-  water.same_showers(
+  water.same_change(
+    schedule.tank,
+    schedule.reserved(day),
+    schedule.reserved(day),
     schedule.tank,
     schedule.expected(owner, change, day, now),
     schedule.expected(owner, other, day, now),
+    Asked(owner, change).on(day),
+    now.cutoff_on(day),
   )
 }
 
@@ -338,7 +388,18 @@ pub fn Schedule.after(self, owner: Str, change: Change, now: LocalNow) -> Schedu
     next.is_fair_on(self, Asked(owner, change), day, now) != @is_spoiled_by(owner, change, day, now)
   } by {
     if not day.is_before(now.first_morning()) {
-      water.same_showers(@tank, next.reserved(day), @expected(owner, change, day, now))
+      water.same_change(
+        @tank,
+        @reserved(day),
+        @reserved(day),
+        @tank,
+        next.reserved(day),
+        @expected(owner, change, day, now),
+        Asked(owner, change).on(day),
+        now.cutoff_on(day),
+      )
+    } else {
+      prove every minute in 0..24 * 60 { minute < now.cutoff_on(day) or minute >= 12 * 60 }
     }
   }
 
@@ -428,6 +489,19 @@ pub proof fn freeing_spoils_nothing(earlier: Schedule, later: Schedule, now: Loc
         now.cutoff_on(day),
       )
     }
+  }
+}
+
+pub proof fn no_change_is_fair(schedule: Schedule, now: LocalNow) {
+  claim schedule.is_fair_from(schedule, Asked {}, now)
+
+  prove every day: Day { schedule.is_fair_on(schedule, Asked {}, day, now) } by {
+    water.fewer_is_fair(
+      schedule.tank,
+      schedule.reserved(day),
+      schedule.reserved(day),
+      now.cutoff_on(day),
+    )
   }
 }
 
@@ -533,6 +607,34 @@ pub fn Schedule.refusal(self, owner: Str, change: Change, now: LocalNow) -> Refu
 pub spec fn Schedule.accepts(self, owner: Str, change: Change, now: LocalNow) -> Bool {
   is_open(change, now)
     and (change.slot is none or every day: Day { not @is_spoiled_by(owner, change, day, now) })
+}
+
+// Whatever state the mornings are in, nobody is given a shower that runs cold or that they'd have
+// to share. That goes for each day that they name and each date that their weekday reaches.
+pub proof fn reserved_showers_are_hot(
+  schedule: Schedule,
+  owner: Str,
+  change: Change,
+  slot: Slot,
+  day: Day,
+  now: LocalNow,
+) {
+  spec showers = schedule.expected(owner, change, day, now)
+
+  require change.slot == slot and schedule.accepts(owner, change, now)
+  require change.days.has(day)
+    or (day is :date(date) and change.days.has(:weekly(weekday_of(date))))
+  require showers.has(Shower { owner, slot }) and slot.start >= now.cutoff_on(day)
+
+  claim every minute in slot.start..slot.start + slot.minutes {
+    water.water_at(schedule.tank, showers, minute) >= 60
+  }
+
+  claim every other in showers {
+    other == Shower { owner, slot } or not other.slot.overlaps(slot)
+  }
+
+  prove not schedule.is_spoiled_by(owner, change, day, now)
 }
 
 // A change has to name a day. Its dates have to be among the mornings that are open, and at a time

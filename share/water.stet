@@ -81,6 +81,8 @@ pub spec fn is_fair_change(
   asked: Shower?,
   cutoff: Int,
 ) -> Bool {
+  opaque
+
   has_no_new_clash = every a in showers {
     a.slot.start < cutoff or every b in showers {
       a == b
@@ -314,6 +316,42 @@ pub proof fn same_showers(tank: Tank, some_order: [Shower], other_order: [Shower
     fewer_leaves_more(tank, some_order, other_order, minute)
     fewer_leaves_more(tank, other_order, some_order, minute)
   }
+}
+
+// Nor does it to whether a change is fair.
+pub proof fn same_change(
+  earlier_tank: Tank,
+  earlier: [Shower],
+  same_earlier: [Shower],
+  tank: Tank,
+  showers: [Shower],
+  same: [Shower],
+  asked: Shower?,
+  cutoff: Int,
+) {
+  require every shower: Shower { earlier.has(shower) == same_earlier.has(shower) }
+  require every shower: Shower { showers.has(shower) == same.has(shower) }
+  claim is_fair_change(earlier_tank, earlier, tank, showers, asked, cutoff)
+    == is_fair_change(earlier_tank, same_earlier, tank, same, asked, cutoff)
+
+  same_showers(earlier_tank, earlier, same_earlier)
+  same_showers(tank, showers, same)
+}
+
+// What's fair stays so as more showers begin, or if none is asked for again.
+pub proof fn fair_with_less_to_check(
+  earlier_tank: Tank,
+  earlier: [Shower],
+  tank: Tank,
+  showers: [Shower],
+  asked: Shower?,
+  cutoff: Int,
+  later_cutoff: Int,
+) {
+  require is_fair_change(earlier_tank, earlier, tank, showers, asked, cutoff)
+    and cutoff <= max(later_cutoff, 0)
+  claim is_fair_change(earlier_tank, earlier, tank, showers, asked, later_cutoff)
+  claim is_fair_change(earlier_tank, earlier, tank, showers, none, later_cutoff)
 }
 
 proof fn fewer_leaves_more(tank: Tank, fewer: [Shower], showers: [Shower], minute: Int) {

@@ -45,7 +45,7 @@ pub fn lost_shower(schedule: Schedule, owner: Str, now: LocalNow) -> Listing? {
 pub fn change_to(slot: Slot, now: LocalNow) -> Change { Change { days: [:date(now.today)], slot } }
 
 spec fn is_accepted(schedule: Schedule, owner: Str, slot: Slot, now: LocalNow) -> Bool {
-  schedule.refusal(owner, change_to(slot, now), now) is none
+  schedule.accepts(owner, change_to(slot, now), now)
 }
 
 // The soonest start at the same length. Every start is tried, since those that work needn't be next
@@ -61,6 +61,13 @@ pub fn soonest(schedule: Schedule, owner: Str, lost: Listing, now: LocalNow) -> 
     if slot.minutes == lost.slot.minutes and is_accepted(schedule, owner, slot, now) {
       result is some(offer) and offer.start <= slot.start
     }
+  }
+
+  // Nothing that starts before now is accepted.
+  prove every slot: Slot {
+    slot.start >= now.minute or not schedule.accepts(owner, change_to(slot, now), now)
+  } by {
+    prove change_to(slot, now).days.has(:date(now.today))
   }
 
   minutes = lost.slot.minutes

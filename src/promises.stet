@@ -1,9 +1,10 @@
-// Proves that `reserve` and `cancel` accept each request that they should, and save just what it
-// asks for. `State.rules` would also be kept by a server that refused everything, or saved some
-// other shower. Nothing calls this code.
+// Proves that `reserve`, `cancel` and `report` accept each request that they should, and save just
+// what it asks for. `State.rules` would also be kept by a server that refused everything, or saved
+// some other shower. Nothing calls this code.
 import calls { Seen }
 import server/backend { Tx }
 import server/private_rows { Private }
+import ../share/reports { Listing, Report }
 import ../share/routine { Booking, Change, Dates, Days }
 import ../share/water { Slot }
 import ./access { Home }
@@ -62,6 +63,38 @@ spec fn Request.is_valid(self, db: State) -> Bool {
 spec fn Request.is_saved(self, before: State, after: State) -> Bool {
   Home { id, apartment } = access.find_home(before, @user) else return false
   schedule = apartment.schedule.after(@user, @change, apartment.local_now(@at))
+  after.apartments.differs_only_at(before.apartments, id)
+    and identical(after.apartments.row(id), some(Private(id, Apartment { ..apartment, schedule })))
+}
+
+pub fn report_does_as_asked(
+  edit db: State,
+  edit tx: Tx,
+  shown: Listing,
+  report: Report,
+) -> ProofOnly<Bool> fails nothing {
+  claim result
+
+  request = ReportRequest { user: tx.user_id, at: tx.now, shown, report }
+  before = copy db
+  showers.report(edit db, edit tx, shown, report) catch _ {
+    return proof_only(not request.is_valid(before))
+  }
+
+  proof_only(request.is_valid(before) and request.is_saved(before, db))
+}
+
+data ReportRequest { user: Text, at: Moment, shown: Listing, report: Report }
+
+// The user has an apartment, and may make this report on their own showers.
+spec fn ReportRequest.is_valid(self, db: State) -> Bool {
+  Home { apartment, .. } = access.find_home(db, @user) else return false
+  @report.objection(apartment.schedule.routine_of(@user), @shown, apartment.local_now(@at)) is none
+}
+
+spec fn ReportRequest.is_saved(self, before: State, after: State) -> Bool {
+  Home { id, apartment } = access.find_home(before, @user) else return false
+  schedule = apartment.schedule.after_report(@user, @report, @shown, apartment.local_now(@at))
   after.apartments.differs_only_at(before.apartments, id)
     and identical(after.apartments.row(id), some(Private(id, Apartment { ..apartment, schedule })))
 }

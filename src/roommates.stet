@@ -2,6 +2,7 @@
 import calls { Seen }
 import server/backend { Tx, User }
 import ../share/problems { People }
+import ../share/schedule
 import ./access { Home }
 import ./account
 import ./apartments
@@ -87,11 +88,14 @@ fn without(apartment: Apartment, leaver: Str, invitation: Str, at: Moment) -> Ap
 
   roommates = apartment.roommates.filter(id => id != leaver)
   longest_there = roommates.first() else panic("the last one out deletes the apartment")
+  now = apartment.local_now(at)
+  rest = apartment.schedule.left_to(roommates, now)
+  proof schedule.freeing_spoils_nothing(apartment.schedule, rest, now)
   Apartment {
     ..copy apartment,
     keeper: if leaver == apartment.keeper { longest_there } else { apartment.keeper },
     roommates,
     invitation,
-    schedule: apartment.schedule.left_to(roommates, apartment.local_now(at)),
+    schedule: rest,
   }
 }

@@ -1,7 +1,7 @@
 // What any change to an apartment has to keep to. `State.rules` applies these, so no mutation can
 // skip one. In each, `user` is the id of whoever makes the change.
 import ../share/days { LocalNow }
-import ../share/reports { Listing }
+import ../share/reports { Listing, Report, is_listed }
 import ../share/routine { Routine }
 import ../share/schedule { Asked }
 import ../share/tank { morning_end }
@@ -23,7 +23,12 @@ pub spec fn allow(before: Apartment, after: Apartment, user: Str, now: Moment) -
 pub fn keeps_showers_hot(before: Apartment, after: Apartment, now: Moment) -> Bool {
   claim result == after.schedule.is_fair_from(before.schedule, Asked {}, before.local_now(now))
 
-  after.schedule.spares_all(before.schedule, Asked {}, before.local_now(now))
+  // Moving in, and anything else that leaves the schedule alone, needs no proof of its own.
+  claim result or not identical(after.schedule, before.schedule)
+
+  local = before.local_now(now)
+  proof schedule.no_change_is_fair(before.schedule, local)
+  after.schedule.spares_all(before.schedule, Asked {}, local)
 }
 
 pub fn leaves_others_showers(before: Apartment, after: Apartment, user: Str) -> Bool {
@@ -61,15 +66,28 @@ pub fn keeps_begun_showers(before: Apartment, after: Apartment, now: Moment) -> 
 // A report is let off the two rules about hot and begun showers. It leaves the tank, everyone else
 // and every other day as they are.
 pub fn is_report(before: Apartment, after: Apartment, user: Str, now: Moment) -> Bool {
+  spec earlier = before.schedule
+  spec later = after.schedule
+  spec at = before.local_now(now)
+  claim result
+    == (at.minute < 12 * 60
+      and after.time_zone == before.time_zone
+      and later.tank == earlier.tank
+      and (every id: Text {
+        id == user or later.routines.get(id) == earlier.routines.get(id)
+      })
+      and reports.has_same_future(earlier.routine_of(user), later.routine_of(user), at.today)
+      and is_one_report(earlier.routine_of(user), later.routine_of(user), at))
+
   local = before.local_now(now)
   (was, saved) = (before.schedule.routine_of(user), after.schedule.routine_of(user))
-  owners = before.schedule.routines.keys() + after.schedule.routines.keys()
   local.minute < morning_end
     and after.time_zone == before.time_zone
     and after.schedule.tank == before.schedule.tank
-    and owners.all(
-      id => id == user or after.schedule.routines.get(id) == before.schedule.routines.get(id)
+    and before.schedule.routines.all(
+      (id, routine) => id == user or after.schedule.routines.get(id) == routine
     )
+    and after.schedule.routines.all((id, _) => id == user or before.schedule.routines.has(id))
     and keeps_later_days(was, saved, local)
     and reports_one_shower(was, saved, local)
 }
@@ -84,10 +102,94 @@ fn keeps_later_days(before: Routine, after: Routine, now: LocalNow) -> Bool {
   })
 }
 
-// One shower that has begun today gives way to one that's marked as missed or reported.
+// This shower is on today's list in `routine`, and not in `other`.
+spec fn is_only_in(routine: Routine, other: Routine, shower: Listing, now: LocalNow) -> Bool {
+  shower.date == now.today and is_listed(routine, shower) and not is_listed(other, shower)
+}
+
+// One shower that has begun today gives way to one that's marked as missed, or that's marked as
+// reported, has ended and overlaps none of its owner's others.
+pub spec fn is_one_report(before: Routine, after: Routine, now: LocalNow) -> Bool {
+  opaque
+
+  takes_one = every gone: Listing {
+    if is_only_in(before, after, gone, now) {
+      gone.slot.start < now.minute
+        and (every other: Listing { other == gone or not is_only_in(before, after, other, now) })
+        and (is_listed(after, Listing { ..gone, mark: :missed })
+          or any added: Listing { is_only_in(after, before, added, now) })
+    }
+  }
+
+  adds_one = every added: Listing {
+    if is_only_in(after, before, added, now) {
+      (every other: Listing { other == added or not is_only_in(after, before, other, now) })
+        and match added.mark {
+          :reserved => false
+          :missed => any gone: Listing {
+            is_only_in(before, after, gone, now) and gone.slot == added.slot
+          }
+          :reported => added.slot.end() <= now.minute
+            and (every other in after.slots_on(:date(now.today)) {
+              other == added.slot or not other.overlaps(added.slot)
+            })
+            and any was: Listing {
+              was.date == now.today
+                and is_listed(before, was)
+                and (was.mark == :missed or not is_listed(after, was))
+            }
+        }
+    }
+  }
+
+  takes_one and adds_one
+}
+
+// What `Report.apply` does has that shape.
+pub proof fn replacing_is_one_report(
+  before: Routine,
+  after: Routine,
+  report: Report,
+  shown: Listing,
+  reported: Listing,
+  now: LocalNow,
+) {
+  require report.is_allowed(before, shown, now) and report.outcome(shown, now) == reported
+  require reports.is_replaced(before, after, shown, reported)
+  claim is_one_report(before, after, now)
+
+  prove is_listed(after, reported)
+  prove every gone: Listing { gone == shown or not is_only_in(before, after, gone, now) }
+  prove every added: Listing {
+    added == reported or not is_only_in(after, before, added, now)
+  }
+
+  prove shown == reported or shown.mark == :missed or is_only_in(before, after, shown, now)
+  prove shown == reported or reported.mark == :missed or is_only_in(after, before, reported, now)
+  prove if reported.mark == :missed {
+    reported.slot == shown.slot
+  } else {
+    reported.mark == :reported and reported.slot.end() <= now.minute
+  }
+
+  // Each of their other showers is listed with one mark or the other, just as it was before.
+  prove every other in after.slots_on(:date(now.today)) {
+    reported.mark == :missed or other == reported.slot or not other.overlaps(reported.slot)
+  } by {
+    prove is_listed(after, Listing { date: now.today, slot: other, mark: :reserved })
+      or is_listed(after, Listing { date: now.today, slot: other, mark: :reported })
+  }
+}
+
 fn reports_one_shower(before: Routine, after: Routine, now: LocalNow) -> Bool {
+  claim result == is_one_report(before, after, now)
+
   (was, saved) = (reports.listings(before, now.today), reports.listings(after, now.today))
   (gone, added) = (was.filter(it => not saved.has(it)), saved.filter(it => not was.has(it)))
+  prove every shower: Listing { gone.has(shower) == is_only_in(before, after, shower, now) }
+  prove every shower: Listing { added.has(shower) == is_only_in(after, before, shower, now) }
+  prove gone.is_empty() or is_only_in(before, after, gone[0], now)
+  prove added.is_empty() or is_only_in(after, before, added[0], now)
 
   // Two missed showers can look just alike, so a change to one may show on one side alone.
   is_a_swap = if added.is_empty() {

@@ -58,7 +58,10 @@ fn changed(
     identical(result.schedule, apartment.schedule.after(owner, change, apartment.local_now(at)))
   }
 
-  claim if succeeds { rules.keeps_showers_hot(apartment, result, at) }
+  claim if succeeds {
+    if rules.keeps_showers_hot(apartment, result, at) returns is_kept { is_kept }
+  }
+
   claim if succeeds { rules.leaves_others_showers(apartment, result, owner) }
   claim if succeeds {
     identical(result, Apartment { ..apartment, schedule: result.schedule })
@@ -76,6 +79,13 @@ fn changed(
     }
 
     fail calls.invalid(proposal.explain(refusal, now, people))
+  }
+
+  // It's fair either because that was checked, or because it only cancels.
+  proof if change.slot is none {
+    schedule.freeing_spoils_nothing(apartment.schedule, proposed, now)
+  } else {
+    schedule.fair_without_asking(proposed, apartment.schedule, Asked(owner, change), now)
   }
 
   Apartment { ..copy apartment, schedule: proposed }
@@ -107,7 +117,17 @@ fn reported(
     )
   }
 
-  claim if succeeds { rules.is_report(apartment, result, owner, at) }
+  claim if succeeds {
+    if rules.is_report(apartment, result, owner, at) returns is_one { is_one }
+  }
+
+  claim if succeeds and apartment.roommates.has(owner) {
+    if rules.frees_leavers_showers(apartment, result, at) returns is_kept { is_kept }
+  }
+
+  claim if succeeds { rules.leaves_others_showers(apartment, result, owner) }
+  claim if succeeds { result.schedule.tank == apartment.schedule.tank }
+
   claim if succeeds {
     identical(result, Apartment { ..apartment, schedule: result.schedule })
   }
@@ -117,8 +137,17 @@ fn reported(
     fail calls.invalid(objection.explain())
   }
 
-  Apartment {
-    ..copy apartment,
-    schedule: apartment.schedule.after_report(owner, report, shown, now),
+  next = apartment.schedule.after_report(owner, report, shown, now)
+  proof if report.outcome(shown, now) is some(outcome) {
+    rules.replacing_is_one_report(
+      apartment.schedule.routine_of(owner),
+      next.routine_of(owner),
+      report,
+      shown,
+      outcome,
+      now,
+    )
   }
+
+  Apartment { ..copy apartment, schedule: next }
 }

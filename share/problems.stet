@@ -54,7 +54,6 @@ pub fn Proposal.spoiled_days(self, now: LocalNow) -> List<Day> {
 
   days = Weekday.all.map(it => Day.weekly(it)) + dates.sorted().map(it => Day.date(it))
   prove every date: Date { days.has(:date(date)) == planned.has(date) }
-  prove every weekday: Weekday { days.has(:weekly(weekday)) }
   var spoiled = List<Day>()
   for done, day in days {
     invariant every other: Day {

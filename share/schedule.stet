@@ -266,7 +266,6 @@ proof fn unplanned_date_is_fair(
   usual = Day.weekly(weekday_of(date))
   (was, showers, cutoff) =
     (earlier.reserved(usual), later.reserved(usual), now.cutoff_on(:date(date)))
-  water.fair_with_less_to_check(earlier.tank, was, later.tank, showers, asked.on(usual), 0, cutoff)
   water.same_change(
     earlier.tank,
     was,
@@ -283,19 +282,6 @@ proof fn unplanned_date_is_fair(
 pub proof fn fair_without_asking(later: Schedule, earlier: Schedule, asked: Asked, now: LocalNow) {
   require later.is_fair_from(earlier, asked, now)
   claim later.is_fair_from(earlier, Asked {}, now)
-
-  prove every day: Day { later.is_fair_on(earlier, Asked {}, day, now) } by {
-    cutoff = now.cutoff_on(day)
-    water.fair_with_less_to_check(
-      earlier.tank,
-      earlier.reserved(day),
-      later.tank,
-      later.reserved(day),
-      asked.on(day),
-      cutoff,
-      cutoff,
-    )
-  }
 }
 
 // The day's showers if `owner` got what they expect of this change.
@@ -492,19 +478,6 @@ pub proof fn freeing_spoils_nothing(earlier: Schedule, later: Schedule, now: Loc
   }
 }
 
-pub proof fn no_change_is_fair(schedule: Schedule, now: LocalNow) {
-  claim schedule.is_fair_from(schedule, Asked {}, now)
-
-  prove every day: Day { schedule.is_fair_on(schedule, Asked {}, day, now) } by {
-    water.fewer_is_fair(
-      schedule.tank,
-      schedule.reserved(day),
-      schedule.reserved(day),
-      now.cutoff_on(day),
-    )
-  }
-}
-
 // Whatever the tank, a day is only bad if it has a shower that its owner could still change.
 pub proof fn begun_showers_spoil_nothing(
   schedule: Schedule,
@@ -530,19 +503,6 @@ pub proof fn fair_changes_keep_everyone_warm(
 ) {
   require earlier.is_good_from(now)
   claim later.is_fair_from(earlier, asked, now) == later.is_good_from(now)
-
-  prove every day: Day {
-    later.is_fair_on(earlier, asked, day, now) == later.is_good_on(day, now)
-  } by {
-    water.fair_changes_keep_a_morning_good(
-      earlier.tank,
-      earlier.reserved(day),
-      later.tank,
-      later.reserved(day),
-      asked.on(day),
-      now.cutoff_on(day),
-    )
-  }
 }
 
 // Frees the showers of everyone but `roommates`, apart from any that have begun this morning.

@@ -252,20 +252,6 @@ pub fn Forecast.keeps_hot_minutes(self, earlier: Forecast, slot: Slot) -> Bool {
 
 // ## What follows from them
 
-// On a morning where nobody is short, a change is fair just if nobody is short after it.
-pub proof fn fair_changes_keep_a_morning_good(
-  earlier_tank: Tank,
-  earlier: [Shower],
-  tank: Tank,
-  showers: [Shower],
-  asked: Shower?,
-  cutoff: Int,
-) {
-  require is_good_morning(earlier_tank, earlier, cutoff)
-  claim is_fair_change(earlier_tank, earlier, tank, showers, asked, cutoff)
-    == is_good_morning(tank, showers, cutoff)
-}
-
 // The tank doesn't reheat during a shower.
 proof fn cold_stays_cold(tank: Tank, showers: [Shower], shower: Shower, from: Int) {
   require showers.has(shower) and shower.slot.start <= from and water_at(tank, showers, from) < 60
@@ -295,9 +281,11 @@ pub proof fn fewer_is_fair(tank: Tank, fewer: [Shower], showers: [Shower], cutof
   require every shower in fewer { showers.has(shower) }
   claim is_fair_change(tank, showers, tank, fewer, none, cutoff)
 
+  // Here too, the tank is at least as full at every minute.
   prove every minute in morning_start..morning_end {
     water_at(tank, fewer, minute) >= water_at(tank, showers, minute)
   } by {
+    // That follows a minute at a time.
     fewer_leaves_more(tank, fewer, showers, minute)
   }
 }
@@ -309,11 +297,14 @@ pub proof fn same_showers(tank: Tank, some_order: [Shower], other_order: [Shower
     water_at(tank, some_order, minute) == water_at(tank, other_order, minute)
   }
 
-  // Each list has only showers that are in the other.
+  // The two agree at every minute.
   prove every minute in morning_start..morning_end {
     water_at(tank, some_order, minute) == water_at(tank, other_order, minute)
   } by {
+    // Each list has only showers that are in the other.
     fewer_leaves_more(tank, some_order, other_order, minute)
+
+    // The same goes the other way around.
     fewer_leaves_more(tank, other_order, some_order, minute)
   }
 }
@@ -336,22 +327,6 @@ pub proof fn same_change(
 
   same_showers(earlier_tank, earlier, same_earlier)
   same_showers(tank, showers, same)
-}
-
-// What's fair stays so as more showers begin, or if none is asked for again.
-pub proof fn fair_with_less_to_check(
-  earlier_tank: Tank,
-  earlier: [Shower],
-  tank: Tank,
-  showers: [Shower],
-  asked: Shower?,
-  cutoff: Int,
-  later_cutoff: Int,
-) {
-  require is_fair_change(earlier_tank, earlier, tank, showers, asked, cutoff)
-    and cutoff <= max(later_cutoff, 0)
-  claim is_fair_change(earlier_tank, earlier, tank, showers, asked, later_cutoff)
-  claim is_fair_change(earlier_tank, earlier, tank, showers, none, later_cutoff)
 }
 
 proof fn fewer_leaves_more(tank: Tank, fewer: [Shower], showers: [Shower], minute: Int) {

@@ -66,8 +66,6 @@ pub fn soonest(schedule: Schedule, owner: Str, lost: Listing, now: LocalNow) -> 
   // Nothing that starts before now is accepted.
   prove every slot: Slot {
     slot.start >= now.minute or not schedule.accepts(owner, change_to(slot, now), now)
-  } by {
-    prove change_to(slot, now).days.has(:date(now.today))
   }
 
   minutes = lost.slot.minutes

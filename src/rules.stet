@@ -26,9 +26,7 @@ pub fn keeps_showers_hot(before: Apartment, after: Apartment, now: Moment) -> Bo
   // Moving in, and anything else that leaves the schedule alone, needs no proof of its own.
   claim result or not identical(after.schedule, before.schedule)
 
-  local = before.local_now(now)
-  proof schedule.no_change_is_fair(before.schedule, local)
-  after.schedule.spares_all(before.schedule, Asked {}, local)
+  after.schedule.spares_all(before.schedule, Asked {}, before.local_now(now))
 }
 
 pub fn leaves_others_showers(before: Apartment, after: Apartment, user: Str) -> Bool {

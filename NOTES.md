@@ -62,4 +62,4 @@ None.
 - Someone is offered a way out if their last shower today is missed, or has yet to begin and would run cold. The last is the one that starts latest, and a missed one gives way to another with the same start.
 - One offer is the soonest start at the same length, from the current minute on. The other is the longest shorter shower at its own start, or right now for a missed one, and is left out if the full length can start then. If there's neither, the page says so.
 - One press reserves an offer, for today alone. It replaces a short shower, and a missed one stays listed.
-- On a phone, today's page shows the reader's own warning, offers and buttons without scrolling, and "Who's when" comes before the chart.
+- On a phone, today's page shows the reader's own warning, offers and buttons without scrolling, and "Who's when" comes before the chart. To make room for those, the week's tiles then show only their dates.

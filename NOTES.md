@@ -1,7 +1,7 @@
 # Notes
 
 ## Open questions
-None.
+- **Should the keeper be able to change the time zone at any hour?** The ticket gives no such limit, but at some hours the change would break rule 1, 2, 4, 5 or 10. Going back would let a shower that has begun be canceled, and going forward would take away a roommate's shower that has yet to begin. The rules are kept, so the keeper is told why, and has to try later. "Changing the time zone", below, says when.
 
 ## Rules that always hold
 1. Nothing but a report takes a hot minute from a roommate's shower that has yet to begin, unless they change it themselves. A reservation is refused unless the shower that it asks for is hot throughout. It's also refused, as is a change to the tank, if any other shower that has yet to begin would lose a hot minute, including later ones and those on other days. Whoever is short is shown so, and nothing says that everyone stays warm while someone wouldn't.
@@ -11,10 +11,11 @@ None.
 5. Nobody can reserve a time that has passed. A report is the one way to change a shower that has begun, and that holds even if its owner moves out.
 6. The latest start that's offered is one that would be accepted, and no later start would get the person out on time and be accepted, with the dates that they've ticked. A second offer would be accepted too, and no later start that's on time would be, whatever dates were skipped.
 7. Only an apartment's roommates can see its showers or change anything in it.
-8. Only the keeper can change the tank, remove a roommate or hand over to another keeper. Nobody else can rename the apartment, or replace its link except by moving out. The keeper is always one of the roommates.
+8. Only the keeper can change the tank or the time zone, remove a roommate or hand over to another keeper. Nobody else can rename the apartment, or replace its link except by moving out. The keeper is always one of the roommates.
 9. A date is only skipped if its owner agreed to that very date.
 10. A report changes only its sender's own shower today, and never claims a minute that hasn't passed.
 11. Each way out would be accepted, and no sooner start or longer shower of its kind would be.
+12. Changing the time zone leaves everyone's showers on the same dates, at the same clock times.
 
 ## Who may do what
 - **A visitor** can create an account, sign in and reset a password.
@@ -23,7 +24,7 @@ None.
 - **The keeper** is the roommate who set up the apartment, until they hand that on. They can also rename it and replace its invitation link.
 
 ## Other rules
-- A morning runs from 4:00 to 12:00 on the apartment's clock, whose time zone is chosen when it's set up. A shower lasts 1 to 60 minutes, and may start in the minute that another ends.
+- A morning runs from 4:00 to 12:00 on the apartment's clock, whose time zone is chosen when it's set up, and can be changed by the keeper. A shower lasts 1 to 60 minutes, and may start in the minute that another ends.
 - The tank holds 1 to 240 minutes, and regains 1 to 240 minutes an hour. It's full at 4:00, so it may take up to the 16 hours from noon to refill, and a slower one is refused. README.md gives the limit for the night that the clocks go forward, which is the one exception to rule 1.
 - The tank doesn't reheat during a shower. A minute of a shower is hot if the tank has a whole minute's water as it begins.
 - A shower is reserved either weekly, with no end, or for any of the next 28 mornings. A plan for a date, such as another time or a skip, takes the place of that person's weekly shower.
@@ -48,6 +49,14 @@ None.
 - A shower that has begun stays on that morning's list when its owner moves out, under the name "Former roommate", with any report on it. The chart marks it with a symbol, which a key explains.
 - When someone moves out, the invitation link is replaced. If they were the keeper, the roommate who has been there longest takes over. The last one out deletes the apartment.
 - An apartment has at most 12 roommates.
+
+### Changing the time zone
+- The keeper chooses it on the Apartment page, from the same list as at set-up. The apartment's clock goes by it at once, on open pages too. Skipped dates, reports, the tank, the roommates and the link stay as they are.
+- It's refused if the zone isn't on the list, or if the screen showed another zone than the apartment has, whichever was chosen. Otherwise, choosing the zone that it already has changes nothing.
+- It's refused if a shower has begun by one clock and not by the other, even a missed one or a leaver's, or if a reported shower would no longer have ended. The refusal names the shower.
+- Going back can reopen a morning that's over, with its list as it was. That's refused if the list hasn't been kept, since a change to someone's showers after noon can wipe out that morning's plans and reports. In data from an earlier release, no list counts as kept until someone next changes a shower, and then only from the next morning on.
+- Going forward is refused if a reserved shower would lose a hot minute without the reheating in the time that's skipped. A morning whose list hasn't been kept is taken to have emptied the tank at noon. Once the change is saved, the new clock is taken to be the right one, and the tank is counted by that.
+- If going back puts someone's plan beyond the 28 open mornings, it stays, and can be changed once its date opens again.
 
 ### Reports
 - Until noon, a roommate can report on any of their own showers that has begun today, including one that they've already reported on. It's accepted even if it leaves someone short, and never changes the weekly shower.

@@ -3,6 +3,8 @@ import time { Date }
 import ./days { Day, weekday_of }
 import ./water { Shower, Slot }
 
+pub const unknown_zone = "Choose a time zone from the list."
+
 pub fn clock(minute: Int) -> Text { "{minute / 60}:{(minute % 60).zero_pad(2)}" }
 
 pub fn span(slot: Slot) -> Text { "{clock(slot.start)}–{clock(slot.end())}" }

@@ -9,7 +9,7 @@ import ../share/reports { Report }
 import ../share/routine { march }
 import ../share/water { Slot, slot }
 import ./account { joined }
-import ./apartments { household, keeper }
+import ./apartments { changing_zone, household, keeper }
 import ./main { play }
 import ./roommates { moved_in }
 import ./showers { lineup, mondays, nothing_seen, on_march, reporting, reserving, seen }
@@ -51,7 +51,7 @@ const only_for_keepers = """
   /_calls/roommates/move_out
   """
 
-const apartment_settings = "/_calls/apartments/update"
+const apartment_settings = "/_calls/apartments/update /_calls/apartments/change_time_zone"
 
 // This is called for each of two apartments, on one server.
 fn set_up_apartment(name: Str) -> Customer {
@@ -72,6 +72,10 @@ fn set_up_apartment(name: Str) -> Customer {
   first.send(Server.showers.cancel([on_march(2), on_march(3)], nothing_seen()))
 
   report_in_each_way(first, slot(4, name.size, 1))
+
+  // It ends in the zone that it began in, so that the first of these can be sent again.
+  first.send(changing_zone("America/Toronto"))
+  first.send(changing_zone("America/New_York", from: "America/Toronto"))
 
   // This roommate is a spare, for the keeper to remove.
   _ = moved_in("spare-{name}", first)

@@ -1,5 +1,5 @@
-// Setting up an apartment and its tank, and what its roommates see of it.
-import calls { Edit }
+// Setting up an apartment, its tank and its time zone, and what its roommates see of it.
+import calls { Edit, Seen }
 import text_search
 import tzdata
 import server/backend { Tx, User }
@@ -7,6 +7,7 @@ import server/private_rows { Private }
 import ../share/problems { People, Proposal, Roommate }
 import ../share/schedule { Asked, Schedule }
 import ../share/tank { Tank }
+import ../share/wording
 import ./access { Home }
 import ./account
 import ./rules
@@ -52,10 +53,7 @@ export mutation set_up(
   tank: Tank,
 ) {
   access.check_lives_nowhere(db, tx.user_id)
-  if tzdata.load(time_zone) is none {
-    fail calls.invalid("Choose a time zone from the list.", field: "time_zone")
-  }
-
+  check_is_a_zone(time_zone)
   invitation = tx.new_id()
   apartment = Apartment {
     name,
@@ -114,6 +112,33 @@ fn with_details(apartment: Apartment, details: Details, at: Moment, readers: Peo
   }
 
   Apartment { ..copy apartment, name, schedule }
+}
+
+fn check_is_a_zone(time_zone: Str) {
+  if tzdata.load(time_zone) is none { fail calls.invalid(wording.unknown_zone, field: "time_zone") }
+}
+
+const zone_changed_elsewhere = "The time zone has been changed since you saw it. Take another look."
+
+// `seen` is the zone that the caller's screen showed.
+export mutation change_time_zone(edit db: State, edit tx: Tx, seen: Seen<Text>, time_zone: Text) {
+  var home = access.kept_home(db, tx.user_id)
+  seen.check_unchanged(home.apartment.time_zone, message: zone_changed_elsewhere)
+  check_is_a_zone(time_zone)
+  if time_zone == home.apartment.time_zone { return }
+  readers = people(db, home.apartment, tx.user_id)
+  home.apartment = in_zone(home.apartment, time_zone, tx.now, readers)
+  home.save(edit db, tx)
+}
+
+// Returns the apartment in its new time zone, or else tells the keeper why that has to wait.
+fn in_zone(apartment: Apartment, time_zone: Str, at: Moment, readers: People) -> Apartment {
+  change = apartment.clock_change(time_zone, at)
+  if change.crossed(apartment.schedule) is some(crossed) {
+    fail calls.invalid(change.explain(crossed, readers))
+  }
+
+  Apartment { ..copy apartment, time_zone }
 }
 
 // The first few zones whose names have these words, as "new york" finds America/New_York.

@@ -16,6 +16,11 @@ pub fn household(client: TestClient) -> Household {
   client.send(Server.apartments.mine()) else panic("they live nowhere")
 }
 
+// Changes the time zone from a screen that showed `from`.
+pub fn changing_zone(to: Str, from: Str = "America/New_York") -> calls.ExportCall<()> {
+  Server.apartments.change_time_zone(Seen.of(Text(from)), to)
+}
+
 test "a newcomer sets up an apartment, and is its keeper" with scenarios, test_tabs {
   play(() => {
     tab = open_tab("/")

@@ -13,6 +13,7 @@ pub spec fn allow(before: Apartment, after: Apartment, user: Str, now: Moment) -
     and (if keeps_begun_showers(before, after, now) returns is_kept { is_kept })
   (is_ordinary or (if is_report(before, after, user, now) returns is_one { is_one }))
     and leaves_others_showers(before, after, user)
+    and keeps_clock_times(before, after)
     and (if frees_leavers_showers(before, after, now) returns is_kept { is_kept })
     and keeps_outsiders_out(before, after, user)
     and respects_keeper(before, after, user)
@@ -41,10 +42,20 @@ pub fn leaves_others_showers(before: Apartment, after: Apartment, user: Str) -> 
   )
 }
 
+pub fn keeps_clock_times(before: Apartment, after: Apartment) -> Bool {
+  after.time_zone == before.time_zone or after.schedule == before.schedule
+}
+
+// A new time zone doesn't change which showers have begun.
+pub fn agrees_on_the_past(before: Apartment, time_zone: Str, now: Moment) -> Bool {
+  time_zone == before.time_zone
+    or before.clock_change(time_zone, now).crossed(before.schedule) is none
+}
+
 // This goes for everyone who has a shower, whether or not they still live there.
 pub fn keeps_begun_showers(before: Apartment, after: Apartment, now: Moment) -> Bool {
   claim result
-    == (after.time_zone == before.time_zone
+    == (agrees_on_the_past(before, after.time_zone, now)
       and after.schedule.has_same_past(
         before.schedule,
         before.local_now(now).first_morning(),
@@ -54,7 +65,7 @@ pub fn keeps_begun_showers(before: Apartment, after: Apartment, now: Moment) -> 
   local = before.local_now(now)
   first = local.first_morning()
   owners = before.schedule.routines.keys() + after.schedule.routines.keys()
-  after.time_zone == before.time_zone and owners.all(id => {
+  agrees_on_the_past(before, after.time_zone, now) and owners.all(id => {
     (was, saved) = (before.schedule.routine_of(id), after.schedule.routine_of(id))
     saved.begun(first, local) == was.begun(first, local)
       and saved.reports_on(first) == was.reports_on(first)
@@ -236,6 +247,7 @@ pub fn respects_keeper(before: Apartment, after: Apartment, user: Str) -> Bool {
   before.keeper == user
     or (after.schedule.tank == before.schedule.tank
       and after.name == before.name
+      and after.time_zone == before.time_zone
       and after.keeper == before.keeper
       and (after.invitation == before.invitation or not after.roommates.has(user))
       and before.roommates.all(id => id == user or after.roommates.has(id)))

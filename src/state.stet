@@ -7,6 +7,7 @@ import server/saved_state
 import server/store
 import ../share/days { LocalNow }
 import ../share/schedule { Schedule }
+import ./clock_change { ClockChange }
 import ./rules
 
 // A form shows the message that follows each `where`.
@@ -33,11 +34,15 @@ pub data Apartment {
 
 pub fn Apartment.local_now(self, now: Moment) -> LocalNow { local_now(@time_zone, now) }
 
+pub fn Apartment.clock_change(self, time_zone: Str, now: Moment) -> ClockChange {
+  ClockChange { was: @local_now(now), now: local_now(time_zone, now) }
+}
+
 fn local_now(time_zone: Str, now: Moment) -> LocalNow {
   // With a claim to go by, the proofs of the rules don't have to look inside the time zone tables.
   claim 0 <= result.minute < 24 * 60
 
-  zone = tzdata.load(time_zone) else panic("the zone was found when the apartment was set up")
+  zone = tzdata.load(time_zone) else panic("the zone was found when it was chosen")
   LocalNow(now, Duration.from_ms(zone.offset_at(now).seconds * 1000))
 }
 
@@ -112,6 +117,10 @@ pub State is saved_state.Stored {
       tx.keeps_rule("only a report adds, changes or cancels a shower that has begun", past_is_fixed)
     proved require kept_past_is_fixed
 
+    times_stay = all_edits(before, after, (was, saved) => rules.keeps_clock_times(was, saved))
+    kept_times_stay = tx.keeps_rule("a new time zone leaves every shower as it is", times_stay)
+    proved require kept_times_stay
+
     leavers_are_freed =
       all_edits(before, after, (was, saved) => rules.frees_leavers_showers(was, saved, now))
     kept_leavers_are_freed =
@@ -132,7 +141,7 @@ pub State is saved_state.Stored {
 
     only_keeper = all_edits(before, after, (was, saved) => rules.respects_keeper(was, saved, user))
     kept_only_keeper = tx.keeps_rule(
-      "only the keeper can change the tank, the link or the keeper, or remove a roommate",
+      "only the keeper can change the tank, the zone, the link or the keeper, or remove a roommate",
       only_keeper,
     )
     proved require kept_only_keeper

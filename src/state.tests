@@ -127,6 +127,15 @@ test "without a report, a shower that has begun is never added, changed or cance
     .contains("has begun")
 }
 
+test "a new time zone can't undo a shower that has begun, or bring any change to the showers" {
+  expect broken_by_saving("ann", Apartment { ..loft(), time_zone: "Atlantic/Azores" })
+    .contains("has begun")
+  changed = loft_after("ann", once(2, slot(8, 0, 5)))
+  expect broken_by_saving("ann", changed) == ""
+  expect broken_by_saving("ann", Apartment { ..changed, time_zone: "Europe/London" })
+    .contains("leaves every shower as it is")
+}
+
 // The loft once `owner` has these showers today, and has reported on them so.
 fn loft_with(owner: Str, plan: List<Slot>, said: Reports) -> Apartment {
   var changed = loft()
@@ -231,12 +240,13 @@ test "only its roommates can change an apartment" {
     .contains("only its roommates")
 }
 
-test "only the keeper can change the tank, the link or the keeper, or remove a roommate" {
+test "only the keeper can change the tank, the zone, the link or the keeper, or remove a roommate" {
   var bigger = loft()
   bigger.schedule.tank.capacity = 30
   changed = each(
     bigger,
     Apartment { ..loft(), name: "Bo's" },
+    Apartment { ..loft(), time_zone: "Europe/London" },
     Apartment { ..loft(), keeper: "bo" },
     Apartment { ..loft(), invitation: "new" },
     Apartment { ..loft(), roommates: ["ann", "bo"], invitation: "new" },

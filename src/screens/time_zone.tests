@@ -1,0 +1,200 @@
+// The ticket's cases all start from `ann_and_bo`. Times are New York's, unless they say otherwise.
+import calls { Seen }
+import tasks
+import test_tabs { css }
+import server/scenarios { TestClient, anonymous, becomes_true, kill, start }
+import ../../share/days { Day }
+import ../../share/reports { Listing }
+import ../../share/routine { march }
+import ../../share/water { slot }
+import ../account { joined }
+import ../apartments { Household, changing_zone, household, keeper }
+import ../main { play }
+import ../roommates { moved_in }
+import ../showers { lineup, mondays, on_march, refusal_of, reporting, reserving, seen }
+import ./reports as report_scenes { anns, bos, wait_until }
+
+with scenarios, test_tabs
+
+const los_angeles = "America/Los_Angeles"
+const chicago = "America/Chicago"
+const london = "Europe/London"
+
+const changed_elsewhere = "The time zone has been changed since you saw it. Take another look."
+const try_again = " Try again when no shower falls between the two clocks."
+
+// Ann is the keeper. It's 4:00 on Monday, March 1.
+fn ann_and_bo() -> (TestClient, TestClient) {
+  ann = keeper("Ann")
+  (bo, tuesdays) = (moved_in("Bo", ann), Day.weekly(:tuesday))
+  ann.send(reserving([mondays, tuesdays], anns))
+  bo.send(Server.showers.reserve([tuesdays], bos, [march(9)], seen([], bos)))
+  bo.send(reserving([on_march(4)], slot(7, 15, 5)))
+  (ann, bo)
+}
+
+fn expect_refused(ann: TestClient, zone: Str, message: Str) {
+  before = household(ann)
+  expect refusal_of(ann, changing_zone(zone, from: before.time_zone)) == message
+  expect household(ann) == before
+}
+
+fn expect_accepted(ann: TestClient, zone: Str) {
+  before = household(ann)
+  ann.send(changing_zone(zone, from: before.time_zone))
+  expect household(ann) == Household { ..before, time_zone: zone }
+}
+
+test "reservations and reports go by the new zone" {
+  play(() => {
+    (ann, bo) = ann_and_bo()
+    expect_accepted(ann, los_angeles)
+    wait_until(7, 0)
+    bo.send(reserving([on_march(1)], slot(5, 0, 5)))
+    wait_until(9, 33)
+    ann.send(reporting(anns, :out))
+    expect lineup(ann, on_march(1)) == ["Bo 5:00–5:05", "Ann 6:30–6:33"]
+  })
+}
+
+test "a page that's open follows the new zone" {
+  play(() => {
+    (ann, bo) = ann_and_bo()
+    wait_until(20, 0)
+    tab = bo.open_tab("/")
+    showers: List<Text> = ["6:30–6:40 Ann", "6:50–6:58 Bo (you)"]
+    expect tab.texts(css("h1")) == ["Tomorrow, Mar 2"] and tab.texts(css(".lineup p")) == showers
+    expect_accepted(ann, london)
+    expect becomes_true(5s, () => tab.texts(css("h1")) == ["Today, Mar 2"])
+    expect tab.texts(css(".lineup p")) == showers
+  })
+}
+
+test "the new zone lasts through a restart" {
+  play(() => {
+    (ann, _) = ann_and_bo()
+    wait_until(14, 0)
+    expect_accepted(ann, "Asia/Kolkata")
+    kill()
+    start([])
+    report = Server.showers.report(Listing { date: march(2), slot: anns, mark: :reserved }, :out)
+    wait_until(20, 0)
+    expect refusal_of(ann, report) == "You can only report on a shower that has begun."
+    wait_until(20, 1)
+    ann.send(report)
+  })
+}
+
+test "only the keeper can change the zone" {
+  play(() => {
+    (ann, bo) = ann_and_bo()
+    (before, call) = (household(ann), changing_zone(chicago))
+    expect refusal_of(bo, call) == "Only the apartment's keeper can do that."
+    expect refusal_of(joined("mal"), call) == "You don't live in an apartment."
+    expect anonymous().send(call) fails e and e.kind is :signed_out
+    keeper("next-door").send(call)
+    expect household(ann) == before
+
+    ann.send(Server.roommates.hand_over(household(bo).people.me))
+    expect refusal_of(ann, call) == "Only the apartment's keeper can do that."
+    expect_accepted(bo, chicago)
+  })
+}
+
+test "a zone that isn't on the list is refused, and the one that it has changes nothing" {
+  play(() => {
+    (ann, _) = ann_and_bo()
+    for zone in ["Mars/Olympus", "", "america/chicago", "../UTC"] {
+      expect_refused(ann, zone, "Choose a time zone from the list.")
+    }
+
+    expect_accepted(ann, "America/New_York")
+  })
+}
+
+test "a change from a screen that showed another zone is refused, whichever it chooses" {
+  play(() => {
+    (ann, _) = ann_and_bo()
+    expect_accepted(ann, chicago)
+    for zone in ["America/Denver", chicago, "America/New_York"] {
+      expect refusal_of(ann, changing_zone(zone)) == changed_elsewhere
+      expect household(ann).time_zone == chicago
+    }
+  })
+}
+
+test "the clock can't go back to before a shower that has begun, whatever became of it" {
+  play(() => {
+    (ann, bo) = ann_and_bo()
+    bo.send(reserving([on_march(1)], bos))
+    wait_until(7, 50)
+    match each(0..3) {
+      0 => {}
+      1 => bo.send(reporting(bos, :missed))
+      else => bo.send(Server.roommates.move_out(Seen.of(household(bo).people)))
+    }
+
+    name = if household(ann).people.roommates.size == 2 { "Bo" } else { "Former roommate" }
+    fate = "{name}'s 6:50–6:58 shower on Mon, Mar 1 would no longer have begun."
+    expect_refused(ann, chicago, "It's 6:50 in that zone, so {fate}{try_again}")
+    expect_accepted(ann, "America/Toronto")
+    wait_until(7, 51)
+    expect_accepted(ann, chicago)
+  })
+}
+
+test "nor can it go back into a shower that's been reported" {
+  play(() => {
+    (ann, _) = ann_and_bo()
+    wait_until(6, 36)
+    ann.send(reporting(anns, :out))
+    wait_until(7, 35)
+    fate = "your 6:30–6:36 shower on Mon, Mar 1 would no longer have ended."
+    expect_refused(ann, chicago, "It's 6:35 in that zone, so {fate}{try_again}")
+    wait_until(7, 36)
+    expect_accepted(ann, chicago)
+  })
+}
+
+test "nor forward past one that has yet to begin, even on another date" {
+  play(() => {
+    (ann, bo) = ann_and_bo()
+    ann.send(Server.showers.cancel([on_march(2)], seen([on_march(2)], anns)))
+    wait_until(20, 21)
+    fate = "Bo's 6:50–6:58 shower on Tue, Mar 2 would already have begun."
+    expect_refused(ann, "Asia/Kolkata", "It's 6:51 in that zone, so {fate}{try_again}")
+
+    // A skipped shower isn't in the way.
+    bo.send(Server.showers.cancel([on_march(2)], seen([on_march(2)], bos)))
+    expect_accepted(ann, "Asia/Kolkata")
+  })
+}
+
+test "of two changes of zone that race from screens that showed the same one, one is accepted" {
+  play(() => {
+    (ann, _) = ann_and_bo()
+    simulate(only: [], () => {
+      replies = tasks.map_index(2, i => ann.post_call(changing_zone([chicago, los_angeles][i])))
+      outcome = (replies.map(it => it.status()), household(ann).time_zone)
+      expect outcome == ([200, 400], chicago) or outcome == ([400, 200], los_angeles)
+    })
+  })
+}
+
+test "of a shower and a zone that would skip it, just the first to arrive is accepted" {
+  play(() => {
+    (ann, bo) = ann_and_bo()
+    simulate(only: [], () => {
+      replies = tasks.map_index(2, i => if i == 0 {
+        bo.post_call(reserving([on_march(1)], slot(4, 30, 5)))
+      } else {
+        ann.post_call(changing_zone("America/Halifax"))
+      })
+
+      outcome =
+        (replies.map(it => it.status()), household(ann).time_zone, lineup(ann, on_march(1)).size)
+      expect outcome == ([200, 400], "America/New_York", 2)
+        or outcome == ([400, 200], "America/Halifax", 1)
+    })
+  })
+}

@@ -41,6 +41,7 @@ fieldset[name=code] { display: contents }
 main :is(h1, p) { overflow-wrap: anywhere }
 
 .one-column { width: 100%; max-width: 32rem; margin-inline: auto }
+.time-zone input { width: 100% }
 .emblem { width: 2.5rem; height: 2.5rem; color: var(--primary-text) }
 
 .panels { display: grid; gap: 1rem; align-items: start; grid-template-columns: minmax(0, 1fr) }

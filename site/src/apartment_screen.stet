@@ -3,6 +3,7 @@ import ../../src/apartments
 import ./layout { Indoors }
 import ./roommate_list { InvitationCard, RoommateList }
 import ./tank_settings { TankSettings }
+import ./time_zone_settings { TimeZoneForm }
 
 view ApartmentScreen() at "/apartment" in Indoors {
   live found = await Server.apartments.mine()
@@ -15,7 +16,12 @@ view ApartmentScreen() at "/apartment" in Indoors {
     <p>"Its clock is on {household.time_zone.replace("_", " ")} time."</p>
   </hgroup>
   <div class="panels even">
-    <TankSettings household={household}/>
+    <div class="stack">
+      <TankSettings household={household}/>
+      if household.people.me == household.keeper {
+        <TimeZoneForm time_zone={household.time_zone}/>
+      }
+    </div>
     <div class="stack">
       <RoommateList household={household}/>
       <InvitationCard household={household}/>

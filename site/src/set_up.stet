@@ -1,8 +1,8 @@
 // What someone sees until they live in an apartment.
 import locale
-import widgets/combobox { Option }
 import ../../src/apartments
 import ./layout { Field }
+import ./time_zone_settings { TimeZoneField }
 
 pub const capacity_label = "Minutes of hot water in a full tank"
 pub const capacity_hint = "How long one shower can run before it turns cold."
@@ -10,6 +10,8 @@ pub const recovery_label = "Minutes it regains in an hour"
 pub const recovery_hint = "An hour after running out, how long a shower does it give?"
 
 pub view SetUp() {
+  var device_zone = locale.zone_name()
+
   <title>"Set up your apartment"</title>
   <div class="stack one-column">
     <hgroup>
@@ -36,7 +38,7 @@ pub view SetUp() {
         value="20"
         required
       />
-      <TimeZoneField/>
+      <TimeZoneField initial={@device_zone}/>
       <p class="muted">
         "A guess at the tank is fine for now. You'll be its keeper, and can correct it later."
       </p>
@@ -44,24 +46,3 @@ pub view SetUp() {
     </form>
   </div>
 }
-
-view TimeZoneField() {
-  var device_zone = locale.zone_name()
-  var words = ""
-  live zones = Server.apartments.time_zones(@words)
-
-  <div>
-    <label>
-      "Time zone"
-      <combobox.SearchableSelect
-        name="time_zone"
-        options={@zones.map(names => names.map(zone_option))}
-        initial={@device_zone.map(zone_option)}
-        on.search={@words = value}
-        required
-      />
-    </label>
-  </div>
-}
-
-fn zone_option(name: Text) -> Option { Option { value: name, label: name.replace("_", " ") } }

@@ -1,7 +1,7 @@
 // The ticket's cases all start from `ann_and_bo`. Times are New York's, unless they say otherwise.
 import calls { Seen }
 import tasks
-import test_tabs { css }
+import test_tabs { BrowserTab, css }
 import server/scenarios { TestClient, anonymous, becomes_true, kill, start }
 import ../../share/days { Day }
 import ../../share/reports { Listing }
@@ -43,6 +43,99 @@ fn expect_accepted(ann: TestClient, zone: Str) {
   before = household(ann)
   ann.send(changing_zone(zone, from: before.time_zone))
   expect household(ann) == Household { ..before, time_zone: zone }
+}
+
+fn choose(tab: BrowserTab, words: Str, label: Str) {
+  tab.type("Time zone", words)
+  tab.click(label)
+  tab.click("Save time zone")
+}
+
+fn names_zone(tab: BrowserTab, label: Str) -> Bool {
+  tab.is_visible("Its clock is on {label} time.")
+}
+
+test "the keeper chooses another zone, and the showers and the link stay as they are" {
+  play(() => {
+    (ann, bo) = ann_and_bo()
+    (anns_tab, bos_tab) = (ann.open_tab("/apartment"), bo.open_tab("/apartment"))
+    link = anns_tab.value("Invitation link")
+    expect anns_tab.value("Time zone") == "America/New York"
+    choose(anns_tab, "los angeles", "America/Los Angeles")
+    expect names_zone(anns_tab, "America/Los Angeles")
+    expect anns_tab.value("Time zone") == "America/Los Angeles"
+    expect becomes_true(5s, () => names_zone(bos_tab, "America/Los Angeles"))
+    expect anns_tab.value("Invitation link") == link
+
+    expected: List<List<Text>> = [
+      ["6:30–6:40 Ann", "6:50–6:58 Bo (you)"],
+      ["7:15–7:20 Bo (you)"],
+      ["6:30–6:40 Ann"],
+    ]
+    for i, day in [2, 4, 9] {
+      bos_tab.visit("/?date={march(day)}")
+      expect bos_tab.texts(css(".lineup p")) == expected[i]
+    }
+
+    // Her own change doesn't put her screen out of date.
+    choose(anns_tab, "denver", "America/Denver")
+    expect names_zone(anns_tab, "America/Denver")
+
+    expect_accepted(ann, chicago)
+    expect becomes_true(5s, () => anns_tab.value("Time zone") == chicago)
+  })
+}
+
+test "the form is on the keeper's page alone, and goes with a handover" {
+  play(() => {
+    (ann, bo) = ann_and_bo()
+    (anns_tab, bos_tab) = (ann.open_tab("/apartment"), bo.open_tab("/apartment"))
+    expect names_zone(bos_tab, "America/New York")
+    expect not bos_tab.is_visible("Time zone") and not bos_tab.is_visible("Save time zone")
+
+    ann.send(Server.roommates.hand_over(household(bo).people.me))
+    expect becomes_true(5s, () => bos_tab.is_visible("Save time zone"))
+    expect becomes_true(5s, () => not anns_tab.is_visible("Save time zone"))
+    choose(bos_tab, "chicago", chicago)
+    expect household(ann).time_zone == chicago
+  })
+}
+
+test "the form says why a zone is refused" {
+  play(() => {
+    (ann, _) = ann_and_bo()
+    (before, tab) = (household(ann), ann.open_tab("/apartment"))
+    tab.click("Save time zone")
+    expect tab.is_visible("The time zone is saved.")
+
+    tab.type("Time zone", "Mars/Olympus")
+    tab.click("Save time zone")
+    expect tab.is_visible("Choose a time zone from the list.")
+
+    choose(tab, "london", london)
+    fate = "your 6:30–6:40 shower on Mon, Mar 1 would already have begun."
+    expect tab.is_visible("It's 9:00 in that zone, so {fate}{try_again}")
+    expect household(ann) == before
+  })
+}
+
+test "a screen that has yet to hear of another change can't save over it" {
+  play(() => {
+    (ann, _) = ann_and_bo()
+    (one, other) = (ann.open_tab("/apartment"), ann.open_tab("/apartment", browser: "phone"))
+    other.type("Time zone", "denver")
+    other.click("America/Denver")
+    other.set_network(:offline)
+    choose(one, "chicago", chicago)
+    expect names_zone(other, "America/New York")
+    other.click("Save time zone")
+    other.set_network(:ok)
+    expect becomes_true(30s, () => other.is_visible(changed_elsewhere))
+    expect household(ann).time_zone == chicago and names_zone(other, chicago)
+
+    other.click("Save time zone")
+    expect household(ann).time_zone == "America/Denver"
+  })
 }
 
 test "reservations and reports go by the new zone" {

@@ -54,7 +54,7 @@
 - The keeper chooses it on the Apartment page, from the same list as at set-up. The apartment's clock goes by it at once, on open pages too. Skipped dates, reports, the tank, the roommates and the link stay as they are.
 - It's refused if the zone isn't on the list, or if the screen showed another zone than the apartment has, whichever was chosen. Otherwise, choosing the zone that it already has changes nothing.
 - It's refused if a shower has begun by one clock and not by the other, even a missed one or a leaver's, or if a reported shower would no longer have ended. The refusal names the shower.
-- Going back can reopen a morning that's over, with its list as it was. That's refused if the list hasn't been kept, since a change to someone's showers after noon can wipe out that morning's plans and reports. In data from an earlier release, no list counts as kept until someone next changes a shower, and then only from the next morning on.
+- Going back can reopen a morning that's over, with its list as it was. That's refused if the list hasn't been kept, since a change to someone's showers after noon can wipe out that morning's plans and reports. In data from an earlier release, a list only counts as kept if someone has changed a shower since the upgrade, before that morning ended.
 - Going forward is refused if a reserved shower would lose a hot minute without the reheating in the time that's skipped. A morning whose list hasn't been kept is taken to have emptied the tank at noon. Once the change is saved, the new clock is taken to be the right one, and the tank is counted by that.
 - If going back puts someone's plan beyond the 28 open mornings, it stays, and can be changed once its date opens again.
 

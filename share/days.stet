@@ -62,6 +62,12 @@ pub fn LocalNow.last_morning(self) -> Date {
   plus_days(@first_morning(), open_mornings - 1)
 }
 
+// The mornings that are over, but that a change of time zone could reopen. No two zones are more
+// than 26 hours apart.
+pub fn LocalNow.recent_mornings(self) -> List<Date> {
+  [plus_days(@first_morning(), -2), plus_days(@first_morning(), -1)]
+}
+
 // The current minute hasn't passed, so someone can reserve a shower and step right in.
 pub fn LocalNow.has_passed(self, date: Date, minute: Int) -> Bool {
   claim if 0 <= minute < 24 * 60 and 0 <= @minute < 24 * 60 {

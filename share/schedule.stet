@@ -449,6 +449,14 @@ pub spec fn Schedule.has_same_past(self, earlier: Schedule, morning: Date, now: 
   }
 }
 
+// Everyone has the same showers on this date as they do in `earlier`, with the same marks.
+pub fn Schedule.has_same_list(self, earlier: Schedule, date: Date) -> Bool {
+  (@routines.keys() + earlier.routines.keys()).all(id => {
+    @routines.get(id) == earlier.routines.get(id)
+      or reports.listings(@routine_of(id), date) == reports.listings(earlier.routine_of(id), date)
+  })
+}
+
 // It has the same tank as `earlier`, and from `first` on, no shower that `earlier` lacks. Mornings
 // that are over don't count, since their skips are forgotten.
 pub spec fn Schedule.only_frees(self, earlier: Schedule, first: Date) -> Bool {

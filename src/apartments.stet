@@ -4,6 +4,7 @@ import text_search
 import tzdata
 import server/backend { Tx, User }
 import server/private_rows { Private }
+import ../share/days { plus_days }
 import ../share/problems { People, Proposal, Roommate }
 import ../share/schedule { Asked, Schedule }
 import ../share/tank { Tank }
@@ -62,6 +63,7 @@ export mutation set_up(
     roommates: [tx.user_id],
     invitation,
     schedule: Schedule(tank),
+    kept_from: state.local_now(time_zone, tx.now).recent_mornings()[0],
   }
 
   id = tx.new_id()
@@ -134,8 +136,13 @@ export mutation change_time_zone(edit db: State, edit tx: Tx, seen: Seen<Text>, 
 // Returns the apartment in its new time zone, or else tells the keeper why that has to wait.
 fn in_zone(apartment: Apartment, time_zone: Str, at: Moment, readers: People) -> Apartment {
   change = apartment.clock_change(time_zone, at)
+  first_kept = apartment.first_kept(change.was)
+  if change.now.first_morning() < first_kept {
+    fail calls.invalid(change.explain_lost_list(plus_days(first_kept, -1)))
+  }
+
   if change.crossed(apartment.schedule) is some(crossed) {
-    fail calls.invalid(change.explain(crossed, readers))
+    fail calls.invalid(change.explain_crossed(crossed, readers))
   }
 
   Apartment { ..copy apartment, time_zone }

@@ -1,5 +1,6 @@
 // What a new time zone does to the apartment's clock. Showers keep their dates and clock times, so
 // the harm is all in the time that the clock skips or repeats.
+import time { Date }
 import ../share/days { LocalNow }
 import ../share/problems { People }
 import ../share/reports { Listing, is_listed }
@@ -34,7 +35,7 @@ pub fn ClockChange.crossed(self, schedule: Schedule) -> Crossed? {
   none
 }
 
-pub fn ClockChange.explain(self, crossed: Crossed, people: People) -> Text {
+pub fn ClockChange.explain_crossed(self, crossed: Crossed, people: People) -> Text {
   Listing { date, slot, .. } = crossed.shower
   whose: Text = if crossed.owner == people.me {
     "your"
@@ -52,4 +53,9 @@ pub fn ClockChange.explain(self, crossed: Crossed, people: People) -> Text {
 
   "It's {wording.clock(@now.minute)} in that zone, so {whose} {wording.span(slot)} shower on "
     + "{wording.day(:date(date))} {fate}. Try again when no shower falls between the two clocks."
+}
+
+pub fn ClockChange.explain_lost_list(self, morning: Date) -> Text {
+  "It's {wording.clock(@now.minute)} in that zone, so {wording.day(:date(morning))} would reopen, "
+    + "and its list hasn't been kept. Try again once that morning is over there."
 }

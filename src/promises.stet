@@ -9,7 +9,7 @@ import ../share/routine { Booking, Change, Dates, Days }
 import ../share/water { Slot }
 import ./access { Home }
 import ./showers
-import ./state { Apartment, State }
+import ./state { State }
 
 pub fn reserve_does_as_asked(
   edit db: State,
@@ -62,9 +62,10 @@ spec fn Request.is_valid(self, db: State) -> Bool {
 // way.
 spec fn Request.is_saved(self, before: State, after: State) -> Bool {
   Home { id, apartment } = access.find_home(before, @user) else return false
-  schedule = apartment.schedule.after(@user, @change, apartment.local_now(@at))
+  now = apartment.local_now(@at)
+  saved = apartment.with_showers(apartment.schedule.after(@user, @change, now), now)
   after.apartments.differs_only_at(before.apartments, id)
-    and identical(after.apartments.row(id), some(Private(id, Apartment { ..apartment, schedule })))
+    and identical(after.apartments.row(id), some(Private(id, saved)))
 }
 
 pub fn report_does_as_asked(
@@ -94,7 +95,8 @@ spec fn ReportRequest.is_valid(self, db: State) -> Bool {
 
 spec fn ReportRequest.is_saved(self, before: State, after: State) -> Bool {
   Home { id, apartment } = access.find_home(before, @user) else return false
-  schedule = apartment.schedule.after_report(@user, @report, @shown, apartment.local_now(@at))
+  now = apartment.local_now(@at)
+  saved = apartment.with_showers(apartment.schedule.after_report(@user, @report, @shown, now), now)
   after.apartments.differs_only_at(before.apartments, id)
-    and identical(after.apartments.row(id), some(Private(id, Apartment { ..apartment, schedule })))
+    and identical(after.apartments.row(id), some(Private(id, saved)))
 }

@@ -92,10 +92,9 @@ fn without(apartment: Apartment, leaver: Str, invitation: Str, at: Moment) -> Ap
   rest = apartment.schedule.left_to(roommates, now)
   proof schedule.freeing_spoils_nothing(apartment.schedule, rest, now)
   Apartment {
-    ..copy apartment,
+    ..apartment.with_showers(rest, now),
     keeper: if leaver == apartment.keeper { longest_there } else { apartment.keeper },
     roommates,
     invitation,
-    schedule: rest,
   }
 }

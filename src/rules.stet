@@ -46,10 +46,20 @@ pub fn keeps_clock_times(before: Apartment, after: Apartment) -> Bool {
   after.time_zone == before.time_zone or after.schedule == before.schedule
 }
 
-// A new time zone doesn't change which showers have begun.
+// A new time zone doesn't change which showers have begun, or reopen a morning whose list is gone.
 pub fn agrees_on_the_past(before: Apartment, time_zone: Str, now: Moment) -> Bool {
-  time_zone == before.time_zone
-    or before.clock_change(time_zone, now).crossed(before.schedule) is none
+  if time_zone == before.time_zone { return true }
+  change = before.clock_change(time_zone, now)
+  change.now.first_morning() >= before.first_kept(change.was)
+    and change.crossed(before.schedule) is none
+}
+
+pub fn notes_lost_lists(before: Apartment, after: Apartment, now: Moment) -> Bool {
+  local = before.local_now(now)
+  local.recent_mornings().all(date => {
+    date < after.first_kept(local)
+      or (date >= before.first_kept(local) and after.schedule.has_same_list(before.schedule, date))
+  })
 }
 
 // This goes for everyone who has a shower, whether or not they still live there.

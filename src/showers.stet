@@ -64,7 +64,7 @@ fn changed(
 
   claim if succeeds { rules.leaves_others_showers(apartment, result, owner) }
   claim if succeeds {
-    identical(result, Apartment { ..apartment, schedule: result.schedule })
+    identical(result, apartment.with_showers(result.schedule, apartment.local_now(at)))
   }
 
   claim if succeeds { result.schedule.tank == apartment.schedule.tank }
@@ -88,7 +88,7 @@ fn changed(
     schedule.fair_without_asking(proposed, apartment.schedule, Asked(owner, change), now)
   }
 
-  Apartment { ..copy apartment, schedule: proposed }
+  apartment.with_showers(proposed, now)
 }
 
 // `shown` is the shower that the report is on, as the caller's screen showed it. It has to be among
@@ -129,7 +129,7 @@ fn reported(
   claim if succeeds { result.schedule.tank == apartment.schedule.tank }
 
   claim if succeeds {
-    identical(result, Apartment { ..apartment, schedule: result.schedule })
+    identical(result, apartment.with_showers(result.schedule, apartment.local_now(at)))
   }
 
   now = apartment.local_now(at)
@@ -149,5 +149,5 @@ fn reported(
     )
   }
 
-  Apartment { ..copy apartment, schedule: next }
+  apartment.with_showers(next, now)
 }

@@ -1,11 +1,12 @@
 // What the server saves, and the rules that it follows. Rows are held in memory, and each change is
 // synced to a log on disk before the reply is sent.
+import time { Date }
 import tzdata
 import server/members
 import server/private_rows { Private }
 import server/saved_state
 import server/store
-import ../share/days { LocalNow }
+import ../share/days { LocalNow, plus_days }
 import ../share/schedule { Schedule }
 import ./clock_change { ClockChange }
 import ./rules
@@ -28,6 +29,10 @@ pub data Apartment {
   roommates: List<Text>,
   invitation: Text,
   schedule: Schedule,
+
+  // A change to someone's showers can wipe out the list of a morning that's over. That hasn't
+  // happened to any recent morning from this date on. An earlier release didn't record it.
+  kept_from: Date? = none,
 }
   where roommates.has(keeper)
     and schedule.routines.all((id, routine) => roommates.has(id) or routine.weekly.is_empty())
@@ -38,7 +43,24 @@ pub fn Apartment.clock_change(self, time_zone: Str, now: Moment) -> ClockChange 
   ClockChange { was: @local_now(now), now: local_now(time_zone, now) }
 }
 
-fn local_now(time_zone: Str, now: Moment) -> LocalNow {
+// The first morning whose list can still be relied on.
+pub fn Apartment.first_kept(self, now: LocalNow) -> Date {
+  min(@kept_from else now.first_morning(), now.first_morning())
+}
+
+// Changes the showers, and takes note if that alters a morning that's over.
+pub fn Apartment.with_showers(self, take schedule: Schedule, now: LocalNow) -> Apartment {
+  var kept_from = @kept_from else now.first_morning()
+  for date in now.recent_mornings() {
+    if not schedule.has_same_list(@schedule, date) {
+      kept_from = max(kept_from, plus_days(date, 1))
+    }
+  }
+
+  Apartment { ..copy self, schedule, kept_from }
+}
+
+pub fn local_now(time_zone: Str, now: Moment) -> LocalNow {
   // With a claim to go by, the proofs of the rules don't have to look inside the time zone tables.
   claim 0 <= result.minute < 24 * 60
 
@@ -149,6 +171,10 @@ pub State is saved_state.Stored {
     // This is only checked, since a proof can't tell that a new code differs from the old one.
     link_is_replaced = all_edits(before, after, (was, saved) => rules.locks_leavers_out(was, saved))
     tx.guard_rule("the invitation link is replaced when someone leaves", link_is_replaced)
+
+    loss_is_noted =
+      all_edits(before, after, (was, saved) => rules.notes_lost_lists(was, saved, now))
+    tx.guard_rule("a morning whose list has been wiped out doesn't count as kept", loss_is_noted)
   }
 }
 

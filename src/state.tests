@@ -136,6 +136,31 @@ test "a new time zone can't undo a shower that has begun, or bring any change to
     .contains("leaves every shower as it is")
 }
 
+// At 7:05 UTC it's 11:05 in Dubai and 12:05 in Karachi.
+test "a morning that's over only reopens if its list is known to have been kept" {
+  cases: List<(Date?, Bool)> = [(march(1), true), (march(2), false), (none, false)]
+  for (kept_from, is_allowed) in cases {
+    before = Apartment { ..loft(), time_zone: "Asia/Karachi", kept_from }
+    changed = Apartment { ..before, time_zone: "Asia/Dubai" }
+    broken = broken_in(before, "ann", state => state.apartments.put("1", Private("1", changed)))
+    expect if is_allowed { broken == "" } else { broken.contains("has begun") }
+  }
+}
+
+test "a list that's wiped out doesn't count as kept, then or later" {
+  before = Apartment { ..loft(), time_zone: "Asia/Karachi", kept_from: march(1) }
+  schedule = before.schedule.after("ann", weekly(:monday, none), monday_at(12, 5))
+  noted = before.with_showers(schedule, monday_at(12, 5))
+  expect broken_in(before, "ann", state => state.apartments.put("1", Private("1", noted))) == ""
+
+  unnoted = Apartment { ..before, schedule }
+  expect broken_in(
+    each(before, noted),
+    "ann",
+    state => state.apartments.put("1", Private("1", unnoted)),
+  ).contains("doesn't count as kept")
+}
+
 // The loft once `owner` has these showers today, and has reported on them so.
 fn loft_with(owner: Str, plan: List<Slot>, said: Reports) -> Apartment {
   var changed = loft()
@@ -285,4 +310,13 @@ test "in every zone, it shows what the time zone tables do" (minutes: MinuteOfYe
     expect local_now(name, now)
       == LocalNow { today: wall.date, minute: wall.time.hour * 60 + wall.time.minute }
   }
+}
+
+test "no change of zone reopens a morning that isn't among the recent ones" (
+  minutes: MinuteOfYear,
+) {
+  now = (time.parse("2027-01-01T00:00:00Z") else panic("that's a time")) + 1m * minutes
+  clocks = tzdata.names().map(name => local_now(name, now))
+  furthest_ahead = clocks.max_by(it => (it.today, it.minute)) else panic("there are zones")
+  expect clocks.all(it => it.first_morning() >= furthest_ahead.recent_mornings()[0])
 }

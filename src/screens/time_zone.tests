@@ -263,6 +263,64 @@ test "nor forward past one that has yet to begin, even on another date" {
   })
 }
 
+test "going back reopens a morning with its list as it was" {
+  play(() => {
+    (ann, bo) = ann_and_bo()
+    wait_until(6, 36)
+    ann.send(reporting(anns, :out))
+    wait_until(13, 0)
+    bo.send(reserving([on_march(29)], bos))
+    expect_accepted(ann, los_angeles)
+    tab = bo.open_tab("/")
+    expect tab.texts(css("h1")) == ["Today, Mar 1"]
+    expect tab.texts(css(".lineup p")) == ["6:30–6:36 Ann"]
+    expect tab.texts(css(".lineup .badge")) == ["Reported"]
+
+    // Bo's plan is beyond the open mornings until noon.
+    canceling = Server.showers.cancel([on_march(29)], seen([on_march(29)], bos))
+    expect refusal_of(bo, canceling) == "You can only plan by date for the next 28 mornings."
+    wait_until(15, 0)
+    bo.send(canceling)
+  })
+}
+
+test "a new apartment can be put right at once, whatever the hour" {
+  play(() => {
+    wait_until(13, 0)
+    expect_accepted(keeper("Ann"), each(los_angeles, "Pacific/Pago_Pago", "Pacific/Kiritimati"))
+  })
+}
+
+test "a morning isn't reopened once it has lost a shower or a skip, or gained a shower" {
+  play(() => {
+    (ann, bo) = ann_and_bo()
+    way = each(0..4)
+    if way < 2 { bo.send(reserving([on_march(1)], bos)) }
+    if way == 2 {
+      bo.send(Server.showers.reserve([mondays], bos, [march(1)], seen([], bos)))
+    }
+
+    wait_until(13, 0)
+    match way {
+      0 => bo.send(Server.roommates.move_out(Seen.of(household(bo).people)))
+      1 | 2 => bo.send(reserving([on_march(3)], bos))
+      else => bo.send(reserving([mondays], bos))
+    }
+
+    kill()
+    start([])
+    expect_refused(
+      ann,
+      los_angeles,
+      "It's 10:00 in that zone, so Mon, Mar 1 would reopen, and its list hasn't been kept. "
+        + "Try again once that morning is over there.",
+    )
+    expect_accepted(ann, chicago)
+    wait_until(15, 0)
+    expect_accepted(ann, los_angeles)
+  })
+}
+
 test "of two changes of zone that race from screens that showed the same one, one is accepted" {
   play(() => {
     (ann, _) = ann_and_bo()

@@ -145,6 +145,10 @@ fn in_zone(apartment: Apartment, time_zone: Str, at: Moment, readers: People) ->
     fail calls.invalid(change.explain_crossed(crossed, readers))
   }
 
+  if change.chill(apartment.schedule, first_kept) is some(chill) {
+    fail calls.invalid(change.explain_chill(chill, readers))
+  }
+
   Apartment { ..copy apartment, time_zone }
 }
 

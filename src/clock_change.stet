@@ -1,11 +1,15 @@
 // What a new time zone does to the apartment's clock. Showers keep their dates and clock times, so
 // the harm is all in the time that the clock skips or repeats.
 import time { Date }
-import ../share/days { LocalNow }
+import ../share/days { LocalNow, plus_days }
 import ../share/problems { People }
 import ../share/reports { Listing, is_listed }
 import ../share/schedule { Schedule }
+import ../share/tank { morning_end, morning_start }
+import ../share/water { Chill, Forecast }
 import ../share/wording
+
+const minutes_in_a_day = 24 * 60
 
 // One instant, on the clock as it `was` and as it would be `now`.
 pub data ClockChange { was: LocalNow, now: LocalNow }
@@ -58,4 +62,46 @@ pub fn ClockChange.explain_crossed(self, crossed: Crossed, people: People) -> Te
 pub fn ClockChange.explain_lost_list(self, morning: Date) -> Text {
   "It's {wording.clock(@now.minute)} in that zone, so {wording.day(:date(morning))} would reopen, "
     + "and its list hasn't been kept. Try again once that morning is over there."
+}
+
+// Returns the first shower that would lose a hot minute, since the tank can't reheat in time that
+// the clock skips. A morning before `first_kept` may have left it empty at noon.
+pub fn ClockChange.chill(self, schedule: Schedule, first_kept: Date) -> Chill? {
+  (tank, full) = (schedule.tank, schedule.tank.capacity * 60)
+  last_begun = if @was.minute < morning_start { plus_days(@was.today, -1) } else { @was.today }
+  jump = since_1970(@was.today, @was.minute)
+
+  // A shower that's running takes as long as ever, so these all come out of the tank's rest.
+  var minutes_to_skip = since_1970(@now.today, @now.minute) - jump
+  if minutes_to_skip <= 0 { return none }
+
+  var level = full
+  for date in last_begun.through(@now.first_morning()) {
+    showers = schedule.showers_on(:date(date))
+    forecast = Forecast(tank, showers)
+    for minute in morning_start..morning_start + minutes_in_a_day {
+      if minute == morning_end and date < first_kept { level = 0 }
+      if showers.first_where(it => it.slot.start <= minute < it.slot.end()) is some(shower) {
+        is_to_come = not @now.has_passed(date, shower.slot.start)
+        if is_to_come and level < 60 <= forecast.at(minute) {
+          return Chill { shower, from: minute, minutes: shower.slot.end() - minute }
+        }
+
+        level = max(level - 60, 0)
+      } else if minutes_to_skip > 0 and since_1970(date, minute) >= jump {
+        minutes_to_skip -= 1
+      } else {
+        level = min(level + tank.recovery, full)
+      }
+    }
+  }
+
+  none
+}
+
+fn since_1970(date: Date, minute: Int) -> Int { date.day_number() * minutes_in_a_day + minute }
+
+pub fn ClockChange.explain_chill(self, chill: Chill, people: People) -> Text {
+  "It's {wording.clock(@now.minute)} in that zone, which leaves the tank less time to reheat. "
+    + "{problems.describe_cold(chill, people)} Try again once the tank is full."
 }

@@ -12,7 +12,7 @@ import ../apartments { Household, changing_zone, household, keeper }
 import ../main { play }
 import ../roommates { moved_in }
 import ../showers { lineup, mondays, on_march, refusal_of, reporting, reserving, seen }
-import ./reports as report_scenes { anns, bos, wait_until }
+import ./reports as report_scenes { anns, bos, moving, wait_until }
 
 with scenarios, test_tabs
 
@@ -260,6 +260,24 @@ test "nor forward past one that has yet to begin, even on another date" {
     // A skipped shower isn't in the way.
     bo.send(Server.showers.cancel([on_march(2)], seen([on_march(2)], bos)))
     expect_accepted(ann, "Asia/Kolkata")
+  })
+}
+
+test "nor skip the time that the tank needs to reheat for someone" {
+  play(() => {
+    (ann, bo) = ann_and_bo()
+    bo.send(reserving([on_march(1)], slot(7, 50, 16)))
+
+    // Ann leaves 10 minutes in the tank, and it would have 10 minutes to regain 5 more.
+    wait_until(6, 35)
+    expect_refused(
+      ann,
+      "America/Halifax",
+      "It's 7:35 in that zone, which leaves the tank less time to reheat. "
+        + "Bo would run cold at 8:05, with 1 minute to go. Try again once the tank is full.",
+    )
+    bo.send(moving(slot(7, 50, 16), slot(7, 50, 15)))
+    expect_accepted(ann, "America/Halifax")
   })
 }
 

@@ -9,7 +9,7 @@ import ../../share/routine { Booking, march }
 import ../../share/tank { Tank }
 import ../../share/water { Slot }
 import ../../share/way_out
-import ../apartments { Details, household, keeper }
+import ../apartments { Details, changing_zone, household, keeper }
 import ../main { play }
 import ../roommates { moved_in }
 import ../showers { mondays, on_march, reporting }
@@ -21,6 +21,12 @@ type Near = Int where 0 <= it <= 6
 type Minutes = Int where 1 <= it <= 20
 type Rate = Int where 2 <= it <= 40
 type When = today | next_week | weekly | weekly_but_next_week
+
+table Zone | id: Str            | offset: Int {
+  new_york | "America/New_York" | 0
+  toronto  | "America/Toronto"  | 0
+  chicago  | "America/Chicago"  | -60
+}
 
 type Action =
   | reserve(who: Person, when: When, start: Near, minutes: Minutes)
@@ -34,6 +40,7 @@ type Action =
   | correct(who: Person, is_first: Bool, start: Near, minutes: Minutes)
   | take_way_out(who: Person, is_shorter: Bool)
   | move_out_or_in(is_bo: Bool)
+  | set_zone(zone: Zone)
   | let_pass(minutes: Minutes)
   | crash
 
@@ -48,7 +55,8 @@ type Model {
   entries: List<Entry> = [],
   own_plans: List<(Person, Int)> = [],  // the weeks in which someone doesn't follow their usual
   gone: List<Person> = [],
-  minute: Int = 4 * 60 + 1,
+  zone: Zone = :new_york,
+  minute: Int = 4 * 60 + 1,  // in that zone
   tank: Tank = Tank { capacity: 20, recovery: 30 },
 }
 
@@ -177,6 +185,37 @@ fn Model.try_tank(edit self, client: TestClient, tank: Tank) {
   if is_allowed { @tank = tank }
 }
 
+// The cold minutes of today's showers that have yet to begin, if the tank lost its next `lost`
+// minutes of rest.
+fn Model.cold_minutes_to_come(self, lost: Int) -> List<Int> {
+  (full, showers) = (@tank.capacity * 60, @taken(0))
+  var level = full, rested = 0, cold = List<Int>()
+  for minute in 0..12 * 60 {
+    running = showers.filter(it => it.start <= minute < it.end())
+    if level < 60 and running.any(it => not @has_begun(it)) { cold.push(minute) }
+    if running.is_empty() and minute >= @minute { rested += 1 }
+    if not running.is_empty() {
+      level = max(level - 60, 0)
+    } else if minute < @minute or rested > lost {
+      level = min(level + @tank.recovery, full)
+    }
+  }
+
+  cold
+}
+
+// The entries stay as they are, whatever the verdict.
+fn Model.try_zone(edit self, client: TestClient, zone: Zone) {
+  shift = zone.offset - @zone.offset
+  next = Model { ..copy self, zone, minute: @minute + shift }
+  is_allowed = @entries.all(it => @has_begun(it) == next.has_begun(it))
+    and @entries.all(it => it.mark != :reported or it.end() <= next.minute)
+    and @cold_minutes_to_come(shift) == @cold_minutes_to_come(0)
+  reply = client.post_call(changing_zone(zone.id, from: @zone.id))
+  expect reply.status() == if is_allowed { 200 } else { 400 }
+  if is_allowed { self = next }
+}
+
 // Their showers today in order, with a missed one before another at the same time.
 fn Model.today(self, who: Person) -> List<Entry> {
   @entries
@@ -223,7 +262,7 @@ fn Model.try_report(edit self, client: TestClient, who: Person, is_first: Bool, 
 }
 
 fn Model.accepted_today(self, who: Person, start: Int, minutes: Int) -> Slot? {
-  if start + minutes > 12 * 60 { return none }
+  if start < 4 * 60 or start + minutes > 12 * 60 { return none }
   slot = Slot { start, minutes }
   if @after(who, :today, slot) is none { none } else { slot }
 }
@@ -275,7 +314,7 @@ fn Model.move_out_or_in(edit self, client: TestClient, who: Person, host: TestCl
 
 fn Model.expect_same(self, client: TestClient) {
   saved = household(client)
-  expect saved.schedule.tank == @tank
+  expect saved.schedule.tank == @tank and saved.time_zone == @zone.id
   for week, day in [1, 8, 15, 29] {
     listed = saved.schedule.routines.keys().flat_map(owner => {
       reports.listings(saved.schedule.routine_of(owner), march(day))
@@ -293,9 +332,9 @@ fn Model.expect_same(self, client: TestClient) {
 }
 
 // Leaves most of the minute for the requests that follow.
-fn wait_until(minute: Int) {
+fn Model.catch_up(self) {
   four_o_clock = time.parse("2027-03-01T09:00:00Z") else panic("that's a time")
-  wait(four_o_clock + 1m * (minute - 4 * 60) + 1s - Clock.now())
+  wait(four_o_clock + 1m * (@minute - @zone.offset - 4 * 60) + 1s - Clock.now())
 }
 
 fn compare(actions: [Action]) {
@@ -303,7 +342,7 @@ fn compare(actions: [Action]) {
     ann = keeper("ann")
     clients = [copy ann, moved_in("bo", ann), moved_in("cy", ann)]
     var model = Model {}, last_who = Person.bo, last_slot = Slot { start: 4 * 60 + 5, minutes: 10 }
-    wait_until(model.minute)
+    model.catch_up()
     for action in actions {
       match action {
         :reserve(who, when, near, minutes) => {
@@ -316,7 +355,7 @@ fn compare(actions: [Action]) {
         :set_tank(capacity, recovery) => model.try_tank(ann, Tank { capacity, recovery })
         :run_cold(recovery) => {
           model.minute = max(model.minute, last_slot.start) + 1
-          wait_until(model.minute)
+          model.catch_up()
           model.try_tank(ann, Tank { capacity: max(last_slot.minutes - 1, 1), recovery })
         }
         :say_missed(who, is_first) => model.try_report(clients[Int(who)], who, is_first, :missed)
@@ -330,9 +369,10 @@ fn compare(actions: [Action]) {
           who: Person = if is_bo { :bo } else { :cy }
           model.move_out_or_in(clients[Int(who)], who, ann)
         }
+        :set_zone(zone) => model.try_zone(ann, zone)
         :let_pass(minutes) => {
           model.minute += minutes
-          wait_until(model.minute)
+          model.catch_up()
         }
         :crash => {
           kill()
@@ -363,4 +403,20 @@ const running_over: List<Action> = [
 test "so it does on a morning that's short" (actions: Actions) with scenarios {
   set_time_limit(2m)
   compare(running_over + actions)
+}
+
+// Chance seldom lets an hour pass. Here it's 3:56 in Chicago, and Ann has yet to begin.
+const an_hour_back: List<Action> = [
+  :let_pass(20),
+  :let_pass(20),
+  :let_pass(15),
+  :set_zone(:chicago),
+  :reserve(:ann, :weekly, 0, 5),
+]
+
+type FewActions = List<Action> where it.size <= 16
+
+test "and after the clock has gone back an hour" (actions: FewActions) with scenarios {
+  set_time_limit(2m)
+  compare(an_hour_back + actions + [Action.set_zone(:new_york)])
 }

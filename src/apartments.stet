@@ -1,6 +1,7 @@
 // Setting up an apartment, its tank and its time zone, and what its roommates see of it.
 import calls { Edit, Seen }
 import text_search
+import time { Date }
 import tzdata
 import server/backend { Tx, User }
 import server/private_rows { Private }
@@ -11,6 +12,7 @@ import ../share/tank { Tank }
 import ../share/wording
 import ./access { Home }
 import ./account
+import ./clock_change { ClockChange }
 import ./rules
 import ./state { Apartment, State }
 
@@ -46,6 +48,8 @@ export query mine(user: User, db: State) -> Household? {
   }
 }
 
+const long_ago = Date.of(1970, 1, 1) else panic("that's a date")
+
 export mutation set_up(
   edit db: State,
   edit tx: Tx,
@@ -63,7 +67,7 @@ export mutation set_up(
     roommates: [tx.user_id],
     invitation,
     schedule: Schedule(tank),
-    kept_from: state.local_now(time_zone, tx.now).recent_mornings()[0],
+    kept_from: long_ago,  // since it has no list to lose
   }
 
   id = tx.new_id()
@@ -128,14 +132,16 @@ export mutation change_time_zone(edit db: State, edit tx: Tx, seen: Seen<Text>, 
   seen.check_unchanged(home.apartment.time_zone, message: zone_changed_elsewhere)
   check_is_a_zone(time_zone)
   if time_zone == home.apartment.time_zone { return }
-  readers = people(db, home.apartment, tx.user_id)
-  home.apartment = in_zone(home.apartment, time_zone, tx.now, readers)
+  change = home.apartment.clock_change(time_zone, tx.now)
+  check_does_no_harm(home.apartment, change, people(db, home.apartment, tx.user_id))
+  home.apartment.time_zone = time_zone
   home.save(edit db, tx)
 }
 
-// Returns the apartment in its new time zone, or else tells the keeper why that has to wait.
-fn in_zone(apartment: Apartment, time_zone: Str, at: Moment, readers: People) -> Apartment {
-  change = apartment.clock_change(time_zone, at)
+// Tells the keeper if their change has to wait, and why.
+fn check_does_no_harm(apartment: Apartment, change: ClockChange, readers: People) {
+  claim succeeds == apartment.may_change_clock(change)
+
   first_kept = apartment.first_kept(change.was)
   if change.now.first_morning() < first_kept {
     fail calls.invalid(change.explain_lost_list(plus_days(first_kept, -1)))
@@ -148,8 +154,6 @@ fn in_zone(apartment: Apartment, time_zone: Str, at: Moment, readers: People) ->
   if change.chill(apartment.schedule, first_kept) is some(chill) {
     fail calls.invalid(change.explain_chill(chill, readers))
   }
-
-  Apartment { ..copy apartment, time_zone }
 }
 
 // The first few zones whose names have these words, as "new york" finds America/New_York.

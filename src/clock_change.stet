@@ -4,9 +4,10 @@ import time { Date }
 import ../share/days { LocalNow, plus_days }
 import ../share/problems { People }
 import ../share/reports { Listing, is_listed }
+import ../share/routine { Routine }
 import ../share/schedule { Schedule }
 import ../share/tank { morning_end, morning_start }
-import ../share/water { Chill, Forecast }
+import ../share/water { Chill, Forecast, Slot }
 import ../share/wording
 
 const minutes_in_a_day = 24 * 60
@@ -24,15 +25,70 @@ fn ClockChange.crosses(self, shower: Listing) -> Bool {
       and not @now.has_passed(date, last))
 }
 
+// On every date, the clocks agree on which showers have begun, and no report loses a minute that
+// had passed.
+pub spec fn ClockChange.keeps_past_of(self, schedule: Schedule) -> Bool {
+  opaque
+
+  every _, routine in schedule.routines {
+    every shower: Listing {
+      Listing { date, slot, mark } = shower
+      not is_listed(routine, shower)
+        or (@was.has_passed(date, slot.start) == @now.has_passed(date, slot.start)
+          and (mark != :reported
+            or not @was.has_passed(date, slot.start + slot.minutes - 1)
+            or @now.has_passed(date, slot.start + slot.minutes - 1)))
+    }
+  }
+}
+
+// Nobody gets to change a shower that had begun, or loses the chance to change one that hadn't.
+pub proof fn same_showers_have_begun(
+  change: ClockChange,
+  schedule: Schedule,
+  owner: Str,
+  date: Date,
+  slot: Slot,
+) {
+  spec routine = schedule.routine_of(owner)
+
+  require change.keeps_past_of(schedule)
+
+  claim routine.begun(date, change.now).has(slot) == routine.begun(date, change.was).has(slot)
+
+  prove if routine.slots_on(:date(date)).has(slot) {
+    is_listed(routine, Listing { date, slot, mark: :reserved })
+      or is_listed(routine, Listing { date, slot, mark: :reported })
+  }
+}
+
 pub data Crossed { owner: Text, shower: Listing }
 
-// Returns a shower that the clock would cross, on the first date that has one.
+// Returns a shower that the clock would cross, if there is one.
 pub fn ClockChange.crossed(self, schedule: Schedule) -> Crossed? {
-  for date in min(@was.today, @now.today).through(max(@was.today, @now.today)) {
-    for owner, routine in schedule.routines {
-      if reports.listings(routine, date).first_where(it => @crosses(it)) is some(shower) {
-        return Crossed { owner, shower }
-      }
+  claim (result is none) == @keeps_past_of(schedule)
+
+  for owner, routine in schedule.routines {
+    if @crossed_in(routine) is some(shower) { return Crossed { owner, shower } }
+  }
+
+  none
+}
+
+fn ClockChange.crossed_in(self, routine: Routine) -> Listing? {
+  claim if result is some(shower) { is_listed(routine, shower) and @crosses(shower) }
+  claim result is not none
+    or every shower: Listing { not (is_listed(routine, shower) and @crosses(shower)) }
+
+  dates = min(@was.today, @now.today).through(max(@was.today, @now.today))
+  prove every shower: Listing { dates.has(shower.date) or not @crosses(shower) }
+  for done, date in dates {
+    invariant every shower: Listing {
+      not (dates[..done].has(shower.date) and is_listed(routine, shower) and @crosses(shower))
+    }
+
+    if reports.listings(routine, date).first_where(it => @crosses(it)) is some(shower) {
+      return shower
     }
   }
 
@@ -67,6 +123,9 @@ pub fn ClockChange.explain_lost_list(self, morning: Date) -> Text {
 // Returns the first shower that would lose a hot minute, since the tank can't reheat in time that
 // the clock skips. A morning before `first_kept` may have left it empty at noon.
 pub fn ClockChange.chill(self, schedule: Schedule, first_kept: Date) -> Chill? {
+  // Only going forward is ever refused for this.
+  claim result is none or since_1970(@now.today, @now.minute) > since_1970(@was.today, @was.minute)
+
   (tank, full) = (schedule.tank, schedule.tank.capacity * 60)
   last_begun = if @was.minute < morning_start { plus_days(@was.today, -1) } else { @was.today }
   jump = since_1970(@was.today, @was.minute)

@@ -1,4 +1,4 @@
-import ../share/routine { Routine, march, monday_at }
+import ../share/routine { march, monday_at }
 import ../share/tank { Tank }
 import ../share/water { Shower, Slot, slot }
 

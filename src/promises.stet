@@ -1,15 +1,17 @@
-// Proves that `reserve`, `cancel` and `report` accept each request that they should, and save just
-// what it asks for. `State.rules` would also be kept by a server that refused everything, or saved
-// some other shower. Nothing calls this code.
+// Proves that `reserve`, `cancel`, `report` and `change_time_zone` accept each request that they
+// should, and save just what it asks for. `State.rules` would also be kept by a server that refused
+// everything, or saved some other shower. Nothing calls this code.
 import calls { Seen }
+import tzdata
 import server/backend { Tx }
 import server/private_rows { Private }
 import ../share/reports { Listing, Report }
 import ../share/routine { Booking, Change, Dates, Days }
 import ../share/water { Slot }
 import ./access { Home }
+import ./apartments
 import ./showers
-import ./state { State }
+import ./state { Apartment, State }
 
 pub fn reserve_does_as_asked(
   edit db: State,
@@ -27,6 +29,8 @@ pub fn reserve_does_as_asked(
     return proof_only(not request.is_valid(before))
   }
 
+  prove request.is_valid(before)
+  prove request.is_saved(before, db)
   proof_only(request.is_valid(before) and request.is_saved(before, db))
 }
 
@@ -44,6 +48,8 @@ pub fn cancel_does_as_asked(
     return proof_only(not request.is_valid(before))
   }
 
+  prove request.is_valid(before)
+  prove request.is_saved(before, db)
   proof_only(request.is_valid(before) and request.is_saved(before, db))
 }
 
@@ -63,7 +69,8 @@ spec fn Request.is_valid(self, db: State) -> Bool {
 spec fn Request.is_saved(self, before: State, after: State) -> Bool {
   Home { id, apartment } = access.find_home(before, @user) else return false
   now = apartment.local_now(@at)
-  saved = apartment.with_showers(apartment.schedule.after(@user, @change, now), now)
+  schedule = apartment.schedule.after(@user, @change, now)
+  saved = Apartment { ..apartment, schedule, kept_from: apartment.kept_with(schedule, now) }
   after.apartments.differs_only_at(before.apartments, id)
     and identical(after.apartments.row(id), some(Private(id, saved)))
 }
@@ -82,6 +89,8 @@ pub fn report_does_as_asked(
     return proof_only(not request.is_valid(before))
   }
 
+  prove request.is_valid(before)
+  prove request.is_saved(before, db)
   proof_only(request.is_valid(before) and request.is_saved(before, db))
 }
 
@@ -96,7 +105,48 @@ spec fn ReportRequest.is_valid(self, db: State) -> Bool {
 spec fn ReportRequest.is_saved(self, before: State, after: State) -> Bool {
   Home { id, apartment } = access.find_home(before, @user) else return false
   now = apartment.local_now(@at)
-  saved = apartment.with_showers(apartment.schedule.after_report(@user, @report, @shown, now), now)
+  schedule = apartment.schedule.after_report(@user, @report, @shown, now)
+  saved = Apartment { ..apartment, schedule, kept_from: apartment.kept_with(schedule, now) }
+  after.apartments.differs_only_at(before.apartments, id)
+    and identical(after.apartments.row(id), some(Private(id, saved)))
+}
+
+pub fn change_time_zone_does_as_asked(
+  edit db: State,
+  edit tx: Tx,
+  seen: Text,
+  time_zone: Text,
+) -> ProofOnly<Bool> fails nothing {
+  claim result
+
+  request = ZoneRequest { user: tx.user_id, at: tx.now, seen, time_zone }
+  before = copy db
+  apartments.change_time_zone(edit db, edit tx, Seen.of(seen), time_zone) catch _ {
+    return proof_only(not request.is_valid(before))
+  }
+
+  prove request.is_valid(before)
+  prove request.is_saved(before, db)
+  proof_only(request.is_valid(before) and request.is_saved(before, db))
+}
+
+data ZoneRequest { user: Text, at: Moment, seen: Text, time_zone: Text }
+
+// The user is a keeper whose screen was up to date, and the zone is a real one that does no harm.
+spec fn ZoneRequest.is_valid(self, db: State) -> Bool {
+  Home { apartment, .. } = access.find_home(db, @user) else return false
+  apartment.keeper == @user
+    and @seen == apartment.time_zone
+    and tzdata.load(@time_zone) is not none
+    and (@time_zone == apartment.time_zone
+      or apartment.may_change_clock(apartment.clock_change(@time_zone, @at)))
+}
+
+// The user's apartment has that zone, and nothing else about any apartment differs.
+spec fn ZoneRequest.is_saved(self, before: State, after: State) -> Bool {
+  Home { id, apartment } = access.find_home(before, @user) else return false
+  if @time_zone == apartment.time_zone { return identical(after.apartments, before.apartments) }
+  saved = Apartment { ..apartment, time_zone: @time_zone }
   after.apartments.differs_only_at(before.apartments, id)
     and identical(after.apartments.row(id), some(Private(id, saved)))
 }

@@ -48,6 +48,12 @@ pub fn keeps_clock_times(before: Apartment, after: Apartment) -> Bool {
 
 // A new time zone doesn't change which showers have begun, or reopen a morning whose list is gone.
 pub fn agrees_on_the_past(before: Apartment, time_zone: Str, now: Moment) -> Bool {
+  spec clocks = before.clock_change(time_zone, now)
+  claim result
+    == (time_zone == before.time_zone
+      or (clocks.now.first_morning() >= before.first_kept(clocks.was)
+        and clocks.keeps_past_of(before.schedule)))
+
   if time_zone == before.time_zone { return true }
   change = before.clock_change(time_zone, now)
   change.now.first_morning() >= before.first_kept(change.was)

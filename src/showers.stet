@@ -64,7 +64,8 @@ fn changed(
 
   claim if succeeds { rules.leaves_others_showers(apartment, result, owner) }
   claim if succeeds {
-    identical(result, apartment.with_showers(result.schedule, apartment.local_now(at)))
+    kept_from = apartment.kept_with(result.schedule, apartment.local_now(at))
+    identical(result, Apartment { ..apartment, schedule: result.schedule, kept_from })
   }
 
   claim if succeeds { result.schedule.tank == apartment.schedule.tank }
@@ -129,7 +130,8 @@ fn reported(
   claim if succeeds { result.schedule.tank == apartment.schedule.tank }
 
   claim if succeeds {
-    identical(result, apartment.with_showers(result.schedule, apartment.local_now(at)))
+    kept_from = apartment.kept_with(result.schedule, apartment.local_now(at))
+    identical(result, Apartment { ..apartment, schedule: result.schedule, kept_from })
   }
 
   now = apartment.local_now(at)

@@ -48,8 +48,25 @@ pub fn Apartment.first_kept(self, now: LocalNow) -> Date {
   min(@kept_from else now.first_morning(), now.first_morning())
 }
 
+// The new clock reopens no list that's gone, crosses no shower and leaves none colder.
+pub spec fn Apartment.may_change_clock(self, change: ClockChange) -> Bool {
+  change.now.first_morning() >= @first_kept(change.was)
+    and change.keeps_past_of(@schedule)
+    and change.chill(@schedule, @first_kept(change.was)) is none
+}
+
+// What `with_showers` makes of `kept_from`. Claims name this, which the proofs of the rules don't
+// look inside.
+pub spec fn Apartment.kept_with(self, schedule: Schedule, now: LocalNow) -> Date? {
+  opaque
+
+  @with_showers(schedule, now).kept_from
+}
+
 // Changes the showers, and takes note if that alters a morning that's over.
 pub fn Apartment.with_showers(self, take schedule: Schedule, now: LocalNow) -> Apartment {
+  claim identical(result, Apartment { ..self, schedule, kept_from: result.kept_from })
+
   var kept_from = @kept_from else now.first_morning()
   for date in now.recent_mornings() {
     if not schedule.has_same_list(@schedule, date) {
@@ -60,7 +77,7 @@ pub fn Apartment.with_showers(self, take schedule: Schedule, now: LocalNow) -> A
   Apartment { ..copy self, schedule, kept_from }
 }
 
-pub fn local_now(time_zone: Str, now: Moment) -> LocalNow {
+fn local_now(time_zone: Str, now: Moment) -> LocalNow {
   // With a claim to go by, the proofs of the rules don't have to look inside the time zone tables.
   claim 0 <= result.minute < 24 * 60
 

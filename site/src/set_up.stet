@@ -20,6 +20,7 @@ pub view SetUp() {
         "Has a roommate done this already? Ask them for the invitation link, and open that instead."
       </p>
     </hgroup>
+    // allow(unchecked-edit): the zone starts as the device's, and nothing is saved yet.
     <form class="card" on.submit={await Server.apartments.set_up(form)}>
       <Field label="Apartment name" name="name" placeholder="4B Maple Street" required/>
       <Field

@@ -4,6 +4,8 @@ A shared apartment's morning shower list, which reserves the hot water as well a
 
 One roommate sets up the apartment, says what the tank holds and how fast it reheats, and sends the others a link. Everyone then reserves showers, every week or on certain dates. Each morning has a chart of the tank. While you fill in a shower, the page shows who would run cold, and offers the latest start that gets you out on time, and a later one if a weekly shower would skip some dates.
 
+The keeper can correct the tank, the name and the time zone on the Apartment page. Showers keep their clock times in a new zone. A change of zone has to wait if it would move the clock past a shower, reopen a morning whose list is gone, or leave someone cold.
+
 Once your shower has begun, you can say that you missed it or that you're out, or correct its time. **The app takes people at their word.** It can't tell whether a report is true, and accepts one even if that leaves someone short. Today's page then says who would run cold, and offers them another start or a shorter shower. [NOTES.md](NOTES.md) has the rules, and the open questions.
 
     stet run --watch    # serves it at http://127.0.0.1:8081, and prints the mail that it would send
@@ -12,7 +14,7 @@ Once your shower has begun, you can say that you missed it or that you're out, o
 
 It starts with no settings and no data. Create an account, and copy the code from the printed mail.
 
-Each morning is counted from a full tank, and a tank may take the 16 hours from noon to 4:00 to refill. **On the night that the clocks go forward an hour, the limit is 15 hours,** and the app doesn't allow for that. A tank that needs longer, and was emptied near noon, starts that one morning short of what's counted, by up to an hour's reheating.
+Each morning is counted from a full tank, and a tank may take the 16 hours from noon to 4:00 to refill. **On the night that the clocks go forward an hour, the limit is 15 hours,** and the app doesn't allow for that. A tank that needs longer, and was emptied near noon, starts that one morning short of what's counted, by up to an hour's reheating. A change of time zone that puts the clock forward allows for the showers that are already reserved. After that, the new clock is taken to have been right all along, so the skipped time counts as reheating.
 
 ## What's proved, and what's only tested
 **Proved for every mutation,** and checked again as each change is saved:
@@ -21,7 +23,8 @@ Each morning is counted from a full tank, and a tank may take the 16 hours from 
 - Nobody adds, changes or cancels a shower for another roommate who still lives there.
 - Until its morning is over, a shower that has begun stays as it is, with any report on it, even if its owner moves out, and none is added at a time that has passed. A report is the one exception. A leaver's other showers are freed. The last one out deletes all of it.
 - Only its roommates can change an apartment, except that someone can move themselves in.
-- Only the keeper can change the tank or the name, hand over or remove someone else. Nobody else can replace the link, except by moving out.
+- A change of time zone leaves the tank and everyone's showers, skips and reports exactly as they were. The old clock and the new agree on which showers have begun, and a reported shower that had ended still has. It reopens no morning that isn't recorded as kept.
+- Only the keeper can change the tank, the time zone or the name, hand over or remove someone else. Nobody else can replace the link, except by moving out.
 
 These are about changes, so they say nothing of data that an older release saved.
 
@@ -34,6 +37,10 @@ These are about changes, so they say nothing of data that an older release saved
 **Proved of reporting,** from the request to the saved apartment:
 - A report is accepted just when the caller's apartment is found, it's before noon, the shower has begun and is on their own list for today with the time and mark that they sent, and any new time has ended and overlaps none of their other showers. "I'm out" also needs a shower that's unreported, and began at most 60 minutes ago.
 - That shower is then missed, ends at the current minute or has the time that they gave. Their other showers, from today on, stay as they were, and so does everyone else.
+
+**Proved of changing the time zone,** from the request to the saved apartment:
+- It's accepted just when the caller keeps their apartment, their screen showed its zone, the new one is known, and it's either the same, or else keeps to the rule above and passes the check on reheating. That check never refuses a clock that doesn't go forward. Whether it finds the right shower is only tested.
+- The apartment then has that zone, and nothing else changes.
 
 **Proved of the calculations:**
 - The tank never counts as more than full. Once the showers that have begun are over, no stretch of a morning on which nobody is short uses more than what was in the tank and what's reheated during it. An empty tank refills from noon to 4:00, on a night when that's 16 hours.
@@ -50,21 +57,22 @@ These are about changes, so they say nothing of data that an older release saved
 
 All the proofs are about calls that return, and take the store and the other libraries at their word.
 
-**Only checked as each change is saved:** that the link is replaced when someone leaves, that the keeper is one of the roommates, that nobody lives in two apartments, and that nobody sets another's name.
+**Only checked as each change is saved:** that the link is replaced when someone leaves, that the keeper is one of the roommates, that nobody lives in two apartments, that nobody sets another's name, and that a morning whose list has been altered since it ended isn't recorded as kept.
 
 **Only tested:**
 - A time zone's offset from UTC, finding someone's apartment by their id, and which of their showers on a day is the next.
-- That each export passes on the real caller, apart from `reserve`, `cancel`, `report` and the two queries above, and that outsiders learn nothing from a mutation's reply. The tests try the apartment's routes as an outsider, a leaver and a holder of the link. Their generated requests don't reach the password reset, and don't get `reserve` and `cancel` to work for every kind of day, or `report` to work twice, so those have scenes of their own.
+- That each export passes on the real caller, apart from `reserve`, `cancel`, `report`, `change_time_zone` and the two queries above, and that outsiders learn nothing from a mutation's reply. The tests try the apartment's routes as an outsider, a leaver and a holder of the link. Their generated requests don't reach the password reset, and don't get `reserve` and `cancel` to work for every kind of day, or `report` to work twice, so those have scenes of their own.
 - That setting up, moving in or out, handing over and saving a tank succeed when they should, who succeeds a keeper, and the limit of 12 roommates.
+- That a morning whose list is untouched does count as kept, and that no change of zone reaches back more than two mornings.
 - Putting names, times and counts into words, naming whose shower is in the way or would lose minutes, and that a warning goes by the right day and time.
 - Everything on the page, including the charts, the warnings, when it says that everyone stays warm, that a way out reserves what it shows, that the form gives the offers the same days and ticks that it sends, and that a date is only ticked by its own box or by taking the second offer. The page works from its own clock and the schedule as it last had it, so the server may still refuse.
 - That a phone of 360 by 640 shows the reader's own warning, both offers and the buttons for two showers without scrolling. With more showers than that, the earliest ones' buttons are further down.
 
-Generated mornings are also run on both the server and a plain list, with reports, ways out, crashes and moves. Others compare what the page says with what then happens. Five races are tested, each in only 4 to 14 orders.
+Generated mornings are also run on both the server and a plain list, with reports, ways out, crashes, moves and changes of zone. Others compare what the page says with what then happens. Seven races are tested, each in only a few orders.
 
 ## The code
 - share/ has the calculations. Start with water.stet, for one morning, and then routine.stet and schedule.stet. reports.stet and way_out.stet are for a morning that's under way.
-- src/ is the server. state.stet has what's saved, rules.stet what every change has to keep to, and access.stet who may see it. promises.stet and privacy.stet are only there to be proved. src/screens/ tests the page against the server.
+- src/ is the server. state.stet has what's saved, rules.stet what every change has to keep to, and access.stet who may see it. clock_change.stet finds what a new time zone would harm. promises.stet and privacy.stet are only there to be proved. src/screens/ tests the page against the server.
 - site/ is the page, which starts in site/src/app.stet.
 
 The page uses Stet's look, icons, avatars, tabs, menus, dialogs, toasts, tooltips and combobox. It leaves out extra/data_table, since its lists are a few rows in a fixed order, with no columns to sort or filter. Days are picked with toggle buttons in place of MultiSelect, so that the whole week or calendar stays in view. Stet has no part for charts.

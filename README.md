@@ -68,7 +68,7 @@ All the proofs are about calls that return, and take the store and the other lib
 - Everything on the page, including the charts, the warnings, when it says that everyone stays warm, that a way out reserves what it shows, that the form gives the offers the same days and ticks that it sends, and that a date is only ticked by its own box or by taking the second offer. The page works from its own clock and the schedule as it last had it, so the server may still refuse.
 - That a phone of 360 by 640 shows the reader's own warning, both offers and the buttons for two showers without scrolling. With more showers than that, the earliest ones' buttons are further down.
 
-Generated mornings are also run on both the server and a plain list, with reports, ways out, crashes, moves and changes of zone. Others compare what the page says with what then happens. Seven races are tested, each in only a few orders.
+Generated mornings are also run on both the server and a plain list, with reports, ways out, crashes, moves and changes of zone. Others compare what the page says with what then happens. Seven races are tested, each in only 4 to 14 orders.
 
 ## The code
 - share/ has the calculations. Start with water.stet, for one morning, and then routine.stet and schedule.stet. reports.stet and way_out.stet are for a morning that's under way.

@@ -17,55 +17,62 @@ It starts with no settings and no data. Create an account, and copy the code fro
 Each morning is counted from a full tank, and a tank may take the 16 hours from noon to 4:00 to refill. **On the night that the clocks go forward an hour, the limit is 15 hours,** and the app doesn't allow for that. A tank that needs longer, and was emptied near noon, starts that one morning short of what's counted, by up to an hour's reheating. A change of time zone that puts the clock forward allows for the showers that are already reserved. After that, the new clock is taken to have been right all along, so the skipped time counts as reheating.
 
 ## What's proved, and what's only tested
-**Proved for every mutation,** and checked again as each change is saved:
-- Unless the change is a report, a shower that's added or moved is hot throughout and overlaps nothing, and no other shower that has yet to begin loses a hot minute, counting the showers before it that have begun.
-- A change only passes for a report before noon, and if it leaves the tank, everyone else's showers, the weekly ones and later dates as they are. At most one of its sender's showers today gives way, which has begun. What takes its place is marked as missed, or else is marked as reported, has ended and overlaps none of their others.
+All the proofs have these limits:
+- **"Hot" means hot by the app's count,** which starts from a full tank at 4:00 and goes by the apartment's clock. No proof allows for time that the clock skips, so none says that a change of time zone leaves everyone warm.
+- **Nothing on the page is proved.** It uses the proved calculations, but with the device's clock, the browser's own time zone tables and the schedule as it last had it. So the server may refuse what the page offers.
+- They're about calls that return, and take the store and the other libraries at their word. They say nothing of data that an older release saved.
+
+**Proved of every change,** and checked again as it's saved:
+- A shower that's added or moved is hot throughout and overlaps nothing, and no other shower that has yet to begin loses a hot minute.
+- Until noon, a shower that has begun stays as it is, even if its owner moves out. None is added at a time that has passed.
+- A report is the one exception to those two rules. It's made before noon, and changes just one of its sender's own showers that has begun today. That shower is then marked as missed, or else has ended and overlaps none of their others.
 - Nobody adds, changes or cancels a shower for another roommate who still lives there.
-- Until its morning is over, a shower that has begun stays as it is, with any report on it, even if its owner moves out, and none is added at a time that has passed. A report is the one exception. A leaver's other showers are freed. The last one out deletes all of it.
+- Someone who moves out keeps no shower that has yet to begin. Only the last one out can delete the apartment.
 - Only its roommates can change an apartment, except that someone can move themselves in.
-- A change of time zone leaves the tank and everyone's showers, skips and reports exactly as they were. The old clock and the new agree on which showers have begun, and a reported shower that had ended still has. It reopens no morning that isn't recorded as kept.
 - Only the keeper can change the tank, the time zone or the name, hand over or remove someone else. Nobody else can replace the link, except by moving out.
+- A change of time zone leaves the tank and everyone's showers, skips and reports as they were. The same showers have begun, and a reported shower that had ended still has. A morning that's over only reopens if the app has recorded that its list was kept.
 
-These are about changes, so they say nothing of data that an older release saved.
+**Proved of reserving and canceling:**
+- A roommate's request is accepted just when their screen was up to date, its dates are among the next 28 mornings, and its time on those dates hasn't passed. A reservation also has to be hot throughout, overlap nothing and cost no other shower a hot minute. While nobody is short, that means just that everyone stays warm.
+- A screen only counts as up to date if it had the roommate's next shower right, on each day that they chose or skipped.
+- They then have the showers that they asked for, apart from the dates that they skipped. A weekly change also leaves alone any date that has a plan of its own, and today if the old time or the new one has passed. Their other days stay as they were, and so does everyone else.
+- A shower that's reserved for a date, at a time other than the weekly one, stays through any later request that doesn't choose or skip that date.
 
-**Proved of reserving and canceling,** from the request to the saved apartment:
-- A request is accepted just when the caller's apartment is found, their screen was up to date, its dates are open, and it either cancels, or asks for a shower that's hot throughout, overlaps nothing and costs no other a hot minute. While nobody is short, that's just when nobody would be short afterward.
-- A screen only passes for up to date if it sends the caller's next shower on each day that the request names or skips.
-- The caller then has the showers that they asked for, apart from the dates that they skipped and those that NOTES.md says a weekly change doesn't reach. Their other days stay as they were, and so does everyone else.
-- A shower that's reserved for a date, at a time other than its weekly one, stays through any later request that doesn't name that date.
-
-**Proved of reporting,** from the request to the saved apartment:
-- A report is accepted just when the caller's apartment is found, it's before noon, the shower has begun and is on their own list for today with the time and mark that they sent, and any new time has ended and overlaps none of their other showers. "I'm out" also needs a shower that's unreported, and began at most 60 minutes ago.
+**Proved of reporting:**
+- A report is accepted just when it's before noon, the shower is the sender's own and has begun today, and their screen showed it as it's saved. A new time has to have ended, and overlap none of their other showers. "I'm out" also needs a shower that hasn't been reported, and began at most 60 minutes ago.
 - That shower is then missed, ends at the current minute or has the time that they gave. Their other showers, from today on, stay as they were, and so does everyone else.
 
-**Proved of changing the time zone,** from the request to the saved apartment:
-- It's accepted just when the caller keeps their apartment, their screen showed its zone, the new one is known, and it's either the same, or else keeps to the rule above and passes the check on reheating. That check never refuses a clock that doesn't go forward. Whether it finds the right shower is only tested.
+**Proved of changing the time zone:**
+- It's only accepted from the keeper, on a screen that showed the current zone, and for a zone that the server knows.
+- Such a request is then refused only if it would break the rule on time zones above, or if it puts the clock forward and the check on reheating finds a shower that would run cold. That check is only tested. It isn't proved that waiting will ever get a change accepted.
 - The apartment then has that zone, and nothing else changes.
 
 **Proved of the calculations:**
-- The tank never counts as more than full. Once the showers that have begun are over, no stretch of a morning on which nobody is short uses more than what was in the tank and what's reheated during it. An empty tank refills from noon to 4:00, on a night when that's 16 hours.
-- The check on a new tank refuses it just if a shower that has yet to begin would lose a hot minute. A morning whose showers have all begun works with any tank.
-- The latest start ends on time and would be accepted, and no later one would do both, with the same dates allowed to be skipped. None is offered only if there is none.
-- A second offer is only for a weekly shower. It's later than the first, ends on time, would be accepted, and skips just the dates on which it wouldn't work. No start that's later than both offers would end on time and be accepted, whatever dates were skipped.
-- A date is chosen to be skipped just if it's among those that were agreed to, and the shower wouldn't work on it.
-- Of the dates on a weekly shower's weekdays, just those that go without it are found to be left out.
-- Each shower that has yet to begin and would run cold is found, and no other, with the first minute that it's short of water and how many it has to go.
-- Someone is found to need a way out just if it's before noon and their last shower today is missed, or has yet to begin and would run cold. The soonest start and the shorter shower would each be accepted, and no sooner start or longer shower of its kind would be. One is left out only if there is none, or for the shorter, if the full length can start then.
-- The date and the minute in the apartment are right for a given offset from UTC, and so are a date's weekday and the 28 open mornings.
+- The tank never counts as more than full, and an empty one refills in the 16 hours from noon to 4:00.
+- No water is promised twice. If nobody is short, then once any shower that's running is over, no stretch of the morning uses more than what's in the tank and what it reheats meanwhile.
+- A new tank is refused just if a shower that has yet to begin would lose a hot minute. That includes a weekly shower in the weeks to come.
+- Each shower that has yet to begin and would run cold is found, and no other, with the minute that it turns cold and how many it has to go.
+- The latest start ends on time and would be accepted, and no later one would do both, given the dates that may be skipped. If there is such a start, it's found.
+- A second offer is only for a weekly shower. It's later than the first, ends on time, would be accepted, and skips just the dates on which it wouldn't work. No later start would do, whatever dates were skipped.
+- A date is skipped just if it was agreed to, and the shower wouldn't work on it.
+- The list of dates that a weekly shower leaves out has just those of its days that go without it.
+- Someone needs a way out just if it's before noon and their last shower today is missed, or has yet to begin and would run cold.
+- The soonest start and the shorter shower would each be accepted, and no sooner start or longer shower of its kind would be. Each is found if there is one, except that no shorter shower is offered when the full length can start then.
+- Given the zone's offset from UTC, the apartment's date and time are right, and so are the weekdays and the 28 open mornings.
 
-**Proved of what outsiders see:** the two queries that read an apartment give the same reply, or the same refusal, whatever its showers and its tank are, to anyone who doesn't live there, even with its link. A mutation or a query can only open a saved apartment with the id of one of its roommates, or with its current link.
-
-All the proofs are about calls that return, and take the store and the other libraries at their word.
+**Proved of what outsiders see:**
+- Someone who doesn't live in an apartment learns nothing of its showers or its tank from the two queries that read it, even if they have its link.
+- A request can only open an apartment by one of its roommates' ids, or by its current link.
 
 **Only checked as each change is saved:** that the link is replaced when someone leaves, that the keeper is one of the roommates, that nobody lives in two apartments, that nobody sets another's name, and that a morning whose list has been altered since it ended isn't recorded as kept.
 
 **Only tested:**
-- A time zone's offset from UTC, finding someone's apartment by their id, and which of their showers on a day is the next.
-- That each export passes on the real caller, apart from `reserve`, `cancel`, `report`, `change_time_zone` and the two queries above, and that outsiders learn nothing from a mutation's reply. The tests try the apartment's routes as an outsider, a leaver and a holder of the link. Their generated requests don't reach the password reset, and don't get `reserve` and `cancel` to work for every kind of day, or `report` to work twice, so those have scenes of their own.
+- A time zone's offset from UTC, finding the apartment that someone lives in, and which of their showers on a day is the next.
+- That each request opens the apartment of whoever sent it, though that's proved for `reserve`, `cancel`, `report`, `change_time_zone` and the two queries above. Also that outsiders learn nothing from a mutation's reply. The tests try the apartment's routes as an outsider, a leaver and a holder of the link. Their generated requests don't reach the password reset, and don't get `reserve` and `cancel` to work for every kind of day, or `report` to work twice, so those have scenes of their own.
 - That setting up, moving in or out, handing over and saving a tank succeed when they should, who succeeds a keeper, and the limit of 12 roommates.
 - That a morning whose list is untouched does count as kept, and that no change of zone reaches back more than two mornings.
 - Putting names, times and counts into words, naming whose shower is in the way or would lose minutes, and that a warning goes by the right day and time.
-- Everything on the page, including the charts, the warnings, when it says that everyone stays warm, that a way out reserves what it shows, that the form gives the offers the same days and ticks that it sends, and that a date is only ticked by its own box or by taking the second offer. The page works from its own clock and the schedule as it last had it, so the server may still refuse.
+- Everything on the page, including the charts, the warnings, when it says that everyone stays warm, that a way out reserves what it shows, that the form gives the offers the same days and ticks that it sends, and that a date is only ticked by its own box or by taking the second offer.
 - That a phone of 360 by 640 shows the reader's own warning, both offers and the buttons for two showers without scrolling. With more showers than that, the earliest ones' buttons are further down.
 
 Generated mornings are also run on both the server and a plain list, with reports, ways out, crashes, moves and changes of zone. Others compare what the page says with what then happens. Seven races are tested, each in only 4 to 14 orders.

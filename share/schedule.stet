@@ -23,7 +23,7 @@ spec fn Schedule.has_shower(self, day: Day, shower: Shower) -> Bool {
 }
 
 // The same showers as `showers_on`, for proofs, whose lists have no limit on their size.
-spec fn Schedule.reserved(self, day: Day) -> [Shower] {
+pub spec fn Schedule.reserved(self, day: Day) -> [Shower] {
   opaque
 
   claim every shower: Shower { result.has(shower) == @has_shower(day, shower) }

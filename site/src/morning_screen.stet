@@ -3,8 +3,7 @@ import icons { Icon }
 import time { Date }
 import widgets/tabs
 import ../../share/days { LocalNow }
-import ../../share/problems { in_order }
-import ../../share/water
+import ../../share/warnings
 import ../../share/wording
 import ../../src/apartments { Household }
 import ./cancel_button { CancelButton }
@@ -40,7 +39,7 @@ view Morning(household: Household, date: Date, now: LocalNow) {
   live tank = household.schedule.tank
   live showers = household.schedule.showers_on(:date(date))
   live mine = household.schedule.routine_of(household.people.me).upcoming(:date(date), now)
-  live chills = water.chills(@tank, in_order(@showers), now.cutoff_on(:date(date)))
+  live chills = warnings.on_date(household.schedule, date, now)
   live minute = if date == now.today { some(now.minute) } else { none }
 
   <header class="row">

@@ -6,6 +6,7 @@ import ../../share/days { Day, LocalNow }
 import ../../share/problems { People, Proposal }
 import ../../share/routine { Booking, Change, Dates, Days }
 import ../../share/schedule { Asked, Refusal }
+import ../../share/warnings
 import ../../share/water { Slot }
 import ../../share/wording
 import ../../src/apartments { Household }
@@ -94,7 +95,7 @@ pub view OutcomeChart(outcome: Outcome) {
 pub view OutcomeVerdict(outcome: Outcome, edit may_skip: Dates) {
   match outcome.refusal {
     none => <Verdict is_good={true}>
-      if outcome.proposal.later.works_from(outcome.now) {
+      if warnings.everyone_stays_warm(outcome.proposal.later, outcome.now) {
         <p><b>"Everyone stays warm."</b></p>
       } else {
         <p><b>"This shower stays hot, and nobody loses a hot minute."</b></p>

@@ -7,9 +7,10 @@ import ../../share/days { Day, LocalNow }
 import ../../share/reports { Mark, Report }
 import ../../share/routine { Booking, march }
 import ../../share/tank { Tank }
+import ../../share/warnings
 import ../../share/water { Slot }
 import ../../share/way_out
-import ../apartments { Details, changing_zone, household, keeper }
+import ../apartments { Details, Household, changing_zone, household, keeper }
 import ../main { play }
 import ../roommates { moved_in }
 import ../showers { mondays, on_march, reporting }
@@ -315,6 +316,7 @@ fn Model.move_out_or_in(edit self, client: TestClient, who: Person, host: TestCl
 fn Model.expect_same(self, client: TestClient) {
   saved = household(client)
   expect saved.schedule.tank == @tank and saved.time_zone == @zone.id
+  @expect_same_warnings(saved)
   for week, day in [1, 8, 15, 29] {
     listed = saved.schedule.routines.keys().flat_map(owner => {
       reports.listings(saved.schedule.routine_of(owner), march(day))
@@ -329,6 +331,20 @@ fn Model.expect_same(self, client: TestClient) {
     expect listed.sorted() == expected.sorted()
     expect saved.schedule.showers_on(on_march(day)).size == @taken(min(week, last_week)).size
   }
+}
+
+// A short shower is warned of until its listed end or its owner's report.
+fn Model.expect_same_warnings(self, saved: Household) {
+  (schedule, now) = (saved.schedule, LocalNow { today: march(1), minute: @minute })
+  short = @entries
+    .filter(it => it.mark == :reserved and (it.week > 0 or @minute < it.end()))
+    .filter(it => @hot_minutes(it) < it.minutes)
+  expect warnings.on_date(schedule, march(1), now).map(it => (it.from, it.minutes)).sorted()
+    == short
+      .filter(it => it.week == 0)
+      .map(it => (it.start + @hot_minutes(it), it.minutes - @hot_minutes(it)))
+      .sorted()
+  expect warnings.everyone_stays_warm(schedule, now) == short.is_empty()
 }
 
 // Leaves most of the minute for the requests that follow.

@@ -4,7 +4,7 @@
 - **Should the keeper be able to change the time zone at any hour?** The ticket gives no such limit, but at some hours the change would break rule 1, 2, 4, 5 or 10. Going back would let a shower that has begun be canceled, and going forward would take away a roommate's shower that has yet to begin. The rules are kept, so the keeper is told why, and has to try later. "Changing the time zone", below, says when.
 
 ## Rules that always hold
-1. Nothing but a report takes a hot minute from a roommate's shower that has yet to begin, unless they change it themselves. A reservation is refused unless the shower that it asks for is hot throughout. It's also refused, as is a change to the tank, if any other shower that has yet to begin would lose a hot minute, including later ones and those on other days. Whoever is short is shown so, and nothing says that everyone stays warm while someone wouldn't.
+1. Nothing but a report takes a hot minute from a roommate's shower that has yet to begin, unless they change it themselves. A reservation is refused unless the shower that it asks for is hot throughout. It's also refused, as is a change to the tank, if any other shower that has yet to begin would lose a hot minute, including later ones and those on other days. Whoever is short is shown so. Nothing says that everyone stays warm while a shower is short that has yet to begin, or is under way and unreported.
 2. A shower is never reserved to overlap another. Only a report can make two overlap, and only if both have begun and they're different people's.
 3. The tank never counts as more than full.
 4. Nobody can reserve, move or cancel a shower for another roommate, and that includes the keeper.
@@ -42,9 +42,9 @@
 - Going away frees the showers that someone has on those dates at the time, and is refused if their screen didn't show them all. A weekly shower that they add later isn't skipped.
 - At noon a morning is over, and is no longer shown.
 - A shower that has begun never stands in the way of a change to the tank. It stays on the list, and its water counts against the new tank, which goes no lower than empty and reheats from that shower's end. A weekly shower still stands in the way for the weeks to come.
-- A begun shower that's short holds up no reservation or offer. No warning names it, and no preview marks it. The morning's own chart still shows where it went cold.
+- A begun shower that's short holds up no reservation or offer. No refusal names it, and no preview marks it. The morning's own chart shows where it goes cold.
 - A morning on which someone is short holds up nothing else, whatever made it short. Rule 1 is all that a reservation or a tank has to keep to, and the latest start, the second offer and the dates to skip go by it. Asking again for a shower that's short is refused, since it isn't hot throughout.
-- A refusal names only the showers that the change would spoil. While anyone is short, on any morning, the form says that this shower stays hot, in place of "Everyone stays warm."
+- A refusal names only the showers that the change would spoil. While anyone is warned of, on any morning, the form says that this shower stays hot, in place of "Everyone stays warm."
 - Moving out, or being removed by the keeper, frees a roommate's showers that haven't begun. That's the one way that a roommate can affect another's time.
 - A shower that has begun stays on that morning's list when its owner moves out, under the name "Former roommate", with any report on it. The chart marks it with a symbol, which a key explains.
 - When someone moves out, the invitation link is replaced. If they were the keeper, the roommate who has been there longest takes over. The last one out deletes the apartment.
@@ -67,7 +67,8 @@
 - A report is refused if its screen showed that shower with another date, time or mark.
 
 ### When someone is short
-- Nobody is moved or canceled. The morning's page tells everyone which showers that have yet to begin would run cold, when, and with how many minutes to go.
+- Nobody is moved or canceled. The morning's page tells everyone which showers would run cold, when, and with how many minutes to go. A shower is warned of until its listed end or its owner's report, even if they've moved out.
+- Once it has begun, it can't be moved or canceled, and gets no way out. Its owner's warning adds that, if they haven't got in, they can say that they missed it and get another start.
 - Someone is offered a way out if their last shower today is missed, or has yet to begin and would run cold. The last is the one that starts latest, and a missed one gives way to another with the same start.
 - One offer is the soonest start at the same length, from the current minute on. The other is the longest shorter shower at its own start, or right now for a missed one, and is left out if the full length can start then. If there's neither, the page says so.
 - One press reserves an offer, for today alone. It replaces a short shower, and a missed one stays listed.

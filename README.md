@@ -6,7 +6,7 @@ One roommate sets up the apartment, says what the tank holds and how fast it reh
 
 The keeper can correct the tank, the name and the time zone on the Apartment page. Showers keep their clock times in a new zone. A change of zone has to wait if it would move the clock past a shower, reopen a morning whose list is gone, or leave someone cold.
 
-Once your shower has begun, you can say that you missed it or that you're out, or correct its time. **The app takes people at their word.** It can't tell whether a report is true, and accepts one even if that leaves someone short. Today's page then says who would run cold, and offers them another start or a shorter shower. [NOTES.md](NOTES.md) has the rules, and the open questions.
+Once your shower has begun, you can say that you missed it or that you're out, or correct its time. **The app takes people at their word.** It can't tell whether a report is true, and accepts one even if that leaves someone short. Today's page then says who would run cold, and offers them another start or a shorter shower. **It can't tell whether someone has got in,** so a shower counts as under way from its listed start. Its warning stays until its listed end or its owner's report, and someone who is still waiting gets another start by saying that they missed it. [NOTES.md](NOTES.md) has the rules, and the open questions.
 
     stet run --watch    # serves it at http://127.0.0.1:8081, and prints the mail that it would send
     stet test           # runs the tests, which need Node 22.15 or later, and Chromium
@@ -51,7 +51,8 @@ All the proofs have these limits:
 - The tank never counts as more than full, and an empty one refills in the 16 hours from noon to 4:00.
 - No water is promised twice. If nobody is short, then once any shower that's running is over, no stretch of the morning uses more than what's in the tank and what it reheats meanwhile.
 - A new tank is refused just if a shower that has yet to begin would lose a hot minute. That includes a weekly shower in the weeks to come.
-- Each shower that has yet to begin and would run cold is found, and no other, with the minute that it turns cold and how many it has to go.
+- A morning's warnings have each shower that would run cold and has yet to begin, or is under way and unreported. They have no other, and give the minute that it turns cold and how many it has to go.
+- Everyone counts as staying warm just when there's no such shower on any date or in an ordinary week, and none that has yet to begin overlaps another.
 - The latest start ends on time and would be accepted, and no later one would do both, given the dates that may be skipped. If there is such a start, it's found.
 - A second offer is only for a weekly shower. It's later than the first, ends on time, would be accepted, and skips just the dates on which it wouldn't work. No later start would do, whatever dates were skipped.
 - A date is skipped just if it was agreed to, and the shower wouldn't work on it.
@@ -71,14 +72,14 @@ All the proofs have these limits:
 - That each request opens the apartment of whoever sent it, though that's proved for `reserve`, `cancel`, `report`, `change_time_zone` and the two queries above. Also that outsiders learn nothing from a mutation's reply. The tests try the apartment's routes as an outsider, a leaver and a holder of the link. Their generated requests don't reach the password reset, and don't get `reserve` and `cancel` to work for every kind of day, or `report` to work twice, so those have scenes of their own.
 - That setting up, moving in or out, handing over and saving a tank succeed when they should, who succeeds a keeper, and the limit of 12 roommates.
 - That a morning whose list is untouched does count as kept, and that no change of zone reaches back more than two mornings.
-- Putting names, times and counts into words, naming whose shower is in the way or would lose minutes, and that a warning goes by the right day and time.
-- Everything on the page, including the charts, the warnings, when it says that everyone stays warm, that a way out reserves what it shows, that the form gives the offers the same days and ticks that it sends, and that a date is only ticked by its own box or by taking the second offer.
+- Putting names, times and counts into words, naming whose shower is in the way or would lose minutes, and that a refusal goes by the right day and time.
+- Everything on the page, including the charts, that it shows those warnings and asks before saying that everyone stays warm, that a way out reserves what it shows, that the form gives the offers the same days and ticks that it sends, and that a date is only ticked by its own box or by taking the second offer.
 - That a phone of 360 by 640 shows the reader's own warning, both offers and the buttons for two showers without scrolling. With more showers than that, the earliest ones' buttons are further down.
 
 Generated mornings are also run on both the server and a plain list, with reports, ways out, crashes, moves and changes of zone. Others compare what the page says with what then happens. Seven races are tested, each in only 4 to 14 orders.
 
 ## The code
-- share/ has the calculations. Start with water.stet, for one morning, and then routine.stet and schedule.stet. reports.stet and way_out.stet are for a morning that's under way.
+- share/ has the calculations. Start with water.stet, for one morning, and then routine.stet and schedule.stet. reports.stet, warnings.stet and way_out.stet are for a morning that's under way.
 - src/ is the server. state.stet has what's saved, rules.stet what every change has to keep to, and access.stet who may see it. clock_change.stet finds what a new time zone would harm. promises.stet and privacy.stet are only there to be proved. src/screens/ tests the page against the server.
 - site/ is the page, which starts in site/src/app.stet.
 

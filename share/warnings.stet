@@ -41,7 +41,11 @@ pub fn on_date(schedule: Schedule, date: Date, now: LocalNow) -> List<Chill> {
 
   showers = in_order(schedule.showers_on(:date(date)))
   proof water.same_showers(schedule.tank, showers, schedule.reserved(:date(date)))
-  water.chills(schedule.tank, showers, now.cutoff_on(:date(date)))
+  water.chills(schedule.tank, showers, 0).filter(chill => {
+    Shower { owner, slot } = chill.shower
+    is_reported = schedule.routine_of(owner).reports_on(date).timed.has(slot)
+    not now.has_passed(date, if is_reported { slot.start } else { slot.end() - 1 })
+  })
 }
 
 // Whether the page may say "Everyone stays warm."
@@ -51,5 +55,5 @@ pub fn everyone_stays_warm(schedule: Schedule, now: LocalNow) -> Bool {
   // It's never said while someone has cold water ahead of them, on any date.
   claim not result or every date: Date { nobody_is_short(schedule, date, now) }
 
-  schedule.works_from(now)
+  schedule.works_from(now) and on_date(schedule, now.today, now).is_empty()
 }

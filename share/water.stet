@@ -1,8 +1,8 @@
 // One morning's showers, and what they do to the tank. Water is counted in seconds of showering, so
 // a minute's shower takes 60, a minute's rest gives back `tank.recovery`, and nothing is rounded.
 //
-// A shower that starts before the minute `cutoff` has begun. Its water counts, but it's past
-// helping, so it can't be what's wrong with a morning.
+// A shower that starts before the minute `cutoff` has begun. Its water counts, but it can't be
+// changed, so it holds up no change to a morning.
 import ./tank { Tank, morning_end, morning_start }
 
 pub type Start = Int where morning_start <= it < morning_end, "Choose a time from 4:00 to 11:59."

@@ -9,6 +9,9 @@ import ./preview { Warnings }
 import ./report_buttons { CorrectionDialog, ReportButtons }
 import ./way_out_offers { WayOutOffers }
 
+// The app can't tell whether someone whose shower has begun is in it, or still at the door.
+const advice = "If you haven't got in, you can say that you missed it and get another start."
+
 // `chills` has their own showers that would run cold.
 pub view OwnMorning(household: Household, date: Date, now: LocalNow, chills: List<Chill>) {
   var correcting: Listing? = none
@@ -28,7 +31,11 @@ pub view OwnMorning(household: Household, date: Date, now: LocalNow, chills: Lis
 
   // The offers come just after what they're a way out of.
   <section class="card stack own-morning" aria-label="Your morning">
-    <Warnings chills={chills} people={household.people}/>
+    <Warnings
+      chills={chills}
+      people={household.people}
+      advice={if chills.any(it => now.has_passed(date, it.shower.slot.start)) { advice } else { none }}
+    />
     if @lost is some(short) and short.mark != :missed {
       <WayOutOffers key={short} household={household} lost={short} now={now}/>
     }

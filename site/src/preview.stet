@@ -71,12 +71,13 @@ fn by_problem(
   groups
 }
 
-// Says who is short as things stand.
-pub view Warnings(chills: List<Chill>, people: People) {
+// Says who is short as things stand. `advice` follows that, if there is any.
+pub view Warnings(chills: List<Chill>, people: People, advice: Str? = none) {
   if chills.is_empty() { return }
 
   <Verdict is_good={false}>
     for i, chill in chills key i { <p>{problems.describe_cold(chill, people)}</p> }
+    if advice is some(words) { <p>{words}</p> }
   </Verdict>
 }
 

@@ -121,7 +121,8 @@ test "nor does one that's running, and the tank reheats from empty when it ends"
     expect refusal_of(ann, reserving([on_march(1)], slot(7, 39, 10))) == problem
 
     tab.type("Start at", "07:40")
-    expect verdict(tab) == ["Everyone stays warm."] and tab.count(css(".cold-band")) == 0
+    expect verdict(tab) == ["This shower stays hot, and nobody loses a hot minute."]
+    expect tab.count(css(".cold-band")) == 0
     tab.click("Reserve")
     expect lineup(ann, on_march(1)) == ["bo 7:00–7:20", "ann 7:40–7:50"]
   })

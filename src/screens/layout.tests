@@ -1,5 +1,5 @@
 // These run in Chromium, since the simulated browser has no layout.
-import test_tabs { css, open_blank_tab }
+import test_tabs { BrowserTab, css, open_blank_tab }
 import server/scenarios { TestClient }
 import ../../share/water { slot, test_tank }
 import ../account { joined }
@@ -10,6 +10,15 @@ import ../showers { mondays, on_march, reporting, reserving }
 import ./reports { wait_until }
 
 with scenarios, test_tabs
+
+pub fn on_a_phone(client: TestClient, address: Str, width: Int, height: Int) -> BrowserTab {
+  client.open_tab("/", browser: "phone").close()  // which leaves that browser signed in
+  tab = open_blank_tab(browser: "phone")
+  tab.add_touch_screen()
+  tab.resize(width, height)
+  tab.visit(address)
+  tab
+}
 
 // Both names are as long as they may be, with nowhere to break a line.
 fn keeper_with_long_names() -> TestClient {
@@ -55,11 +64,7 @@ test "on a phone, both offers are above the verdict, with buttons that are big e
   play(() => {
     ann = keeper("ann")
     moved_in("bo", ann).send(reserving([on_march(22)], slot(7, 35, 20)))
-    ann.open_tab("/", browser: "phone").close()  // which leaves that browser signed in
-    tab = open_blank_tab(browser: "phone")
-    tab.add_touch_screen()
-    tab.resize(360, 740)
-    tab.visit("/reserve?weekdays=monday")
+    tab = on_a_phone(ann, "/reserve?weekdays=monday", 360, 740)
     (buttons, verdict) =
       (tab.bounding_boxes(css(".offer button")), tab.bounding_box(css(".decision")))
     expect buttons.size == 2 and not tab.overflows_horizontally(css("html"))
@@ -88,11 +93,7 @@ test "on a phone, today opens on the reader's own warning, offers and buttons, a
     wait_until(7, 18)
     ann.send(reporting(slot(7, 0, 15), :out))
 
-    bo.open_tab("/", browser: "phone").close()  // which leaves that browser signed in
-    tab = open_blank_tab(browser: "phone")
-    tab.add_touch_screen()
-    tab.resize(360, 640)
-    tab.visit("/")
+    tab = on_a_phone(bo, "/", 360, 640)
     (own, navigation) = (tab.bounding_box(css(".own-morning")), tab.bounding_box(css("nav")))
     buttons = tab.bounding_boxes(css(".own-morning button"))
     expect tab.count(css(".own-morning .verdict")) == 1 and buttons.size == 6

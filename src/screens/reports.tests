@@ -142,8 +142,10 @@ test "everyone's list, chart and warnings follow a shower that runs over" {
     expect tab.texts(css(".lineup small"))[0] == "16 min. Leaves 4 min in the tank."
     expect tab.texts(css(".turn.cold")) == ["Bo", "Cy"]
 
-    // Bo's shower is past helping once its first minute is over.
-    wait_until(6, 51)
+    // Bo's warning lasts until his shower's listed end.
+    wait_until(6, 57)
+    expect warnings(tab)[0] == "Bo would run cold at 6:56, with 2 minutes to go."
+    wait_until(6, 58)
     expect warnings(tab) == ["Cy would run cold at 7:23, with 4 minutes to go."]
     tab.visit("/?date=2027-03-08")
     expect warnings(tab).is_empty() and tab.count(css(".lineup .badge")) == 0

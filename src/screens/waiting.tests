@@ -6,6 +6,7 @@ import ../apartments { keeper }
 import ../main { play }
 import ../roommates { moved_in }
 import ../showers { lineup, mondays, on_march, reporting, reserving }
+import ./layout { on_a_phone }
 import ./reports { anns, bos, wait_until, warnings }
 
 with scenarios, test_tabs
@@ -66,5 +67,18 @@ test "a warning lasts until the shower's listed end, or until its owner reports"
     if is_reported { tab.click("I'm out") } else { wait_until(6, 58) }
     expect warnings(tab).is_empty()
     expect becomes_true(1s, () => warnings(form) == ["Everyone stays warm."])
+  })
+}
+
+test "on a phone, the warning, its advice and the buttons need no scrolling" {
+  set_time_limit(2m)
+  play(() => {
+    (ann, bo, _) = ann_bo_and_cy()
+    wait_until(6, 51)
+    ann.send(reporting(anns, :out))
+    tab = on_a_phone(bo, "/", 360, 640)
+    (own, navigation) = (tab.bounding_box(css(".own-morning")), tab.bounding_box(css("nav")))
+    expect tab.is_visible(advice) and tab.count(css(".own-morning button")) == 3
+    expect own.y + own.height <= navigation.y and not tab.overflows_horizontally(css("html"))
   })
 }

@@ -37,6 +37,7 @@
 - A shower counts as begun once its first minute is over, so until then it can still be reserved, changed or canceled. If it's canceled then, its water isn't counted.
 - A request from a screen that's out of date is refused if it would replace or cancel a shower other than those that it showed on those same days.
 - A change to a weekly shower leaves today as it is if either the old time or the new one has passed.
+- Enter in "I have to be out by" saves nothing, and leaves the form as it is.
 - The form names each date that a weekly shower leaves out: with the latest start, before it's reserved and afterward.
 - A chosen day that doesn't work still looks chosen, and is marked with a snowflake as well as a color. A screen reader says that it doesn't work.
 - Going away frees the showers that someone has on those dates at the time, and is refused if their screen didn't show them all. A weekly shower that they add later isn't skipped.

@@ -34,7 +34,10 @@ pub view LatestOffer(
   live offers = @wish.map(it => it.offers(household.schedule, now))
 
   <div class="stack offer">
-    <label>"I have to be out by" <input type="time" value={edit @out_by}/></label>
+    // This only asks a question, so Enter mustn't send the form. `on.keydown.enter` misses Shift.
+    <label on.keydown={if event.key == "Enter" { event.prevent_default() }}>
+      "I have to be out by" <input type="time" value={edit @out_by}/>
+    </label>
     <div class="stack" role="status">
       <div class="row">
         if @wish is some(wish) and @offers?.first is some(slot) {

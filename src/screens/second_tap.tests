@@ -1,0 +1,59 @@
+// A second tap lands on whatever the first has put under the finger. These run in Chromium.
+import test_tabs { BoundingBox, BrowserTab, css }
+import server/scenarios { wait }
+import ../../share/water { slot }
+import ../main { play }
+import ../showers { lineup, on_march, seen }
+import ./layout { on_a_phone }
+import ./reports { anns, wait_until }
+import ./waiting { ann_bo_and_cy }
+
+with scenarios, test_tabs
+
+// A point in the window, which stays put while the page changes under it.
+data Spot { x: F64, y: F64 }
+
+fn spot_of(tab: BrowserTab, target: Str) -> Spot {
+  tab.focus(target)  // which scrolls to it
+  BoundingBox { x, y, width, height } = tab.bounding_box(target)
+  Spot { x: x + width / 2.0, y: y + height / 2.0 }
+}
+
+fn tap_at(tab: BrowserTab, spot: Spot) {
+  page = tab.bounding_box(css("html"))
+  tab.finger_down(css("html"), spot.x - page.x, spot.y - page.y)
+  tab.finger_up()
+}
+
+test "a second tap on \"I'm out\" doesn't say that the shower was missed" {
+  set_time_limit(2m)
+  play(() => {
+    (ann, _, _) = ann_bo_and_cy()
+    wait_until(6, 45)
+    tab = on_a_phone(ann, "/", 360, 640)
+    spot = spot_of(tab, "I'm out")
+    tap_at(tab, spot)
+    wait(1s)
+    tap_at(tab, spot)
+    expect tab.texts(css(".own-shower p")) == ["You reported 6:30–6:45."]
+    wait(5s)
+    tap_at(tab, spot)
+    expect tab.texts(css(".own-shower p")) == ["You missed 6:30–6:45."]
+  })
+}
+
+test "a second tap on \"Back to usual\" leaves the next date alone" {
+  set_time_limit(2m)
+  play(() => {
+    (ann, _, _) = ann_bo_and_cy()
+    dates = [on_march(8), on_march(15)]
+    ann.send(Server.showers.reserve(dates, slot(8, 0, 10), [], seen(dates, anns)))
+    tab = on_a_phone(ann, "/my-showers", 360, 640)
+    spot = spot_of(tab, "Back to usual on Mon, Mar 8")
+    tap_at(tab, spot)
+    wait(1s)
+    tap_at(tab, spot)
+    expect dates.map(day => lineup(ann, day))
+      == [["Ann 6:30–6:40", "Bo 6:50–6:58"], ["Bo 6:50–6:58", "Ann 8:00–8:10"]]
+  })
+}

@@ -10,6 +10,10 @@ import ./my_showers_screen
 import ./reserve_screen
 import ./reset_screens
 import ./sign_in { Welcome }
+import ./taps
+
+// No screen saves on a second tap, including one that's added later.
+claim before Server.mutations() { taps.begin_save() returned some(_) }
 
 // The page's settings, which an ordinary app leaves as they are.
 const config = site.Config {}

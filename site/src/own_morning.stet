@@ -34,7 +34,9 @@ pub view OwnMorning(household: Household, date: Date, now: LocalNow, chills: Lis
     <Warnings
       chills={chills}
       people={household.people}
-      advice={if chills.any(it => now.has_passed(date, it.shower.slot.start)) { advice } else { none }}
+      advice={
+        if chills.any(it => now.has_passed(date, it.shower.slot.start)) { advice } else { none }
+      }
     />
     if @lost is some(short) and short.mark != :missed {
       <WayOutOffers key={short} household={household} lost={short} now={now}/>

@@ -3,6 +3,7 @@ import editing { Draft }
 import widgets/toasts
 import ../../src/account { UserName }
 import ./layout { Field, Shell }
+import ./taps
 
 view AccountScreen() at "/account" in Shell {
   live name = await Server.account.my_name()
@@ -23,7 +24,9 @@ view NameForm(name: UserName) {
     edits={edit @draft}
     key={1}
     on.submit={
+      save = taps.begin_save() else return
       await Server.account.rename(form)
+      save.succeeded()
       toasts.show("Your name has been changed.", kind: :success)
     }
   >
@@ -39,7 +42,9 @@ view PasswordForm() {
     class="card"
     on.submit={
       @is_changed = false
+      save = taps.begin_save() else return
       await Server.account.change_password(form)
+      save.succeeded()
       form.reset()
       @is_changed = true
     }

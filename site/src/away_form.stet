@@ -7,6 +7,7 @@ import ../../share/routine { Change, Routine }
 import ../../share/wording
 import ../../src/showers
 import ./layout { Field }
+import ./taps
 
 pub view AwayForm(routine: Routine, now: LocalNow) {
   live first = now.first_morning()
@@ -26,8 +27,11 @@ pub view AwayForm(routine: Routine, now: LocalNow) {
     freed = routine.replaced_by(change, now)
     if freed.is_empty() { fail calls.invalid("You have no showers on those mornings.") }
 
+    save = taps.begin_save() else return
+
     // allow(unchecked-edit): someone who is away means to free whatever they have on those days.
     await Server.showers.cancel(change.days, Seen.of(freed))
+    save.succeeded()
     toasts.show("You've freed {freed.size.with_noun("shower", "showers")}.", kind: :success)
   }
 

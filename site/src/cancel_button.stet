@@ -6,6 +6,7 @@ import ../../share/routine { Booking }
 import ../../share/water { Slot }
 import ../../share/wording
 import ../../src/showers
+import ./taps
 
 pub view CancelButton(day: Day, slot: Slot, children: view(), ...button) {
   live decision = calls.deciding_on(List.filled(1, Booking { day, slot }))
@@ -18,7 +19,10 @@ pub view CancelButton(day: Day, slot: Slot, children: view(), ...button) {
       decline: "Keep it",
       is_destructive: true,
     )
-    if is_sure { await Server.showers.cancel([day], @decision.seen) }
+    if not is_sure { return }
+    save = taps.begin_save() else return
+    await Server.showers.cancel([day], @decision.seen)
+    save.succeeded()
   }
 
   <button on.click={await cancel()} ...>children()</button>

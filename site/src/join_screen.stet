@@ -3,6 +3,7 @@ import icons { Icon }
 import router
 import ../../src/roommates
 import ./layout { Shell }
+import ./taps
 
 view JoinScreen(code: Text) at "/join/{code}" in Shell {
   live invitation = await Server.roommates.invitation(code)
@@ -21,7 +22,9 @@ view JoinScreen(code: Text) at "/join/{code}" in Shell {
       <button
         class="primary"
         on.click={
+          save = taps.begin_save() else return
           await Server.roommates.move_in(code)
+          save.succeeded()
           router.replace("/")
         }
       >

@@ -12,6 +12,7 @@ import ./cancel_button { CancelButton }
 import ./layout { Indoors }
 import ./local_time
 import ../../src/apartments
+import ./taps
 
 view MyShowersScreen() at "/my-showers" in Indoors {
   live found = await Server.apartments.mine()
@@ -129,7 +130,11 @@ view DatedRow(date: Date, slot: Slot?, usual: Slot?) {
       <button
         class="ghost small"
         aria-label="Back to usual on {@name}"
-        on.click={await Server.showers.reserve([@day], weekly, [], @decision.seen)}
+        on.click={
+          save = taps.begin_save() else return
+          await Server.showers.reserve([@day], weekly, [], @decision.seen)
+          save.succeeded()
+        }
       >
         "Back to usual"
       </button>

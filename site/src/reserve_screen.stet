@@ -15,6 +15,7 @@ import ./layout { Indoors }
 import ./local_time
 import ./outcome { Outcome, OutcomeChart, OutcomeVerdict, listed }
 import ./slot_fields { SlotDraft, SlotFields }
+import ./taps
 
 // The form starts on `date` if there is one, and otherwise on a weekly shower for `weekdays`.
 view ReserveScreen(date: Date? = none, weekdays: List<Weekday> = []) at "/reserve" in Indoors {
@@ -61,7 +62,9 @@ view Planner(
   fn reserve() {
     change = copy @outcome.change
     slot = change.slot else fail calls.invalid(@draft.problem())
+    save = taps.begin_save() else return
     await Server.showers.reserve(change.days, slot, change.skipped, @decision.seen)
+    save.succeeded()
 
     // This goes by what was saved, since today's time may have passed on the way.
     schedule = if @saved is some(some(latest)) { latest.schedule } else { @outcome.proposal.later }

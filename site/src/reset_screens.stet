@@ -2,6 +2,7 @@
 import router
 import ../../src/reset
 import ./layout { Entrance, Field }
+import ./taps
 
 view ForgotPassword() at "/forgot-password" in Entrance {
   var is_sent = false
@@ -12,7 +13,9 @@ view ForgotPassword() at "/forgot-password" in Entrance {
     class="card"
     on.submit={
       @is_sent = false
+      save = taps.begin_save() else return
       await Server.reset.send_link(form)
+      save.succeeded()
       @is_sent = true
     }
   >
@@ -41,7 +44,9 @@ view ChoosePassword() at "/reset" in Entrance {
     <form
       class="card"
       on.submit={
+        save = taps.begin_save() else return
         await Server.reset.set_password(router.fragment(), form)
+        save.succeeded()
         @is_set = true
         router.replace("/reset")
       }

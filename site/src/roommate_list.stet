@@ -9,6 +9,7 @@ import widgets/toasts
 import ../../share/problems { People, Roommate }
 import ../../src/apartments { Household }
 import ../../src/roommates
+import ./taps
 
 pub view RoommateList(household: Household) {
   <section class="card stack">
@@ -47,7 +48,9 @@ view KeepersMenu(roommate: Roommate) {
       detail: detail,
       accept: "Hand over",
     ) {
+      save = taps.begin_save() else return
       await Server.roommates.hand_over(roommate.id)
+      save.succeeded()
     }
   }
 
@@ -61,7 +64,9 @@ view KeepersMenu(roommate: Roommate) {
       accept: "Remove",
       is_destructive: true,
     ) {
+      save = taps.begin_save() else return
       await Server.roommates.remove(roommate.id)
+      save.succeeded()
     }
   }
 
@@ -88,7 +93,9 @@ view MoveOutButton(people: People) {
       accept: "Yes, move out",
       is_destructive: true,
     ) {
+      save = taps.begin_save() else return
       await Server.roommates.move_out(@decision.seen)
+      save.succeeded()
     }
   }
 
@@ -112,7 +119,9 @@ pub view InvitationCard(household: Household) {
   fn replace_link() {
     detail = "The old one will stop working. Everyone who has moved in stays."
     if await dialog.confirm("Replace the link?", detail: detail, accept: "Replace") {
+      save = taps.begin_save() else return
       await Server.roommates.replace_invitation()
+      save.succeeded()
     }
   }
 

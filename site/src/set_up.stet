@@ -2,6 +2,7 @@
 import locale
 import ../../src/apartments
 import ./layout { Field }
+import ./taps
 import ./time_zone_settings { TimeZoneField }
 
 pub const capacity_label = "Minutes of hot water in a full tank"
@@ -21,7 +22,14 @@ pub view SetUp() {
       </p>
     </hgroup>
     // allow(unchecked-edit): the zone starts as the device's, and nothing is saved yet.
-    <form class="card" on.submit={await Server.apartments.set_up(form)}>
+    <form
+      class="card"
+      on.submit={
+        save = taps.begin_save() else return
+        await Server.apartments.set_up(form)
+        save.succeeded()
+      }
+    >
       <Field label="Apartment name" name="name" placeholder="4B Maple Street" required/>
       <Field
         label={capacity_label}

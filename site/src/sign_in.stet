@@ -4,6 +4,7 @@ import router
 import ../../src/account
 import ./example_chart { ExampleChart }
 import ./layout { Brand, Field }
+import ./taps
 
 // The first thing that a visitor sees.
 pub view Welcome() {
@@ -35,7 +36,13 @@ view SignInForm() {
     if @is_joining {
       <JoinForm/>
     } else {
-      <form on.submit={await Server.account.sign_in(form)}>
+      <form
+        on.submit={
+          save = taps.begin_save() else return
+          await Server.account.sign_in(form)
+          save.succeeded()
+        }
+      >
         <Field label="Email" name="email" type="email" required autocomplete="username"/>
         <Field
           label="Password"
@@ -62,6 +69,7 @@ view JoinForm() {
   action join(name: account.UserName, email: Text, password: Text, code: Text?) {
     skip if running
 
+    save = taps.begin_save() else return
     await Server.account.join(name, email, password, code) catch error {
       if error.kind is :uncertain and code is not none {
         fail calls.invalid("Your account may have been created. If you can't sign in, try again.")
@@ -70,6 +78,7 @@ view JoinForm() {
       fail error
     }
 
+    save.succeeded()
     if code is none { @needs_code = true }
   }
 

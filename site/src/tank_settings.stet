@@ -10,6 +10,7 @@ import ./layout { Field }
 import ./local_time
 import ./preview { Preview, Problems, Verdict }
 import ./set_up { capacity_hint, capacity_label, recovery_hint, recovery_label }
+import ./taps
 
 pub view TankSettings(household: Household) {
   <section class="card stack">
@@ -53,7 +54,9 @@ view DetailsForm(household: Household) {
     edits={edit @draft}
     key={household.keeper}
     on.submit={
+      save = taps.begin_save() else return
       await Server.apartments.update(form)
+      save.succeeded()
       toasts.show("Saved.", kind: :success)
     }
   >

@@ -4,6 +4,7 @@ import widgets/combobox { Option }
 import widgets/toasts
 import ../../share/wording
 import ../../src/apartments
+import ./taps
 
 // This is only for the keeper.
 pub view TimeZoneForm(time_zone: Text) {
@@ -13,7 +14,9 @@ pub view TimeZoneForm(time_zone: Text) {
     class="card"
     data-never-store=""
     on.submit={
+      save = taps.begin_save() else return
       await Server.apartments.change_time_zone(@decision.seen, form)
+      save.succeeded()
       form.reset()
       toasts.show("The time zone is saved.", kind: :success)
     }

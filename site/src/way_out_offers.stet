@@ -9,6 +9,7 @@ import ../../share/way_out
 import ../../share/wording
 import ../../src/apartments { Household }
 import ../../src/showers
+import ./taps
 
 pub view WayOutOffers(household: Household, lost: Listing, now: LocalNow) {
   live soonest = way_out.soonest(household.schedule, household.people.me, lost, now)
@@ -24,7 +25,9 @@ pub view WayOutOffers(household: Household, lost: Listing, now: LocalNow) {
   live decision = calls.deciding_on(@replacing)
 
   fn reserve(slot: Slot) {
+    save = taps.begin_save() else return
     await Server.showers.reserve(way_out.change_to(slot, now).days, slot, [], @decision.seen)
+    save.succeeded()
     toasts.show("You have the shower {wording.span(slot)} today.", kind: :success)
   }
 

@@ -96,6 +96,7 @@ test "a shower that's over doesn't stand in the way of a smaller tank, or of any
     expect refusal_of(ann, reserving([on_march(2)], slot(7, 0, 16)))
       == "Tue, Mar 2: You would run cold at 7:15, with 1 minute to go."
     ann.send(reserving([on_march(2)], slot(7, 0, 15)))
+    wait(2s)
     tab.type("Minutes it regains in an hour", "20")
     tab.click("Save")
     expect household(ann).schedule.tank == Tank { capacity: 15, recovery: 20 }

@@ -82,6 +82,7 @@ test "a shower is reserved for certain dates, and then one of them is changed" {
     tab.click("Reserve")
     expect tab.is_visible("Monday, Mar 8")
 
+    wait(2s)
     tab.click("Change my shower")
     expect tab.value("Start at").starts_with("07:25") and tab.value("Minutes in the shower") == "5"
     ask_for(tab, "08:00", "10")

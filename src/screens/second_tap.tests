@@ -1,9 +1,9 @@
 // A second tap lands on whatever the first has put under the finger. These run in Chromium.
 import test_tabs { BoundingBox, BrowserTab, css }
-import server/scenarios { wait }
+import server/scenarios { becomes_true, wait }
 import ../../share/water { slot }
 import ../main { play }
-import ../showers { lineup, on_march, seen }
+import ../showers { lineup, mondays, on_march, seen }
 import ./layout { on_a_phone }
 import ./reports { anns, wait_until }
 import ./waiting { ann_bo_and_cy }
@@ -55,5 +55,57 @@ test "a second tap on \"Back to usual\" leaves the next date alone" {
     tap_at(tab, spot)
     expect dates.map(day => lineup(ann, day))
       == [["Ann 6:30–6:40", "Bo 6:50–6:58"], ["Bo 6:50–6:58", "Ann 8:00–8:10"]]
+  })
+}
+
+fn own_shower(tab: BrowserTab) -> Text { tab.texts(css(".own-shower p")).join(" ") }
+
+test "the two seconds start when the save is done, and allow for a finger that drifts" {
+  set_time_limit(2m)
+  play(() => {
+    (ann, _, _) = ann_bo_and_cy()
+    wait_until(6, 45)
+    tab = on_a_phone(ann, "/", 360, 640)
+    spot = spot_of(tab, "I'm out")
+    tab.set_network(:late_request(1.5s))
+    tap_at(tab, spot)
+    expect becomes_true(2s, () => own_shower(tab) == "You reported 6:30–6:45.")
+    wait(1.7s)
+    tap_at(tab, Spot { x: spot.x + 20.0, y: spot.y - 15.0 })
+    expect own_shower(tab) == "You reported 6:30–6:45."
+    wait(0.5s)
+    tap_at(tab, spot)
+    expect own_shower(tab) == "You missed 6:30–6:45."
+  })
+}
+
+test "a tap on another spot saves at once, and so does a key" {
+  set_time_limit(2m)
+  play(() => {
+    (ann, _, _) = ann_bo_and_cy()
+    wait_until(6, 45)
+    tab = on_a_phone(ann, "/", 360, 640)
+    tab.tap("I'm out")
+    wait(0.6s)
+    tab.press_in("I missed it", "enter")
+    wait(0.6s)
+    tab.tap("5 minutes now, at 6:45")
+    expect lineup(ann, on_march(1)) == ["Ann 6:45–6:50", "Bo 6:50–6:58"]
+  })
+}
+
+test "someone who confirms twice on one spot within two seconds is told that the second is unsaved" {
+  set_time_limit(2m)
+  play(() => {
+    (ann, _, _) = ann_bo_and_cy()
+    tab = ann.open_tab("/my-showers")
+    for days in ["Tuesdays", "Mondays"] {
+      tab.click("Cancel {days}")
+      tab.click("Give it up")
+      wait(1s)
+    }
+
+    expect tab.is_visible("That came too soon after your last change, so it wasn't saved.")
+    expect lineup(ann, on_march(2)).is_empty() and lineup(ann, mondays)[0] == "Ann 6:30–6:40"
   })
 }

@@ -2,7 +2,7 @@
 import calls { Seen }
 import tasks
 import test_tabs { BrowserTab, css }
-import server/scenarios { TestClient, anonymous, becomes_true, kill, start }
+import server/scenarios { TestClient, anonymous, becomes_true, kill, start, wait }
 import ../../share/days { Day }
 import ../../share/reports { Listing }
 import ../../share/routine { march }
@@ -78,6 +78,7 @@ test "the keeper chooses another zone, and the showers and the link stay as they
     }
 
     // Her own change doesn't put her screen out of date.
+    wait(2s)
     choose(anns_tab, "denver", "America/Denver")
     expect names_zone(anns_tab, "America/Denver")
 
@@ -108,6 +109,7 @@ test "the form says why a zone is refused" {
     tab.click("Save time zone")
     expect tab.is_visible("The time zone is saved.")
 
+    wait(2s)
     tab.type("Time zone", "Mars/Olympus")
     tab.click("Save time zone")
     expect tab.is_visible("Choose a time zone from the list.")

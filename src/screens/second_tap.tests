@@ -1,7 +1,9 @@
 // A second tap lands on whatever the first has put under the finger. These run in Chromium.
-import test_tabs { BoundingBox, BrowserTab, css }
-import server/scenarios { becomes_true, wait }
+import test_tabs { BoundingBox, BrowserTab, css, open_blank_tab }
+import server/scenarios { becomes_true, checkpoint, wait }
 import ../../share/water { slot }
+import ../account { mailed_code }
+import ../apartments { household }
 import ../main { play }
 import ../showers { lineup, mondays, on_march, seen }
 import ./layout { on_a_phone }
@@ -107,5 +109,33 @@ test "someone who confirms twice on one spot within two seconds is told that the
 
     expect tab.is_visible("That came too soon after your last change, so it wasn't saved.")
     expect lineup(ann, on_march(2)).is_empty() and lineup(ann, mondays)[0] == "Ann 6:30–6:40"
+  })
+}
+
+// The window is short, as it is while the keyboard is up.
+test "a second tap on \"Join\" doesn't move someone in, though the page has loaded afresh" {
+  set_time_limit(2m)
+  play(() => {
+    (ann, _, _) = ann_bo_and_cy()
+    tab = open_blank_tab()
+    tab.add_touch_screen()
+    tab.resize(360, 400)
+    tab.visit("/join/{household(ann).invitation}")
+    tab.click("Create an account")
+    tab.type("Email", "di@example.com")
+    tab.type("Name", "Di")
+    tab.type("Password", "a-password")
+    since = checkpoint()
+    tab.click("Join")
+    wait(3s)
+    tab.type("Code", mailed_code("di", since))
+    spot = spot_of(tab, "Join")
+    tap_at(tab, spot)
+    wait(1s)
+    tap_at(tab, spot)
+    expect household(ann).people.roommates.size == 3
+    wait(2s)
+    tap_at(tab, spot)
+    expect household(ann).people.roommates.size == 4
   })
 }

@@ -40,7 +40,7 @@ view SignInForm() {
         on.submit={
           save = taps.begin_save() else return
           await Server.account.sign_in(form)
-          save.succeeded()
+          save.signed_in()
         }
       >
         <Field label="Email" name="email" type="email" required autocomplete="username"/>
@@ -78,8 +78,12 @@ view JoinForm() {
       fail error
     }
 
-    save.succeeded()
-    if code is none { @needs_code = true }
+    if code is none {
+      save.succeeded()
+      @needs_code = true
+    } else {
+      save.signed_in()
+    }
   }
 
   <form on.submit={join(form)}>

@@ -59,6 +59,24 @@ pub fn Save.succeeded(self) {
   if @tap is some(tap) { guard(tap) }
 }
 
+// For a save that signs someone in. That loads the page afresh, so the spot is left for the next.
+pub fn Save.signed_in(self) {
+  @succeeded()
+  tap = @tap else return
+  _ = Storage.set(:tab, spot_key, "{tap.event.client_x} {tap.event.client_y}")
+}
+
+const spot_key = "signing-in-tap"
+
+task guard_after_signing_in {
+  (x, some(y)) = (Storage.get(:tab, spot_key) else return).cut(' ') else return
+  _ = Storage.set(:tab, spot_key, none)
+  guard(Tap {
+    number: 0,
+    event: MouseEvent("click", client_x: x.to_float(), client_y: y.to_float()),
+  })
+}
+
 action guard(tap: Tap) {
   overlap if running
 

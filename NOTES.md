@@ -16,6 +16,7 @@
 10. A report changes only its sender's own shower today, and never claims a minute that hasn't passed.
 11. Each way out would be accepted, and no sooner start or longer shower of its kind would be.
 12. Changing the time zone leaves everyone's showers on the same dates, at the same clock times.
+13. A wrong clock on a device doesn't change what the page shows or offers. The page goes by the server's time for the apartment, to within a few seconds. README.md gives the limit for a page that can't reach the server.
 
 ## Who may do what
 - **A visitor** can create an account, sign in and reset a password.

@@ -14,6 +14,8 @@ Once your shower has begun, you can say that you missed it or that you're out, o
 
 It starts with no settings and no data. Create an account, and copy the code from the printed mail.
 
+The page takes the apartment's time from the server, and never from its device's clock or time zone tables. **A page that can't reach the server counts on from the time that it last heard,** by the device's stopwatch, and says that it's out of date. It then misses a change of zone or of summer time, and any time that a sleeping device doesn't count, so there's no bound on how far off it can be. It's put right within a few seconds of hearing from the server again.
+
 Each morning is counted from a full tank, and a tank may take the 16 hours from noon to 4:00 to refill. **On the night that the clocks go forward an hour, the limit is 15 hours,** and the app doesn't allow for that. A tank that needs longer, and was emptied near noon, starts that one morning short of what's counted, by up to an hour's reheating. A change of time zone that puts the clock forward allows for the showers that are already reserved. After that, the new clock is taken to have been right all along, so the skipped time counts as reheating.
 
 ## What's proved, and what's only tested
@@ -62,14 +64,14 @@ All the proofs have these limits:
 - Given the zone's offset from UTC, the apartment's date and time are right, and so are the weekdays and the 28 open mornings.
 
 **Proved of what outsiders see:**
-- Someone who doesn't live in an apartment learns nothing of its showers or its tank from the two queries that read it, even if they have its link.
+- Someone who doesn't live in an apartment learns nothing of its showers or its tank from the three queries that read it, even if they have its link.
 - A request can only open an apartment by one of its roommates' ids, or by its current link.
 
 **Only checked as each change is saved:** that the link is replaced when someone leaves, that the keeper is one of the roommates, that nobody lives in two apartments, that nobody sets another's name, and that a morning whose list has been altered since it ended isn't recorded as kept.
 
 **Only tested:**
 - A time zone's offset from UTC, finding the apartment that someone lives in, and which of their showers on a day is the next.
-- That each request opens the apartment of whoever sent it, though that's proved for `reserve`, `cancel`, `report`, `change_time_zone` and the two queries above. Also that outsiders learn nothing from a mutation's reply. The tests try the apartment's routes as an outsider, a leaver and a holder of the link. Their generated requests don't reach the password reset, and don't get `reserve` and `cancel` to work for every kind of day, or `report` to work twice, so those have scenes of their own.
+- That each request opens the apartment of whoever sent it, though that's proved for `reserve`, `cancel`, `report`, `change_time_zone` and the three queries above. Also that outsiders learn nothing from a mutation's reply. The tests try the apartment's routes as an outsider, a leaver and a holder of the link. Their generated requests don't reach the password reset, and don't get `reserve` and `cancel` to work for every kind of day, or `report` to work twice, so those have scenes of their own.
 - That setting up, moving in or out, handing over and saving a tank succeed when they should, who succeeds a keeper, and the limit of 12 roommates.
 - That a morning whose list is untouched does count as kept, and that no change of zone reaches back more than two mornings.
 - Putting names, times and counts into words, naming whose shower is in the way or would lose minutes, and that a refusal goes by the right day and time.

@@ -3,7 +3,7 @@ import calls { Edit, Seen }
 import text_search
 import time { Date }
 import tzdata
-import server/backend { Tx, User }
+import server/backend { Now, Tx, User }
 import server/private_rows { Private }
 import ../share/days { plus_days }
 import ../share/problems { People, Proposal, Roommate }
@@ -47,6 +47,20 @@ export query mine(user: User, db: State) -> Household? {
     schedule: apartment.schedule,
   }
 }
+
+// When the current minute began, and how far the apartment's clock is ahead of UTC.
+pub data ClockReading { minute: Moment, utc_offset: time.Seconds }
+
+// Pages follow this, so it only changes once a minute. It's none when `mine` is.
+export query clock(user: User, db: State, now: Now) -> ClockReading? {
+  Home { apartment, .. } = try access.find_home(db, user.id)
+  ClockReading {
+    minute: Moment.from_ms(now.ms() - now.ms().floor_mod(60_000)),
+    utc_offset: state.utc_offset(apartment.time_zone, now),
+  }
+}
+
+export query server_time(_user: User, now: Now) -> Moment { now }
 
 const long_ago = Date.of(1970, 1, 1) else panic("that's a date")
 

@@ -1,7 +1,7 @@
 // Proves that someone who doesn't live in an apartment can't learn its showers or its tank from a
 // query, even if they have its invitation link. Nothing calls this code. Add a function here for
 // each new query that reads an apartment.
-import server/backend { User }
+import server/backend { Now, User }
 import server/private_rows { Private }
 import ./apartments
 import ./roommates
@@ -29,6 +29,27 @@ pub fn mine_keeps_secret(edit db: State, user: User, secret: Secret) -> ProofOnl
   spec was = db
   db.apartments.put(secret.id, Private(secret.id, secret.other))
   after = outcome(() => apartments.mine(user, db))
+
+  // The user's id finds any other apartment both times or neither.
+  spec (found, found_again) = (
+    was.apartments.find(it => it.roommate, user.id),
+    db.apartments.find(it => it.roommate, user.id),
+  )
+  prove if found is some((id, _)) and id != secret.id { found_again?.0 == id }
+  prove if found_again is some((id, _)) and id != secret.id { found?.0 == id }
+  proof_only(identical(before, after))
+}
+
+pub fn clock_keeps_secret(edit db: State, user: User, now: Now, secret: Secret) -> ProofOnly<Bool>
+    fails nothing {
+  claim result
+
+  if not secret.is_hidden_from(user) { return proof_only(true) }
+  db.apartments.put(secret.id, Private(secret.id, secret.apartment))
+  before = outcome(() => apartments.clock(user, db, now))
+  spec was = db
+  db.apartments.put(secret.id, Private(secret.id, secret.other))
+  after = outcome(() => apartments.clock(user, db, now))
 
   // The user's id finds any other apartment both times or neither.
   spec (found, found_again) = (

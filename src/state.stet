@@ -81,8 +81,12 @@ fn local_now(time_zone: Str, now: Moment) -> LocalNow {
   // With a claim to go by, the proofs of the rules don't have to look inside the time zone tables.
   claim 0 <= result.minute < 24 * 60
 
+  LocalNow(now, utc_offset(time_zone, now))
+}
+
+pub fn utc_offset(time_zone: Str, now: Moment) -> Duration {
   zone = tzdata.load(time_zone) else panic("the zone was found when it was chosen")
-  LocalNow(now, Duration.from_ms(zone.offset_at(now).seconds * 1000))
+  Duration.from_ms(zone.offset_at(now).seconds * 1000)
 }
 
 pub data ApartmentIndexes { roommate: store.Index<Text>, invitation: store.Index<Text> }

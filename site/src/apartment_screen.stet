@@ -1,14 +1,17 @@
 // The apartment's settings and its people.
 import ../../src/apartments
 import ./layout { Indoors }
+import ./local_time
 import ./roommate_list { InvitationCard, RoommateList }
 import ./tank_settings { TankSettings }
 import ./time_zone_settings { TimeZoneForm }
 
 view ApartmentScreen() at "/apartment" in Indoors {
   live found = await Server.apartments.mine()
+  live clock = await Server.apartments.clock()
 
   household = @found else return
+  now = local_time.now(@clock else return)
 
   <title>{household.name}</title>
   <hgroup>
@@ -17,7 +20,7 @@ view ApartmentScreen() at "/apartment" in Indoors {
   </hgroup>
   <div class="panels even">
     <div class="stack">
-      <TankSettings household={household}/>
+      <TankSettings household={household} now={now}/>
       if household.people.me == household.keeper {
         <TimeZoneForm time_zone={household.time_zone}/>
       }

@@ -8,6 +8,7 @@ import widgets/toasts
 import widgets/tooltips
 import ../../src/account
 import ../../src/apartments
+import ./local_time
 import ./set_up { SetUp }
 import ./sign_in { SignInAgain }
 
@@ -52,6 +53,13 @@ pub view Shell(children: view()) in Layout {
 // Goes around the screens that need an apartment.
 pub view Indoors(children: view()) in Shell {
   live household = await Server.apartments.mine()
+  live clock = await Server.apartments.clock()
+
+  task keep_time {
+    restart on @clock
+
+    await local_time.set_by_server(@clock else return)
+  }
 
   if @household is none { <SetUp/> } else { children() }
 }

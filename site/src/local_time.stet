@@ -1,20 +1,35 @@
-// The time on the apartment's clock, which may not be the device's.
-import locale
+// The time on the apartment's clock. It comes from the server, since the device's may be wrong.
+// The device only measures how long it has been since then.
 import ../../share/days { LocalNow }
+import ../../src/apartments { ClockReading }
 
-pub var moment = Clock.now()
+// The server's time when it was last asked, and when its answer came.
+var heard: (Moment, MonotonicTime)? = none
+var moment: Moment? = none
 
-// Ticks every ten seconds, so as to catch up soon after a device wakes, and just as a minute
-// begins.
+// Ticks every ten seconds, and just as a minute begins.
 task tick {
+  restart on @heard
+
+  (server_time, at) = @heard else return
   loop {
-    @moment = Clock.now()
-    await sleep(Duration.from_ms(10_000 - @moment.ms() % 10_000))
+    counted = server_time + (Clock.monotonic() - at)
+    @moment = counted
+    await sleep(Duration.from_ms(10_000 - counted.ms() % 10_000))
   }
 }
 
-// An old browser may not know a new zone. The device's own is then the best guess, since its owner
-// lives there, and the server goes by the real one anyway.
-pub fn in_zone(time_zone: Str) -> LocalNow {
-  LocalNow(@moment, locale.utc_offset(@moment, time_zone) else locale.utc_offset(@moment) else 0s)
+// A reading only gives the minute, and may come two seconds into it, so this asks for the rest.
+pub fn set_by_server(reading: ClockReading) {
+  if @heard is none { @heard = (reading.minute, Clock.monotonic()) }
+  server_time = await Server.apartments.server_time() catch _ {
+    return  // The count goes on, and the page says by itself that it's out of date.
+  }
+
+  @heard = (server_time, Clock.monotonic())
+}
+
+// The reading is ahead of the count at first, and if the device has been asleep.
+pub fn now(reading: ClockReading) -> LocalNow {
+  LocalNow(max(reading.minute, @moment else reading.minute), reading.utc_offset)
 }

@@ -17,9 +17,10 @@ import ./week_strip { WeekStrip }
 
 view MorningScreen(edit date: Date? = none) at "/" in Indoors {
   live found = await Server.apartments.mine()
+  live clock = await Server.apartments.clock()
 
   household = @found else return
-  now = local_time.in_zone(household.time_zone)
+  now = local_time.now(@clock else return)
   shown = min(max(@date else now.first_morning(), now.first_morning()), now.last_morning())
 
   if household.people.roommates.size == 1 {

@@ -16,9 +16,10 @@ import ./taps
 
 view MyShowersScreen() at "/my-showers" in Indoors {
   live found = await Server.apartments.mine()
+  live clock = await Server.apartments.clock()
 
   household = @found else return
-  now = local_time.in_zone(household.time_zone)
+  now = local_time.now(@clock else return)
   routine = household.schedule.routine_of(household.people.me)
 
   <title>"My showers"</title>

@@ -20,9 +20,10 @@ import ./taps
 // The form starts on `date` if there is one, and otherwise on a weekly shower for `weekdays`.
 view ReserveScreen(date: Date? = none, weekdays: List<Weekday> = []) at "/reserve" in Indoors {
   live found = await Server.apartments.mine()
+  live clock = await Server.apartments.clock()
 
   household = @found else return
-  now = local_time.in_zone(household.time_zone)
+  now = local_time.now(@clock else return)
 
   <title>"Reserve a shower"</title>
   <h1>"Reserve a shower"</h1>

@@ -1,23 +1,23 @@
 // The tank's numbers. The keeper can edit them, and sees beforehand whom that would leave cold.
 import editing { Draft }
 import widgets/toasts
+import ../../share/days { LocalNow }
 import ../../share/problems { Proposal }
 import ../../share/schedule { Schedule }
 import ../../share/tank { Tank }
 import ../../share/wording
 import ../../src/apartments { Details, Household }
 import ./layout { Field }
-import ./local_time
 import ./preview { Preview, Problems, Verdict }
 import ./set_up { capacity_hint, capacity_label, recovery_hint, recovery_label }
 import ./taps
 
-pub view TankSettings(household: Household) {
+pub view TankSettings(household: Household, now: LocalNow) {
   <section class="card stack">
     <h2>"The tank"</h2>
     <TankFigures tank={household.schedule.tank}/>
     if household.people.me == household.keeper {
-      <DetailsForm household={household}/>
+      <DetailsForm household={household} now={now}/>
     } else {
       <p class="muted">
         "If these seem wrong, tell {household.people.name_of(household.keeper)}, who keeps them."
@@ -37,7 +37,7 @@ view TankFigures(tank: Tank) {
   </dl>
 }
 
-view DetailsForm(household: Household) {
+view DetailsForm(household: Household, now: LocalNow) {
   var draft = Draft.of(Details { name: household.name, tank: household.schedule.tank })
   live proposal = Proposal {
     earlier: household.schedule,
@@ -47,8 +47,7 @@ view DetailsForm(household: Household) {
     },
   }
 
-  live now = local_time.in_zone(household.time_zone)
-  live spoiled = @proposal.spoiled_days(@now)
+  live spoiled = @proposal.spoiled_days(now)
 
   <form
     edits={edit @draft}
@@ -80,11 +79,11 @@ view DetailsForm(household: Household) {
         schedule={@proposal.later}
         days={@spoiled}
         spoiled={@spoiled}
-        now={@now}
+        now={now}
         people={household.people}
       />
       <Verdict is_good={false}>
-        <Problems proposal={@proposal} spoiled={@spoiled} now={@now} people={household.people}/>
+        <Problems proposal={@proposal} spoiled={@spoiled} now={now} people={household.people}/>
         <p>"You can save this once those mornings' showers have been moved or shortened."</p>
       </Verdict>
     }

@@ -1,23 +1,24 @@
 // The page goes by the server's time for the apartment, whatever its device believes.
 import test_tabs { BrowserTab, css }
 import time
-import server/scenarios { TestClient, host, move_clock }
+import server/scenarios { TestClient, host, move_clock, wait }
 import ../../share/reports { Listing }
 import ../../share/water { slot, test_tank }
 import ../account { joined }
 import ../apartments
 import ../main { play }
-import ../showers { reporting, reserving }
+import ../showers { on_march, reporting, reserving }
 import ./reports as report_scenes { anns, wait_until, warnings }
 import ./waiting { ann_bo_and_cy }
 
 with scenarios, test_tabs
 
-// Opens a tab on a device whose clock is this far ahead.
-fn on_a_device(client: TestClient, address: Str, fast_by: Duration) -> BrowserTab {
+// Takes these steps on a device whose clock is this far ahead. A scene's `wait` or `visit` may
+// put a tab's clock right, so there's none in them.
+fn on_a_device<T>(fast_by: Duration, steps: fn() -> T) -> T {
   device = host("device")
   device.move_clock(fast_by)
-  device.run_function(() => client.open_tab(address, browser: "device"))
+  device.run_function(steps)
 }
 
 fn offers(tab: BrowserTab) -> List<Text> { tab.texts(css(".way-out button")) }
@@ -27,11 +28,13 @@ test "a device that's five minutes fast doesn't put someone in the shower" {
     (ann, bo, _) = ann_bo_and_cy()
     wait_until(6, 48)
     ann.send(reporting(anns, :out))
-    tab = on_a_device(bo, "/", 5m)
-    expect offers(tab) == ["8 minutes at 7:00", "3 minutes at 6:50"]
-    expect warnings(tab) == ["You would run cold at 6:53, with 5 minutes to go."]
-    expect tab.count(css(".own-shower")) == 0
-    expect tab.texts(css(".lineup .badge")) == ["Reported", "Runs cold"]
+    on_a_device(5m, () => {
+      tab = bo.open_tab("/")
+      expect offers(tab) == ["8 minutes at 7:00", "3 minutes at 6:50"]
+      expect warnings(tab) == ["You would run cold at 6:53, with 5 minutes to go."]
+      expect tab.count(css(".own-shower")) == 0
+      expect tab.texts(css(".lineup .badge")) == ["Reported", "Runs cold"]
+    })
   })
 }
 
@@ -39,11 +42,13 @@ test "one that's two minutes slow offers a way out that's accepted" {
   play(() => {
     (ann, _, _) = ann_bo_and_cy()
     wait_until(6, 35)
-    tab = on_a_device(ann, "/", -2m)
-    tab.click("I missed it")
-    expect offers(tab) == ["10 minutes now, at 6:35"]
-    tab.click("10 minutes now, at 6:35")
-    expect tab.is_visible("You have the shower 6:35–6:45 today.")
+    on_a_device(-2m, () => {
+      tab = ann.open_tab("/")
+      tab.click("I missed it")
+      expect offers(tab) == ["10 minutes now, at 6:35"]
+      tab.click("10 minutes now, at 6:35")
+      expect tab.is_visible("You have the shower 6:35–6:45 today.")
+    })
   })
 }
 
@@ -60,5 +65,70 @@ test "so does one that has the apartment's zone an hour out" {
     expect offers(tab) == ["10 minutes now, at 6:35"]
     tab.click("10 minutes now, at 6:35")
     expect tab.is_visible("You have the shower 6:35–6:45 today.")
+  })
+}
+
+fn screens(client: TestClient) -> List<Text> {
+  ["/", "/my-showers", "/reserve?date=2027-03-01", "/apartment"].map(address => {
+    tab = client.open_tab(address)
+    if address == "/apartment" { tab.type("Minutes of hot water in a full tank", "7") }
+    screen = tab.texts(css("main"))[0]
+    tab.close()
+    screen
+  })
+}
+
+test "every screen shows the same on a device with a wrong clock as on one with the right one" {
+  set_time_limit(2m)
+  play(() => {
+    (ann, _, _) = ann_bo_and_cy()
+    ann.send(reserving([on_march(3)], anns))
+    wait_until(6, 48)
+    ann.send(reporting(anns, :out))
+    (right, fast_by) = (screens(ann), each(-72h, -2m, 5m, 30h))
+    expect on_a_device(fast_by, () => screens(ann)) == right
+  })
+}
+
+// Returns Ann at 6:33:41, when her page would offer her a shower right now.
+fn having_missed() -> TestClient {
+  (ann, _, _) = ann_bo_and_cy()
+  wait_until(6, 33)
+  ann.send(reporting(anns, :missed))
+  wait(40s)
+  ann
+}
+
+test "the page's minute turns with the server's, even once it can't reach the server" {
+  play(() => {
+    tab = having_missed().open_tab("/")
+    if each(false, true) { tab.set_network(:offline) }
+    wait(18s)
+    for minute in 33..=35 {
+      expect offers(tab) == ["10 minutes now, at 6:{minute}"]
+      wait(2s)
+      expect offers(tab) == ["10 minutes now, at 6:{minute + 1}"]
+      wait(58s)
+    }
+  })
+}
+
+// To the page, a jump forward looks like waking from a sleep that its device didn't count.
+test "it follows a jump in the server's clock within three seconds" {
+  play(() => {
+    (tab, minutes) = (having_missed().open_tab("/"), each(-2, 5))
+    move_clock(1m * minutes)
+    wait(3s)
+    expect offers(tab) == ["10 minutes now, at 6:{33 + minutes}"]
+  })
+}
+
+test "an open page follows the clocks as they go forward" {
+  play(() => {
+    (ann, _, _) = ann_bo_and_cy()
+    move_clock(12 * 24h + 21h)  // to 1:00 on Mar 14
+    tab = ann.open_tab("/reserve?date=2027-03-14")
+    wait(5h + 1m, jumps: 10)
+    expect tab.is_visible("That time has already passed on Sun, Mar 14.")
   })
 }

@@ -42,6 +42,7 @@
 - The form names each date that a weekly shower leaves out: with the latest start, before it's reserved and afterward.
 - A chosen day that doesn't work still looks chosen, and is marked with a snowflake as well as a color. A screen reader says that it doesn't work.
 - Once a tap or a click has saved something, another within 30 pixels of it saves nothing for two seconds, on any screen, or while that save is on its way. That lasts through signing in. If another control was pressed in between, the page says that it wasn't saved. A key isn't held up, and nor is a tap after a refusal.
+- At every width from 320 up, a time stays whole and no screen scrolls sideways. A span may break after its dash.
 - Going away frees the showers that someone has on those dates at the time, and is refused if their screen didn't show them all. A weekly shower that they add later isn't skipped.
 - At noon a morning is over, and is no longer shown.
 - A shower that has begun never stands in the way of a change to the tank. It stays on the list, and its water counts against the new tank, which goes no lower than empty and reheats from that shower's end. A weekly shower still stands in the way for the weeks to come.

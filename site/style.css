@@ -73,8 +73,10 @@ main :is(h1, p) { overflow-wrap: anywhere }
 @media (max-width: 40rem) {
   .week { flex-wrap: wrap; justify-content: space-between }
   .week [role=tablist] { flex-basis: 100%; order: -1; gap: 0.25rem }
-  .week [role=tab] { padding: 0.375rem 0.25rem; font-size: 0.8125rem }
+  .week [role=tab] { padding: 0.375rem 0; font-size: 0.8125rem }
+  .week .sparkline { padding-inline: 0.25rem }
   .tile-date b { display: block }
+  .tile-time { font-size: 0.75rem }
 }
 
 .figures { display: grid; grid-template-columns: repeat(3, minmax(0, 1fr)); gap: 0.75rem }
@@ -156,6 +158,15 @@ main :is(h1, p) { overflow-wrap: anywhere }
 
 .plans li { align-items: center; min-height: 3rem; gap: 0.25rem 0.5rem }
 .plans .when { flex: none; width: 5.75rem }
+.plans li > div { min-width: min-content; overflow-wrap: normal }
 .plans .ghost { color: var(--primary-text) }
+
+/* On a phone there's no room for a time between its day and its buttons, so it goes under the day. */
+@media (max-width: 28rem) {
+  .plans li { display: grid; grid-template-columns: 1fr; grid-auto-flow: column; gap: 0 }
+  .plans li > div { grid-area: 2 / 1 }
+  .plans .ghost { grid-row: span 2 }
+}
+
 .pair { display: grid; grid-template-columns: repeat(auto-fit, minmax(9rem, 1fr)); gap: 1rem }
 .roommates li { align-items: center; gap: 0.75rem }

@@ -34,9 +34,10 @@ test "My showers breaks a span only after its dash, in both lists" {
 // more than a time needs in the smaller sizes.
 const room_for_a_time = 48.0
 
-// Finds whatever shows a time, so it covers anything that's added later.
+// Finds whatever shows a time, so it covers anything that's added later. A day's tile is measured
+// by the time that's in it, since it only stacks that under its date.
 fn expect_whole_times(tab: BrowserTab) {
-  with_times = css("body *", showing: "10:")
+  with_times = css("body :not([role=tab])", showing: "10:")
   tab.resize(1280, 800)
   roomy = tab.bounding_boxes(with_times).map(it => it.width).min() else panic("there's a time")
   for width in [320, 330, 340, 350, 360, 375, 390, 420, 480, 640, 896] {

@@ -30,6 +30,9 @@ pub fn Outcome.new(
   may_skip: Dates,
   now: LocalNow,
 ) -> Outcome {
+  // No date gets a box, ticked or not, unless it's open.
+  claim every date in result.clashes + result.change.skipped { date <= now.last_morning() }
+
   (schedule, me) = (household.schedule, household.people.me)
   change = schedule.change_for(me, days, slot, may_skip, now)
   later = if slot is none { schedule } else { schedule.after(me, change, now) }

@@ -60,7 +60,7 @@
 - It's refused if a shower has begun by one clock and not by the other, even a missed one or a leaver's, or if a reported shower would no longer have ended. The refusal names the shower.
 - Going back can reopen a morning that's over, with its list as it was. That's refused if the list hasn't been kept, since a change to someone's showers after noon can wipe out that morning's plans and reports. In data from an earlier release, a list only counts as kept if someone has changed a shower since the upgrade, before that morning ended.
 - Going forward is refused if a reserved shower would lose a hot minute without the reheating in the time that's skipped. A morning whose list hasn't been kept is taken to have emptied the tank at noon. Once the change is saved, the new clock is taken to be the right one, and the tank is counted by that.
-- If going back puts someone's plan beyond the 28 open mornings, it stays, and can be changed once its date opens again.
+- If going back puts someone's plan beyond the 28 open mornings, it stays, and can be changed once its date opens again. Until then My showers lists it with no buttons, and a weekly shower that it's in the way of gets no box for that date, even one that was ticked. The form names the shower, and says that the date can be skipped once it opens.
 
 ### Reports
 - Until noon, a roommate can report on any of their own showers that has begun today, including one that they've already reported on. It's accepted even if it leaves someone short, and never changes the weekly shower.

@@ -90,11 +90,12 @@ view DatedPlans(routine: Routine, now: LocalNow) {
     } else {
       <ul class="list plans dated">
         for date in @dates key date.day_number() {
-          <DatedRow
-            date={date}
-            slot={routine.upcoming(:date(date), now)}
-            usual={usual_to_come(routine, date, now)}
-          />
+          slot = routine.upcoming(:date(date), now)
+          if date <= now.last_morning() {
+            <DatedRow date={date} slot={slot} usual={usual_to_come(routine, date, now)}/>
+          } else {
+            <UnopenedRow date={date} slot={slot}/>
+          }
         }
       </ul>
     }
@@ -113,6 +114,17 @@ fn usual_to_come(routine: Routine, date: Date, now: LocalNow) -> Slot? {
 
 fn can_still_change(routine: Routine, date: Date, now: LocalNow) -> Bool {
   routine.upcoming(:date(date), now) is not none or usual_to_come(routine, date, now) is not none
+}
+
+// A change of time zone can leave a plan beyond the open mornings.
+view UnopenedRow(date: Date, slot: Slot?) {
+  <li>
+    <span class="when">{wording.day(:date(date))}</span>
+    <div>
+      if slot is some(planned) { <b>{wording.span(planned)}</b> } else { "Skipped" }
+      <small>"Can be changed once it opens"</small>
+    </div>
+  </li>
 }
 
 view DatedRow(date: Date, slot: Slot?, usual: Slot?) {

@@ -20,7 +20,11 @@ pub data Outcome {
   refusal: Refusal?,
   spoiled: List<Day>,
   replacing: List<Booking>,  // the reader's showers on those days
-  clashes: List<Date>,  // the dates that a weekly shower would still have to skip to be accepted
+
+  // The dates that a weekly shower would still have to skip to be accepted. A change of time zone
+  // can leave a plan on one that isn't open yet.
+  clashes: List<Date>,
+  unopened_clashes: List<Date>,
 }
 
 pub fn Outcome.new(
@@ -34,10 +38,12 @@ pub fn Outcome.new(
   claim every date in result.clashes + result.change.skipped { date <= now.last_morning() }
 
   (schedule, me) = (household.schedule, household.people.me)
-  change = schedule.change_for(me, days, slot, may_skip, now)
+  last = now.last_morning()
+  change = schedule.change_for(me, days, slot, may_skip.filter(date => date <= last), now)
   later = if slot is none { schedule } else { schedule.after(me, change, now) }
   proposal = Proposal { earlier: schedule, later, asked: Asked(me, change) }
   spoiled = proposal.spoiled_days(now)
+  clashes = clashing_dates(spoiled, days)
   Outcome {
     change,
     people: household.people,
@@ -46,7 +52,8 @@ pub fn Outcome.new(
     refusal: schedule.refusal(me, change, now),
     spoiled,
     replacing: schedule.routine_of(me).replaced_by(change, now),
-    clashes: clashing_dates(spoiled, days),
+    clashes: clashes.filter(date => date <= last),
+    unopened_clashes: clashes.filter(date => date > last),
   }
 }
 
@@ -138,6 +145,11 @@ pub view OutcomeVerdict(outcome: Outcome, edit may_skip: Dates) {
       />
       "Skip {listed(dates, outcome.now)}"
     </label>
+  }
+
+  if not outcome.unopened_clashes.is_empty() {
+    opens = if outcome.unopened_clashes.size == 1 { "it opens" } else { "they open" }
+    <p>"{listed(outcome.unopened_clashes, outcome.now)} can be skipped once {opens}."</p>
   }
 }
 

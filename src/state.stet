@@ -55,18 +55,17 @@ pub spec fn Apartment.may_change_clock(self, change: ClockChange) -> Bool {
     and change.chill(@schedule, @first_kept(change.was)) is none
 }
 
-// What `with_showers` makes of `kept_from`. Claims name this, which the proofs of the rules don't
-// look inside.
-pub spec fn Apartment.kept_with(self, schedule: Schedule, now: LocalNow) -> Date? {
-  opaque
-
-  @with_showers(schedule, now).kept_from
-}
-
 // Changes the showers, and takes note if that alters a morning that's over.
 pub fn Apartment.with_showers(self, take schedule: Schedule, now: LocalNow) -> Apartment {
   claim identical(result, Apartment { ..self, schedule, kept_from: result.kept_from })
 
+  kept_from = @kept_with(schedule, now)
+  Apartment { ..copy self, schedule, kept_from }
+}
+
+// What `kept_from` becomes with these showers. The promises name the very call that the code makes,
+// so their proofs needn't assume that it returns.
+pub fn Apartment.kept_with(self, schedule: Schedule, now: LocalNow) -> Date {
   var kept_from = @kept_from else now.first_morning()
   for date in now.recent_mornings() {
     if not schedule.has_same_list(@schedule, date) {
@@ -74,7 +73,7 @@ pub fn Apartment.with_showers(self, take schedule: Schedule, now: LocalNow) -> A
     }
   }
 
-  Apartment { ..copy self, schedule, kept_from }
+  kept_from
 }
 
 fn local_now(time_zone: Str, now: Moment) -> LocalNow {

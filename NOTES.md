@@ -1,10 +1,10 @@
 # Notes
 
 ## Open questions
-- **Should the keeper be able to change the time zone at any hour?** The ticket gives no such limit, but at some hours the change would break rule 1, 2, 4, 5 or 10. Going back would let a shower that has begun be canceled, and going forward would take away a roommate's shower that has yet to begin. The rules are kept, so the keeper is told why, and has to try later. "Changing the time zone", below, says when.
+None.
 
 ## Rules that always hold
-1. Nothing but a report takes a hot minute from a roommate's shower that has yet to begin, unless they change it themselves. A reservation is refused unless the shower that it asks for is hot throughout. It's also refused, as is a change to the tank, if any other shower that has yet to begin would lose a hot minute, including later ones and those on other days. Whoever is short is shown so. Nothing says that everyone stays warm while a shower is short that has yet to begin, or is under way and unreported.
+1. Nothing but a report takes a hot minute from a roommate's shower that has yet to begin, unless they change it themselves. A reservation is refused unless the shower that it asks for is hot throughout. It's also refused, as is a change to the tank, if any other shower that has yet to begin would lose a hot minute, including later ones and those on other days. Whoever is short is shown so. Nothing says that everyone stays warm while a shower is short that has yet to begin, or is under way and unreported. There are two exceptions, in which time that the clock skips counts as reheating: the night that the clocks go forward, and the time that a change of zone has skipped, once it's saved. README.md gives both limits.
 2. A shower is never reserved to overlap another. Only a report can make two overlap, and only if both have begun and they're different people's.
 3. The tank never counts as more than full.
 4. Nobody can reserve, move or cancel a shower for another roommate, and that includes the keeper.
@@ -26,7 +26,7 @@
 
 ## Other rules
 - A morning runs from 4:00 to 12:00 on the apartment's clock, whose time zone is chosen when it's set up, and can be changed by the keeper. A shower lasts 1 to 60 minutes, and may start in the minute that another ends.
-- The tank holds 1 to 240 minutes, and regains 1 to 240 minutes an hour. It's full at 4:00, so it may take up to the 16 hours from noon to refill, and a slower one is refused. README.md gives the limit for the night that the clocks go forward, which is the one exception to rule 1.
+- The tank holds 1 to 240 minutes, and regains 1 to 240 minutes an hour. It's full at 4:00, so it may take up to the 16 hours from noon to refill, and a slower one is refused.
 - The tank doesn't reheat during a shower. A minute of a shower is hot if the tank has a whole minute's water as it begins.
 - A shower is reserved either weekly, with no end, or for any of the next 28 mornings. A plan for a date, such as another time or a skip, takes the place of that person's weekly shower.
 - A shower that's reserved for a date stays until that date is changed, whatever happens to the weekly one. But reserving a date at the time that's already its weekly one puts it back to usual, and it then follows the weekly shower.
@@ -55,6 +55,7 @@
 - An apartment has at most 12 roommates.
 
 ### Changing the time zone
+- A change of zone may have to wait, where it would break one of the rules above. The keeper is told why.
 - The keeper chooses it on the Apartment page, from the same list as at set-up. The apartment's clock goes by it at once, on open pages too. Skipped dates, reports, the tank, the roommates and the link stay as they are.
 - It's refused if the zone isn't on the list, or if the screen showed another zone than the apartment has, whichever was chosen. Otherwise, choosing the zone that it already has changes nothing.
 - It's refused if a shower has begun by one clock and not by the other, even a missed one or a leaver's, or if a reported shower would no longer have ended. The refusal names the shower.

@@ -21,7 +21,7 @@ Each morning is counted from a full tank, and a tank may take the 16 hours from 
 ## What's proved, and what's only tested
 All the proofs have these limits:
 - **"Hot" means hot by the app's count,** which starts from a full tank at 4:00 and goes by the apartment's clock. No proof allows for time that the clock skips, so none says that a change of time zone leaves everyone warm.
-- **Nothing on the page is proved.** It uses the proved calculations, but with the device's clock, the browser's own time zone tables and the schedule as it last had it. So the server may refuse what the page offers.
+- **Nothing that the page draws is proved.** It uses the proved calculations, but with the schedule and the time as it last had them from the server. So the server may refuse what the page offers.
 - They're about calls that return, and take the store and the other libraries at their word. They say nothing of data that an older release saved.
 
 **Proved of every change,** and checked again as it's saved:
@@ -63,6 +63,11 @@ All the proofs have these limits:
 - The soonest start and the shorter shower would each be accepted, and no sooner start or longer shower of its kind would be. Each is found if there is one, except that no shorter shower is offered when the full length can start then.
 - Given the zone's offset from UTC, the apartment's date and time are right, and so are the weekdays and the 28 open mornings.
 
+**Proved of the page's code:**
+- No screen saves anything without first asking whether the press is a second tap, and being told that it isn't. Recognizing one is only tested.
+- The dates that the reserve form works out for its skip boxes are never beyond the open mornings. Drawing the boxes is only tested.
+- The compiler also checks that it never asks its device for the time of day or for a zone's offset.
+
 **Proved of what outsiders see:**
 - Someone who doesn't live in an apartment learns nothing of its showers or its tank from the three queries that read it, even if they have its link.
 - A request can only open an apartment by one of its roommates' ids, or by its current link.
@@ -75,15 +80,16 @@ All the proofs have these limits:
 - That setting up, moving in or out, handing over and saving a tank succeed when they should, who succeeds a keeper, and the limit of 12 roommates.
 - That a morning whose list is untouched does count as kept, and that no change of zone reaches back more than two mornings.
 - Putting names, times and counts into words, naming whose shower is in the way or would lose minutes, and that a refusal goes by the right day and time.
-- Everything on the page, including the charts, that it shows those warnings and asks before saying that everyone stays warm, that a way out reserves what it shows, that the form gives the offers the same days and ticks that it sends, and that a date is only ticked by its own box or by taking the second offer.
-- That a phone of 360 by 640 shows the reader's own warning, both offers and the buttons for two showers without scrolling. With more showers than that, the earliest ones' buttons are further down.
+- Everything on the page, including the charts, that it shows the warnings and only says that everyone stays warm when they count as doing so, that it keeps the server's time, that Enter saves nothing in "I have to be out by", that a way out reserves what it shows, that the form gives the offers the same days and ticks that it sends, and that a date is only ticked by its own box or by taking the second offer.
+- That a phone of 360 by 640 shows the reader's own warning, both offers and the buttons for two showers without scrolling. With more showers than that, the earliest ones' buttons are further down. The warning for a shower that's under way is longer, and leaves room for that shower's buttons and a missed one's.
+- That times stay whole, with no sideways scrolling, at eleven widths from 320 to 896.
 
 Generated mornings are also run on both the server and a plain list, with reports, ways out, crashes, moves and changes of zone. Others compare what the page says with what then happens. Seven races are tested, each in only 4 to 14 orders.
 
 ## The code
 - share/ has the calculations. Start with water.stet, for one morning, and then routine.stet and schedule.stet. reports.stet, warnings.stet and way_out.stet are for a morning that's under way.
 - src/ is the server. state.stet has what's saved, rules.stet what every change has to keep to, and access.stet who may see it. clock_change.stet finds what a new time zone would harm. promises.stet and privacy.stet are only there to be proved. src/screens/ tests the page against the server.
-- site/ is the page, which starts in site/src/app.stet.
+- site/ is the page, which starts in site/src/app.stet. local_time.stet keeps its time, and taps.stet guards its saves.
 
 The page uses Stet's look, icons, avatars, tabs, menus, dialogs, toasts, tooltips and combobox. It leaves out extra/data_table, since its lists are a few rows in a fixed order, with no columns to sort or filter. Days are picked with toggle buttons in place of MultiSelect, so that the whole week or calendar stays in view. Stet has no part for charts.
 

@@ -82,3 +82,20 @@ test "on a phone, the warning, its advice and the buttons need no scrolling" {
     expect own.y + own.height <= navigation.y and not tab.overflows_horizontally(css("html"))
   })
 }
+
+test "nor do they with the buttons for an earlier shower too" {
+  set_time_limit(2m)
+  play(() => {
+    (ann, _, cy) = ann_bo_and_cy()
+    cy.send(reserving([on_march(1)], slot(6, 0, 5)))
+    wait_until(6, 1)
+    cy.send(reporting(slot(6, 0, 5), :missed))
+    cy.send(reserving([on_march(1)], slot(6, 58, 7)))
+    wait_until(6, 59)
+    ann.send(reporting(anns, :out))
+    tab = on_a_phone(cy, "/", 360, 640)
+    (own, navigation) = (tab.bounding_box(css(".own-morning")), tab.bounding_box(css("nav")))
+    expect tab.is_visible(advice) and tab.count(css(".own-morning button")) == 4
+    expect own.y + own.height <= navigation.y
+  })
+}

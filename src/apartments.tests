@@ -1,5 +1,6 @@
 import test_tabs { open_blank_tab, open_tab }
 import server/scenarios { TestClient, anonymous }
+import ../share/water { test_tank }
 import ./account { join_by_form, joined }
 import ./main { play }
 
@@ -14,6 +15,16 @@ pub fn keeper(name: Str) -> TestClient {
 
 pub fn household(client: TestClient) -> Household {
   client.send(Server.apartments.mine()) else panic("they live nowhere")
+}
+
+// Changes the tank from a screen that showed the one that `keeper` sets up.
+pub fn setting_tank(
+  capacity: tank.Capacity,
+  recovery: tank.Recovery,
+  name: Str = "ann's place",
+) -> calls.ExportCall<Details> {
+  was = Details { name, tank: test_tank }
+  Server.apartments.update(Edit.of(was, Details { ..was, tank: Tank { capacity, recovery } }))
 }
 
 // Changes the time zone from a screen that showed `from`.

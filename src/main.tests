@@ -1,4 +1,5 @@
 // Scenes run the real main on a simulated network, disk and clock.
+import time
 import server/scenarios
 import ./account { joined }  // so that stet eval has it
 
@@ -11,4 +12,11 @@ pub fn play(scene: fn()) {
   ]
 
   scenarios.run(main, settings: settings, scene)
+}
+
+// Waits until this time in New York on Monday, March 1, 2027. A scene starts there at 4:00, which
+// is 9:00 UTC. By default, this leaves most of the minute for what follows.
+pub fn wait_until(hour: Int, minute: Int, second: Int = 1) {
+  midnight = time.parse("2027-03-01T05:00:00Z") else panic("that's a time")
+  scenarios.wait(midnight + 1m * (hour * 60 + minute) + 1s * second - Clock.now())
 }

@@ -22,6 +22,11 @@ pub fn reserving(days: Days, at: Slot) -> calls.ExportCall<()> {
   Server.showers.reserve(days, at, [], nothing_seen())
 }
 
+// Moves or resizes someone's shower on March 1.
+pub fn moving(from: Slot, to: Slot) -> calls.ExportCall<()> {
+  Server.showers.reserve([on_march(1)], to, [], seen([on_march(1)], from))
+}
+
 // Reports on a shower that the screen showed on March 1 with this time and mark.
 pub fn reporting(
   shown: Slot,

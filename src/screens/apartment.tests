@@ -1,25 +1,15 @@
-import calls { Edit }
-import test_tabs { BrowserTab, css }
-import server/scenarios { TestClient, becomes_true, move_clock, wait }
-import ../../share/days { Day }
+import test_tabs { css }
+import server/scenarios { becomes_true, move_clock, wait }
 import ../../share/tank { Tank }
 import ../../share/water { slot, test_tank }
-import ../apartments { Details, household, keeper }
+import ../apartments { household, keeper, setting_tank }
 import ../main { play }
 import ../roommates { moved_in }
 import ../showers { lineup, mondays, on_march, refusal_of, reserving, seen }
-import ./reserve { verdict }
+import ./households { ann_and_bo }
+import ./pages { entering_tank, stays_hot, verdict }
 
 with scenarios, test_tabs
-
-pub fn setting_tank(
-  capacity: tank.Capacity,
-  recovery: tank.Recovery,
-  name: Str = "ann's place",
-) -> calls.ExportCall<Details> {
-  was = Details { name, tank: test_tank }
-  Server.apartments.update(Edit.of(was, Details { ..was, tank: Tank { capacity, recovery } }))
-}
 
 test "the keeper corrects the tank, and the others can only look" {
   play(() => {
@@ -68,24 +58,12 @@ test "a morning that's over doesn't stand in the way of a smaller tank" {
   })
 }
 
-// Bo has 7:00–7:20 on this day, which takes all that the tank was thought to hold.
-fn ann_and_bo(day: Day) -> (TestClient, TestClient) {
-  ann = keeper("ann")
-  bo = moved_in("bo", ann)
-  bo.send(reserving([day], slot(7, 0, 20)))
-  (ann, bo)
-}
-
-pub fn entering_tank(client: TestClient, capacity: Int, recovery: Int = 30) -> BrowserTab {
-  tab = client.open_tab("/apartment")
-  tab.type("Minutes of hot water in a full tank", "{capacity}")
-  tab.type("Minutes it regains in an hour", "{recovery}")
-  tab
-}
+// This takes all that the tank was thought to hold.
+const whole_tank = slot(7, 0, 20)
 
 test "a shower that's over doesn't stand in the way of a smaller tank, or of anything after it" {
   play(() => {
-    (ann, _) = ann_and_bo(on_march(1))
+    (ann, _) = ann_and_bo([on_march(1)], whole_tank)
     wait(4h)
     tab = entering_tank(ann, 15)
     expect verdict(tab).is_empty()
@@ -105,7 +83,7 @@ test "a shower that's over doesn't stand in the way of a smaller tank, or of any
 
 test "nor does one that's running, and the tank reheats from empty when it ends" {
   play(() => {
-    (ann, _) = ann_and_bo(on_march(1))
+    (ann, _) = ann_and_bo([on_march(1)], whole_tank)
     wait(3h + 10m)
     entering_tank(ann, 15).click("Save")
     expect household(ann).schedule.tank.capacity == 15
@@ -122,7 +100,7 @@ test "nor does one that's running, and the tank reheats from empty when it ends"
     expect refusal_of(ann, reserving([on_march(1)], slot(7, 39, 10))) == problem
 
     tab.type("Start at", "07:40")
-    expect verdict(tab) == ["This shower stays hot, and nobody loses a hot minute."]
+    expect verdict(tab) == [stays_hot]
     expect tab.count(css(".cold-band")) == 0
     tab.click("Reserve")
     expect lineup(ann, on_march(1)) == ["bo 7:00–7:20", "ann 7:40–7:50"]
@@ -131,7 +109,7 @@ test "nor does one that's running, and the tank reheats from empty when it ends"
 
 test "a shower that's still to come today does, and the keeper is warned of that one alone" {
   play(() => {
-    (ann, _) = ann_and_bo(on_march(1))
+    (ann, _) = ann_and_bo([on_march(1)], whole_tank)
     moved_in("cy", ann).send(reserving([on_march(1)], slot(7, 40, 10)))
     wait(3h + 30m)
     problem = "Mon, Mar 1: cy would run cold at 7:48, with 2 minutes to go."
@@ -149,7 +127,7 @@ test "a shower that's still to come today does, and the keeper is warned of that
 
 test "a weekly shower that has begun today stands in the way until it's shortened" {
   play(() => {
-    (ann, bo) = ann_and_bo(mondays)
+    (ann, bo) = ann_and_bo([mondays], whole_tank)
     wait(4h)
     expect refusal_of(ann, setting_tank(15, 30))
       == "Mondays: bo would run cold at 7:15, with 5 minutes to go."
@@ -162,7 +140,7 @@ test "a weekly shower that has begun today stands in the way until it's shortene
 
 test "a shower stands in the way until its first minute is over" {
   play(() => {
-    (ann, _) = ann_and_bo(on_march(1))
+    (ann, _) = ann_and_bo([on_march(1)], whole_tank)
     wait(3h + 30s)
     expect refusal_of(ann, setting_tank(15, 30))
       == "Mon, Mar 1: bo would run cold at 7:15, with 5 minutes to go."
@@ -174,7 +152,7 @@ test "a shower stands in the way until its first minute is over" {
 // A skip is forgotten once its morning is over, so setting the clock back can make showers overlap.
 test "showers that have begun don't stand in the way even if they're listed as overlapping" {
   play(() => {
-    (ann, bo) = ann_and_bo(mondays)
+    (ann, bo) = ann_and_bo([mondays], whole_tank)
     bo.send(Server.showers.cancel([on_march(1)], seen([on_march(1)], slot(7, 0, 20))))
     ann.send(reserving([on_march(1)], slot(7, 5, 5)))
     wait(8h)

@@ -1,15 +1,15 @@
 // The page goes by the server's time for the apartment, whatever its device believes.
-import test_tabs { BrowserTab, css }
+import test_tabs { css }
 import time
 import server/scenarios { TestClient, host, move_clock, wait }
 import ../../share/reports { Listing }
 import ../../share/water { slot, test_tank }
 import ../account { joined }
 import ../apartments
-import ../main { play }
+import ../main { play, wait_until }
 import ../showers { on_march, reporting, reserving }
-import ./reports as report_scenes { anns, wait_until, warnings }
-import ./waiting { ann_bo_and_cy }
+import ./households { ann_bo_and_cy, anns }
+import ./pages { verdict, ways_out }
 
 with scenarios, test_tabs
 
@@ -21,8 +21,6 @@ fn on_a_device<T>(fast_by: Duration, steps: fn() -> T) -> T {
   device.run_function(steps)
 }
 
-fn offers(tab: BrowserTab) -> List<Text> { tab.texts(css(".way-out button")) }
-
 test "a device that's five minutes fast doesn't put someone in the shower" {
   play(() => {
     (ann, bo, _) = ann_bo_and_cy()
@@ -30,8 +28,8 @@ test "a device that's five minutes fast doesn't put someone in the shower" {
     ann.send(reporting(anns, :out))
     on_a_device(5m, () => {
       tab = bo.open_tab("/")
-      expect offers(tab) == ["8 minutes at 7:00", "3 minutes at 6:50"]
-      expect warnings(tab) == ["You would run cold at 6:53, with 5 minutes to go."]
+      expect ways_out(tab) == ["8 minutes at 7:00", "3 minutes at 6:50"]
+      expect verdict(tab) == ["You would run cold at 6:53, with 5 minutes to go."]
       expect tab.count(css(".own-shower")) == 0
       expect tab.texts(css(".lineup .badge")) == ["Reported", "Runs cold"]
     })
@@ -45,7 +43,7 @@ test "one that's two minutes slow offers a way out that's accepted" {
     on_a_device(-2m, () => {
       tab = ann.open_tab("/")
       tab.click("I missed it")
-      expect offers(tab) == ["10 minutes now, at 6:35"]
+      expect ways_out(tab) == ["10 minutes now, at 6:35"]
       tab.click("10 minutes now, at 6:35")
       expect tab.is_visible("You have the shower 6:35–6:45 today.")
     })
@@ -62,7 +60,7 @@ test "so does one that has the apartment's zone an hour out" {
     move_clock(35m)
     ann.send(Server.showers.report(Listing { date: today, slot: anns, mark: :reserved }, :missed))
     tab = ann.open_tab("/")
-    expect offers(tab) == ["10 minutes now, at 6:35"]
+    expect ways_out(tab) == ["10 minutes now, at 6:35"]
     tab.click("10 minutes now, at 6:35")
     expect tab.is_visible("You have the shower 6:35–6:45 today.")
   })
@@ -105,9 +103,9 @@ test "the page's minute turns with the server's, even once it can't reach the se
     if each(false, true) { tab.set_network(:offline) }
     wait(18s)
     for minute in 33..=35 {
-      expect offers(tab) == ["10 minutes now, at 6:{minute}"]
+      expect ways_out(tab) == ["10 minutes now, at 6:{minute}"]
       wait(2s)
-      expect offers(tab) == ["10 minutes now, at 6:{minute + 1}"]
+      expect ways_out(tab) == ["10 minutes now, at 6:{minute + 1}"]
       wait(58s)
     }
   })
@@ -119,7 +117,7 @@ test "it follows a jump in the server's clock within three seconds" {
     (tab, minutes) = (having_missed().open_tab("/"), each(-2, 5))
     move_clock(1m * minutes)
     wait(3s)
-    expect offers(tab) == ["10 minutes now, at 6:{33 + minutes}"]
+    expect ways_out(tab) == ["10 minutes now, at 6:{33 + minutes}"]
   })
 }
 

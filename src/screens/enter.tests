@@ -4,7 +4,7 @@ import server/scenarios
 import ../apartments { household }
 import ../main { play }
 import ../showers { lineup, on_march }
-import ./waiting { ann_bo_and_cy }
+import ./households { ann_bo_and_cy }
 
 with scenarios, test_tabs
 

@@ -1,24 +1,16 @@
 // These run in Chromium, since the simulated browser has no layout.
-import test_tabs { BrowserTab, css, open_blank_tab }
+import test_tabs { css }
 import server/scenarios { TestClient }
 import ../../share/water { slot, test_tank }
 import ../account { joined }
-import ../apartments { household, keeper }
-import ../main { play }
+import ../apartments { household }
+import ../main { play, wait_until }
 import ../roommates { moved_in }
 import ../showers { mondays, on_march, reporting, reserving }
-import ./reports { wait_until }
+import ./households { ann_and_bo }
+import ./pages { on_a_phone }
 
 with scenarios, test_tabs
-
-pub fn on_a_phone(client: TestClient, address: Str, width: Int, height: Int) -> BrowserTab {
-  client.open_tab("/", browser: "phone").close()  // which leaves that browser signed in
-  tab = open_blank_tab(browser: "phone")
-  tab.add_touch_screen()
-  tab.resize(width, height)
-  tab.visit(address)
-  tab
-}
 
 // Both names are as long as they may be, with nowhere to break a line.
 fn keeper_with_long_names() -> TestClient {
@@ -62,8 +54,7 @@ test "no screen that shows a name scrolls sideways on a phone" {
 test "on a phone, both offers are above the verdict, with buttons that are big enough to tap" {
   set_time_limit(2m)
   play(() => {
-    ann = keeper("ann")
-    moved_in("bo", ann).send(reserving([on_march(22)], slot(7, 35, 20)))
+    (ann, _) = ann_and_bo([on_march(22)], slot(7, 35, 20))
     tab = on_a_phone(ann, "/reserve?weekdays=monday", 360, 740)
     (buttons, verdict) =
       (tab.bounding_boxes(css(".offer button")), tab.bounding_box(css(".decision")))

@@ -1,6 +1,6 @@
 import test_tabs { BrowserTab, css }
 import server/scenarios { TestClient, becomes_true, wait }
-import ../../share/water { Slot, slot }
+import ../../share/water { slot }
 import ../apartments { keeper }
 import ../main { play }
 import ../roommates { moved_in }

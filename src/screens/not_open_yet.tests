@@ -3,11 +3,10 @@ import test_tabs { BrowserTab, css }
 import server/scenarios { TestClient, wait }
 import ../../share/water { slot }
 import ../apartments { changing_zone }
-import ../main { play }
+import ../main { play, wait_until }
 import ../showers { lineup, on_march, seen }
-import ./reports { bos, wait_until }
-import ./reserve { verdict }
-import ./waiting { ann_bo_and_cy }
+import ./households { ann_bo_and_cy, bos }
+import ./pages { verdict }
 
 with scenarios, test_tabs
 

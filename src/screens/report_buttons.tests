@@ -1,18 +1,12 @@
-import test_tabs { BrowserTab, css }
+import test_tabs { css }
 import server/scenarios { becomes_true, wait }
 import ../../share/water { slot }
-import ../main { play }
+import ../main { play, wait_until }
 import ../showers { lineup, on_march, reporting, reserving }
-import ./reports { Roommates, anns, changed_elsewhere, monday_morning, wait_until }
+import ./households { Roommates, anns, monday_morning }
+import ./pages { report_buttons, stale_report, type_shower }
 
 with scenarios, test_tabs
-
-fn buttons(tab: BrowserTab) -> List<Text> { tab.texts(css(".own-shower button")) }
-
-fn correct(tab: BrowserTab, start: Str, minutes: Str) {
-  tab.type("Start at", start)
-  tab.type("Minutes in the shower", minutes)
-}
 
 test "the buttons come when the reader's own shower has begun, and follow the clock until noon" {
   set_time_limit(2m)
@@ -20,24 +14,24 @@ test "the buttons come when the reader's own shower has begun, and follow the cl
     Roommates { ann, di, .. } = monday_morning()
     wait_until(6, 30)
     tab = ann.open_tab("/")
-    expect buttons(tab).is_empty()
+    expect report_buttons(tab).is_empty()
     for (hour, minute) in [(6, 31), (7, 30)] {
       wait_until(hour, minute)
-      expect buttons(tab) == ["I'm out", "I missed it", "Correct it"]
+      expect report_buttons(tab) == ["I'm out", "I missed it", "Correct it"]
     }
 
     for other in [di.open_tab("/"), ann.open_tab("/?date=2027-03-08")] {
-      expect buttons(other).is_empty()
+      expect report_buttons(other).is_empty()
       other.close()
     }
 
     for (hour, minute) in [(7, 31), (11, 59)] {
       wait_until(hour, minute)
-      expect buttons(tab) == ["I missed it", "Correct it"]
+      expect report_buttons(tab) == ["I missed it", "Correct it"]
     }
 
     wait_until(12, 0)
-    expect buttons(tab).is_empty()
+    expect report_buttons(tab).is_empty()
   })
 }
 
@@ -49,7 +43,7 @@ test "one press ends a shower at the current minute, whatever the network does" 
     tab.set_network(each(:ok, :lost_request(1), :lost_reply(1), :repeat(5s)))
     tab.click("I'm out")
     expect becomes_true(45s, () => tab.is_visible("You reported 6:30–6:36."))
-    expect buttons(tab) == ["I missed it", "Correct it"]
+    expect report_buttons(tab) == ["I missed it", "Correct it"]
     wait(10s)
     expect tab.texts(css(".figures dd"))[0] == "14 min"
   })
@@ -61,7 +55,7 @@ test "a correction puts right a missed shower, once it has ended" {
     wait_until(6, 35)
     tab = ann.open_tab("/")
     tab.click("I missed it")
-    expect tab.is_visible("You missed 6:30–6:40.") and buttons(tab) == ["Correct it"]
+    expect tab.is_visible("You missed 6:30–6:40.") and report_buttons(tab) == ["Correct it"]
 
     tab.click("Correct it")
     expect tab.value("Start at").starts_with("06:30") and tab.value("Minutes in the shower") == "5"
@@ -70,11 +64,11 @@ test "a correction puts right a missed shower, once it has ended" {
       ("05:00", "61", "Enter a length from 1 to 60 minutes."),
       ("03:59", "5", "Choose a time that starts from 4:00 on and ends by 12:00."),
     ] {
-      correct(tab, start, minutes)
+      type_shower(tab, start, minutes)
       expect tab.is_visible(problem) and tab.is_disabled("Save")
     }
 
-    correct(tab, "06:20", "12")
+    type_shower(tab, "06:20", "12")
     tab.click("Save")
     expect tab.count(css("dialog")) == 0 and tab.is_visible("You reported 6:20–6:32.")
     expect lineup(ann, on_march(1))[0] == "Ann 6:20–6:32"
@@ -89,10 +83,11 @@ test "each of two showers has its own buttons, and the first can't run into the 
     wait_until(6, 42)
     tab = ann.open_tab("/")
     expect tab.texts(css(".own-shower p")) == ["You reserved 6:41–6:43.", "You reserved 6:30–6:40."]
-    expect buttons(tab) == ["I'm out", "I missed it", "Correct it", "I missed it", "Correct it"]
+    expect report_buttons(tab)
+      == ["I'm out", "I missed it", "Correct it", "I missed it", "Correct it"]
 
     tab.click(css(".own-shower:last-child button", text: "Correct it"))
-    correct(tab, "06:30", "12")
+    type_shower(tab, "06:30", "12")
     expect tab.is_visible("That overlaps your other shower, 6:41–6:43.")
     tab.click("Cancel")
     tab.click("I'm out")
@@ -109,7 +104,7 @@ test "a report from a screen that's out of date is refused" {
     ann.send(reporting(anns, :corrected(slot(6, 30, 8))))
     tab.click("I missed it")
     tab.set_network(:ok)
-    expect becomes_true(20s, () => tab.screen().contains(changed_elsewhere))
+    expect becomes_true(20s, () => tab.screen().contains(stale_report))
     expect lineup(ann, on_march(1))[0] == "Ann 6:30–6:38"
   })
 }
@@ -121,6 +116,6 @@ test "so is a correction that was begun before the shower changed" {
     tab = ann.open_tab("/")
     tab.click("Correct it")
     ann.send(reporting(anns, :corrected(slot(6, 30, 8))))
-    expect becomes_true(5s, () => tab.is_visible(changed_elsewhere)) and tab.is_disabled("Save")
+    expect becomes_true(5s, () => tab.is_visible(stale_report)) and tab.is_disabled("Save")
   })
 }

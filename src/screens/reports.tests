@@ -1,49 +1,20 @@
-// The ticket's cases all start from `monday_morning`.
+// Which reports the server accepts, and what they do to everyone's morning.
 import calls { Seen }
 import tasks
-import test_tabs { BrowserTab, css }
+import test_tabs { css }
 import time
-import server/scenarios { TestClient, anonymous, becomes_true, kill, start, wait }
+import server/scenarios { TestClient, anonymous, becomes_true, kill, start }
 import ../../share/reports { Report }
-import ../../share/water { Slot, slot }
+import ../../share/water { slot }
 import ../account { joined }
-import ../apartments { household, keeper }
-import ../main { play }
-import ../roommates { moved_in }
-import ../showers { lineup, mondays, on_march, refusal_of, reporting, reserving, seen }
-import ./apartment { entering_tank, setting_tank }
+import ../apartments { household, keeper, setting_tank }
+import ../main { play, wait_until }
+import ../roommates
+import ../showers { lineup, moving, on_march, refusal_of, reporting, reserving }
+import ./households { Roommates, anns, bos, cys, monday_morning }
+import ./pages { entering_tank, stale_report, stays_hot, verdict }
 
 with scenarios, test_tabs
-
-pub data Roommates { ann: TestClient, bo: TestClient, cy: TestClient, di: TestClient }
-
-pub const anns = slot(6, 30, 10)
-pub const bos = slot(6, 50, 8)
-pub const cys = slot(7, 15, 12)
-
-// The tank holds 20 minutes, and regains one in every two. Ann is the keeper, and Di has no shower.
-pub fn monday_morning() -> Roommates {
-  ann = keeper("Ann")
-  (bo, cy, di) = (moved_in("Bo", ann), moved_in("Cy", ann), moved_in("Di", ann))
-  ann.send(reserving([mondays], anns))
-  bo.send(reserving([mondays], bos))
-  cy.send(reserving([mondays], cys))
-  Roommates { ann, bo, cy, di }
-}
-
-// Leaves most of that minute for what follows.
-pub fn wait_until(hour: Int, minute: Int) {
-  midnight = time.parse("2027-03-01T05:00:00Z") else panic("that's a time")
-  wait(midnight + 1m * (hour * 60 + minute) + 1s - Clock.now())
-}
-
-pub fn moving(from: Slot, to: Slot) -> calls.ExportCall<()> {
-  Server.showers.reserve([on_march(1)], to, [], seen([on_march(1)], from))
-}
-
-pub fn warnings(tab: BrowserTab) -> List<Text> { tab.texts(css(".verdict p")) }
-
-pub const changed_elsewhere = "Your shower has been changed since you saw it. Take another look."
 
 fn expect_refused(
   client: TestClient,
@@ -76,8 +47,8 @@ test "the server refuses each report that it should, and nothing changes" {
 
     wait_until(6, 55)
     for report in kinds {
-      expect_refused(ann, reporting(bos, report), changed_elsewhere, ann)
-      expect_refused(neighbor, reporting(bos, report), changed_elsewhere, ann)
+      expect_refused(ann, reporting(bos, report), stale_report, ann)
+      expect_refused(neighbor, reporting(bos, report), stale_report, ann)
       expect_refused(stranger, reporting(bos, report), "You don't live in an apartment.", ann)
       expect anonymous().send(reporting(bos, report)) fails e and e.kind is :signed_out
     }
@@ -95,7 +66,7 @@ test "the server refuses each report that it should, and nothing changes" {
     wait_until(8, 0)
     ann.send(reporting(anns, :corrected(slot(6, 30, 8))))
     for report in kinds {
-      expect_refused(ann, reporting(anns, report), changed_elsewhere, ann)
+      expect_refused(ann, reporting(anns, report), stale_report, ann)
     }
 
     wait_until(12, 0)
@@ -128,11 +99,11 @@ test "everyone's list, chart and warnings follow a shower that runs over" {
     Roommates { ann, di, .. } = monday_morning()
     wait_until(6, 46)
     tab = di.open_tab("/")
-    expect warnings(tab).is_empty()
+    expect verdict(tab).is_empty()
     ann.send(reporting(anns, :out))
     expect becomes_true(
       5s,
-      () => warnings(tab) == [
+      () => verdict(tab) == [
         "Bo would run cold at 6:56, with 2 minutes to go.",
         "Cy would run cold at 7:23, with 4 minutes to go.",
       ],
@@ -144,11 +115,11 @@ test "everyone's list, chart and warnings follow a shower that runs over" {
 
     // Bo's warning lasts until his shower's listed end.
     wait_until(6, 57)
-    expect warnings(tab)[0] == "Bo would run cold at 6:56, with 2 minutes to go."
+    expect verdict(tab)[0] == "Bo would run cold at 6:56, with 2 minutes to go."
     wait_until(6, 58)
-    expect warnings(tab) == ["Cy would run cold at 7:23, with 4 minutes to go."]
+    expect verdict(tab) == ["Cy would run cold at 7:23, with 4 minutes to go."]
     tab.visit("/?date=2027-03-08")
-    expect warnings(tab).is_empty() and tab.count(css(".lineup .badge")) == 0
+    expect verdict(tab).is_empty() and tab.count(css(".lineup .badge")) == 0
   })
 }
 
@@ -160,7 +131,7 @@ test "a minute that two showers share drains the tank once, and both stay listed
     wait_until(6, 58)
     tab = cy.open_tab("/")
     expect tab.texts(css(".lineup p")) == ["6:45–6:52 Ann", "6:50–6:58 Bo", "7:15–7:27 Cy (you)"]
-    expect tab.texts(css(".figures dd"))[0] == "7 min" and warnings(tab).is_empty()
+    expect tab.texts(css(".figures dd"))[0] == "7 min" and verdict(tab).is_empty()
     expect tab.texts(css(".lane + .lane .turn")) == ["Bo"]
       and tab.count(css(".chart figcaption")) == 0
   })
@@ -186,14 +157,14 @@ test "a missed shower that was taken after all leaves someone short, even after 
     bo.send(moving(bos, slot(6, 50, 13)))
     ann.send(reporting(anns, :corrected(anns), mark: :missed))
     short: List<Text> = ["Cy would run cold at 7:23, with 4 minutes to go."]
-    expect warnings(di.open_tab("/")) == short
+    expect verdict(di.open_tab("/")) == short
 
     ann.send(Server.roommates.move_out(Seen.of(household(ann).people)))
-    expect warnings(di.open_tab("/")) == short
+    expect verdict(di.open_tab("/")) == short
     kill()
     start([])
     tab = di.open_tab("/")
-    expect warnings(tab) == short
+    expect verdict(tab) == short
     expect tab.texts(css(".lineup p"))[0] == "6:30–6:40 Former roommate"
     expect tab.texts(css(".lineup .badge")) == ["Reported", "Runs cold"]
     expect tab.texts(css(".turn")) == ["Former roommate", "Bo", "Cy"]
@@ -232,11 +203,10 @@ test "a short morning holds up only the changes that would make it worse" {
     tab.type("I have to be out by", "07:42")
     expect tab.is_visible("The latest you can start is 7:37.")
     tab.click("Use it")
-    stays_hot: List<Text> = ["This shower stays hot, and nobody loses a hot minute."]
-    expect warnings(tab) == stays_hot and tab.count(css(".spoiled")) == 0
+    expect verdict(tab) == [stays_hot] and tab.count(css(".spoiled")) == 0
     tab.click("Reserve")
     tab.visit("/reserve?date=2027-03-02")
-    expect warnings(tab) == stays_hot
+    expect verdict(tab) == [stays_hot]
     tab.click("Reserve")
     expect lineup(di, on_march(1))[3] == "Di 7:37–7:42"
       and lineup(di, on_march(2)) == ["Di 7:00–7:10"]
@@ -249,7 +219,7 @@ test "a short morning holds up only the changes that would make it worse" {
     keepers.type("Minutes of hot water in a full tank", "21")
     keepers.click("Save")
     tab.visit("/")
-    expect warnings(tab)[0] == "Bo would run cold at 6:57, with 1 minute to go."
+    expect verdict(tab)[0] == "Bo would run cold at 6:57, with 1 minute to go."
   })
 }
 

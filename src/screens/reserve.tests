@@ -6,32 +6,21 @@ import ../apartments { keeper }
 import ../main { play }
 import ../roommates { moved_in }
 import ../showers { lineup, mondays, on_march, reserving, seen }
+import ./households { ann_and_bo }
+import ./pages { type_shower, verdict }
 
 with scenarios, test_tabs
 
-// The tank holds 20 minutes, and regains one in every two. Bo takes 15 at 7:10 on Mondays.
-fn ann_and_bo() -> (TestClient, TestClient) {
-  ann = keeper("ann")
-  bo = moved_in("bo", ann)
-  bo.send(reserving([mondays], slot(7, 10, 15)))
-  (ann, bo)
-}
-
-fn ask_for(tab: BrowserTab, start: Str, minutes: Str) {
-  tab.type("Start at", start)
-  tab.type("Minutes in the shower", minutes)
-}
-
-pub fn verdict(tab: BrowserTab) -> List<Text> { tab.texts(css(".verdict p, .verdict li")) }
+const most_of_the_tank = slot(7, 10, 15)
 
 test "the preview shows who would run cold, until the shower is short enough" {
   play(() => {
-    (ann, _) = ann_and_bo()
+    (ann, _) = ann_and_bo([mondays], most_of_the_tank)
     tab = ann.open_tab("/reserve")
     expect tab.is_disabled("Reserve")
     tab.click("Monday")
     tab.click("Tuesday")
-    ask_for(tab, "07:00", "8")
+    type_shower(tab, "07:00", "8")
     expect verdict(tab) == ["Mondays: bo would run cold at 7:23, with 2 minutes to go."]
     expect tab.attribute(css(".plot .level"), "points")
       == "390,0 420,0 428,480 430,420 443,1200 445,1200 485,0 510,0"
@@ -54,7 +43,7 @@ test "the preview shows who would run cold, until the shower is short enough" {
 
 test "a chosen day that doesn't work stays pressed, with an icon and words to say so" {
   play(() => {
-    (ann, _) = ann_and_bo()
+    (ann, _) = ann_and_bo([mondays], most_of_the_tank)
     (address, bad, good) = each(
       ("/reserve?weekdays=monday", "Monday", "Tuesday"),
       ("/reserve?date=2027-03-08", "Mon, Mar 8", "Tue, Mar 9"),
@@ -65,18 +54,18 @@ test "a chosen day that doesn't work stays pressed, with an icon and words to sa
     expect tab.count(marked) == 1 and tab.name_of(marked) == bad
     expect tab.count(css(".days svg")) == 1
 
-    ask_for(tab, "06:00", "10")
+    type_shower(tab, "06:00", "10")
     expect tab.count(css(".days svg, .days [aria-description]")) == 0
   })
 }
 
 test "a shower is reserved for certain dates, and then one of them is changed" {
   play(() => {
-    (ann, _) = ann_and_bo()
+    (ann, _) = ann_and_bo([mondays], most_of_the_tank)
     tab = ann.open_tab("/?date=2027-03-08")
     tab.click("Reserve a shower")
     tab.click("Mon, Mar 15")
-    ask_for(tab, "07:20", "5")
+    type_shower(tab, "07:20", "5")
     expect verdict(tab) == ["Mon, Mar 8 and Mon, Mar 15: bo has the bathroom 7:10–7:25."]
     tab.click("Five minutes later")
     tab.click("Reserve")
@@ -85,7 +74,7 @@ test "a shower is reserved for certain dates, and then one of them is changed" {
     wait(2s)
     tab.click("Change my shower")
     expect tab.value("Start at").starts_with("07:25") and tab.value("Minutes in the shower") == "5"
-    ask_for(tab, "08:00", "10")
+    type_shower(tab, "08:00", "10")
     expect verdict(tab) == ["Everyone stays warm.", "This takes the place of your 7:25–7:30."]
     tab.click("Reserve")
     expect [1, 8, 15].map(day => lineup(ann, on_march(day))[1..].join(""))
@@ -95,11 +84,11 @@ test "a shower is reserved for certain dates, and then one of them is changed" {
 
 test "a weekly shower can skip the date that someone else has" {
   play(() => {
-    (ann, bo) = ann_and_bo()
+    (ann, bo) = ann_and_bo([mondays], most_of_the_tank)
     bo.send(reserving([on_march(10)], slot(7, 10, 20)))
     ann.send(reserving([on_march(17)], slot(9, 0, 5)))
     tab = ann.open_tab("/reserve?weekdays=wednesday")
-    ask_for(tab, "07:00", "10")
+    type_shower(tab, "07:00", "10")
     expect verdict(tab) == ["Wed, Mar 10: bo would run cold at 7:20, with 10 minutes to go."]
     tab.click("Skip Mar 10")
     expect verdict(tab)
@@ -112,7 +101,7 @@ test "a weekly shower can skip the date that someone else has" {
 
 test "the latest start is offered, follows a roommate's change, and can be reserved" {
   play(() => {
-    (ann, bo) = ann_and_bo()
+    (ann, bo) = ann_and_bo([mondays], most_of_the_tank)
     tab = ann.open_tab("/reserve?weekdays=monday&weekdays=friday")
     expect tab.is_visible("The latest you can start is 7:50.")
     tab.type("I have to be out by", "07:40")
@@ -134,8 +123,7 @@ test "the latest start is offered, follows a roommate's change, and can be reser
 
 // Bo has 7:10–7:30 on Mar 22 alone, and Ann wants 10 minutes on Mondays, out by 7:30.
 fn form_with_a_clash() -> (TestClient, BrowserTab) {
-  ann = keeper("ann")
-  moved_in("bo", ann).send(reserving([on_march(22)], slot(7, 10, 20)))
+  (ann, _) = ann_and_bo([on_march(22)], slot(7, 10, 20))
   tab = ann.open_tab("/reserve?weekdays=monday")
   tab.type("I have to be out by", "07:30")
   (ann, tab)
@@ -165,7 +153,7 @@ test "a start that's later than the latest isn't accepted until its other date i
     tab.click("Skip Mar 22")
     moved_in("cy", ann).send(reserving([on_march(15)], slot(7, 25, 5)))
     expect becomes_true(5s, () => tab.is_visible("The latest you can start is 7:15."))
-    ask_for(tab, "07:20", "10")
+    type_shower(tab, "07:20", "10")
     expect tab.is_checked("Skip Mar 22") and not tab.is_checked("Skip Mar 15")
     expect tab.is_disabled("Reserve")
 
@@ -187,7 +175,7 @@ test "a ticked date isn't skipped at a time that works, or when it's asked for b
     expect tab.is_disabled("Reserve") and tab.is_visible("The latest you can start is 6:40.")
 
     tab.click("Every week")
-    ask_for(tab, "06:40", "10")
+    type_shower(tab, "06:40", "10")
     expect not tab.is_visible("Skip Mar 22")
     tab.click("Reserve")
     expect lineup(ann, on_march(22)) == ["ann 6:40–6:50", "bo 7:10–7:30"]
@@ -196,8 +184,7 @@ test "a ticked date isn't skipped at a time that works, or when it's asked for b
 
 test "a weekly shower that's too late for today says so, from the offer until it's reserved" {
   play(() => {
-    ann = keeper("ann")
-    moved_in("bo", ann).send(reserving([on_march(1)], slot(7, 35, 20)))
+    (ann, _) = ann_and_bo([on_march(1)], slot(7, 35, 20))
     wait(3h + 30m)
     tab = ann.open_tab("/reserve?weekdays=monday")
     expect tab.is_visible("The latest you can start is 7:29.")
@@ -226,7 +213,7 @@ test "it says so too if today's time passes while the request is on its way" {
 
 test "a length or a time that can't be reserved is explained" {
   play(() => {
-    (ann, _) = ann_and_bo()
+    (ann, _) = ann_and_bo([mondays], most_of_the_tank)
     wait(2h + 1m)
     tab = ann.open_tab("/reserve?date=2027-03-01")
     for (start, minutes, message) in [
@@ -236,7 +223,7 @@ test "a length or a time that can't be reserved is explained" {
       ("03:59", "5", "Choose a time that starts from 4:00 on and ends by 12:00."),
       ("06:00", "5", "That time has already passed on Mon, Mar 1."),
     ] {
-      ask_for(tab, start, minutes)
+      type_shower(tab, start, minutes)
       expect tab.is_visible(message) and tab.is_disabled("Reserve")
     }
   })
@@ -244,9 +231,9 @@ test "a length or a time that can't be reserved is explained" {
 
 test "of two people who both see enough water, the second is told why there isn't" {
   play(() => {
-    (ann, bo) = ann_and_bo()
+    (ann, bo) = ann_and_bo([mondays], most_of_the_tank)
     tab = ann.open_tab("/reserve?weekdays=friday")
-    ask_for(tab, "07:00", "10")
+    type_shower(tab, "07:00", "10")
     tab.set_network(:late_request(2s))
     tab.click("Reserve")
     bo.send(reserving([:weekly(:friday)], slot(7, 10, 11)))
@@ -265,7 +252,7 @@ test "a late request doesn't replace a shower at the same time on another of its
     ann.send(reserving([mondays], slot(7, 0, 10)))
     (tab, phone) =
       (ann.open_tab("/reserve?weekdays=monday&weekdays=tuesday"), ann.open_tab("/my-showers"))
-    ask_for(tab, "08:00", "10")
+    type_shower(tab, "08:00", "10")
     tab.set_network(:offline)
     phone.click("Cancel Mondays")
     phone.click("Give it up")
@@ -280,7 +267,7 @@ test "a late request doesn't replace a shower at the same time on another of its
 
 test "a shower is reserved with no error, whatever the network does" {
   play(() => {
-    (ann, _) = ann_and_bo()
+    (ann, _) = ann_and_bo([mondays], most_of_the_tank)
     tab = ann.open_tab("/reserve?weekdays=friday")
     tab.set_network(each(:lost_request(1), :lost_reply(1), :repeat(5s)))
     tab.click("Reserve")

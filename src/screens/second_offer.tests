@@ -1,37 +1,30 @@
-import test_tabs { BrowserTab, css }
+import test_tabs { BrowserTab }
 import server/scenarios { TestClient, becomes_true, wait }
-import ../../share/days { Day }
 import ../../share/water { slot }
-import ../apartments { keeper }
 import ../main { play }
 import ../roommates { moved_in }
 import ../showers { lineup, mondays, on_march, reserving }
-import ./reserve { verdict }
+import ./households { ann_and_bo }
+import ./pages { latest_starts, verdict }
 
 with scenarios, test_tabs
 
-// Returns Ann, whose roommate Bo has 7:35–7:55 on these days.
-fn ann_with_bo_on(days: List<Day>) -> TestClient {
-  ann = keeper("ann")
-  moved_in("bo", ann).send(reserving(days, slot(7, 35, 20)))
-  ann
-}
+// This empties the tank just before the time to be out by.
+const in_the_way = slot(7, 35, 20)
 
 // The form starts with 10 minutes, out by 8:00.
 fn weekly_form(client: TestClient) -> BrowserTab { client.open_tab("/reserve?weekdays=monday") }
 
-fn offers(tab: BrowserTab) -> List<Text> { tab.texts(css(".offer p, .offer small")) }
-
 test "one date doesn't drag a weekly shower earlier for good" {
   play(() => {
-    ann = ann_with_bo_on([on_march(22)])
+    (ann, _) = ann_and_bo([on_march(22)], in_the_way)
     tab = weekly_form(ann)
-    expect offers(tab)
+    expect latest_starts(tab)
       == ["The latest you can start is 7:05.", "Or start at 7:50, skipping Mar 22."]
 
     tab.click("Use 7:50")
     expect tab.value("Start at").starts_with("07:50") and tab.is_checked("Skip Mar 22")
-    expect offers(tab) == ["The latest you can start is 7:50.", "That leaves out Mar 22."]
+    expect latest_starts(tab) == ["The latest you can start is 7:50.", "That leaves out Mar 22."]
     expect verdict(tab) == ["Everyone stays warm."] and lineup(ann, mondays).is_empty()
 
     tab.click("Reserve")
@@ -42,9 +35,9 @@ test "one date doesn't drag a weekly shower earlier for good" {
 
 test "nor does today" {
   play(() => {
-    ann = ann_with_bo_on([on_march(1)])
+    (ann, _) = ann_and_bo([on_march(1)], in_the_way)
     wait(3h + 30m)
-    expect offers(weekly_form(ann)) == [
+    expect latest_starts(weekly_form(ann)) == [
       "The latest you can start is 7:29.",
       "That leaves out today.",
       "Or start at 7:50, skipping today.",
@@ -54,13 +47,13 @@ test "nor does today" {
 
 test "there's no second offer until skipping gains something" {
   play(() => {
-    ann = ann_with_bo_on([mondays])
+    (ann, _) = ann_and_bo([mondays], in_the_way)
     tab = weekly_form(ann)
-    expect offers(tab) == ["The latest you can start is 7:05."]
+    expect latest_starts(tab) == ["The latest you can start is 7:05."]
     moved_in("cy", ann).send(reserving([on_march(8)], slot(6, 55, 10)))
     expect becomes_true(
       5s,
-      () => offers(tab)
+      () => latest_starts(tab)
         == ["The latest you can start is 6:35.", "Or start at 7:05, skipping Mar 8."],
     )
   })
@@ -68,21 +61,21 @@ test "there's no second offer until skipping gains something" {
 
 test "there's none for a shower on certain dates" {
   play(() => {
-    tab = ann_with_bo_on([on_march(22)]).open_tab("/reserve?date=2027-03-22")
+    (ann, _) = ann_and_bo([on_march(22)], in_the_way)
+    tab = ann.open_tab("/reserve?date=2027-03-22")
     tab.click("Mon, Mar 15")
-    expect offers(tab) == ["The latest you can start is 7:05."]
+    expect latest_starts(tab) == ["The latest you can start is 7:05."]
   })
 }
 
 test "it's shown when there's no first offer, and names the other dates that it leaves out" {
   play(() => {
-    ann = keeper("ann")
-    moved_in("bo", ann).send(reserving([on_march(8), on_march(22)], slot(4, 0, 20)))
+    (ann, _) = ann_and_bo([on_march(8), on_march(22)], slot(4, 0, 20))
     ann.send(reserving([on_march(15)], slot(9, 0, 5)))
     tab = weekly_form(ann)
     tab.type("I have to be out by", "04:30")
-    expect offers(tab)[0].starts_with("No start gets you out by then")
-    expect offers(tab)[1..]
+    expect latest_starts(tab)[0].starts_with("No start gets you out by then")
+    expect latest_starts(tab)[1..]
       == ["Or start at 4:20, skipping Mar 8 and Mar 22.", "That also leaves out Mar 15."]
 
     tab.click("Use 4:20")
@@ -94,7 +87,7 @@ test "it's shown when there's no first offer, and names the other dates that it 
 
 test "the dates that it ticks can be unticked, and the first offer ticks none" {
   play(() => {
-    ann = ann_with_bo_on([on_march(22)])
+    (ann, _) = ann_and_bo([on_march(22)], in_the_way)
     tab = weekly_form(ann)
     tab.click("Use 7:50")
     tab.click("Skip Mar 22")
@@ -108,20 +101,20 @@ test "the dates that it ticks can be unticked, and the first offer ticks none" {
 
 test "taking it doesn't agree to skip a date that clashes later" {
   play(() => {
-    ann = ann_with_bo_on([on_march(22)])
+    (ann, _) = ann_and_bo([on_march(22)], in_the_way)
     tab = weekly_form(ann)
     tab.click("Use 7:50")
     moved_in("cy", ann).send(reserving([on_march(8)], slot(7, 55, 5)))
     expect becomes_true(5s, () => tab.is_disabled("Reserve"))
     expect tab.is_checked("Skip Mar 22") and not tab.is_checked("Skip Mar 8")
-    expect offers(tab).last() == "Or start at 7:50, skipping Mar 8 and Mar 22."
+    expect latest_starts(tab).last() == "Or start at 7:50, skipping Mar 8 and Mar 22."
   })
 }
 
 test "it skips dates on each of the chosen weekdays, up to the last open morning" {
   play(() => {
-    tab = ann_with_bo_on([on_march(2), on_march(3), on_march(28)])
-      .open_tab("/reserve?weekdays=tuesday&weekdays=sunday")
-    expect offers(tab).last() == "Or start at 7:50, skipping Mar 2 and Mar 28."
+    (ann, _) = ann_and_bo([on_march(2), on_march(3), on_march(28)], in_the_way)
+    tab = ann.open_tab("/reserve?weekdays=tuesday&weekdays=sunday")
+    expect latest_starts(tab).last() == "Or start at 7:50, skipping Mar 2 and Mar 28."
   })
 }

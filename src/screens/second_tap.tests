@@ -4,11 +4,10 @@ import server/scenarios { becomes_true, checkpoint, wait }
 import ../../share/water { slot }
 import ../account { mailed_code }
 import ../apartments { household }
-import ../main { play }
+import ../main { play, wait_until }
 import ../showers { lineup, mondays, on_march, seen }
-import ./layout { on_a_phone }
-import ./reports { anns, wait_until }
-import ./waiting { ann_bo_and_cy }
+import ./households { ann_bo_and_cy, anns }
+import ./pages { on_a_phone }
 
 with scenarios, test_tabs
 

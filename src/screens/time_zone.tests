@@ -1,4 +1,4 @@
-// The ticket's cases all start from `ann_and_bo`. Times are New York's, unless they say otherwise.
+// Changing the apartment's time zone. Times are New York's, unless they say otherwise.
 import calls { Seen }
 import tasks
 import test_tabs { BrowserTab, css }
@@ -9,10 +9,10 @@ import ../../share/routine { march }
 import ../../share/water { slot }
 import ../account { joined }
 import ../apartments { Household, changing_zone, household, keeper }
-import ../main { play }
+import ../main { play, wait_until }
 import ../roommates { moved_in }
-import ../showers { lineup, mondays, on_march, refusal_of, reporting, reserving, seen }
-import ./reports as report_scenes { anns, bos, moving, wait_until }
+import ../showers { lineup, mondays, moving, on_march, refusal_of, reporting, reserving, seen }
+import ./households { anns, bos }
 
 with scenarios, test_tabs
 
@@ -23,8 +23,8 @@ const london = "Europe/London"
 const changed_elsewhere = "The time zone has been changed since you saw it. Take another look."
 const try_again = " Try again when no shower falls between the two clocks."
 
-// Ann is the keeper. It's 4:00 on Monday, March 1.
-fn ann_and_bo() -> (TestClient, TestClient) {
+// Ann is the keeper. Between them, she and Bo have weekly showers, a skip and a shower on one date.
+fn with_varied_plans() -> (TestClient, TestClient) {
   ann = keeper("Ann")
   (bo, tuesdays) = (moved_in("Bo", ann), Day.weekly(:tuesday))
   ann.send(reserving([mondays, tuesdays], anns))
@@ -57,7 +57,7 @@ fn names_zone(tab: BrowserTab, label: Str) -> Bool {
 
 test "the keeper chooses another zone, and the showers and the link stay as they are" {
   play(() => {
-    (ann, bo) = ann_and_bo()
+    (ann, bo) = with_varied_plans()
     (anns_tab, bos_tab) = (ann.open_tab("/apartment"), bo.open_tab("/apartment"))
     link = anns_tab.value("Invitation link")
     expect anns_tab.value("Time zone") == "America/New York"
@@ -89,7 +89,7 @@ test "the keeper chooses another zone, and the showers and the link stay as they
 
 test "the form is on the keeper's page alone, and goes with a handover" {
   play(() => {
-    (ann, bo) = ann_and_bo()
+    (ann, bo) = with_varied_plans()
     (anns_tab, bos_tab) = (ann.open_tab("/apartment"), bo.open_tab("/apartment"))
     expect names_zone(bos_tab, "America/New York")
     expect not bos_tab.is_visible("Time zone") and not bos_tab.is_visible("Save time zone")
@@ -104,7 +104,7 @@ test "the form is on the keeper's page alone, and goes with a handover" {
 
 test "the form says why a zone is refused" {
   play(() => {
-    (ann, _) = ann_and_bo()
+    (ann, _) = with_varied_plans()
     (before, tab) = (household(ann), ann.open_tab("/apartment"))
     tab.click("Save time zone")
     expect tab.is_visible("The time zone is saved.")
@@ -123,7 +123,7 @@ test "the form says why a zone is refused" {
 
 test "a screen that has yet to hear of another change can't save over it" {
   play(() => {
-    (ann, _) = ann_and_bo()
+    (ann, _) = with_varied_plans()
     (one, other) = (ann.open_tab("/apartment"), ann.open_tab("/apartment", browser: "phone"))
     other.type("Time zone", "denver")
     other.click("America/Denver")
@@ -142,7 +142,7 @@ test "a screen that has yet to hear of another change can't save over it" {
 
 test "reservations and reports go by the new zone" {
   play(() => {
-    (ann, bo) = ann_and_bo()
+    (ann, bo) = with_varied_plans()
     expect_accepted(ann, los_angeles)
     wait_until(7, 0)
     bo.send(reserving([on_march(1)], slot(5, 0, 5)))
@@ -154,7 +154,7 @@ test "reservations and reports go by the new zone" {
 
 test "a page that's open follows the new zone" {
   play(() => {
-    (ann, bo) = ann_and_bo()
+    (ann, bo) = with_varied_plans()
     wait_until(20, 0)
     tab = bo.open_tab("/")
     showers: List<Text> = ["6:30–6:40 Ann", "6:50–6:58 Bo (you)"]
@@ -167,7 +167,7 @@ test "a page that's open follows the new zone" {
 
 test "the new zone lasts through a restart" {
   play(() => {
-    (ann, _) = ann_and_bo()
+    (ann, _) = with_varied_plans()
     wait_until(14, 0)
     expect_accepted(ann, "Asia/Kolkata")
     kill()
@@ -182,7 +182,7 @@ test "the new zone lasts through a restart" {
 
 test "only the keeper can change the zone" {
   play(() => {
-    (ann, bo) = ann_and_bo()
+    (ann, bo) = with_varied_plans()
     (before, call) = (household(ann), changing_zone(chicago))
     expect refusal_of(bo, call) == "Only the apartment's keeper can do that."
     expect refusal_of(joined("mal"), call) == "You don't live in an apartment."
@@ -198,7 +198,7 @@ test "only the keeper can change the zone" {
 
 test "a zone that isn't on the list is refused, and the one that it has changes nothing" {
   play(() => {
-    (ann, _) = ann_and_bo()
+    (ann, _) = with_varied_plans()
     for zone in ["Mars/Olympus", "", "america/chicago", "../UTC"] {
       expect_refused(ann, zone, "Choose a time zone from the list.")
     }
@@ -209,7 +209,7 @@ test "a zone that isn't on the list is refused, and the one that it has changes 
 
 test "a change from a screen that showed another zone is refused, whichever it chooses" {
   play(() => {
-    (ann, _) = ann_and_bo()
+    (ann, _) = with_varied_plans()
     expect_accepted(ann, chicago)
     for zone in ["America/Denver", chicago, "America/New_York"] {
       expect refusal_of(ann, changing_zone(zone)) == changed_elsewhere
@@ -220,7 +220,7 @@ test "a change from a screen that showed another zone is refused, whichever it c
 
 test "the clock can't go back to before a shower that has begun, whatever became of it" {
   play(() => {
-    (ann, bo) = ann_and_bo()
+    (ann, bo) = with_varied_plans()
     bo.send(reserving([on_march(1)], bos))
     wait_until(7, 50)
     match each(0..3) {
@@ -240,7 +240,7 @@ test "the clock can't go back to before a shower that has begun, whatever became
 
 test "nor can it go back into a shower that's been reported" {
   play(() => {
-    (ann, _) = ann_and_bo()
+    (ann, _) = with_varied_plans()
     wait_until(6, 36)
     ann.send(reporting(anns, :out))
     wait_until(7, 35)
@@ -253,7 +253,7 @@ test "nor can it go back into a shower that's been reported" {
 
 test "nor forward past one that has yet to begin, even on another date" {
   play(() => {
-    (ann, bo) = ann_and_bo()
+    (ann, bo) = with_varied_plans()
     ann.send(Server.showers.cancel([on_march(2)], seen([on_march(2)], anns)))
     wait_until(20, 21)
     fate = "Bo's 6:50–6:58 shower on Tue, Mar 2 would already have begun."
@@ -267,7 +267,7 @@ test "nor forward past one that has yet to begin, even on another date" {
 
 test "nor skip the time that the tank needs to reheat for someone" {
   play(() => {
-    (ann, bo) = ann_and_bo()
+    (ann, bo) = with_varied_plans()
     bo.send(reserving([on_march(1)], slot(7, 50, 16)))
 
     // Ann leaves 10 minutes in the tank, and it would have 10 minutes to regain 5 more.
@@ -285,7 +285,7 @@ test "nor skip the time that the tank needs to reheat for someone" {
 
 test "going back reopens a morning with its list as it was" {
   play(() => {
-    (ann, bo) = ann_and_bo()
+    (ann, bo) = with_varied_plans()
     wait_until(6, 36)
     ann.send(reporting(anns, :out))
     wait_until(13, 0)
@@ -313,7 +313,7 @@ test "a new apartment can be put right at once, whatever the hour" {
 
 test "a morning isn't reopened once it has lost a shower or a skip, or gained a shower" {
   play(() => {
-    (ann, bo) = ann_and_bo()
+    (ann, bo) = with_varied_plans()
     way = each(0..4)
     if way < 2 { bo.send(reserving([on_march(1)], bos)) }
     if way == 2 {
@@ -343,7 +343,7 @@ test "a morning isn't reopened once it has lost a shower or a skip, or gained a 
 
 test "of two changes of zone that race from screens that showed the same one, one is accepted" {
   play(() => {
-    (ann, _) = ann_and_bo()
+    (ann, _) = with_varied_plans()
     simulate(only: [], () => {
       replies = tasks.map_index(2, i => ann.post_call(changing_zone([chicago, los_angeles][i])))
       outcome = (replies.map(it => it.status()), household(ann).time_zone)
@@ -354,7 +354,7 @@ test "of two changes of zone that race from screens that showed the same one, on
 
 test "of a shower and a zone that would skip it, just the first to arrive is accepted" {
   play(() => {
-    (ann, bo) = ann_and_bo()
+    (ann, bo) = with_varied_plans()
     simulate(only: [], () => {
       replies = tasks.map_index(2, i => if i == 0 {
         bo.post_call(reserving([on_march(1)], slot(4, 30, 5)))

@@ -9,6 +9,7 @@ import ../apartments { Household, household, keeper }
 import ../main { play }
 import ../roommates { moved_in }
 import ../showers { mondays, on_march, reserving }
+import ./pages { verdict }
 
 with scenarios, test_tabs
 

@@ -1,22 +1,21 @@
-import test_tabs { BrowserTab, css }
+import test_tabs { css }
 import server/scenarios { becomes_true, wait }
 import ../../share/water { slot }
-import ../main { play }
-import ../showers { lineup, on_march, reporting, reserving }
-import ./reports { Roommates, anns, bos, monday_morning, moving, wait_until, warnings }
+import ../main { play, wait_until }
+import ../showers { lineup, moving, on_march, reporting, reserving }
+import ./households { Roommates, anns, bos, monday_morning }
+import ./pages { verdict, ways_out }
 
 with scenarios, test_tabs
-
-fn offers(tab: BrowserTab) -> List<Text> { tab.texts(css(".way-out button")) }
 
 test "someone who wakes three minutes late can step right in" {
   play(() => {
     ann = monday_morning().ann
     wait_until(6, 33)
     tab = ann.open_tab("/")
-    expect offers(tab).is_empty()
+    expect ways_out(tab).is_empty()
     tab.click("I missed it")
-    expect offers(tab) == ["10 minutes now, at 6:33"]
+    expect ways_out(tab) == ["10 minutes now, at 6:33"]
     tab.click("10 minutes now, at 6:33")
     expect tab.is_visible("You have the shower 6:33–6:43 today.")
     expect tab.texts(css(".lineup p"))
@@ -34,13 +33,13 @@ test "the offers keep up with the clock, and with other people's changes" {
     wait_until(6, 44)
     tab = ann.open_tab("/")
     tab.click("I missed it")
-    expect offers(tab) == ["10 minutes at 7:31", "6 minutes now, at 6:44"]
-    expect offers(ann.open_tab("/?date=2027-03-08")).is_empty()
+    expect ways_out(tab) == ["10 minutes at 7:31", "6 minutes now, at 6:44"]
+    expect ways_out(ann.open_tab("/?date=2027-03-08")).is_empty()
     wait_until(6, 45)
-    expect offers(tab) == ["10 minutes at 7:31", "5 minutes now, at 6:45"]
+    expect ways_out(tab) == ["10 minutes at 7:31", "5 minutes now, at 6:45"]
 
     bo.send(moving(bos, slot(9, 0, 8)))
-    expect becomes_true(5s, () => offers(tab) == ["10 minutes now, at 6:45"])
+    expect becomes_true(5s, () => ways_out(tab) == ["10 minutes now, at 6:45"])
   })
 }
 
@@ -56,22 +55,22 @@ test "when a shower runs over, each person who is short is offered their own way
       "would run cold at 7:23, with 4 minutes to go.",
     )
     for tab in [anns_tab, di.open_tab("/")] {
-      expect warnings(tab) == ["Bo {bo_is_cold}", "Cy {cy_is_cold}"] and offers(tab).is_empty()
+      expect verdict(tab) == ["Bo {bo_is_cold}", "Cy {cy_is_cold}"] and ways_out(tab).is_empty()
     }
 
-    expect warnings(bos_tab) == ["You {bo_is_cold}", "Cy {cy_is_cold}"]
-    expect warnings(cys_tab) == ["You {cy_is_cold}", "Bo {bo_is_cold}"]
-    expect offers(bos_tab) == ["8 minutes at 7:30", "6 minutes at 6:50"]
-    expect offers(cys_tab) == ["12 minutes at 7:22", "8 minutes at 7:15"]
+    expect verdict(bos_tab) == ["You {bo_is_cold}", "Cy {cy_is_cold}"]
+    expect verdict(cys_tab) == ["You {cy_is_cold}", "Bo {bo_is_cold}"]
+    expect ways_out(bos_tab) == ["8 minutes at 7:30", "6 minutes at 6:50"]
+    expect ways_out(cys_tab) == ["12 minutes at 7:22", "8 minutes at 7:15"]
 
     bos_tab.click("6 minutes at 6:50")
     wait(2s)
-    expect offers(bos_tab).is_empty()
-    expect warnings(cys_tab) == ["You would run cold at 7:24, with 3 minutes to go."]
-    expect offers(cys_tab) == ["12 minutes at 7:20", "9 minutes at 7:15"]
+    expect ways_out(bos_tab).is_empty()
+    expect verdict(cys_tab) == ["You would run cold at 7:24, with 3 minutes to go."]
+    expect ways_out(cys_tab) == ["12 minutes at 7:20", "9 minutes at 7:15"]
 
     cys_tab.click("12 minutes at 7:20")
-    expect warnings(cys_tab).is_empty()
+    expect verdict(cys_tab).is_empty()
     expect lineup(di, on_march(1)) == ["Ann 6:30–6:46", "Bo 6:50–6:56", "Cy 7:20–7:32"]
     expect lineup(di, on_march(8)) == ["Ann 6:30–6:40", "Bo 6:50–6:58", "Cy 7:15–7:27"]
   })
@@ -99,6 +98,9 @@ test "an offer whose water someone else gets first is refused, and gives way to 
     tab.click("10 minutes at 7:31")
     di.send(reserving([on_march(1)], slot(7, 30, 5)))
     expect becomes_true(10s, () => tab.screen().contains("Di has the bathroom 7:30–7:35."))
-    expect becomes_true(10s, () => offers(tab) == ["10 minutes at 7:46", "5 minutes now, at 6:44"])
+    expect becomes_true(
+      10s,
+      () => ways_out(tab) == ["10 minutes at 7:46", "5 minutes now, at 6:44"],
+    )
   })
 }

@@ -3,12 +3,11 @@ import test_tabs { BrowserTab, css }
 import server/scenarios
 import ../../share/water { slot }
 import ../apartments { keeper }
-import ../main { play }
+import ../main { play, wait_until }
 import ../roommates { moved_in }
 import ../showers { on_march, reporting, reserving, seen }
-import ./layout { on_a_phone }
-import ./reports { wait_until }
-import ./waiting { ann_bo_and_cy }
+import ./households { ann_bo_and_cy }
+import ./pages { on_a_phone }
 
 with scenarios, test_tabs
 

@@ -1,4 +1,3 @@
-import calls { Seen }
 import time
 import server/access_test { Customer }
 import server/request_search
@@ -11,7 +10,7 @@ import ../share/water { Slot, slot }
 import ./account { joined }
 import ./apartments { changing_zone, household, keeper }
 import ./main { play }
-import ./roommates { moved_in }
+import ./roommates { id_of, leave, moved_in, moving_out }
 import ./showers { lineup, mondays, nothing_seen, on_march, reporting, reserving, seen }
 import ./reset
 
@@ -93,7 +92,7 @@ fn set_up_apartment(name: Str) -> Customer {
 // has its own `real` time, since that's all that names a shower.
 fn report_in_each_way(client: TestClient, real: Slot) {
   minute = time.time_of_day(Clock.now()).minute
-  (me, shower) = (household(client).people.me, slot(4, minute + 1, 1))
+  (me, shower) = (id_of(client), slot(4, minute + 1, 1))
   replacing = household(client).schedule.routine_of(me).slots_on(on_march(1))[0]
   client.send(Server.showers.reserve([on_march(1)], shower, [], seen([on_march(1)], replacing)))
   move_clock(15m)
@@ -110,9 +109,9 @@ fn set_up_leavers(name: Str) -> Customer {
   removed.send(reserving([mondays], slot(10, 0, 5)))
   mover.send(reserving([mondays], slot(11, 0, 5)))
   _ = removed.send(Server.roommates.invitation(household(first).invitation))
-  removing = first.new_call(Server.roommates.remove(household(removed).people.me))
-  moving_out = mover.new_call(Server.roommates.move_out(Seen.of(household(mover).people)))
-  customer.leavers = [(removed, removing), (mover, moving_out)]
+  removing = first.new_call(Server.roommates.remove(id_of(removed)))
+  leaving = mover.new_call(moving_out(mover))
+  customer.leavers = [(removed, removing), (mover, leaving)]
   customer
 }
 
@@ -133,12 +132,7 @@ fn outsider(
     mal.send(Server.roommates.move_in(code))
     mal.send(reserving([day], shower))
     move_clock(stay)
-    people = household(mal).people
-    if kind == :removed {
-      host.send(Server.roommates.remove(people.me))
-    } else {
-      mal.send(Server.roommates.move_out(Seen.of(people)))
-    }
+    if kind == :removed { host.send(Server.roommates.remove(id_of(mal))) } else { leave(mal) }
   }
 
   mal
@@ -211,7 +205,7 @@ fn set_up_with_departures(name: Str) -> Customer {
   customer = set_up_apartment(name)
   (first, second) = (customer.people[0], customer.people[1])
   first.send(Server.roommates.remove(household(first).people.roommates[2].id))
-  second.send(Server.roommates.move_out(Seen.of(household(second).people)))
+  leave(second)
   second.send(Server.roommates.move_in(household(first).invitation))
   second.send(reserving([mondays], slot(7, 10, 10)))
   customer
@@ -250,7 +244,7 @@ test "nor can someone who has the link, or who used to live there" with scenario
       (ann, guest, shower) = (keeper("ann"), joined("guest"), slot(7, 0, 10))
       leaver = moved_in("leaver", ann)
       leaver.send(reserving([mondays], slot(8, 0, 10)))
-      ann.send(Server.roommates.remove(household(leaver).people.me))
+      ann.send(Server.roommates.remove(id_of(leaver)))
       code = household(ann).invitation
       _ = worlds.secretly(
         owner: ann,

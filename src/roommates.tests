@@ -15,6 +15,15 @@ pub fn moved_in(name: Str, host: TestClient) -> TestClient {
   client
 }
 
+pub fn id_of(client: TestClient) -> Text { household(client).people.me }
+
+// Moves out from a screen that shows who lives there now.
+pub fn moving_out(client: TestClient) -> calls.ExportCall<()> {
+  Server.roommates.move_out(Seen.of(household(client).people))
+}
+
+pub fn leave(client: TestClient) { client.send(moving_out(client)) }
+
 test "a visitor opens an invitation, makes an account and moves in" with test_tabs {
   play(() => {
     ann = keeper("ann")
@@ -70,8 +79,6 @@ test "a thirteenth roommate is turned away" {
   })
 }
 
-fn id_of(client: TestClient) -> Text { household(client).people.me }
-
 test "someone who is removed loses their showers, their view and the link that they knew"
     with test_tabs {
   play(() => {
@@ -88,10 +95,6 @@ test "someone who is removed loses their showers, their view and the link that t
     expect bo.send(Server.roommates.move_in(old_code)) fails e and e.kind is :not_found
     expect refusal_of(ann, Server.roommates.remove(bos_id)) == "That person doesn't live here."
   })
-}
-
-fn leave(client: TestClient) {
-  client.send(Server.roommates.move_out(Seen.of(household(client).people)))
 }
 
 test "the water that someone has used isn't promised again when they leave" with test_tabs {
@@ -172,7 +175,7 @@ test "a keeper who moves out is succeeded, and the last one out deletes the apar
     leave(ann)
     expect household(cy).keeper == id_of(bo) and ann.send(Server.apartments.mine()) is none
 
-    out_of_date = Server.roommates.move_out(Seen.of(household(cy).people))
+    out_of_date = moving_out(cy)
     leave(bo)
     expect cy.send(out_of_date) fails e and e.code == "changed_elsewhere"
 

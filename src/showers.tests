@@ -10,7 +10,7 @@ import ../share/wording
 import ./account { joined }
 import ./apartments { Details, household, keeper }
 import ./main { play }
-import ./roommates { moved_in }
+import ./roommates { id_of, moved_in }
 
 with scenarios
 
@@ -135,7 +135,7 @@ test "someone who reserves just as they're removed leaves no shower behind" {
   play(() => {
     ann = keeper("ann")
     bo = moved_in("bo", ann)
-    removing = Server.roommates.remove(household(bo).people.me)
+    removing = Server.roommates.remove(id_of(bo))
     simulate(only: [], () => {
       replies = tasks.map_index(2, i => if i == 0 {
         bo.post_call(reserving([mondays], slot(7, 0, 15)))

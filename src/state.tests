@@ -37,7 +37,11 @@ fn broken_in(apartment: Apartment, user_id: Str, make_change: fn(edit State)) ->
 }
 
 fn broken_by_saving(user_id: Str, apartment: Apartment) -> Text {
-  broken_by(user_id, state => state.apartments.put("1", Private("1", apartment)))
+  broken_by_replacing(loft(), user_id, apartment)
+}
+
+fn broken_by_replacing(before: Apartment, user_id: Str, after: Apartment) -> Text {
+  broken_in(before, user_id, state => state.apartments.put("1", Private("1", after)))
 }
 
 fn loft_after(owner: Str, change: Change) -> Apartment {
@@ -64,7 +68,7 @@ test "a tank may be too small for a shower that has begun, but not for the one a
   before = copy changed
   for (recovery, is_allowed) in [(30, true), (29, false)] {
     changed.schedule.tank = Tank { capacity: 15, recovery }
-    broken = broken_in(before, "ann", state => state.apartments.put("1", Private("1", changed)))
+    broken = broken_by_replacing(before, "ann", changed)
     expect if is_allowed { broken == "" } else { broken.contains("runs cold") }
   }
 }
@@ -86,16 +90,15 @@ test "a schedule that already has a bad morning can still change, but can't be m
     ("bo", once(8, slot(7, 10, 21)), false),
   ] {
     changed = Apartment { ..bad, schedule: bad.schedule.after(user, change, monday_at(4, 0)) }
-    broken = broken_in(bad, user, state => state.apartments.put("1", Private("1", changed)))
+    broken = broken_by_replacing(bad, user, changed)
     expect if is_allowed { broken == "" } else { broken.contains("runs cold") }
   }
 
   with_di = Apartment { ..bad, roommates: ["ann", "bo", "cy", "di"] }
-  expect broken_in(bad, "di", state => state.apartments.put("1", Private("1", with_di))) == ""
+  expect broken_by_replacing(bad, "di", with_di) == ""
   var smaller = copy bad
   smaller.schedule.tank.capacity = 19
-  expect broken_in(bad, "ann", state => state.apartments.put("1", Private("1", smaller)))
-    .contains("runs cold")
+  expect broken_by_replacing(bad, "ann", smaller).contains("runs cold")
 }
 
 test "it can lose one even if that forgets a skip on a morning that's over" {
@@ -108,7 +111,7 @@ test "it can lose one even if that forgets a skip on a morning that's over" {
   }
 
   expect not changed.schedule.routines["ann"].dated.has(last_monday)
-  expect broken_in(bad, "ann", state => state.apartments.put("1", Private("1", changed))) == ""
+  expect broken_by_replacing(bad, "ann", changed) == ""
 }
 
 test "nobody can change another roommate's showers, not even the keeper" {
@@ -142,7 +145,7 @@ test "a morning that's over only reopens if its list is known to have been kept"
   for (kept_from, is_allowed) in cases {
     before = Apartment { ..loft(), time_zone: "Asia/Karachi", kept_from }
     changed = Apartment { ..before, time_zone: "Asia/Dubai" }
-    broken = broken_in(before, "ann", state => state.apartments.put("1", Private("1", changed)))
+    broken = broken_by_replacing(before, "ann", changed)
     expect if is_allowed { broken == "" } else { broken.contains("has begun") }
   }
 }
@@ -151,14 +154,10 @@ test "a list that's wiped out doesn't count as kept, then or later" {
   before = Apartment { ..loft(), time_zone: "Asia/Karachi", kept_from: march(1) }
   schedule = before.schedule.after("ann", weekly(:monday, none), monday_at(12, 5))
   noted = before.with_showers(schedule, monday_at(12, 5))
-  expect broken_in(before, "ann", state => state.apartments.put("1", Private("1", noted))) == ""
+  expect broken_by_replacing(before, "ann", noted) == ""
 
   unnoted = Apartment { ..before, schedule }
-  expect broken_in(
-    each(before, noted),
-    "ann",
-    state => state.apartments.put("1", Private("1", unnoted)),
-  ).contains("doesn't count as kept")
+  expect broken_by_replacing(each(before, noted), "ann", unnoted).contains("doesn't count as kept")
 }
 
 // The loft once `owner` has these showers today, and has reported on them so.
@@ -214,8 +213,7 @@ test "nor can it bring any other change along" {
 test "a report can't be wiped out" {
   reported = loft_with("ann", [], Reports { missed: [slot(7, 0, 10)] })
   wiped = each(loft(), loft_with("ann", [], Reports {}))
-  expect broken_in(reported, "ann", state => state.apartments.put("1", Private("1", wiped)))
-    .contains("has begun")
+  expect broken_by_replacing(reported, "ann", wiped).contains("has begun")
 }
 
 // Bo is the keeper once Ann has moved out, at this time on Monday.

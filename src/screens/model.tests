@@ -12,7 +12,7 @@ import ../../share/water { Slot }
 import ../../share/way_out
 import ../apartments { Details, Household, changing_zone, household, keeper }
 import ../main { play }
-import ../roommates { moved_in }
+import ../roommates { leave, moved_in }
 import ../showers { mondays, on_march, reporting }
 
 type Person = ann | bo | cy
@@ -308,7 +308,7 @@ fn Model.move_out_or_in(edit self, client: TestClient, who: Person, host: TestCl
     return
   }
 
-  client.send(Server.roommates.move_out(Seen.of(household(client).people)))
+  leave(client)
   @gone.push(who)
   for week in 0..=last_week { @set_date(who, last_week - week, none) }
 }

@@ -1,5 +1,5 @@
 // Which reports the server accepts, and what they do to everyone's morning.
-import calls { Seen }
+import calls
 import tasks
 import test_tabs { css }
 import time
@@ -9,7 +9,7 @@ import ../../share/water { slot }
 import ../account { joined }
 import ../apartments { household, keeper, setting_tank }
 import ../main { play, wait_until }
-import ../roommates
+import ../roommates { leave }
 import ../showers { lineup, moving, on_march, refusal_of, reporting, reserving }
 import ./households { Roommates, anns, bos, cys, monday_morning }
 import ./pages { entering_tank, stale_report, stays_hot, verdict }
@@ -159,7 +159,7 @@ test "a missed shower that was taken after all leaves someone short, even after 
     short: List<Text> = ["Cy would run cold at 7:23, with 4 minutes to go."]
     expect verdict(di.open_tab("/")) == short
 
-    ann.send(Server.roommates.move_out(Seen.of(household(ann).people)))
+    leave(ann)
     expect verdict(di.open_tab("/")) == short
     kill()
     start([])
@@ -177,7 +177,7 @@ test "a missed shower stays on the list alone, even after its owner moves out" {
     Roommates { ann, di, .. } = monday_morning()
     wait_until(6, 33)
     ann.send(reporting(anns, :missed))
-    ann.send(Server.roommates.move_out(Seen.of(household(ann).people)))
+    leave(ann)
     tab = di.open_tab("/")
     expect tab.texts(css(".lineup p"))[0] == "6:30–6:40 Former roommate"
     expect tab.texts(css(".lineup .badge")) == ["Missed"]

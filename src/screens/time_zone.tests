@@ -1,5 +1,4 @@
 // Changing the apartment's time zone. Times are New York's, unless they say otherwise.
-import calls { Seen }
 import tasks
 import test_tabs { BrowserTab, css }
 import server/scenarios { TestClient, anonymous, becomes_true, kill, start, wait }
@@ -10,7 +9,7 @@ import ../../share/water { slot }
 import ../account { joined }
 import ../apartments { Household, changing_zone, household, keeper }
 import ../main { play, wait_until }
-import ../roommates { moved_in }
+import ../roommates { id_of, leave, moved_in }
 import ../showers { lineup, mondays, moving, on_march, refusal_of, reporting, reserving, seen }
 import ./households { anns, bos }
 
@@ -94,7 +93,7 @@ test "the form is on the keeper's page alone, and goes with a handover" {
     expect names_zone(bos_tab, "America/New York")
     expect not bos_tab.is_visible("Time zone") and not bos_tab.is_visible("Save time zone")
 
-    ann.send(Server.roommates.hand_over(household(bo).people.me))
+    ann.send(Server.roommates.hand_over(id_of(bo)))
     expect becomes_true(5s, () => bos_tab.is_visible("Save time zone"))
     expect becomes_true(5s, () => not anns_tab.is_visible("Save time zone"))
     choose(bos_tab, "chicago", chicago)
@@ -190,7 +189,7 @@ test "only the keeper can change the zone" {
     keeper("next-door").send(call)
     expect household(ann) == before
 
-    ann.send(Server.roommates.hand_over(household(bo).people.me))
+    ann.send(Server.roommates.hand_over(id_of(bo)))
     expect refusal_of(ann, call) == "Only the apartment's keeper can do that."
     expect_accepted(bo, chicago)
   })
@@ -226,7 +225,7 @@ test "the clock can't go back to before a shower that has begun, whatever became
     match each(0..3) {
       0 => {}
       1 => bo.send(reporting(bos, :missed))
-      else => bo.send(Server.roommates.move_out(Seen.of(household(bo).people)))
+      else => leave(bo)
     }
 
     name = if household(ann).people.roommates.size == 2 { "Bo" } else { "Former roommate" }
@@ -322,7 +321,7 @@ test "a morning isn't reopened once it has lost a shower or a skip, or gained a 
 
     wait_until(13, 0)
     match way {
-      0 => bo.send(Server.roommates.move_out(Seen.of(household(bo).people)))
+      0 => leave(bo)
       1 | 2 => bo.send(reserving([on_march(3)], bos))
       else => bo.send(reserving([mondays], bos))
     }

@@ -1,9 +1,9 @@
 import test_tabs { css, open_tab }
-import server/scenarios { TestClient, becomes_true, wait }
+import server/scenarios { TestClient, becomes_true }
 import ../share/water { slot }
 import ./account { join_by_form, joined }
 import ./apartments { household, keeper }
-import ./main { play }
+import ./main { play, wait_until }
 import ./showers { lineup, mondays, on_march, refusal_of, reserving }
 
 with scenarios
@@ -102,7 +102,7 @@ test "the water that someone has used isn't promised again when they leave" with
     ann = keeper("ann")
     (bo, cy) = (moved_in("bo", ann), moved_in("cy", ann))
     bo.send(reserving([each(mondays, on_march(1)), on_march(2)], slot(7, 0, 20)))
-    wait(3h + 21m)
+    wait_until(7, 21)
     too_soon = reserving([on_march(1)], slot(7, 22, 20))
     problem = "Mon, Mar 1: You would run cold at 7:23, with 19 minutes to go."
     expect refusal_of(cy, too_soon) == problem
@@ -123,7 +123,7 @@ test "a leaver's shower holds the bathroom to its end, and is theirs again if th
     (bo, cy) = (moved_in("bo", ann), moved_in("cy", ann))
     bo.send(reserving([mondays], slot(7, 0, 10)))
     cy.send(reserving([mondays], slot(8, 0, 10)))
-    wait(3h + 5m)
+    wait_until(7, 5)
     leave(bo)
     leave(cy)
     expect refusal_of(ann, reserving([on_march(1)], slot(7, 9, 1)))
@@ -138,10 +138,10 @@ test "what leavers left behind doesn't pile up" {
     ann = keeper("ann")
     (bo, cy) = (moved_in("bo", ann), moved_in("cy", ann))
     bo.send(reserving([mondays], slot(7, 0, 10)))
-    wait(3h + 5m)
+    wait_until(7, 5)
     leave(bo)
     expect household(ann).schedule.routines.size == 1
-    wait(5h)
+    wait_until(12, 5)
     leave(cy)
     expect household(ann).schedule.routines.is_empty()
   })

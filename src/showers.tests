@@ -9,7 +9,7 @@ import ../share/water { slot, test_tank }
 import ../share/wording
 import ./account { joined }
 import ./apartments { Details, household, keeper }
-import ./main { play }
+import ./main { play, wait_until }
 import ./roommates { id_of, moved_in }
 
 with scenarios
@@ -152,14 +152,14 @@ test "someone who reserves just as they're removed leaves no shower behind" {
 test "the apartment's own clock says what has passed" {
   play(() => {
     ann = keeper("ann")
-    wait(3h + 30s)
+    wait_until(7, 0, second: 30)
     expect refusal_of(ann, reserving([on_march(1)], slot(6, 59, 5)))
       == "That time has already passed on Mon, Mar 1."
     expect refusal_of(ann, reserving([on_march(29)], slot(7, 0, 5)))
       == "You can only plan by date for the next 28 mornings."
     ann.send(reserving([on_march(1)], slot(7, 0, 5)))
 
-    wait(1m)
+    wait_until(7, 1)
     expect refusal_of(ann, Server.showers.cancel([on_march(1)], seen([on_march(1)], slot(7, 0, 5))))
       == changed_elsewhere
     expect refusal_of(ann, reserving([on_march(1)], slot(7, 3, 5)))
@@ -241,7 +241,7 @@ test "a morning that's bad after the clock is set back holds up nothing else" wi
     ann = keeper("ann")
     ann.send(reserving([on_march(1)], slot(11, 30, 20)))
     ann.send(reserving([on_march(2)], slot(7, 0, 10)))
-    wait(8h)
+    wait_until(12, 0)
     was = Details { name: "ann's place", tank: test_tank }
     smaller = Details { ..was, tank: Tank { capacity: 10, recovery: 30 } }
     _ = ann.send(Server.apartments.update(Edit.of(was, smaller)))

@@ -3,7 +3,7 @@ import server/scenarios { becomes_true, move_clock, wait }
 import ../../share/tank { Tank }
 import ../../share/water { slot, test_tank }
 import ../apartments { household, keeper, setting_tank }
-import ../main { play }
+import ../main { play, wait_until }
 import ../roommates { moved_in }
 import ../showers { lineup, mondays, on_march, refusal_of, reserving, seen }
 import ./households { ann_and_bo }
@@ -53,7 +53,7 @@ test "a morning that's over doesn't stand in the way of a smaller tank" {
   play(() => {
     ann = keeper("ann")
     ann.send(reserving([on_march(1)], slot(7, 0, 20)))
-    wait(8h)
+    wait_until(12, 0)
     expect ann.send(setting_tank(10, 30)).tank.capacity == 10
   })
 }
@@ -64,7 +64,7 @@ const whole_tank = slot(7, 0, 20)
 test "a shower that's over doesn't stand in the way of a smaller tank, or of anything after it" {
   play(() => {
     (ann, _) = ann_and_bo([on_march(1)], whole_tank)
-    wait(4h)
+    wait_until(8, 0)
     tab = entering_tank(ann, 15)
     expect verdict(tab).is_empty()
     tab.click("Save")
@@ -84,7 +84,7 @@ test "a shower that's over doesn't stand in the way of a smaller tank, or of any
 test "nor does one that's running, and the tank reheats from empty when it ends" {
   play(() => {
     (ann, _) = ann_and_bo([on_march(1)], whole_tank)
-    wait(3h + 10m)
+    wait_until(7, 10)
     entering_tank(ann, 15).click("Save")
     expect household(ann).schedule.tank.capacity == 15
 
@@ -111,7 +111,7 @@ test "a shower that's still to come today does, and the keeper is warned of that
   play(() => {
     (ann, _) = ann_and_bo([on_march(1)], whole_tank)
     moved_in("cy", ann).send(reserving([on_march(1)], slot(7, 40, 10)))
-    wait(3h + 30m)
+    wait_until(7, 30)
     problem = "Mon, Mar 1: cy would run cold at 7:48, with 2 minutes to go."
     expect refusal_of(ann, setting_tank(15, 24)) == problem
 
@@ -128,7 +128,7 @@ test "a shower that's still to come today does, and the keeper is warned of that
 test "a weekly shower that has begun today stands in the way until it's shortened" {
   play(() => {
     (ann, bo) = ann_and_bo([mondays], whole_tank)
-    wait(4h)
+    wait_until(8, 0)
     expect refusal_of(ann, setting_tank(15, 30))
       == "Mondays: bo would run cold at 7:15, with 5 minutes to go."
 
@@ -141,10 +141,10 @@ test "a weekly shower that has begun today stands in the way until it's shortene
 test "a shower stands in the way until its first minute is over" {
   play(() => {
     (ann, _) = ann_and_bo([on_march(1)], whole_tank)
-    wait(3h + 30s)
+    wait_until(7, 0, second: 30)
     expect refusal_of(ann, setting_tank(15, 30))
       == "Mon, Mar 1: bo would run cold at 7:15, with 5 minutes to go."
-    wait(30s)
+    wait_until(7, 1, second: 0)
     expect ann.send(setting_tank(15, 30)).tank.capacity == 15
   })
 }
@@ -155,7 +155,7 @@ test "showers that have begun don't stand in the way even if they're listed as o
     (ann, bo) = ann_and_bo([mondays], whole_tank)
     bo.send(Server.showers.cancel([on_march(1)], seen([on_march(1)], slot(7, 0, 20))))
     ann.send(reserving([on_march(1)], slot(7, 5, 5)))
-    wait(8h)
+    wait_until(12, 0)
     bo.send(reserving([on_march(2)], slot(7, 0, 5)))
     move_clock(-1h)
     expect lineup(ann, on_march(1)) == ["bo 7:00–7:20", "ann 7:05–7:10"]

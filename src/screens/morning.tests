@@ -1,8 +1,8 @@
 import test_tabs { css }
-import server/scenarios { TestClient, becomes_true, wait }
+import server/scenarios { TestClient, becomes_true }
 import ../../share/water { slot }
 import ../apartments { keeper }
-import ../main { play }
+import ../main { play, wait_until }
 import ../roommates { moved_in }
 import ../showers { mondays, on_march, reserving }
 
@@ -63,12 +63,12 @@ test "the strip has the reader's own times, and leads to four weeks of mornings"
 test "an open screen follows the apartment's clock, and turns to tomorrow at noon" {
   play(() => {
     tab = three_roommates().open_tab("/?date=2027-03-01")
-    wait(3h + 24m)
+    wait_until(7, 24)
     expect tab.texts(css(".lineup .badge")) == ["Done", "In the shower"]
     expect tab.texts(css(".figures dd"))[0] == "8 min"
     expect tab.attribute(css(".now"), "style") == "left: 45%;"
 
-    wait(4h + 36m)
+    wait_until(12, 0)
     expect tab.is_visible("Tomorrow, Mar 2") and tab.texts(css(".lineup p")) == ["7:00–7:12 bo"]
   })
 }

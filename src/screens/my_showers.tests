@@ -2,7 +2,7 @@ import test_tabs { BrowserTab, css }
 import server/scenarios { TestClient, becomes_true, wait }
 import ../../share/water { slot }
 import ../apartments { keeper }
-import ../main { play }
+import ../main { play, wait_until }
 import ../roommates { moved_in }
 import ../showers { lineup, mondays, on_march, reserving, seen }
 
@@ -130,7 +130,7 @@ test "a shower that has begun can't be skipped, and a date that's over is no lon
     ann.send(reserving([on_march(1)], slot(4, 5, 10)))
     (morning, mine) = (ann.open_tab("/"), ann.open_tab("/my-showers"))
     expect morning.is_visible("Skip this morning") and dated(mine) == ["Mon, Mar 1"]
-    wait(6m)
+    wait_until(4, 6)
     expect not morning.is_visible("Skip this morning") and dated(mine).is_empty()
   })
 }
@@ -141,7 +141,7 @@ test "once an early shower has begun, the usual one isn't offered, but another c
     ann.send(Server.showers.reserve([on_march(1)], slot(4, 5, 5), [], seen([on_march(1)], usual)))
     tab = ann.open_tab("/my-showers")
     expect tab.is_visible("Back to usual on Mon, Mar 1")
-    wait(6m)
+    wait_until(4, 6)
     expect dated(tab).is_empty()
 
     tab.click("Mornings")

@@ -3,7 +3,7 @@ import server/scenarios { TestClient, becomes_true, wait }
 import ../../share/days { Day, Weekday }
 import ../../share/water { slot }
 import ../apartments { keeper }
-import ../main { play }
+import ../main { play, wait_until }
 import ../roommates { moved_in }
 import ../showers { lineup, mondays, on_march, reserving, seen }
 import ./households { ann_and_bo }
@@ -185,7 +185,7 @@ test "a ticked date isn't skipped at a time that works, or when it's asked for b
 test "a weekly shower that's too late for today says so, from the offer until it's reserved" {
   play(() => {
     (ann, _) = ann_and_bo([on_march(1)], slot(7, 35, 20))
-    wait(3h + 30m)
+    wait_until(7, 30)
     tab = ann.open_tab("/reserve?weekdays=monday")
     expect tab.is_visible("The latest you can start is 7:29.")
     expect tab.is_visible("That leaves out today.")
@@ -201,7 +201,7 @@ test "a weekly shower that's too late for today says so, from the offer until it
 test "it says so too if today's time passes while the request is on its way" {
   play(() => {
     ann = keeper("ann")
-    wait(3h + 58s)
+    wait_until(7, 0, second: 58)
     tab = ann.open_tab("/reserve?weekdays=monday")
     expect verdict(tab) == ["Everyone stays warm."]
     tab.set_network(:late_request(2s))
@@ -214,7 +214,7 @@ test "it says so too if today's time passes while the request is on its way" {
 test "a length or a time that can't be reserved is explained" {
   play(() => {
     (ann, _) = ann_and_bo([mondays], most_of_the_tank)
-    wait(2h + 1m)
+    wait_until(6, 1)
     tab = ann.open_tab("/reserve?date=2027-03-01")
     for (start, minutes, message) in [
       ("09:00", "", "Enter a length from 1 to 60 minutes."),

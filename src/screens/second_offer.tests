@@ -1,7 +1,7 @@
 import test_tabs { BrowserTab }
-import server/scenarios { TestClient, becomes_true, wait }
+import server/scenarios { TestClient, becomes_true }
 import ../../share/water { slot }
-import ../main { play }
+import ../main { play, wait_until }
 import ../roommates { moved_in }
 import ../showers { lineup, mondays, on_march, reserving }
 import ./households { ann_and_bo }
@@ -36,7 +36,7 @@ test "one date doesn't drag a weekly shower earlier for good" {
 test "nor does today" {
   play(() => {
     (ann, _) = ann_and_bo([on_march(1)], in_the_way)
-    wait(3h + 30m)
+    wait_until(7, 30)
     expect latest_starts(weekly_form(ann)) == [
       "The latest you can start is 7:29.",
       "That leaves out today.",

@@ -21,7 +21,7 @@ test "in an empty morning, the shower ends just as its owner has to be out" {
   expect latest(planned([]), [mondays], 10, 4 * 60 + 10) == slot(4, 0, 10)
 }
 
-test "it leaves the tank time to reheat for whoever is next" {
+test "the latest start leaves the tank time to reheat for whoever is next" {
   schedule = planned([("bo", weekly(:monday, slot(8, 0, 15)))])
   expect latest(schedule, [mondays], 10, 8 * 60) == slot(7, 40, 10)
 
@@ -30,19 +30,19 @@ test "it leaves the tank time to reheat for whoever is next" {
   expect latest(schedule, [mondays], 10, 8 * 60 + 35) == slot(8, 25, 10)
 }
 
-test "it has to work on every one of the days, and around other people's dates" {
+test "the latest start has to work on each of the days, and around other people's dates" {
   schedule = planned([("bo", once(9, slot(8, 0, 20)))])
   expect latest(schedule, [mondays], 10, 8 * 60) == slot(7, 50, 10)
   expect latest(schedule, [mondays, each(Day.weekly(:tuesday), Day.date(march(9)))], 10, 8 * 60)
     == slot(7, 30, 10)
 }
 
-test "the shower that it would replace isn't in the way" {
+test "the shower that would be replaced isn't in the way of the latest start" {
   schedule = planned([("ann", weekly(:monday, slot(7, 45, 20)))])
   expect latest(schedule, [mondays], 10, 8 * 60) == slot(7, 50, 10)
 }
 
-test "there's none if it's too long, too early or too late" {
+test "there's no latest start for a shower that's too long, too early or too late" {
   expect latest(planned([]), [mondays], 21, 8 * 60) is none
   expect latest(planned([]), [mondays], 10, each(0, 4 * 60 + 9)) is none
   expect latest(planned([]), [:date(march(1))], 10, 8 * 60, now: monday_at(7, 51)) is none

@@ -88,7 +88,11 @@ test "only whole minutes count as lost" {
 type Gap = Int where 0 <= it <= 30
 
 // This goes a shower at a time, as someone would on paper.
-test "it agrees with sums done by hand" (tank: Tank, turns: List<(Gap, Length)>, begun: Gap) {
+test "whether everyone is warm agrees with sums done by hand" (
+  tank: Tank,
+  turns: List<(Gap, Length)>,
+  begun: Gap,
+) {
   cutoff = morning_start + begun * 5
   var slots = List<Slot>(), free_at = morning_start, level = tank.capacity * 60, is_enough = true
   for (gap, minutes) in turns {

@@ -47,7 +47,7 @@ test "a shower that would run cold can be moved or shortened, until it has begun
   expect offered(schedule, each("ann", "bo"), monday_at(6, 51)) == "no need"
 }
 
-test "only the last shower counts" {
+test "only someone's last shower today gets a way out" {
   now = monday_at(6, 33)
   again = after_ann_reports(:missed, now).after("ann", once(1, slot(6, 33, 10)), now)
   expect offered(again, "ann", now) == "no need"

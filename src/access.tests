@@ -175,8 +175,8 @@ test "no outsider or leaver changes anything by reserving or canceling, weekly o
   })
 }
 
-// Nor can they repeat a `report`, which only works once. A leaver's shower here has begun, so it's
-// still listed under their id.
+// The generated requests can't repeat a `report`, which only works once. A leaver's shower here has
+// begun, so it's still listed under their id.
 test "no outsider or leaver changes anything by reporting" with scenarios {
   set_time_limit(2m)
   play(() => {
@@ -236,7 +236,8 @@ test "an outsider can't tell when someone showers" with scenarios {
   })
 }
 
-test "nor can someone who has the link, or who used to live there" with scenarios {
+test "someone who has the link, or used to live there, can't tell when anyone showers"
+    with scenarios {
   set_time_limit(5m)
   two_worlds.run(
     play,

@@ -48,7 +48,7 @@ type Minutes = Int where 1 <= it <= 20
 type Rate = Int where 2 <= it <= 60
 
 // Skipping ahead is the same as having the later shower that much sooner.
-test "within a morning, it finds what a shorter wait would cost" (
+test "skipping time within a morning costs what a shorter wait would" (
   capacity: Minutes,
   recovery: Rate,
   first: Minutes,

@@ -168,7 +168,7 @@ test "the apartment's own clock says what has passed" {
   })
 }
 
-test "so does a clock that's half an hour off the hours, on the server and on the page"
+test "a clock that's half an hour off the hours says what has passed, on the server and the page"
     with test_tabs {
   play(() => {
     // That's 1:40 UTC, and 7:10 in India.
@@ -199,7 +199,7 @@ test "a screen that's out of date can't replace or cancel a shower that it hasn'
   })
 }
 
-test "nor can it cancel one by skipping its date" {
+test "a screen that's out of date can't cancel a shower by skipping its date" {
   play(() => {
     ann = keeper("ann")
     ann.send(reserving([on_march(22)], slot(9, 0, 5)))

@@ -101,7 +101,7 @@ test "a schedule that already has a bad morning can still change, but can't be m
   expect broken_by_replacing(bad, "ann", smaller).contains("runs cold")
 }
 
-test "it can lose one even if that forgets a skip on a morning that's over" {
+test "a bad schedule can lose a shower, even if that forgets a skip on a morning that's over" {
   var bad = loft_after("bo", once(8, slot(7, 10, 20)))
   last_monday = days.plus_days(march(1), -7)
   bad.schedule.routines["ann"].dated[last_monday] = []
@@ -182,7 +182,7 @@ test "a report may change its sender's shower that has begun, even if that leave
   expect broken_by_saving("bo", changed) != ""
 }
 
-test "it can't claim a minute that hasn't passed, make up a shower or reach one that hasn't begun" {
+test "a report can't claim a minute to come, make up a shower or reach one that hasn't begun" {
   for (user, changed) in [
     ("ann", loft_with_timed("ann", [slot(7, 0, 6)])),
     ("ann", loft_with_timed("ann", [slot(5, 0, 5), slot(7, 0, 5)])),
@@ -196,7 +196,7 @@ test "it can't claim a minute that hasn't passed, make up a shower or reach one 
   }
 }
 
-test "nor can it bring any other change along" {
+test "a report can't bring any other change along" {
   changed = loft_with_timed("ann", [slot(7, 0, 5)])
   expect broken_by_saving("ann", changed) == ""
   var with_more = copy changed
@@ -301,7 +301,9 @@ test "an apartment's clock is right to the minute, east and west, and as the clo
 
 type MinuteOfYear = Int where 0 <= it < 365 * 24 * 60
 
-test "in every zone, it shows what the time zone tables do" (minutes: MinuteOfYear) {
+test "in every zone, an apartment's clock agrees with the time zone tables" (
+  minutes: MinuteOfYear,
+) {
   now = (time.parse("2027-01-01T00:00:00Z") else panic("that's a time")) + 1m * minutes
   for name in tzdata.names() {
     wall = (tzdata.load(name) else panic("it's listed")).to_local(now)

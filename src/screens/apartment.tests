@@ -81,7 +81,7 @@ test "a shower that's over doesn't stand in the way of a smaller tank, or of any
   })
 }
 
-test "nor does one that's running, and the tank reheats from empty when it ends" {
+test "a running shower doesn't hold up a smaller tank, which reheats from empty when it ends" {
   play(() => {
     (ann, _) = ann_and_bo([on_march(1)], whole_tank)
     wait_until(7, 10)
@@ -107,7 +107,7 @@ test "nor does one that's running, and the tank reheats from empty when it ends"
   })
 }
 
-test "a shower that's still to come today does, and the keeper is warned of that one alone" {
+test "a shower that's still to come today holds up a smaller tank, and is the only one named" {
   play(() => {
     (ann, _) = ann_and_bo([on_march(1)], whole_tank)
     moved_in("cy", ann).send(reserving([on_march(1)], slot(7, 40, 10)))
@@ -125,7 +125,7 @@ test "a shower that's still to come today does, and the keeper is warned of that
   })
 }
 
-test "a weekly shower that has begun today stands in the way until it's shortened" {
+test "a weekly shower that has begun today holds up a smaller tank until it's shortened" {
   play(() => {
     (ann, bo) = ann_and_bo([mondays], whole_tank)
     wait_until(8, 0)
@@ -138,7 +138,7 @@ test "a weekly shower that has begun today stands in the way until it's shortene
   })
 }
 
-test "a shower stands in the way until its first minute is over" {
+test "a shower holds up a smaller tank until its first minute is over" {
   play(() => {
     (ann, _) = ann_and_bo([on_march(1)], whole_tank)
     wait_until(7, 0, second: 30)
@@ -150,7 +150,7 @@ test "a shower stands in the way until its first minute is over" {
 }
 
 // A skip is forgotten once its morning is over, so setting the clock back can make showers overlap.
-test "showers that have begun don't stand in the way even if they're listed as overlapping" {
+test "showers that have begun don't hold up a slower tank, even if they're listed as overlapping" {
   play(() => {
     (ann, bo) = ann_and_bo([mondays], whole_tank)
     bo.send(Server.showers.cancel([on_march(1)], seen([on_march(1)], slot(7, 0, 20))))

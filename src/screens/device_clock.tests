@@ -36,7 +36,7 @@ test "a device that's five minutes fast doesn't put someone in the shower" {
   })
 }
 
-test "one that's two minutes slow offers a way out that's accepted" {
+test "a device that's two minutes slow offers a way out that's accepted" {
   play(() => {
     (ann, _, _) = ann_bo_and_cy()
     wait_until(6, 35)
@@ -51,7 +51,7 @@ test "one that's two minutes slow offers a way out that's accepted" {
 }
 
 // Some browsers have Havana an hour behind the server on this date.
-test "so does one that has the apartment's zone an hour out" {
+test "a device that has the apartment's zone an hour out offers a way out that's accepted" {
   play(() => {
     move_clock((time.parse("2027-01-09T10:00:01Z") else panic("that's a time")) - Clock.now())
     (ann, today) = (joined("Ann"), time.date(Clock.now()))
@@ -112,7 +112,7 @@ test "the page's minute turns with the server's, even once it can't reach the se
 }
 
 // To the page, a jump forward looks like waking from a sleep that its device didn't count.
-test "it follows a jump in the server's clock within three seconds" {
+test "the page follows a jump in the server's clock within three seconds" {
   play(() => {
     (tab, minutes) = (having_missed().open_tab("/"), each(-2, 5))
     move_clock(1m * minutes)

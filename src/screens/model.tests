@@ -416,7 +416,7 @@ const running_over: List<Action> = [
   :say_out(:ann, true),
 ]
 
-test "so it does on a morning that's short" (actions: Actions) with scenarios {
+test "the server agrees with the list on a short morning" (actions: Actions) with scenarios {
   set_time_limit(2m)
   compare(running_over + actions)
 }
@@ -432,7 +432,8 @@ const an_hour_back: List<Action> = [
 
 type FewActions = List<Action> where it.size <= 16
 
-test "and after the clock has gone back an hour" (actions: FewActions) with scenarios {
+test "the server agrees with the list once the clock has gone back an hour" (actions: FewActions)
+    with scenarios {
   set_time_limit(2m)
   compare(an_hour_back + actions + [Action.set_zone(:new_york)])
 }

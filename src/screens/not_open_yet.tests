@@ -47,7 +47,7 @@ test "a date that's in the way gets no box until it opens" {
   })
 }
 
-test "nor does one that was ticked before the zone changed, and an open date keeps its own box" {
+test "a ticked date loses its box if a new zone closes it, and an open date keeps its own" {
   play(() => {
     (ann, _) = with_bo_at_half_past_seven([22, 29])
     (tab, is_ticked) = (form_for_half_past_seven(ann), each(false, true))
@@ -61,7 +61,7 @@ test "nor does one that was ticked before the zone changed, and an open date kee
   })
 }
 
-test "My showers lists such a plan, and offers nothing for it until its date opens" {
+test "My showers lists a plan beyond the open mornings, and offers nothing until its date opens" {
   play(() => {
     (ann, bo) = with_bo_at_half_past_seven([22, 29])
     ann.send(changing_zone(los_angeles))

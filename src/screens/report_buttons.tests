@@ -109,7 +109,7 @@ test "a report from a screen that's out of date is refused" {
   })
 }
 
-test "so is a correction that was begun before the shower changed" {
+test "a correction that was begun before the shower changed can't be saved" {
   play(() => {
     ann = monday_morning().ann
     wait_until(8, 0)

@@ -198,7 +198,7 @@ test "a weekly shower that's too late for today says so, from the offer until it
   })
 }
 
-test "it says so too if today's time passes while the request is on its way" {
+test "a weekly shower says that it leaves out today if its time passes on the way to the server" {
   play(() => {
     ann = keeper("ann")
     wait_until(7, 0, second: 58)

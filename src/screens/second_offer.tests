@@ -33,7 +33,7 @@ test "one date doesn't drag a weekly shower earlier for good" {
   })
 }
 
-test "nor does today" {
+test "a clash today doesn't drag a weekly shower earlier for good" {
   play(() => {
     (ann, _) = ann_and_bo([on_march(1)], in_the_way)
     wait_until(7, 30)
@@ -59,7 +59,7 @@ test "there's no second offer until skipping gains something" {
   })
 }
 
-test "there's none for a shower on certain dates" {
+test "there's no second offer for a shower on certain dates" {
   play(() => {
     (ann, _) = ann_and_bo([on_march(22)], in_the_way)
     tab = ann.open_tab("/reserve?date=2027-03-22")
@@ -68,7 +68,7 @@ test "there's none for a shower on certain dates" {
   })
 }
 
-test "it's shown when there's no first offer, and names the other dates that it leaves out" {
+test "the second offer is shown when there's no first, and names the other dates that it leaves out" {
   play(() => {
     (ann, _) = ann_and_bo([on_march(8), on_march(22)], slot(4, 0, 20))
     ann.send(reserving([on_march(15)], slot(9, 0, 5)))
@@ -85,7 +85,7 @@ test "it's shown when there's no first offer, and names the other dates that it 
   })
 }
 
-test "the dates that it ticks can be unticked, and the first offer ticks none" {
+test "the dates that the second offer ticks can be unticked, and the first ticks none" {
   play(() => {
     (ann, _) = ann_and_bo([on_march(22)], in_the_way)
     tab = weekly_form(ann)
@@ -99,7 +99,7 @@ test "the dates that it ticks can be unticked, and the first offer ticks none" {
   })
 }
 
-test "taking it doesn't agree to skip a date that clashes later" {
+test "taking the second offer doesn't agree to skip a date that clashes later" {
   play(() => {
     (ann, _) = ann_and_bo([on_march(22)], in_the_way)
     tab = weekly_form(ann)
@@ -111,7 +111,7 @@ test "taking it doesn't agree to skip a date that clashes later" {
   })
 }
 
-test "it skips dates on each of the chosen weekdays, up to the last open morning" {
+test "the second offer skips dates on each chosen weekday, up to the last open morning" {
   play(() => {
     (ann, _) = ann_and_bo([on_march(2), on_march(3), on_march(28)], in_the_way)
     tab = ann.open_tab("/reserve?weekdays=tuesday&weekdays=sunday")

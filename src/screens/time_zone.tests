@@ -237,7 +237,7 @@ test "the clock can't go back to before a shower that has begun, whatever became
   })
 }
 
-test "nor can it go back into a shower that's been reported" {
+test "the clock can't go back into a shower that's been reported" {
   play(() => {
     (ann, _) = with_varied_plans()
     wait_until(6, 36)
@@ -250,7 +250,7 @@ test "nor can it go back into a shower that's been reported" {
   })
 }
 
-test "nor forward past one that has yet to begin, even on another date" {
+test "the clock can't go forward past a shower that has yet to begin, even on another date" {
   play(() => {
     (ann, bo) = with_varied_plans()
     ann.send(Server.showers.cancel([on_march(2)], seen([on_march(2)], anns)))
@@ -264,7 +264,7 @@ test "nor forward past one that has yet to begin, even on another date" {
   })
 }
 
-test "nor skip the time that the tank needs to reheat for someone" {
+test "the clock can't skip the time that the tank needs to reheat for someone" {
   play(() => {
     (ann, bo) = with_varied_plans()
     bo.send(reserving([on_march(1)], slot(7, 50, 16)))

@@ -70,7 +70,7 @@ test "on a phone, the warning, its advice and the buttons need no scrolling" {
   })
 }
 
-test "nor do they with the buttons for an earlier shower too" {
+test "on a phone, the warning and the buttons for two showers need no scrolling" {
   set_time_limit(2m)
   play(() => {
     (ann, _, cy) = ann_bo_and_cy()

@@ -76,7 +76,7 @@ test "when a shower runs over, each person who is short is offered their own way
   })
 }
 
-test "if there's neither offer, the page says so" {
+test "the page says so if there's no way out" {
   play(() => {
     Roommates { ann, di, .. } = monday_morning()
     di.send(reserving([on_march(1)], slot(11, 45, 15)))

@@ -20,3 +20,8 @@ pub fn wait_until(hour: Int, minute: Int, second: Int = 1) {
   midnight = time.parse("2027-03-01T05:00:00Z") else panic("that's a time")
   scenarios.wait(midnight + 1m * (hour * 60 + minute) + 1s * second - Clock.now())
 }
+
+// Puts the clock at a moment such as "2027-11-07T11:30:00Z", with no time passing.
+pub fn set_clock(moment: Str) {
+  scenarios.move_clock((time.parse(moment) else panic("that's a time")) - Clock.now())
+}

@@ -4,12 +4,12 @@ import time
 import server/scenarios { TestClient, host, move_clock, wait }
 import ../../share/reports { Listing }
 import ../../share/water { slot, test_tank }
-import ../account { joined }
+import ../account { joined, signed_in }
 import ../apartments
-import ../main { play, wait_until }
+import ../main { play, set_clock, wait_until }
 import ../showers { on_march, reporting, reserving }
 import ./households { ann_bo_and_cy, anns }
-import ./pages { verdict, ways_out }
+import ./pages { report_buttons, verdict, ways_out }
 
 with scenarios, test_tabs
 
@@ -53,7 +53,7 @@ test "a device that's two minutes slow offers a way out that's accepted" {
 // Some browsers have Havana an hour behind the server on this date.
 test "a device that has the apartment's zone an hour out offers a way out that's accepted" {
   play(() => {
-    move_clock((time.parse("2027-01-09T10:00:01Z") else panic("that's a time")) - Clock.now())
+    set_clock("2027-01-09T10:00:01Z")
     (ann, today) = (joined("Ann"), time.date(Clock.now()))
     ann.send(Server.apartments.set_up("The loft", "America/Havana", test_tank))
     ann.send(reserving([:date(today)], anns))
@@ -128,5 +128,21 @@ test "an open page follows the clocks as they go forward" {
     tab = ann.open_tab("/reserve?date=2027-03-14")
     wait(5h + 1m, jumps: 10)
     expect tab.is_visible("That time has already passed on Sun, Mar 14.")
+  })
+}
+
+test "on the day that the clocks go back, a shower begins by the new time" {
+  play(() => {
+    (_, _, cy) = ann_bo_and_cy()
+    cy.send(reserving([:weekly(:sunday)], slot(7, 0, 10)))
+    set_clock("2027-11-07T11:30:00Z")  // 6:30, which was 7:30 the day before
+    tab = signed_in("Cy").open_tab("/")
+    expect tab.is_visible("Today, Nov 7") and tab.is_visible("Skip this morning")
+    expect report_buttons(tab).is_empty()
+
+    wait(31m + 1s)
+    expect tab.texts(css(".lineup .badge")) == ["In the shower"]
+    expect report_buttons(tab) == ["I'm out", "I missed it", "Correct it"]
+    expect not tab.is_visible("Skip this morning")
   })
 }

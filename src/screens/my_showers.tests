@@ -5,6 +5,8 @@ import ../apartments { keeper }
 import ../main { play, wait_until }
 import ../roommates { moved_in }
 import ../showers { lineup, mondays, on_march, reserving, seen }
+import ./households { ann_bo_and_cy, bos }
+import ./pages { typed_shower }
 
 with scenarios, test_tabs
 
@@ -49,6 +51,30 @@ test "a date that was reserved by itself stays when a weekly shower at its time 
     tab.click("Give it up")
     expect dated(tab) == ["Mon, Mar 8"]
     expect [1, 8, 15].map(day => lineup(ann, on_march(day)).join("")) == ["", "ann 7:00–7:10", ""]
+  })
+}
+
+test "a date with no weekly shower can be changed or canceled, and a moved one put back" {
+  play(() => {
+    (_, bo, _) = ann_bo_and_cy()
+    bo.send(reserving([on_march(4)], slot(7, 15, 5)))
+    bo.send(Server.showers.reserve([on_march(8)], slot(7, 30, 8), [], seen([on_march(8)], bos)))
+    tab = bo.open_tab("/my-showers")
+    expect tab.texts(css(".dated li")) == [
+      "Thu, Mar 4 7:15–7:20 Change Cancel",
+      "Mon, Mar 8 7:30–7:38 Usually 6:50–6:58 Back to usual",
+    ]
+
+    tab.click("Change Thu, Mar 4")
+    chosen = css(".days [aria-pressed=true]")
+    expect tab.count(chosen) == 1 and tab.name_of(chosen) == "Thu, Mar 4"
+    expect typed_shower(tab) == ("07:15", "5")
+
+    tab.back()
+    tab.click("Cancel Thu, Mar 4")
+    expect tab.is_visible("Give up 7:15–7:20 on Thu, Mar 4?")
+    tab.click("Give it up")
+    expect dated(tab) == ["Mon, Mar 8"]
   })
 }
 

@@ -24,6 +24,11 @@ pub fn type_shower(tab: BrowserTab, start: Str, minutes: Str) {
   tab.type("Minutes in the shower", minutes)
 }
 
+// What those two fields hold. A browser may add seconds to the start.
+pub fn typed_shower(tab: BrowserTab) -> (Text, Text) {
+  (Text(tab.value("Start at").first_bytes(5)), tab.value("Minutes in the shower"))
+}
+
 // Each line of a form's verdict, or of a morning's warnings.
 pub fn verdict(tab: BrowserTab) -> List<Text> { tab.texts(css(".verdict p, .verdict li")) }
 

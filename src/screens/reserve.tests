@@ -2,12 +2,13 @@ import test_tabs { BrowserTab, css }
 import server/scenarios { TestClient, becomes_true, wait }
 import ../../share/days { Day, Weekday }
 import ../../share/water { slot }
+import ../account { sign_in_by_form, signed_in }
 import ../apartments { keeper }
-import ../main { play, wait_until }
+import ../main { play, set_clock, wait_until }
 import ../roommates { moved_in }
 import ../showers { lineup, mondays, on_march, reserving, seen }
-import ./households { ann_and_bo }
-import ./pages { type_shower, verdict }
+import ./households { ann_and_bo, ann_bo_and_cy }
+import ./pages { type_shower, typed_shower, verdict }
 
 with scenarios, test_tabs
 
@@ -79,6 +80,70 @@ test "a shower is reserved for certain dates, and then one of them is changed" {
     tab.click("Reserve")
     expect [1, 8, 15].map(day => lineup(ann, on_march(day))[1..].join(""))
       == ["", "ann 8:00–8:10", "ann 7:25–7:30"]
+  })
+}
+
+test "the verdict only names the shower that's replaced if it's the same on each day" {
+  play(() => {
+    (ann, _, _) = ann_bo_and_cy()
+    tab = ann.open_tab("/reserve?weekdays=monday&weekdays=tuesday")
+    expect typed_shower(tab) == ("06:30", "10")
+    tab.type("Start at", "09:00")
+    expect verdict(tab) == [
+      "Everyone stays warm.",
+      "This takes the place of the showers that you have on those days.",
+    ]
+    tab.click("Tuesday")
+    expect verdict(tab) == ["Everyone stays warm.", "This takes the place of your 6:30–6:40."]
+  })
+}
+
+test "the buttons beside the start and the length stop at their limits" {
+  play(() => {
+    (_, _, cy) = ann_bo_and_cy()
+    tab = cy.open_tab("/reserve?weekdays=friday")
+    type_shower(tab, "04:02", "1")
+    tab.click("Five minutes earlier")
+    expect typed_shower(tab) == ("04:00", "1")
+
+    tab.type("Start at", "11:57")
+    tab.click("Five minutes later")
+    tab.click("A minute shorter")
+    expect typed_shower(tab) == ("11:59", "1") and verdict(tab) == ["Everyone stays warm."]
+
+    tab.type("Minutes in the shower", "60")
+    tab.click("A minute longer")
+    expect typed_shower(tab) == ("11:59", "60")
+  })
+}
+
+test "the calendar has the 28 open mornings, and shows the month on the first and on a new one" {
+  play(() => {
+    (_, _, cy) = ann_bo_and_cy()
+    set_clock("2027-03-20T17:00:00Z")  // 13:00 in New York
+    tab = cy.open_tab("/reserve")
+    tab.click("On certain dates")
+    expect tab.count(css(".days button")) == 28
+    expect tab.name_of(css(".days button:first-of-type")) == "Sun, Mar 21"
+    expect tab.name_of(css(".days button:last-of-type")) == "Sat, Apr 17"
+    expect tab.texts(css(".days small")) == ["Mar", "Apr"]
+    expect tab.has_text("Sun, Mar 21", "Mar") and tab.has_text("Thu, Apr 1", "Apr")
+  })
+}
+
+test "a form keeps what was typed when its session ends, and can be sent after signing in" {
+  play(() => {
+    (ann, _, cy) = ann_bo_and_cy()
+    tab = cy.open_tab("/reserve?weekdays=friday")
+    tab.type("Start at", "09:15")
+    signed_in("Cy").send(Server.account.change_password("a-password", "another-password"))
+    expect becomes_true(10s, () => tab.is_visible("Your session has ended."))
+    expect not tab.is_visible("Start at")
+
+    sign_in_by_form(tab, "Cy", "another-password")
+    expect typed_shower(tab) == ("09:15", "10")
+    tab.click("Reserve")
+    expect lineup(ann, on_march(5)) == ["Cy 9:15–9:25"]
   })
 }
 

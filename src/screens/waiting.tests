@@ -3,6 +3,7 @@ import test_tabs { BrowserTab, css }
 import server/scenarios { TestClient, becomes_true }
 import ../../share/water { slot }
 import ../main { play, wait_until }
+import ../roommates { id_of }
 import ../showers { lineup, on_march, reporting, reserving }
 import ./households { ann_bo_and_cy, anns }
 import ./pages { on_a_phone, stays_hot, verdict, ways_out }
@@ -54,6 +55,24 @@ test "a warning lasts until the shower's listed end, or until its owner reports"
     if is_reported { tab.click("I'm out") } else { wait_until(6, 58) }
     expect verdict(tab).is_empty()
     expect becomes_true(1s, () => verdict(form) == ["Everyone stays warm."])
+  })
+}
+
+test "a leaver's short shower is warned of until its listed end" {
+  set_time_limit(2m)
+  play(() => {
+    (ann, bo, cy) = ann_bo_and_cy()
+    wait_until(6, 51)
+    (tab, form) = (cy.open_tab("/"), form_for_nine(cy))
+    ann.send(reporting(anns, :out))
+    ann.send(Server.roommates.remove(id_of(bo)))
+    warning = "Former roommate would run cold at 6:50, with 8 minutes to go."
+    expect becomes_true(5s, () => verdict(tab) == [warning] and verdict(form) == [stays_hot])
+
+    wait_until(6, 57)
+    expect verdict(tab) == [warning]
+    wait_until(6, 58)
+    expect verdict(tab).is_empty() and verdict(form) == ["Everyone stays warm."]
   })
 }
 

@@ -3,7 +3,7 @@ import server/scenarios { becomes_true, wait }
 import ../../share/water { slot }
 import ../main { play, wait_until }
 import ../showers { lineup, moving, on_march, reporting, reserving }
-import ./households { Roommates, anns, bos, monday_morning }
+import ./households { Roommates, ann_bo_and_cy, anns, bos, monday_morning }
 import ./pages { verdict, ways_out }
 
 with scenarios, test_tabs
@@ -102,5 +102,21 @@ test "an offer whose water someone else gets first is refused, and gives way to 
       10s,
       () => ways_out(tab) == ["10 minutes at 7:46", "5 minutes now, at 6:44"],
     )
+  })
+}
+
+test "a shower that's short by just one minute is warned of, and gets both ways out" {
+  play(() => {
+    (ann, bo, _) = ann_bo_and_cy()
+    wait_until(6, 45)
+    ann.send(reporting(anns, :out))
+    tab = bo.open_tab("/")
+    expect verdict(tab) == ["You would run cold at 6:57, with 1 minute to go."]
+    expect tab.texts(css(".lineup .badge")) == ["Reported", "Runs cold"]
+    expect ways_out(tab) == ["8 minutes at 6:51", "7 minutes at 6:50"]
+
+    tab.click("7 minutes at 6:50")
+    expect verdict(tab).is_empty()
+    expect [1, 8].map(day => lineup(bo, on_march(day))[1]) == ["Bo 6:50–6:57", "Bo 6:50–6:58"]
   })
 }

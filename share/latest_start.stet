@@ -10,13 +10,9 @@ import ./water { Length, Slot }
 // `may_skip` has the dates that its owner has agreed to go without.
 pub data Wish { owner: Text, days: Days, minutes: Length, out_by: Int, may_skip: Dates = [] }
 
-// What the reserve form sends for this slot.
-pub fn Wish.change_at(self, slot: Slot, schedule: Schedule, now: LocalNow) -> Change {
-  schedule.change_for(@owner, @days, slot, @may_skip, now)
-}
-
 fn Wish.is_accepted_at(self, slot: Slot, schedule: Schedule, now: LocalNow) -> Bool {
-  schedule.refusal(@owner, @change_at(slot, schedule, now), now) is none
+  change = schedule.change_for(@owner, @days, slot, @may_skip, now)
+  schedule.refusal(@owner, change, now) is none
 }
 
 spec fn Wish.is_met_by(self, slot: Slot, schedule: Schedule, now: LocalNow) -> Bool {

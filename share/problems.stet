@@ -1,29 +1,10 @@
 // Explains why a change doesn't work. `Schedule.refusal` is what decides.
 import time { Date }
 import ./days { Day, LocalNow, Weekday, open_mornings }
+import ./people { People }
 import ./schedule { Asked, Refusal, Schedule }
 import ./water { Chill, Shower }
 import ./wording
-
-pub data Roommate { key id: Text, name: Text }
-
-// The people in an apartment, and which of them is reading.
-pub data People { me: Text, roommates: List<Roommate> }
-
-// A shower that has begun stays on the list if its owner moves out.
-pub const leavers_name = "Former roommate"
-
-pub fn People.has_left(self, id: Str) -> Bool { @roommates.all(it => it.id != id) }
-
-pub fn People.name_of(self, id: Str) -> Text {
-  @roommates.first_where(it => it.id == id)?.name else leavers_name
-}
-
-pub fn in_order(showers: [Shower]) -> List<Shower> {
-  claim is_permutation(result, showers)
-
-  showers.sorted_by(shower => shower.slot.start)
-}
 
 // What a schedule is, and what a change would make of it.
 pub data Proposal { earlier: Schedule, later: Schedule, asked: Asked = Asked {} }
@@ -69,7 +50,7 @@ pub fn Proposal.spoiled_days(self, now: LocalNow) -> List<Day> {
 
 // A sentence for each shower that it would spoil on this day.
 pub fn Proposal.on_day(self, day: Day, now: LocalNow, people: People) -> List<Text> {
-  (showers, cutoff) = (in_order(@later.showers_on(day)), now.cutoff_on(day))
+  (showers, cutoff) = (water.in_order(@later.showers_on(day)), now.cutoff_on(day))
   asked = @asked.on(day)
 
   // Two people can't be in the shower, so there's no use in saying what the tank would do.

@@ -1,8 +1,9 @@
+import ./people { Roommate }
 import ./routine { monday_at, weekly }
 import ./schedule { planned }
 import ./water { slot }
 
-const people = People {
+const readers = People {
   me: "ann",
   roommates: [
     Roommate { id: "ann", name: "Ann" },
@@ -38,5 +39,5 @@ test "each warning's name, time and count agree with sums done by hand" (
   }
 
   proposal = Proposal { earlier: planned([]), later: schedule }
-  expect proposal.on_day(:weekly(:monday), monday_at(4, 0), people) == warnings
+  expect proposal.on_day(:weekly(:monday), monday_at(4, 0), readers) == warnings
 }

@@ -12,6 +12,9 @@ pub type Mark = reserved | reported | missed
 // One of someone's showers, as a morning's list shows it.
 pub data Listing { date: Date, slot: Slot, mark: Mark }
 
+// Showers are listed by their starts, and a missed one comes before another with the same start.
+pub fn Listing.place_in_list(self) -> (Int, Bool) { (@slot.start, @mark != :missed) }
+
 pub spec fn is_listed(routine: Routine, listing: Listing) -> Bool {
   Reports { timed, missed } = routine.reports_on(listing.date)
   if listing.mark == :missed { return missed.has(listing.slot) }
@@ -19,7 +22,7 @@ pub spec fn is_listed(routine: Routine, listing: Listing) -> Bool {
     and timed.has(listing.slot) == (listing.mark == :reported)
 }
 
-// In order of their starts. A missed shower comes before another with the same start.
+// Someone's showers on this date, in order.
 pub fn listings(routine: Routine, date: Date) -> List<Listing> {
   claim every listing: Listing {
     result.has(listing) == (listing.date == date and is_listed(routine, listing))
@@ -29,7 +32,9 @@ pub fn listings(routine: Routine, date: Date) -> List<Listing> {
   taken = routine.slots_on(:date(date))
     .map(slot => Listing { date, slot, mark: if timed.has(slot) { :reported } else { :reserved } })
 
-  (missed.map(slot => Listing { date, slot, mark: :missed }) + taken).sorted_by(it => it.slot.start)
+  (missed.map(slot => Listing { date, slot, mark: :missed }) + taken).sorted_by(
+    it => it.place_in_list()
+  )
 }
 
 pub type Report = missed | out | corrected(Slot)

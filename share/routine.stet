@@ -27,9 +27,9 @@ pub data Change { days: Days, slot: Slot?, skipped: Dates = [] }
 
 pub fn Routine.slots_on(self, day: Day) -> List<Slot> {
   claim match day {
-    :weekly(weekday) => result == listed(@weekly.get(weekday))
+    :weekly(weekday) => result == zero_or_one(@weekly.get(weekday))
     :date(date) if @dated.has(date) => result == @dated[date]
-    :date(date) => result == listed(@weekly.get(weekday_of(date)))
+    :date(date) => result == zero_or_one(@weekly.get(weekday_of(date)))
   }
 
   match day {
@@ -133,7 +133,7 @@ pub spec fn Routine.has_all_begun(self, now: LocalNow) -> Bool {
 
 // What someone who makes this change expects to have on `day`.
 pub spec fn Routine.expected(self, change: Change, now: LocalNow, day: Day) -> [Slot] {
-  wanted = listed(change.slot)
+  wanted = zero_or_one(change.slot)
   had = @slots_on(day)
   :date(date) = day else return if change.days.has(day) { wanted } else { had }
 
@@ -256,7 +256,7 @@ fn Routine.set_dates(edit self, days: [Day], slot: Slot?, was: Routine, now: Loc
   claim identical(@weekly, old @weekly) and identical(@reports, old @reports)
   claim every date: Date {
     if days.has(:date(date)) {
-      @has_plan(date, was.begun(date, now) + listed(slot))
+      @has_plan(date, was.begun(date, now) + zero_or_one(slot))
     } else {
       @dated.get(date) == (old @dated).get(date)
     }
@@ -266,7 +266,7 @@ fn Routine.set_dates(edit self, days: [Day], slot: Slot?, was: Routine, now: Loc
     invariant identical(@weekly, old @weekly) and identical(@reports, old @reports)
     invariant every date: Date {
       if days[..done].has(:date(date)) {
-        @has_plan(date, was.begun(date, now) + listed(slot))
+        @has_plan(date, was.begun(date, now) + zero_or_one(slot))
       } else {
         @dated.get(date) == (old @dated).get(date)
       }
@@ -280,14 +280,14 @@ fn Routine.set_dates(edit self, days: [Day], slot: Slot?, was: Routine, now: Loc
 }
 
 spec fn Routine.has_plan(self, date: Date, plan: [Slot]) -> Bool {
-  if plan == listed(@weekly.get(weekday_of(date))) {
+  if plan == zero_or_one(@weekly.get(weekday_of(date))) {
     not @dated.has(date)
   } else {
     @dated.get(date) is some(own) and own == plan
   }
 }
 
-spec fn listed(slot: Slot?) -> [Slot] {
+spec fn zero_or_one(slot: Slot?) -> [Slot] {
   if slot is some(only) { [only] } else { [] }
 }
 

@@ -1,7 +1,6 @@
 // Whose cold water everyone is told of. None of this decides what can be reserved or saved.
 import time { Date }
 import ./days { LocalNow }
-import ./problems { in_order }
 import ./schedule { Schedule }
 import ./water { Chill, Shower, Slot }
 
@@ -39,7 +38,7 @@ pub fn on_date(schedule: Schedule, date: Date, now: LocalNow) -> List<Chill> {
       or any chill in result { chill.shower == shower }
   }
 
-  showers = in_order(schedule.showers_on(:date(date)))
+  showers = water.in_order(schedule.showers_on(:date(date)))
   proof water.same_showers(schedule.tank, showers, schedule.reserved(:date(date)))
   water.chills(schedule.tank, showers, 0).filter(chill => {
     Shower { owner, slot } = chill.shower

@@ -19,6 +19,12 @@ pub fn Slot.end(self) -> Int { @start + @minutes }
 
 pub fn Slot.overlaps(self, other: Slot) -> Bool { @start < other.end() and other.start < @end() }
 
+pub fn in_order(showers: [Shower]) -> List<Shower> {
+  claim is_permutation(result, showers)
+
+  showers.sorted_by(shower => shower.slot.start)
+}
+
 // ## What the rules mean
 
 pub spec fn is_running(showers: [Shower], minute: Int) -> Bool {

@@ -23,8 +23,7 @@ fn last_shower(routine: Routine, now: LocalNow) -> Listing? {
     none => every shower: Listing { shower.date != now.today or not is_listed(routine, shower) }
   }
 
-  reports.listings(routine, now.today)
-    .max_by(it => it.slot.start * 2 + if it.mark == :missed { 0 } else { 1 })
+  reports.listings(routine, now.today).max_by(it => it.place_in_list())
 }
 
 // The owner's last shower today, if it's missed, or has yet to begin and would run cold.

@@ -1,12 +1,14 @@
 // Setting up an apartment, its tank and its time zone, and what its roommates see of it.
 import calls { Edit, Seen }
+import json { Json }
 import text_search
 import time { Date }
 import tzdata
 import server/backend { Now, Tx, User }
 import server/private_rows { Private }
 import ../share/days { plus_days }
-import ../share/problems { People, Proposal, Roommate }
+import ../share/people { People, Roommate }
+import ../share/problems { Proposal }
 import ../share/schedule { Asked, Schedule }
 import ../share/tank { Tank }
 import ../share/wording
@@ -49,13 +51,16 @@ export query mine(user: User, db: State) -> Household? {
 }
 
 // When the current minute began, and how far the apartment's clock is ahead of UTC.
-pub data ClockReading { minute: Moment, utc_offset: time.Seconds }
+pub data ClockReading { minute_began: Moment, utc_offset: time.Seconds }
+
+// A page from an earlier release may still be open, and knows the field by its old name.
+ClockReading is Json { minute_began as "minute" }
 
 // Pages follow this, so it only changes once a minute. It's none when `mine` is.
 export query clock(user: User, db: State, now: Now) -> ClockReading? {
   Home { apartment, .. } = try access.find_home(db, user.id)
   ClockReading {
-    minute: Moment.from_ms(now.ms() - now.ms().floor_mod(60_000)),
+    minute_began: Moment.from_ms(now.ms() - now.ms().floor_mod(60_000)),
     utc_offset: state.utc_offset(apartment.time_zone, now),
   }
 }

@@ -79,3 +79,10 @@ test "setting up takes an account, a real time zone and no other apartment" with
       and e.message == "You already live in an apartment. Move out of it first."
   })
 }
+
+test "the clock's reading keeps the names that an earlier release's page knows" with scenarios {
+  play(() => {
+    reply = keeper("ann").post_call(Server.apartments.clock())
+    expect reply.body == `{"minute":"2027-03-01T09:00:00.000Z","utc_offset":-18000}`
+  })
+}

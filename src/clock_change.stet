@@ -2,7 +2,8 @@
 // the harm is all in the time that the clock skips or repeats.
 import time { Date }
 import ../share/days { LocalNow, plus_days }
-import ../share/problems { People }
+import ../share/people { People }
+import ../share/problems
 import ../share/reports { Listing, is_listed }
 import ../share/routine { Routine }
 import ../share/schedule { Schedule }

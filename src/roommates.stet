@@ -1,7 +1,7 @@
 // Moving in and out, and who keeps the apartment.
 import calls { Seen }
 import server/backend { Tx, User }
-import ../share/problems { People }
+import ../share/people { People }
 import ../share/schedule
 import ./access { Home }
 import ./account

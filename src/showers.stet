@@ -1,7 +1,8 @@
 // Reserving, canceling and reporting. None of these takes an owner, since it's always the caller.
 import calls { Seen }
 import server/backend { Tx }
-import ../share/problems { People, Proposal }
+import ../share/people { People }
+import ../share/problems { Proposal }
 import ../share/reports { Listing, Report }
 import ../share/routine { Booking, Change, Dates, Days }
 import ../share/schedule { Asked }

@@ -39,7 +39,7 @@ pub fn reporting(
 // Each shower on that day, as in "ann 7:00–7:10".
 pub fn lineup(client: TestClient, day: Day) -> List<Text> {
   saved = household(client)
-  showers = problems.in_order(saved.schedule.showers_on(day))
+  showers = water.in_order(saved.schedule.showers_on(day))
   showers.map(it => "{saved.people.name_of(it.owner)} {wording.span(it.slot)}")
 }
 

@@ -1,5 +1,5 @@
 // Shows a visitor what the app is for, with a morning that it would refuse.
-import ../../share/problems { People, Roommate }
+import ../../share/people { People, Roommate }
 import ../../share/tank { Tank }
 import ../../share/water { Shower, Slot }
 import ./tank_chart { TankChart }
@@ -12,14 +12,14 @@ const showers: List<Shower> = [
   Shower { owner: "Jo", slot: Slot { start: 7 * 60 + 35, minutes: 12 } },
 ]
 
-const people = People {
+const example_people = People {
   me: "Ana",
   roommates: showers.map(it => Roommate { id: it.owner, name: it.owner }),
 }
 
 pub view ExampleChart() {
   <div class="stack wide-only">
-    <TankChart tank={small_tank} showers={showers} people={people}/>
+    <TankChart tank={small_tank} showers={showers} people={example_people}/>
     <p class="muted">
       "The bathroom is free at 7:05, but Ana's shower would leave Jo cold half an hour later."
     </p>

@@ -16,7 +16,7 @@ pub view Lineup(household: Household, date: Date, now: LocalNow) {
   live entries = @schedule.routines.keys()
     .flat_map(owner => reports.listings(@schedule.routine_of(owner), date)
       .map(listing => Entry { owner, listing }))
-    .sorted_by(entry => (entry.listing.slot.start, entry.listing.mark != :missed))
+    .sorted_by(entry => entry.listing.place_in_list())
 
   if @entries.is_empty() {
     <p class="empty">"Nobody has reserved a shower, so the whole tank is free."</p>

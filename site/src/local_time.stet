@@ -21,7 +21,7 @@ task tick {
 
 // A reading only gives the minute, and may come two seconds into it, so this asks for the rest.
 pub fn set_by_server(reading: ClockReading) {
-  if @heard is none { @heard = (reading.minute, Clock.monotonic()) }
+  if @heard is none { @heard = (reading.minute_began, Clock.monotonic()) }
   server_time = await Server.apartments.server_time() catch _ {
     return  // The count goes on, and the page says by itself that it's out of date.
   }
@@ -31,5 +31,5 @@ pub fn set_by_server(reading: ClockReading) {
 
 // The reading is ahead of the count at first, and if the device has been asleep.
 pub fn now(reading: ClockReading) -> LocalNow {
-  LocalNow(max(reading.minute, @moment else reading.minute), reading.utc_offset)
+  LocalNow(max(reading.minute_began, @moment else reading.minute_began), reading.utc_offset)
 }

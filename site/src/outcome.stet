@@ -3,7 +3,8 @@
 import locale
 import time { Date }
 import ../../share/days { Day, LocalNow }
-import ../../share/problems { People, Proposal }
+import ../../share/people { People }
+import ../../share/problems { Proposal }
 import ../../share/routine { Booking, Change, Dates, Days }
 import ../../share/schedule { Asked, Refusal }
 import ../../share/warnings

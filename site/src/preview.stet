@@ -3,7 +3,8 @@ import icons { Icon }
 import locale
 import widgets/tabs
 import ../../share/days { Day, LocalNow }
-import ../../share/problems { People, Proposal }
+import ../../share/people { People }
+import ../../share/problems { Proposal }
 import ../../share/schedule { Schedule }
 import ../../share/water { Chill }
 import ../../share/wording

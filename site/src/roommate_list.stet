@@ -6,7 +6,7 @@ import icons { Icon }
 import widgets/dialog
 import widgets/menus
 import widgets/toasts
-import ../../share/problems { People, Roommate }
+import ../../share/people { People, Roommate }
 import ../../src/apartments { Household }
 import ../../src/roommates
 import ./taps

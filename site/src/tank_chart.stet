@@ -1,8 +1,8 @@
 // The tank's level through a morning, over a lane that shows who has the bathroom.
 import icons { Icon }
-import ../../share/problems { People, in_order, leavers_name }
+import ../../share/people { People, leavers_name }
 import ../../share/tank { Tank }
-import ../../share/water { Chill, Forecast, Shower }
+import ../../share/water { Chill, Forecast, Shower, in_order }
 import ../../share/wording
 import ./plot { Span }
 

@@ -5,20 +5,16 @@ import ./days { Day, LocalNow, Weekday, weekday_of }
 import ./reports { Listing, Report }
 import ./routine { Change, Dates, Days, Routine }
 import ./tank { Tank }
-import ./water { Shower, Slot, is_fair_change, is_good_morning }
+import ./water { Shower, Slot, is_fair_change }
 
 // `routines` is by account id. Someone who has moved out keeps one if their shower had begun.
 pub data Schedule { tank: Tank, routines: Map<Text, Routine> = Map() }
 
-pub fn Schedule.new(tank: Tank) -> Schedule {
-  claim every now: LocalNow { result.is_good_from(now) }
-
-  Schedule { tank }
-}
+pub fn Schedule.new(tank: Tank) -> Schedule { Schedule { tank } }
 
 pub fn Schedule.routine_of(self, owner: Str) -> Routine { @routines.get(owner) else Routine {} }
 
-spec fn Schedule.has_shower(self, day: Day, shower: Shower) -> Bool {
+pub spec fn Schedule.has_shower(self, day: Day, shower: Shower) -> Bool {
   @routines.get(shower.owner) is some(routine) and routine.slots_on(day).has(shower.slot)
 }
 
@@ -56,21 +52,6 @@ fn showers_of(owner: Str, slots: [Slot]) -> List<Shower> {
   slots.map(slot => Shower { owner, slot })
 }
 
-// Each of this day's showers that has yet to begin has the bathroom to itself, and enough hot
-// water.
-pub spec fn Schedule.is_good_on(self, day: Day, now: LocalNow) -> Bool {
-  opaque
-
-  is_good_morning(@tank, @reserved(day), now.cutoff_on(day))
-}
-
-// That goes for every day, however far ahead it is.
-pub spec fn Schedule.is_good_from(self, now: LocalNow) -> Bool {
-  opaque
-
-  every day: Day { @is_good_on(day, now) }
-}
-
 // The dates from `first` on that someone has a plan for.
 pub fn Schedule.planned_dates(self, first: Date) -> Set<Date> {
   claim every date: Date {
@@ -85,63 +66,6 @@ pub fn Schedule.planned_dates(self, first: Date) -> Set<Date> {
   }
 
   dates
-}
-
-pub fn Schedule.works_on(self, day: Day, now: LocalNow) -> Bool {
-  claim result == @is_good_on(day, now)
-
-  (showers, cutoff) = (@showers_on(day), now.cutoff_on(day))
-  proof water.same_showers(@tank, showers, @reserved(day))
-  water.works(@tank, showers, cutoff)
-}
-
-// Whether a shower at this time today has yet to begin, and would be short of water.
-pub fn Schedule.would_run_cold(self, slot: Slot, now: LocalNow) -> Bool {
-  claim result
-    == (slot.start >= now.minute and any minute in slot.start..slot.start + slot.minutes {
-      water.water_at(@tank, @reserved(:date(now.today)), minute) < 60
-    })
-
-  showers = @showers_on(:date(now.today))
-  proof water.same_showers(@tank, showers, @reserved(:date(now.today)))
-  slot.start >= now.minute and water.Forecast(@tank, showers).cold_minutes(slot) > 0
-}
-
-// There's no end to the dates, but one that nobody has a plan for is just like its weekday.
-pub fn Schedule.works_from(self, now: LocalNow) -> Bool {
-  claim result == @is_good_from(now)
-
-  if not Weekday.all.all(weekday => @works_on(:weekly(weekday), now)) { return false }
-  prove every weekday: Weekday { @is_good_on(:weekly(weekday), now) }
-
-  first = now.first_morning()
-  for date in @planned_dates(first) {
-    if not @works_on(:date(date), now) { return false }
-  }
-
-  prove every date: Date { @is_good_on(:date(date), now) } by {
-    if date < first {
-      begun_showers_spoil_nothing(self, self, Asked {}, date, now)
-    } else if not @planned_dates(first).has(date) {
-      unplanned_date_is_good(self, date, now)
-    }
-  }
-
-  true
-}
-
-proof fn unplanned_date_is_good(schedule: Schedule, date: Date, now: LocalNow) {
-  require every _, routine in schedule.routines { not routine.dated.has(date) }
-  require schedule.is_good_on(:weekly(weekday_of(date)), now)
-  claim schedule.is_good_on(:date(date), now)
-
-  usual = Day.weekly(weekday_of(date))
-  water.fewer_is_good(
-    schedule.tank,
-    schedule.reserved(:date(date)),
-    schedule.reserved(usual),
-    now.cutoff_on(:date(date)),
-  )
 }
 
 // ## Changes
@@ -486,7 +410,7 @@ pub proof fn freeing_spoils_nothing(earlier: Schedule, later: Schedule, now: Loc
   }
 }
 
-// Whatever the tank, a day is only bad if it has a shower that its owner could still change.
+// Whatever the tank, a day is only spoiled if it has a shower that its owner could still change.
 pub proof fn begun_showers_spoil_nothing(
   schedule: Schedule,
   earlier: Schedule,
@@ -498,57 +422,7 @@ pub proof fn begun_showers_spoil_nothing(
     every slot in routine.slots_on(:date(date)) { now.has_passed(date, slot.start) }
   }
 
-  claim schedule.is_good_on(:date(date), now)
   claim schedule.is_fair_on(earlier, asked, :date(date), now)
-}
-
-// While nobody is short, a change is fair just if nobody is short after it.
-pub proof fn fair_changes_keep_everyone_warm(
-  earlier: Schedule,
-  later: Schedule,
-  asked: Asked,
-  now: LocalNow,
-) {
-  require earlier.is_good_from(now)
-  claim later.is_fair_from(earlier, asked, now) == later.is_good_from(now)
-}
-
-// Frees the showers of everyone but `roommates`, apart from any that have begun this morning.
-pub fn Schedule.left_to(self, roommates: [Text], now: LocalNow) -> Schedule {
-  claim result.tank == @tank
-  claim every id in roommates { identical(result.routines.get(id), @routines.get(id)) }
-  claim every id, routine in result.routines { roommates.has(id) or routine.weekly.is_empty() }
-  claim every id: Text {
-    roommates.has(id)
-      or result.routine_of(id).is_remnant_of(@routine_of(id), now.first_morning(), now)
-  }
-
-  claim result.only_frees(self, now.first_morning())
-  claim result.has_same_past(self, now.first_morning(), now)
-  claim every id, routine in result.routines { roommates.has(id) or routine.has_all_begun(now) }
-
-  morning = now.first_morning()
-  var rest = copy self
-  for owner, routine in @routines {
-    invariant rest.tank == @tank
-    invariant every id: Text {
-      if roommates.has(id) or _rest.has(id) or not @routines.has(id) {
-        identical(rest.routines.get(id), @routines.get(id))
-      } else {
-        rest.routine_of(id).is_remnant_of(@routine_of(id), morning, now)
-      }
-    }
-
-    if roommates.has(owner) { continue }
-    left = routine.only_begun(morning, now)
-    if left.dated.is_empty() and left.reports.is_empty() {
-      rest.routines.swap_remove(owner)
-    } else {
-      rest.routines[owner] = left
-    }
-  }
-
-  rest
 }
 
 pub type Refusal = no_days | has_passed(Date) | too_far_ahead(Date) | spoils_a_shower

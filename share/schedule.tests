@@ -1,4 +1,5 @@
 import ./routine { march, monday_at, once, weekly }
+import ./warmth
 import ./water { Length, Slot, slot, test_tank }
 
 const dawn = monday_at(4, 0)
@@ -99,7 +100,7 @@ fn Step.change(self) -> Change {
   Change { days: [day], slot: @minutes.map(minutes => slot(7, @start * 5, minutes)) }
 }
 
-test "whatever people try, each morning works and what has begun stays" (steps: List<Step>) {
+test "whatever people try, each morning stays warm and what has begun stays" (steps: List<Step>) {
   var schedule = planned([]), now = monday_at(6, 55)
   for step in steps {
     now.minute = min(now.minute + step.wait, 719)
@@ -112,6 +113,6 @@ test "whatever people try, each morning works and what has begun stays" (steps: 
     begun = schedule.routine_of(owner).begun(march(1), now)
     schedule = schedule.after(owner, change, now)
     expect schedule.routine_of(owner).begun(march(1), now) == begun
-    expect [1, 2, 8, 9, 15, 16].all(day => schedule.works_on(:date(march(day)), now))
+    expect [1, 2, 8, 9, 15, 16].all(day => warmth.finds_warm_on(schedule, :date(march(day)), now))
   }
 }

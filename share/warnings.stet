@@ -2,6 +2,7 @@
 import time { Date }
 import ./days { LocalNow }
 import ./schedule { Schedule }
+import ./warmth
 import ./water { Chill, Shower, Slot }
 
 // It has yet to begin, or it's under way and unreported, so its owner may not have got in yet.
@@ -49,10 +50,10 @@ pub fn on_date(schedule: Schedule, date: Date, now: LocalNow) -> List<Chill> {
 
 // Whether the page may say "Everyone stays warm."
 pub fn everyone_stays_warm(schedule: Schedule, now: LocalNow) -> Bool {
-  claim result == (schedule.is_good_from(now) and nobody_is_short(schedule, now.today, now))
+  claim result == (warmth.is_warm_from(schedule, now) and nobody_is_short(schedule, now.today, now))
 
   // It's never said while someone has cold water ahead of them, on any date.
   claim not result or every date: Date { nobody_is_short(schedule, date, now) }
 
-  schedule.works_from(now) and on_date(schedule, now.today, now).is_empty()
+  warmth.finds_warm_from(schedule, now) and on_date(schedule, now.today, now).is_empty()
 }

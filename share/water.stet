@@ -68,7 +68,7 @@ pub spec fn take_turns(showers: [Shower], cutoff: Int) -> Bool {
   }
 }
 
-pub spec fn is_good_morning(tank: Tank, showers: [Shower], cutoff: Int) -> Bool {
+pub spec fn is_warm_morning(tank: Tank, showers: [Shower], cutoff: Int) -> Bool {
   take_turns(showers, cutoff) and stays_hot(tank, showers, cutoff)
 }
 
@@ -206,8 +206,8 @@ fn Forecast.first_cold(self, slot: Slot) -> Int? {
 }
 
 // Whether everyone who has yet to begin has the bathroom to themselves, and hot water to the end.
-pub fn works(tank: Tank, showers: [Shower], cutoff: Int) -> Bool {
-  claim result == is_good_morning(tank, showers, cutoff)
+pub fn finds_warm(tank: Tank, showers: [Shower], cutoff: Int) -> Bool {
+  claim result == is_warm_morning(tank, showers, cutoff)
 
   to_come = showers.filter(shower => shower.slot.start >= cutoff)
   if to_come.any(a => showers.any(b => a != b and a.slot.overlaps(b.slot))) { return false }
@@ -268,10 +268,10 @@ proof fn cold_stays_cold(tank: Tank, showers: [Shower], shower: Shower, from: In
 }
 
 // Leaving out some showers never spoils the rest.
-pub proof fn fewer_is_good(tank: Tank, fewer: [Shower], showers: [Shower], cutoff: Int) {
+pub proof fn fewer_is_warm(tank: Tank, fewer: [Shower], showers: [Shower], cutoff: Int) {
   require every shower in fewer { showers.has(shower) }
-  require is_good_morning(tank, showers, cutoff)
-  claim is_good_morning(tank, fewer, cutoff)
+  require is_warm_morning(tank, showers, cutoff)
+  claim is_warm_morning(tank, fewer, cutoff)
 
   // With fewer showers, the tank is at least as full at every minute.
   prove every minute in morning_start..morning_end {

@@ -17,13 +17,13 @@ test "the level falls during a shower, climbs after it, and stops at full" {
 }
 
 test "a shower may use the last drop, but no more" {
-  expect works(test_tank, showers([slot(7, 0, 12), slot(7, 20, 12)]), 0)
-  expect not works(test_tank, showers([slot(7, 0, 12), slot(7, 19, 12)]), 0)
+  expect finds_warm(test_tank, showers([slot(7, 0, 12), slot(7, 20, 12)]), 0)
+  expect not finds_warm(test_tank, showers([slot(7, 0, 12), slot(7, 19, 12)]), 0)
 }
 
 test "hours of standing idle don't make more than a tankful" {
-  expect works(test_tank, showers([slot(11, 40, 20)]), 0)
-  expect not works(test_tank, showers([slot(11, 0, 21)]), 0)
+  expect finds_warm(test_tank, showers([slot(11, 40, 20)]), 0)
+  expect not finds_warm(test_tank, showers([slot(11, 0, 21)]), 0)
 }
 
 test "an early shower can leave the one after next short, in whatever order they're listed" {
@@ -40,9 +40,9 @@ test "a chill begins in the first minute that lacks a whole minute's water" {
 }
 
 test "a shower may start as another ends, but not before" {
-  expect works(test_tank, [], 0)
-  expect works(test_tank, showers([slot(7, 0, 5), slot(7, 5, 5)]), 0)
-  expect not works(
+  expect finds_warm(test_tank, [], 0)
+  expect finds_warm(test_tank, showers([slot(7, 0, 5), slot(7, 5, 5)]), 0)
+  expect not finds_warm(
     test_tank,
     showers([slot(7, 0, 5), each(slot(7, 4, 5), slot(7, 0, 5), slot(7, 1, 1))]),
     0,
@@ -51,10 +51,10 @@ test "a shower may start as another ends, but not before" {
 
 test "a shower that has begun may be short, but it empties the tank and holds the bathroom" {
   long = slot(7, 0, 30)
-  expect not works(test_tank, showers([long]), 7 * 60)
-  expect works(test_tank, showers([long, slot(7, 40, 5)]), 7 * 60 + 1)
-  expect not works(test_tank, showers([long, slot(7, 39, 5)]), 7 * 60 + 1)
-  expect not works(test_tank, showers([slot(7, 0, 5), slot(7, 4, 1)]), 7 * 60 + 1)
+  expect not finds_warm(test_tank, showers([long]), 7 * 60)
+  expect finds_warm(test_tank, showers([long, slot(7, 40, 5)]), 7 * 60 + 1)
+  expect not finds_warm(test_tank, showers([long, slot(7, 39, 5)]), 7 * 60 + 1)
+  expect not finds_warm(test_tank, showers([slot(7, 0, 5), slot(7, 4, 1)]), 7 * 60 + 1)
 }
 
 // The first has run over, which leaves the second 6 hot minutes and the third 8, with half a minute
@@ -102,6 +102,6 @@ test "whether everyone is warm agrees with sums done by hand" (
     is_enough = is_enough and (level >= 0 or free_at + gap < cutoff)
     level = max(level, 0)
     free_at += gap + minutes
-    expect works(tank, showers(slots.reversed()), cutoff) == is_enough
+    expect finds_warm(tank, showers(slots.reversed()), cutoff) == is_enough
   }
 }

@@ -4,6 +4,7 @@ import ./reports { Listing, is_listed }
 import ./routine { Change, Routine }
 import ./schedule { Schedule }
 import ./tank { morning_end, morning_start }
+import ./warmth
 import ./water { Slot }
 
 // None of their showers today starts later. A missed one gives way to another with the same start.
@@ -31,13 +32,14 @@ pub fn lost_shower(schedule: Schedule, owner: Str, now: LocalNow) -> Listing? {
   claim match last_shower(schedule.routine_of(owner), now) {
     some(last)
       if now.minute < 12 * 60
-        and (last.mark == :missed or schedule.would_run_cold(last.slot, now)) => result == last
+        and (last.mark == :missed or warmth.would_run_cold(schedule, last.slot, now)) =>
+          result == last
     else => result is none
   }
 
   if now.minute >= morning_end { return none }
   last = try last_shower(schedule.routine_of(owner), now)
-  if last.mark == :missed or schedule.would_run_cold(last.slot, now) { last } else { none }
+  if last.mark == :missed or warmth.would_run_cold(schedule, last.slot, now) { last } else { none }
 }
 
 // A way out is reserved for today alone.

@@ -1,6 +1,7 @@
 // Moving in and out, and who keeps the apartment.
 import calls { Seen }
 import server/backend { Tx, User }
+import ../share/leavers
 import ../share/people { People }
 import ../share/schedule
 import ./access { Home }
@@ -89,7 +90,7 @@ fn without(apartment: Apartment, leaver: Str, invitation: Str, at: Moment) -> Ap
   roommates = apartment.roommates.filter(id => id != leaver)
   longest_there = roommates.first() else panic("the last one out deletes the apartment")
   now = apartment.local_now(at)
-  rest = apartment.schedule.left_to(roommates, now)
+  rest = leavers.left_to(apartment.schedule, roommates, now)
   proof schedule.freeing_spoils_nothing(apartment.schedule, rest, now)
   Apartment {
     ..apartment.with_showers(rest, now),

@@ -1,6 +1,7 @@
 // These tests break each rule in `State.rules` on purpose. The mutations never do, so nothing else
 // would notice if a rule were weakened or removed.
 import time
+import ../share/leavers
 import ../share/routine { Change, Reports, Routine, march, monday_at, once, weekly }
 import ../share/schedule { planned }
 import ../share/tank { Tank }
@@ -219,7 +220,7 @@ test "a report can't be wiped out" {
 // Bo is the keeper once Ann has moved out, at this time on Monday.
 fn loft_without_ann(hour: Int, minute: Int) -> Apartment {
   roommates: List<Text> = ["bo", "cy"]
-  schedule = loft().schedule.left_to(roommates, monday_at(hour, minute))
+  schedule = leavers.left_to(loft().schedule, roommates, monday_at(hour, minute))
   Apartment { ..loft(), keeper: "bo", roommates, invitation: "new", schedule }
 }
 

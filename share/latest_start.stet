@@ -1,8 +1,9 @@
 // Finding how late someone can start their shower.
 import time { Date }
 import ./days { Day, LocalNow }
+import ./fairness { Asked, finds_fair_on, other_skips_change_nothing, would_be_fair_on }
 import ./routine { Change, Dates, Days }
-import ./schedule { Asked, Schedule, other_skips_change_nothing }
+import ./schedule { Schedule }
 import ./tank { morning_end, morning_start }
 import ./water { Length, Slot }
 
@@ -70,7 +71,7 @@ spec fn Wish.needs_just(
   now: LocalNow,
 ) -> Bool {
   every date: Date {
-    skipped.has(date) == schedule.is_spoiled_by(@owner, @skipping(slot, []), :date(date), now)
+    skipped.has(date) != would_be_fair_on(schedule, @owner, @skipping(slot, []), :date(date), now)
   }
 }
 
@@ -127,7 +128,10 @@ fn Wish.skips_needed(self, slot: Slot, schedule: Schedule, now: LocalNow) -> Dat
   // Most starts fail here, which is far quicker than trying every date.
   whole = Change { days: @days, slot }
   (proposed, asked) = (schedule.after(@owner, whole, now), Asked(@owner, whole))
-  if @days.any(day => day is :weekly(_) and not proposed.spares_on(schedule, asked, day, now)) {
+  proof fairness.is_fair_as_expected(schedule, proposed, @owner, whole, now)
+  if @days.any(
+    day => day is :weekly(_) and not finds_fair_on(schedule, proposed, asked, day, now)
+  ) {
     return none
   }
 
@@ -155,7 +159,7 @@ spec fn Wish.skips_all_that_it_spoils(
   now: LocalNow,
 ) -> Bool {
   every day: Day {
-    if schedule.is_spoiled_by(@owner, @skipping(slot, []), day, now) {
+    if not would_be_fair_on(schedule, @owner, @skipping(slot, []), day, now) {
       day is :date(date) and skipped.has(date)
     }
   }
@@ -172,7 +176,7 @@ proof fn spoiled_days_are_skipped(
   claim wish.skips_all_that_it_spoils(slot, skipped, schedule, now)
 
   prove every day: Day {
-    if schedule.is_spoiled_by(wish.owner, wish.skipping(slot, []), day, now) {
+    if not would_be_fair_on(schedule, wish.owner, wish.skipping(slot, []), day, now) {
       day is :date(date) and skipped.has(date)
     }
   } by {
@@ -204,7 +208,7 @@ proof fn fewest_skips_do(
 
   spoiled_days_are_skipped(wish, slot, skipped, schedule, now)
   change = wish.skipping(slot, fewest)
-  prove every day: Day { not schedule.is_spoiled_by(wish.owner, change, day, now) } by {
+  prove every day: Day { would_be_fair_on(schedule, wish.owner, change, day, now) } by {
     if day is :date(date) and fewest.has(date) {
       other_skips_change_nothing(
         schedule,

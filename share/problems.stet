@@ -1,8 +1,9 @@
 // Explains why a change doesn't work. `Schedule.refusal` is what decides.
 import time { Date }
 import ./days { Day, LocalNow, Weekday, open_mornings }
+import ./fairness { Asked, finds_fair_on, is_fair_on }
 import ./people { People }
-import ./schedule { Asked, Refusal, Schedule }
+import ./schedule { Refusal, Schedule }
 import ./water { Chill, Shower }
 import ./wording
 
@@ -13,17 +14,17 @@ pub data Proposal { earlier: Schedule, later: Schedule, asked: Asked = Asked {} 
 // it.
 pub fn Proposal.spoiled_days(self, now: LocalNow) -> List<Day> {
   claim every weekday: Weekday {
-    result.has(:weekly(weekday)) == not @later.is_fair_on(@earlier, @asked, :weekly(weekday), now)
+    result.has(:weekly(weekday)) == not is_fair_on(@earlier, @later, @asked, :weekly(weekday), now)
   }
 
   claim every date: Date {
     result.has(:date(date))
       == (date >= now.first_morning()
-        and @later.is_unlike_its_weekday(@earlier, @asked, date)
-        and not @later.is_fair_on(@earlier, @asked, :date(date), now))
+        and fairness.is_unlike_its_weekday(@earlier, @later, @asked, date)
+        and not is_fair_on(@earlier, @later, @asked, :date(date), now))
   }
 
-  planned = @later.dates_to_check(@earlier, @asked, now.first_morning())
+  planned = fairness.dates_to_check(@earlier, @later, @asked, now.first_morning())
   var dates = List<Date>()
   for date in planned {
     invariant every other: Date {
@@ -39,10 +40,10 @@ pub fn Proposal.spoiled_days(self, now: LocalNow) -> List<Day> {
   for done, day in days {
     invariant every other: Day {
       spoiled.has(other)
-        == (days[..done].has(other) and not @later.is_fair_on(@earlier, @asked, other, now))
+        == (days[..done].has(other) and not is_fair_on(@earlier, @later, @asked, other, now))
     }
 
-    if not @later.spares_on(@earlier, @asked, day, now) { spoiled.push(day) }
+    if not finds_fair_on(@earlier, @later, @asked, day, now) { spoiled.push(day) }
   }
 
   spoiled

@@ -2,7 +2,8 @@
 // page says and offers, and never what's accepted, since a short morning may still be changed.
 import time { Date }
 import ./days { Day, LocalNow, Weekday, weekday_of }
-import ./schedule { Asked, Schedule }
+import ./fairness { Asked }
+import ./schedule { Schedule }
 import ./tank { Tank }
 import ./water { Slot, is_warm_morning }
 
@@ -82,7 +83,7 @@ pub proof fn fair_changes_keep_everyone_warm(
   now: LocalNow,
 ) {
   require is_warm_from(earlier, now)
-  claim later.is_fair_from(earlier, asked, now) == is_warm_from(later, now)
+  claim fairness.is_fair_from(earlier, later, asked, now) == is_warm_from(later, now)
 }
 
 // Whatever the tank, a date counts as warm once all of its showers have begun.

@@ -216,7 +216,7 @@ pub fn finds_warm(tank: Tank, showers: [Shower], cutoff: Int) -> Bool {
 }
 
 // Whether a change to a morning spoils nothing. `asked` is the shower that it asks for, if any.
-pub fn is_fair(
+pub fn finds_fair(
   earlier_tank: Tank,
   earlier: [Shower],
   tank: Tank,

@@ -63,7 +63,14 @@ const short_morning = showers([slot(6, 30, 16), slot(6, 50, 8), slot(7, 15, 12)]
 
 fn may_add(wanted: Slot) -> Bool {
   shower = Shower { owner: "new", slot: wanted }
-  is_fair(test_tank, short_morning, test_tank, short_morning + [copy shower], shower, 6 * 60 + 46)
+  finds_fair(
+    test_tank,
+    short_morning,
+    test_tank,
+    short_morning + [copy shower],
+    shower,
+    6 * 60 + 46,
+  )
 }
 
 test "on a short morning, a new shower has to be hot, overlap nothing and cost nobody a minute" {
@@ -73,15 +80,15 @@ test "on a short morning, a new shower has to be hot, overlap nothing and cost n
 
 test "a shower that's short may stay, but can't be asked for again" {
   (morning, cutoff) = (short_morning, 6 * 60 + 46)
-  expect is_fair(test_tank, morning, test_tank, morning.reversed(), none, cutoff)
-  expect not is_fair(test_tank, morning, test_tank, morning, morning[1], cutoff)
+  expect finds_fair(test_tank, morning, test_tank, morning.reversed(), none, cutoff)
+  expect not finds_fair(test_tank, morning, test_tank, morning, morning[1], cutoff)
 }
 
 test "only whole minutes count as lost" {
   earlier = showers([slot(6, 0, 20), slot(6, 37, 12)])
   for (recovery, is_allowed) in [(31, true), (29, true), (28, false)] {
     tank = Tank { capacity: 20, recovery }
-    expect is_fair(test_tank, earlier, tank, earlier, none, 6 * 60 + 30) == is_allowed
+    expect finds_fair(test_tank, earlier, tank, earlier, none, 6 * 60 + 30) == is_allowed
   }
 }
 

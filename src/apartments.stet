@@ -7,9 +7,10 @@ import tzdata
 import server/backend { Now, Tx, User }
 import server/private_rows { Private }
 import ../share/days { plus_days }
+import ../share/fairness { Asked }
 import ../share/people { People, Roommate }
 import ../share/problems { Proposal }
-import ../share/schedule { Asked, Schedule }
+import ../share/schedule { Schedule }
 import ../share/tank { Tank }
 import ../share/wording
 import ./access { Home }
@@ -111,8 +112,9 @@ export mutation update(edit db: State, edit tx: Tx, details: Edit<Details>) -> D
 // A smaller or slower tank is refused if it would take a hot minute from a shower that has yet to
 // begin.
 fn with_details(apartment: Apartment, details: Details, at: Moment, readers: People) -> Apartment {
-  claim succeeds == Schedule { ..apartment.schedule, tank: details.tank }.is_fair_from(
+  claim succeeds == fairness.is_fair_from(
     apartment.schedule,
+    Schedule { ..apartment.schedule, tank: details.tank },
     Asked {},
     apartment.local_now(at),
   )
@@ -130,7 +132,7 @@ fn with_details(apartment: Apartment, details: Details, at: Moment, readers: Peo
   Details { name, tank } = details
   now = apartment.local_now(at)
   schedule = Schedule { ..copy apartment.schedule, tank }
-  if not schedule.spares_all(apartment.schedule, Asked {}, now) {
+  if not fairness.finds_fair_from(apartment.schedule, schedule, Asked {}, now) {
     fail calls.invalid(
       Proposal { earlier: copy apartment.schedule, later: schedule }.summary(now, readers)
     )

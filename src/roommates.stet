@@ -1,9 +1,9 @@
 // Moving in and out, and who keeps the apartment.
 import calls { Seen }
 import server/backend { Tx, User }
+import ../share/fairness
 import ../share/leavers
 import ../share/people { People }
-import ../share/schedule
 import ./access { Home }
 import ./account
 import ./apartments
@@ -91,7 +91,7 @@ fn without(apartment: Apartment, leaver: Str, invitation: Str, at: Moment) -> Ap
   longest_there = roommates.first() else panic("the last one out deletes the apartment")
   now = apartment.local_now(at)
   rest = leavers.left_to(apartment.schedule, roommates, now)
-  proof schedule.freeing_spoils_nothing(apartment.schedule, rest, now)
+  proof fairness.freeing_is_fair(apartment.schedule, rest, now)
   Apartment {
     ..apartment.with_showers(rest, now),
     keeper: if leaver == apartment.keeper { longest_there } else { apartment.keeper },

@@ -1,9 +1,9 @@
 // What any change to an apartment has to keep to. `State.rules` applies these, so no mutation can
 // skip one. In each, `user` is the id of whoever makes the change.
 import ../share/days { LocalNow }
+import ../share/fairness { Asked }
 import ../share/reports { Listing, Report, is_listed }
 import ../share/routine { Routine }
-import ../share/schedule { Asked }
 import ../share/tank { morning_end }
 import ./state { Apartment }
 
@@ -22,12 +22,13 @@ pub spec fn allow(before: Apartment, after: Apartment, user: Str, now: Moment) -
 // A shower that's added is hot and overlaps nothing, and no other that has yet to begin loses a hot
 // minute.
 pub fn keeps_showers_hot(before: Apartment, after: Apartment, now: Moment) -> Bool {
-  claim result == after.schedule.is_fair_from(before.schedule, Asked {}, before.local_now(now))
+  claim result
+    == fairness.is_fair_from(before.schedule, after.schedule, Asked {}, before.local_now(now))
 
   // Moving in, and anything else that leaves the schedule alone, needs no proof of its own.
   claim result or not identical(after.schedule, before.schedule)
 
-  after.schedule.spares_all(before.schedule, Asked {}, before.local_now(now))
+  fairness.finds_fair_from(before.schedule, after.schedule, Asked {}, before.local_now(now))
 }
 
 pub fn leaves_others_showers(before: Apartment, after: Apartment, user: Str) -> Bool {

@@ -1,11 +1,11 @@
 // Reserving, canceling and reporting. None of these takes an owner, since it's always the caller.
 import calls { Seen }
 import server/backend { Tx }
+import ../share/fairness { Asked }
 import ../share/people { People }
 import ../share/problems { Proposal }
 import ../share/reports { Listing, Report }
 import ../share/routine { Booking, Change, Dates, Days }
-import ../share/schedule { Asked }
 import ../share/water { Slot }
 import ./access { Home }
 import ./apartments
@@ -85,9 +85,9 @@ fn changed(
 
   // It's fair either because that was checked, or because it only cancels.
   proof if change.slot is none {
-    schedule.freeing_spoils_nothing(apartment.schedule, proposed, now)
+    fairness.freeing_is_fair(apartment.schedule, proposed, now)
   } else {
-    schedule.fair_without_asking(proposed, apartment.schedule, Asked(owner, change), now)
+    fairness.fair_without_asking(apartment.schedule, proposed, Asked(owner, change), now)
   }
 
   apartment.with_showers(proposed, now)

@@ -3,10 +3,11 @@
 import locale
 import time { Date }
 import ../../share/days { Day, LocalNow }
+import ../../share/fairness { Asked }
 import ../../share/people { People }
 import ../../share/problems { Proposal }
 import ../../share/routine { Booking, Change, Dates, Days }
-import ../../share/schedule { Asked, Refusal }
+import ../../share/schedule { Refusal }
 import ../../share/warnings
 import ../../share/water { Slot }
 import ../../share/wording

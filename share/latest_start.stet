@@ -2,6 +2,7 @@
 import time { Date }
 import ./days { Day, LocalNow }
 import ./fairness { Asked, finds_fair_on, other_skips_change_nothing, would_be_fair_on }
+import ./refusals
 import ./routine { Change, Dates, Days }
 import ./schedule { Schedule }
 import ./tank { morning_end, morning_start }
@@ -12,15 +13,19 @@ import ./water { Length, Slot }
 pub data Wish { owner: Text, days: Days, minutes: Length, out_by: Int, may_skip: Dates = [] }
 
 fn Wish.is_accepted_at(self, slot: Slot, schedule: Schedule, now: LocalNow) -> Bool {
-  change = schedule.change_for(@owner, @days, slot, @may_skip, now)
-  schedule.refusal(@owner, change, now) is none
+  change = refusals.change_for(schedule, @owner, @days, slot, @may_skip, now)
+  refusals.find(schedule, @owner, change, now) is none
 }
 
 spec fn Wish.is_met_by(self, slot: Slot, schedule: Schedule, now: LocalNow) -> Bool {
   slot.minutes == @minutes
     and slot.start + slot.minutes <= @out_by
-    and schedule.refusal(@owner, schedule.change_for(@owner, @days, slot, @may_skip, now), now)
-      is none
+    and refusals.find(
+      schedule,
+      @owner,
+      refusals.change_for(schedule, @owner, @days, slot, @may_skip, now),
+      now,
+    ) is none
 }
 
 // Every start is tried, since the ones that work needn't be next to each other.
@@ -59,7 +64,7 @@ spec fn Wish.is_met_by_skipping(
   every day in @days { day is :weekly(_) }
     and offer.slot.minutes == @minutes
     and offer.slot.start + offer.slot.minutes <= @out_by
-    and schedule.accepts(@owner, @skipping(offer.slot, offer.skipped), now)
+    and refusals.is_accepted(schedule, @owner, @skipping(offer.slot, offer.skipped), now)
 }
 
 // It skips just the dates on which its start wouldn't work.
@@ -110,17 +115,19 @@ pub fn Wish.offers(self, schedule: Schedule, now: LocalNow) -> Offers {
 // The dates that a weekly shower has to skip, or none if no choice of dates would get it accepted.
 fn Wish.skips_needed(self, slot: Slot, schedule: Schedule, now: LocalNow) -> Dates? {
   claim match result {
-    some(skipped) => schedule.accepts(@owner, @skipping(slot, skipped), now)
+    some(skipped) => refusals.is_accepted(schedule, @owner, @skipping(slot, skipped), now)
       and @needs_just(slot, skipped, schedule, now)
-    none => every skipped: Dates { not schedule.accepts(@owner, @skipping(slot, skipped), now) }
+    none => every skipped: Dates {
+      not refusals.is_accepted(schedule, @owner, @skipping(slot, skipped), now)
+    }
   }
 
   prove every skipped: Dates {
-    if schedule.accepts(@owner, @skipping(slot, skipped), now) {
+    if refusals.is_accepted(schedule, @owner, @skipping(slot, skipped), now) {
       @skips_all_that_it_spoils(slot, skipped, schedule, now)
     }
   } by {
-    if schedule.accepts(@owner, @skipping(slot, skipped), now) {
+    if refusals.is_accepted(schedule, @owner, @skipping(slot, skipped), now) {
       spoiled_days_are_skipped(self, slot, skipped, schedule, now)
     }
   }
@@ -136,11 +143,13 @@ fn Wish.skips_needed(self, slot: Slot, schedule: Schedule, now: LocalNow) -> Dat
   }
 
   open: Dates = now.first_morning().through(now.last_morning())
-  change = schedule.change_for(@owner, @days, slot, open, now)
-  if schedule.refusal(@owner, change, now) is none { return change.skipped }
+  change = refusals.change_for(schedule, @owner, @days, slot, open, now)
+  if refusals.find(schedule, @owner, change, now) is none { return change.skipped }
 
-  prove every skipped: Dates { not schedule.accepts(@owner, @skipping(slot, skipped), now) } by {
-    if schedule.accepts(@owner, @skipping(slot, skipped), now) {
+  prove every skipped: Dates {
+    not refusals.is_accepted(schedule, @owner, @skipping(slot, skipped), now)
+  } by {
+    if refusals.is_accepted(schedule, @owner, @skipping(slot, skipped), now) {
       prove @needs_just(slot, change.skipped, schedule, now)
       fewest_skips_do(self, slot, skipped, change.skipped, schedule, now)
     }
@@ -172,7 +181,7 @@ proof fn spoiled_days_are_skipped(
   schedule: Schedule,
   now: LocalNow,
 ) {
-  require schedule.accepts(wish.owner, wish.skipping(slot, skipped), now)
+  require refusals.is_accepted(schedule, wish.owner, wish.skipping(slot, skipped), now)
   claim wish.skips_all_that_it_spoils(slot, skipped, schedule, now)
 
   prove every day: Day {
@@ -202,9 +211,9 @@ proof fn fewest_skips_do(
   schedule: Schedule,
   now: LocalNow,
 ) {
-  require schedule.accepts(wish.owner, wish.skipping(slot, skipped), now)
+  require refusals.is_accepted(schedule, wish.owner, wish.skipping(slot, skipped), now)
   require wish.needs_just(slot, fewest, schedule, now)
-  claim schedule.accepts(wish.owner, wish.skipping(slot, fewest), now)
+  claim refusals.is_accepted(schedule, wish.owner, wish.skipping(slot, fewest), now)
 
   spoiled_days_are_skipped(wish, slot, skipped, schedule, now)
   change = wish.skipping(slot, fewest)

@@ -59,7 +59,7 @@ test "a date that may be skipped isn't in the way, and is only skipped if it has
   skipping = Wish { ..wish, may_skip: [march(15), march(22)] }
   expect skipping.latest(schedule, now) == slot(7, 20, 10)
   skipped_at = [slot(7, 20, 10), slot(6, 40, 10)].map(
-    it => schedule.change_for("ann", [mondays], it, skipping.may_skip, now).skipped
+    it => refusals.change_for(schedule, "ann", [mondays], it, skipping.may_skip, now).skipped
   )
   expect skipped_at[0] == [march(22)] and skipped_at[1].is_empty()
 }

@@ -1,9 +1,10 @@
-// Explains why a change doesn't work. `Schedule.refusal` is what decides.
+// Explains why a change doesn't work. `refusals.find` is what decides.
 import time { Date }
 import ./days { Day, LocalNow, Weekday, open_mornings }
 import ./fairness { Asked, finds_fair_on, is_fair_on }
 import ./people { People }
-import ./schedule { Refusal, Schedule }
+import ./refusals { Refusal }
+import ./schedule { Schedule }
 import ./water { Chill, Shower }
 import ./wording
 

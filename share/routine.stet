@@ -25,6 +25,19 @@ pub type Dates = List<Date> where it.size <= max_days, "That's too many days."
 // `skipped` has the dates that a weekly shower leaves out.
 pub data Change { days: Days, slot: Slot?, skipped: Dates = [] }
 
+// A change has to name a day. Its dates have to be among the mornings that are open, and at a time
+// that's still to come.
+pub spec fn Change.is_open(self, now: LocalNow) -> Bool {
+  not @days.is_empty()
+    and every date in @skipped { date <= now.last_morning() }
+    and every date: Date {
+      if @days.has(:date(date)) {
+        now.first_morning() <= date <= now.last_morning()
+          and not (@slot is some(slot) and now.has_passed(date, slot.start))
+      }
+    }
+}
+
 pub fn Routine.slots_on(self, day: Day) -> List<Slot> {
   claim match day {
     :weekly(weekday) => result == zero_or_one(@weekly.get(weekday))

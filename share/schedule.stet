@@ -1,10 +1,9 @@
-// An apartment's tank and everyone's showers, and which changes to them are allowed. The page asks
-// these same functions, so what it previews is what the server decides.
+// An apartment's tank, who has which shower, and what a change would make of that. Whether the
+// change is allowed is for refusals.stet and reports.stet to say.
 import time { Date }
-import ./days { Day, LocalNow, Weekday, weekday_of }
-import ./fairness { Asked }
+import ./days { Day, LocalNow }
 import ./reports { Listing, Report }
-import ./routine { Change, Dates, Days, Routine }
+import ./routine { Change, Routine }
 import ./tank { Tank }
 import ./water { Shower, Slot }
 
@@ -121,7 +120,7 @@ pub fn Schedule.after(self, owner: Str, change: Change, now: LocalNow) -> Schedu
   claim result.routine_of(owner)
     .keeps_dates_own_showers(@routine_of(owner), change, now.first_morning())
   claim result.is_as_expected(self, owner, change, now)
-  claim if is_open(change, now) { result.has_same_past(self, now.first_morning(), now) }
+  claim if change.is_open(now) { result.has_same_past(self, now.first_morning(), now) }
   claim if change.slot is none { result.only_frees(self, now.first_morning()) }
   claim result.tank == @tank
   claim every other: Text {
@@ -155,32 +154,7 @@ pub fn Schedule.after_report(
   next
 }
 
-// The change that reserves `slot` on `days`. Its owner has agreed to go without on the dates in
-// `may_skip`, and it skips just those of them that wouldn't work.
-pub fn Schedule.change_for(
-  self,
-  owner: Str,
-  days: Days,
-  slot: Slot?,
-  may_skip: Dates,
-  now: LocalNow,
-) -> Change {
-  claim result.days == days and result.slot == slot
-  claim every date: Date {
-    result.skipped.has(date)
-      == (may_skip.has(date)
-        and not fairness.would_be_fair_on(self, owner, Change { days, slot }, :date(date), now))
-  }
-
-  whole = Change { days, slot }
-  if may_skip.is_empty() { return whole }
-  proposed = @after(owner, whole, now)
-  proof fairness.is_fair_as_expected(self, proposed, owner, whole, now)
-  asked = Asked(owner, whole)
-  skipped =
-    may_skip.filter(date => not fairness.finds_fair_on(self, proposed, asked, :date(date), now))
-  Change { days, slot, skipped }
-}
+// ## Comparing two schedules
 
 // On this morning, everyone has just the same showers that have begun as they do in `earlier`, and
 // the same reports.
@@ -211,91 +185,4 @@ pub spec fn Schedule.only_frees(self, earlier: Schedule, first: Date) -> Bool {
       if @has_shower(day, shower) { earlier.has_shower(day, shower) }
     }
   }
-}
-
-pub type Refusal = no_days | has_passed(Date) | too_far_ahead(Date) | spoils_a_shower
-
-// Returns why `owner` can't make this change, or none if they can.
-pub fn Schedule.refusal(self, owner: Str, change: Change, now: LocalNow) -> Refusal? {
-  // The rule would also be kept by refusing everything, so this says exactly what's accepted.
-  claim (result is none)
-    == (is_open(change, now)
-      and (change.slot is none
-        or fairness.is_fair_from(self, @after(owner, change, now), Asked(owner, change), now)))
-
-  claim (result is none) == @accepts(owner, change, now)
-
-  // Nobody is made to keep a shower, whatever state the mornings are in.
-  claim if change.slot is none and is_open(change, now) { result is none }
-
-  if calendar_refusal(change, now) is some(refusal) { return refusal }
-  if change.slot is none { return none }
-  proposed = @after(owner, change, now)
-  proof fairness.is_fair_as_expected(self, proposed, owner, change, now)
-  if fairness.finds_fair_from(self, proposed, Asked(owner, change), now) {
-    none
-  } else {
-    :spoils_a_shower
-  }
-}
-
-pub spec fn Schedule.accepts(self, owner: Str, change: Change, now: LocalNow) -> Bool {
-  is_open(change, now)
-    and (change.slot is none
-      or every day: Day { fairness.would_be_fair_on(self, owner, change, day, now) })
-}
-
-// Whatever state the mornings are in, nobody is given a shower that runs cold or that they'd have
-// to share. That goes for each day that they name and each date that their weekday reaches.
-pub proof fn reserved_showers_are_hot(
-  schedule: Schedule,
-  owner: Str,
-  change: Change,
-  slot: Slot,
-  day: Day,
-  now: LocalNow,
-) {
-  spec showers = schedule.expected(owner, change, day, now)
-
-  require change.slot == slot and schedule.accepts(owner, change, now)
-  require change.days.has(day)
-    or (day is :date(date) and change.days.has(:weekly(weekday_of(date))))
-  require showers.has(Shower { owner, slot }) and slot.start >= now.cutoff_on(day)
-
-  claim every minute in slot.start..slot.start + slot.minutes {
-    water.water_at(schedule.tank, showers, minute) >= 60
-  }
-
-  claim every other in showers {
-    other == Shower { owner, slot } or not other.slot.overlaps(slot)
-  }
-
-  prove fairness.would_be_fair_on(schedule, owner, change, day, now)
-}
-
-// A change has to name a day. Its dates have to be among the mornings that are open, and at a time
-// that's still to come.
-pub spec fn is_open(change: Change, now: LocalNow) -> Bool {
-  not change.days.is_empty()
-    and every date in change.skipped { date <= now.last_morning() }
-    and every date: Date {
-      if change.days.has(:date(date)) {
-        now.first_morning() <= date <= now.last_morning()
-          and not (change.slot is some(slot) and now.has_passed(date, slot.start))
-      }
-    }
-}
-
-fn calendar_refusal(change: Change, now: LocalNow) -> Refusal? {
-  claim (result is none) == is_open(change, now)
-
-  if change.days.is_empty() { return :no_days }
-  for day in change.days {
-    :date(date) = day else continue
-    if change.slot is some(slot) and now.has_passed(date, slot.start) { return :has_passed(date) }
-    if date < now.first_morning() { return :has_passed(date) }
-    if date > now.last_morning() { return :too_far_ahead(date) }
-  }
-
-  change.skipped.first_where(date => date > now.last_morning()).map(date => :too_far_ahead(date))
 }

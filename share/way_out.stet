@@ -1,5 +1,6 @@
 // What's offered to someone who has missed their shower, or whose shower would run cold.
 import ./days { LocalNow }
+import ./refusals
 import ./reports { Listing, is_listed }
 import ./routine { Change, Routine }
 import ./schedule { Schedule }
@@ -46,7 +47,7 @@ pub fn lost_shower(schedule: Schedule, owner: Str, now: LocalNow) -> Listing? {
 pub fn change_to(slot: Slot, now: LocalNow) -> Change { Change { days: [:date(now.today)], slot } }
 
 spec fn is_accepted(schedule: Schedule, owner: Str, slot: Slot, now: LocalNow) -> Bool {
-  schedule.accepts(owner, change_to(slot, now), now)
+  refusals.is_accepted(schedule, owner, change_to(slot, now), now)
 }
 
 // The soonest start at the same length. Every start is tried, since those that work needn't be next
@@ -66,13 +67,13 @@ pub fn soonest(schedule: Schedule, owner: Str, lost: Listing, now: LocalNow) -> 
 
   // Nothing that starts before now is accepted.
   prove every slot: Slot {
-    slot.start >= now.minute or not schedule.accepts(owner, change_to(slot, now), now)
+    slot.start >= now.minute or not refusals.is_accepted(schedule, owner, change_to(slot, now), now)
   }
 
   minutes = lost.slot.minutes
   for start in max(now.minute, morning_start)..=morning_end - minutes {
     slot = Slot { start, minutes }
-    if schedule.refusal(owner, change_to(slot, now), now) is none { return slot }
+    if refusals.find(schedule, owner, change_to(slot, now), now) is none { return slot }
   }
 
   none
@@ -107,7 +108,7 @@ pub fn shorter(schedule: Schedule, owner: Str, lost: Listing, now: LocalNow) -> 
   if not (morning_start <= start < morning_end) { return none }
   for minutes in reverse 1..=min(lost.slot.minutes, morning_end - start) {
     slot = Slot { start, minutes }
-    if schedule.refusal(owner, change_to(slot, now), now) is none {
+    if refusals.find(schedule, owner, change_to(slot, now), now) is none {
       return if minutes < lost.slot.minutes { slot } else { none }
     }
   }

@@ -5,6 +5,7 @@ import calls { Seen }
 import tzdata
 import server/backend { Tx }
 import server/private_rows { Private }
+import ../share/refusals
 import ../share/reports { Listing, Report }
 import ../share/routine { Booking, Change, Dates, Days }
 import ../share/water { Slot }
@@ -61,7 +62,7 @@ spec fn Request.is_valid(self, db: State) -> Bool {
   Home { apartment, .. } = access.find_home(db, @user) else return false
   now = apartment.local_now(@at)
   @seen == apartment.schedule.routine_of(@user).replaced_by(@change, now)
-    and apartment.schedule.refusal(@user, @change, now) is none
+    and refusals.find(apartment.schedule, @user, @change, now) is none
 }
 
 // The user's apartment has the change to their own showers, and no apartment differs in any other

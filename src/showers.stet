@@ -4,6 +4,7 @@ import server/backend { Tx }
 import ../share/fairness { Asked }
 import ../share/people { People }
 import ../share/problems { Proposal }
+import ../share/refusals
 import ../share/reports { Listing, Report }
 import ../share/routine { Booking, Change, Dates, Days }
 import ../share/water { Slot }
@@ -54,7 +55,8 @@ fn changed(
   at: Moment,
   people: People,
 ) -> Apartment {
-  claim succeeds == (apartment.schedule.refusal(owner, change, apartment.local_now(at)) is none)
+  claim succeeds
+    == (refusals.find(apartment.schedule, owner, change, apartment.local_now(at)) is none)
   claim if succeeds {
     identical(result.schedule, apartment.schedule.after(owner, change, apartment.local_now(at)))
   }
@@ -73,7 +75,7 @@ fn changed(
 
   now = apartment.local_now(at)
   proposed = apartment.schedule.after(owner, change, now)
-  if apartment.schedule.refusal(owner, change, now) is some(refusal) {
+  if refusals.find(apartment.schedule, owner, change, now) is some(refusal) {
     proposal = Proposal {
       earlier: copy apartment.schedule,
       later: proposed,

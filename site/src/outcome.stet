@@ -6,8 +6,8 @@ import ../../share/days { Day, LocalNow }
 import ../../share/fairness { Asked }
 import ../../share/people { People }
 import ../../share/problems { Proposal }
+import ../../share/refusals { Refusal }
 import ../../share/routine { Booking, Change, Dates, Days }
-import ../../share/schedule { Refusal }
 import ../../share/warnings
 import ../../share/water { Slot }
 import ../../share/wording
@@ -41,7 +41,7 @@ pub fn Outcome.new(
 
   (schedule, me) = (household.schedule, household.people.me)
   last = now.last_morning()
-  change = schedule.change_for(me, days, slot, may_skip.filter(date => date <= last), now)
+  change = refusals.change_for(schedule, me, days, slot, may_skip.filter(date => date <= last), now)
   later = if slot is none { schedule } else { schedule.after(me, change, now) }
   proposal = Proposal { earlier: schedule, later, asked: Asked(me, change) }
   spoiled = proposal.spoiled_days(now)
@@ -51,7 +51,7 @@ pub fn Outcome.new(
     people: household.people,
     now,
     proposal,
-    refusal: schedule.refusal(me, change, now),
+    refusal: refusals.find(schedule, me, change, now),
     spoiled,
     replacing: schedule.routine_of(me).replaced_by(change, now),
     clashes: clashes.filter(date => date <= last),

@@ -3,6 +3,7 @@ import calls { Seen }
 import test_tabs { BrowserTab, css }
 import server/scenarios { TestClient, wait }
 import ../../share/days { LocalNow }
+import ../../share/refusals
 import ../../share/routine { Change, Dates, march }
 import ../../share/water { Slot, slot }
 import ../apartments { Household, household, keeper }
@@ -89,7 +90,7 @@ test "the page's last offer is the latest with any dates skipped, and skips no m
     for start in 5 * 60..=7 * 60 + 40 {
       for skipped in skip_choices.reversed() {
         change = Change { days: [mondays], slot: slot(0, start, 20), skipped }
-        if schedule.refusal(people.me, change, now) is none { accepted.push(change) }
+        if refusals.find(schedule, people.me, change, now) is none { accepted.push(change) }
       }
     }
 

@@ -5,6 +5,7 @@ import time { Date }
 import ./days { Day, LocalNow, Weekday, weekday_of }
 import ./routine { Change, Days }
 import ./schedule { Schedule }
+import ./tank { morning_end }
 import ./water { Shower, is_fair_change }
 
 // The shower that a change asks for on `days`. A cancellation or a new tank asks for none.
@@ -167,7 +168,7 @@ pub proof fn is_fair_as_expected(
     is_fair_on(earlier, later, Asked(owner, change), day, now)
       == would_be_fair_on(earlier, owner, change, day, now)
   } by {
-    if not day.is_before(now.first_morning()) {
+    if now.cutoff_on(day) < morning_end {
       water.same_change(
         earlier.tank,
         earlier.reserved(day),
@@ -178,8 +179,6 @@ pub proof fn is_fair_as_expected(
         Asked(owner, change).on(day),
         now.cutoff_on(day),
       )
-    } else {
-      prove every minute in 0..24 * 60 { minute < now.cutoff_on(day) or minute >= 12 * 60 }
     }
   }
 }

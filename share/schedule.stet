@@ -4,7 +4,7 @@ import time { Date }
 import ./days { Day, LocalNow }
 import ./reports { Listing, Report }
 import ./routine { Change, Routine }
-import ./tank { Tank }
+import ./tank { Tank, morning_end }
 import ./water { Shower, Slot }
 
 // `routines` is by account id. Someone who has moved out keeps one if their shower had begun.
@@ -104,7 +104,7 @@ pub spec fn Schedule.is_as_expected(
   opaque
 
   @tank == earlier.tank and every day: Day {
-    day.is_before(now.first_morning()) or every shower: Shower {
+    now.cutoff_on(day) >= morning_end or every shower: Shower {
       @reserved(day).has(shower) == earlier.expected(owner, change, day, now).has(shower)
     }
   }

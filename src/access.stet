@@ -42,7 +42,7 @@ pub fn home(db: State, user_id: Str) -> Home {
 }
 
 // For what only the keeper may do.
-pub fn kept_home(db: State, user_id: Str) -> Home {
+pub fn keepers_home(db: State, user_id: Str) -> Home {
   found = home(db, user_id)
   if found.apartment.keeper != user_id {
     fail calls.forbidden("Only the apartment's keeper can do that.")

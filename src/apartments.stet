@@ -2,11 +2,10 @@
 import calls { Edit, Seen }
 import json { Json }
 import text_search
-import time { Date }
+import time
 import tzdata
 import server/backend { Now, Tx, User }
 import server/private_rows { Private }
-import ../share/days { plus_days }
 import ../share/fairness { Asked }
 import ../share/people { People, Roommate }
 import ../share/problems { Proposal }
@@ -15,7 +14,7 @@ import ../share/tank { Tank }
 import ../share/wording
 import ./access { Home }
 import ./account
-import ./clock_change { ClockChange }
+import ./kept_lists
 import ./rules
 import ./state { Apartment, State }
 
@@ -68,8 +67,6 @@ export query clock(user: User, db: State, now: Now) -> ClockReading? {
 
 export query server_time(_user: User, now: Now) -> Moment { now }
 
-const long_ago = Date.of(1970, 1, 1) else panic("that's a date")
-
 export mutation set_up(
   edit db: State,
   edit tx: Tx,
@@ -87,7 +84,7 @@ export mutation set_up(
     roommates: [tx.user_id],
     invitation,
     schedule: Schedule(tank),
-    kept_from: long_ago,  // since it has no list to lose
+    kept_from: kept_lists.all_kept,
   }
 
   id = tx.new_id()
@@ -101,7 +98,7 @@ fn Details.new(apartment: Apartment) -> Details {
 }
 
 export mutation update(edit db: State, edit tx: Tx, details: Edit<Details>) -> Details {
-  var home = access.kept_home(db, tx.user_id)
+  var home = access.keepers_home(db, tx.user_id)
   entered = details.over(Details(home.apartment))
   readers = people(db, home.apartment, tx.user_id)
   home.apartment = with_details(home.apartment, entered, tx.now, readers)
@@ -149,32 +146,16 @@ const zone_changed_elsewhere = "The time zone has been changed since you saw it.
 
 // `seen` is the zone that the caller's screen showed.
 export mutation change_time_zone(edit db: State, edit tx: Tx, seen: Seen<Text>, time_zone: Text) {
-  var home = access.kept_home(db, tx.user_id)
+  var home = access.keepers_home(db, tx.user_id)
   seen.check_unchanged(home.apartment.time_zone, message: zone_changed_elsewhere)
   check_is_a_zone(time_zone)
   if time_zone == home.apartment.time_zone { return }
   change = home.apartment.clock_change(time_zone, tx.now)
-  check_does_no_harm(home.apartment, change, people(db, home.apartment, tx.user_id))
+  first_kept = kept_lists.first_kept(home.apartment, change.was)
+  readers = people(db, home.apartment, tx.user_id)
+  change.check_is_harmless(home.apartment.schedule, first_kept, readers)
   home.apartment.time_zone = time_zone
   home.save(edit db, tx)
-}
-
-// Tells the keeper if their change has to wait, and why.
-fn check_does_no_harm(apartment: Apartment, change: ClockChange, readers: People) {
-  claim succeeds == apartment.may_change_clock(change)
-
-  first_kept = apartment.first_kept(change.was)
-  if change.now.first_morning() < first_kept {
-    fail calls.invalid(change.explain_lost_list(plus_days(first_kept, -1)))
-  }
-
-  if change.crossed(apartment.schedule) is some(crossed) {
-    fail calls.invalid(change.explain_crossed(crossed, readers))
-  }
-
-  if change.chill(apartment.schedule, first_kept) is some(chill) {
-    fail calls.invalid(change.explain_chill(chill, readers))
-  }
 }
 
 // The first few zones whose names have these words, as "new york" finds America/New_York.

@@ -1,5 +1,6 @@
 // What a new time zone does to the apartment's clock. Showers keep their dates and clock times, so
 // the harm is all in the time that the clock skips or repeats.
+import calls
 import time { Date }
 import ../share/days { LocalNow, plus_days }
 import ../share/people { People }
@@ -15,6 +16,27 @@ const minutes_in_a_day = 24 * 60
 
 // One instant, on the clock as it `was` and as it would be `now`.
 pub data ClockChange { was: LocalNow, now: LocalNow }
+
+// The new clock reopens no morning before `first_kept`, crosses no shower and leaves none colder.
+pub spec fn ClockChange.is_harmless(self, schedule: Schedule, first_kept: Date) -> Bool {
+  @now.first_morning() >= first_kept
+    and @keeps_past_of(schedule)
+    and @chill(schedule, first_kept) is none
+}
+
+// Tells the keeper if their change has to wait, and why.
+pub fn ClockChange.check_is_harmless(self, schedule: Schedule, first_kept: Date, people: People) {
+  claim succeeds == @is_harmless(schedule, first_kept)
+
+  if @now.first_morning() < first_kept {
+    fail calls.invalid(@explain_lost_list(plus_days(first_kept, -1)))
+  }
+
+  if @crossed(schedule) is some(crossed) { fail calls.invalid(@explain_crossed(crossed, people)) }
+  if @chill(schedule, first_kept) is some(chill) {
+    fail calls.invalid(@explain_chill(chill, people))
+  }
+}
 
 // The shower has begun by one clock and not by the other, or its report would claim a minute that
 // hasn't passed.
@@ -96,7 +118,7 @@ fn ClockChange.crossed_in(self, routine: Routine) -> Listing? {
   none
 }
 
-pub fn ClockChange.explain_crossed(self, crossed: Crossed, people: People) -> Text {
+fn ClockChange.explain_crossed(self, crossed: Crossed, people: People) -> Text {
   Listing { date, slot, .. } = crossed.shower
   whose: Text = if crossed.owner == people.me {
     "your"
@@ -116,7 +138,7 @@ pub fn ClockChange.explain_crossed(self, crossed: Crossed, people: People) -> Te
     + "{wording.day(:date(date))} {fate}. Try again when no shower falls between the two clocks."
 }
 
-pub fn ClockChange.explain_lost_list(self, morning: Date) -> Text {
+fn ClockChange.explain_lost_list(self, morning: Date) -> Text {
   "It's {wording.clock(@now.minute)} in that zone, so {wording.day(:date(morning))} would reopen, "
     + "and its list hasn't been kept. Try again once that morning is over there."
 }
@@ -161,7 +183,7 @@ pub fn ClockChange.chill(self, schedule: Schedule, first_kept: Date) -> Chill? {
 
 fn since_1970(date: Date, minute: Int) -> Int { date.day_number() * minutes_in_a_day + minute }
 
-pub fn ClockChange.explain_chill(self, chill: Chill, people: People) -> Text {
+fn ClockChange.explain_chill(self, chill: Chill, people: People) -> Text {
   "It's {wording.clock(@now.minute)} in that zone, which leaves the tank less time to reheat. "
     + "{problems.describe_cold(chill, people)} Try again once the tank is full."
 }

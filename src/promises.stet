@@ -11,6 +11,7 @@ import ../share/routine { Booking, Change, Dates, Days }
 import ../share/water { Slot }
 import ./access { Home }
 import ./apartments
+import ./kept_lists
 import ./showers
 import ./state { Apartment, State }
 
@@ -71,7 +72,7 @@ spec fn Request.is_saved(self, before: State, after: State) -> Bool {
   Home { id, apartment } = access.find_home(before, @user) else return false
   now = apartment.local_now(@at)
   schedule = apartment.schedule.after(@user, @change, now)
-  saved = Apartment { ..apartment, schedule, kept_from: apartment.kept_with(schedule, now) }
+  saved = kept_lists.with_showers(apartment, schedule, now)
   after.apartments.differs_only_at(before.apartments, id)
     and identical(after.apartments.row(id), some(Private(id, saved)))
 }
@@ -107,7 +108,7 @@ spec fn ReportRequest.is_saved(self, before: State, after: State) -> Bool {
   Home { id, apartment } = access.find_home(before, @user) else return false
   now = apartment.local_now(@at)
   schedule = apartment.schedule.after_report(@user, @report, @shown, now)
-  saved = Apartment { ..apartment, schedule, kept_from: apartment.kept_with(schedule, now) }
+  saved = kept_lists.with_showers(apartment, schedule, now)
   after.apartments.differs_only_at(before.apartments, id)
     and identical(after.apartments.row(id), some(Private(id, saved)))
 }
@@ -139,8 +140,12 @@ spec fn ZoneRequest.is_valid(self, db: State) -> Bool {
   apartment.keeper == @user
     and @seen == apartment.time_zone
     and tzdata.load(@time_zone) is not none
-    and (@time_zone == apartment.time_zone
-      or apartment.may_change_clock(apartment.clock_change(@time_zone, @at)))
+    and (@time_zone == apartment.time_zone or @is_harmless(apartment))
+}
+
+spec fn ZoneRequest.is_harmless(self, apartment: Apartment) -> Bool {
+  change = apartment.clock_change(@time_zone, @at)
+  change.is_harmless(apartment.schedule, kept_lists.first_kept(apartment, change.was))
 }
 
 // The user's apartment has that zone, and nothing else about any apartment differs.

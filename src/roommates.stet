@@ -7,6 +7,7 @@ import ../share/people { People }
 import ./access { Home }
 import ./account
 import ./apartments
+import ./kept_lists
 import ./rules
 import ./state { Apartment, State, max_roommates }
 
@@ -35,7 +36,7 @@ export mutation move_in(edit db: State, edit tx: Tx, code: Text) {
 }
 
 export mutation replace_invitation(edit db: State, edit tx: Tx) {
-  var home = access.kept_home(db, tx.user_id)
+  var home = access.keepers_home(db, tx.user_id)
   home.apartment.invitation = tx.new_id()
   home.save(edit db, tx)
 }
@@ -55,7 +56,7 @@ export mutation move_out(edit db: State, edit tx: Tx, seen: Seen<People>) {
 }
 
 export mutation remove(edit db: State, edit tx: Tx, id: Text) {
-  var home = access.kept_home(db, tx.user_id)
+  var home = access.keepers_home(db, tx.user_id)
   check_is_another_roommate(home.apartment, id)
   new_invitation = tx.new_id()
   home.apartment = without(home.apartment, id, new_invitation, tx.now)
@@ -63,7 +64,7 @@ export mutation remove(edit db: State, edit tx: Tx, id: Text) {
 }
 
 export mutation hand_over(edit db: State, edit tx: Tx, id: Text) {
-  var home = access.kept_home(db, tx.user_id)
+  var home = access.keepers_home(db, tx.user_id)
   check_is_another_roommate(home.apartment, id)
   home.apartment.keeper = id
   home.save(edit db, tx)
@@ -93,7 +94,7 @@ fn without(apartment: Apartment, leaver: Str, invitation: Str, at: Moment) -> Ap
   rest = leavers.left_to(apartment.schedule, roommates, now)
   proof fairness.freeing_is_fair(apartment.schedule, rest, now)
   Apartment {
-    ..apartment.with_showers(rest, now),
+    ..kept_lists.with_showers(apartment, rest, now),
     keeper: if leaver == apartment.keeper { longest_there } else { apartment.keeper },
     roommates,
     invitation,

@@ -5,6 +5,7 @@ import ../share/fairness { Asked }
 import ../share/reports { Listing, Report, is_listed }
 import ../share/routine { Routine }
 import ../share/tank { morning_end }
+import ./kept_lists
 import ./state { Apartment }
 
 // What `Home.save` asks of an edit.
@@ -52,20 +53,21 @@ pub fn agrees_on_the_past(before: Apartment, time_zone: Str, now: Moment) -> Boo
   spec clocks = before.clock_change(time_zone, now)
   claim result
     == (time_zone == before.time_zone
-      or (clocks.now.first_morning() >= before.first_kept(clocks.was)
+      or (clocks.now.first_morning() >= kept_lists.first_kept(before, clocks.was)
         and clocks.keeps_past_of(before.schedule)))
 
   if time_zone == before.time_zone { return true }
   change = before.clock_change(time_zone, now)
-  change.now.first_morning() >= before.first_kept(change.was)
+  change.now.first_morning() >= kept_lists.first_kept(before, change.was)
     and change.crossed(before.schedule) is none
 }
 
 pub fn notes_lost_lists(before: Apartment, after: Apartment, now: Moment) -> Bool {
   local = before.local_now(now)
   local.recent_mornings().all(date => {
-    date < after.first_kept(local)
-      or (date >= before.first_kept(local) and after.schedule.has_same_list(before.schedule, date))
+    date < kept_lists.first_kept(after, local)
+      or (date >= kept_lists.first_kept(before, local)
+        and after.schedule.has_same_list(before.schedule, date))
   })
 }
 

@@ -10,6 +10,7 @@ import ../share/routine { Booking, Change, Dates, Days }
 import ../share/water { Slot }
 import ./access { Home }
 import ./apartments
+import ./kept_lists
 import ./rules
 import ./state { Apartment, State }
 
@@ -67,8 +68,7 @@ fn changed(
 
   claim if succeeds { rules.leaves_others_showers(apartment, result, owner) }
   claim if succeeds {
-    kept_from = apartment.kept_with(result.schedule, apartment.local_now(at))
-    identical(result, Apartment { ..apartment, schedule: result.schedule, kept_from })
+    identical(result, kept_lists.with_showers(apartment, result.schedule, apartment.local_now(at)))
   }
 
   claim if succeeds { result.schedule.tank == apartment.schedule.tank }
@@ -92,7 +92,7 @@ fn changed(
     fairness.fair_without_asking(apartment.schedule, proposed, Asked(owner, change), now)
   }
 
-  apartment.with_showers(proposed, now)
+  kept_lists.with_showers(apartment, proposed, now)
 }
 
 // `shown` is the shower that the report is on, as the caller's screen showed it. It has to be among
@@ -133,8 +133,7 @@ fn reported(
   claim if succeeds { result.schedule.tank == apartment.schedule.tank }
 
   claim if succeeds {
-    kept_from = apartment.kept_with(result.schedule, apartment.local_now(at))
-    identical(result, Apartment { ..apartment, schedule: result.schedule, kept_from })
+    identical(result, kept_lists.with_showers(apartment, result.schedule, apartment.local_now(at)))
   }
 
   now = apartment.local_now(at)
@@ -154,5 +153,5 @@ fn reported(
     )
   }
 
-  apartment.with_showers(next, now)
+  kept_lists.with_showers(apartment, next, now)
 }

@@ -6,7 +6,7 @@ import server/members
 import server/private_rows { Private }
 import server/saved_state
 import server/store
-import ../share/days { LocalNow, plus_days }
+import ../share/days { LocalNow }
 import ../share/schedule { Schedule }
 import ./clock_change { ClockChange }
 import ./rules
@@ -29,10 +29,7 @@ pub data Apartment {
   roommates: List<Text>,
   invitation: Text,
   schedule: Schedule,
-
-  // A change to someone's showers can wipe out the list of a morning that's over. That hasn't
-  // happened to any recent morning from this date on. An earlier release didn't record it.
-  kept_from: Date? = none,
+  kept_from: Date? = none,  // kept_lists.stet looks after this.
 }
   where roommates.has(keeper)
     and schedule.routines.all((id, routine) => roommates.has(id) or routine.weekly.is_empty())
@@ -41,39 +38,6 @@ pub fn Apartment.local_now(self, now: Moment) -> LocalNow { local_now(@time_zone
 
 pub fn Apartment.clock_change(self, time_zone: Str, now: Moment) -> ClockChange {
   ClockChange { was: @local_now(now), now: local_now(time_zone, now) }
-}
-
-// The first morning whose list can still be relied on.
-pub fn Apartment.first_kept(self, now: LocalNow) -> Date {
-  min(@kept_from else now.first_morning(), now.first_morning())
-}
-
-// The new clock reopens no list that's gone, crosses no shower and leaves none colder.
-pub spec fn Apartment.may_change_clock(self, change: ClockChange) -> Bool {
-  change.now.first_morning() >= @first_kept(change.was)
-    and change.keeps_past_of(@schedule)
-    and change.chill(@schedule, @first_kept(change.was)) is none
-}
-
-// Changes the showers, and takes note if that alters a morning that's over.
-pub fn Apartment.with_showers(self, take schedule: Schedule, now: LocalNow) -> Apartment {
-  claim identical(result, Apartment { ..self, schedule, kept_from: result.kept_from })
-
-  kept_from = @kept_with(schedule, now)
-  Apartment { ..copy self, schedule, kept_from }
-}
-
-// What `kept_from` becomes with these showers. The promises name the very call that the code makes,
-// so their proofs needn't assume that it returns.
-pub fn Apartment.kept_with(self, schedule: Schedule, now: LocalNow) -> Date {
-  var kept_from = @kept_from else now.first_morning()
-  for date in now.recent_mornings() {
-    if not schedule.has_same_list(@schedule, date) {
-      kept_from = max(kept_from, plus_days(date, 1))
-    }
-  }
-
-  kept_from
 }
 
 fn local_now(time_zone: Str, now: Moment) -> LocalNow {

@@ -7,6 +7,7 @@ import ../share/schedule { planned }
 import ../share/tank { Tank }
 import ../share/water { Slot, slot }
 import ../share/wording
+import ./kept_lists
 
 // Ann is the keeper. It's 7:05 on Monday, so her shower has begun and Bo's hasn't.
 fn loft() -> Apartment {
@@ -154,7 +155,7 @@ test "a morning that's over only reopens if its list is known to have been kept"
 test "a list that's wiped out doesn't count as kept, then or later" {
   before = Apartment { ..loft(), time_zone: "Asia/Karachi", kept_from: march(1) }
   schedule = before.schedule.after("ann", weekly(:monday, none), monday_at(12, 5))
-  noted = before.with_showers(schedule, monday_at(12, 5))
+  noted = kept_lists.with_showers(before, schedule, monday_at(12, 5))
   expect broken_by_replacing(before, "ann", noted) == ""
 
   unnoted = Apartment { ..before, schedule }

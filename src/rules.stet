@@ -15,6 +15,8 @@ pub spec fn allow(before: Apartment, after: Apartment, user: Str, now: Moment) -
   (is_ordinary or (if is_report(before, after, user, now) returns is_one { is_one }))
     and leaves_others_showers(before, after, user)
     and keeps_clock_times(before, after)
+    and (if crosses_no_shower(before, after, now) returns is_kept { is_kept })
+    and (if reopens_no_lost_list(before, after, now) returns is_kept { is_kept })
     and (if frees_leavers_showers(before, after, now) returns is_kept { is_kept })
     and keeps_outsiders_out(before, after, user)
     and respects_keeper(before, after, user)
@@ -44,47 +46,15 @@ pub fn leaves_others_showers(before: Apartment, after: Apartment, user: Str) -> 
   )
 }
 
-pub fn keeps_clock_times(before: Apartment, after: Apartment) -> Bool {
-  after.time_zone == before.time_zone or after.schedule == before.schedule
-}
-
-// A new time zone doesn't change which showers have begun, or reopen a morning whose list is gone.
-pub fn agrees_on_the_past(before: Apartment, time_zone: Str, now: Moment) -> Bool {
-  spec clocks = before.clock_change(time_zone, now)
-  claim result
-    == (time_zone == before.time_zone
-      or (clocks.now.first_morning() >= kept_lists.first_kept(before, clocks.was)
-        and clocks.keeps_past_of(before.schedule)))
-
-  if time_zone == before.time_zone { return true }
-  change = before.clock_change(time_zone, now)
-  change.now.first_morning() >= kept_lists.first_kept(before, change.was)
-    and change.crossed(before.schedule) is none
-}
-
-pub fn notes_lost_lists(before: Apartment, after: Apartment, now: Moment) -> Bool {
-  local = before.local_now(now)
-  local.recent_mornings().all(date => {
-    date < kept_lists.first_kept(after, local)
-      or (date >= kept_lists.first_kept(before, local)
-        and after.schedule.has_same_list(before.schedule, date))
-  })
-}
-
 // This goes for everyone who has a shower, whether or not they still live there.
 pub fn keeps_begun_showers(before: Apartment, after: Apartment, now: Moment) -> Bool {
-  claim result
-    == (agrees_on_the_past(before, after.time_zone, now)
-      and after.schedule.has_same_past(
-        before.schedule,
-        before.local_now(now).first_morning(),
-        before.local_now(now),
-      ))
+  spec at = before.local_now(now)
+  claim result == after.schedule.has_same_past(before.schedule, at.first_morning(), at)
 
   local = before.local_now(now)
   first = local.first_morning()
   owners = before.schedule.routines.keys() + after.schedule.routines.keys()
-  agrees_on_the_past(before, after.time_zone, now) and owners.all(id => {
+  owners.all(id => {
     (was, saved) = (before.schedule.routine_of(id), after.schedule.routine_of(id))
     saved.begun(first, local) == was.begun(first, local)
       and saved.reports_on(first) == was.reports_on(first)
@@ -279,4 +249,36 @@ pub fn locks_leavers_out(before: Apartment, after: Apartment) -> Bool {
 // Whether an apartment may be created or deleted in this state.
 pub fn is_only_users(apartment: Apartment, user: Str) -> Bool {
   apartment.roommates.all(id => id == user)
+}
+
+// ## Time zones
+
+pub fn keeps_clock_times(before: Apartment, after: Apartment) -> Bool {
+  after.time_zone == before.time_zone or after.schedule == before.schedule
+}
+
+// A new time zone doesn't change which showers have begun, or that a reported one has ended.
+pub fn crosses_no_shower(before: Apartment, after: Apartment, now: Moment) -> Bool {
+  claim result
+    == (after.time_zone == before.time_zone
+      or before.clock_change(after.time_zone, now).keeps_past_of(before.schedule))
+
+  after.time_zone == before.time_zone
+    or before.clock_change(after.time_zone, now).crossed(before.schedule) is none
+}
+
+pub fn reopens_no_lost_list(before: Apartment, after: Apartment, now: Moment) -> Bool {
+  if after.time_zone == before.time_zone { return true }
+  change = before.clock_change(after.time_zone, now)
+  change.now.first_morning() >= kept_lists.first_kept(before, change.was)
+}
+
+// That rule goes by the record of kept lists, and this one keeps the record true.
+pub fn notes_lost_lists(before: Apartment, after: Apartment, now: Moment) -> Bool {
+  local = before.local_now(now)
+  local.recent_mornings().all(date => {
+    date < kept_lists.first_kept(after, local)
+      or (date >= kept_lists.first_kept(before, local)
+        and after.schedule.has_same_list(before.schedule, date))
+  })
 }

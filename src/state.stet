@@ -91,7 +91,7 @@ pub State is saved_state.Stored {
   keeps_jobs = true
 
   // This runs after every change, whichever mutation made it. If a rule is broken, nothing is
-  // saved.
+  // saved. A `proved require` has the prover show that no mutation can break that rule.
   fn rules(before: State, after: State, edit tx: saved_state.Tx) {
     State { names, apartments: _ } = after
     (user, now) = (copy tx.user_id, tx.now)
@@ -103,35 +103,44 @@ pub State is saved_state.Stored {
       rules.keeps_showers_hot(was, saved, now) or rules.is_report(was, saved, user, now)
     })
 
-    kept_stays_hot = tx.keeps_rule(
+    stays_hot_holds = tx.keeps_rule(
       "no new shower overlaps another or runs cold, and only a report takes a hot minute",
       stays_hot,
     )
-    proved require kept_stays_hot
+    proved require stays_hot_holds
 
-    only_own_showers =
+    own_showers =
       all_edits(before, after, (was, saved) => rules.leaves_others_showers(was, saved, user))
-    kept_only_own_showers =
-      tx.keeps_rule("nobody can change another roommate's showers", only_own_showers)
-    proved require kept_only_own_showers
+    own_showers_holds = tx.keeps_rule("nobody can change another roommate's showers", own_showers)
+    proved require own_showers_holds
 
-    past_is_fixed = all_edits(before, after, (was, saved) => {
+    fixed_past = all_edits(before, after, (was, saved) => {
       rules.keeps_begun_showers(was, saved, now) or rules.is_report(was, saved, user, now)
     })
 
-    kept_past_is_fixed =
-      tx.keeps_rule("only a report adds, changes or cancels a shower that has begun", past_is_fixed)
-    proved require kept_past_is_fixed
+    fixed_past_holds =
+      tx.keeps_rule("only a report adds, changes or cancels a shower that has begun", fixed_past)
+    proved require fixed_past_holds
 
-    times_stay = all_edits(before, after, (was, saved) => rules.keeps_clock_times(was, saved))
-    kept_times_stay = tx.keeps_rule("a new time zone leaves every shower as it is", times_stay)
-    proved require kept_times_stay
+    no_crossing = all_edits(before, after, (was, saved) => rules.crosses_no_shower(was, saved, now))
+    no_crossing_holds = tx.keeps_rule("a new time zone moves the clock past no shower", no_crossing)
+    proved require no_crossing_holds
 
-    leavers_are_freed =
+    no_reopening =
+      all_edits(before, after, (was, saved) => rules.reopens_no_lost_list(was, saved, now))
+    no_reopening_holds =
+      tx.keeps_rule("a new time zone reopens no morning whose list is lost", no_reopening)
+    proved require no_reopening_holds
+
+    same_times = all_edits(before, after, (was, saved) => rules.keeps_clock_times(was, saved))
+    same_times_holds = tx.keeps_rule("a new time zone leaves every shower as it is", same_times)
+    proved require same_times_holds
+
+    leavers_freed =
       all_edits(before, after, (was, saved) => rules.frees_leavers_showers(was, saved, now))
-    kept_leavers_are_freed =
-      tx.keeps_rule("someone who doesn't live there has no shower to come", leavers_are_freed)
-    proved require kept_leavers_are_freed
+    leavers_freed_holds =
+      tx.keeps_rule("someone who doesn't live there has no shower to come", leavers_freed)
+    proved require leavers_freed_holds
 
     only_roommates = all_changes(before, after, (was, saved) => match (was, saved) {
       (some(earlier), some(later)) => rules.keeps_outsiders_out(earlier, later, user)
@@ -141,16 +150,16 @@ pub State is saved_state.Stored {
       (none, none) => true
     })
 
-    kept_only_roommates =
+    only_roommates_holds =
       tx.keeps_rule("only its roommates can change an apartment", only_roommates)
-    proved require kept_only_roommates
+    proved require only_roommates_holds
 
     only_keeper = all_edits(before, after, (was, saved) => rules.respects_keeper(was, saved, user))
-    kept_only_keeper = tx.keeps_rule(
+    only_keeper_holds = tx.keeps_rule(
       "only the keeper can change the tank, the zone, the link or the keeper, or remove a roommate",
       only_keeper,
     )
-    proved require kept_only_keeper
+    proved require only_keeper_holds
 
     // This is only checked, since a proof can't tell that a new code differs from the old one.
     link_is_replaced = all_edits(before, after, (was, saved) => rules.locks_leavers_out(was, saved))

@@ -128,13 +128,14 @@ test "without a report, a shower that has begun is never added, changed or cance
   expect broken_by_saving("ann", loft_after("ann", once(1, each(none, slot(7, 0, 5)))))
     .contains("has begun")
   expect broken_by_saving("cy", loft_after("cy", once(1, slot(5, 0, 5)))).contains("has begun")
-  expect broken_by_saving("ann", Apartment { ..loft(), time_zone: "Europe/Paris" })
-    .contains("has begun")
 }
 
-test "a new time zone can't undo a shower that has begun, or bring any change to the showers" {
-  expect broken_by_saving("ann", Apartment { ..loft(), time_zone: "Atlantic/Azores" })
-    .contains("has begun")
+test "a new time zone can't move the clock past a shower, forward or back" {
+  changed = Apartment { ..loft(), time_zone: each("Europe/Paris", "Atlantic/Azores") }
+  expect broken_by_saving("ann", changed).contains("past no shower")
+}
+
+test "a new time zone can't bring any change to the showers" {
   changed = loft_after("ann", once(2, slot(8, 0, 5)))
   expect broken_by_saving("ann", changed) == ""
   expect broken_by_saving("ann", Apartment { ..changed, time_zone: "Europe/London" })
@@ -148,7 +149,7 @@ test "a morning that's over only reopens if its list is known to have been kept"
     before = Apartment { ..loft(), time_zone: "Asia/Karachi", kept_from }
     changed = Apartment { ..before, time_zone: "Asia/Dubai" }
     broken = broken_by_replacing(before, "ann", changed)
-    expect if is_allowed { broken == "" } else { broken.contains("has begun") }
+    expect if is_allowed { broken == "" } else { broken.contains("whose list is lost") }
   }
 }
 

@@ -11,6 +11,7 @@ import ../share/water { Slot }
 import ./access { Home }
 import ./apartments
 import ./kept_lists
+import ./report_rule
 import ./rules
 import ./state { Apartment, State }
 
@@ -122,7 +123,7 @@ fn reported(
   }
 
   claim if succeeds {
-    if rules.is_report(apartment, result, owner, at) returns is_one { is_one }
+    if report_rule.is_report(apartment, result, owner, at) returns is_one { is_one }
   }
 
   claim if succeeds and apartment.roommates.has(owner) {
@@ -143,7 +144,7 @@ fn reported(
 
   next = apartment.schedule.after_report(owner, report, shown, now)
   proof if report.outcome(shown, now) is some(outcome) {
-    rules.replacing_is_one_report(
+    report_rule.replacing_is_one_report(
       apartment.schedule.routine_of(owner),
       next.routine_of(owner),
       report,

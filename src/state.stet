@@ -9,6 +9,7 @@ import server/store
 import ../share/days { LocalNow }
 import ../share/schedule { Schedule }
 import ./clock_change { ClockChange }
+import ./report_rule { is_report }
 import ./rules
 
 // A form shows the message that follows each `where`.
@@ -100,7 +101,7 @@ pub State is saved_state.Stored {
     tx.guard_rule("nobody can set someone else's name", only_own_name)
 
     stays_hot = all_edits(before, after, (was, saved) => {
-      rules.keeps_showers_hot(was, saved, now) or rules.is_report(was, saved, user, now)
+      rules.keeps_showers_hot(was, saved, now) or is_report(was, saved, user, now)
     })
 
     stays_hot_holds = tx.keeps_rule(
@@ -115,7 +116,7 @@ pub State is saved_state.Stored {
     proved require own_showers_holds
 
     fixed_past = all_edits(before, after, (was, saved) => {
-      rules.keeps_begun_showers(was, saved, now) or rules.is_report(was, saved, user, now)
+      rules.keeps_begun_showers(was, saved, now) or is_report(was, saved, user, now)
     })
 
     fixed_past_holds =

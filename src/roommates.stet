@@ -77,9 +77,8 @@ fn check_is_another_roommate(apartment: Apartment, id: Str) {
 
 // The leaver knows the old invitation, so it's replaced.
 fn without(apartment: Apartment, leaver: Str, invitation: Str, at: Moment) -> Apartment {
-  claim if rules.keeps_showers_hot(apartment, result, at) returns is_kept { is_kept }
-  claim if rules.keeps_begun_showers(apartment, result, at) returns is_kept { is_kept }
-  claim if rules.frees_leavers_showers(apartment, result, at) returns is_kept { is_kept }
+  claim rules.allow_as_ordinary(apartment, result, at)
+    and rules.allow_leavers(apartment, result, at)
   claim every user: Text { rules.leaves_others_showers(apartment, result, user) }
   claim every id: Text {
     result.roommates.has(id) == (id != leaver and apartment.roommates.has(id))

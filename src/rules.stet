@@ -5,20 +5,6 @@ import ./kept_lists
 import ./report_rule { is_report }
 import ./state { Apartment }
 
-// What `Home.save` asks of an edit.
-pub spec fn allow(before: Apartment, after: Apartment, user: Str, now: Moment) -> Bool {
-  is_ordinary = (if keeps_showers_hot(before, after, now) returns is_kept { is_kept })
-    and (if keeps_begun_showers(before, after, now) returns is_kept { is_kept })
-  (is_ordinary or (if is_report(before, after, user, now) returns is_one { is_one }))
-    and leaves_others_showers(before, after, user)
-    and keeps_clock_times(before, after)
-    and (if crosses_no_shower(before, after, now) returns is_kept { is_kept })
-    and (if reopens_no_lost_list(before, after, now) returns is_kept { is_kept })
-    and (if frees_leavers_showers(before, after, now) returns is_kept { is_kept })
-    and keeps_outsiders_out(before, after, user)
-    and respects_keeper(before, after, user)
-}
-
 // ## Showers
 //
 // A report is let off the first two of these. report_rule.stet says what counts as one.
@@ -136,4 +122,38 @@ pub fn notes_lost_lists(before: Apartment, after: Apartment, now: Moment) -> Boo
       or (date >= kept_lists.first_kept(before, local)
         and after.schedule.has_same_list(before.schedule, date))
   })
+}
+
+// ## The rules, as proofs ask for them
+//
+// A rule that reads the clock or builds a list could panic, as far as the prover knows. So rather
+// than call one plainly, these say that it passes if it returns. A panic saves nothing anyway.
+
+// What `Home.save` asks of an edit.
+pub spec fn allow(before: Apartment, after: Apartment, user: Str, now: Moment) -> Bool {
+  (allow_as_ordinary(before, after, now) or allow_as_report(before, after, user, now))
+    and leaves_others_showers(before, after, user)
+    and allow_leavers(before, after, now)
+    and keeps_outsiders_out(before, after, user)
+    and respects_keeper(before, after, user)
+    and allow_time_zone(before, after, now)
+}
+
+pub spec fn allow_as_ordinary(before: Apartment, after: Apartment, now: Moment) -> Bool {
+  (if keeps_showers_hot(before, after, now) returns passes { passes })
+    and (if keeps_begun_showers(before, after, now) returns passes { passes })
+}
+
+pub spec fn allow_as_report(before: Apartment, after: Apartment, user: Str, now: Moment) -> Bool {
+  if is_report(before, after, user, now) returns passes { passes }
+}
+
+pub spec fn allow_leavers(before: Apartment, after: Apartment, now: Moment) -> Bool {
+  if frees_leavers_showers(before, after, now) returns passes { passes }
+}
+
+spec fn allow_time_zone(before: Apartment, after: Apartment, now: Moment) -> Bool {
+  keeps_clock_times(before, after)
+    and (if crosses_no_shower(before, after, now) returns passes { passes })
+    and (if reopens_no_lost_list(before, after, now) returns passes { passes })
 }

@@ -57,22 +57,15 @@ fn changed(
   at: Moment,
   people: People,
 ) -> Apartment {
-  claim succeeds
-    == (refusals.find(apartment.schedule, owner, change, apartment.local_now(at)) is none)
+  spec local = apartment.local_now(at)
+  claim succeeds == (refusals.find(apartment.schedule, owner, change, local) is none)
   claim if succeeds {
-    identical(result.schedule, apartment.schedule.after(owner, change, apartment.local_now(at)))
+    wanted = apartment.schedule.after(owner, change, local)
+    identical(result, kept_lists.with_showers(apartment, wanted, local))
   }
 
-  claim if succeeds {
-    if rules.keeps_showers_hot(apartment, result, at) returns is_kept { is_kept }
-  }
-
-  claim if succeeds { rules.leaves_others_showers(apartment, result, owner) }
-  claim if succeeds {
-    identical(result, kept_lists.with_showers(apartment, result.schedule, apartment.local_now(at)))
-  }
-
-  claim if succeeds { result.schedule.tank == apartment.schedule.tank }
+  // `Home.save` needs this, which only follows from those by the lemmas that are used below.
+  claim if succeeds { rules.allow_as_ordinary(apartment, result, at) }
 
   now = apartment.local_now(at)
   proposed = apartment.schedule.after(owner, change, now)
@@ -112,30 +105,15 @@ fn reported(
   shown: Listing,
   at: Moment,
 ) -> Apartment {
-  claim succeeds
-    == (report.objection(apartment.schedule.routine_of(owner), shown, apartment.local_now(at))
-      is none)
+  spec local = apartment.local_now(at)
+  claim succeeds == (report.objection(apartment.schedule.routine_of(owner), shown, local) is none)
   claim if succeeds {
-    identical(
-      result.schedule,
-      apartment.schedule.after_report(owner, report, shown, apartment.local_now(at)),
-    )
+    wanted = apartment.schedule.after_report(owner, report, shown, local)
+    identical(result, kept_lists.with_showers(apartment, wanted, local))
   }
 
-  claim if succeeds {
-    if report_rule.is_report(apartment, result, owner, at) returns is_one { is_one }
-  }
-
-  claim if succeeds and apartment.roommates.has(owner) {
-    if rules.frees_leavers_showers(apartment, result, at) returns is_kept { is_kept }
-  }
-
-  claim if succeeds { rules.leaves_others_showers(apartment, result, owner) }
-  claim if succeeds { result.schedule.tank == apartment.schedule.tank }
-
-  claim if succeeds {
-    identical(result, kept_lists.with_showers(apartment, result.schedule, apartment.local_now(at)))
-  }
+  // `Home.save` needs this, which only follows from those by the lemma that's used below.
+  claim if succeeds { rules.allow_as_report(apartment, result, owner, at) }
 
   now = apartment.local_now(at)
   if report.objection(apartment.schedule.routine_of(owner), shown, now) is some(objection) {

@@ -112,7 +112,7 @@ fn reported(
     identical(result, kept_lists.with_showers(apartment, wanted, local))
   }
 
-  // `Home.save` needs this, which only follows from those by the lemma that's used below.
+  // That counts as a report, which lets it off the rules about hot and begun showers.
   claim if succeeds { rules.allow_as_report(apartment, result, owner, at) }
 
   now = apartment.local_now(at)

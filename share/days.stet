@@ -62,6 +62,15 @@ pub fn LocalNow.last_morning(self) -> Date {
   plus_days(@first_morning(), open_mornings - 1)
 }
 
+// The dates that someone can plan for, in order.
+pub fn LocalNow.open_dates(self) -> List<Date> { @first_morning().through(@last_morning()) }
+
+pub fn LocalNow.is_open(self, date: Date) -> Bool { @first_morning() <= date <= @last_morning() }
+
+pub fn LocalNow.nearest_open(self, date: Date) -> Date {
+  min(max(date, @first_morning()), @last_morning())
+}
+
 // The mornings that are over, but that a change of time zone could reopen. No two zones are more
 // than 26 hours apart.
 pub fn LocalNow.recent_mornings(self) -> List<Date> {

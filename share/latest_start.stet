@@ -142,7 +142,7 @@ fn Wish.skips_needed(self, slot: Slot, schedule: Schedule, now: LocalNow) -> Dat
     return none
   }
 
-  open: Dates = now.first_morning().through(now.last_morning())
+  open: Dates = now.open_dates()
   change = refusals.change_for(schedule, @owner, @days, slot, open, now)
   if refusals.find(schedule, @owner, change, now) is none { return change.skipped }
 

@@ -10,19 +10,17 @@ import ./layout { Field }
 import ./taps
 
 pub view AwayForm(routine: Routine, now: LocalNow) {
-  live first = now.first_morning()
-  live last = now.last_morning()
-
   fn free_showers(from: Date, until: Date) {
     if until < from {
       fail calls.invalid("That's before the first morning.", field: "until")
     }
 
-    if until > @last {
-      fail calls.invalid("You can plan as far as {wording.month_and_day(@last)}.", field: "until")
+    last = now.last_morning()
+    if until > last {
+      fail calls.invalid("You can plan as far as {wording.month_and_day(last)}.", field: "until")
     }
 
-    dates = @first.through(@last).filter(date => from <= date <= until)
+    dates = now.open_dates().filter(date => from <= date <= until)
     change = Change { days: dates.map(date => Day.date(date)), slot: none }
     freed = routine.replaced_by(change, now)
     if freed.is_empty() { fail calls.invalid("You have no showers on those mornings.") }

@@ -20,7 +20,7 @@ pub view WeekdayPicker(edit chosen: List<Weekday>, spoiled: List<Day>) {
 }
 
 pub view DatePicker(edit chosen: List<Date>, spoiled: List<Day>, now: LocalNow) {
-  live open = now.first_morning().through(now.last_morning())
+  live open = now.open_dates()
 
   <div class="days" role="group" aria-label="Dates">
     for weekday in Weekday.all {

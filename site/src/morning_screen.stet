@@ -21,7 +21,7 @@ view MorningScreen(edit date: Date? = none) at "/" in Indoors {
 
   household = @found else return
   now = local_time.now(@clock else return)
-  shown = min(max(@date else now.first_morning(), now.first_morning()), now.last_morning())
+  shown = now.nearest_open(@date else now.today)
 
   if household.people.roommates.size == 1 {
     <p class="alert">

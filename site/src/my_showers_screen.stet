@@ -90,12 +90,7 @@ view DatedPlans(routine: Routine, now: LocalNow) {
     } else {
       <ul class="list plans dated">
         for date in @dates key date.day_number() {
-          slot = routine.upcoming(:date(date), now)
-          if date <= now.last_morning() {
-            <DatedRow date={date} slot={slot} usual={usual_to_come(routine, date, now)}/>
-          } else {
-            <UnopenedRow date={date} slot={slot}/>
-          }
+          <DatedRow routine={routine} date={date} now={now}/>
         }
       </ul>
     }
@@ -116,48 +111,54 @@ fn can_still_change(routine: Routine, date: Date, now: LocalNow) -> Bool {
   routine.upcoming(:date(date), now) is not none or usual_to_come(routine, date, now) is not none
 }
 
-// A change of time zone can leave a plan beyond the open mornings.
-view UnopenedRow(date: Date, slot: Slot?) {
+view DatedRow(routine: Routine, date: Date, now: LocalNow) {
+  // A change of time zone can leave a plan beyond the open mornings.
+  is_open = now.is_open(date)
+  name = wording.day(:date(date))
+  (slot, usual) = (routine.upcoming(:date(date), now), usual_to_come(routine, date, now))
+
   <li>
-    <span class="when">{wording.day(:date(date))}</span>
+    if is_open {
+      <a class="when" href="/?date={date}">{name}</a>
+    } else {
+      <span class="when">{name}</span>
+    }
     <div>
       if slot is some(planned) { <b>{wording.span(planned)}</b> } else { "Skipped" }
-      <small>"Can be changed once it opens"</small>
+      if not is_open {
+        <small>"Can be changed once it opens"</small>
+      } else if usual is some(weekly) {
+        <small>"Usually {wording.span(weekly)}"</small>
+      }
     </div>
+    if is_open { <DatedButtons date={date} slot={slot} usual={usual}/> }
   </li>
 }
 
-view DatedRow(date: Date, slot: Slot?, usual: Slot?) {
+view DatedButtons(date: Date, slot: Slot?, usual: Slot?) {
   live day = Day.date(date)
   live name = wording.day(@day)
   live showers: List<Booking> = slot.map(it => [Booking { day: @day, slot: it }]) else []
   live decision = calls.deciding_on(@showers)
 
-  <li>
-    <a class="when" href="/?date={date}">{@name}</a>
-    <div>
-      if slot is some(planned) { <b>{wording.span(planned)}</b> } else { "Skipped" }
-      if usual is some(weekly) { <small>"Usually {wording.span(weekly)}"</small> }
-    </div>
-    if usual is some(weekly) {
-      <button
-        class="ghost small"
-        aria-label="Back to usual on {@name}"
-        on.click={
-          save = taps.begin_save() else return
-          await Server.showers.reserve([@day], weekly, [], @decision.seen)
-          save.succeeded()
-        }
-      >
-        "Back to usual"
-      </button>
-    } else if slot is some(planned) {
-      <a class="button ghost small" aria-label="Change {@name}" href="/reserve?date={date}">
-        "Change"
-      </a>
-      <CancelButton class="ghost small" aria-label="Cancel {@name}" day={@day} slot={planned}>
-        "Cancel"
-      </CancelButton>
-    }
-  </li>
+  if usual is some(weekly) {
+    <button
+      class="ghost small"
+      aria-label="Back to usual on {@name}"
+      on.click={
+        save = taps.begin_save() else return
+        await Server.showers.reserve([@day], weekly, [], @decision.seen)
+        save.succeeded()
+      }
+    >
+      "Back to usual"
+    </button>
+  } else if slot is some(planned) {
+    <a class="button ghost small" aria-label="Change {@name}" href="/reserve?date={date}">
+      "Change"
+    </a>
+    <CancelButton class="ghost small" aria-label="Cancel {@name}" day={@day} slot={planned}>
+      "Cancel"
+    </CancelButton>
+  }
 }

@@ -40,8 +40,8 @@ pub fn Outcome.new(
   claim every date in result.clashes + result.change.skipped { date <= now.last_morning() }
 
   (schedule, me) = (household.schedule, household.people.me)
-  last = now.last_morning()
-  change = refusals.change_for(schedule, me, days, slot, may_skip.filter(date => date <= last), now)
+  change =
+    refusals.change_for(schedule, me, days, slot, may_skip.filter(date => now.is_open(date)), now)
   later = if slot is none { schedule } else { schedule.after(me, change, now) }
   proposal = Proposal { earlier: schedule, later, asked: Asked(me, change) }
   spoiled = proposal.spoiled_days(now)
@@ -54,8 +54,8 @@ pub fn Outcome.new(
     refusal: refusals.find(schedule, me, change, now),
     spoiled,
     replacing: schedule.routine_of(me).replaced_by(change, now),
-    clashes: clashes.filter(date => date <= last),
-    unopened_clashes: clashes.filter(date => date > last),
+    clashes: clashes.filter(date => now.is_open(date)),
+    unopened_clashes: clashes.filter(date => not now.is_open(date)),
   }
 }
 

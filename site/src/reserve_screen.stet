@@ -50,7 +50,7 @@ view Planner(
   live days: Days = if @is_weekly {
     @weekdays.map(it => Day.weekly(it))
   } else {
-    @dates.filter(it => now.first_morning() <= it <= now.last_morning()).map(it => Day.date(it))
+    @dates.filter(it => now.is_open(it)).map(it => Day.date(it))
   }
 
   live may_skip: Dates = if @is_weekly { @ticked_skips } else { [] }

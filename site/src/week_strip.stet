@@ -20,7 +20,7 @@ pub view WeekStrip(household: Household, now: LocalNow, selected: Date, on.selec
     <button
       class="ghost icon"
       aria-label="Earlier week"
-      disabled={@first == now.first_morning()}
+      disabled={not now.is_open(plus_days(@first, -7))}
       on.click={on.select(plus_days(@first, -7))}
     >
       <Icon name={icons.chevron_left}/>
@@ -39,7 +39,7 @@ pub view WeekStrip(household: Household, now: LocalNow, selected: Date, on.selec
     <button
       class="ghost icon"
       aria-label="Later week"
-      disabled={plus_days(@first, 7) > now.last_morning()}
+      disabled={not now.is_open(plus_days(@first, 7))}
       on.click={on.select(plus_days(@first, 7))}
     >
       <Icon name={icons.chevron_right}/>

@@ -1,7 +1,6 @@
 // The apartment's settings and its people.
 import ../../src/apartments
-import ./layout { Indoors }
-import ./local_time
+import ./layout { Indoors, at_home }
 import ./roommate_list { InvitationCard, RoommateList }
 import ./tank_settings { TankSettings }
 import ./time_zone_settings { TimeZoneForm }
@@ -10,8 +9,7 @@ view ApartmentScreen() at "/apartment" in Indoors {
   live found = await Server.apartments.mine()
   live clock = await Server.apartments.clock()
 
-  household = @found else return
-  now = local_time.now(@clock else return)
+  (household, now) = at_home(@found, @clock) else return
 
   <title>{household.name}</title>
   <hgroup>

@@ -6,8 +6,9 @@ import widgets/dialog
 import widgets/menus
 import widgets/toasts
 import widgets/tooltips
+import ../../share/days { LocalNow }
 import ../../src/account
-import ../../src/apartments
+import ../../src/apartments { ClockReading, Household }
 import ./local_time
 import ./set_up { SetUp }
 import ./sign_in { SignInAgain }
@@ -62,6 +63,13 @@ pub view Indoors(children: view()) in Shell {
   }
 
   if @household is none { <SetUp/> } else { children() }
+}
+
+// What a screen that's `in Indoors` draws from, or none for someone who lives nowhere. A layout
+// can't pass on its results, and only a screen can wait for fresh ones, so each awaits both
+// queries.
+pub fn at_home(found: Household?, clock: ClockReading?) -> (Household, LocalNow)? {
+  (try found, local_time.now(try clock))
 }
 
 view Navigation() {

@@ -7,9 +7,8 @@ import ../../share/warnings
 import ../../share/wording
 import ../../src/apartments { Household }
 import ./cancel_button { CancelButton }
-import ./layout { Indoors }
+import ./layout { Indoors, at_home }
 import ./lineup { Figures, Lineup }
-import ./local_time
 import ./own_morning { OwnMorning }
 import ./preview { Warnings }
 import ./tank_chart { TankChart }
@@ -19,8 +18,7 @@ view MorningScreen(edit date: Date? = none) at "/" in Indoors {
   live found = await Server.apartments.mine()
   live clock = await Server.apartments.clock()
 
-  household = @found else return
-  now = local_time.now(@clock else return)
+  (household, now) = at_home(@found, @clock) else return
   shown = now.nearest_open(@date else now.today)
 
   if household.people.roommates.size == 1 {

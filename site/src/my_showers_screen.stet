@@ -9,8 +9,7 @@ import ../../share/wording
 import ../../src/showers
 import ./away_form { AwayForm }
 import ./cancel_button { CancelButton }
-import ./layout { Indoors }
-import ./local_time
+import ./layout { Indoors, at_home }
 import ../../src/apartments
 import ./taps
 
@@ -18,8 +17,7 @@ view MyShowersScreen() at "/my-showers" in Indoors {
   live found = await Server.apartments.mine()
   live clock = await Server.apartments.clock()
 
-  household = @found else return
-  now = local_time.now(@clock else return)
+  (household, now) = at_home(@found, @clock) else return
   routine = household.schedule.routine_of(household.people.me)
 
   <title>"My showers"</title>

@@ -29,7 +29,6 @@ pub view OwnMorning(household: Household, date: Date, now: LocalNow, chills: Lis
 
   if @begun.is_empty() and chills.is_empty() { return }
 
-  // The offers come just after what they're a way out of.
   <section class="card stack own-morning" aria-label="Your morning">
     <Warnings
       chills={chills}
@@ -38,17 +37,32 @@ pub view OwnMorning(household: Household, date: Date, now: LocalNow, chills: Lis
         if chills.any(it => now.has_passed(date, it.shower.slot.start)) { advice } else { none }
       }
     />
-    if @lost is some(short) and short.mark != :missed {
-      <WayOutOffers key={short} household={household} lost={short} now={now}/>
-    }
-    for i, shown in @begun key (i, shown) {
-      <ReportButtons routine={@routine} shown={shown} now={now} on.correct={@correcting = shown}/>
-      if i == 0 and @lost is some(missed) and missed.mark == :missed {
-        <WayOutOffers household={household} lost={missed} now={now}/>
+    for row in rows(@begun, @lost) key row {
+      match row {
+        :buttons(_, shown) => <ReportButtons
+          routine={@routine}
+          shown={shown}
+          now={now}
+          on.correct={@correcting = shown}
+        />
+        :offers(shower) => <WayOutOffers household={household} lost={shower} now={now}/>
       }
     }
   </section>
   if @correcting is some(shown) {
     <CorrectionDialog routine={@routine} shown={shown} now={now} on.close={@correcting = none}/>
   }
+}
+
+// Two missed showers can look just alike, so `position` tells their rows apart.
+type Row = buttons(position: Int, shown: Listing) | offers(lost: Listing)
+
+// The offers come just after what they're a way out of. That's the warning, or else the missed
+// shower's own row, which is the first.
+fn rows(begun: [Listing], lost: Listing?) -> List<Row> {
+  var all = List.filled_by(begun.size, i => Row.buttons(i, begun[i]))
+  shower = lost else return all
+  at = if shower.mark == :missed { 1 } else { 0 }
+  if at <= all.size { all.insert(at, :offers(shower)) }
+  all
 }

@@ -11,8 +11,7 @@ import ../../src/apartments { Household }
 import ../../src/showers
 import ./day_pickers { DatePicker, WeekdayPicker }
 import ./latest_offer { LatestOffer }
-import ./layout { Indoors }
-import ./local_time
+import ./layout { Indoors, at_home }
 import ./outcome { Outcome, OutcomeChart, OutcomeVerdict, listed }
 import ./slot_fields { SlotDraft, SlotFields }
 import ./taps
@@ -22,8 +21,7 @@ view ReserveScreen(date: Date? = none, weekdays: List<Weekday> = []) at "/reserv
   live found = await Server.apartments.mine()
   live clock = await Server.apartments.clock()
 
-  household = @found else return
-  now = local_time.now(@clock else return)
+  (household, now) = at_home(@found, @clock) else return
 
   <title>"Reserve a shower"</title>
   <h1>"Reserve a shower"</h1>

@@ -76,6 +76,24 @@ test "when a shower runs over, each person who is short is offered their own way
   })
 }
 
+test "the offers follow the missed shower or the warning, ahead of an earlier shower's buttons" {
+  play(() => {
+    (ann, _, cy) = ann_bo_and_cy()
+    cy.send(reserving([on_march(1)], slot(6, 0, 1)))
+    wait_until(6, 1)
+    cy.send(reserving([on_march(1)], slot(7, 0, 5)))
+    wait_until(6, 51)
+    ann.send(reporting(anns, :out))
+    (tab, rows) = (cy.open_tab("/"), css(".own-morning > * p"))
+    (offers, earlier) = ("Reserve instead, just for today:", "You reserved 6:00–6:01.")
+    expect tab.texts(rows) == ["You would run cold at 7:01, with 4 minutes to go.", offers, earlier]
+
+    wait_until(7, 1)
+    cy.send(reporting(slot(7, 0, 5), :missed))
+    expect becomes_true(5s, () => tab.texts(rows) == ["You missed 7:00–7:05.", offers, earlier])
+  })
+}
+
 test "the page says so if there's no way out" {
   play(() => {
     Roommates { ann, di, .. } = monday_morning()

@@ -6,7 +6,8 @@ import ../../share/routine { Dates }
 import ../../share/water { Length, Slot }
 import ../../share/wording
 import ../../src/apartments { Household }
-import ./outcome { Outcome, listed }
+import ./outcome { Outcome }
+import ./phrases { date_list }
 import ./slot_fields { minute_of, time_at }
 
 pub view LatestOffer(
@@ -44,7 +45,9 @@ pub view LatestOffer(
           left_out = Outcome(household, wish.days, slot, may_skip, now).left_out()
           <div>
             <p>"The latest you can start is " <b>{wording.clock(slot.start)}</b> "."</p>
-            if not left_out.is_empty() { <small>"That leaves out {listed(left_out, now)}."</small> }
+            if not left_out.is_empty() {
+              <small>"That leaves out {date_list(left_out, now)}."</small>
+            }
           </div>
           <button type="button" on.click={on.accept(slot)}>"Use it"</button>
         } else if @wish is not none {
@@ -62,9 +65,9 @@ pub view LatestOffer(
         others = Outcome(household, wish.days, offer.slot, offer.skipped, now).left_out_unskipped()
         <div class="row">
           <div>
-            <p>"Or start at " <b>{start}</b> ", skipping {listed(offer.skipped, now)}."</p>
+            <p>"Or start at " <b>{start}</b> ", skipping {date_list(offer.skipped, now)}."</p>
             if not others.is_empty() {
-              <small>"That also leaves out {listed(others, now)}."</small>
+              <small>"That also leaves out {date_list(others, now)}."</small>
             }
           </div>
           <button type="button" on.click={on.accept_skipping(offer)}>"Use {start}"</button>

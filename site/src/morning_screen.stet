@@ -10,8 +10,8 @@ import ./cancel_button { CancelButton }
 import ./layout { Indoors, at_home }
 import ./lineup { Figures, Lineup }
 import ./own_morning { OwnMorning }
-import ./preview { Warnings }
 import ./tank_chart { TankChart }
+import ./verdict { Warnings }
 import ./week_strip { WeekStrip }
 
 view MorningScreen(edit date: Date? = none) at "/" in Indoors {

@@ -5,8 +5,8 @@ import ../../share/reports { Listing }
 import ../../share/water { Chill }
 import ../../share/way_out
 import ../../src/apartments { Household }
-import ./preview { Warnings }
 import ./report_buttons { CorrectionDialog, ReportButtons }
+import ./verdict { Warnings }
 import ./way_out_offers { WayOutOffers }
 
 // The app can't tell whether someone whose shower has begun is in it, or still at the door.

@@ -12,7 +12,9 @@ import ../../src/showers
 import ./day_pickers { DatePicker, WeekdayPicker }
 import ./latest_offer { LatestOffer }
 import ./layout { Indoors, at_home }
-import ./outcome { Outcome, OutcomeChart, OutcomeVerdict, listed }
+import ./outcome { Outcome }
+import ./outcome_views { OutcomeChart, OutcomeVerdict }
+import ./phrases { date_list }
 import ./slot_fields { SlotDraft, SlotFields }
 import ./taps
 
@@ -68,7 +70,7 @@ view Planner(
     // This goes by what was saved, since today's time may have passed on the way.
     schedule = if @saved is some(some(latest)) { latest.schedule } else { @outcome.proposal.later }
     left_out = schedule.routine_of(household.people.me).left_out_of(change, now.first_morning())
-    exception: Text = if left_out.is_empty() { "" } else { ", except {listed(left_out, now)}" }
+    exception: Text = if left_out.is_empty() { "" } else { ", except {date_list(left_out, now)}" }
     toasts.show("You have the shower {wording.span(slot)}{exception}.", kind: :success)
     router.push(if change.days[0] is :date(date) { "/?date={date}" } else { "/" })
   }

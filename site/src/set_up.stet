@@ -2,13 +2,9 @@
 import locale
 import ../../src/apartments
 import ./layout { Field }
+import ./tank_settings { capacity_hint, capacity_label, recovery_hint, recovery_label }
 import ./taps
 import ./time_zone_settings { TimeZoneField }
-
-pub const capacity_label = "Minutes of hot water in a full tank"
-pub const capacity_hint = "How long one shower can run before it turns cold."
-pub const recovery_label = "Minutes it regains in an hour"
-pub const recovery_hint = "An hour after running out, how long a shower does it give?"
 
 pub view SetUp() {
   var device_zone = locale.zone_name()

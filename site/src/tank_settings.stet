@@ -8,9 +8,15 @@ import ../../share/tank { Tank }
 import ../../share/wording
 import ../../src/apartments { Details, Household }
 import ./layout { Field }
-import ./preview { Preview, Problems, Verdict }
-import ./set_up { capacity_hint, capacity_label, recovery_hint, recovery_label }
+import ./preview { Preview, Problems }
 import ./taps
+import ./verdict { Verdict }
+
+// The form that sets up an apartment asks in the same words.
+pub const capacity_label = "Minutes of hot water in a full tank"
+pub const capacity_hint = "How long one shower can run before it turns cold."
+pub const recovery_label = "Minutes it regains in an hour"
+pub const recovery_hint = "An hour after running out, how long a shower does it give?"
 
 pub view TankSettings(household: Household, now: LocalNow) {
   <section class="card stack">

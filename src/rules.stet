@@ -94,24 +94,21 @@ pub fn is_only_users(apartment: Apartment, user: Str) -> Bool {
 
 // ## Time zones
 
-pub fn keeps_clock_times(before: Apartment, after: Apartment) -> Bool {
-  after.time_zone == before.time_zone or after.schedule == before.schedule
-}
-
-// A new time zone doesn't change which showers have begun, or that a reported one has ended.
-pub fn crosses_no_shower(before: Apartment, after: Apartment, now: Moment) -> Bool {
+// A new zone leaves the showers as they are, reopens no morning whose list is gone, and doesn't
+// change which showers have begun or that a reported one has ended.
+pub fn changes_zone_safely(before: Apartment, after: Apartment, now: Moment) -> Bool {
+  spec clocks = before.clock_change(after.time_zone, now)
   claim result
     == (after.time_zone == before.time_zone
-      or before.clock_change(after.time_zone, now).keeps_past_of(before.schedule))
+      or (after.schedule == before.schedule
+        and clocks.now.first_morning() >= kept_lists.first_kept(before, clocks.was)
+        and clocks.keeps_past_of(before.schedule)))
 
-  after.time_zone == before.time_zone
-    or before.clock_change(after.time_zone, now).crossed(before.schedule) is none
-}
-
-pub fn reopens_no_lost_list(before: Apartment, after: Apartment, now: Moment) -> Bool {
   if after.time_zone == before.time_zone { return true }
   change = before.clock_change(after.time_zone, now)
-  change.now.first_morning() >= kept_lists.first_kept(before, change.was)
+  after.schedule == before.schedule
+    and change.now.first_morning() >= kept_lists.first_kept(before, change.was)
+    and change.crossed(before.schedule) is none
 }
 
 // That rule goes by the record of kept lists, and this one keeps the record true.
@@ -136,7 +133,7 @@ pub spec fn allow(before: Apartment, after: Apartment, user: Str, now: Moment) -
     and allow_leavers(before, after, now)
     and keeps_outsiders_out(before, after, user)
     and respects_keeper(before, after, user)
-    and allow_time_zone(before, after, now)
+    and (if changes_zone_safely(before, after, now) returns passes { passes })
 }
 
 pub spec fn allow_as_ordinary(before: Apartment, after: Apartment, now: Moment) -> Bool {
@@ -150,10 +147,4 @@ pub spec fn allow_as_report(before: Apartment, after: Apartment, user: Str, now:
 
 pub spec fn allow_leavers(before: Apartment, after: Apartment, now: Moment) -> Bool {
   if frees_leavers_showers(before, after, now) returns passes { passes }
-}
-
-spec fn allow_time_zone(before: Apartment, after: Apartment, now: Moment) -> Bool {
-  keeps_clock_times(before, after)
-    and (if crosses_no_shower(before, after, now) returns passes { passes })
-    and (if reopens_no_lost_list(before, after, now) returns passes { passes })
 }

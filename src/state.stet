@@ -123,19 +123,12 @@ pub State is saved_state.Stored {
       tx.keeps_rule("only a report adds, changes or cancels a shower that has begun", fixed_past)
     proved require fixed_past_holds
 
-    no_crossing = all_edits(before, after, (was, saved) => rules.crosses_no_shower(was, saved, now))
-    no_crossing_holds = tx.keeps_rule("a new time zone moves the clock past no shower", no_crossing)
-    proved require no_crossing_holds
-
-    no_reopening =
-      all_edits(before, after, (was, saved) => rules.reopens_no_lost_list(was, saved, now))
-    no_reopening_holds =
-      tx.keeps_rule("a new time zone reopens no morning whose list is lost", no_reopening)
-    proved require no_reopening_holds
-
-    same_times = all_edits(before, after, (was, saved) => rules.keeps_clock_times(was, saved))
-    same_times_holds = tx.keeps_rule("a new time zone leaves every shower as it is", same_times)
-    proved require same_times_holds
+    safe_zone = all_edits(before, after, (was, saved) => rules.changes_zone_safely(was, saved, now))
+    safe_zone_holds = tx.keeps_rule(
+      "a new time zone alters no shower, moves the clock past none, and reopens no lost list",
+      safe_zone,
+    )
+    proved require safe_zone_holds
 
     leavers_freed =
       all_edits(before, after, (was, saved) => rules.frees_leavers_showers(was, saved, now))

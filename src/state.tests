@@ -132,14 +132,14 @@ test "without a report, a shower that has begun is never added, changed or cance
 
 test "a new time zone can't move the clock past a shower, forward or back" {
   changed = Apartment { ..loft(), time_zone: each("Europe/Paris", "Atlantic/Azores") }
-  expect broken_by_saving("ann", changed).contains("past no shower")
+  expect broken_by_saving("ann", changed).contains("a new time zone")
 }
 
 test "a new time zone can't bring any change to the showers" {
   changed = loft_after("ann", once(2, slot(8, 0, 5)))
   expect broken_by_saving("ann", changed) == ""
   expect broken_by_saving("ann", Apartment { ..changed, time_zone: "Europe/London" })
-    .contains("leaves every shower as it is")
+    .contains("a new time zone")
 }
 
 // At 7:05 UTC it's 11:05 in Dubai and 12:05 in Karachi.
@@ -149,7 +149,7 @@ test "a morning that's over only reopens if its list is known to have been kept"
     before = Apartment { ..loft(), time_zone: "Asia/Karachi", kept_from }
     changed = Apartment { ..before, time_zone: "Asia/Dubai" }
     broken = broken_by_replacing(before, "ann", changed)
-    expect if is_allowed { broken == "" } else { broken.contains("whose list is lost") }
+    expect if is_allowed { broken == "" } else { broken.contains("a new time zone") }
   }
 }
 

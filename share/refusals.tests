@@ -1,7 +1,7 @@
 import ./routine { march, monday_at, once, weekly }
 import ./schedule { planned }
 import ./warmth
-import ./water { Length, Slot, slot }
+import ./water { slot }
 
 const dawn = monday_at(4, 0)
 

@@ -2,7 +2,6 @@
 import calls
 import tasks
 import test_tabs { css }
-import time
 import server/scenarios { TestClient, anonymous, becomes_true, kill, start }
 import ../../share/reports { Report }
 import ../../share/water { slot }

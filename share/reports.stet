@@ -32,9 +32,8 @@ pub fn listings(routine: Routine, date: Date) -> List<Listing> {
   taken = routine.slots_on(:date(date))
     .map(slot => Listing { date, slot, mark: if timed.has(slot) { :reported } else { :reserved } })
 
-  (missed.map(slot => Listing { date, slot, mark: :missed }) + taken).sorted_by(
-    it => it.place_in_list()
-  )
+  all = missed.map(slot => Listing { date, slot, mark: :missed }) + taken
+  all.sorted_by(it => it.place_in_list())
 }
 
 pub type Report = missed | out | corrected(Slot)

@@ -104,6 +104,8 @@ fn ClockChange.crossed_in(self, routine: Routine) -> Listing? {
     or every shower: Listing { not (is_listed(routine, shower) and @crosses(shower)) }
 
   dates = min(@was.today, @now.today).through(max(@was.today, @now.today))
+
+  // The clocks agree on any other date.
   prove every shower: Listing { dates.has(shower.date) or not @crosses(shower) }
   for done, date in dates {
     invariant every shower: Listing {

@@ -91,6 +91,7 @@ pub fn report_does_as_asked(
     return proof_only(not request.is_valid(before))
   }
 
+  // As above, it was valid and it's saved.
   prove request.is_valid(before)
   prove request.is_saved(before, db)
   proof_only(request.is_valid(before) and request.is_saved(before, db))
